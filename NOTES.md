@@ -1,0 +1,33 @@
+# Notes
+
+## Open questions
+- **Should a double yes be labeled?** The brief puts double yeses first, and the app gives them a heading. So someone who spends a yes on an idea can work out the other's answer to it: yes, willing or no. The form says so before anyone answers, and the limit on yeses bounds it.
+- **May the same two people answer a similar list?** They answer each list once, but a facilitator can copy a list and invite them to the copy. Each round tells them more. Both have to choose to answer again, so the app allows it.
+- **Should answers ever be erased?** The brief is silent. A sealed form is kept for good, since erasing one and inviting the pair again would reopen it.
+
+## Rules that always hold
+Who may see and do what:
+- A **visitor** can join and sign in, and sees nothing else.
+- A **member** sees the lists that they've been invited to, their own marks, their partner's name and address, and whether their partner has sealed. Once both have sealed, they see the ideas that they share.
+- A **facilitator** also writes lists, and invites pairs to them. They see only their own lists, and of each pair only who has sealed.
+- An **admin** is a facilitator who also gives out roles and disables accounts. They can't see anyone else's lists, marks or results.
+
+Revealing:
+1. An idea is revealed only when one person said yes, and the other said yes or willing. Every such idea is revealed, once, with double yeses first.
+2. Neither person sees any result until both have sealed.
+3. Nobody is shown anyone else's marks, or how far they've got.
+
+Forms:
+
+4. Only you can mark or seal your form.
+5. Nobody spends more yeses or willings than the list gives them.
+6. A form is only sealed once every idea has a mark.
+7. A sealed form is never reopened, changed or erased.
+
+Lists and pairs:
+
+8. Only a facilitator has lists, and only its own facilitator changes a list or invites to it.
+9. A list doesn't change while a pair is invited to it.
+10. No pair is invited to a list on which someone could welcome every idea.
+11. A pair is two different people, and neither is the list's facilitator. Nobody is swapped into a pair.
+12. The same two people answer a list only once.
