@@ -1,0 +1,33 @@
+// The first screen has a facilitator's lists.
+import ../../src/account
+import ../../src/lists { ListSummary }
+import ./layout { Shell }
+
+view Home() at "/" in Shell {
+  live me = await Server.account.me()
+  live my_lists = await Server.lists.mine()
+
+  <h1>"Hello, {@me.name}"</h1>
+  if @me.is_facilitator { <OwnLists summaries={@my_lists}/> }
+}
+
+view OwnLists(summaries: List<ListSummary>) {
+  <section>
+    <header>
+      <h2>"Your lists"</h2>
+    </header>
+    if summaries.is_empty() {
+      <p class="empty">"Write a list of possibilities, and then invite pairs to answer it."</p>
+    }
+    <div class="tiles">
+      for list in summaries { <ListTile list={list}/> }
+    </div>
+  </section>
+}
+
+view ListTile(list: ListSummary) {
+  <div class="card tile">
+    <h3>{list.title}</h3>
+    <p class="muted">{list.idea_count.with_noun("idea", "ideas")}</p>
+  </div>
+}
