@@ -20,3 +20,10 @@ pub fn own_lists(db: State, user: User) -> List<(Text, IdeaList)> {
   if not is_facilitator(user) { return [] }
   db.lists.all_with_key(it => it.facilitator, user.id).reversed().to_list()
 }
+
+// A list that's someone else's is refused in the same words as one that doesn't exist.
+pub fn own_list(db: State, user: User, id: Str) -> IdeaList {
+  check_facilitator(user)
+  if db.lists.get(id) is some(list) and list.facilitator_id == user.id { return list }
+  fail calls.not_found("That list has been deleted, or isn't yours.")
+}

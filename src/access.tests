@@ -1,3 +1,4 @@
+import calls { Edit }
 import server/access_test { Customer }
 import server/scenarios { anonymous }
 import server/two_worlds
@@ -39,7 +40,8 @@ fn set_up_users(name: Str) -> Customer {
   expect signed_out.post("/_calls/sign_out", "").status() == 204
   (host, (leaver, leaver_id)) = (facilitator("host-{name}"), invited("left-{name}", :facilitator))
   questionnaire = Questionnaire { ..house_rules(), title: "The house of {name}" }
-  _ = host.send(Server.lists.create(questionnaire))
+  list_id = host.send(Server.lists.create(questionnaire))
+  _ = host.send(Server.lists.update(list_id, Edit.of(questionnaire, questionnaire)))
   _ = leaver.send(Server.lists.create(questionnaire))
   Customer {
     people: [host, copy user],

@@ -1,4 +1,5 @@
 // A facilitator's lists of ideas.
+import calls { Edit, Seen }
 import server/backend { Tx, User }
 import ../share/ideas { Questionnaire, Title }
 import ./access
@@ -14,6 +15,10 @@ export query mine(user: User, db: State) -> List<ListSummary> {
   })
 }
 
+export query one(user: User, db: State, id: Text) -> Questionnaire {
+  access.own_list(db, user, id).questionnaire
+}
+
 // Returns the new list's id.
 export mutation create(
   user: User,
@@ -25,4 +30,22 @@ export mutation create(
   id = tx.new_id()
   db.lists.insert(id, IdeaList { facilitator_id: user.id, questionnaire })
   id
+}
+
+export mutation update(
+  user: User,
+  edit db: State,
+  id: Text,
+  change: Edit<Questionnaire>,
+) -> Questionnaire {
+  list = access.own_list(db, user, id)
+  questionnaire = change.over(list.questionnaire)
+  db.lists.put(id, IdeaList { ..list, questionnaire })
+  questionnaire
+}
+
+export mutation delete(user: User, edit db: State, id: Text, seen: Seen<Questionnaire>) {
+  list = access.own_list(db, user, id)
+  seen.check_unchanged(list.questionnaire)
+  db.lists.remove(id)
 }

@@ -36,3 +36,85 @@ test "a member or a visitor can't write a list" with scenarios {
     expect anonymous().send(creating) fails e and e.kind is :signed_out
   })
 }
+
+test "a facilitator writes a list, edits it and deletes it" with scenarios, test_tabs {
+  play(() => {
+    tab = facilitator().open_tab("/")
+    tab.click("New list")
+    tab.type("Title", "Our shop")
+    tab.type("New ideas", "Open Sundays\n\n  Hire help \nSell online")
+    tab.click("Add to the list")
+    tab.click("Save the list")
+    expect tab.texts(css(".ideas span")) == ["Open Sundays", "Hire help", "Sell online"]
+    expect tab.has_text(css(".alert"), "needs at least 7 ideas")
+
+    tab.click("Edit")
+    tab.click("Remove idea 2")
+    tab.type("Detail of idea 2", "Just the mugs")
+    tab.type("Yeses", "1")
+    tab.type("Willings", "0")
+    tab.click("Save the list")
+    expect tab.texts(css(".ideas span")) == ["Open Sundays", "Sell online"]
+    expect tab.is_visible("Just the mugs") and tab.count(css(".alert")) == 0
+    expect tab.is_visible("2 ideas, with 1 yes and 0 willings each")
+
+    tab.click("Delete")
+    tab.click("Delete the list")
+    expect tab.address() == "/" and not tab.is_visible("Our shop")
+  })
+}
+
+test "ideas are put in order with the keys" with scenarios, test_tabs {
+  play(() => {
+    fay = facilitator()
+    tab = fay.open_tab("/lists/{fay.send(Server.lists.create(house_rules()))}/edit")
+    tab.press_in("Move Dinners", "space")
+    for key in ["down", "down", "space"] { tab.press(key) }
+    tab.click("Save the list")
+    expect tab.texts(css(".ideas span"))
+      == ["Garden", "Cat", "Dinners", "Parties", "Cleaner", "Piano"]
+  })
+}
+
+test "a mistake in a list is explained, and what was typed stays" with scenarios, test_tabs {
+  play(() => {
+    tab = facilitator().open_tab("/new-list")
+    tab.type("Title", "Our shop")
+    tab.type("New ideas", "a".repeat(121))
+    tab.click("Add to the list")
+    tab.type("Yeses", "0")
+    tab.click("Save the list")
+    expect tab.is_visible("Enter from 1 to 120 characters.")
+    expect tab.is_visible("Choose a number from 1 to 99.") and tab.value("Title") == "Our shop"
+  })
+}
+
+test "a list isn't edited or deleted by someone else, or from a screen that's behind"
+    with scenarios {
+  play(() => {
+    fay = facilitator()
+    id = fay.send(Server.lists.create(house_rules()))
+    renaming = Server.lists.update(id, Edit.of(house_rules(), Questionnaire { title: "Late" }))
+    deleting = Server.lists.delete(id, Seen.of(house_rules()))
+    gus = facilitator("gus")
+    expect gus.send(renaming) fails e and e.kind is :not_found
+    expect gus.send(deleting) fails e and e.kind is :not_found
+
+    _ = fay.send(Server.lists.update(id, Edit.of(house_rules(), Questionnaire { title: "First" })))
+    expect fay.send(renaming) fails e and e.code == "changed_elsewhere"
+    expect fay.send(deleting) fails e and e.code == "changed_elsewhere"
+  })
+}
+
+test "an unsaved list lasts through a reload, but not through Cancel" with scenarios, test_tabs {
+  play(() => {
+    tab = facilitator().open_tab("/new-list")
+    tab.type("New ideas", "Hire help")
+    tab.click("Add to the list")
+    tab.reload()
+    expect tab.value("Idea 1") == "Hire help"
+    tab.click("Cancel")
+    tab.click("New list")
+    expect tab.is_visible("Ideas (0)")
+  })
+}

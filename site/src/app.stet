@@ -5,6 +5,8 @@ import site
 import ./layout { Layout }
 import ./account_screen
 import ./home_screen
+import ./list_editor
+import ./list_screen
 import ./people_screen
 import ./reset_screens
 import ./welcome { Welcome }

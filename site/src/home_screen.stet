@@ -1,4 +1,5 @@
 // The first screen has a facilitator's lists.
+import icons { Icon }
 import ../../src/account
 import ../../src/lists { ListSummary }
 import ./layout { Shell }
@@ -15,6 +16,7 @@ view OwnLists(summaries: List<ListSummary>) {
   <section>
     <header>
       <h2>"Your lists"</h2>
+      <a class="button primary" href="/new-list"><Icon name={icons.plus}/>"New list"</a>
     </header>
     if summaries.is_empty() {
       <p class="empty">"Write a list of possibilities, and then invite pairs to answer it."</p>
@@ -26,8 +28,8 @@ view OwnLists(summaries: List<ListSummary>) {
 }
 
 view ListTile(list: ListSummary) {
-  <div class="card tile">
+  <a class="card tile" href="/lists/{list.id}">
     <h3>{list.title}</h3>
     <p class="muted">{list.idea_count.with_noun("idea", "ideas")}</p>
-  </div>
+  </a>
 }

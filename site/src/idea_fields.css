@@ -1,0 +1,2 @@
+.fields { flex: 1; display: grid; gap: 0.5rem; grid-template-columns: repeat(auto-fit, minmax(min(16rem, 100%), 1fr)) }
+.fields input { width: 100% }

@@ -1,0 +1,56 @@
+// One of a facilitator's lists.
+import calls
+import icons { Icon }
+import router
+import widgets/dialog
+import ../../share/ideas { Questionnaire }
+import ../../src/lists
+import ./layout { Shell }
+
+view ListScreen(id: Text) at "/lists/{id}" in Shell {
+  live questionnaire = await Server.lists.one(id)
+  live decision = calls.deciding_on(@questionnaire)
+
+  action delete() {
+    skip if running
+
+    if await dialog.confirm(
+      "Delete “{@questionnaire.title}”?",
+      accept: "Delete the list",
+      is_destructive: true,
+    ) {
+      await Server.lists.delete(id, @decision.seen)
+      router.push("/")
+    }
+  }
+
+  <title>{@questionnaire.title}</title>
+  <header>
+    <hgroup>
+      <h1>{@questionnaire.title}</h1>
+      <p>
+        "{@questionnaire.ideas.size.with_noun("idea", "ideas")}, with {@questionnaire.allowance()} each"
+      </p>
+    </hgroup>
+    <a class="button ghost" href="/lists/{id}/edit"><Icon name={icons.pencil}/>"Edit"</a>
+    <button class="ghost" on.click={delete()}><Icon name={icons.trash_2}/>"Delete"</button>
+  </header>
+  if not @questionnaire.forces_a_no() {
+    <p class="alert warning">{@questionnaire.why_too_short()}</p>
+  }
+  <Ideas questionnaire={@questionnaire}/>
+}
+
+view Ideas(questionnaire: Questionnaire) {
+  <section>
+    <h2>"Ideas"</h2>
+    if not questionnaire.introduction.is_blank() {
+      <p class="muted">{questionnaire.introduction}</p>
+    }
+    <ul class="list ideas">
+      for idea in questionnaire.ideas {
+        <li><div><span>{idea.title}</span><small>{idea.detail}</small></div></li>
+      }
+    </ul>
+  </section>
+}
