@@ -3,6 +3,7 @@ import calls { Edit, Seen }
 import server/backend { Tx, User }
 import ../share/ideas { Questionnaire, Title }
 import ./access
+import ./samples
 import ./state { IdeaList, State }
 
 pub data ListSummary { key id: Text, title: Text, idea_count: Int }
@@ -26,6 +27,14 @@ export mutation create(
   edit tx: Tx,
   questionnaire: Questionnaire,
 ) -> Text {
+  add(edit db, edit tx, user, questionnaire)
+}
+
+export mutation add_samples(user: User, edit db: State, edit tx: Tx) {
+  for sample in samples.all { _ = add(edit db, edit tx, user, sample) }
+}
+
+fn add(edit db: State, edit tx: Tx, user: User, questionnaire: Questionnaire) -> Text {
   access.check_facilitator(user)
   id = tx.new_id()
   db.lists.insert(id, IdeaList { facilitator_id: user.id, questionnaire })

@@ -118,3 +118,20 @@ test "an unsaved list lasts through a reload, but not through Cancel" with scena
     expect tab.is_visible("Ideas (0)")
   })
 }
+
+test "a facilitator starts from the samples, and copies one" with scenarios, test_tabs {
+  expect samples.all.all(sample => sample.forces_a_no())
+  play(() => {
+    tab = facilitator().open_tab("/")
+    tab.click("Start with two sample lists")
+    tab.click(css("h3", text: "New housemates"))
+    tab.click("Make a copy")
+    tab.click("Remove idea 1")
+    tab.click("Save the list")
+    tab.click("Home")
+    expect tab.texts(css(".tile h3"))
+      == ["New housemates (copy)", "New housemates", "Going into business"]
+    expect tab.texts(css(".tile p")) == ["13 ideas", "14 ideas", "12 ideas"]
+    expect joined("ann").send(Server.lists.add_samples()) fails e and e.kind is :forbidden
+  })
+}

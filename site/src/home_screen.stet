@@ -19,7 +19,10 @@ view OwnLists(summaries: List<ListSummary>) {
       <a class="button primary" href="/new-list"><Icon name={icons.plus}/>"New list"</a>
     </header>
     if summaries.is_empty() {
-      <p class="empty">"Write a list of possibilities, and then invite pairs to answer it."</p>
+      <div class="empty">
+        <p>"Write a list of possibilities, and then invite pairs to answer it."</p>
+        <button on.click={await Server.lists.add_samples()}>"Start with two sample lists"</button>
+      </div>
     }
     <div class="tiles">
       for list in summaries { <ListTile list={list}/> }

@@ -3,7 +3,7 @@ import calls
 import icons { Icon }
 import router
 import widgets/dialog
-import ../../share/ideas { Questionnaire }
+import ../../share/ideas { Questionnaire, Title }
 import ../../src/lists
 import ./layout { Shell }
 
@@ -24,6 +24,14 @@ view ListScreen(id: Text) at "/lists/{id}" in Shell {
     }
   }
 
+  action make_copy() {
+    skip if running
+
+    title = Title.of("{@questionnaire.title} (copy)") else @questionnaire.title
+    copy_id = await Server.lists.create(Questionnaire { ..@questionnaire, title })
+    router.push("/lists/{copy_id}/edit")
+  }
+
   <title>{@questionnaire.title}</title>
   <header>
     <hgroup>
@@ -33,6 +41,7 @@ view ListScreen(id: Text) at "/lists/{id}" in Shell {
       </p>
     </hgroup>
     <a class="button ghost" href="/lists/{id}/edit"><Icon name={icons.pencil}/>"Edit"</a>
+    <button class="ghost" on.click={make_copy()}><Icon name={icons.files}/>"Make a copy"</button>
     <button class="ghost" on.click={delete()}><Icon name={icons.trash_2}/>"Delete"</button>
   </header>
   if not @questionnaire.forces_a_no() {
