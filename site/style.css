@@ -11,8 +11,8 @@
 h1 { font-size: clamp(1.75rem, 4vw, 2.25rem); line-height: 1.15 }
 h2 { font-size: 1.4rem }
 h3 { font-size: 1.2rem; line-height: 1.25 }
+h1, h2, h3 { font-family: var(--font-heading); letter-spacing: -0.01em }
 h1, h2, h3, p { overflow-wrap: anywhere }
-.shell > main { max-width: 68rem }
 
 .tiles { display: grid; gap: 1rem; grid-template-columns: repeat(auto-fill, minmax(min(18rem, 100%), 1fr)) }
 .tile { display: flex; flex-direction: column; align-items: start; gap: 0.5rem; color: inherit; text-decoration: none }

@@ -1,0 +1,2 @@
+form { max-width: none }
+.stack { --gap: 0.75rem }
