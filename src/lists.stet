@@ -31,7 +31,7 @@ export mutation create(
 }
 
 export mutation add_samples(user: User, edit db: State, edit tx: Tx) {
-  for sample in samples.all { _ = add(edit db, edit tx, user, sample) }
+  for sample in samples.all() { _ = add(edit db, edit tx, user, sample) }
 }
 
 fn add(edit db: State, edit tx: Tx, user: User, questionnaire: Questionnaire) -> Text {

@@ -1,22 +1,24 @@
 // Lists that a facilitator can start from.
 import ../share/ideas { Idea, Questionnaire }
 
-pub const all: List<Questionnaire> = [
-  Questionnaire {
-    title: "Going into business",
-    introduction: "Some things are hard to propose first. Say what you'd really like from the first two years.",
-    ideas: ideas_in(business),
-    yeses: 3,
-    willings: 4,
-  },
-  Questionnaire {
-    title: "New housemates",
-    introduction: "What kind of home would you like this to be? Answer for yourself, and not for what you think they'll say.",
-    ideas: ideas_in(housemates),
-    yeses: 4,
-    willings: 4,
-  },
-]
+pub fn all() -> List<Questionnaire> {
+  [
+    Questionnaire {
+      title: "Going into business",
+      introduction: "Some things are hard to propose first. Say what you'd really like from the first two years.",
+      ideas: ideas_in(business),
+      yeses: 3,
+      willings: 4,
+    },
+    Questionnaire {
+      title: "New housemates",
+      introduction: "What kind of home would you like this to be? Answer for yourself, and not for what you think they'll say.",
+      ideas: ideas_in(housemates),
+      yeses: 4,
+      willings: 4,
+    },
+  ]
+}
 
 // Each line has an idea's title, and may have its detail after a bar.
 fn ideas_in(text: Str) -> List<Idea> {

@@ -1,0 +1,25 @@
+// The marks on a form, and the limits on them. A form has a mark for each of its list's ideas, in
+// the same order, which is none until the person has chosen.
+import ./ideas { Questionnaire }
+
+pub type Mark = yes | willing | no
+
+pub fn spent(marks: [Mark?], mark: Mark) -> Int { marks.count(it => it == some(mark)) }
+
+pub fn is_within_limits(marks: [Mark?], questionnaire: Questionnaire) -> Bool {
+  // The store's rules and the mutations both call this, so only this claim would notice a slip.
+  claim result
+    == (marks.size == questionnaire.ideas.size
+      and marks.count(it => it is some(:yes)) <= questionnaire.yeses
+      and marks.count(it => it is some(:willing)) <= questionnaire.willings)
+
+  marks.size == questionnaire.ideas.size
+    and spent(marks, :yes) <= questionnaire.yeses
+    and spent(marks, :willing) <= questionnaire.willings
+}
+
+pub fn is_complete(marks: [Mark?]) -> Bool {
+  claim result == not marks.has(none)
+
+  marks.all(mark => mark is not none)
+}
