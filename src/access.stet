@@ -3,7 +3,7 @@
 import calls
 import server/backend { User }
 import ./roles { Role }
-import ./state { IdeaList, State }
+import ./state { IdeaList, Pair, State }
 
 // ## Facilitators
 
@@ -26,4 +26,13 @@ pub fn own_list(db: State, user: User, id: Str) -> IdeaList {
   check_facilitator(user)
   if db.lists.get(id) is some(list) and list.facilitator_id == user.id { return list }
   fail calls.not_found("That list has been deleted, or isn't yours.")
+}
+
+// A facilitator who was in one of their own pairs would see more than who has finished.
+pub fn check_may_facilitate(user: User, pair: Pair) {
+  if pair.has(user.id) {
+    fail calls.invalid(
+      "You can't be in a pair on your own list. Ask another facilitator to invite you."
+    )
+  }
 }

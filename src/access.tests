@@ -1,8 +1,9 @@
-import calls { Edit }
+import calls { Edit, Seen }
 import server/access_test { Customer }
 import server/scenarios { anonymous }
 import server/two_worlds
 import ../share/ideas { Questionnaire }
+import ./invitations { inviting }
 import ./lists { facilitator, house_rules }
 import ./account { joined, signed_in }
 import ./main { play }
@@ -42,6 +43,11 @@ fn set_up_users(name: Str) -> Customer {
   questionnaire = Questionnaire { ..house_rules(), title: "The house of {name}" }
   list_id = host.send(Server.lists.create(questionnaire))
   _ = host.send(Server.lists.update(list_id, Edit.of(questionnaire, questionnaire)))
+  host.send(
+    Server.lists.delete(host.send(Server.lists.create(questionnaire)), Seen.of(questionnaire))
+  )
+  used_id = host.send(Server.lists.create(questionnaire))
+  _ = host.send(inviting(used_id, name, "mate-{name}"))
   _ = leaver.send(Server.lists.create(questionnaire))
   Customer {
     people: [host, copy user],
@@ -49,7 +55,7 @@ fn set_up_users(name: Str) -> Customer {
     staff_only: ["/_calls/people/*"],
     refused: [
       (signed_out, "/_calls/account/me"),
-      (user, "/_calls/lists/* except /_calls/lists/mine"),
+      (user, "/_calls/invitations/* /_calls/lists/* except /_calls/lists/mine"),
     ],
     leavers: [(leaver, admin.new_call(Server.people.set_disabled(leaver_id, true)))],
   }

@@ -47,14 +47,26 @@ export mutation update(
   id: Text,
   change: Edit<Questionnaire>,
 ) -> Questionnaire {
-  list = access.own_list(db, user, id)
+  list = unused_list(db, user, id)
   questionnaire = change.over(list.questionnaire)
   db.lists.put(id, IdeaList { ..list, questionnaire })
   questionnaire
 }
 
 export mutation delete(user: User, edit db: State, id: Text, seen: Seen<Questionnaire>) {
-  list = access.own_list(db, user, id)
+  list = unused_list(db, user, id)
   seen.check_unchanged(list.questionnaire)
   db.lists.remove(id)
+}
+
+// People mark the ideas as they were shown them, so a list that has a pair has to stay as it is.
+fn unused_list(db: State, user: User, id: Str) -> IdeaList {
+  list = access.own_list(db, user, id)
+  if db.pairs.count_by(it => it.list, id) > 0 {
+    fail calls.invalid(
+      "A pair has been invited to this list, so it can't change. Make a copy instead."
+    )
+  }
+
+  list
 }

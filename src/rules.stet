@@ -23,3 +23,31 @@ pub fn lists_are_own(before: State, after: State, tx: Tx) -> Bool {
       id => id == tx.user_id,
     )
 }
+
+pub fn lists_in_use_are_fixed(before: State, after: State) -> Bool {
+  after.lists.all_changes(before.lists, (id, old_list, _) => {
+    old_list is none or after.pairs.count_by(it => it.list, id) == 0
+  })
+}
+
+// ## Pairs
+
+pub fn pairs_are_fairly_invited(before: State, after: State, tx: Tx) -> Bool {
+  after.pairs.all_changes(before.pairs, (_, old_pair, new_pair) => {
+    (none, some(pair)) = (old_pair, new_pair) else return true
+    after.lists.get(pair.list_id) is some(list)
+      and list.facilitator_id == tx.user_id
+      and pair.first.person_id != tx.user_id
+      and pair.second.person_id != tx.user_id
+      and list.questionnaire.forces_a_no()
+  })
+}
+
+pub fn pairs_keep_their_people(before: State, after: State) -> Bool {
+  after.pairs.all_changes(before.pairs, (_, old_pair, new_pair) => {
+    (some(was), some(now)) = (old_pair, new_pair) else return true
+    now.list_id == was.list_id
+      and now.first.person_id == was.first.person_id
+      and now.second.person_id == was.second.person_id
+  })
+}

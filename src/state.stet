@@ -19,9 +19,43 @@ pub ListIndexes is store.Indexes<Text, IdeaList> {
   fn add_keys(edit self, _id: Text, list: IdeaList) { @facilitator.add(list.facilitator_id) }
 }
 
+// One person's place in a pair. The name and the address are those that the facilitator gave.
+pub data Seat { person_id: Text, name: UserName, email: Text, is_sealed: Bool = false }
+
+pub data Pair { list_id: Text, first: Seat, second: Seat, invited_at: Moment }
+  where first.person_id != second.person_id
+
+pub fn Pair.has(self, person_id: Str) -> Bool {
+  @first.person_id == person_id or @second.person_id == person_id
+}
+
+// This is the same whichever of the two was named first.
+pub fn Pair.list_and_people(self) -> (Text, Text, Text) {
+  (one, other) = (@first.person_id, @second.person_id)
+  if one < other { (@list_id, one, other) } else { (@list_id, other, one) }
+}
+
+pub data PairIndexes {
+  list: store.Index<Text>,
+  person: store.Index<Text>,
+  list_and_people: store.Index<(Text, Text, Text)>,
+}
+
+pub PairIndexes is store.Indexes<Text, Pair> {
+  fn add_keys(edit self, _id: Text, pair: Pair) {
+    @list.add(pair.list_id)
+    @person.add(pair.first.person_id)
+    @person.add(pair.second.person_id)
+
+    // A second round on the same list would be a way to probe the other's answers.
+    @list_and_people.add_unique(pair.list_and_people())
+  }
+}
+
 pub type State {
   pub names: store.Table<Text, UserName> = store.Table(),  // by account id
   pub lists: store.Table<Text, IdeaList, store.InMemory, ListIndexes> = store.Table(),
+  pub pairs: store.Table<Text, Pair, store.InMemory, PairIndexes> = store.Table(),
 }
 
 pub State is store.Tables
@@ -48,7 +82,7 @@ pub State is saved_state.Stored {
   // nothing is saved. One with a `proved require` is also proved for every mutation.
   fn rules(before: State, after: State, edit tx: saved_state.Tx) {
     // A new table won't compile until it's listed here, so that nobody forgets its rules.
-    State { names: _, lists: _ } = after
+    State { names: _, lists: _, pairs: _ } = after
 
     tx.guard_rule(
       "only a facilitator can set someone else's name",
@@ -62,5 +96,21 @@ pub State is saved_state.Stored {
     own_lists = rules.lists_are_own(before, after, tx)
     kept_own_lists = tx.keeps_rule("only its own facilitator changes a list", own_lists)
     proved require kept_own_lists
+
+    fixed_lists = rules.lists_in_use_are_fixed(before, after)
+    kept_fixed_lists =
+      tx.keeps_rule("a list doesn't change while a pair is invited to it", fixed_lists)
+    proved require kept_fixed_lists
+
+    fair_pairs = rules.pairs_are_fairly_invited(before, after, tx)
+    kept_fair_pairs = tx.keeps_rule(
+      "a facilitator invites two others to their own list, which forces a no",
+      fair_pairs,
+    )
+    proved require kept_fair_pairs
+
+    same_people = rules.pairs_keep_their_people(before, after)
+    kept_same_people = tx.keeps_rule("a pair keeps its list and its people", same_people)
+    proved require kept_same_people
   }
 }

@@ -6,10 +6,22 @@ fn list_by(facilitator_id: Str) -> IdeaList {
   IdeaList { facilitator_id, questionnaire: house_rules() }
 }
 
-// Fay has one list.
+fn pair_of(first: Str, second: Str, list_id: Str = "house") -> Pair {
+  Pair { list_id, first: seat_of(first), second: seat_of(second), invited_at: Moment.epoch() }
+}
+
+fn seat_of(person_id: Str) -> Seat { Seat { person_id, name: person_id, email: "" } }
+
+// Fay has two lists, and has invited Ann and Bo to one of them. The other has no ideas yet.
 fn sample_state() -> State {
   var sample = State {}
-  sample.lists.insert("unused", list_by("fay"))
+  sample.lists.insert("unused", IdeaList {
+    ..list_by("fay"),
+    questionnaire: Questionnaire { title: "Empty" },
+  })
+
+  sample.lists.insert("house", list_by("fay"))
+  sample.pairs.insert("pair", pair_of("ann", "bo"))
   sample
 }
 
@@ -45,4 +57,31 @@ test "only its own facilitator changes a list" {
   expect broken_by(other, db => db.lists.remove("unused")).contains(rule)
   expect broken_by(other, db => db.lists.put("unused", list_by(other))).contains(rule)
   expect broken_by(other, db => db.lists.put("new", list_by("fay"))).contains(rule)
+}
+
+test "a list doesn't change while a pair is invited to it" {
+  var changed = list_by("fay")
+  changed.questionnaire.yeses = 1
+  expect broken_by("fay", db => db.lists.put("house", changed)).contains("doesn't change")
+  expect broken_by("fay", db => db.lists.remove("house")).contains("doesn't change")
+}
+
+test "a facilitator invites two others to their own list, which forces a no" {
+  rule = "invites two others"
+  expect broken_by("fay", db => db.pairs.put("new", pair_of("ann", "cy"))) == ""
+  expect broken_by(each("gus", "ann"), db => db.pairs.put("new", pair_of("ann", "cy")))
+    .contains(rule)
+
+  unfair = each(
+    pair_of("fay", "cy"),
+    pair_of("cy", "fay"),
+    pair_of("ann", "cy", "unused"),
+    pair_of("ann", "cy", "gone"),
+  )
+  expect broken_by("fay", db => db.pairs.put("new", unfair)).contains(rule)
+}
+
+test "a pair keeps its list and its people" {
+  swapped = each(pair_of("ann", "cy"), pair_of("cy", "bo"), pair_of("ann", "bo", "unused"))
+  expect broken_by("fay", db => db.pairs.put("pair", swapped)).contains("keeps its list")
 }
