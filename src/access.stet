@@ -28,6 +28,11 @@ pub fn own_list(db: State, user: User, id: Str) -> IdeaList {
   fail calls.not_found("That list has been deleted, or isn't yours.")
 }
 
+pub fn pairs_on(db: State, user: User, list_id: Str) -> List<(Text, Pair)> {
+  _ = own_list(db, user, list_id)
+  db.pairs.all_with_key(it => it.list, list_id).to_list()
+}
+
 // A facilitator who was in one of their own pairs would see more than who has finished.
 pub fn check_may_facilitate(user: User, pair: Pair) {
   if pair.has(user.id) {

@@ -6,13 +6,24 @@ import ./access
 import ./samples
 import ./state { IdeaList, State }
 
-pub data ListSummary { key id: Text, title: Text, idea_count: Int }
+pub data ListSummary {
+  key id: Text,
+  title: Text,
+  idea_count: Int,
+  pair_count: Int,
+  finished_count: Int,
+}
 
 export query mine(user: User, db: State) -> List<ListSummary> {
-  access.own_lists(db, user).map(((id, list)) => ListSummary {
-    id,
-    title: list.questionnaire.title,
-    idea_count: list.questionnaire.ideas.size,
+  access.own_lists(db, user).map(((id, list)) => {
+    pairs = access.pairs_on(db, user, id)
+    ListSummary {
+      id,
+      title: list.questionnaire.title,
+      idea_count: list.questionnaire.ideas.size,
+      pair_count: pairs.size,
+      finished_count: pairs.count(((_, pair)) => pair.is_finished()),
+    }
   })
 }
 

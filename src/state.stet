@@ -29,6 +29,8 @@ pub fn Pair.has(self, person_id: Str) -> Bool {
   @first.person_id == person_id or @second.person_id == person_id
 }
 
+pub fn Pair.is_finished(self) -> Bool { @first.is_sealed and @second.is_sealed }
+
 // This is the same whichever of the two was named first.
 pub fn Pair.list_and_people(self) -> (Text, Text, Text) {
   (one, other) = (@first.person_id, @second.person_id)

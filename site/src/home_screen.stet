@@ -34,5 +34,12 @@ view ListTile(list: ListSummary) {
   <a class="card tile" href="/lists/{list.id}">
     <h3>{list.title}</h3>
     <p class="muted">{list.idea_count.with_noun("idea", "ideas")}</p>
+    if list.pair_count == 0 {
+      <span class="badge">"No pairs yet"</span>
+    } else {
+      <span class="badge" class.success={list.finished_count == list.pair_count}>
+        "{list.finished_count} of {list.pair_count.with_noun("pair", "pairs")} finished"
+      </span>
+    }
   </a>
 }

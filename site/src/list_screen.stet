@@ -5,11 +5,16 @@ import router
 import widgets/dialog
 import ../../share/ideas { Questionnaire, Title }
 import ../../src/lists
+import ../../src/pairs
+import ./invite_dialog { InviteDialog }
 import ./layout { Shell }
+import ./pairs_table { PairsTable }
 
 view ListScreen(id: Text) at "/lists/{id}" in Shell {
   live questionnaire = await Server.lists.one(id)
+  live invited = await Server.pairs.on_list(id)
   live decision = calls.deciding_on(@questionnaire)
+  var is_inviting = false
 
   action delete() {
     skip if running
@@ -40,13 +45,38 @@ view ListScreen(id: Text) at "/lists/{id}" in Shell {
         "{@questionnaire.ideas.size.with_noun("idea", "ideas")}, with {@questionnaire.allowance()} each"
       </p>
     </hgroup>
-    <a class="button ghost" href="/lists/{id}/edit"><Icon name={icons.pencil}/>"Edit"</a>
+    if @invited.is_empty() {
+      <a class="button ghost" href="/lists/{id}/edit"><Icon name={icons.pencil}/>"Edit"</a>
+      <button class="ghost" on.click={delete()}><Icon name={icons.trash_2}/>"Delete"</button>
+    }
     <button class="ghost" on.click={make_copy()}><Icon name={icons.files}/>"Make a copy"</button>
-    <button class="ghost" on.click={delete()}><Icon name={icons.trash_2}/>"Delete"</button>
+    <button
+      class="primary"
+      disabled={not @questionnaire.forces_a_no()}
+      on.click={@is_inviting = true}
+    >
+      <Icon name={icons.user_plus}/>"Invite a pair"
+    </button>
   </header>
   if not @questionnaire.forces_a_no() {
     <p class="alert warning">{@questionnaire.why_too_short()}</p>
   }
+  if @is_inviting {
+    <InviteDialog list_id={id} on.close={@is_inviting = false}/>
+  }
+  <section>
+    <hgroup>
+      <h2>"Pairs"</h2>
+      <p>"You see who has sealed, and never their answers or what they share."</p>
+    </hgroup>
+    if @invited.is_empty() {
+      <p class="empty">
+        "Nobody is invited yet. Check the ideas first, since inviting a pair fixes them."
+      </p>
+    } else {
+      <PairsTable rows={@invited}/>
+    }
+  </section>
   <Ideas questionnaire={@questionnaire}/>
 }
 

@@ -1,0 +1,1 @@
+.columns { --column-width: 11rem; --gap: 0.75rem }
