@@ -2,8 +2,10 @@
 // test the user themselves.
 import calls
 import server/backend { User }
+import server/private_rows
+import ../share/marks { Mark }
 import ./roles { Role }
-import ./state { IdeaList, Pair, State }
+import ./state { IdeaList, Pair, Seat, State }
 
 // ## Facilitators
 
@@ -40,4 +42,48 @@ pub fn check_may_facilitate(user: User, pair: Pair) {
       "You can't be in a pair on your own list. Ask another facilitator to invite you."
     )
   }
+}
+
+// ## The people in a pair
+
+// The user's place in a pair. Only this module can make one, so no export can skip the check, or
+// ask as someone else.
+pub check Place {
+  pub readonly pair_id: Text,
+  pub readonly pair: Pair,
+  pub readonly list: IdeaList,
+  person_id: Text,
+}
+
+pub fn place(db: State, user: User, pair_id: Str) -> Place {
+  claim if succeeds {
+    result.person_id == user.id
+      and db.pairs.row(pair_id) is some(saved)
+      and (saved.first.person_id == user.id or saved.second.person_id == user.id)
+  }
+
+  if db.pairs.get(pair_id) is some(pair) and pair.has(user.id) {
+    list = db.lists.get(pair.list_id) else panic("a list that has a pair is never deleted")
+    return Place { pair_id, pair, list, person_id: user.id }
+  }
+
+  fail calls.not_found("That invitation has been withdrawn, or is for someone else.")
+}
+
+pub fn Place.seat(self) -> Seat {
+  if @pair.first.person_id == @person_id { @pair.first } else { @pair.second }
+}
+
+pub fn Place.partner(self) -> Seat {
+  if @pair.first.person_id == @person_id { @pair.second } else { @pair.first }
+}
+
+pub fn own_marks(db: State, place: Place) -> List<Mark?> {
+  reader = private_rows.read_as(place.person_id)
+  if db.forms.get((place.pair_id, place.person_id)) is some(stored)
+      and stored.read(reader) is some(form) {
+    return form.marks
+  }
+
+  List.filled(place.list.questionnaire.ideas.size, none)
 }

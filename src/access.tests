@@ -8,6 +8,7 @@ import ./lists { facilitator, house_rules }
 import ./account { joined, signed_in }
 import ./main { play }
 import ./people { invited }
+import ./forms
 
 // This fails if a user can see or change what's another's, or use what's only for staff. It finds
 // each export by itself.
@@ -47,7 +48,8 @@ fn set_up_users(name: Str) -> Customer {
     Server.lists.delete(host.send(Server.lists.create(questionnaire)), Seen.of(questionnaire))
   )
   used_id = host.send(Server.lists.create(questionnaire))
-  _ = host.send(inviting(used_id, name, "mate-{name}"))
+  pair_id = host.send(inviting(used_id, name, "mate-{name}"))
+  user.send(Server.forms.mark(pair_id, 0, :yes))
   _ = leaver.send(Server.lists.create(questionnaire))
   Customer {
     people: [host, copy user],

@@ -20,7 +20,7 @@ pub Participant is fields.Fields
 pub Progress is fields.Fields
 pub Status is fields.Fields
 
-fn Participant.new(seat: Seat) -> Participant {
+pub fn Participant.new(seat: Seat) -> Participant {
   Participant { name: seat.name, email: seat.email, is_sealed: seat.is_sealed }
 }
 

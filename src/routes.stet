@@ -3,6 +3,7 @@ import server/backend
 import server/http
 import ./account
 import ./account_mail
+import ./forms
 import ./invitations
 import ./lists
 import ./pairs
@@ -20,6 +21,7 @@ pub fn config() -> http.Config {
 // A file's add_routes serves its queries and mutations.
 pub fn add(edit router: backend.Router) {
   account.add_routes(edit router)
+  forms.add_routes(edit router)
   invitations.add_routes(edit router)
   lists.add_routes(edit router)
   pairs.add_routes(edit router)

@@ -1,5 +1,7 @@
 // What each rule in `State.rules` means. Each function says whether a change keeps one of them.
+import server/private_rows
 import server/saved_state { Tx }
+import ../share/marks { is_within_limits }
 import ./roles { Role }
 import ./state { State }
 
@@ -49,5 +51,26 @@ pub fn pairs_keep_their_people(before: State, after: State) -> Bool {
     now.list_id == was.list_id
       and now.first.person_id == was.first.person_id
       and now.second.person_id == was.second.person_id
+  })
+}
+
+// ## Forms
+
+pub fn forms_are_own(before: State, after: State, tx: Tx) -> Bool {
+  after.forms.all_changes(before.forms, ((pair_id, person_id), _, new_form) => {
+    person_id == tx.user_id
+      and new_form?.owner == person_id
+      and after.pairs.get(pair_id) is some(pair)
+      and pair.has(person_id)
+  })
+}
+
+pub fn forms_are_within_limits(before: State, after: State) -> Bool {
+  after.forms.all_changes(before.forms, ((pair_id, _), _, new_form) => {
+    stored = new_form else return true
+    after.pairs.get(pair_id) is some(pair)
+      and after.lists.get(pair.list_id) is some(list)
+      and stored.read(private_rows.read_as(stored.owner)) is some(form)
+      and is_within_limits(form.marks, list.questionnaire)
   })
 }

@@ -1,9 +1,11 @@
 // What the server saves. rules.stet says how it may change. Rows are held in memory, and each
 // change is synced to a log on disk before the reply is sent.
 import server/members
+import server/private_rows { Private }
 import server/saved_state
 import server/store
 import ../share/ideas { Questionnaire }
+import ../share/marks { Mark }
 import ./roles { Role }
 import ./rules
 
@@ -54,10 +56,15 @@ pub PairIndexes is store.Indexes<Text, Pair> {
   }
 }
 
+pub data Form { marks: List<Mark?> }
+
 pub type State {
   pub names: store.Table<Text, UserName> = store.Table(),  // by account id
   pub lists: store.Table<Text, IdeaList, store.InMemory, ListIndexes> = store.Table(),
   pub pairs: store.Table<Text, Pair, store.InMemory, PairIndexes> = store.Table(),
+
+  // By pair and person, who is the owner. There's no row until they've marked something.
+  pub forms: store.Table<(Text, Text), Private<Form>> = store.Table(),
 }
 
 pub State is store.Tables
@@ -84,7 +91,7 @@ pub State is saved_state.Stored {
   // nothing is saved. One with a `proved require` is also proved for every mutation.
   fn rules(before: State, after: State, edit tx: saved_state.Tx) {
     // A new table won't compile until it's listed here, so that nobody forgets its rules.
-    State { names: _, lists: _, pairs: _ } = after
+    State { names: _, lists: _, pairs: _, forms: _ } = after
 
     tx.guard_rule(
       "only a facilitator can set someone else's name",
@@ -114,5 +121,13 @@ pub State is saved_state.Stored {
     same_people = rules.pairs_keep_their_people(before, after)
     kept_same_people = tx.keeps_rule("a pair keeps its list and its people", same_people)
     proved require kept_same_people
+
+    own_forms = rules.forms_are_own(before, after, tx)
+    kept_own_forms = tx.keeps_rule("only you can mark your form", own_forms)
+    proved require kept_own_forms
+
+    limits = rules.forms_are_within_limits(before, after)
+    kept_limits = tx.keeps_rule("nobody spends more yeses or willings than they have", limits)
+    proved require kept_limits
   }
 }

@@ -1,6 +1,7 @@
 // These tests break each rule on purpose. The mutations never do, so nothing else would notice if a
 // rule were weakened or removed.
 import ./lists { house_rules }
+import ./matching { marks_in }
 
 fn list_by(facilitator_id: Str) -> IdeaList {
   IdeaList { facilitator_id, questionnaire: house_rules() }
@@ -11,6 +12,10 @@ fn pair_of(first: Str, second: Str, list_id: Str = "house") -> Pair {
 }
 
 fn seat_of(person_id: Str) -> Seat { Seat { person_id, name: person_id, email: "" } }
+
+fn put_form(edit db: State, person_id: Str, letters: Str) {
+  db.forms.put(("pair", person_id), Private(person_id, Form { marks: marks_in(letters) }))
+}
 
 // Fay has two lists, and has invited Ann and Bo to one of them. The other has no ideas yet.
 fn sample_state() -> State {
@@ -84,4 +89,21 @@ test "a facilitator invites two others to their own list, which forces a no" {
 test "a pair keeps its list and its people" {
   swapped = each(pair_of("ann", "cy"), pair_of("cy", "bo"), pair_of("ann", "bo", "unused"))
   expect broken_by("fay", db => db.pairs.put("pair", swapped)).contains("keeps its list")
+}
+
+test "only you can mark your form" {
+  rule = "only you can mark"
+  expect broken_by("ann", db => put_form(edit db, "ann", "y-----")) == ""
+  expect broken_by(each("bo", "fay", "admin"), db => put_form(edit db, "ann", "y-----"))
+    .contains(rule)
+  expect broken_by("cy", db => put_form(edit db, "cy", "y-----")).contains(rule)
+
+  readable_by_bo = Private("bo", Form { marks: marks_in("y-----") })
+  expect broken_by("ann", db => db.forms.put(("pair", "ann"), readable_by_bo)).contains(rule)
+}
+
+test "nobody spends more yeses or willings than they have" {
+  expect broken_by("ann", db => put_form(edit db, "ann", "yyywwn")) == ""
+  letters = each("yyyynn", "wwwnnn", "nnnnn", "nnnnnnn")
+  expect broken_by("ann", db => put_form(edit db, "ann", letters)).contains("nobody spends")
 }

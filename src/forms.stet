@@ -1,0 +1,64 @@
+// A person's own form. Nothing here reads their partner's marks, so no reply can give those away.
+import calls
+import server/backend { User }
+import server/private_rows { Private }
+import ../share/ideas { Questionnaire }
+import ../share/marks { Mark, is_within_limits, spent }
+import ./access { Place }
+import ./account
+import ./pairs { Participant }
+import ./state { Form, State }
+
+pub data OwnForm {
+  questionnaire: Questionnaire,
+  facilitator: Text,
+  partner: Participant,
+  marks: List<Mark?>,
+  is_sealed: Bool,
+}
+
+// Here and below, `id` is the pair's.
+export query one(user: User, db: State, id: Text) -> OwnForm {
+  place = access.place(db, user, id)
+  OwnForm {
+    questionnaire: place.list.questionnaire,
+    facilitator: account.name_of(db, place.list.facilitator_id),
+    partner: Participant(place.partner()),
+    marks: access.own_marks(db, place),
+    is_sealed: place.seat().is_sealed,
+  }
+}
+
+export mutation mark(user: User, edit db: State, id: Text, position: Size, mark: Mark) {
+  place = unsealed_place(db, user, id)
+  var marks = access.own_marks(db, place)
+  if position >= marks.size { fail calls.invalid("That idea isn't on this list.") }
+
+  marks[position] = mark
+  save(edit db, user, place, marks)
+}
+
+export mutation mark_rest_no(user: User, edit db: State, id: Text) {
+  place = unsealed_place(db, user, id)
+  marks = access.own_marks(db, place).map(chosen => some(chosen else :no))
+  save(edit db, user, place, marks)
+}
+
+fn save(edit db: State, user: User, place: Place, take marks: List<Mark?>) {
+  questionnaire = place.list.questionnaire
+  if not is_within_limits(marks, questionnaire) {
+    kind = if spent(marks, :yes) > questionnaire.yeses { "yeses" } else { "willings" }
+    fail calls.invalid("You have no {kind} left to spend. Take one back from another idea first.")
+  }
+
+  db.forms.put((place.pair_id, user.id), Private(user.id, Form { marks }))
+}
+
+fn unsealed_place(db: State, user: User, id: Str) -> Place {
+  place = access.place(db, user, id)
+  if place.seat().is_sealed {
+    fail calls.forbidden("You've sealed this form, so it can't be changed.")
+  }
+
+  place
+}

@@ -1,0 +1,66 @@
+import tasks
+import server/scenarios { TestClient, anonymous, kill, start }
+import ./account { joined, signed_in }
+import ./invitations { House, house, inviting }
+import ./main { play }
+import ./matching { marks_in }
+
+pub fn fill(person: TestClient, id: Str, letters: Str) {
+  for position, chosen in marks_in(letters) {
+    if chosen is some(choice) { person.send(Server.forms.mark(id, position, choice)) }
+  }
+}
+
+pub fn marks_of(person: TestClient, id: Str) -> List<Mark?> {
+  person.send(Server.forms.one(id)).marks
+}
+
+test "each person has their own marks in each pair, which last through a restart" with scenarios {
+  play(() => {
+    House { fay, ann, bo, list_id, id } = house()
+    with_cy = fay.send(inviting(list_id, "Cy", "Ann"))
+    fill(ann, id, "yw-n--")
+    fill(bo, id, "-y--w-")
+    bo.send(Server.forms.mark_rest_no(id))
+    kill()
+    start([])
+    expect marks_of(ann, id) == marks_in("yw-n--") and marks_of(bo, id) == marks_in("nynnwn")
+    expect marks_of(ann, with_cy) == marks_in("------")
+  })
+}
+
+test "a mark past the limit is refused until another is taken back" with scenarios {
+  play(() => {
+    House { ann, id, .. } = house()
+    fill(ann, id, "yyyww-")
+    expect fill(ann, id, "-----y") fails e and e.message.starts_with("You have no yeses left")
+    expect fill(ann, id, "w-----") fails e and e.message.starts_with("You have no willings left")
+    expect fill(ann, id, "------n") fails e and e.message == "That idea isn't on this list."
+    fill(ann, id, "yn---y")
+    expect marks_of(ann, id) == marks_in("ynywwy")
+  })
+}
+
+test "of six yeses that are sent at once, three are saved" with scenarios {
+  play(() => {
+    simulate(only: [], () => {
+      House { ann, id, .. } = house()
+      replies = tasks.map_index(6, i => ann.post_call(Server.forms.mark(id, i, :yes)))
+      expect replies.count(reply => reply.status() == 200) == 3
+      expect marks_of(ann, id).count(it => it is some(:yes)) == 3
+    })
+  })
+}
+
+test "nobody outside a pair can open or mark its forms" with scenarios {
+  play(() => {
+    House { fay, id, .. } = house()
+    for outsider in [fay, joined("cy"), signed_in("admin")] {
+      expect outsider.send(Server.forms.one(id)) fails e and e.kind is :not_found
+      expect outsider.send(Server.forms.mark(id, 0, :yes)) fails e and e.kind is :not_found
+      expect outsider.send(Server.forms.mark_rest_no(id)) fails e and e.kind is :not_found
+    }
+
+    expect anonymous().send(Server.forms.one(id)) fails e and e.kind is :signed_out
+  })
+}
