@@ -4,6 +4,7 @@ import calls
 import server/backend { User }
 import server/private_rows
 import ../share/marks { Mark }
+import ./matching { Matches }
 import ./roles { Role }
 import ./state { IdeaList, Pair, Seat, State }
 
@@ -78,9 +79,19 @@ pub fn Place.partner(self) -> Seat {
   if @pair.first.person_id == @person_id { @pair.second } else { @pair.first }
 }
 
-pub fn own_marks(db: State, place: Place) -> List<Mark?> {
-  reader = private_rows.read_as(place.person_id)
-  if db.forms.get((place.pair_id, place.person_id)) is some(stored)
+pub fn own_marks(db: State, place: Place) -> List<Mark?> { marks_of(db, place, place.person_id) }
+
+// This is the only way to anything that depends on someone else's marks.
+pub fn shared_ideas(db: State, place: Place) -> Matches? {
+  claim (result is not none) == (place.pair.first.is_sealed and place.pair.second.is_sealed)
+
+  if not place.pair.is_finished() { return none }
+  matching.matches(own_marks(db, place), marks_of(db, place, place.partner().person_id))
+}
+
+fn marks_of(db: State, place: Place, person_id: Str) -> List<Mark?> {
+  reader = private_rows.read_as(person_id)
+  if db.forms.get((place.pair_id, person_id)) is some(stored)
       and stored.read(reader) is some(form) {
     return form.marks
   }

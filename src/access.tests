@@ -1,6 +1,6 @@
 import calls { Edit, Seen }
 import server/access_test { Customer }
-import server/scenarios { anonymous }
+import server/scenarios { TestClient, anonymous }
 import server/two_worlds
 import ../share/ideas { Questionnaire }
 import ./invitations { inviting }
@@ -38,27 +38,36 @@ test "only an admin can tell what a member's email address is" with scenarios {
 // This is called for each of two facilitators, on one server. If the test can't make an export
 // work, it prints a line to add here, and a release waits for that.
 fn set_up_users(name: Str) -> Customer {
-  (user, signed_out, admin) = (joined(name), joined("old-{name}"), signed_in("admin"))
+  (user, mate, signed_out) = (joined(name), joined("mate-{name}"), joined("old-{name}"))
   expect signed_out.post("/_calls/sign_out", "").status() == 204
-  (host, (leaver, leaver_id)) = (facilitator("host-{name}"), invited("left-{name}", :facilitator))
-  questionnaire = Questionnaire { ..house_rules(), title: "The house of {name}" }
-  list_id = host.send(Server.lists.create(questionnaire))
-  _ = host.send(Server.lists.update(list_id, Edit.of(questionnaire, questionnaire)))
-  host.send(
-    Server.lists.delete(host.send(Server.lists.create(questionnaire)), Seen.of(questionnaire))
-  )
-  used_id = host.send(Server.lists.create(questionnaire))
-  pair_id = host.send(inviting(used_id, name, "mate-{name}"))
-  user.send(Server.forms.mark(pair_id, 0, :yes))
-  _ = leaver.send(Server.lists.create(questionnaire))
+  (admin, host) = (signed_in("admin"), facilitator("host-{name}"))
+  (leaver, leaver_id) = invited("left-{name}", :facilitator)
+  _ = write_lists(leaver, name)
+  list_id = write_lists(host, name)
+
+  finished_id = host.send(inviting(list_id, name, "mate-{name}"))
+  for person in [copy user, copy mate] { forms.finish(person, finished_id, "ynnnnn") }
+  begun_id = host.send(inviting(list_id, name, "new-{name}"))
+  user.send(Server.forms.mark(begun_id, 0, :yes))
+
   Customer {
-    people: [host, copy user],
+    people: [host, copy user, mate],
     staff: [copy admin],
     staff_only: ["/_calls/people/*"],
-    refused: [
-      (signed_out, "/_calls/account/me"),
-      (user, "/_calls/invitations/* /_calls/lists/* except /_calls/lists/mine"),
-    ],
+    refused: [(signed_out, "/_calls/account/me"), (user, only_for_facilitators)],
     leavers: [(leaver, admin.new_call(Server.people.set_disabled(leaver_id, true)))],
   }
+}
+
+const only_for_facilitators =
+  "/_calls/invitations/* /_calls/pairs/* /_calls/lists/* except /_calls/lists/mine"
+
+// Edits one list and deletes another, and returns the id of a third.
+fn write_lists(host: TestClient, name: Str) -> Text {
+  var questionnaire = Questionnaire { ..house_rules(), title: "The house of {name}" }
+  questionnaire.ideas[0].title = "Dinners with {name}"
+  creating = Server.lists.create(questionnaire)
+  _ = host.send(Server.lists.update(host.send(creating), Edit.of(questionnaire, questionnaire)))
+  host.send(Server.lists.delete(host.send(creating), Seen.of(questionnaire)))
+  host.send(creating)
 }

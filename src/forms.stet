@@ -1,9 +1,9 @@
 // A person's own form. Nothing here reads their partner's marks, so no reply can give those away.
-import calls
+import calls { Seen }
 import server/backend { User }
 import server/private_rows { Private }
 import ../share/ideas { Questionnaire }
-import ../share/marks { Mark, is_within_limits, spent }
+import ../share/marks { Mark, is_complete, is_within_limits, spent }
 import ./access { Place }
 import ./account
 import ./pairs { Participant }
@@ -42,6 +42,29 @@ export mutation mark_rest_no(user: User, edit db: State, id: Text) {
   place = unsealed_place(db, user, id)
   marks = access.own_marks(db, place).map(chosen => some(chosen else :no))
   save(edit db, user, place, marks)
+}
+
+// `seen` keeps a screen that's behind from sealing marks that were changed on another device.
+export mutation seal(user: User, edit db: State, id: Text, seen: Seen<List<Mark?>>) {
+  place = unsealed_place(db, user, id)
+  marks = access.own_marks(db, place)
+  seen.check_unchanged(
+    marks,
+    message: "Your marks have changed since you reviewed them. Look them over again.",
+  )
+  if not is_complete(marks) {
+    fail calls.invalid("Mark every idea before you seal your form.")
+  }
+
+  save(edit db, user, place, marks)
+  var pair = place.pair
+  if pair.first.person_id == user.id {
+    pair.first.is_sealed = true
+  } else {
+    pair.second.is_sealed = true
+  }
+
+  db.pairs.put(id, pair)
 }
 
 fn save(edit db: State, user: User, place: Place, take marks: List<Mark?>) {

@@ -1,3 +1,4 @@
+import calls { ExportCall }
 import tasks
 import server/scenarios { TestClient, anonymous, kill, start }
 import ./account { joined, signed_in }
@@ -9,6 +10,15 @@ pub fn fill(person: TestClient, id: Str, letters: Str) {
   for position, chosen in marks_in(letters) {
     if chosen is some(choice) { person.send(Server.forms.mark(id, position, choice)) }
   }
+}
+
+pub fn sealing(id: Str, letters: Str) -> ExportCall<()> {
+  Server.forms.seal(id, Seen.of(marks_in(letters)))
+}
+
+pub fn finish(person: TestClient, id: Str, letters: Str) {
+  fill(person, id, letters)
+  person.send(sealing(id, letters))
 }
 
 pub fn marks_of(person: TestClient, id: Str) -> List<Mark?> {
@@ -59,8 +69,33 @@ test "nobody outside a pair can open or mark its forms" with scenarios {
       expect outsider.send(Server.forms.one(id)) fails e and e.kind is :not_found
       expect outsider.send(Server.forms.mark(id, 0, :yes)) fails e and e.kind is :not_found
       expect outsider.send(Server.forms.mark_rest_no(id)) fails e and e.kind is :not_found
+      expect outsider.send(sealing(id, "------")) fails e and e.kind is :not_found
     }
 
     expect anonymous().send(Server.forms.one(id)) fails e and e.kind is :signed_out
+  })
+}
+
+test "a form isn't sealed with a gap in it, or from a screen that's behind" with scenarios {
+  play(() => {
+    House { ann, id, .. } = house()
+    expect finish(ann, id, "ynnnn-") fails e and e.message.starts_with("Mark every idea")
+    fill(ann, id, "-----y")
+    expect ann.send(sealing(id, "ynnnnn")) fails e and e.message.contains("Look them over again")
+    expect not ann.send(Server.forms.one(id)).is_sealed
+  })
+}
+
+test "a sealed form can't be changed, even after a restart" with scenarios {
+  play(() => {
+    House { ann, bo, id, .. } = house()
+    for person in [ann, bo] {
+      finish(person, id, "ynnnnn")
+      kill()
+      start([])
+      expect fill(person, id, "-y----") fails e and e.message.starts_with("You've sealed this form")
+      expect person.send(Server.forms.mark_rest_no(id)) fails e and e.kind is :forbidden
+      expect marks_of(person, id) == marks_in("ynnnnn")
+    }
   })
 }

@@ -1,9 +1,9 @@
 // What each rule in `State.rules` means. Each function says whether a change keeps one of them.
 import server/private_rows
 import server/saved_state { Tx }
-import ../share/marks { is_within_limits }
+import ../share/marks { is_complete, is_within_limits }
 import ./roles { Role }
-import ./state { State }
+import ./state { Seat, State }
 
 fn is_by_facilitator(tx: Tx) -> Bool { tx.role >= Role.facilitator.rank() }
 
@@ -73,4 +73,40 @@ pub fn forms_are_within_limits(before: State, after: State) -> Bool {
       and stored.read(private_rows.read_as(stored.owner)) is some(form)
       and is_within_limits(form.marks, list.questionnaire)
   })
+}
+
+// ## Seals
+
+pub fn seals_are_own(before: State, after: State, tx: Tx) -> Bool {
+  after.pairs.all_changes(before.pairs, (id, old_pair, new_pair) => {
+    pair = new_pair else return true
+    (not pair.first.is_sealed
+        or old_pair?.first.is_sealed == true
+        or may_seal(after, tx, id, pair.first))
+      and (not pair.second.is_sealed
+        or old_pair?.second.is_sealed == true
+        or may_seal(after, tx, id, pair.second))
+  })
+}
+
+fn may_seal(db: State, tx: Tx, pair_id: Str, seat: Seat) -> Bool {
+  seat.person_id == tx.user_id
+    and db.forms.get((pair_id, seat.person_id)) is some(stored)
+    and stored.read(private_rows.read_as(seat.person_id)) is some(form)
+    and is_complete(form.marks)
+}
+
+pub fn seals_are_final(before: State, after: State) -> Bool {
+  seals_stay = after.pairs.all_changes(before.pairs, (_, old_pair, new_pair) => {
+    pair = old_pair else return true
+    (not pair.first.is_sealed or new_pair?.first.is_sealed == true)
+      and (not pair.second.is_sealed or new_pair?.second.is_sealed == true)
+  })
+
+  marks_stay = after.forms.all_changes(before.forms, ((pair_id, person_id), _, _) => {
+    pair = before.pairs.get(pair_id) else return true
+    not pair.is_sealed_by(person_id)
+  })
+
+  seals_stay and marks_stay
 }

@@ -31,6 +31,11 @@ pub fn Pair.has(self, person_id: Str) -> Bool {
   @first.person_id == person_id or @second.person_id == person_id
 }
 
+pub fn Pair.is_sealed_by(self, person_id: Str) -> Bool {
+  (@first.person_id == person_id and @first.is_sealed)
+    or (@second.person_id == person_id and @second.is_sealed)
+}
+
 pub fn Pair.is_finished(self) -> Bool { @first.is_sealed and @second.is_sealed }
 
 // This is the same whichever of the two was named first.
@@ -129,5 +134,15 @@ pub State is saved_state.Stored {
     limits = rules.forms_are_within_limits(before, after)
     kept_limits = tx.keeps_rule("nobody spends more yeses or willings than they have", limits)
     proved require kept_limits
+
+    own_seals = rules.seals_are_own(before, after, tx)
+    kept_own_seals =
+      tx.keeps_rule("only you can seal your form, once every idea has a mark", own_seals)
+    proved require kept_own_seals
+
+    final_seals = rules.seals_are_final(before, after)
+    kept_final_seals =
+      tx.keeps_rule("a sealed form is never reopened, changed or erased", final_seals)
+    proved require kept_final_seals
   }
 }

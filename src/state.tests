@@ -17,8 +17,14 @@ fn put_form(edit db: State, person_id: Str, letters: Str) {
   db.forms.put(("pair", person_id), Private(person_id, Form { marks: marks_in(letters) }))
 }
 
+fn seal(edit db: State, person_id: Str) {
+  _ = db.pairs.update("pair", pair => {
+    if person_id == "ann" { pair.first.is_sealed = true } else { pair.second.is_sealed = true }
+  })
+}
+
 // Fay has two lists, and has invited Ann and Bo to one of them. The other has no ideas yet.
-fn sample_state() -> State {
+fn sample_state(sealed_by: [Str]) -> State {
   var sample = State {}
   sample.lists.insert("unused", IdeaList {
     ..list_by("fay"),
@@ -27,6 +33,11 @@ fn sample_state() -> State {
 
   sample.lists.insert("house", list_by("fay"))
   sample.pairs.insert("pair", pair_of("ann", "bo"))
+  for person_id in sealed_by {
+    put_form(edit sample, person_id, "ynnnnn")
+    seal(edit sample, person_id)
+  }
+
   sample
 }
 
@@ -38,7 +49,10 @@ table role_of(user_id: Str) -> Role {
 
 // Returns the name of the first rule that `user_id` would break by this edit, or "" for none.
 fn broken_by(user_id: Str, make_edit: fn(edit State)) -> Text {
-  before = sample_state()
+  broken_from(sample_state([]), user_id, make_edit)
+}
+
+fn broken_from(before: State, user_id: Str, make_edit: fn(edit State)) -> Text {
   var after = copy before
   var tx = saved_state.fake_tx(user_id, Moment.epoch(), role_of(user_id).rank())
   make_edit(edit after)
@@ -106,4 +120,34 @@ test "nobody spends more yeses or willings than they have" {
   expect broken_by("ann", db => put_form(edit db, "ann", "yyywwn")) == ""
   letters = each("yyyynn", "wwwnnn", "nnnnn", "nnnnnnn")
   expect broken_by("ann", db => put_form(edit db, "ann", letters)).contains("nobody spends")
+}
+
+test "only you can seal your form, once every idea has a mark" {
+  (rule, person) = ("only you can seal", each("ann", "bo"))
+  expect broken_by(person, db => {
+    put_form(edit db, person, "ynnnnn")
+    seal(edit db, person)
+  }) == ""
+
+  expect broken_by(person, db => {
+    put_form(edit db, person, "ynnnn-")
+    seal(edit db, person)
+  }).contains(rule)
+
+  expect broken_by(person, db => seal(edit db, person)).contains(rule)
+
+  var complete = sample_state([])
+  put_form(edit complete, person, "ynnnnn")
+  expect broken_from(complete, "fay", db => seal(edit db, person)).contains(rule)
+}
+
+test "a sealed form is never reopened, changed or erased" {
+  (rule, person) = ("never reopened", each("ann", "bo"))
+  sealed = sample_state([person])
+  expect broken_from(sealed, person, db => put_form(edit db, person, "nynnnn")).contains(rule)
+  expect broken_from(sealed, person, db => db.pairs.put("pair", pair_of("ann", "bo")))
+    .contains(rule)
+  expect broken_from(sealed, "fay", db => db.pairs.remove("pair")).contains(rule)
+  expect broken_from(sealed, each("fay", "ann", "bo"), db => db.forms.remove(("pair", person)))
+    != ""
 }
