@@ -4,6 +4,22 @@ import ./ideas { Questionnaire }
 
 pub type Mark = yes | willing | no
 
+pub table Mark.label(self) -> Str {
+  :yes     => "Yes"
+  :willing => "Willing"
+  :no      => "No"
+}
+
+pub table Mark.plural(self) -> Str {
+  :yes     => "yeses"
+  :willing => "willings"
+  :no      => "noes"
+}
+
+pub fn overspent_message(mark: Mark) -> Text {
+  "You have no {mark.plural()} left to spend. Take one back from another idea first."
+}
+
 pub fn spent(marks: [Mark?], mark: Mark) -> Int { marks.count(it => it == some(mark)) }
 
 pub fn is_within_limits(marks: [Mark?], questionnaire: Questionnaire) -> Bool {

@@ -3,7 +3,7 @@ import calls { Seen }
 import server/backend { User }
 import server/private_rows { Private }
 import ../share/ideas { Questionnaire }
-import ../share/marks { Mark, is_complete, is_within_limits, spent }
+import ../share/marks { Mark, is_complete, is_within_limits, overspent_message, spent }
 import ./access { Place }
 import ./account
 import ./pairs { Participant }
@@ -70,8 +70,8 @@ export mutation seal(user: User, edit db: State, id: Text, seen: Seen<List<Mark?
 fn save(edit db: State, user: User, place: Place, take marks: List<Mark?>) {
   questionnaire = place.list.questionnaire
   if not is_within_limits(marks, questionnaire) {
-    kind = if spent(marks, :yes) > questionnaire.yeses { "yeses" } else { "willings" }
-    fail calls.invalid("You have no {kind} left to spend. Take one back from another idea first.")
+    overspent: Mark = if spent(marks, :yes) > questionnaire.yeses { :yes } else { :willing }
+    fail calls.invalid(overspent_message(overspent))
   }
 
   db.forms.put((place.pair_id, user.id), Private(user.id, Form { marks }))

@@ -1,6 +1,7 @@
 import calls { ExportCall }
 import tasks
-import server/scenarios { TestClient, anonymous, kill, start }
+import test_tabs { BrowserTab, css }
+import server/scenarios { TestClient, anonymous, kill, start, wait }
 import ./account { joined, signed_in }
 import ./invitations { House, house, inviting }
 import ./main { play }
@@ -97,5 +98,58 @@ test "a sealed form can't be changed, even after a restart" with scenarios {
       expect person.send(Server.forms.mark_rest_no(id)) fails e and e.kind is :forbidden
       expect marks_of(person, id) == marks_in("ynnnnn")
     }
+  })
+}
+
+// ## Through the page
+
+fn tally(tab: BrowserTab) -> List<Text> { tab.texts(css(".tally strong")) }
+
+fn pressed(tab: BrowserTab) -> List<Text> { tab.texts(css("[aria-pressed=true]")) }
+
+test "the form counts what's left to spend, and says when there's none" with scenarios, test_tabs {
+  play(() => {
+    House { ann, id, .. } = house()
+    tab = ann.open_tab("/pairs/{id}")
+    expect tab.is_visible("With Bo (bo@example.com), invited by Fay")
+    expect tally(tab) == ["3 yeses left", "2 willings left", "0 of 6 marked"]
+
+    for choice in ["Yes: Garden", "Willing: Dinners", "Willing: Cat", "Yes: Piano"] {
+      tab.click(choice)
+    }
+
+    expect tally(tab) == ["1 yes left", "0 willings left", "4 of 6 marked"]
+    expect tab.count(css(".coin")) == 5 and tab.count(css(".kept")) == 1
+    expect tab.count(css(".spent")) == 4 and tab.count(css(".mark-yes.spent")) == 0
+
+    tab.click("Willing: Parties")
+    expect tab.has_text(css("body"), "You have no willings left to spend.")
+    tab.click("Say no to the 2 left")
+    tab.reload()
+    expect pressed(tab) == ["Willing", "Yes", "Willing", "No", "No", "Yes"]
+  })
+}
+
+test "a mark is saved whatever the network does" with scenarios, test_tabs {
+  play(() => {
+    House { ann, id, .. } = house()
+    tab = ann.open_tab("/pairs/{id}")
+    tab.set_network(each(:lost_request(1), :lost_reply(1), :repeat(5s)))
+    tab.click("Yes: Cat")
+    tab.click("No: Cat")
+    wait(45s)
+    expect marks_of(ann, id) == marks_in("--n---") and pressed(tab) == ["No"]
+  })
+}
+
+test "a mark shows at once, and goes back if it can't be saved" with scenarios, test_tabs {
+  play(() => {
+    House { ann, id, .. } = house()
+    tab = ann.open_tab("/pairs/{id}")
+    tab.set_network(:offline)
+    tab.click("Yes: Cat")
+    expect pressed(tab) == ["Yes"] and tally(tab)[0] == "2 yeses left"
+    wait(1m)
+    expect pressed(tab).is_empty() and tab.has_text(css("body"), "The server can't be reached")
   })
 }

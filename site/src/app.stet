@@ -7,6 +7,7 @@ import ./account_screen
 import ./home_screen
 import ./list_editor
 import ./list_screen
+import ./pair_screen
 import ./people_screen
 import ./reset_screens
 import ./welcome { Welcome }

@@ -1,0 +1,19 @@
+.answering { display: grid; gap: 1.5rem 3rem; align-items: start }
+.sheet { display: flex; flex-direction: column; gap: 1rem; min-width: 0 }
+
+.idea { flex-wrap: wrap; gap: 0.5rem 1rem; padding-block: 0.875rem }
+.words { flex: 1 1 16rem }
+.choices { display: flex; gap: 0.375rem }
+.choices button { min-width: 4.25rem; min-height: 2.5rem; border: 1px solid var(--input); border-radius: 2rem; background: var(--card); scroll-margin-top: 9rem }
+.choices button:hover { border-color: var(--mark); box-shadow: 0 0 0 1px var(--mark) }
+.choices button[aria-pressed=true] { border-color: var(--mark); background: var(--mark); color: var(--on-mark); font-weight: 700 }
+.choices .spent { border-style: dashed; background: none; color: var(--muted-foreground) }
+
+@media (width >= 60rem) {
+  .answering { grid-template-columns: 1fr 19rem }
+  .sheet { order: -1 }
+}
+
+@media (width < 36rem) {
+  .choices, .choices button { flex: 1 1 100% }
+}

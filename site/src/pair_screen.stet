@@ -1,0 +1,16 @@
+// What one of a pair sees.
+import ../../src/forms
+import ./answering { Answering }
+import ./layout { Shell }
+
+view PairScreen(id: Text) at "/pairs/{id}" in Shell {
+  live own = await Server.forms.one(id)
+
+  <title>{@own.questionnaire.title}</title>
+  <hgroup>
+    <h1>{@own.questionnaire.title}</h1>
+    // The facilitator chose the name, so only the address shows who the partner really is.
+    <p>"With {@own.partner.name} ({@own.partner.email}), invited by {@own.facilitator}"</p>
+  </hgroup>
+  <Answering id={id} own={@own}/>
+}
