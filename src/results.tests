@@ -1,5 +1,6 @@
 import tasks
-import server/scenarios
+import test_tabs { css }
+import server/scenarios { becomes_true, wait }
 import ./account { joined, signed_in }
 import ./forms { fill, finish, sealing }
 import ./invitations { House, house, inviting }
@@ -65,5 +66,66 @@ test "a seal is saved once, even if the server crashes or its disk fails" with s
     _ = simulate(() => same_call.post_call(sealing(id, "wnnnnn")))
     same_call.send(sealing(id, "wnnnnn"))
     expect titles(ann.send(Server.results.one(id))) == ([], ["Dinners"])
+  })
+}
+
+// ## Through the page
+
+test "Ann seals and waits, and sees the double yeses first once Bo has sealed"
+    with scenarios, test_tabs {
+  play(() => {
+    House { fay, ann, bo, list_id, id } = house()
+    fill(ann, id, "ywyywn")
+    (tab, desk) = (ann.open_tab("/pairs/{id}"), fay.open_tab("/lists/{list_id}"))
+    tab.click("Review and seal")
+    expect tab.texts(css("dialog dt, dialog dd p"))
+      == ["Yes", "Dinners", "Cat", "Parties", "Willing", "Garden", "Cleaner", "No", "1 idea"]
+    tab.click("Seal my form")
+    expect tab.is_visible("Sealed. Now it's up to Bo.") and not tab.is_visible("Yes: Cat")
+    expect becomes_true(2s, () => desk.texts(css(".person > div")) == ["Ann Sealed", "Bo Not yet"])
+    expect desk.texts(css("td .status")) == ["Answering"]
+
+    finish(bo, id, "wyynwy")
+    expect becomes_true(2s, () => tab.is_visible("You and Bo share 3 ideas"))
+    expect tab.texts(css("section h2, section h3"))
+      == ["You both said yes", "Cat", "One said yes, and the other is willing", "Dinners", "Garden"]
+    expect not tab.is_visible("Parties")
+    expect becomes_true(2s, () => desk.texts(css("td .status")) == ["Finished"])
+    desk.click("Home")
+    expect desk.is_visible("1 of 1 pair finished")
+  })
+}
+
+test "a pair that shares nothing is told so, even if the seal's reply is lost"
+    with scenarios, test_tabs {
+  play(() => {
+    House { ann, bo, id, .. } = house()
+    finish(ann, id, "ywnnnn")
+    tab = bo.open_tab("/pairs/{id}")
+    expect tab.is_disabled("Review and seal")
+    for step in ["Willing: Garden", "Yes: Cat", "Say no to the 4 left", "Review and seal"] {
+      tab.click(step)
+    }
+
+    expect tab.is_visible("You have 2 yeses left, which you needn't spend.")
+    tab.set_network(:lost_reply(1))
+    tab.click("Seal my form")
+    expect becomes_true(30s, () => tab.is_visible("No shared ideas this time"))
+    wait(1m)
+    expect not tab.has_text(css("body"), "can't be changed")
+  })
+}
+
+test "marks that change on the phone aren't sealed unseen on the laptop" with scenarios, test_tabs {
+  play(() => {
+    House { ann, id, .. } = house()
+    fill(ann, id, "ynnnnn")
+    laptop = ann.open_tab("/pairs/{id}")
+    laptop.click("Review and seal")
+    laptop.hide()
+    fill(ann, id, "-----y")
+    laptop.show()
+    laptop.click("Seal my form")
+    expect not ann.send(Server.forms.one(id)).is_sealed and laptop.has_text(css("dialog"), "Piano")
   })
 }

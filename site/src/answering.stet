@@ -4,6 +4,7 @@ import ../../share/ideas { Idea }
 import ../../share/marks { Mark, is_within_limits, overspent_message }
 import ../../src/forms { OwnForm }
 import ./how_it_works { HowItWorks }
+import ./review { SealDialog }
 import ./tally { Tally }
 
 pub view Answering(id: Text, own: OwnForm) {
@@ -18,6 +19,7 @@ pub view Answering(id: Text, own: OwnForm) {
   }
 
   live unmarked = @marks.count(mark => mark is none)
+  var is_reviewing = false
 
   fn can_afford(position: Size, mark: Mark) -> Bool {
     var wanted = copy @marks
@@ -55,10 +57,16 @@ pub view Answering(id: Text, own: OwnForm) {
               "Say no to the {@unmarked} left"
             </button>
           }
+          <button class="primary" disabled={@unmarked > 0} on.click={@is_reviewing = true}>
+            "Review and seal"
+          </button>
         </div>
       </div>
     </div>
   </div>
+  if @is_reviewing {
+    <SealDialog id={id} own={OwnForm { ..own, marks: @marks }} on.close={@is_reviewing = false}/>
+  }
 }
 
 view IdeaRow(idea: Idea, chosen: Mark?, affordable: List<Mark>, on.choose: Mark) {

@@ -1,10 +1,13 @@
 // What one of a pair sees.
 import ../../src/forms
+import ../../src/results
 import ./answering { Answering }
 import ./layout { Shell }
+import ./sealed { Sealed }
 
 view PairScreen(id: Text) at "/pairs/{id}" in Shell {
   live own = await Server.forms.one(id)
+  live shared = await Server.results.one(id)
 
   <title>{@own.questionnaire.title}</title>
   <hgroup>
@@ -12,5 +15,9 @@ view PairScreen(id: Text) at "/pairs/{id}" in Shell {
     // The facilitator chose the name, so only the address shows who the partner really is.
     <p>"With {@own.partner.name} ({@own.partner.email}), invited by {@own.facilitator}"</p>
   </hgroup>
-  <Answering id={id} own={@own}/>
+  if @own.is_sealed {
+    <Sealed own={@own} shared={@shared}/>
+  } else {
+    <Answering id={id} own={@own}/>
+  }
 }

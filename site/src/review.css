@@ -1,0 +1,1 @@
+.own-marks { display: grid; grid-template-columns: auto 1fr; align-items: start; gap: 0.75rem 1rem }

@@ -1,0 +1,11 @@
+.banner { --overlap-width: 6rem; display: grid; justify-items: center; gap: 0.625rem; padding: 2rem 1rem; border-radius: calc(var(--radius) * 2); background: var(--secondary); text-align: center }
+.banner h2 { font-size: 1.75rem }
+.double .tile { border-color: var(--primary); background: var(--selected) }
+.double h3 { color: var(--primary-text) }
+summary { color: var(--muted-foreground) }
+details[open] summary { margin-bottom: 1rem }
+
+@media print {
+  details, button { display: none }
+  .tile { break-inside: avoid }
+}
