@@ -71,6 +71,11 @@ pub fn place(db: State, user: User, pair_id: Str) -> Place {
   fail calls.not_found("That invitation has been withdrawn, or is for someone else.")
 }
 
+// Newest first.
+pub fn places(db: State, user: User) -> List<Place> {
+  db.pairs.all_with_key(it => it.person, user.id).reversed().keys().map(id => place(db, user, id))
+}
+
 pub fn Place.seat(self) -> Seat {
   if @pair.first.person_id == @person_id { @pair.first } else { @pair.second }
 }

@@ -9,6 +9,42 @@ import ./account
 import ./pairs { Participant }
 import ./state { Form, State }
 
+pub type Stage = to_answer | waiting | revealed
+
+pub data FormSummary {
+  key id: Text,
+  title: Text,
+  partner: Participant,
+  stage: Stage,
+  marked_count: Int,
+  idea_count: Int,
+}
+
+// Those that are still to be answered come first.
+export query mine(user: User, db: State) -> List<FormSummary> {
+  var summaries = access.places(db, user).map(place => summary(db, place))
+  summaries.sort_by(it => it.stage is not :to_answer)
+  summaries
+}
+
+fn summary(db: State, place: Place) -> FormSummary {
+  marks = access.own_marks(db, place)
+  FormSummary {
+    id: place.pair_id,
+    title: place.list.questionnaire.title,
+    partner: Participant(place.partner()),
+    stage: stage(place.seat().is_sealed, place.partner().is_sealed),
+    marked_count: marks.count(chosen => chosen is not none),
+    idea_count: marks.size,
+  }
+}
+
+table stage(is_sealed: Bool, is_partner_sealed: Bool) -> Stage {
+  false | _     => :to_answer
+  true  | false => :waiting
+  true  | true  => :revealed
+}
+
 pub data OwnForm {
   questionnaire: Questionnaire,
   facilitator: Text,

@@ -153,3 +153,23 @@ test "a mark shows at once, and goes back if it can't be saved" with scenarios, 
     expect pressed(tab).is_empty() and tab.has_text(css("body"), "The server can't be reached")
   })
 }
+
+test "the first screen says where each invitation stands, with open ones first"
+    with scenarios, test_tabs {
+  play(() => {
+    House { fay, ann, bo, list_id, id } = house()
+    cy = joined("Cy")
+    expect cy.open_tab("/").has_text(css(".empty"), "Nothing yet.")
+    with_cy = fay.send(inviting(list_id, "Cy", "Ann"))
+    finish(ann, fay.send(inviting(list_id, "Ann", "Di")), "nnnnnn")
+    for person in [copy ann, cy] { finish(person, with_cy, "nnnnnn") }
+    finish(bo, id, "nnnnnn")
+    fill(ann, id, "y--n--")
+
+    tab = ann.open_tab("/")
+    expect tab.texts(css(".tile p")) == ["With Bo, who has sealed", "With Di", "With Cy"]
+    expect tab.texts(css(".tile .badge"))
+      == ["Your turn: 2 of 6 marked", "Sealed, and waiting", "See what you share"]
+    expect not tab.is_visible("New list") and not tab.is_visible("People")
+  })
+}
