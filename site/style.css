@@ -13,6 +13,7 @@ h2 { font-size: 1.4rem }
 h3 { font-size: 1.2rem; line-height: 1.25 }
 h1, h2, h3 { font-family: var(--font-heading); letter-spacing: -0.01em }
 h1, h2, h3, p { overflow-wrap: anywhere }
+.flow > section { border-top: 1px solid var(--border); padding-top: 1.25rem }
 
 .mark-yes { --mark: var(--primary); --on-mark: var(--primary-foreground) }
 .mark-willing { --mark: #e8b04b; --on-mark: #33230a }
@@ -20,6 +21,7 @@ h1, h2, h3, p { overflow-wrap: anywhere }
 
 .tiles { display: grid; gap: 1rem; grid-template-columns: repeat(auto-fill, minmax(min(18rem, 100%), 1fr)) }
 .tile { display: flex; flex-direction: column; align-items: start; gap: 0.5rem; color: inherit; text-decoration: none }
+.tile > * { margin: 0 }
 a.tile:hover { border-color: var(--primary); background: var(--muted) }
 
 .sign-in { width: 100%; max-width: 24rem; margin-inline: auto }

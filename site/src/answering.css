@@ -1,10 +1,11 @@
 .answering { display: grid; gap: 1.5rem 3rem; align-items: start }
 .sheet { display: flex; flex-direction: column; gap: 1rem; min-width: 0 }
 
-.idea { flex-wrap: wrap; gap: 0.5rem 1rem; padding-block: 0.875rem }
+.idea { flex-wrap: wrap; align-items: center; gap: 0.5rem 1rem; padding-block: 0.875rem }
 .words { flex: 1 1 16rem }
-.choices { display: flex; gap: 0.375rem }
-.choices button { min-width: 4.25rem; min-height: 2.5rem; border: 1px solid var(--input); border-radius: 2rem; background: var(--card); scroll-margin-top: 9rem }
+.words > * { margin: 0 }
+.choices { flex: none; display: flex; gap: 0.375rem }
+.choices button { width: 5rem; min-height: 2.5rem; border: 1px solid var(--input); border-radius: 2rem; background: var(--card); scroll-margin-top: 9rem }
 .choices button:hover { border-color: var(--mark); box-shadow: 0 0 0 1px var(--mark) }
 .choices button[aria-pressed=true] { border-color: var(--mark); background: var(--mark); color: var(--on-mark); font-weight: 700 }
 .choices .spent { border-style: dashed; background: none; color: var(--muted-foreground) }

@@ -6,8 +6,9 @@ import ../../src/pairs { Participant, Progress }
 
 pub view PairsTable(rows: List<Progress>) {
   live columns = [
-    data_table.column("first.name", "One person", also_shows: ["first.email"]),
-    data_table.column("second.name", "The other", also_shows: ["second.email"]),
+    data_table.column("first.name", "People", also_shows: [
+      "first.email", "second.name", "second.email",
+    ]),
     data_table.column("status", "Status", filter: true),
     data_table.column("invited_at", "Invited"),
   ]
@@ -16,8 +17,9 @@ pub view PairsTable(rows: List<Progress>) {
   <DataTable table={@table} label="Pairs">
     view cell(pair, field) {
       match field {
-        "first.name" => <Person person={pair.first}/>
-        "second.name" => <Person person={pair.second}/>
+        "first.name" => <div class="people">
+          <Person person={pair.first}/><Person person={pair.second}/>
+        </div>
         "status" => <StatusBadge status={pair.status}/>
         else => <RelativeTime at={pair.invited_at} is_past={true}/>
       }

@@ -10,7 +10,7 @@ pub view Sealed(own: OwnForm, shared: Results?) {
   if shared is some(found) {
     <SharedIdeas shared={found} partner={own.partner.name}/>
   } else {
-    <Banner heading="Sealed. Now it's up to {own.partner.name}.">
+    <Banner heading="Sealed. Now it's up to {own.partner.name}." is_apart={true}>
       "The ideas that you share will appear here once they've sealed too."
     </Banner>
   }
@@ -26,7 +26,7 @@ view SharedIdeas(shared: Results, partner: Str) {
   live count = shared.double_yeses.size + shared.yes_and_willing.size
 
   if @count == 0 {
-    <Banner heading="No shared ideas this time">
+    <Banner heading="No shared ideas this time" is_apart={true}>
       "With so few yeses to spend, that happens. It says more about this list than about the two of you."
     </Banner>
   } else {
@@ -39,9 +39,9 @@ view SharedIdeas(shared: Results, partner: Str) {
   }
 }
 
-view Banner(heading: Str, children: view()) {
+view Banner(heading: Str, is_apart: Bool = false, children: view()) {
   <div class="banner" role="status">
-    <Overlap/>
+    <Overlap is_apart={is_apart}/>
     <h2>{heading}</h2>
     <p class="muted">children()</p>
   </div>

@@ -1,4 +1,4 @@
-.tally { position: sticky; top: 3.75rem; z-index: 1; display: grid; grid-template-columns: repeat(3, auto); gap: 0.75rem; padding: 0.75rem 1rem; box-shadow: 0 2px 10px rgb(0 0 0 / 6%) }
+.tally { position: sticky; top: 3.75rem; z-index: 1; display: grid; grid-template-columns: repeat(3, auto); gap: 0.75rem; padding: 0.75rem 1rem; box-shadow: 0 -0.5rem 0 0.5rem var(--background) }
 .tally > div { display: grid; grid-template-rows: auto minmax(1rem, auto); align-items: center; align-content: start; gap: 0.375rem }
 strong { font-size: clamp(0.8rem, 3vw, 1rem); font-variant-numeric: tabular-nums }
 progress { width: 100%; min-width: 0; contain: inline-size }
