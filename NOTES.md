@@ -31,3 +31,6 @@ Lists and pairs:
 10. No pair is invited to a list on which someone could welcome every idea.
 11. A pair is two different people, and neither is the list's facilitator. Nobody is swapped into a pair.
 12. The same two people answer a list only once.
+
+## Other rules
+- Only its facilitator withdraws a pair, and only until both have sealed. If nobody has sealed, the pair and its marks are erased. If one has, it's hidden from both until the facilitator restores it, and its list stays fixed.

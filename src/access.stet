@@ -36,6 +36,15 @@ pub fn pairs_on(db: State, user: User, list_id: Str) -> List<(Text, Pair)> {
   db.pairs.all_with_key(it => it.list, list_id).to_list()
 }
 
+pub fn facilitated_pair(db: State, user: User, id: Str) -> Pair {
+  check_facilitator(user)
+  if db.pairs.get(id) is some(pair) and db.lists.get(pair.list_id)?.facilitator_id == user.id {
+    return pair
+  }
+
+  fail calls.not_found("That pair has been withdrawn, or isn't yours.")
+}
+
 // A facilitator who was in one of their own pairs would see more than who has finished.
 pub fn check_may_facilitate(user: User, pair: Pair) {
   if pair.has(user.id) {
@@ -63,7 +72,7 @@ pub fn place(db: State, user: User, pair_id: Str) -> Place {
       and (saved.first.person_id == user.id or saved.second.person_id == user.id)
   }
 
-  if db.pairs.get(pair_id) is some(pair) and pair.has(user.id) {
+  if db.pairs.get(pair_id) is some(pair) and pair.has(user.id) and not pair.is_withdrawn {
     list = db.lists.get(pair.list_id) else panic("a list that has a pair is never deleted")
     return Place { pair_id, pair, list, person_id: user.id }
   }

@@ -9,6 +9,7 @@ import ./account { joined, signed_in }
 import ./main { play }
 import ./people { invited }
 import ./forms
+import ./pairs
 
 // This fails if a user can see or change what's another's, or use what's only for staff. It finds
 // each export by itself.
@@ -49,6 +50,7 @@ fn set_up_users(name: Str) -> Customer {
   for person in [copy user, copy mate] { forms.finish(person, finished_id, "ynnnnn") }
   begun_id = host.send(inviting(list_id, name, "new-{name}"))
   user.send(Server.forms.mark(begun_id, 0, :yes))
+  host.send(pairs.withdrawing(host, list_id, host.send(inviting(list_id, name, "gone-{name}"))))
 
   Customer {
     people: [host, copy user, mate],

@@ -38,8 +38,9 @@ Invitation is backend.Change {
 
     pair = Pair { list_id: @list_id, first, second, invited_at: tx.now }
     access.check_may_facilitate(user, pair)
-    if db.pairs.find(it => it.list_and_people, pair.list_and_people()) is not none {
-      fail calls.invalid("These two have already been invited to this list.")
+    if db.pairs.find(it => it.list_and_people, pair.list_and_people()) is some((_, earlier)) {
+      advice = if earlier.is_withdrawn { " Restore that invitation instead." } else { "" }
+      fail calls.invalid("These two have already been invited to this list.{advice}")
     }
 
     id = tx.new_id()

@@ -21,7 +21,7 @@ export query mine(user: User, db: State) -> List<ListSummary> {
       id,
       title: list.questionnaire.title,
       idea_count: list.questionnaire.ideas.size,
-      pair_count: pairs.size,
+      pair_count: pairs.count(((_, pair)) => not pair.is_withdrawn),
       finished_count: pairs.count(((_, pair)) => pair.is_finished()),
     }
   })

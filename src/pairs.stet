@@ -1,4 +1,5 @@
 // What a facilitator sees of the pairs on a list, which is only who has finished.
+import calls { Seen }
 import fields
 import server/backend { User }
 import ./access
@@ -14,7 +15,7 @@ pub data Progress {
   invited_at: Moment,
 }
 
-pub type Status = answering | finished
+pub type Status = answering | finished | withdrawn
 
 pub Participant is fields.Fields
 pub Progress is fields.Fields
@@ -24,12 +25,45 @@ pub fn Participant.new(seat: Seat) -> Participant {
   Participant { name: seat.name, email: seat.email, is_sealed: seat.is_sealed }
 }
 
-export query on_list(user: User, db: State, list_id: Text) -> List<Progress> {
-  access.pairs_on(db, user, list_id).map(((id, pair)) => Progress {
+fn Progress.new(id: Str, pair: Pair) -> Progress {
+  Progress {
     id,
     first: Participant(pair.first),
     second: Participant(pair.second),
-    status: if pair.is_finished() { :finished } else { :answering },
+    status: status_of(pair),
     invited_at: pair.invited_at,
-  })
+  }
+}
+
+fn status_of(pair: Pair) -> Status {
+  if pair.is_withdrawn { return :withdrawn }
+  if pair.is_finished() { :finished } else { :answering }
+}
+
+export query on_list(user: User, db: State, list_id: Text) -> List<Progress> {
+  access.pairs_on(db, user, list_id).map(((id, pair)) => Progress(id, pair))
+}
+
+// Once someone has sealed, the pair is only set aside. Erasing it and inviting them again would
+// reopen that form.
+export mutation withdraw(user: User, edit db: State, seen: Seen<Progress>) {
+  id = seen.value.id
+  pair = access.facilitated_pair(db, user, id)
+  if pair.is_finished() {
+    fail calls.invalid("Both have sealed, so their results are theirs to keep.")
+  }
+
+  seen.check_unchanged(Progress(id, pair))
+
+  if pair.first.is_sealed or pair.second.is_sealed {
+    db.pairs.put(id, Pair { ..pair, is_withdrawn: true })
+  } else {
+    db.forms.remove((id, pair.first.person_id))
+    db.forms.remove((id, pair.second.person_id))
+    db.pairs.remove(id)
+  }
+}
+
+export mutation restore(user: User, edit db: State, id: Text) {
+  db.pairs.put(id, Pair { ..access.facilitated_pair(db, user, id), is_withdrawn: false })
 }

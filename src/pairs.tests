@@ -1,8 +1,18 @@
+import calls { ExportCall }
+import tasks
 import test_tabs { css }
-import server/scenarios { wait }
-import ./invitations { House, house }
+import server/scenarios { TestClient, becomes_true, wait }
+import ./forms { fill, finish, marks_of, sealing }
+import ./invitations { House, house, inviting }
 import ./lists { facilitator }
 import ./main { play }
+import ./matching { marks_in }
+
+// Makes the call from what the facilitator sees now.
+pub fn withdrawing(host: TestClient, list_id: Str, id: Str) -> ExportCall<()> {
+  listed = host.send(Server.pairs.on_list(list_id))
+  Server.pairs.withdraw(Seen.of(listed.first_where(it => it.id == id) else panic("not listed")))
+}
 
 test "a facilitator invites a pair, after a mistake, and sees them listed"
     with scenarios, test_tabs {
@@ -29,10 +39,70 @@ test "a facilitator invites a pair, after a mistake, and sees them listed"
   })
 }
 
-test "only its facilitator sees a list's pairs" with scenarios {
+test "only its facilitator sees, withdraws or restores a pair" with scenarios {
   play(() => {
-    House { ann, list_id, .. } = house()
+    House { fay, ann, list_id, id, .. } = house()
+    gus = facilitator("gus")
     expect ann.send(Server.pairs.on_list(list_id)) fails e and e.kind is :forbidden
-    expect facilitator("gus").send(Server.pairs.on_list(list_id)) fails e and e.kind is :not_found
+    expect gus.send(Server.pairs.on_list(list_id)) fails e and e.kind is :not_found
+    for call in [withdrawing(fay, list_id, id), Server.pairs.restore(id)] {
+      expect ann.send(call) fails e and e.kind is :forbidden
+      expect gus.send(call) fails e and e.kind is :not_found
+    }
+  })
+}
+
+test "withdrawing a pair before anyone seals erases it, and frees the list"
+    with scenarios, test_tabs {
+  play(() => {
+    House { fay, ann, list_id, id, .. } = house()
+    (desk, form) = (fay.open_tab("/lists/{list_id}"), ann.open_tab("/pairs/{id}"))
+    form.click("Yes: Cat")
+    for step in ["Actions for Ann and Bo", "Withdraw", "Withdraw it"] { desk.click(step) }
+    expect desk.is_visible("Edit") and desk.count(css(".person")) == 0
+    expect becomes_true(5s, () => form.has_text(css("h1"), "That invitation has been withdrawn"))
+    expect marks_of(ann, fay.send(inviting(list_id, "Ann", "Bo"))) == marks_in("------")
+  })
+}
+
+test "withdrawing a pair and bringing it back doesn't reopen a sealed form"
+    with scenarios, test_tabs {
+  play(() => {
+    House { fay, ann, bo, list_id, id } = house()
+    finish(ann, id, "ynnnnn")
+    fill(bo, id, "ynnnnn")
+    fay.send(withdrawing(fay, list_id, id))
+    expect ann.send(Server.forms.mine()).is_empty()
+      and fay.send(Server.lists.mine())[0].pair_count == 0
+    expect bo.send(sealing(id, "ynnnnn")) fails e and e.kind is :not_found
+    expect fay.send(inviting(list_id, "Ann", "Bo")) fails e and e.message.contains("Restore")
+
+    desk = fay.open_tab("/lists/{list_id}")
+    expect desk.texts(css("td .status")) == ["Withdrawn"]
+    for step in ["Actions for Ann and Bo", "Restore"] { desk.click(step) }
+    expect desk.texts(css("td .status")) == ["Answering"]
+    expect fill(ann, id, "-y----") fails e and e.kind is :forbidden
+  })
+}
+
+test "of a withdrawal and the last seal at once, exactly one is saved" with scenarios {
+  play(() => {
+    simulate(only: [], () => {
+      House { fay, ann, bo, list_id, id } = house()
+      finish(ann, id, "ynnnnn")
+      fill(bo, id, "ynnnnn")
+      both = [(copy fay, withdrawing(fay, list_id, id)), (bo, sealing(id, "ynnnnn"))]
+      replies = tasks.map_index(2, i => both[i].0.post_call(both[i].1))
+      expect replies.count(reply => reply.status() == 200) == 1
+      expect replies.all(reply => reply.status() < 500)
+    })
+  })
+}
+
+test "a pair's results can't be taken away" with scenarios {
+  play(() => {
+    House { fay, ann, bo, list_id, id } = house()
+    for person in [ann, bo] { finish(person, id, "ynnnnn") }
+    expect fay.send(withdrawing(fay, list_id, id)) fails e and e.message.contains("theirs to keep")
   })
 }

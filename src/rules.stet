@@ -54,14 +54,21 @@ pub fn pairs_keep_their_people(before: State, after: State) -> Bool {
   })
 }
 
+pub fn withdrawals_are_by_the_facilitator(before: State, after: State, tx: Tx) -> Bool {
+  after.pairs.all_changes(before.pairs, (_, old_pair, new_pair) => {
+    pair = old_pair else return true
+    new_pair?.is_withdrawn == pair.is_withdrawn
+      or before.lists.get(pair.list_id)?.facilitator_id == tx.user_id
+  })
+}
+
 // ## Forms
 
 pub fn forms_are_own(before: State, after: State, tx: Tx) -> Bool {
   after.forms.all_changes(before.forms, ((pair_id, person_id), _, new_form) => {
-    person_id == tx.user_id
-      and new_form?.owner == person_id
-      and after.pairs.get(pair_id) is some(pair)
-      and pair.has(person_id)
+    // A form is only erased along with its pair.
+    pair = after.pairs.get(pair_id) else return new_form is none
+    person_id == tx.user_id and new_form?.owner == person_id and pair.has(person_id)
   })
 }
 

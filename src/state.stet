@@ -24,8 +24,15 @@ pub ListIndexes is store.Indexes<Text, IdeaList> {
 // One person's place in a pair. The name and the address are those that the facilitator gave.
 pub data Seat { person_id: Text, name: UserName, email: Text, is_sealed: Bool = false }
 
-pub data Pair { list_id: Text, first: Seat, second: Seat, invited_at: Moment }
+pub data Pair {
+  list_id: Text,
+  first: Seat,
+  second: Seat,
+  invited_at: Moment,
+  is_withdrawn: Bool = false,
+}
   where first.person_id != second.person_id
+    and not (is_withdrawn and first.is_sealed and second.is_sealed)
 
 pub fn Pair.has(self, person_id: Str) -> Bool {
   @first.person_id == person_id or @second.person_id == person_id
@@ -53,8 +60,10 @@ pub data PairIndexes {
 pub PairIndexes is store.Indexes<Text, Pair> {
   fn add_keys(edit self, _id: Text, pair: Pair) {
     @list.add(pair.list_id)
-    @person.add(pair.first.person_id)
-    @person.add(pair.second.person_id)
+    if not pair.is_withdrawn {
+      @person.add(pair.first.person_id)
+      @person.add(pair.second.person_id)
+    }
 
     // A second round on the same list would be a way to probe the other's answers.
     @list_and_people.add_unique(pair.list_and_people())
@@ -144,5 +153,10 @@ pub State is saved_state.Stored {
     kept_final_seals =
       tx.keeps_rule("a sealed form is never reopened, changed or erased", final_seals)
     proved require kept_final_seals
+
+    withdrawals = rules.withdrawals_are_by_the_facilitator(before, after, tx)
+    kept_withdrawals =
+      tx.keeps_rule("only its facilitator withdraws or restores a pair", withdrawals)
+    proved require kept_withdrawals
   }
 }

@@ -151,3 +151,11 @@ test "a sealed form is never reopened, changed or erased" {
   expect broken_from(sealed, each("fay", "ann", "bo"), db => db.forms.remove(("pair", person)))
     != ""
 }
+
+test "only its facilitator withdraws or restores a pair" {
+  (rule, other) = ("withdraws or restores", each("ann", "gus"))
+  withdrawn = Pair { ..pair_of("ann", "bo"), is_withdrawn: true }
+  expect broken_by("fay", db => db.pairs.put("pair", withdrawn)) == ""
+  expect broken_by(other, db => db.pairs.put("pair", withdrawn)).contains(rule)
+  expect broken_by(other, db => db.pairs.remove("pair")).contains(rule)
+}

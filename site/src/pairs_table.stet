@@ -3,6 +3,7 @@ import icons { Icon }
 import extra/data_table { DataTable }
 import widgets/relative_time { RelativeTime }
 import ../../src/pairs { Participant, Progress }
+import ./pair_menu { PairMenu }
 
 pub view PairsTable(rows: List<Progress>) {
   live columns = [
@@ -11,6 +12,7 @@ pub view PairsTable(rows: List<Progress>) {
     ]),
     data_table.column("status", "Status", filter: true),
     data_table.column("invited_at", "Invited"),
+    data_table.actions_column("Actions"),
   ]
   live table = data_table.table(rows, pair => pair.id, @columns, default_sort: "-invited_at")
 
@@ -21,6 +23,7 @@ pub view PairsTable(rows: List<Progress>) {
           <Person person={pair.first}/><Person person={pair.second}/>
         </div>
         "status" => <StatusBadge status={pair.status}/>
+        "actions" => <PairMenu pair={pair}/>
         else => <RelativeTime at={pair.invited_at} is_past={true}/>
       }
     }
@@ -45,5 +48,6 @@ view StatusBadge(status: pairs.Status) {
   match status {
     :answering => <span class="status warning">"Answering"</span>
     :finished => <span class="status success">"Finished"</span>
+    :withdrawn => <span class="status">"Withdrawn"</span>
   }
 }

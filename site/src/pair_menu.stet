@@ -1,0 +1,40 @@
+// What a facilitator can do with a pair that hasn't finished.
+import calls
+import icons { Icon }
+import widgets/dialog
+import widgets/menus { Menu, MenuItem }
+import ../../src/pairs { Progress }
+
+pub view PairMenu(pair: Progress) {
+  live names: Text = "{pair.first.name} and {pair.second.name}"
+  live decision = calls.deciding_on(pair)
+
+  action withdraw() {
+    skip if running
+
+    detail = if pair.first.is_sealed or pair.second.is_sealed {
+      "Neither can open it unless you restore it. The sealed form stays sealed."
+    } else {
+      "Any marks that they've made will be erased."
+    }
+
+    if await dialog.confirm(
+      "Withdraw the invitation to {@names}?",
+      detail,
+      accept: "Withdraw it",
+      is_destructive: true,
+    ) {
+      await Server.pairs.withdraw(@decision.seen)
+    }
+  }
+
+  if pair.status is :finished { return }
+  <Menu class="ghost icon" aria-label="Actions for {@names}">
+    view label() { <Icon name={icons.ellipsis}/> }
+    if pair.status is :withdrawn {
+      <MenuItem on.click={Server.pairs.restore(pair.id)}>"Restore"</MenuItem>
+    } else {
+      <MenuItem on.click={withdraw()}>"Withdraw"</MenuItem>
+    }
+  </Menu>
+}
