@@ -85,13 +85,8 @@ pub fn places(db: State, user: User) -> List<Place> {
   db.pairs.all_with_key(it => it.person, user.id).reversed().keys().map(id => place(db, user, id))
 }
 
-pub fn Place.seat(self) -> Seat {
-  if @pair.first.person_id == @person_id { @pair.first } else { @pair.second }
-}
-
-pub fn Place.partner(self) -> Seat {
-  if @pair.first.person_id == @person_id { @pair.second } else { @pair.first }
-}
+pub fn Place.seat(self) -> Seat { @pair.seat_of(@person_id) }
+pub fn Place.partner(self) -> Seat { @pair.partner_of(@person_id) }
 
 pub fn own_marks(db: State, place: Place) -> List<Mark?> { marks_of(db, place, place.person_id) }
 

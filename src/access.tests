@@ -43,7 +43,7 @@ fn set_up_users(name: Str) -> Customer {
   expect signed_out.post("/_calls/sign_out", "").status() == 204
   (admin, host) = (signed_in("admin"), facilitator("host-{name}"))
   (leaver, leaver_id) = invited("left-{name}", :facilitator)
-  _ = write_lists(leaver, name)
+  _ = leaver.send(inviting(write_lists(leaver, name), "host-{name}", "mate-{name}"))
   list_id = write_lists(host, name)
 
   finished_id = host.send(inviting(list_id, name, "mate-{name}"))

@@ -1,11 +1,12 @@
 // A person's own form. Nothing here reads their partner's marks, so no reply can give those away.
 import calls { Seen }
-import server/backend { User }
+import server/backend { Tx, User }
 import server/private_rows { Private }
 import ../share/ideas { Questionnaire }
 import ../share/marks { Mark, is_complete, is_within_limits, overspent_message, spent }
 import ./access { Place }
 import ./account
+import ./notices
 import ./pairs { Participant }
 import ./state { Form, State }
 
@@ -81,7 +82,7 @@ export mutation mark_rest_no(user: User, edit db: State, id: Text) {
 }
 
 // `seen` keeps a screen that's behind from sealing marks that were changed on another device.
-export mutation seal(user: User, edit db: State, id: Text, seen: Seen<List<Mark?>>) {
+export mutation seal(user: User, edit db: State, edit tx: Tx, id: Text, seen: Seen<List<Mark?>>) {
   place = unsealed_place(db, user, id)
   marks = access.own_marks(db, place)
   seen.check_unchanged(
@@ -98,6 +99,10 @@ export mutation seal(user: User, edit db: State, id: Text, seen: Seen<List<Mark?
     pair.first.is_sealed = true
   } else {
     pair.second.is_sealed = true
+  }
+
+  if pair.is_finished() {
+    for seat in [pair.first, pair.second] { notices.add(edit tx, id, seat, :revealed) }
   }
 
   db.pairs.put(id, pair)

@@ -1,4 +1,4 @@
-// Inviting two people to a list.
+// Inviting two people to a list, and reminding them of it.
 import calls
 import email { Email }
 import server/backend { After, Tx, User }
@@ -7,6 +7,8 @@ import server/password_reset
 import ./access
 import ./account { UserName }
 import ./account_mail
+import ./notices
+import ./roles { Role }
 import ./state { database, Pair, Seat, State }
 
 pub data Invitee { name: UserName, email: Email }
@@ -44,24 +46,58 @@ Invitation is backend.Change {
     }
 
     id = tx.new_id()
+    for seat in [pair.first, pair.second] { notices.add(edit tx, id, seat, :invited) }
     db.pairs.insert(id, pair)
     id
   }
 }
 
-fn seat_for(edit db: State, edit tx: Tx, invitee: Invitee) -> Seat {
-  address: Text = "{invitee.email}"
-  member = tx.members.by_name(address) else add_newcomer(edit db, edit tx, invitee.name, address)
-  if member.disabled {
-    fail calls.invalid("The account for {address} has been disabled.")
+export mutation remind(user: User, edit db: State, edit tx: Tx, id: Text) {
+  pair = access.facilitated_pair(db, user, id)
+  if pair.is_finished() or pair.is_withdrawn {
+    fail calls.invalid("There's nobody to remind in this pair.")
   }
 
-  Seat { person_id: member.id, name: invitee.name, email: address }
+  if pair.reminded_at is some(last) and tx.now - last < 24h {
+    fail calls.invalid("They've been reminded in the last day. Give them a little longer.")
+  }
+
+  for seat in [pair.first, pair.second] {
+    if seat.is_sealed { continue }
+    ensure_way_in(edit tx, tx.members.get(seat.person_id) else fail closed_account(seat.email))
+    notices.add(edit tx, id, seat, :reminded)
+  }
+
+  db.pairs.put(id, Pair { ..pair, reminded_at: tx.now })
 }
 
-// They're mailed a link to choose a password, so the facilitator can never sign in as them.
-fn add_newcomer(edit db: State, edit tx: Tx, name: UserName, address: Str) -> members.Member {
-  member = password_reset.invite(edit tx, address, members.allowed_by_app(), database)
-  db.names.put(member.id, name)
-  member
+fn seat_for(edit db: State, edit tx: Tx, invitee: Invitee) -> Seat {
+  address: Text = "{invitee.email}"
+  if tx.members.by_name(address) is some(member) {
+    ensure_way_in(edit tx, member)
+    return Seat { person_id: member.id, name: invitee.name, email: address }
+  }
+
+  newcomer = mail_password_link(edit tx, address)
+  db.names.put(newcomer.id, invitee.name)
+  Seat { person_id: newcomer.id, name: invitee.name, email: address }
+}
+
+// Someone who has no password yet gets a new link, since their last may have expired. An invitation
+// that comes with a role is only for an admin to renew.
+fn ensure_way_in(edit tx: Tx, member: members.Member) {
+  if member.disabled { fail closed_account(member.name) }
+  if member.invited and member.role == Role.member.rank() {
+    _ = mail_password_link(edit tx, member.name)
+  }
+}
+
+// This adds the account if it's new. The link goes by mail, so the facilitator can't sign in with
+// it.
+fn mail_password_link(edit tx: Tx, address: Str) -> members.Member {
+  password_reset.invite(edit tx, address, members.allowed_by_app(), database)
+}
+
+fn closed_account(address: Str) -> calls.CallError {
+  calls.invalid("An admin has closed the account for {address}.")
 }

@@ -29,6 +29,7 @@ pub data Pair {
   first: Seat,
   second: Seat,
   invited_at: Moment,
+  reminded_at: Moment? = none,
   is_withdrawn: Bool = false,
 }
   where first.person_id != second.person_id
@@ -36,6 +37,14 @@ pub data Pair {
 
 pub fn Pair.has(self, person_id: Str) -> Bool {
   @first.person_id == person_id or @second.person_id == person_id
+}
+
+pub fn Pair.seat_of(self, person_id: Str) -> Seat {
+  if @first.person_id == person_id { @first } else { @second }
+}
+
+pub fn Pair.partner_of(self, person_id: Str) -> Seat {
+  if @first.person_id == person_id { @second } else { @first }
 }
 
 pub fn Pair.is_sealed_by(self, person_id: Str) -> Bool {
@@ -53,7 +62,7 @@ pub fn Pair.list_and_people(self) -> (Text, Text, Text) {
 
 pub data PairIndexes {
   list: store.Index<Text>,
-  person: store.Index<Text>,
+  person: store.Index<Text>,  // This leaves out a pair that has been withdrawn.
   list_and_people: store.Index<(Text, Text, Text)>,
 }
 

@@ -3,11 +3,20 @@ import calls
 import icons { Icon }
 import widgets/dialog
 import widgets/menus { Menu, MenuItem }
+import widgets/toasts
+import ../../src/invitations
 import ../../src/pairs { Progress }
 
 pub view PairMenu(pair: Progress) {
   live names: Text = "{pair.first.name} and {pair.second.name}"
   live decision = calls.deciding_on(pair)
+
+  action remind() {
+    skip if running
+
+    await Server.invitations.remind(pair.id)
+    toasts.show("A reminder is on its way.", kind: :success)
+  }
 
   action withdraw() {
     skip if running
@@ -34,6 +43,7 @@ pub view PairMenu(pair: Progress) {
     if pair.status is :withdrawn {
       <MenuItem on.click={Server.pairs.restore(pair.id)}>"Restore"</MenuItem>
     } else {
+      <MenuItem on.click={remind()}>"Send a reminder"</MenuItem>
       <MenuItem on.click={withdraw()}>"Withdraw"</MenuItem>
     }
   </Menu>

@@ -1,0 +1,82 @@
+// The mail that tells people about their pair. It never has anyone's marks or results in it.
+import error
+import json { Json }
+import smtp
+import server/jobs
+import server/mail
+import server/saved_state { Tx }
+import ./account
+import ./mail_settings { Mailer }
+import ./state { database, Pair, Seat, State }
+
+pub type Occasion = invited | reminded | revealed
+
+Occasion is Json
+
+data Notice { pair_id: Text, person_id: Text, occasion: Occasion }
+
+Notice is Json { is_saved = true }
+
+data Notices {}
+
+Notices is jobs.Queue {
+  name = "notices"
+  Value = Notice
+}
+
+// The mail is only sent if the change that calls this is saved.
+pub fn add(edit tx: Tx, pair_id: Str, seat: Seat, occasion: Occasion) {
+  Notices {}.add(edit tx, pair_id, Notice { pair_id, person_id: seat.person_id, occasion })
+}
+
+// Runs until the server stops. account_mail.stet logs what's wrong with the settings.
+pub fn send_all() {
+  (mailer, site_url) = (mail_settings.mailer(), mail_settings.site_url()) catch _ { return }
+  Notices {}.run_calls(database, :one_peer, job => send(mailer, site_url, job.value))
+}
+
+fn send(mailer: Mailer, site_url: Href, notice: Notice) {
+  letter = write(database.state(), site_url, notice) else return
+  address =
+    smtp.Address.parse_international(letter.to) else fail jobs.give_up(error.other("bad address"))
+  message = smtp.Mail {
+    sender: smtp.Mailbox { name: "Only the Shared Yeses", address: mailer.sender },
+    to: [smtp.Mailbox { name: "", address }],
+    subject: subject(notice.occasion),
+    text: letter.text,
+  }
+
+  with mail.Transport = mailer.relay { jobs.require_sent(mail.try_send("", message)) }
+}
+
+table subject(occasion: Occasion) -> Str {
+  :invited  => "You're invited to answer a list"
+  :reminded => "A list is waiting for your answers"
+  :revealed => "You've both sealed"
+}
+
+data Letter { to: Text, text: Text }
+
+// Returns none if the pair has been withdrawn while the mail was waiting.
+fn write(db: State, site_url: Href, notice: Notice) -> Letter? {
+  pair = try db.pairs.get(notice.pair_id)
+  if pair.is_withdrawn { return none }
+
+  list = try db.lists.get(pair.list_id)
+  (title, facilitator) = (list.questionnaire.title, account.name_of(db, list.facilitator_id))
+  (seat, partner) = (pair.seat_of(notice.person_id), pair.partner_of(notice.person_id).name)
+  news: Text = match notice.occasion {
+    :invited => "{facilitator} has invited you and {partner} to answer “{title}”. {how_to_begin}"
+    :reminded => "{facilitator} reminds you to answer “{title}”, with {partner}. {how_to_begin}"
+    :revealed => "You and {partner} have both sealed “{title}”, so your results are ready."
+  }
+
+  link: Href = "{site_url}/pairs/{notice.pair_id}"
+  Letter { to: seat.email, text: "Hello {seat.name},\n\n{news}\n\n{link}\n" }
+}
+
+const how_to_begin = """
+  You each answer alone, and only the ideas that you both welcome are shown.
+
+  If you have no password yet, first use the link in our other email to choose one.
+  """

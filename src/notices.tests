@@ -1,0 +1,77 @@
+import test_tabs { css }
+import server/scenarios { Checkpoint, anonymous, checkpoint, wait }
+import ./account { mail_to, mailed_code, signed_in }
+import ./forms { finish }
+import ./invitations { House, house, inviting }
+import ./main { play }
+import ./people { id_of }
+import ./reset
+
+test "both are mailed when they're invited, and again when both have sealed" with scenarios {
+  play(() => {
+    since = checkpoint()
+    House { ann, bo, id, .. } = house()
+    finish(ann, id, "ynnnnn")
+    wait(1m)
+    invitation = mail_to("bo", since).last() else panic("no mail")
+    expect invitation.contains("Fay has invited you and Ann to answer “Our house”.")
+    expect invitation.contains("https://app.example/pairs/{id}")
+
+    later = checkpoint()
+    finish(bo, id, "ynnnnn")
+    wait(1m)
+    for name in ["ann", "bo"] {
+      expect mail_to(name, later) is [text]
+        and text.contains("results are ready")
+        and not text.contains("Dinners")
+    }
+  })
+}
+
+test "a reminder goes to whoever hasn't sealed, at most once a day" with scenarios, test_tabs {
+  play(() => {
+    House { fay, ann, bo, list_id, id } = house()
+    finish(ann, id, "ynnnnn")
+    wait(1m)
+    (since, desk) = (checkpoint(), fay.open_tab("/lists/{list_id}"))
+    for step in ["Actions for Ann and Bo", "Send a reminder"] { desk.click(step) }
+    expect desk.has_text(css("body"), "A reminder is on its way.")
+    desk.close()
+    wait(23h)
+    expect mail_to("ann", since).is_empty() and mail_to("bo", since).size == 1
+
+    reminding = Server.invitations.remind(id)
+    expect fay.send(reminding) fails e and e.message.contains("in the last day")
+    wait(1h)
+    expect signed_in("admin").send(reminding) fails e and e.kind is :not_found
+    fay.send(reminding)
+    finish(bo, id, "ynnnnn")
+    expect fay.send(reminding) fails e and e.message.contains("nobody to remind")
+  })
+}
+
+test "a reminder brings a new link for a newcomer whose first has expired" with scenarios {
+  play(() => {
+    House { fay, list_id, .. } = house()
+    since = checkpoint()
+    id = fay.send(inviting(list_id, "Ann", "Cy"))
+    expired = mailed_code("cy", since)
+    wait(8 * 24h)
+    expect anonymous().send(Server.reset.set_password(expired, "a-password")) fails _
+
+    later = checkpoint()
+    signed_in("fay").send(Server.invitations.remind(id))
+    anonymous().send(Server.reset.set_password(mailed_code("cy", later), "a-password"))
+    expect signed_in("cy").send(Server.forms.mine()).size == 1
+  })
+}
+
+test "someone whose account is disabled isn't invited or reminded" with scenarios {
+  play(() => {
+    House { fay, list_id, id, .. } = house()
+    admin = signed_in("admin")
+    admin.send(Server.people.set_disabled(id_of(admin, "bo"), true))
+    expect fay.send(inviting(list_id, "Cy", "Bo")) fails e and e.message.contains("closed")
+    expect fay.send(Server.invitations.remind(id)) fails e and e.message.contains("closed")
+  })
+}
