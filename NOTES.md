@@ -8,7 +8,7 @@
 ## Rules that always hold
 Who may see and do what:
 - A **visitor** can join and sign in, and sees nothing else.
-- A **member** sees the lists that they've been invited to, their own marks, their partner's name and address, and whether their partner has sealed. Once both have sealed, they see the ideas that they share.
+- A **member** sees the lists that they've been invited to, their own marks, their partner's name and address, and whether their partner has sealed. Once both have sealed, they see the ideas that they share, and either can note a next step on each, which only the two of them see.
 - A **facilitator** also writes lists, and invites pairs to them. They see only their own lists, and of each pair only who has sealed.
 - An **admin** is a facilitator who also gives out roles and disables accounts. They can't see anyone else's lists, marks or results.
 

@@ -6,7 +6,7 @@ import server/private_rows
 import ../share/marks { Mark }
 import ./matching { Matches }
 import ./roles { Role }
-import ./state { IdeaList, Pair, Seat, State }
+import ./state { IdeaList, Pair, Plan, Seat, State }
 
 // ## Facilitators
 
@@ -106,4 +106,13 @@ fn marks_of(db: State, place: Place, person_id: Str) -> List<Mark?> {
   }
 
   List.filled(place.list.questionnaire.ideas.size, none)
+}
+
+pub fn plan(db: State, place: Place) -> Plan {
+  reader = private_rows.read_as(place.pair_id)
+  if db.plans.get(place.pair_id) is some(stored) and stored.read(reader) is some(saved) {
+    return saved
+  }
+
+  Plan {}
 }

@@ -43,7 +43,7 @@ fn set_up_users(name: Str) -> Customer {
   expect signed_out.post("/_calls/sign_out", "").status() == 204
   (admin, host) = (signed_in("admin"), facilitator("host-{name}"))
   (leaver, leaver_id) = invited("left-{name}", :facilitator)
-  _ = leaver.send(inviting(write_lists(leaver, name), "host-{name}", "mate-{name}"))
+  _ = write_lists(leaver, name)
   list_id = write_lists(host, name)
 
   finished_id = host.send(inviting(list_id, name, "mate-{name}"))
@@ -52,8 +52,12 @@ fn set_up_users(name: Str) -> Customer {
   user.send(Server.forms.mark(begun_id, 0, :yes))
   host.send(pairs.withdrawing(host, list_id, host.send(inviting(list_id, name, "gone-{name}"))))
 
+  // The host answers a list too, which has to be another facilitator's.
+  cohost = facilitator("cohost-{name}")
+  _ = cohost.send(inviting(write_lists(cohost, name), "host-{name}", "mate-{name}"))
+
   Customer {
-    people: [host, copy user, mate],
+    people: [host, copy user, mate, cohost],
     staff: [copy admin],
     staff_only: ["/_calls/people/*"],
     refused: [(signed_out, "/_calls/account/me"), (user, only_for_facilitators)],

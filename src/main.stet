@@ -17,10 +17,11 @@ import ./people
 import ./routes
 import ./state { database }
 
-// Only these can look inside a saved form.
+// Only these can look inside a saved form or plan.
 claim never uses private_rows.read_as except [
   access.own_marks,
   access.shared_ideas,
+  access.plan,
   state.State.rules,
 ]
 

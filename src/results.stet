@@ -1,18 +1,50 @@
-// The ideas that a pair shares.
+// The ideas that a pair shares, and the next step that they've noted for each.
+import calls { Edit }
 import server/backend { User }
-import ../share/ideas { Idea }
-import ./access
-import ./state { State }
+import server/private_rows { Private }
+import ../share/ideas { Detail, Idea }
+import ./access { Place }
+import ./state { Plan, State }
 
-pub data Results { double_yeses: List<Idea>, yes_and_willing: List<Idea> }
+pub data SharedIdea { key position: Size, idea: Idea, next_step: Detail }
+pub data Results { double_yeses: List<SharedIdea>, yes_and_willing: List<SharedIdea> }
 
-// Gives none until both have sealed. `id` is the pair's.
+fn SharedIdea.new(place: Place, plan: Plan, position: Size) -> SharedIdea {
+  SharedIdea {
+    position,
+    idea: place.list.questionnaire.ideas[position],
+    next_step: plan.next_steps.get(position) else "",
+  }
+}
+
+// Gives none until both have sealed. Here and below, `id` is the pair's.
 export query one(user: User, db: State, id: Text) -> Results? {
   place = access.place(db, user, id)
   shared = try access.shared_ideas(db, place)
-  listed = place.list.questionnaire.ideas
+  plan = access.plan(db, place)
   Results {
-    double_yeses: shared.double_yeses.map(position => listed[position]),
-    yes_and_willing: shared.yes_and_willing.map(position => listed[position]),
+    double_yeses: shared.double_yeses.map(position => SharedIdea(place, plan, position)),
+    yes_and_willing: shared.yes_and_willing.map(position => SharedIdea(place, plan, position)),
   }
+}
+
+export mutation set_next_step(
+  user: User,
+  edit db: State,
+  id: Text,
+  position: Size,
+  change: Edit<Detail>,
+) -> Detail {
+  place = access.place(db, user, id)
+  is_shared = access.shared_ideas(db, place) is some(shared)
+    and (shared.double_yeses.has(position) or shared.yes_and_willing.has(position))
+  if not is_shared {
+    fail calls.invalid("You can only plan an idea that's in your results.")
+  }
+
+  var plan = access.plan(db, place)
+  next_step = change.over(plan.next_steps.get(position) else "")
+  plan.next_steps[position] = next_step
+  db.plans.put(id, Private(id, plan))
+  next_step
 }

@@ -8,7 +8,10 @@ import ./main { play }
 
 fn titles(found: Results?) -> (List<Text>, List<Text>)? {
   shown = try found
-  (shown.double_yeses.map(it => Text(it.title)), shown.yes_and_willing.map(it => Text(it.title)))
+  (
+    shown.double_yeses.map(it => Text(it.idea.title)),
+    shown.yes_and_willing.map(it => Text(it.idea.title)),
+  )
 }
 
 test "there are no results until both have sealed, and then only for the pair" with scenarios {
@@ -127,5 +130,39 @@ test "marks that change on the phone aren't sealed unseen on the laptop" with sc
     laptop.show()
     laptop.click("Seal my form")
     expect not ann.send(Server.forms.one(id)).is_sealed and laptop.has_text(css("dialog"), "Piano")
+  })
+}
+
+test "a next step is only for the pair, and for an idea that they share" with scenarios {
+  play(() => {
+    House { fay, ann, bo, id, .. } = house()
+    planning = Server.results.set_next_step(id, 0, Edit.of("", "Sunday"))
+    finish(ann, id, "yynnnn")
+    fill(bo, id, "ynnnnn")
+    expect ann.send(planning) fails e and e.message.contains("in your results")
+    bo.send(sealing(id, "ynnnnn"))
+    expect ann.send(Server.results.set_next_step(id, each(1, 99), Edit.of("", "Dig"))) fails e
+      and e.kind is :invalid
+    expect fay.send(planning) fails e and e.kind is :not_found
+    expect ann.send(planning) == "Sunday"
+  })
+}
+
+test "when both write a next step at once, the second is asked which to keep"
+    with scenarios, test_tabs {
+  play(() => {
+    House { ann, bo, id, .. } = house()
+    finish(ann, id, "ynynnn")
+    finish(bo, id, "ynwnnn")
+    (hers, his) = (ann.open_tab("/pairs/{id}"), bo.open_tab("/pairs/{id}"))
+    for tab in [hers, his] { tab.click("Add a next step: Cat") }
+    hers.type("Next step", "Call the shelter")
+    his.type("Next step", "Ask the landlord")
+    for tab in [hers, his] { tab.click("Save") }
+    expect his.has_text(css("body"), "This changed to “Call the shelter”")
+
+    for step in ["Keep mine", "Save"] { his.click(step) }
+    expect becomes_true(2s, () => hers.texts(css(".next-step p")) == ["Next: Ask the landlord"])
+    expect hers.is_visible("Edit: Cat") and hers.is_visible("Add a next step: Dinners")
   })
 }

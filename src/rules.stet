@@ -117,3 +117,11 @@ pub fn seals_are_final(before: State, after: State) -> Bool {
 
   seals_stay and marks_stay
 }
+
+// ## Plans
+
+pub fn plans_are_own(before: State, after: State, tx: Tx) -> Bool {
+  after.plans.all_changes(before.plans, (pair_id, _, _) => {
+    after.pairs.get(pair_id) is some(pair) and pair.has(tx.user_id) and pair.is_finished()
+  })
+}

@@ -4,7 +4,7 @@ import server/members
 import server/private_rows { Private }
 import server/saved_state
 import server/store
-import ../share/ideas { Questionnaire }
+import ../share/ideas { Detail, Questionnaire }
 import ../share/marks { Mark }
 import ./roles { Role }
 import ./rules
@@ -81,6 +81,9 @@ pub PairIndexes is store.Indexes<Text, Pair> {
 
 pub data Form { marks: List<Mark?> }
 
+// What a pair means to do about the ideas that they share, by each one's position.
+pub data Plan { next_steps: Map<Int, Detail> = Map() }
+
 pub type State {
   pub names: store.Table<Text, UserName> = store.Table(),  // by account id
   pub lists: store.Table<Text, IdeaList, store.InMemory, ListIndexes> = store.Table(),
@@ -88,6 +91,9 @@ pub type State {
 
   // By pair and person, who is the owner. There's no row until they've marked something.
   pub forms: store.Table<(Text, Text), Private<Form>> = store.Table(),
+
+  // By pair, which is the owner.
+  pub plans: store.Table<Text, Private<Plan>> = store.Table(),
 }
 
 pub State is store.Tables
@@ -114,7 +120,7 @@ pub State is saved_state.Stored {
   // nothing is saved. One with a `proved require` is also proved for every mutation.
   fn rules(before: State, after: State, edit tx: saved_state.Tx) {
     // A new table won't compile until it's listed here, so that nobody forgets its rules.
-    State { names: _, lists: _, pairs: _, forms: _ } = after
+    State { names: _, lists: _, pairs: _, forms: _, plans: _ } = after
 
     tx.guard_rule(
       "only a facilitator can set someone else's name",
@@ -167,5 +173,9 @@ pub State is saved_state.Stored {
     kept_withdrawals =
       tx.keeps_rule("only its facilitator withdraws or restores a pair", withdrawals)
     proved require kept_withdrawals
+
+    own_plans = rules.plans_are_own(before, after, tx)
+    kept_own_plans = tx.keeps_rule("only a pair writes its plan, once both have sealed", own_plans)
+    proved require kept_own_plans
   }
 }

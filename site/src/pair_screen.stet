@@ -16,7 +16,7 @@ view PairScreen(id: Text) at "/pairs/{id}" in Shell {
     <p>"With {@own.partner.name} ({@own.partner.email}), invited by {@own.facilitator}"</p>
   </hgroup>
   if @own.is_sealed {
-    <Sealed own={@own} shared={@shared}/>
+    <Sealed id={id} own={@own} shared={@shared}/>
   } else {
     <Answering id={id} own={@own}/>
   }

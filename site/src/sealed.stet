@@ -1,14 +1,14 @@
 // What someone sees once they've sealed: first the wait, and then the ideas that they share.
 import icons { Icon }
-import ../../share/ideas { Idea }
 import ../../src/forms { OwnForm }
-import ../../src/results { Results }
+import ../../src/results { Results, SharedIdea }
+import ./next_step { NextStep }
 import ./overlap { Overlap }
 import ./review { OwnMarks }
 
-pub view Sealed(own: OwnForm, shared: Results?) {
+pub view Sealed(id: Text, own: OwnForm, shared: Results?) {
   if shared is some(found) {
-    <SharedIdeas shared={found} partner={own.partner.name}/>
+    <SharedIdeas id={id} shared={found} partner={own.partner.name}/>
   } else {
     <Banner heading="Sealed. Now it's up to {own.partner.name}." is_apart={true}>
       "The ideas that you share will appear here once they've sealed too."
@@ -22,7 +22,7 @@ pub view Sealed(own: OwnForm, shared: Results?) {
   </details>
 }
 
-view SharedIdeas(shared: Results, partner: Str) {
+view SharedIdeas(id: Text, shared: Results, partner: Str) {
   live count = shared.double_yeses.size + shared.yes_and_willing.size
 
   if @count == 0 {
@@ -33,8 +33,12 @@ view SharedIdeas(shared: Results, partner: Str) {
     <Banner heading="You and {partner} share {@count.with_noun("idea", "ideas")}">
       "You both see the same list, and nobody else sees it."
     </Banner>
-    <Group heading="You both said yes" ideas={shared.double_yeses} class="double"/>
-    <Group heading="One said yes, and the other is willing" ideas={shared.yes_and_willing}/>
+    <Group pair_id={id} heading="You both said yes" ideas={shared.double_yeses} class="double"/>
+    <Group
+      pair_id={id}
+      heading="One said yes, and the other is willing"
+      ideas={shared.yes_and_willing}
+    />
     <div><button on.click={Window.print()}><Icon name={icons.printer}/>"Print these"</button></div>
   }
 }
@@ -47,15 +51,17 @@ view Banner(heading: Str, is_apart: Bool = false, children: view()) {
   </div>
 }
 
-view Group(heading: Str, ideas: List<Idea>, ...section) {
+view Group(pair_id: Text, heading: Str, ideas: List<SharedIdea>, ...section) {
   if ideas.is_empty() { return }
   <section ...>
     <h2>{heading}</h2>
     <div class="tiles">
-      for idea in ideas {
+      for shared in ideas {
+        idea = shared.idea
         <article class="card tile">
           <h3>{idea.title}</h3>
           if not idea.detail.is_blank() { <p class="muted">{idea.detail}</p> }
+          <NextStep id={pair_id} shared={shared}/>
         </article>
       }
     </div>

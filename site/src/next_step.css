@@ -1,0 +1,6 @@
+.next-step { display: grid; justify-items: start; gap: 0.5rem; width: 100%; margin-top: auto; padding-top: 0.5rem }
+p { margin: 0; white-space: pre-line }
+form { width: 100%; gap: 0.5rem }
+textarea { width: 100% }
+
+@media print { button { display: none } }
