@@ -39,3 +39,11 @@ pub fn is_complete(marks: [Mark?]) -> Bool {
 
   marks.all(mark => mark is not none)
 }
+
+// Every sealed form has a no, so there's always an idea about which its owner is shown nothing.
+pub proof fn nobody_can_welcome_everything(marks: [Mark?], questionnaire: Questionnaire) {
+  require questionnaire.forces_a_no()
+    and is_within_limits(marks, questionnaire)
+    and is_complete(marks)
+  claim marks.has(some(:no))
+}

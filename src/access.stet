@@ -73,8 +73,7 @@ pub fn place(db: State, user: User, pair_id: Str) -> Place {
   }
 
   if db.pairs.get(pair_id) is some(pair) and pair.has(user.id) and not pair.is_withdrawn {
-    list = db.lists.get(pair.list_id) else panic("a list that has a pair is never deleted")
-    return Place { pair_id, pair, list, person_id: user.id }
+    return Place { pair_id, pair, list: list_of(db, pair), person_id: user.id }
   }
 
   fail calls.not_found("That invitation has been withdrawn, or is for someone else.")
@@ -82,7 +81,13 @@ pub fn place(db: State, user: User, pair_id: Str) -> Place {
 
 // Newest first.
 pub fn places(db: State, user: User) -> List<Place> {
-  db.pairs.all_with_key(it => it.person, user.id).reversed().keys().map(id => place(db, user, id))
+  db.pairs.all_with_key(it => it.person, user.id).reversed().to_list().map(((pair_id, pair)) => {
+    Place { pair_id, pair, list: list_of(db, pair), person_id: user.id }
+  })
+}
+
+fn list_of(db: State, pair: Pair) -> IdeaList {
+  db.lists.get(pair.list_id) else panic("a list that has a pair is never deleted")
 }
 
 pub fn Place.seat(self) -> Seat { @pair.seat_of(@person_id) }

@@ -10,6 +10,7 @@ import ./main { play }
 import ./people { invited }
 import ./forms
 import ./pairs
+import ./results
 
 // This fails if a user can see or change what's another's, or use what's only for staff. It finds
 // each export by itself.
@@ -54,7 +55,9 @@ fn set_up_users(name: Str) -> Customer {
 
   // The host answers a list too, which has to be another facilitator's.
   cohost = facilitator("cohost-{name}")
-  _ = cohost.send(inviting(write_lists(cohost, name), "host-{name}", "mate-{name}"))
+  own_id = cohost.send(inviting(write_lists(cohost, name), "host-{name}", "mate-{name}"))
+  for person in [copy host, copy mate] { forms.finish(person, own_id, "ynnnnn") }
+  _ = host.send(Server.results.set_next_step(own_id, 0, Edit.of("", "Cook for {name}")))
 
   Customer {
     people: [host, copy user, mate, cohost],

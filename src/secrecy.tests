@@ -1,0 +1,67 @@
+// Each test plays a scene twice, changing only a secret, and fails if any route, even one that's
+// added later, then sends an outsider something different.
+import calls { Edit }
+import server/scenarios { anonymous }
+import server/two_worlds
+import ./account { signed_in }
+import ./forms { fill, finish, sealing }
+import ./invitations { House, house }
+import ./main { play }
+
+test "until Ann seals, nobody can tell what she has marked, or that she has begun" with scenarios {
+  set_time_limit(5m)
+  two_worlds.run(play, worlds => {
+    House { fay, ann, bo, id, .. } = house()
+    finish(bo, id, "yyywwn")
+    admin = signed_in("admin")
+    _ = worlds.secretly(owner: ann, outsiders: [bo, fay, admin, anonymous()], () => {
+      fill(ann, id, "yw----")
+      ann.post_call(Server.forms.mark_rest_no(id))
+    })
+
+    for outsider in [bo, fay, admin, anonymous()] {
+      expect outsider.send(Server.results.set_next_step(id, 0, Edit.of("", "Sunday"))) fails _
+    }
+  })
+}
+
+test "Bo can't tell what Ann said to the ideas that they don't share" with scenarios {
+  set_time_limit(5m)
+  two_worlds.run(play, worlds => {
+    House { ann, bo, id, .. } = house()
+    finish(bo, id, "ywwnnn")
+    _ = worlds.secretly_either(
+      owner: ann,
+      outsiders: [bo],
+      () => {
+        fill(ann, id, "ywwyyn")
+        ann.post_call(sealing(id, "ywwyyn"))
+      },
+      () => {
+        fill(ann, id, "ynnnnw")
+        ann.post_call(sealing(id, "ynnnnw"))
+      },
+    )
+  })
+}
+
+test "the facilitator and the admin can't tell whether a pair shares or plans anything"
+    with scenarios {
+  set_time_limit(5m)
+  two_worlds.run(play, worlds => {
+    House { fay, ann, bo, id, .. } = house()
+    finish(bo, id, "yyywwn")
+    _ = worlds.secretly_either(
+      owner: ann,
+      outsiders: [fay, signed_in("admin")],
+      () => {
+        finish(ann, id, "yyywwn")
+        ann.post_call(Server.results.set_next_step(id, 0, Edit.of("", "Sunday")))
+      },
+      () => {
+        fill(ann, id, "nnnnnn")
+        ann.post_call(sealing(id, "nnnnnn"))
+      },
+    )
+  })
+}
