@@ -42,6 +42,7 @@ test "only an admin can tell what a member's email address is" with scenarios {
 fn set_up_users(name: Str) -> Customer {
   (user, mate, signed_out) = (joined(name), joined("mate-{name}"), joined("old-{name}"))
   expect signed_out.post("/_calls/sign_out", "").status() == 204
+  _ = user.send(Server.account.rename(Edit.of(name, "{name} Smith")))
   (admin, host) = (signed_in("admin"), facilitator("host-{name}"))
   (leaver, leaver_id) = invited("left-{name}", :facilitator)
   _ = write_lists(leaver, name)

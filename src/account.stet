@@ -1,5 +1,5 @@
 // Joining, signing in, and a user's own account.
-import calls
+import calls { Edit }
 import server/backend { Password, Session, User }
 import ../share/joining { anyone_may_join }
 import ./access
@@ -11,7 +11,7 @@ pub type UserName = state.UserName
 
 pub fn name_of(db: State, user_id: Str) -> Text { db.names.get(user_id) else "" }
 
-pub data Me { name: Text, is_facilitator: Bool, is_admin: Bool }
+pub data Me { name: UserName, is_facilitator: Bool, is_admin: Bool }
 
 export query me(user: User, db: State) -> Me {
   Me {
@@ -19,6 +19,13 @@ export query me(user: User, db: State) -> Me {
     is_facilitator: access.is_facilitator(user),
     is_admin: user.role >= Role.admin.rank(),
   }
+}
+
+export mutation rename(user: User, edit db: State, name: Edit<UserName>) -> UserName {
+  saved = db.names.get(user.id) else panic("every account is made with a name")
+  new_name = name.over(saved)
+  db.names.put(user.id, new_name)
+  new_name
 }
 
 // The page calls this twice: the first call mails a code, and the second brings it. Without that, a

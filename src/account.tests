@@ -3,6 +3,8 @@ import test_tabs { BrowserTab, open_tab }
 import server/scenarios {
   Checkpoint, Reply, TestClient, anonymous, as_user, becomes_true, checkpoint, last_as_reply,
 }
+import ./forms
+import ./invitations { House, house }
 import ./main { play }
 import ./people { invited }
 
@@ -83,5 +85,15 @@ test "nobody joins without the code that was mailed to their address" with scena
     refusal = if anyone_may_join { "That code is wrong" } else { "You need an invitation" }
     expect post_join("bo", code).contains(refusal)
     expect anonymous().send(Server.account.sign_in("bo@example.com", "a-password")) fails _
+  })
+}
+
+test "a facilitator's new name is the one that their pairs see" with scenarios, test_tabs {
+  play(() => {
+    House { fay, ann, id, .. } = house()
+    tab = fay.open_tab("/account")
+    tab.type("Your name", "Fay Okafor")
+    tab.click("Change name")
+    expect ann.send(Server.forms.one(id)).facilitator == "Fay Okafor"
   })
 }

@@ -24,6 +24,7 @@ test "an admin invites a facilitator, demotes them, and disables them" with scen
   play(() => {
     (office, since) = (signed_in("admin").open_tab("/account"), checkpoint())
     office.click("People")
+    office.click("Add someone")
     office.type("Their name", "ann")
     office.type("Their email", "ann@example.com")
     office.type("Their role", "facilitator")
@@ -32,9 +33,9 @@ test "an admin invites a facilitator, demotes them, and disables them" with scen
 
     ann = signed_in("ann")
     expect ann.send(Server.account.me()).is_facilitator
-    office.click("Make ann@example.com member")
+    for step in ["Change ann@example.com", "Make member"] { office.click(step) }
     expect not ann.send(Server.account.me()).is_facilitator
-    office.click("Disable ann@example.com")
+    for step in ["Change ann@example.com", "Disable"] { office.click(step) }
     expect ann.send(Server.people.list()) fails e and e.kind is :signed_out
   })
 }

@@ -1,7 +1,10 @@
 // Each account has one role, which is saved as its rank (`user.role`). An export that takes `Staff`
 // in place of `User` refuses anyone but an admin.
+import fields
 
 pub type Role = member | facilitator | admin
+
+pub Role is fields.Fields
 
 // The gap is for roles that you add later, since a saved rank can't change its meaning.
 pub table Role.rank(self) -> Int {

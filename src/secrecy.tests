@@ -3,16 +3,22 @@
 import calls { Edit }
 import server/scenarios { anonymous }
 import server/two_worlds
-import ./account { signed_in }
+import ./account { joined, signed_in }
 import ./forms { fill, finish, sealing }
-import ./invitations { House, house }
+import ./invitations { House, house, inviting }
 import ./main { play }
 
 test "until Ann seals, nobody can tell what she has marked, or that she has begun" with scenarios {
   set_time_limit(5m)
   two_worlds.run(play, worlds => {
-    House { fay, ann, bo, id, .. } = house()
+    House { fay, ann, bo, list_id, id } = house()
     finish(bo, id, "yyywwn")
+
+    // Bo has finished with someone else too, so that every route has a call that works.
+    (cy, with_cy) = (joined("Cy"), fay.send(inviting(list_id, "Bo", "Cy")))
+    for person in [copy bo, cy] { finish(person, with_cy, "ynnnnn") }
+    _ = bo.send(Server.results.set_next_step(with_cy, 0, Edit.of("", "Monday")))
+
     admin = signed_in("admin")
     _ = worlds.secretly(owner: ann, outsiders: [bo, fay, admin, anonymous()], () => {
       fill(ann, id, "yw----")
