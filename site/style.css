@@ -12,7 +12,7 @@ h1 { font-size: clamp(1.75rem, 4vw, 2.25rem); line-height: 1.15 }
 h2 { font-size: 1.4rem }
 h3 { font-size: 1.2rem; line-height: 1.25 }
 h1, h2, h3 { font-family: var(--font-heading); letter-spacing: -0.01em }
-h1, h2, h3, p { overflow-wrap: anywhere }
+h1, h2, h3, p, small { overflow-wrap: anywhere }
 .flow > section { border-top: 1px solid var(--border); padding-top: 1.25rem }
 
 .mark-yes { --mark: var(--primary); --on-mark: var(--primary-foreground) }

@@ -21,7 +21,7 @@ pub view HowItWorks(own: OwnForm) {
         "If {@partner} spends a yes on an idea, the results tell them how you marked it. That's why yeses are few."
       </p>
       <p>
-        "If they say willing, they learn only whether you said yes. If they say no, they're shown nothing about it."
+        "If they say willing, they're shown only whether you said yes. If they say no, they're shown nothing about it."
       </p>
       <p>"{own.facilitator} sees only who has sealed."</p>
     </details>

@@ -13,7 +13,7 @@ pub view Welcome() {
       <ol>
         <li><strong>"Answer alone. "</strong>"Mark each idea yes, willing or no."</li>
         <li><strong>"Seal your form. "</strong>"Nothing is shown until you both have."</li>
-        <li><strong>"See what you share. "</strong>"A wish that only you had is never shown."</li>
+        <li><strong>"See what you share. "</strong>"The other ideas stay out of sight."</li>
       </ol>
     </div>
     <SignInForm/>

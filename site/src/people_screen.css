@@ -1,0 +1,1 @@
+.badge { margin-inline-start: 0.25rem }
