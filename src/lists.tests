@@ -1,7 +1,7 @@
 import test_tabs { css }
 import server/scenarios { TestClient, anonymous }
 import ../share/ideas { Idea }
-import ./account { joined }
+import ./account { joined, signed_in }
 import ./main { play }
 import ./people { invited }
 
@@ -133,5 +133,45 @@ test "a facilitator starts from the samples, and copies one" with scenarios, tes
       == ["New housemates (copy)", "New housemates", "Going into business"]
     expect tab.texts(css(".tile p")) == ["13 ideas", "14 ideas", "12 ideas"]
     expect joined("ann").send(Server.lists.add_samples()) fails e and e.kind is :forbidden
+  })
+}
+
+test "ideas that were typed but not yet added are saved too, up to the limit"
+    with scenarios, test_tabs {
+  play(() => {
+    tab = facilitator().open_tab("/new-list")
+    tab.type("Title", "Everything")
+    tab.type("New ideas", "An idea\n".repeat(101))
+    tab.click("Save the list")
+    expect tab.has_text(css("form"), "A list can have up to 100 different ideas.")
+    for step in ["Remove idea 101", "Save the list"] { tab.click(step) }
+    expect tab.count(css(".ideas li")) == 100
+  })
+}
+
+test "the longest list can be saved and edited" with scenarios {
+  play(() => {
+    (fay, title, detail) = (facilitator(), "🌻".repeat(120), "🌻".repeat(500))
+    longest = Questionnaire {
+      title,
+      introduction: detail,
+      ideas: List.filled_by(100, id => Idea { id, title, detail }),
+    }
+
+    id = fay.send(Server.lists.create(longest))
+    expect fay.send(Server.lists.update(id, Edit.of(longest, Questionnaire {
+      ..longest,
+      yeses: 9,
+    }))).yeses == 9
+  })
+}
+
+test "a facilitator who has been demoted can't open their lists" with scenarios {
+  play(() => {
+    (fay, fay_id) = invited("fay", :facilitator)
+    id = fay.send(Server.lists.create(house_rules()))
+    signed_in("admin").send(Server.people.set_role(fay_id, :member))
+    expect fay.send(Server.lists.mine()).is_empty()
+    expect fay.send(Server.lists.one(id)) fails e and e.kind is :forbidden
   })
 }

@@ -75,3 +75,15 @@ test "someone whose account is disabled isn't invited or reminded" with scenario
     expect fay.send(Server.invitations.remind(id)) fails e and e.message.contains("closed")
   })
 }
+
+test "a facilitator can't revive an expired invitation to be an admin" with scenarios {
+  play(() => {
+    House { fay, list_id, .. } = house()
+    signed_in("admin").send(Server.people.invite("Cy", "cy@example.com", :admin))
+    wait(8 * 24h)
+    since = checkpoint()
+    _ = fay.send(inviting(list_id, "Ann", "Cy"))
+    wait(1m)
+    expect mail_to("cy", since) is [text] and not text.contains("/reset")
+  })
+}
