@@ -1,7 +1,7 @@
 # Notes
 
 ## Open questions
-- **Should a double yes be labeled?** The brief puts double yeses first, and the app gives them a heading. So someone who spends a yes on an idea can work out the other's answer to it: yes, willing or no. The form says so before anyone answers, and the limit on yeses bounds it.
+- **Should a double yes be labeled?** The brief puts double yeses first, and the app gives them a heading. So someone who spends a yes on an idea can work out the other's answer to it: yes, willing or no. The form says so before anyone answers, and the limit on yeses bounds it. The limits tell a little too: once all of their yeses are accounted for, the rest weren't yeses.
 - **May the same two people answer a similar list?** They answer each list once, but a facilitator can copy a list and invite them to the copy. Each round tells them more. Both have to choose to answer again, so the app allows it.
 - **Should answers ever be erased?** The brief is silent. A sealed form is kept for good, since erasing one and inviting the pair again would reopen it.
 
@@ -36,3 +36,8 @@ Lists and pairs:
 - Only its facilitator withdraws a pair, and only until both have sealed. If nobody has sealed, the pair and its marks are erased. If one has, it's hidden from both until the facilitator restores it, and its list stays fixed.
 - People are mailed when they're invited, and when both have sealed. A facilitator can remind a pair once a day, which mails whoever hasn't sealed. No mail has marks or results in it.
 - An invitee who has no account gets one, with a mailed link to choose a password. That lasts a week, and each new invitation or reminder replaces it.
+- Nobody has to spend all of their yeses or willings. Two willings reveal nothing.
+- A list has up to 100 ideas, and its facilitator sets the limits. Results keep the list's order within each group.
+- A person can be in several pairs, even on one list, with a separate form in each. In a pair they go by the name that the facilitator gave.
+- A facilitator who loses the role can't open their lists, but their pairs carry on.
+- Someone whose account an admin has disabled can't be invited or reminded.
