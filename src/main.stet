@@ -15,7 +15,7 @@ import server/saved_state
 import ./access
 import ./people
 import ./routes
-import ./secrecy
+import ./secrecy  // so that a release proves it
 import ./state { database }
 
 // Only these can look inside a saved form or plan.

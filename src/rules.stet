@@ -122,6 +122,9 @@ pub fn seals_are_final(before: State, after: State) -> Bool {
 
 pub fn plans_are_own(before: State, after: State, tx: Tx) -> Bool {
   after.plans.all_changes(before.plans, (pair_id, _, _) => {
-    after.pairs.get(pair_id) is some(pair) and pair.has(tx.user_id) and pair.is_finished()
+    after.pairs.get(pair_id) is some(pair)
+      and pair.is_sealed_by(tx.user_id)
+      and pair.first.is_sealed
+      and pair.second.is_sealed
   })
 }
