@@ -23,6 +23,20 @@ pub view IdeaFields(edit ideas: Draft<Ideas>) {
     @ideas.first_where(idea => idea.id.value() == id)?.title.text() else ""
   }
 
+  // Leaving the field adds its lines too, so that Save never drops what was typed here. It
+  // comes before the rows, or adding them would move its button away in the middle of a click.
+  <label>
+    "New ideas"
+    <textarea
+      rows="2"
+      placeholder="Type or paste them, one on each line"
+      value={edit @typed}
+      on.change={add_typed()}
+    ></textarea>
+  </label>
+  <div>
+    <button type="button" on.click={add_typed()}><Icon name={icons.plus}/>"Add to the list"</button>
+  </div>
   <Sortable
     items={@ids}
     id={id => id}
@@ -40,20 +54,6 @@ pub view IdeaFields(edit ideas: Draft<Ideas>) {
       }
     }
   </Sortable>
-
-  // Leaving the field adds its lines too, so that Save never drops what was typed here.
-  <label>
-    "New ideas"
-    <textarea
-      rows="2"
-      placeholder="Type or paste them, one on each line"
-      value={edit @typed}
-      on.change={add_typed()}
-    ></textarea>
-  </label>
-  <div>
-    <button type="button" on.click={add_typed()}><Icon name={icons.plus}/>"Add to the list"</button>
-  </div>
 }
 
 view IdeaRow(edit idea: Draft<Idea>, number: Int, on.remove) {
