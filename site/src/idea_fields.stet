@@ -28,7 +28,7 @@ pub view IdeaFields(edit ideas: Draft<Ideas>) {
   <label>
     "New ideas"
     <textarea
-      rows="2"
+      rows="3"
       placeholder="Type or paste them, one on each line"
       value={edit @typed}
       on.change={add_typed()}
