@@ -13,7 +13,7 @@ Sign in at http://127.0.0.1:8081, press "Start with two sample lists", open one 
 - **The queries for forms, results, lists and pairs** don't depend on anyone else's marks, apart from your results once you've both sealed. That holds for every role, and for refusals too (src/secrecy.stet).
 - **No mutation breaks these,** which are also checked as each change is saved (`State.rules` in src/state.stet):
   - Only you mark or seal your form. It stays within the limits, and is only sealed when it's complete.
-  - A sealed form is never reopened, changed or erased.
+  - A sealed form is never reopened, changed or erased. An unsealed one is erased if its pair is.
   - Only its facilitator changes a list, and never while it has a pair. Only they invite, withdraw or restore its pairs.
   - A pair keeps its people, neither is its facilitator, and its list makes each say no to something.
   - Only a pair writes its next steps, once both have sealed.

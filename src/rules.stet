@@ -82,6 +82,14 @@ pub fn forms_are_within_limits(before: State, after: State) -> Bool {
   })
 }
 
+pub fn forms_go_with_their_pair(before: State, after: State) -> Bool {
+  after.pairs.all_changes(before.pairs, (id, old_pair, new_pair) => {
+    (some(pair), none) = (old_pair, new_pair) else return true
+    not after.forms.has((id, pair.first.person_id))
+      and not after.forms.has((id, pair.second.person_id))
+  })
+}
+
 // ## Seals
 
 pub fn seals_are_own(before: State, after: State, tx: Tx) -> Bool {

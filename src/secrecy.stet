@@ -72,3 +72,10 @@ pub fn lists_tell_nothing(edit db: State, user: User, swap: Swap) -> ProofOnly<B
 
   is_unmoved(edit db, user, swap, saved => lists.mine(user, saved))
 }
+
+pub fn a_list_tells_nothing(edit db: State, user: User, id: Text, swap: Swap) -> ProofOnly<Bool>
+    fails nothing {
+  claim result
+
+  is_unmoved(edit db, user, swap, saved => lists.one(user, saved, id))
+}

@@ -176,5 +176,9 @@ pub State is saved_state.Stored {
     own_plans = rules.plans_are_own(before, after, tx)
     kept_own_plans = tx.keeps_rule("only a pair writes its plan, once both have sealed", own_plans)
     proved require kept_own_plans
+
+    erased = rules.forms_go_with_their_pair(before, after)
+    kept_erased = tx.keeps_rule("a pair's marks are erased with it", erased)
+    proved require kept_erased
   }
 }

@@ -159,3 +159,9 @@ test "only its facilitator withdraws or restores a pair" {
   expect broken_by(other, db => db.pairs.put("pair", withdrawn)).contains(rule)
   expect broken_by(other, db => db.pairs.remove("pair")).contains(rule)
 }
+
+test "a pair's marks are erased with it" {
+  var begun = sample_state([])
+  put_form(edit begun, each("ann", "bo"), "y-----")
+  expect broken_from(begun, "fay", db => db.pairs.remove("pair")).contains("erased with it")
+}
