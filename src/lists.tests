@@ -65,6 +65,7 @@ test "a facilitator writes a list, edits it and deletes it" with scenarios, test
 }
 
 test "ideas are put in order with the keys" with scenarios, test_tabs {
+  set_time_limit(2m)  // This one needs Chromium.
   play(() => {
     fay = facilitator()
     tab = fay.open_tab("/lists/{fay.send(Server.lists.create(house_rules()))}/edit")

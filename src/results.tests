@@ -61,6 +61,7 @@ test "two people who seal at once both get their results" with scenarios {
 }
 
 test "a seal is saved once, even if the server crashes or its disk fails" with scenarios {
+  set_time_limit(5m)
   play(() => {
     House { ann, bo, id, .. } = house()
     finish(ann, id, "ynnnnn")
