@@ -4,6 +4,7 @@ import server/backend { User }
 import server/private_rows { Private }
 import ../share/ideas { Detail, Idea }
 import ./access { Place }
+import ./brief
 import ./state { Plan, State }
 
 pub data SharedIdea { key position: Size, idea: Idea, next_step: Detail }
@@ -19,12 +20,35 @@ fn SharedIdea.new(place: Place, plan: Plan, position: Size) -> SharedIdea {
 
 // Gives none until both have sealed. Here and below, `id` is the pair's.
 export query one(user: User, db: State, id: Text) -> Results? {
+  claim succeeds == brief.is_invited(db, id, user.id)
+  claim if succeeds { (result is not none) == brief.have_both_sealed(db, id) }
+  claim if succeeds and result is some(found) {
+    shows(db, id, found.double_yeses, brief.double_yeses(db, id))
+      and shows(db, id, found.yes_and_willing, brief.yes_and_willing(db, id))
+  }
+
+  // The harm that must never happen: a wish is shown to someone who turned it down.
+  claim if succeeds and result is some(found) {
+    every shown in found.double_yeses + found.yes_and_willing {
+      brief.saved_marks(db, id, user.id).get(shown.position) is some(some(:yes | :willing))
+    }
+  }
+
   place = access.place(db, user, id)
   shared = try access.shared_ideas(db, place)
   plan = access.plan(db, place)
   Results {
     double_yeses: shared.double_yeses.map(position => SharedIdea(place, plan, position)),
     yes_and_willing: shared.yes_and_willing.map(position => SharedIdea(place, plan, position)),
+  }
+}
+
+// Whether `shown` is just the ideas at these positions, in order, each with its own next step.
+spec fn shows(db: State, id: Str, shown: [SharedIdea], positions: [Int]) -> Bool {
+  shown.size == positions.size and every i in 0..shown.size {
+    shown[i].position == positions[i]
+      and shown[i].idea == brief.idea_at(db, id, positions[i])
+      and shown[i].next_step == brief.next_step(db, id, positions[i])
   }
 }
 

@@ -1,0 +1,54 @@
+// The brief's words, defined on the saved rows, for claims to use. Nothing here calls the app's own
+// helpers, or a slip in one would change a claim along with the code that it judges.
+import server/private_rows
+import ../share/ideas { Detail, Idea }
+import ../share/marks { Mark }
+import ./state { State }
+
+// Here and below, `id` is the pair's.
+pub spec fn is_invited(db: State, id: Str, person_id: Str) -> Bool {
+  db.pairs.row(id) is some(pair)
+    and (pair.first.person_id == person_id or pair.second.person_id == person_id)
+    and not pair.is_withdrawn
+}
+
+pub spec fn have_both_sealed(db: State, id: Str) -> Bool {
+  db.pairs.row(id) is some(pair) and pair.first.is_sealed and pair.second.is_sealed
+}
+
+pub spec fn idea_at(db: State, id: Str, position: Int) -> Idea? {
+  pair = try db.pairs.row(id)
+  list = try db.lists.row(pair.list_id)
+  list.questionnaire.ideas.get(position)
+}
+
+// This is empty until they've marked something.
+pub spec fn saved_marks(db: State, id: Str, person_id: Str) -> [Mark?] {
+  stored = db.forms.row((id, person_id)) else return []
+  form = stored.read(private_rows.read_as(person_id)) else return []
+  form.marks
+}
+
+pub spec fn double_yeses(db: State, id: Str) -> [Int] {
+  pair = db.pairs.row(id) else return []
+  one = saved_marks(db, id, pair.first.person_id)
+  other = saved_marks(db, id, pair.second.person_id)
+  range_list(0, min(one.size, other.size))
+    .filter(i => one[i] is some(:yes) and other[i] is some(:yes))
+}
+
+pub spec fn yes_and_willing(db: State, id: Str) -> [Int] {
+  pair = db.pairs.row(id) else return []
+  one = saved_marks(db, id, pair.first.person_id)
+  other = saved_marks(db, id, pair.second.person_id)
+  range_list(0, min(one.size, other.size)).filter(i => {
+    (one[i] is some(:yes) and other[i] is some(:willing))
+      or (one[i] is some(:willing) and other[i] is some(:yes))
+  })
+}
+
+pub spec fn next_step(db: State, id: Str, position: Int) -> Detail {
+  stored = db.plans.row(id) else return ""
+  plan = stored.read(private_rows.read_as(id)) else return ""
+  plan.next_steps.get(position) else ""
+}
