@@ -80,3 +80,20 @@ const how_to_begin = """
 
   If you have no password yet, first use the link in our other email to choose one.
   """
+
+// A proof that a letter is the same whatever anyone has marked or planned. Nothing calls this.
+pub fn mail_tells_nothing(
+  edit db: State,
+  other: State,
+  site_url: Href,
+  pair_id: Text,
+  person_id: Text,
+  occasion: Occasion,
+) -> Bool fails nothing {
+  claim result
+
+  notice = Notice { pair_id, person_id, occasion }
+  before = write(db, site_url, notice)
+  (db.forms, db.plans) = (copy other.forms, copy other.plans)
+  write(db, site_url, notice) == before
+}

@@ -1,22 +1,57 @@
-// Proofs that no query gives away someone else's marks. Each asks a query, replaces a form that the
-// user mustn't know about with any other, and asks again. Nothing calls these.
+// Proofs that no query gives away someone else's marks, or another pair's next steps. Each asks a
+// query, replaces a row that the user mustn't know about with any other, and asks again. That row
+// may have been missing, so they can't tell whether it exists either. Nothing calls these.
 import server/backend { User }
 import server/private_rows { Private }
+import ./account
+import ./brief
 import ./forms
 import ./lists
 import ./pairs
 import ./results
-import ./state { Form, State }
+import ./state { Form, Plan, State }
 
-pub data Swap { pair_id: Text, person_id: Text, form: Private<Form> }
+pub type Swap =
+  | form(pair_id: Text, person_id: Text, row: Private<Form>)
+  | plan(pair_id: Text, row: Private<Plan>)
 
-// Every form is a secret, apart from the user's own, and their partner's once both have sealed.
-// matching.stet proves how little is learned from that one.
-fn is_secret(db: State, user: User, swap: Swap) -> Bool {
-  if swap.person_id == user.id { return false }
-  pair = db.pairs.get(swap.pair_id) else return true
-  is_in_pair = pair.first.person_id == user.id or pair.second.person_id == user.id
-  not (is_in_pair and pair.first.is_sealed and pair.second.is_sealed)
+pub fn Swap.apply(self, edit db: State) {
+  match self {
+    :form(pair_id, person_id, row) => db.forms.put((pair_id, person_id), row)
+    :plan(pair_id, row) => db.plans.put(pair_id, row)
+  }
+}
+
+// Every form but the user's own is a secret, even once both have sealed.
+pub spec fn is_secret(db: State, user: User, swap: Swap) -> Bool {
+  match swap {
+    :form(_, person_id, _) => person_id != user.id
+    :plan(pair_id, _) => not brief.is_invited(db, pair_id, user.id)
+  }
+}
+
+// The one exception, for the results of the pair `id`. Once both have sealed, the user may learn
+// the other's answer where they said yes, and whether it was a yes where they were willing.
+pub spec fn may_notice(db: State, swapped: State, user: User, id: Str) -> Bool {
+  pair = db.pairs.row(id) else return false
+  partner_id = if pair.first.person_id == user.id {
+    pair.second.person_id
+  } else {
+    pair.first.person_id
+  }
+
+  mine = brief.saved_marks(db, id, user.id)
+  was = brief.saved_marks(db, id, partner_id)
+  now = brief.saved_marks(swapped, id, partner_id)
+  looks_the_same = mine.size == was.size == now.size and every i in 0..mine.size {
+    match mine[i] {
+      some(:yes) => was[i] == now[i]
+      some(:willing) => (was[i] is some(:yes)) == (now[i] is some(:yes))
+      else => true
+    }
+  }
+
+  brief.is_invited(db, id, user.id) and brief.have_both_sealed(db, id) and not looks_the_same
 }
 
 // A refusal could give a secret away too.
@@ -32,18 +67,19 @@ fn is_unmoved<T: Owned, E>(
   swap: Swap,
   ask: fn(State) -> T fails E,
 ) -> ProofOnly<Bool> {
-  if not is_secret(db, user, swap) { return proof_only(true) }
   before = outcome(db, ask)
-  db.forms.put((swap.pair_id, swap.person_id), swap.form)
+  swap.apply(edit db)
   after = outcome(db, ask)
-  proof_only(identical(before, after))
+  proof_only(not is_secret(db, user, swap) or identical(before, after))
 }
 
-pub fn results_tell_nothing(edit db: State, user: User, id: Text, swap: Swap) -> ProofOnly<Bool>
+pub fn results_tell_no_more(edit db: State, user: User, id: Text, swap: Swap) -> ProofOnly<Bool>
     fails nothing {
   claim result
 
-  is_unmoved(edit db, user, swap, saved => results.one(user, saved, id))
+  spec original = db
+  is_same = is_unmoved(edit db, user, swap, saved => results.one(user, saved, id))
+  proof_only(is_same or may_notice(original, db, user, id))
 }
 
 pub fn a_form_tells_nothing(edit db: State, user: User, id: Text, swap: Swap) -> ProofOnly<Bool>
@@ -78,4 +114,11 @@ pub fn a_list_tells_nothing(edit db: State, user: User, id: Text, swap: Swap) ->
   claim result
 
   is_unmoved(edit db, user, swap, saved => lists.one(user, saved, id))
+}
+
+pub fn an_account_tells_nothing(edit db: State, user: User, swap: Swap) -> ProofOnly<Bool>
+    fails nothing {
+  claim result
+
+  is_unmoved(edit db, user, swap, saved => account.me(user, saved))
 }
