@@ -1,9 +1,9 @@
 // The brief's words, defined on the saved rows, for claims to use. Nothing here calls the app's own
 // helpers, or a slip in one would change a claim along with the code that it judges.
-import server/private_rows
+import server/private_rows { Private }
 import ../share/ideas { Detail, Idea }
 import ../share/marks { Mark }
-import ./state { State }
+import ./state { Form, State }
 
 // Here and below, `id` is the pair's.
 pub spec fn is_invited(db: State, id: Str, person_id: Str) -> Bool {
@@ -25,6 +25,10 @@ pub spec fn idea_at(db: State, id: Str, position: Int) -> Idea? {
 // This is empty until they've marked something.
 pub spec fn saved_marks(db: State, id: Str, person_id: Str) -> [Mark?] {
   stored = db.forms.row((id, person_id)) else return []
+  marks_on(stored, person_id)
+}
+
+pub spec fn marks_on(stored: Private<Form>, person_id: Str) -> [Mark?] {
   form = stored.read(private_rows.read_as(person_id)) else return []
   form.marks
 }

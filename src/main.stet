@@ -13,7 +13,10 @@ import server/http
 import server/private_rows
 import server/saved_state
 import ./access
+import ./forms
+import ./mutation_secrecy  // so that a release proves it
 import ./people
+import ./results
 import ./routes
 import ./secrecy  // so that a release proves it
 import ./state { database }
@@ -24,6 +27,19 @@ claim never uses private_rows.read_as except [
   access.shared_ideas,
   access.plan,
   state.State.rules,
+]
+
+// And only these exports can ask them to. Each has a proof that it keeps the secret.
+claim never uses access.shared_ideas except [results.one, results.set_next_step]
+claim never uses access.plan except [results.one, results.set_next_step]
+
+claim never uses access.own_marks except [
+  access.shared_ideas,
+  forms.mine,
+  forms.one,
+  forms.mark,
+  forms.mark_rest_no,
+  forms.seal,
 ]
 
 fn main() {

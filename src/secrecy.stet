@@ -32,17 +32,10 @@ pub spec fn is_secret(db: State, user: User, swap: Swap) -> Bool {
 
 // The one exception, for the results of the pair `id`. Once both have sealed, the user may learn
 // the other's answer where they said yes, and whether it was a yes where they were willing.
-pub spec fn may_notice(db: State, swapped: State, user: User, id: Str) -> Bool {
-  pair = db.pairs.row(id) else return false
-  partner_id = if pair.first.person_id == user.id {
-    pair.second.person_id
-  } else {
-    pair.first.person_id
-  }
-
-  mine = brief.saved_marks(db, id, user.id)
-  was = brief.saved_marks(db, id, partner_id)
-  now = brief.saved_marks(swapped, id, partner_id)
+pub spec fn may_notice(db: State, user: User, id: Str, swap: Swap) -> Bool {
+  :form(pair_id, person_id, row) = swap else return false
+  (mine, was) = (brief.saved_marks(db, id, user.id), brief.saved_marks(db, id, person_id))
+  now = brief.marks_on(row, person_id)
   looks_the_same = mine.size == was.size == now.size and every i in 0..mine.size {
     match mine[i] {
       some(:yes) => was[i] == now[i]
@@ -51,11 +44,15 @@ pub spec fn may_notice(db: State, swapped: State, user: User, id: Str) -> Bool {
     }
   }
 
-  brief.is_invited(db, id, user.id) and brief.have_both_sealed(db, id) and not looks_the_same
+  pair_id == id
+    and brief.is_invited(db, id, user.id)
+    and brief.is_invited(db, id, person_id)
+    and brief.have_both_sealed(db, id)
+    and not looks_the_same
 }
 
 // A refusal could give a secret away too.
-type Outcome<T, E> = replied(T) | refused(E)
+pub type Outcome<T, E> = replied(T) | refused(E)
 
 fn outcome<T, E>(db: State, ask: fn(State) -> T fails E) -> Outcome<T, E> {
   :replied(ask(db) catch refusal { return :refused(refusal) })
@@ -77,9 +74,9 @@ pub fn results_tell_no_more(edit db: State, user: User, id: Text, swap: Swap) ->
     fails nothing {
   claim result
 
-  spec original = db
+  spec is_let_off = may_notice(db, user, id, swap)
   is_same = is_unmoved(edit db, user, swap, saved => results.one(user, saved, id))
-  proof_only(is_same or may_notice(original, db, user, id))
+  proof_only(is_same or is_let_off)
 }
 
 pub fn a_form_tells_nothing(edit db: State, user: User, id: Text, swap: Swap) -> ProofOnly<Bool>

@@ -1,0 +1,139 @@
+// Proofs that a mutation doesn't give away someone else's marks, or another pair's next steps. Each
+// makes one call in two worlds that differ only in a secret. They have to agree on the reply or the
+// refusal, and on every other row, so the secret can't be copied to where a query would find it.
+// Nothing calls these.
+import calls { Edit, Seen }
+import server/backend { Tx, User }
+import ../share/ideas { Detail, Questionnaire }
+import ../share/marks { Mark }
+import ./account { UserName }
+import ./forms
+import ./lists
+import ./pairs { Progress }
+import ./results
+import ./secrecy { Outcome, Swap, is_secret, may_notice }
+import ./state { State }
+
+pub data World { db: State, tx: Tx }
+
+pub type FormCall = mark(position: Size, mark: Mark) | mark_rest_no | seal(seen: Seen<List<Mark?>>)
+
+pub fn answering_tells_nothing(
+  edit world: World,
+  user: User,
+  swap: Swap,
+  id: Text,
+  call: FormCall,
+) -> ProofOnly<Bool> fails nothing {
+  claim result
+
+  is_unmoved(edit world, user, swap, (db, tx) => match call {
+    :mark(position, mark) => forms.mark(user, edit db, id, position, mark)
+    :mark_rest_no => forms.mark_rest_no(user, edit db, id)
+    :seal(seen) => forms.seal(user, edit db, edit tx, id, seen)
+  })
+}
+
+// This one refuses according to the partner's marks, but tells no more than the results do.
+pub fn planning_tells_no_more(
+  edit world: World,
+  user: User,
+  swap: Swap,
+  id: Text,
+  position: Size,
+  change: Edit<Detail>,
+) -> ProofOnly<Bool> fails nothing {
+  claim result
+
+  spec is_let_off = may_notice(world.db, user, id, swap)
+  is_same = is_unmoved(edit world, user, swap, (db, _) => {
+    results.set_next_step(user, edit db, id, position, change)
+  })
+
+  proof_only(is_same or is_let_off)
+}
+
+// The prover can't compare two runs of adding the samples, or of a call that may change an account,
+// as inviting and reminding do. main.stet keeps those from opening a form or a plan.
+pub type OtherCall =
+  | create_list(questionnaire: Questionnaire)
+  | update_list(id: Text, change: Edit<Questionnaire>)
+  | delete_list(id: Text, seen: Seen<Questionnaire>)
+  | withdraw(seen: Seen<Progress>)
+  | restore(id: Text)
+  | rename(change: Edit<UserName>)
+
+pub fn other_calls_tell_nothing(
+  edit world: World,
+  user: User,
+  swap: Swap,
+  call: OtherCall,
+) -> ProofOnly<Bool> fails nothing {
+  claim result
+
+  match call {
+    :create_list(questionnaire) => is_unmoved(
+      edit world,
+      user,
+      swap,
+      (db, tx) => lists.create(user, edit db, edit tx, questionnaire),
+    )
+    :update_list(id, change) =>
+      is_unmoved(edit world, user, swap, (db, _) => lists.update(user, edit db, id, change))
+    :delete_list(id, seen) =>
+      is_unmoved(edit world, user, swap, (db, _) => lists.delete(user, edit db, id, seen))
+    :withdraw(seen) =>
+      is_unmoved(edit world, user, swap, (db, _) => pairs.withdraw(user, edit db, seen))
+    :restore(id) => is_unmoved(edit world, user, swap, (db, _) => pairs.restore(user, edit db, id))
+    :rename(change) =>
+      is_unmoved(edit world, user, swap, (db, _) => account.rename(user, edit db, change))
+  }
+}
+
+fn is_unmoved<T: Owned, E>(
+  edit world: World,
+  user: User,
+  swap: Swap,
+  call: fn(edit State, edit Tx) -> T fails E,
+) -> ProofOnly<Bool> {
+  spec is_hidden = is_secret(world.db, user, swap)
+  var other = swapped(world, swap)
+  reply = outcome(edit world, call)
+
+  // allow(lost-edit): the second world is only compared with the first.
+  other_reply = outcome(edit other, call)
+  proof_only(
+    not is_hidden or (identical(reply, other_reply) and differ_only_in(world.db, other.db, swap))
+  )
+}
+
+fn swapped(world: World, swap: Swap) -> World {
+  var other = copy world
+  swap.apply(edit other.db)
+  other
+}
+
+fn outcome<T, E>(edit world: World, call: fn(edit State, edit Tx) -> T fails E) -> Outcome<T, E> {
+  :replied(call(edit world.db, edit world.tx) catch refusal { return :refused(refusal) })
+}
+
+spec fn differ_only_in(one: State, other: State, swap: Swap) -> Bool {
+  // A new table won't compile until it's listed here, so that nobody forgets to compare it.
+  State { names: _, lists: _, pairs: _, forms: _, plans: _ } = one
+
+  forms_agree = every key: (Text, Text) {
+    identical(one.forms.row(key), other.forms.row(key))
+      or (swap is :form(pair_id, person_id, _) and key == (pair_id, person_id))
+  }
+
+  plans_agree = every key: Text {
+    identical(one.plans.row(key), other.plans.row(key))
+      or (swap is :plan(pair_id, _) and key == pair_id)
+  }
+
+  one.names.contents() == other.names.contents()
+    and one.lists.contents() == other.lists.contents()
+    and one.pairs.contents() == other.pairs.contents()
+    and forms_agree
+    and plans_agree
+}
