@@ -1,9 +1,9 @@
 // The brief's words, defined on the saved rows, for claims to use. Nothing here calls the app's own
 // helpers, or a slip in one would change a claim along with the code that it judges.
 import server/private_rows { Private }
-import ../share/ideas { Detail, Idea }
+import ../share/ideas { Detail, Idea, Questionnaire }
 import ../share/marks { Mark }
-import ./state { Form, State }
+import ./state { Form, Seat, State }
 
 // Here and below, `id` is the pair's.
 pub spec fn is_invited(db: State, id: Str, person_id: Str) -> Bool {
@@ -16,10 +16,18 @@ pub spec fn have_both_sealed(db: State, id: Str) -> Bool {
   db.pairs.row(id) is some(pair) and pair.first.is_sealed and pair.second.is_sealed
 }
 
-pub spec fn idea_at(db: State, id: Str, position: Int) -> Idea? {
+pub spec fn partner(db: State, id: Str, person_id: Str) -> Seat? {
   pair = try db.pairs.row(id)
-  list = try db.lists.row(pair.list_id)
-  list.questionnaire.ideas.get(position)
+  if pair.first.person_id != person_id { pair.first } else { pair.second }
+}
+
+pub spec fn questionnaire(db: State, id: Str) -> Questionnaire? {
+  pair = try db.pairs.row(id)
+  db.lists.row(pair.list_id)?.questionnaire
+}
+
+pub spec fn idea_at(db: State, id: Str, position: Int) -> Idea? {
+  (try questionnaire(db, id)).ideas.get(position)
 }
 
 // This is empty until they've marked something.
@@ -31,6 +39,10 @@ pub spec fn saved_marks(db: State, id: Str, person_id: Str) -> [Mark?] {
 pub spec fn marks_on(stored: Private<Form>, person_id: Str) -> [Mark?] {
   form = stored.read(private_rows.read_as(person_id)) else return []
   form.marks
+}
+
+pub spec fn mark_at(db: State, id: Str, person_id: Str, position: Int) -> Mark? {
+  try saved_marks(db, id, person_id).get(position)
 }
 
 pub spec fn double_yeses(db: State, id: Str) -> [Int] {

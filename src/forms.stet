@@ -6,6 +6,7 @@ import ../share/ideas { Questionnaire }
 import ../share/marks { Mark, is_complete, is_within_limits, overspent_message, spent }
 import ./access { Place }
 import ./account
+import ./brief
 import ./notices
 import ./pairs { Participant }
 import ./state { Form, State }
@@ -56,6 +57,19 @@ pub data OwnForm {
 
 // Here and below, `id` is the pair's.
 export query one(user: User, db: State, id: Text) -> OwnForm {
+  claim succeeds == brief.is_invited(db, id, user.id)
+  claim if succeeds {
+    brief.partner(db, id, user.id) is some(seat)
+      and result.partner.name == seat.name
+      and result.partner.email == seat.email
+      and result.partner.is_sealed == seat.is_sealed
+  }
+
+  claim if succeeds {
+    result.questionnaire == brief.questionnaire(db, id)
+      and every i in 0..result.marks.size { result.marks[i] == brief.mark_at(db, id, user.id, i) }
+  }
+
   place = access.place(db, user, id)
   OwnForm {
     questionnaire: place.list.questionnaire,

@@ -30,7 +30,7 @@ export query one(user: User, db: State, id: Text) -> Results? {
   // The harm that must never happen: a wish is shown to someone who turned it down.
   claim if succeeds and result is some(found) {
     every shown in found.double_yeses + found.yes_and_willing {
-      brief.saved_marks(db, id, user.id).get(shown.position) is some(some(:yes | :willing))
+      brief.mark_at(db, id, user.id, shown.position) is some(:yes | :willing)
     }
   }
 

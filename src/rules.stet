@@ -49,8 +49,21 @@ pub fn pairs_keep_their_people(before: State, after: State) -> Bool {
   after.pairs.all_changes(before.pairs, (_, old_pair, new_pair) => {
     (some(was), some(now)) = (old_pair, new_pair) else return true
     now.list_id == was.list_id
-      and now.first.person_id == was.first.person_id
-      and now.second.person_id == was.second.person_id
+      and is_same_person(now.first, was.first)
+      and is_same_person(now.second, was.second)
+  })
+}
+
+fn is_same_person(one: Seat, other: Seat) -> Bool {
+  one.person_id == other.person_id and one.name == other.name and one.email == other.email
+}
+
+// A person's only defense against a false partner is the address that they're shown.
+pub fn addresses_are_true(before: State, after: State, tx: Tx) -> Bool {
+  after.pairs.all_changes(before.pairs, (_, old_pair, new_pair) => {
+    (none, some(pair)) = (old_pair, new_pair) else return true
+    tx.members.by_name(pair.first.email)?.id == pair.first.person_id
+      and tx.members.by_name(pair.second.email)?.id == pair.second.person_id
   })
 }
 

@@ -147,7 +147,8 @@ pub State is saved_state.Stored {
     proved require kept_fair_pairs
 
     same_people = rules.pairs_keep_their_people(before, after)
-    kept_same_people = tx.keeps_rule("a pair keeps its list and its people", same_people)
+    kept_same_people =
+      tx.keeps_rule("a pair keeps its list, its people, and their names and addresses", same_people)
     proved require kept_same_people
 
     own_forms = rules.forms_are_own(before, after, tx)
@@ -180,5 +181,10 @@ pub State is saved_state.Stored {
     erased = rules.forms_go_with_their_pair(before, after)
     kept_erased = tx.keeps_rule("a pair's marks are erased with it", erased)
     proved require kept_erased
+
+    tx.guard_rule(
+      "a seat's address is its own account's",
+      rules.addresses_are_true(before, after, tx),
+    )
   }
 }

@@ -1,5 +1,6 @@
 // These tests break each rule on purpose. The mutations never do, so nothing else would notice if a
 // rule were weakened or removed.
+import server/password_reset
 import ./lists { house_rules }
 import ./matching { marks_in }
 
@@ -53,8 +54,29 @@ fn broken_by(user_id: Str, make_edit: fn(edit State)) -> Text {
 }
 
 fn broken_from(before: State, user_id: Str, make_edit: fn(edit State)) -> Text {
+  var tx = change_by(user_id)
+  broken_in(before, edit tx, make_edit)
+}
+
+fn change_by(user_id: Str) -> saved_state.Tx {
+  saved_state.fake_tx(user_id, Moment.epoch(), role_of(user_id).rank())
+}
+
+// A new pair's people need accounts, which this adds.
+fn pair_with_accounts(edit tx: saved_state.Tx) -> Pair {
+  first = seat_with_account(edit tx, "cy")
+  second = seat_with_account(edit tx, "di")
+  Pair { list_id: "house", first, second, invited_at: Moment.epoch() }
+}
+
+fn seat_with_account(edit tx: saved_state.Tx, name: Str) -> Seat {
+  email = "{name}@example.com"
+  member = password_reset.invite(edit tx, email, members.allowed_by_app(), database)
+  Seat { person_id: member.id, name, email }
+}
+
+fn broken_in(before: State, edit tx: saved_state.Tx, make_edit: fn(edit State)) -> Text {
   var after = copy before
-  var tx = saved_state.fake_tx(user_id, Moment.epoch(), role_of(user_id).rank())
   make_edit(edit after)
   saved_state.run_rules(before, after, edit tx)
   if tx.broken_rule is some(rule) { "{rule.text()}" } else { "" }
@@ -87,7 +109,9 @@ test "a list doesn't change while a pair is invited to it" {
 
 test "a facilitator invites two others to their own list, which forces a no" {
   rule = "invites two others"
-  expect broken_by("fay", db => db.pairs.put("new", pair_of("ann", "cy"))) == ""
+  var tx = change_by("fay")
+  fair = pair_with_accounts(edit tx)
+  expect broken_in(sample_state([]), edit tx, db => db.pairs.put("new", fair)) == ""
   expect broken_by(each("gus", "ann"), db => db.pairs.put("new", pair_of("ann", "cy")))
     .contains(rule)
 
@@ -103,6 +127,24 @@ test "a facilitator invites two others to their own list, which forces a no" {
 test "a pair keeps its list and its people" {
   swapped = each(pair_of("ann", "cy"), pair_of("cy", "bo"), pair_of("ann", "bo", "unused"))
   expect broken_by("fay", db => db.pairs.put("pair", swapped)).contains("keeps its list")
+}
+
+test "a seat keeps its name and its address" {
+  var pair = pair_of("ann", "bo")
+  edit seat = if each(true, false) { pair.first } else { pair.second }
+  if each(true, false) { seat.name = "Cy" } else { seat.email = "cy@example.com" }
+  expect broken_by(each("fay", "ann", "bo"), db => db.pairs.put("pair", pair))
+    .contains("names and addresses")
+}
+
+test "a seat's address is its own account's" {
+  var tx = change_by("fay")
+  var pair = pair_with_accounts(edit tx)
+  someone_else = seat_with_account(edit tx, "ed")
+  edit seat = if each(true, false) { pair.first } else { pair.second }
+  seat.email = each(someone_else.email, "nobody@example.com")
+  expect broken_in(sample_state([]), edit tx, db => db.pairs.put("new", pair))
+    .contains("own account's")
 }
 
 test "only you can mark your form" {
