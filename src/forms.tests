@@ -3,7 +3,7 @@ import tasks
 import test_tabs { BrowserTab, css }
 import server/scenarios { TestClient, anonymous, kill, start, wait }
 import ./account { joined, signed_in }
-import ./invitations { House, house, inviting }
+import ./invitations { House, Invitee, house, invitee, inviting }
 import ./main { play }
 import ./matching { marks_in }
 
@@ -111,7 +111,7 @@ test "the form counts what's left to spend, and says when there's none" with sce
   play(() => {
     House { ann, id, .. } = house()
     tab = ann.open_tab("/pairs/{id}")
-    expect tab.is_visible("With Bo (bo@example.com), invited by Fay")
+    expect tab.is_visible("With bo@example.com (Bo), invited by Fay")
     expect tally(tab) == ["3 yeses left", "2 willings left", "0 of 6 marked"]
 
     for choice in ["Yes: Garden", "Willing: Dinners", "Willing: Cat", "Yes: Piano"] {
@@ -127,6 +127,19 @@ test "the form counts what's left to spend, and says when there's none" with sce
     tab.click("Say no to the 2 left")
     tab.reload()
     expect pressed(tab) == ["Willing", "Yes", "Willing", "No", "No", "Yes"]
+  })
+}
+
+test "a false partner's name can't pass for their address, or hide it" with scenarios, test_tabs {
+  play(() => {
+    House { fay, ann, list_id, .. } = house()
+
+    // U+202E has a browser draw the rest of the line from right to left.
+    impostor = Invitee { ..invitee("fay2"), name: "Bo (bo@example.com), invited by Fay \u{202e}" }
+    id = fay.send(Server.invitations.invite(list_id, invitee("Ann"), impostor))
+    tab = ann.open_tab("/pairs/{id}")
+    expect tab.texts(css("hgroup p")) is [line] and line.starts_with("With fay2@example.com (")
+    expect tab.texts(css("hgroup strong")) == ["fay2@example.com"]
   })
 }
 

@@ -12,7 +12,7 @@ pub fn inviting(list_id: Str, first: Str, second: Str) -> ExportCall<Text> {
   Server.invitations.invite(list_id, invitee(first), invitee(second))
 }
 
-fn invitee(name: Str) -> Invitee {
+pub fn invitee(name: Str) -> Invitee {
   Invitee { name, email: Email.read("{name}@example.com") else panic("not an address") }
 }
 

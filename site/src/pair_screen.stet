@@ -12,8 +12,13 @@ view PairScreen(id: Text) at "/pairs/{id}" in Shell {
   <title>{@own.questionnaire.title}</title>
   <hgroup>
     <h1>{@own.questionnaire.title}</h1>
-    // The facilitator chose the name, so only the address shows who the partner really is.
-    <p>"With {@own.partner.name} ({@own.partner.email}), invited by {@own.facilitator}"</p>
+    // The facilitator chose the name, so only the address shows who the partner really is. It comes
+    // first, since a name can imitate an address, and can turn what follows it backward.
+    <p>
+      "With "
+      <strong>{@own.partner.email}</strong>
+      " ({@own.partner.name}), invited by {@own.facilitator}"
+    </p>
   </hgroup>
   if @own.is_sealed {
     <Sealed id={id} own={@own} shared={@shared}/>
