@@ -59,6 +59,25 @@ export mutation set_next_step(
   position: Size,
   change: Edit<Detail>,
 ) -> Detail {
+  spec may_plan = brief.is_invited(old db, id, user.id)
+    and brief.have_both_sealed(old db, id)
+    and (brief.double_yeses(old db, id).has(position)
+      or brief.yes_and_willing(old db, id).has(position))
+  claim if succeeds { may_plan }
+  claim if may_plan and change.over(brief.next_step(old db, id, position)) returns typed {
+    succeeds and result == typed
+  }
+
+  claim if succeeds {
+    every i: Int {
+      brief.next_step(db, id, i)
+        == if i == position { result } else { brief.next_step(old db, id, i) }
+    }
+  }
+
+  claim identical(db, State { ..old db, plans: db.plans })
+  claim if succeeds { db.plans.differs_only_at((old db).plans, id) }
+
   place = access.place(db, user, id)
   is_shared = access.shared_ideas(db, place) is some(shared)
     and (shared.double_yeses.has(position) or shared.yes_and_willing.has(position))

@@ -1,9 +1,10 @@
 // What each rule in `State.rules` means. Each function says whether a change keeps one of them.
-import server/private_rows
+import server/private_rows { Private }
 import server/saved_state { Tx }
-import ../share/marks { is_complete, is_within_limits }
+import ../share/ideas { Detail }
+import ../share/marks { Mark, is_complete, is_within_limits }
 import ./roles { Role }
-import ./state { Seat, State }
+import ./state { Plan, Seat, State }
 
 fn is_by_facilitator(tx: Tx) -> Bool { tx.role >= Role.facilitator.rank() }
 
@@ -142,10 +143,40 @@ pub fn seals_are_final(before: State, after: State) -> Bool {
 // ## Plans
 
 pub fn plans_are_own(before: State, after: State, tx: Tx) -> Bool {
-  after.plans.all_changes(before.plans, (pair_id, _, _) => {
+  after.plans.all_changes(before.plans, (pair_id, _, new_plan) => {
     after.pairs.get(pair_id) is some(pair)
+      and (new_plan is none or new_plan?.owner == pair_id)
       and pair.is_sealed_by(tx.user_id)
       and pair.first.is_sealed
       and pair.second.is_sealed
   })
+}
+
+pub fn next_steps_are_on_shared_ideas(before: State, after: State) -> Bool {
+  after.plans.all_changes(before.plans, (pair_id, old_plan, new_plan) => {
+    earlier = next_steps_in(old_plan)
+    next_steps_in(new_plan).all((position, next_step) => {
+      earlier.get(position) == next_step or is_shared(after, pair_id, position)
+    })
+  })
+}
+
+fn next_steps_in(row: Private<Plan>?) -> Map<Int, Detail> {
+  stored = row else return Map()
+  plan = stored.read(private_rows.read_as(stored.owner)) else return Map()
+  plan.next_steps
+}
+
+// This doesn't ask matching.stet, or a slip there would change the rule along with the code.
+fn is_shared(db: State, pair_id: Str, position: Int) -> Bool {
+  pair = db.pairs.get(pair_id) else return false
+  one = mark_at(db, pair_id, pair.first, position) else return false
+  other = mark_at(db, pair_id, pair.second, position) else return false
+  (one is :yes and other is not :no) or (other is :yes and one is not :no)
+}
+
+fn mark_at(db: State, pair_id: Str, seat: Seat, position: Int) -> Mark? {
+  stored = try db.forms.get((pair_id, seat.person_id))
+  form = try stored.read(private_rows.read_as(seat.person_id))
+  try form.marks.get(position)
 }

@@ -178,6 +178,11 @@ pub State is saved_state.Stored {
     kept_own_plans = tx.keeps_rule("only a pair writes its plan, once both have sealed", own_plans)
     proved require kept_own_plans
 
+    shared_steps = rules.next_steps_are_on_shared_ideas(before, after)
+    kept_shared_steps =
+      tx.keeps_rule("a next step is on an idea that the pair shares", shared_steps)
+    proved require kept_shared_steps
+
     erased = rules.forms_go_with_their_pair(before, after)
     kept_erased = tx.keeps_rule("a pair's marks are erased with it", erased)
     proved require kept_erased

@@ -207,3 +207,30 @@ test "a pair's marks are erased with it" {
   put_form(edit begun, each("ann", "bo"), "y-----")
   expect broken_from(begun, "fay", db => db.pairs.remove("pair")).contains("erased with it")
 }
+
+fn put_plan(edit db: State, position: Int, owner: Str = "pair") {
+  var plan = Plan {}
+  plan.next_steps[position] = "Sunday"
+  db.plans.put("pair", Private(owner, plan))
+}
+
+test "only a pair writes its plan, once both have sealed" {
+  (rule, person) = ("writes its plan", each("ann", "bo"))
+  finished = sample_state(["ann", "bo"])
+  expect broken_from(finished, person, db => put_plan(edit db, 0)) == ""
+  expect broken_from(finished, person, db => put_plan(edit db, 0, owner: "fay")).contains(rule)
+  expect broken_from(sample_state([person]), person, db => put_plan(edit db, 0)).contains(rule)
+  expect broken_from(finished, each("cy", "fay", "admin"), db => put_plan(edit db, 0))
+    .contains(rule)
+}
+
+test "a next step is on an idea that the pair shares" {
+  // These have each of the nine ways for two people to mark an idea.
+  var finished = sample_state(["ann", "bo"])
+  put_form(edit finished, "ann", "yyywwwnnn")
+  put_form(edit finished, "bo", "ywnywnywn")
+  for position in -1..=9 {
+    expect broken_from(finished, "ann", db => put_plan(edit db, position))
+      == if position is 0 | 1 | 3 { "" } else { "a next step is on an idea that the pair shares" }
+  }
+}
