@@ -3,7 +3,7 @@
 import server/private_rows { Private }
 import ../share/ideas { Detail, Idea, Questionnaire }
 import ../share/marks { Mark }
-import ./state { Form, Seat, State }
+import ./state { Form, Pair, Seat, State }
 
 // Here and below, `id` is the pair's.
 pub spec fn is_invited(db: State, id: Str, person_id: Str) -> Bool {
@@ -68,3 +68,23 @@ pub spec fn next_step(db: State, id: Str, position: Int) -> Detail {
   plan = stored.read(private_rows.read_as(id)) else return ""
   plan.next_steps.get(position) else ""
 }
+
+// No two pairs have the same list and the same people, in either order.
+pub spec fn nobody_answers_twice(db: State) -> Bool {
+  every id: Text {
+    every other_id: Text {
+      if db.pairs.row(id) is some(pair) and db.pairs.row(other_id) is some(other) {
+        id == other_id or not is_repeat(pair, other)
+      }
+    }
+  }
+}
+
+spec fn is_repeat(pair: Pair, other: Pair) -> Bool {
+  people = (pair.first.person_id, pair.second.person_id)
+  pair.list_id == other.list_id
+    and (people == (other.first.person_id, other.second.person_id)
+      or people == (other.second.person_id, other.first.person_id))
+}
+
+pub proof fn a_new_server_has_no_repeats() { claim nobody_answers_twice(State {}) }

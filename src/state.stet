@@ -6,6 +6,7 @@ import server/saved_state
 import server/store
 import ../share/ideas { Detail, Questionnaire }
 import ../share/marks { Mark }
+import ./brief
 import ./roles { Role }
 import ./rules
 
@@ -191,5 +192,10 @@ pub State is saved_state.Stored {
       "a seat's address is its own account's",
       rules.addresses_are_true(before, after, tx),
     )
+
+    // While the server runs, the unique index on `list_and_people` guards this one.
+    if not tx.skips_proof {
+      proved require if brief.nobody_answers_twice(before) { brief.nobody_answers_twice(after) }
+    }
   }
 }

@@ -129,6 +129,16 @@ test "a pair keeps its list and its people" {
   expect broken_by("fay", db => db.pairs.put("pair", swapped)).contains("keeps its list")
 }
 
+test "the store refuses a second pair of the same two on one list, even after a withdrawal" {
+  var db = sample_state([])
+  db.pairs.put("pair", Pair { ..pair_of("ann", "bo"), is_withdrawn: each(false, true) })
+  expect db.pairs.has_conflict("new", each(pair_of("ann", "bo"), pair_of("bo", "ann")))
+  expect not db.pairs.has_conflict(
+    "new",
+    each(pair_of("ann", "cy"), pair_of("ann", "bo", "unused")),
+  )
+}
+
 test "a seat keeps its name and its address" {
   var pair = pair_of("ann", "bo")
   edit seat = if each(true, false) { pair.first } else { pair.second }
