@@ -4,7 +4,7 @@ import server/saved_state { Tx }
 import ../share/ideas { Detail }
 import ../share/marks { Mark, is_complete, is_within_limits }
 import ./roles { Role }
-import ./state { Plan, Seat, State }
+import ./state { Pair, Plan, Seat, State }
 
 fn is_by_facilitator(tx: Tx) -> Bool { tx.role >= Role.facilitator.rank() }
 
@@ -40,6 +40,7 @@ pub fn pairs_are_fairly_invited(before: State, after: State, tx: Tx) -> Bool {
     (none, some(pair)) = (old_pair, new_pair) else return true
     after.lists.get(pair.list_id) is some(list)
       and list.facilitator_id == tx.user_id
+      and is_by_facilitator(tx)
       and pair.first.person_id != tx.user_id
       and pair.second.person_id != tx.user_id
       and list.questionnaire.forces_a_no()
@@ -71,9 +72,22 @@ pub fn addresses_are_true(before: State, after: State, tx: Tx) -> Bool {
 pub fn withdrawals_are_by_the_facilitator(before: State, after: State, tx: Tx) -> Bool {
   after.pairs.all_changes(before.pairs, (_, old_pair, new_pair) => {
     pair = old_pair else return true
-    new_pair?.is_withdrawn == pair.is_withdrawn
-      or before.lists.get(pair.list_id)?.facilitator_id == tx.user_id
+    new_pair?.is_withdrawn == pair.is_withdrawn or is_by_its_facilitator(before, tx, pair)
   })
+}
+
+pub fn reminders_are_rare(before: State, after: State, tx: Tx) -> Bool {
+  after.pairs.all_changes(before.pairs, (_, old_pair, new_pair) => {
+    (some(was), some(now)) = (old_pair, new_pair) else return true
+    if now.reminded_at == was.reminded_at { return true }
+    if was.reminded_at is some(last) and tx.now - last < 24h { return false }
+    now.reminded_at == tx.now and is_by_its_facilitator(before, tx, was)
+  })
+}
+
+// Someone who has lost the role still has their id on their lists.
+fn is_by_its_facilitator(db: State, tx: Tx, pair: Pair) -> Bool {
+  is_by_facilitator(tx) and db.lists.get(pair.list_id)?.facilitator_id == tx.user_id
 }
 
 // ## Forms
@@ -82,7 +96,10 @@ pub fn forms_are_own(before: State, after: State, tx: Tx) -> Bool {
   after.forms.all_changes(before.forms, ((pair_id, person_id), _, new_form) => {
     // A form is only erased along with its pair.
     pair = after.pairs.get(pair_id) else return new_form is none
-    person_id == tx.user_id and new_form?.owner == person_id and pair.has(person_id)
+    person_id == tx.user_id
+      and new_form?.owner == person_id
+      and (pair.first.person_id == person_id or pair.second.person_id == person_id)
+      and not pair.is_withdrawn
   })
 }
 

@@ -122,14 +122,13 @@ pub State is saved_state.Stored {
     // A new table won't compile until it's listed here, so that nobody forgets its rules.
     State { names: _, lists: _, pairs: _, forms: _, plans: _ } = after
 
-    tx.guard_rule(
-      "only a facilitator can set someone else's name",
-      rules.names_are_own(before, after, tx),
-    )
-    tx.guard_rule(
-      "only a facilitator has lists",
-      rules.lists_are_by_facilitators(before, after, tx),
-    )
+    own_names = rules.names_are_own(before, after, tx)
+    kept_own_names = tx.keeps_rule("only a facilitator can set someone else's name", own_names)
+    proved require kept_own_names
+
+    list_roles = rules.lists_are_by_facilitators(before, after, tx)
+    kept_list_roles = tx.keeps_rule("only a facilitator has lists", list_roles)
+    proved require kept_list_roles
 
     own_lists = rules.lists_are_own(before, after, tx)
     kept_own_lists = tx.keeps_rule("only its own facilitator changes a list", own_lists)
@@ -174,6 +173,11 @@ pub State is saved_state.Stored {
     kept_withdrawals =
       tx.keeps_rule("only its facilitator withdraws or restores a pair", withdrawals)
     proved require kept_withdrawals
+
+    reminders = rules.reminders_are_rare(before, after, tx)
+    kept_reminders =
+      tx.keeps_rule("only its facilitator reminds a pair, at most once a day", reminders)
+    proved require kept_reminders
 
     own_plans = rules.plans_are_own(before, after, tx)
     kept_own_plans = tx.keeps_rule("only a pair writes its plan, once both have sealed", own_plans)

@@ -212,6 +212,40 @@ test "only its facilitator withdraws or restores a pair" {
   expect broken_by(other, db => db.pairs.remove("pair")).contains(rule)
 }
 
+fn remind(edit db: State, at: Moment?) {
+  _ = db.pairs.update("pair", pair => { pair.reminded_at = at })
+}
+
+test "only its facilitator reminds a pair, at most once a day" {
+  (rule, now) = ("reminds a pair", Moment.epoch())
+  expect broken_by(each("ann", "gus"), db => remind(edit db, now)).contains(rule)
+
+  var reminded = sample_state([])
+  remind(edit reminded, now - 24h)
+  expect broken_from(reminded, "fay", db => remind(edit db, now)) == ""
+  expect broken_from(reminded, "fay", db => remind(edit db, none)).contains(rule)
+  remind(edit reminded, now - 24h + 1ms)
+  expect broken_from(reminded, "fay", db => remind(edit db, now)).contains(rule)
+}
+
+test "a facilitator who has lost the role can't invite, withdraw or remind" {
+  (id, pair, rule) = each(
+    ("new", pair_of("ann", "cy"), "invites two others"),
+    ("pair", Pair { ..pair_of("ann", "bo"), is_withdrawn: true }, "withdraws or restores"),
+    ("pair", Pair { ..pair_of("ann", "bo"), reminded_at: Moment.epoch() }, "reminds a pair"),
+  )
+
+  var tx = saved_state.fake_tx("fay", Moment.epoch(), Role.member.rank())
+  expect broken_in(sample_state([]), edit tx, db => db.pairs.put(id, pair)).contains(rule)
+}
+
+test "a form isn't marked while its pair is withdrawn" {
+  var withdrawn = sample_state([])
+  withdrawn.pairs.put("pair", Pair { ..pair_of("ann", "bo"), is_withdrawn: true })
+  expect broken_from(withdrawn, "ann", db => put_form(edit db, "ann", "y-----"))
+    .contains("only you can mark")
+}
+
 test "a pair's marks are erased with it" {
   var begun = sample_state([])
   put_form(edit begun, each("ann", "bo"), "y-----")
