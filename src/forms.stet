@@ -9,7 +9,7 @@ import ./account
 import ./brief
 import ./notices
 import ./pairs { Participant }
-import ./state { Form, State }
+import ./state { Form, Pair, Seat, State }
 
 pub type Stage = to_answer | waiting | revealed
 
@@ -67,7 +67,12 @@ export query one(user: User, db: State, id: Text) -> OwnForm {
 
   claim if succeeds {
     result.questionnaire == brief.questionnaire(db, id)
-      and every i in 0..result.marks.size { result.marks[i] == brief.mark_at(db, id, user.id, i) }
+      and (result.marks.size == result.questionnaire.ideas.size
+        or db.forms.row((id, user.id)) is not none)
+      and result.is_sealed == brief.has_sealed(db, id, user.id)
+      and every i: Int {
+        (result.marks.get(i) else none) == brief.mark_at(db, id, user.id, i)
+      }
   }
 
   place = access.place(db, user, id)
@@ -81,6 +86,20 @@ export query one(user: User, db: State, id: Text) -> OwnForm {
 }
 
 export mutation mark(user: User, edit db: State, id: Text, position: Size, mark: Mark) {
+  claim if one(user, old db, id) returns form {
+    succeeds
+      == (not form.is_sealed
+        and position < form.marks.size
+        and is_within_limits(form.marks.with_item_at(position, mark), form.questionnaire))
+  }
+
+  claim if succeeds {
+    only_form_changed(old db, db, id, user) and every i: Int {
+      brief.mark_at(db, id, user.id, i)
+        == if i == position { some(mark) } else { brief.mark_at(old db, id, user.id, i) }
+    }
+  }
+
   place = unsealed_place(db, user, id)
   var marks = access.own_marks(db, place)
   if position >= marks.size { fail calls.invalid("That idea isn't on this list.") }
@@ -90,6 +109,13 @@ export mutation mark(user: User, edit db: State, id: Text, position: Size, mark:
 }
 
 export mutation mark_rest_no(user: User, edit db: State, id: Text) {
+  claim if succeeds { only_form_changed(old db, db, id, user) }
+  claim if succeeds and one(user, old db, id) returns form {
+    brief.saved_marks(db, id, user.id).size == form.marks.size and every i in 0..form.marks.size {
+      brief.mark_at(db, id, user.id, i) == (form.marks[i] else :no)
+    }
+  }
+
   place = unsealed_place(db, user, id)
   marks = access.own_marks(db, place).map(chosen => some(chosen else :no))
   save(edit db, user, place, marks)
@@ -97,6 +123,22 @@ export mutation mark_rest_no(user: User, edit db: State, id: Text) {
 
 // `seen` keeps a screen that's behind from sealing marks that were changed on another device.
 export mutation seal(user: User, edit db: State, edit tx: Tx, id: Text, seen: Seen<List<Mark?>>) {
+  claim if one(user, old db, id) returns form {
+    succeeds
+      == (not form.is_sealed
+        and not form.marks.has(none)
+        and is_within_limits(form.marks, form.questionnaire)
+        and seen.check_unchanged(form.marks) succeeds)
+  }
+
+  claim if succeeds {
+    brief.has_sealed(db, id, user.id)
+      and brief.saved_marks(db, id, user.id) == brief.saved_marks(old db, id, user.id)
+  }
+
+  claim if succeeds { brief.saved_marks(db, id, user.id) == seen.value }
+  claim if succeeds { only_seals_changed(old db, db, id, user) }
+
   place = unsealed_place(db, user, id)
   marks = access.own_marks(db, place)
   seen.check_unchanged(
@@ -120,6 +162,21 @@ export mutation seal(user: User, edit db: State, edit tx: Tx, id: Text, seen: Se
   }
 
   db.pairs.put(id, pair)
+}
+
+// Others can see the other tables, so anything that was saved there could give a mark away.
+spec fn only_form_changed(before: State, after: State, id: Str, user: User) -> Bool {
+  identical(after, State { ..before, forms: after.forms })
+    and after.forms.differs_only_at(before.forms, (id, user.id))
+}
+
+spec fn only_seals_changed(before: State, after: State, id: Str, user: User) -> Bool {
+  (some(was), some(now)) = (before.pairs.row(id), after.pairs.row(id)) else return false
+  first = Seat { ..was.first, is_sealed: now.first.is_sealed }
+  second = Seat { ..was.second, is_sealed: now.second.is_sealed }
+  only_form_changed(before, State { ..after, pairs: before.pairs }, id, user)
+    and after.pairs.differs_only_at(before.pairs, id)
+    and now == Pair { ..was, first, second }
 }
 
 fn save(edit db: State, user: User, place: Place, take marks: List<Mark?>) {
