@@ -1,9 +1,15 @@
 // The brief's words, defined on the saved rows, for claims to use. Nothing here calls the app's own
 // helpers, or a slip in one would change a claim along with the code that it judges.
+import server/backend { User }
 import server/private_rows { Private }
 import ../share/ideas { Detail, Idea, Questionnaire }
 import ../share/marks { Mark }
+import ./roles { Role }
 import ./state { Form, Pair, Seat, State }
+
+pub spec fn facilitates(db: State, list_id: Str, user: User) -> Bool {
+  user.role > Role.member.rank() and db.lists.row(list_id)?.facilitator_id == user.id
+}
 
 // Here and below, `id` is the pair's.
 pub spec fn is_invited(db: State, id: Str, person_id: Str) -> Bool {

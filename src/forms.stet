@@ -24,6 +24,8 @@ pub data FormSummary {
 
 // Those that are still to be answered come first.
 export query mine(user: User, db: State) -> List<FormSummary> {
+  claim succeeds and every shown in result { brief.is_invited(db, shown.id, user.id) }
+
   var summaries = access.places(db, user).map(place => summary(db, place))
   summaries.sort_by(it => it.stage is not :to_answer)
   summaries

@@ -3,6 +3,7 @@ import calls { Edit, Seen }
 import server/backend { Tx, User }
 import ../share/ideas { Questionnaire, Title }
 import ./access
+import ./brief
 import ./samples
 import ./state { IdeaList, State }
 
@@ -15,6 +16,10 @@ pub data ListSummary {
 }
 
 export query mine(user: User, db: State) -> List<ListSummary> {
+  claim if succeeds {
+    every list in result { brief.facilitates(db, list.id, user) }
+  }
+
   access.own_lists(db, user).map(((id, list)) => {
     pairs = access.pairs_on(db, user, id)
     ListSummary {
@@ -28,6 +33,9 @@ export query mine(user: User, db: State) -> List<ListSummary> {
 }
 
 export query one(user: User, db: State, id: Text) -> Questionnaire {
+  claim succeeds == brief.facilitates(db, id, user)
+  claim if succeeds { result == db.lists.row(id)?.questionnaire }
+
   access.own_list(db, user, id).questionnaire
 }
 

@@ -3,6 +3,7 @@ import calls { Seen }
 import fields
 import server/backend { User }
 import ./access
+import ./brief
 import ./state { Pair, Seat, State }
 
 pub data Participant { name: Text, email: Text, is_sealed: Bool }
@@ -41,6 +42,16 @@ fn status_of(pair: Pair) -> Status {
 }
 
 export query on_list(user: User, db: State, list_id: Text) -> List<Progress> {
+  claim succeeds == brief.facilitates(db, list_id, user)
+  claim if succeeds {
+    every shown in result {
+      db.pairs.row(shown.id) is some(pair)
+        and pair.list_id == list_id
+        and shown.first.is_sealed == pair.first.is_sealed
+        and shown.second.is_sealed == pair.second.is_sealed
+    }
+  }
+
   access.pairs_on(db, user, list_id).map(((id, pair)) => Progress(id, pair))
 }
 
