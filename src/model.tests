@@ -1,0 +1,217 @@
+// Plays generated steps on the server and on a plain model of NOTES.md, and compares what everyone
+// is shown after each. This reaches orders of sealing, withdrawing and inviting that no scene has.
+import calls { Edit, Seen }
+import server/scenarios { TestClient, kill, start }
+import ../share/ideas { Questionnaire }
+import ../share/marks { Mark }
+import ./account { joined }
+import ./forms
+import ./invitations { inviting }
+import ./lists { facilitator, house_rules }
+import ./main { play }
+import ./matching { marks_in }
+import ./pairs { withdrawing }
+import ./results { SharedIdea }
+
+// The list has four ideas, with two yeses and one willing to spend. Ann is 0, and Bo is 1.
+type Position = Int where 0 <= it < 4
+type Person = Int where 0 <= it < 2
+
+type Step =
+  | mark(Person, Position, Mark)
+  | mark_rest_no(Person)
+  | seal(Person)
+  | plan(Person, Position)
+  | withdraw
+  | restore
+  | invite(is_bo_first: Bool)
+  | crash
+
+data Model {
+  marks: List<List<Mark?>> = [marks_in("----"), marks_in("----")],
+  is_sealed: List<Bool> = [false, false],
+  next_steps: List<Text> = ["", "", "", ""],
+  status: Status = :invited,
+}
+
+type Status = invited | set_aside | erased
+
+fn Model.is_finished(self) -> Bool { @is_sealed[0] and @is_sealed[1] }
+
+fn Model.may_answer(self, person: Person) -> Bool { @status is :invited and not @is_sealed[person] }
+
+// The ideas to which one said yes, and the other said `other`.
+fn Model.with_yes_and(self, other: Mark) -> List<Int> {
+  [0, 1, 2, 3].filter(i => {
+    both = (@marks[0][i], @marks[1][i])
+    both == (some(Mark.yes), some(other)) or both == (some(other), some(Mark.yes))
+  })
+}
+
+// Returns whether the step is allowed.
+fn Model.play(edit self, step: Step) -> Bool {
+  match step {
+    :mark(person, position, mark) => {
+      var marks = copy @marks[person]
+      marks[position] = mark
+      is_overspent =
+        marks.count(it => it is some(:yes)) > 2 or marks.count(it => it is some(:willing)) > 1
+      if is_overspent or not @may_answer(person) { return false }
+      @marks[person] = marks
+    }
+    :mark_rest_no(person) => {
+      if not @may_answer(person) { return false }
+      for edit mark in @marks[person] {
+        if mark is none { mark = :no }
+      }
+    }
+    :seal(person) => {
+      if @marks[person].has(none) or not @may_answer(person) { return false }
+      @is_sealed[person] = true
+    }
+    :plan(_, position) => {
+      is_shared = (@with_yes_and(:yes) + @with_yes_and(:willing)).has(position)
+      if not (@is_finished() and is_shared) { return false }
+      @next_steps[position] += "!"
+    }
+    :withdraw => {
+      if @status is :erased or @is_finished() { return false }
+      if @is_sealed.has(true) { @status = :set_aside } else { self = Model { status: :erased } }
+    }
+    :restore => {
+      if @status is :erased { return false }
+      @status = :invited
+    }
+    :invite(_) => {
+      if @status is not :erased { return false }
+      @status = :invited
+    }
+    :crash => {}
+  }
+
+  true
+}
+
+// `id` is that of their latest pair.
+data Cast { fay: TestClient, people: List<TestClient>, list_id: Text, id: Text }
+
+fn Cast.new() -> Cast {
+  (fay, ann, bo) = (facilitator("Fay"), joined("Ann"), joined("Bo"))
+  short_list = Questionnaire {
+    title: "Our house",
+    ideas: house_rules().ideas[..4],
+    yeses: 2,
+    willings: 1,
+  }
+
+  list_id = fay.send(Server.lists.create(short_list))
+  id = fay.send(inviting(list_id, "Ann", "Bo"))
+  Cast { fay, people: [ann, bo], list_id, id }
+}
+
+// Fails if the server refuses the step. `seen` stands for what's on their screens.
+fn Cast.play(edit self, step: Step, seen: Model) {
+  match step {
+    :mark(person, position, mark) => @people[person].send(Server.forms.mark(@id, position, mark))
+    :mark_rest_no(person) => @people[person].send(Server.forms.mark_rest_no(@id))
+    :seal(person) => @people[person].send(Server.forms.seal(@id, Seen.of(seen.marks[person])))
+    :plan(person, position) => {
+      was = seen.next_steps[position]
+      _ = @people[person].send(Server.results.set_next_step(@id, position, Edit.of(was, was + "!")))
+    }
+    :withdraw => {
+      if seen.status is :erased { fail calls.not_found("There's no row to press.") }
+      @fay.send(withdrawing(@fay, @list_id, @id))
+    }
+    :restore => @fay.send(Server.pairs.restore(@id))
+    :invite(is_bo_first) => {
+      (first, second) = if is_bo_first { ("Bo", "Ann") } else { ("Ann", "Bo") }
+      @id = @fay.send(inviting(@list_id, first, second))
+    }
+    :crash => {
+      kill()
+      start([])
+    }
+  }
+}
+
+fn play_both(edit cast: Cast, edit model: Model, step: Step) {
+  var is_accepted = true
+  cast.play(step, model) catch refusal {
+    expect refusal.kind is :invalid | :forbidden | :not_found
+    is_accepted = false
+  }
+
+  is_allowed = model.play(step)
+  expect is_accepted == is_allowed
+}
+
+fn compare_screens(cast: Cast, model: Model) {
+  listed = cast.fay.send(Server.pairs.on_list(cast.list_id))
+  expect listed.size == if model.status is :erased { 0 } else { 1 }
+  for pair in listed {
+    expect (pair.status is :withdrawn) == (model.status is :set_aside)
+    expect (pair.status is :finished) == model.is_finished()
+  }
+
+  for person, client in cast.people {
+    if model.status is not :invited {
+      expect client.send(Server.forms.mine()).is_empty()
+      expect client.send(Server.results.one(cast.id)) fails e and e.kind is :not_found
+      continue
+    }
+
+    form = client.send(Server.forms.one(cast.id))
+    expect form.marks == model.marks[person] and form.is_sealed == model.is_sealed[person]
+    expect form.partner.email == ["bo@example.com", "ann@example.com"][person]
+    expect client.send(Server.forms.mine()).map(it => it.id) == [cast.id]
+
+    found = client.send(Server.results.one(cast.id))
+    expect (found is not none) == model.is_finished()
+    shared = found else continue
+    compare_ideas(shared.double_yeses, model, :yes)
+    compare_ideas(shared.yes_and_willing, model, :willing)
+  }
+}
+
+fn compare_ideas(shown: [SharedIdea], model: Model, other: Mark) {
+  expect shown == model.with_yes_and(other).map(position => {
+    SharedIdea {
+      position,
+      idea: house_rules().ideas[position],
+      next_step: model.next_steps[position],
+    }
+  })
+}
+
+type Steps = List<Step> where it.size <= 6
+
+// Random steps alone would seldom get both forms sealed, so each person answers in between.
+test "the server agrees with a plain model" (answers: [[Mark; 4]; 2], rounds: [Steps; 3])
+    with scenarios {
+  set_time_limit(5m)
+  play(() => {
+    var cast = Cast(), model = Model {}
+    for round, steps in rounds {
+      for step in steps {
+        play_both(edit cast, edit model, step)
+        compare_screens(cast, model)
+      }
+
+      if Person.of(round) is some(person) {
+        for position, mark in answers[person] {
+          play_both(edit cast, edit model, :mark(person, position, mark))
+        }
+
+        play_both(edit cast, edit model, :mark_rest_no(person))
+        play_both(edit cast, edit model, :seal(person))
+      } else {
+        for position in 0..4 {
+          play_both(edit cast, edit model, :plan(position % 2, position))
+        }
+      }
+
+      compare_screens(cast, model)
+    }
+  })
+}
