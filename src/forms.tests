@@ -63,6 +63,23 @@ test "of six yeses that are sent at once, three are saved" with scenarios {
   })
 }
 
+test "of a mark and a seal at once, exactly one is saved" with scenarios {
+  play(() => {
+    House { ann, id, .. } = house()
+    fill(ann, id, "ynnnnn")
+    simulate(only: [], () => {
+      both = [Server.forms.mark(id, 1, :yes), sealing(id, "ynnnnn")]
+      replies = tasks.map_index(2, i => ann.post_call(both[i]))
+      expect replies.count(reply => reply.status() == 200) == 1
+      expect replies.all(reply => reply.status() < 500)
+
+      form = ann.send(Server.forms.one(id))
+      expect form.is_sealed == (replies[1].status() == 200)
+      expect form.marks == marks_in(if form.is_sealed { "ynnnnn" } else { "yynnnn" })
+    })
+  })
+}
+
 test "nobody outside a pair can open or mark its forms" with scenarios {
   play(() => {
     House { fay, id, .. } = house()
