@@ -1,11 +1,13 @@
 import test_tabs { css }
 import server/scenarios { Checkpoint, anonymous, checkpoint, wait }
 import ./account { mail_to, mailed_code, signed_in }
-import ./forms { finish }
+import ./forms { fill, finish }
 import ./invitations { House, house, inviting }
 import ./main { play }
+import ./pairs { withdrawing }
 import ./people { id_of }
 import ./reset
+import ./state { sample_state }
 
 test "both are mailed when they're invited, and again when both have sealed" with scenarios {
   play(() => {
@@ -48,6 +50,38 @@ test "a reminder goes to whoever hasn't sealed, at most once a day" with scenari
     finish(bo, id, "ynnnnn")
     expect fay.send(reminding) fails e and e.message.contains("nobody to remind")
   })
+}
+
+test "a reminder goes to someone who has begun, just as to someone who hasn't" with scenarios {
+  play(() => {
+    House { fay, ann, id, .. } = house()
+    fill(ann, id, "ynnnnn")
+    wait(1m)
+    since = checkpoint()
+    fay.send(Server.invitations.remind(id))
+    wait(1m)
+    expect ["ann", "bo", "fay"].map(name => mail_to(name, since).size) == [1, 1, 0]
+  })
+}
+
+test "a withdrawn pair isn't reminded" with scenarios {
+  play(() => {
+    House { fay, ann, list_id, id, .. } = house()
+    finish(ann, id, "ynnnnn")
+    fay.send(withdrawing(fay, list_id, id))
+    expect fay.send(Server.invitations.remind(id)) fails e
+      and e.message.contains("nobody to remind")
+  })
+}
+
+test "mail that's still waiting when its pair is withdrawn isn't sent" {
+  var db = sample_state(["ann"])
+  notice = Notice { pair_id: "pair", person_id: "bo", occasion: :invited }
+  expect write(db, "https://app.example", notice) is not none
+  _ = db.pairs.update("pair", pair => { pair.is_withdrawn = true })
+  expect write(db, "https://app.example", notice) is none
+  db.pairs.remove("pair")
+  expect write(db, "https://app.example", notice) is none
 }
 
 test "a reminder brings a new link for a newcomer whose first has expired" with scenarios {

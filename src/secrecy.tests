@@ -28,6 +28,14 @@ test "until Ann seals, nobody can tell what she has marked, or that she has begu
     for outsider in [bo, fay, admin, anonymous()] {
       expect outsider.send(Server.results.set_next_step(id, 0, Edit.of("", "Sunday"))) fails _
     }
+
+    // These have no proof in mutation_secrecy.stet, and the calls that two_worlds makes up don't
+    // get far enough into them.
+    fay.send(Server.invitations.remind(id))
+    expect fay.send(Server.invitations.remind(id)) fails e and e.kind is :invalid
+    expect fay.send(inviting(list_id, "Ann", "Bo")) fails e and e.kind is :invalid
+    _ = fay.send(inviting(list_id, "Ann", "Di"))
+    fay.send(Server.lists.add_samples())
   })
 }
 

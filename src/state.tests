@@ -25,7 +25,7 @@ fn seal(edit db: State, person_id: Str) {
 }
 
 // Fay has two lists, and has invited Ann and Bo to one of them. The other has no ideas yet.
-fn sample_state(sealed_by: [Str]) -> State {
+pub fn sample_state(sealed_by: [Str]) -> State {
   var sample = State {}
   sample.lists.insert("unused", IdeaList {
     ..list_by("fay"),
