@@ -2,7 +2,7 @@
 
 ## Open questions
 - **Should a double yes be labeled?** The brief puts double yeses first, and the app gives them a heading. So someone who spends a yes on an idea can work out the other's answer to it: yes, willing or no. The form says so before anyone answers, and the limit on yeses bounds it. The limits tell a little too: once all of their yeses are accounted for, the rest weren't yeses.
-- **May the same two people answer a similar list?** They answer each list once, but a facilitator can copy a list and invite them to the copy. Each round tells them more. Both have to choose to answer again, so the app allows it.
+- **May the same two people answer a similar list?** They answer each list once, but a facilitator can copy a list and invite them to the copy. Each round tells them more. Both have to choose to answer again, so the app allows it. It also knows people only by their accounts, so someone with a second address counts as someone else.
 - **Should answers ever be erased?** The brief is silent. A sealed form is kept for good, since erasing one and inviting the pair again would reopen it.
 
 ## Rules that always hold
@@ -31,6 +31,11 @@ Lists and pairs:
 10. No pair is invited to a list on which someone could welcome every idea.
 11. A pair is two different people, and neither is the list's facilitator. Nobody is swapped into a pair.
 12. The same two people answer a list only once.
+13. The address that a person is shown for their partner is that of their partner's account. A pair's names and addresses never change.
+
+Next steps:
+
+14. Only a pair reads or writes its next steps, and each is on an idea that they share.
 
 ## Other rules
 - Only its facilitator withdraws a pair, and only until both have sealed. If nobody has sealed, the pair and its marks are erased. If one has, it's hidden from both until the facilitator restores it, and its list stays fixed.
@@ -38,6 +43,6 @@ Lists and pairs:
 - An invitee who has no account gets one, with a mailed link to choose a password. That lasts a week, and each new invitation or reminder replaces it.
 - Nobody has to spend all of their yeses or willings. Two willings reveal nothing.
 - A list has up to 100 ideas, and its facilitator sets the limits. Results keep the list's order within each group.
-- A person can be in several pairs, even on one list, with a separate form in each. In a pair they go by the name that the facilitator gave.
+- A person can be in several pairs, even on one list, with a separate form in each. In a pair they go by the name that the facilitator gave. A form shows the partner's address before that name, which could imitate one.
 - A facilitator who loses the role can't open their lists, but their pairs carry on.
 - Someone whose account an admin has disabled can't be invited or reminded.

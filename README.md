@@ -7,27 +7,37 @@ A private questionnaire for two people who are planning something together. A fa
 Sign in at http://127.0.0.1:8081, press "Start with two sample lists", open one and invite a pair. The server prints their mail, with each one's link for choosing a password. On the People screen, an admin can make others facilitators, and can demote or disable any other admin. `stet run --watch` and the tests need Node 22.15 or later.
 
 ## What's proved
-`stet prove` shows these for every input. They're about calls that return, and trust Stet's store and sign-in.
+`stet prove` shows these for every input. They're about the server's calls that reply or refuse, and say nothing of panics or timing. They trust Stet's store and sign-in. A person here is an account.
 
-- **Comparing two forms** gives exactly the ideas with two yeses, and those with a yes and a willing. It gives the same to both people, and an answer to any other idea leaves no trace in it (src/matching.stet).
-- **The queries for forms, results, lists and pairs** don't depend on anyone else's marks, apart from your results once you've both sealed. That holds for every role, and for refusals too (src/secrecy.stet).
-- **No mutation breaks these,** which are also checked as each change is saved (`State.rules` in src/state.stet):
-  - Only you mark or seal your form. It stays within the limits, and is only sealed when it's complete.
+- **The results** are given only to the pair, and only once both have sealed. They're exactly the ideas that have two yeses on the two saved forms, and those with a yes and a willing, each in the list's order and with its own next step (src/results.stet, in the words of src/brief.stet).
+- **Nobody learns anyone else's marks, whether they've begun, or another pair's next steps,** from a reply or a refusal, whatever their role. The one exception is your results once you've both sealed, and noting a next step on them. Those depend only on your partner's answers where you said yes, and on whether they said yes where you were willing. This covers:
+  - Every query but the admin's list of accounts (src/secrecy.stet).
+  - Marking, sealing, noting a next step, withdrawing, restoring, changing your name, and creating, editing or deleting a list. None of them copies a secret into another row either (src/mutation_secrecy.stet).
+  - The text and address of each mail about a pair, but not whether it's queued (src/notices.stet).
+- **Only its two people open an invitation,** and not while it's withdrawn. Each is given their own marks, and the name and address on their partner's seat (src/forms.stet). Only its facilitator opens a list or sees its pairs, and only while they have the role (src/lists.stet, src/pairs.stet).
+- **A valid mark, seal or next step isn't refused,** and changes just what was asked for. A seal keeps the marks that you reviewed. Saying no to the rest changes only the ideas that had no mark.
+- **No mutation breaks these,** which are also checked as each change is saved (`State.rules` in src/state.stet). They're about changes, so they say nothing of rows that another build saved.
+  - Only you mark or seal your form. It stays within the limits, isn't marked while its pair is withdrawn, and is only sealed when it's complete.
   - A sealed form is never reopened, changed or erased. An unsealed one is erased if its pair is.
-  - Only its facilitator changes a list, and never while it has a pair. Only they invite, withdraw or restore its pairs.
-  - A pair keeps its people, neither is its facilitator, and its list makes each say no to something.
-  - Only a pair writes its next steps, once both have sealed.
+  - The same two people never get a second pair on one list, in either order.
+  - Only a facilitator has lists, or sets someone else's name.
+  - Only its facilitator changes a list, and never while it has a pair. Only they invite, withdraw or restore its pairs, or record a reminder, which is at most once a day.
+  - A pair keeps its list, its people, and their names and addresses. Neither is its facilitator, and its list makes each say no to something.
+  - Only a pair writes its next steps, once both have sealed, and only on ideas that they share.
+
+## What's checked, but not proved
+- The compiler checks that no other call opens a form or a plan (src/main.stet). That covers inviting, reminding, adding the samples and managing accounts. Those could still tell whether someone has begun, and it's only tested that they don't.
+- That a seat's address is its own account's is checked at run time, as the pair is saved. The app has no way to change an account's address afterward.
 
 ## What's only tested
-- That the right two forms are compared, and that the right ideas are then shown, with double yeses first. Nothing about the page is proved.
-- That allowed calls succeed, and save what was asked for, through lost replies, races and crashes.
-- That no mutation's reply gives away a mark, that outsiders can't read next steps, and that facilitators can't see each other's lists.
-- That only facilitators have lists, and that two people answer a list once. Both are also checked on every change.
-- Mail and accounts.
+- The page, including that it puts double yeses first, and shows the partner's address ahead of their name.
+- That the other allowed calls succeed, and that the screens that list things leave nothing out. src/model.tests compares the server with a plain model of one pair, on generated steps.
+- That calls are saved once, through lost replies, races and crashes. The gate tries about ten orders of each race.
+- Who is mailed and when, and accounts.
 
 ## What it doesn't hide
 - Someone who spends a yes on an idea can tell from the results how the other marked it. The form says so.
-- A facilitator could invite a second address of their own. So each person is shown their partner's address.
+- A facilitator could invite a second address of their own, under any name. So each person is shown their partner's address, and has to read it.
 - Whoever runs the server can read its files, which aren't encrypted.
 
 ## The code

@@ -1,5 +1,5 @@
-// The brief's words, defined on the saved rows, for claims to use. Nothing here calls the app's own
-// helpers, or a slip in one would change a claim along with the code that it judges.
+// The brief's words, defined on the saved rows, for claims to use. These read the rows without the
+// app's own helpers, or a slip in one would change a claim along with the code that it judges.
 import server/backend { User }
 import server/private_rows { Private }
 import ../share/ideas { Detail, Idea, Questionnaire }
