@@ -75,10 +75,14 @@ pub spec fn yes_and_willing(db: State, id: Str) -> [Int] {
   })
 }
 
+pub spec fn saved_step(db: State, id: Str, position: Int) -> Detail? {
+  stored = try db.plans.row(id)
+  plan = try stored.read(private_rows.read_as(id))
+  plan.next_steps.get(position)
+}
+
 pub spec fn next_step(db: State, id: Str, position: Int) -> Detail {
-  stored = db.plans.row(id) else return ""
-  plan = stored.read(private_rows.read_as(id)) else return ""
-  plan.next_steps.get(position) else ""
+  saved_step(db, id, position) else ""
 }
 
 // No two pairs have the same list and the same people, in either order.

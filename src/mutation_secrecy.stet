@@ -16,22 +16,35 @@ import ./state { State }
 
 pub data World { db: State, tx: Tx }
 
-pub type FormCall = mark(position: Size, mark: Mark) | mark_rest_no | seal(seen: Seen<List<Mark?>>)
+pub type MarkingCall = mark(position: Size, mark: Mark) | mark_rest_no
 
-pub fn answering_tells_nothing(
+pub fn marking_tells_nothing(
   edit world: World,
   user: User,
   swap: Swap,
   id: Text,
-  call: FormCall,
+  call: MarkingCall,
 ) -> ProofOnly<Bool> fails nothing {
   claim result
 
-  is_unmoved(edit world, user, swap, (db, tx) => match call {
-    :mark(position, mark) => forms.mark(user, edit db, id, position, mark)
-    :mark_rest_no => forms.mark_rest_no(user, edit db, id)
-    :seal(seen) => forms.seal(user, edit db, edit tx, id, seen)
-  })
+  match call {
+    :mark(position, mark) =>
+      is_unmoved(edit world, user, swap, (db, _) => forms.mark(user, edit db, id, position, mark))
+    :mark_rest_no =>
+      is_unmoved(edit world, user, swap, (db, _) => forms.mark_rest_no(user, edit db, id))
+  }
+}
+
+pub fn sealing_tells_nothing(
+  edit world: World,
+  user: User,
+  swap: Swap,
+  id: Text,
+  seen: Seen<List<Mark?>>,
+) -> ProofOnly<Bool> fails nothing {
+  claim result
+
+  is_unmoved(edit world, user, swap, (db, tx) => forms.seal(user, edit db, edit tx, id, seen))
 }
 
 // This one refuses according to the partner's marks, but tells no more than the results do.

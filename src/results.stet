@@ -69,9 +69,9 @@ export mutation set_next_step(
   }
 
   claim if succeeds {
-    every i: Int {
-      brief.next_step(db, id, i)
-        == if i == position { result } else { brief.next_step(old db, id, i) }
+    db.plans.row(id)?.owner == id and every i: Int {
+      brief.saved_step(db, id, i)
+        == if i == position { some(result) } else { brief.saved_step(old db, id, i) }
     }
   }
 
