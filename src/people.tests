@@ -1,7 +1,10 @@
 import test_tabs { open_tab }
 import server/scenarios { TestClient, anonymous, checkpoint }
 import ./account { mailed_code, signed_in }
+import ./forms { finish }
+import ./invitations { House, house, inviting }
 import ./main { play }
+import ./pairs { withdrawing }
 import ./people
 import ./reset
 import ./roles { Role }
@@ -58,5 +61,33 @@ test "an admin can disable another, even the first, but not themselves" with sce
     ann.send(Server.people.set_disabled(id_of(ann, "admin"), true))
     expect first.send(Server.people.list()) fails e and e.kind is :signed_out
     expect ann.send(Server.people.set_disabled(ann_id, true)) fails e and e.kind is :forbidden
+  })
+}
+
+test "an invitee isn't deleted from under a partner who has sealed" with scenarios {
+  play(() => {
+    House { fay, ann, list_id, .. } = house()
+    (admin, since) = (signed_in("admin"), checkpoint())
+    id = fay.send(inviting(list_id, "Ann", "Cy"))
+    finish(ann, id, "ynnnnn")
+
+    // A pair that's been set aside can come back.
+    if each(false, true) { fay.send(withdrawing(fay, list_id, id)) }
+    expect admin.send(Server.people.withdraw(id_of(admin, "cy"))) fails e
+      and e.message.contains("in a pair")
+    fay.send(Server.pairs.restore(id))
+
+    anonymous().send(Server.reset.set_password(mailed_code("cy", since), "a-password"))
+    finish(signed_in("cy"), id, "ynnnnn")
+  })
+}
+
+test "an invitee whose pair has been erased can be deleted, and then join" with scenarios {
+  play(() => {
+    House { fay, list_id, .. } = house()
+    admin = signed_in("admin")
+    fay.send(withdrawing(fay, list_id, fay.send(inviting(list_id, "Cy", "Ann"))))
+    admin.send(Server.people.withdraw(id_of(admin, "cy")))
+    expect account.joined("cy").send(Server.forms.mine()).is_empty()
   })
 }
