@@ -9,6 +9,9 @@ limits src/main.stet
   may edit ($DATA or data) including $MORE_DATA
   // A mutation that called this would be left out of the proofs of `State.rules`.
   nobody may use saved_state.Tx.skip_proof
+  // A pair's seats name their accounts by id and by address, so neither may go or change.
+  nobody may use members.remove_account, members.delete_account
+  nobody may use members.set_name, members.change_name
 
 // The sites that the page may load from or send to. It checks each address against this as it runs (stet doc NEEDS, Pages).
 limits site

@@ -18,6 +18,15 @@ pub spec fn is_invited(db: State, id: Str, person_id: Str) -> Bool {
     and not pair.is_withdrawn
 }
 
+// This counts a withdrawn pair too, since it can be restored.
+pub spec fn is_in_no_pair(db: State, person_id: Str) -> Bool {
+  every id: Text {
+    if db.pairs.row(id) is some(pair) {
+      pair.first.person_id != person_id and pair.second.person_id != person_id
+    }
+  }
+}
+
 pub spec fn has_sealed(db: State, id: Str, person_id: Str) -> Bool {
   db.pairs.row(id) is some(pair)
     and ((pair.first.person_id == person_id and pair.first.is_sealed)

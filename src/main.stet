@@ -10,6 +10,7 @@ import server/compression
 import server/config
 import server/earlier_pages
 import server/http
+import server/members
 import server/private_rows
 import server/saved_state
 import ./access
@@ -41,6 +42,9 @@ claim never uses access.own_marks except [
   forms.mark_rest_no,
   forms.seal,
 ]
+
+// This is the only way to remove an account, and it's proved to spare anyone who is in a pair.
+claim never uses members.withdraw_invitation except [people.withdraw]
 
 fn main() {
   system.private_file_modes()  // so that this machine's other users can't read what it saves
