@@ -31,7 +31,7 @@ Lists and pairs:
 10. No pair is invited to a list on which someone could welcome every idea.
 11. A pair is two different people, and neither is the list's facilitator. Nobody is swapped into a pair.
 12. The same two people answer a list only once.
-13. The address that a person is shown for their partner is that of their partner's account. A pair's names and addresses never change.
+13. The address that a person is shown for their partner is that of their partner's account. A pair's names and addresses never change, and nobody's account is deleted while they're in one, even if it's withdrawn.
 
 Next steps:
 

@@ -16,6 +16,7 @@ Sign in at http://127.0.0.1:8081, press "Start with two sample lists", open one 
   - The text and address of each mail about a pair, but not whether it's queued (src/notices.stet).
 - **Only its two people open an invitation,** and not while it's withdrawn. Each is given their own marks, and the name and address on their partner's seat (src/forms.stet). Only its facilitator opens a list or sees its pairs, and only while they have the role (src/lists.stet, src/pairs.stet).
 - **A valid mark, seal or next step isn't refused,** and changes just what was asked for. A seal keeps the marks that you reviewed. Saying no to the rest changes only the ideas that had no mark.
+- **An admin can't delete an invitee who is in a pair,** even a withdrawn one (src/people.stet).
 - **No mutation breaks these,** which are also checked as each change is saved (`State.rules` in src/state.stet). They're about changes, so they say nothing of rows that another build saved.
   - Only you mark or seal your form. It stays within the limits, isn't marked while its pair is withdrawn, and is only sealed when it's complete.
   - A sealed form is never reopened, changed or erased. An unsealed one is erased if its pair is.
@@ -27,7 +28,7 @@ Sign in at http://127.0.0.1:8081, press "Start with two sample lists", open one 
 
 ## What's checked, but not proved
 - The compiler checks that no other call opens a form or a plan (src/main.stet). That covers inviting, reminding, adding the samples and managing accounts. Those could still tell whether someone has begun, and it's only tested that they don't.
-- That a seat's address is its own account's is checked at run time, as the pair is saved. The app has no way to change an account's address afterward.
+- That a seat's address is its own account's is checked at run time, as the pair is saved. The compiler checks that nothing calls the library to change an address, or to remove an account another way (package.stet, src/main.stet).
 
 ## What's only tested
 - The page, including that it puts double yeses first, and shows the partner's address ahead of their name.

@@ -64,12 +64,15 @@ pub fn Pair.list_and_people(self) -> (Text, Text, Text) {
 pub data PairIndexes {
   list: store.Index<Text>,
   person: store.Index<Text>,  // This leaves out a pair that has been withdrawn.
+  seated: store.Index<Text>,  // This is by person too, and has every pair.
   list_and_people: store.Index<(Text, Text, Text)>,
 }
 
 pub PairIndexes is store.Indexes<Text, Pair> {
   fn add_keys(edit self, _id: Text, pair: Pair) {
     @list.add(pair.list_id)
+    @seated.add(pair.first.person_id)
+    @seated.add(pair.second.person_id)
     if not pair.is_withdrawn {
       @person.add(pair.first.person_id)
       @person.add(pair.second.person_id)
