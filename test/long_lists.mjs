@@ -1,0 +1,74 @@
+#!/usr/bin/env node
+// Checks that the first screen opens for people who have a great many of the longest lists. A copy
+// of each list would take more memory than the built server gives one request.
+import assert from "node:assert/strict";
+import { spawn } from "node:child_process";
+import { createInterface } from "node:readline";
+import { setTimeout as sleep } from "node:timers/promises";
+
+const count = 1200;
+const password = "a-long-password";
+
+const server = spawn(process.env.PROGRAM, {
+  env: { ...process.env, SMTP: "log", ADMIN_EMAIL: "fay@example.com", ADMIN_PASSWORD: password },
+  timeout: 300_000,
+});
+
+const log = [];
+for (const input of [server.stdout, server.stderr]) {
+  createInterface({ input }).on("line", (line) => log.push(line));
+}
+
+async function logged(pattern) {
+  for (let tries = 0; tries < 300; tries++) {
+    const found = log.join("\n").match(pattern);
+    if (found) return found;
+    await sleep(100);
+  }
+
+  assert.fail(`the server never logged ${pattern} in:\n${log.join("\n")}`);
+}
+
+// Returns a function that calls an export, and keeps its session.
+function client() {
+  let cookie = "";
+  return async (name, args = {}) => {
+    const reply = await fetch(`${process.env.URL}/_calls/${name}`, {
+      method: "POST",
+      headers: { "content-type": "application/json", origin: process.env.URL, cookie },
+      body: JSON.stringify(args),
+    });
+
+    const body = await reply.text();
+    assert.equal(reply.status, 200, `${name}: ${reply.status} ${body}`);
+    cookie = reply.headers.getSetCookie().map((it) => it.split(";")[0]).join("; ") || cookie;
+    return JSON.parse(body);
+  };
+}
+
+const person = (name) => ({ name, email: `${name}@example.com` });
+
+const [title, detail] = ["🌻".repeat(120), "🌻".repeat(500)];
+const ideas = Array.from({ length: 100 }, (_, id) => ({ id, title, detail }));
+const questionnaire = { title, introduction: detail, ideas, yeses: 3, willings: 3 };
+
+try {
+  await logged(/listening on/);
+  const [fay, ann] = [client(), client()];
+  await fay("account/sign_in", { email: "fay@example.com", password });
+  await ann("account/join", { ...person("ann"), password, code: null });
+  const [, code] = await logged(/Your code to join"\n.*mail: +(\S+)/);
+  await ann("account/join", { ...person("ann"), password, code });
+
+  const list_id = await fay("lists/create", { questionnaire });
+  for (let i = 0; i < count; i++) {
+    await fay("invitations/invite", { list_id, first: person("ann"), second: person(`mate${i}`) });
+  }
+
+  assert.equal((await ann("forms/mine")).length, count);
+
+  for (let i = 1; i < count; i++) await fay("lists/create", { questionnaire });
+  assert.equal((await fay("lists/mine")).length, count);
+} finally {
+  server.kill();
+}
