@@ -14,7 +14,8 @@ import ./rules
 pub type UserName = Text
   where not it.is_blank() and it.char_count() <= 100, "Enter a name of up to 100 characters."
 
-pub data IdeaList { facilitator_id: Text, questionnaire: Questionnaire }
+// A questionnaire can take 250 KB, and a query may get one for each of many rows. So they share it.
+pub data IdeaList { facilitator_id: Text, questionnaire: Frozen<Questionnaire> }
 
 pub data ListIndexes { facilitator: store.Index<Text> }
 
