@@ -56,7 +56,7 @@ export mutation add_samples(user: User, edit db: State, edit tx: Tx) {
 fn add(edit db: State, edit tx: Tx, user: User, questionnaire: Questionnaire) -> Text {
   access.check_facilitator(user)
   id = tx.new_id()
-  db.lists.insert(id, IdeaList { facilitator_id: user.id, questionnaire })
+  db.lists.insert(id, IdeaList { facilitator_id: user.id, questionnaire: Frozen.of(questionnaire) })
   id
 }
 
@@ -68,7 +68,7 @@ export mutation update(
 ) -> Questionnaire {
   list = unused_list(db, user, id)
   questionnaire = change.over(list.questionnaire)
-  db.lists.put(id, IdeaList { ..list, questionnaire })
+  db.lists.put(id, IdeaList { ..list, questionnaire: Frozen.of(questionnaire) })
   questionnaire
 }
 

@@ -5,7 +5,7 @@ import ./lists { house_rules }
 import ./matching { marks_in }
 
 fn list_by(facilitator_id: Str) -> IdeaList {
-  IdeaList { facilitator_id, questionnaire: house_rules() }
+  IdeaList { facilitator_id, questionnaire: Frozen.of(house_rules()) }
 }
 
 fn pair_of(first: Str, second: Str, list_id: Str = "house") -> Pair {
@@ -29,7 +29,7 @@ pub fn sample_state(sealed_by: [Str]) -> State {
   var sample = State {}
   sample.lists.insert("unused", IdeaList {
     ..list_by("fay"),
-    questionnaire: Questionnaire { title: "Empty" },
+    questionnaire: Frozen.of(Questionnaire { title: "Empty" }),
   })
 
   sample.lists.insert("house", list_by("fay"))
@@ -102,7 +102,7 @@ test "only its own facilitator changes a list" {
 
 test "a list doesn't change while a pair is invited to it" {
   var changed = list_by("fay")
-  changed.questionnaire.yeses = 1
+  changed.questionnaire = Frozen.of(Questionnaire { ..house_rules(), yeses: 1 })
   expect broken_by("fay", db => db.lists.put("house", changed)).contains("doesn't change")
   expect broken_by("fay", db => db.lists.remove("house")).contains("doesn't change")
 }
