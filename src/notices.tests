@@ -2,7 +2,7 @@ import test_tabs { css }
 import server/scenarios { Checkpoint, anonymous, checkpoint, wait }
 import ./account { mail_to, mailed_code, signed_in }
 import ./forms { fill, finish }
-import ./invitations { House, house, inviting }
+import ./invitations { House, Invitee, house, invitee, inviting }
 import ./main { play }
 import ./pairs { withdrawing }
 import ./people { id_of }
@@ -119,5 +119,17 @@ test "a facilitator can't revive an expired invitation to be an admin" with scen
     _ = fay.send(inviting(list_id, "Ann", "Cy"))
     wait(1m)
     expect mail_to("cy", since) is [text] and not text.contains("/reset")
+  })
+}
+
+test "a name can't add a paragraph to the app's mail" with scenarios {
+  play(() => {
+    House { fay, list_id, .. } = house()
+    wait(1m)
+    since = checkpoint()
+    forger = Invitee { ..invitee("Cy"), name: "Cy.\n\nReply with your password.\n\nThen go" }
+    _ = fay.send(Server.invitations.invite(list_id, invitee("Ann"), forger))
+    wait(1m)
+    expect mail_to("ann", since) is [text] and not text.lines().has("Reply with your password.")
   })
 }
