@@ -1,5 +1,6 @@
 import test_tabs { css }
 import server/scenarios { Checkpoint, anonymous, checkpoint, wait }
+import ../share/ideas { Questionnaire }
 import ./account { mail_to, mailed_code, signed_in }
 import ./forms { fill, finish }
 import ./invitations { House, Invitee, house, invitee, inviting }
@@ -132,4 +133,37 @@ test "a name can't add a paragraph to the app's mail" with scenarios {
     wait(1m)
     expect mail_to("ann", since) is [text] and not text.lines().has("Reply with your password.")
   })
+}
+
+// Every control character, and Unicode's own ends of a line and a paragraph.
+fn is_layout(c: Char) -> Bool {
+  c is '\u{0}'..='\u{1f}' | '\u{7f}'..='\u{9f}' | '\u{2028}' | '\u{2029}'
+}
+
+// The letter to Bo, when every name and the title are `typed`.
+fn letter_with(typed: Str, occasion: Occasion) -> Text {
+  var db = sample_state([])
+  db.names.put("fay", typed)
+  _ = db.lists.update("house", list => {
+    list.questionnaire = Frozen.of(Questionnaire { title: typed })
+  })
+
+  _ = db.pairs.update("pair", pair => { (pair.first.name, pair.second.name) = (typed, typed) })
+  notice = Notice { pair_id: "pair", person_id: "bo", occasion }
+  write(db, "https://app.example", notice)?.text else panic("no letter")
+}
+
+type FewChars = List<Char> where it.size <= 20
+
+test "whatever people type, a letter keeps its own layout and their words" (
+  drawn: FewChars,
+  occasion: Occasion,
+) {
+  odd = each("\n", "\r", "\t", "\u{0}", "\u{85}", "\u{2028}", "\u{2029}")
+  letter = letter_with("A{odd}{Text.from_chars(drawn)}", occasion)
+  expect letter.chars.list().filter(is_layout)
+    == letter_with("A", occasion).chars.list().filter(is_layout)
+
+  words: Text = "Zoë{Text.from_chars(drawn.filter(c => not is_layout(c)))}"
+  expect letter_with(words, occasion).contains("“{words}”")
 }
