@@ -2,6 +2,7 @@
 import error
 import json { Json }
 import smtp
+import unicode
 import server/jobs
 import server/mail
 import server/saved_state { Tx }
@@ -63,8 +64,10 @@ fn write(db: State, site_url: Href, notice: Notice) -> Letter? {
   if pair.is_withdrawn { return none }
 
   list = try db.lists.get(pair.list_id)
-  (title, facilitator) = (list.questionnaire.title, account.name_of(db, list.facilitator_id))
-  (seat, partner) = (pair.seat_of(notice.person_id), pair.partner_of(notice.person_id).name)
+  seat = pair.seat_of(notice.person_id)
+  title = on_one_line(list.questionnaire.title)
+  facilitator = on_one_line(account.name_of(db, list.facilitator_id))
+  partner = on_one_line(pair.partner_of(notice.person_id).name)
   news: Text = match notice.occasion {
     :invited => "{facilitator} has invited you and {partner} to answer “{title}”. {how_to_begin}"
     :reminded => "{facilitator} reminds you to answer “{title}”, with {partner}. {how_to_begin}"
@@ -72,7 +75,16 @@ fn write(db: State, site_url: Href, notice: Notice) -> Letter? {
   }
 
   link: Href = "{site_url}/pairs/{notice.pair_id}"
-  Letter { to: seat.email, text: "Hello {seat.name},\n\n{news}\n\n{link}\n" }
+  Letter { to: seat.email, text: "Hello {on_one_line(seat.name)},\n\n{news}\n\n{link}\n" }
+}
+
+// With line breaks, a name or a title could pass for a paragraph of ours.
+fn on_one_line(typed: Str) -> Text {
+  unicode
+    .split_where(typed, c => {
+      unicode.category(c) is :control | :line_separator | :paragraph_separator
+    })
+    .join(" ")
 }
 
 const how_to_begin = """
