@@ -27,7 +27,8 @@ Sign in at http://127.0.0.1:8081, press "Start with two sample lists", open one 
   - Only a pair writes its next steps, once both have sealed, and only on ideas that they share.
 
 ## What's checked, but not proved
-- The compiler checks that no other call opens a form or a plan (src/main.stet). That covers inviting, reminding, adding the samples and managing accounts. Those could still tell whether someone has begun, and it's only tested that they don't.
+- The compiler checks that no other call, and no index, opens a form or a plan (src/main.stet). That covers inviting, reminding, adding the samples and managing accounts. Those could still tell whether someone has begun, and it's only tested that they don't. They could also compare a whole form or plan with a guess. None does, but no check would notice.
+- The compiler checks that nothing calls the library to set someone else's password, or to get the code from their link (package.stet).
 - That a seat's address is its own account's is checked at run time, as the pair is saved. The compiler checks that nothing calls the library to change an address, or to remove an account another way (package.stet, src/main.stet).
 
 ## What's only tested

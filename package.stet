@@ -12,6 +12,8 @@ limits src/main.stet
   // A pair's seats name their accounts by id and by address, so neither may go or change.
   nobody may use members.remove_account, members.delete_account
   nobody may use members.set_name, members.change_name
+  // With one of these, a facilitator or an admin could sign in as someone, and read their marks.
+  nobody may use members.set_password, password_reset.invite_by_hand, password_reset.send_codes
 
 // The sites that the page may load from or send to. It checks each address against this as it runs (stet doc NEEDS, Pages).
 limits site

@@ -30,7 +30,10 @@ claim never uses private_rows.read_as except [
   state.State.rules,
 ]
 
-// And only these exports can ask them to. Each has a proof that it keeps the secret.
+// An index could look inside one too, and any code can search an index.
+claim never uses private_rows.Private.read_for_index
+
+// Only these exports can ask for a form or a plan. Each has a proof that it keeps the secret.
 claim never uses access.shared_ideas except [results.one, results.set_next_step]
 claim never uses access.plan except [results.one, results.set_next_step]
 
