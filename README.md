@@ -13,7 +13,7 @@ Sign in at http://127.0.0.1:8081, press "Start with two sample lists", open one 
 - **Nobody learns anyone else's marks, whether they've begun, or another pair's next steps,** from a reply or a refusal, whatever their role. The one exception is your results once you've both sealed, and noting a next step on them. Those depend only on your partner's answers where you said yes, and on whether they said yes where you were willing. This covers:
   - Every query but the admin's list of accounts (src/secrecy.stet).
   - Marking, sealing, noting a next step, withdrawing, restoring, changing your name, and creating, editing or deleting a list. None of them copies a secret into another row either (src/mutation_secrecy.stet).
-  - The text and address of each mail about a pair, but not whether it's queued (src/notices.stet).
+  - The text and address of each mail about a pair (src/notices.stet). The second seal queues two mails and the first none, whatever was marked. The only other calls that can queue one are inviting and reminding.
 - **Only its two people open an invitation,** and not while it's withdrawn. Each is given their own marks, and the name and address on their partner's seat (src/forms.stet). Only its facilitator opens a list or sees its pairs, and only while they have the role (src/lists.stet, src/pairs.stet).
 - **A valid mark, seal or next step isn't refused,** and changes just what was asked for. A seal keeps the marks that you reviewed. Saying no to the rest changes only the ideas that had no mark.
 - **An admin can't delete an invitee who is in a pair,** even a withdrawn one (src/people.stet).

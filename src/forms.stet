@@ -141,6 +141,12 @@ export mutation seal(user: User, edit db: State, edit tx: Tx, id: Text, seen: Se
   claim if succeeds { brief.saved_marks(db, id, user.id) == seen.value }
   claim if succeeds { only_seals_changed(old db, db, id, user) }
 
+  // Whether mail comes could give a mark away too, so that depends only on the seals.
+  claim before notices.add(_, pair_id, _, occasion) { pair_id == id and occasion is :revealed }
+  claim if succeeds {
+    notices.add.calls.size == if brief.have_both_sealed(db, id) { 2 } else { 0 }
+  }
+
   place = unsealed_place(db, user, id)
   marks = access.own_marks(db, place)
   seen.check_unchanged(

@@ -15,7 +15,9 @@ import server/private_rows
 import server/saved_state
 import ./access
 import ./forms
+import ./invitations
 import ./mutation_secrecy  // so that a release proves it
+import ./notices
 import ./people
 import ./results
 import ./routes
@@ -45,6 +47,9 @@ claim never uses access.own_marks except [
   forms.mark_rest_no,
   forms.seal,
 ]
+
+// Mail from any other call, such as marking, could tell that someone has begun.
+claim never uses notices.add except [forms.seal, invitations.Invitation.save, invitations.remind]
 
 // This is the only way to remove an account, and it's proved to spare anyone who is in a pair.
 claim never uses members.withdraw_invitation except [people.withdraw]
