@@ -2,7 +2,11 @@
 
 ## Open questions
 - **Should a double yes be labeled?** The brief puts double yeses first, and the app gives them a heading. So someone who spends a yes on an idea can work out the other's answer to it: yes, willing or no. The form says so before anyone answers, and the limit on yeses bounds it. The limits tell a little too: once all of their yeses are accounted for, the rest weren't yeses.
-- **May the same two people answer a similar list?** They answer each list once, but a facilitator can copy a list and invite them to the copy. Each round tells them more. Both have to choose to answer again, so the app allows it. It also knows people only by their accounts, so someone with a second address counts as someone else.
+- **Should a list's limits be capped?** The facilitator sets them, and only has to leave room for one no. With 98 yeses on 100 ideas, someone can read 98 of their partner's answers, though the form says that yeses are few. The alternative is a cap, such as a third of the ideas.
+- **May the same two people answer a similar list?** They answer each list once, but a facilitator can copy a list and invite them to the copy. Each round tells them more, and two rounds of a sample list can show all of a consistent partner's yeses. Both have to choose to answer again, so the app allows it. It also knows people only by their accounts, so someone with a second address counts as someone else.
+- **Should a person confirm their partner?** A facilitator can pair someone with a second address of their own, even fay+bo@ for fay@, and so see results. The only defense is the address on the form. The alternative is a code that the two exchange before they answer.
+- **Should inviting be limited, or be something to decline?** Facilitators are trusted. One can mail any address without limit, by inviting and withdrawing, and can put a link in a name or a title. Only they can withdraw their pairs, which stay even once they're disabled. The alternatives are a daily quota and a Decline button.
+- **May an invitee renew their own link?** Once it has expired, they can neither join nor reset a password until they're invited or reminded again, even if their pair was withdrawn. The alternative is to let "Forgot your password?" renew an invitation that has no role.
 - **Should answers ever be erased?** The brief is silent. A sealed form is kept for good, since erasing one and inviting the pair again would reopen it.
 
 ## Rules that always hold
@@ -40,7 +44,8 @@ Next steps:
 ## Other rules
 - Only its facilitator withdraws a pair, and only until both have sealed. If nobody has sealed, the pair and its marks are erased. If one has, it's hidden from both until the facilitator restores it, and its list stays fixed.
 - People are mailed when they're invited, and when both have sealed. A facilitator can remind a pair once a day, which mails whoever hasn't sealed. No mail has marks or results in it, and a line break in a name or a title is mailed as a space.
-- An invitee who has no account gets one, with a mailed link to choose a password. That lasts a week, and each new invitation or reminder replaces it.
+- An invitee who has no account gets one, with a mailed link to choose a password. That lasts a week, and each new invitation or reminder replaces it. If they've been given a role, only an admin can replace it.
+- A few rare addresses, such as josé@example.com, can join but can't be invited to a pair.
 - Nobody has to spend all of their yeses or willings. Two willings reveal nothing.
 - A list has up to 100 ideas, and its facilitator sets the limits. Results keep the list's order within each group.
 - A person can be in several pairs, even on one list, with a separate form in each. In a pair they go by the name that the facilitator gave. A form shows the partner's address before that name, which could imitate one.

@@ -7,7 +7,7 @@ A private questionnaire for two people who are planning something together. A fa
 Sign in at http://127.0.0.1:8081, press "Start with two sample lists", open one and invite a pair. The server prints their mail, with each one's link for choosing a password. On the People screen, an admin can make others facilitators, and can demote or disable any other admin. `stet run --watch` and the tests need Node 22.15 or later.
 
 ## What's proved
-`stet prove` shows these for every input. They're about the server's calls that reply or refuse, and say nothing of panics or timing. They trust Stet's store and sign-in. A person here is an account.
+`stet prove` shows these for every input. They're about the server's calls that reply or refuse, and say nothing of panics, memory or timing. They trust Stet's store and sign-in. A person here is an account.
 
 - **The results** are given only to the pair, and only once both have sealed. They're exactly the ideas that have two yeses on the two saved forms, and those with a yes and a willing, each in the list's order and with its own next step (src/results.stet, in the words of src/brief.stet).
 - **Nobody learns anyone else's marks, whether they've begun, or another pair's next steps,** from a reply or a refusal, whatever their role. The one exception is your results once you've both sealed, and noting a next step on them. Those depend only on your partner's answers where you said yes, and on whether they said yes where you were willing. This covers:
