@@ -1,13 +1,11 @@
 # Notes
 
 ## Open questions
-- **Should a double yes be labeled?** The brief puts double yeses first, and the app gives them a heading. So someone who spends a yes on an idea can work out the other's answer to it: yes, willing or no. The form says so before anyone answers, and the limit on yeses bounds it. The limits tell a little too: once all of their yeses are accounted for, the rest weren't yeses.
-- **Should a list's limits be capped?** The facilitator sets them, and only has to leave room for one no. With 98 yeses on 100 ideas, someone can read 98 of their partner's answers, though the form says that yeses are few. The alternative is a cap, such as a third of the ideas.
-- **May the same two people answer a similar list?** They answer each list once, but a facilitator can copy a list and invite them to the copy. Each round tells them more, and two rounds of a sample list can show all of a consistent partner's yeses. Both have to choose to answer again, so the app allows it. It also knows people only by their accounts, so someone with a second address counts as someone else.
-- **Should a person confirm their partner?** A facilitator can pair someone with a second address of their own, even fay+bo@ for fay@, and so see results. The only defense is the address on the form. The alternative is a code that the two exchange before they answer.
-- **Should inviting be limited, or be something to decline?** Facilitators are trusted. One can mail any address without limit, by inviting and withdrawing, and can put a link in a name or a title. Only they can withdraw their pairs, which stay even once they're disabled. The alternatives are a daily quota and a Decline button.
-- **May an invitee renew their own link?** Once it has expired, they can neither join nor reset a password until they're invited or reminded again, even if their pair was withdrawn. The alternative is to let "Forgot your password?" renew an invitation that has no role.
-- **Should answers ever be erased?** The brief is silent. A sealed form is kept for good, since erasing one and inviting the pair again would reopen it.
+None. The owner has settled these:
+- **Double yeses keep their label,** so someone who spends a yes on an idea can work out the other's answer to it. The form keeps its warning of that.
+- **There's no code to confirm a partner.** The address on the form is the defense.
+- **Facilitators are trusted,** so inviting has no quota. There's no Decline button for now.
+- **A sealed form is kept for good.**
 
 ## Rules that always hold
 Who may see and do what:
@@ -32,7 +30,7 @@ Lists and pairs:
 
 8. Only a facilitator has lists, and only its own facilitator changes a list or invites to it.
 9. A list doesn't change while a pair is invited to it.
-10. No pair is invited to a list on which someone could welcome every idea.
+10. No new pair is invited to a list on which a person can say yes, or willing, to more than a third of the ideas. A pair that was invited under looser limits carries on under them.
 11. A pair is two different people, and neither is the list's facilitator. Nobody is swapped into a pair.
 12. The same two people answer a list only once.
 13. The address that a person is shown for their partner is that of their partner's account. A pair's names and addresses never change, and nobody's account is deleted while they're in one, even if it's withdrawn.
@@ -41,6 +39,10 @@ Next steps:
 
 14. Only a pair reads or writes its next steps, and each is on an idea that they share.
 
+Repeats:
+
+15. Every repeat is pointed out to you before you seal, and to nobody else. The warning depends on nobody's marks.
+
 ## Other rules
 - Only its facilitator withdraws a pair, and only until both have sealed. If nobody has sealed, the pair and its marks are erased. If one has, it's hidden from both until the facilitator restores it, and its list stays fixed.
 - People are mailed when they're invited, and when both have sealed. A facilitator can remind a pair once a day, which mails whoever hasn't sealed. No mail has marks or results in it, and a line break in a name or a title is mailed as a space.
@@ -48,6 +50,9 @@ Next steps:
 - A few rare addresses, such as josé@example.com, can join but can't be invited to a pair.
 - Nobody has to spend all of their yeses or willings. Two willings reveal nothing.
 - A list has up to 100 ideas, and its facilitator sets the limits. Results keep the list's order within each group.
+- A list that's too short for its limits can still be saved. Its screen, and the refusal to invite, say how many ideas it needs, and if that's over 100, to lower the limit to 33 or fewer.
+- An idea on your unsealed form is a repeat if you've sealed a form with the same partner that has an idea of the same title. Case, spaces at either end and how an accent was typed are ignored. Any facilitator's list counts, as does a withdrawn pair, and one that your partner hasn't sealed.
+- Each repeat is tagged "Asked before". Above the ideas, and where you confirm your seal, you're told how many there are, and that answering again can show your partner more of your marks. The earlier list isn't named, and a repeat blocks nothing.
 - A person can be in several pairs, even on one list, with a separate form in each. In a pair they go by the name that the facilitator gave. A form shows the partner's address before that name, which could imitate one.
 - A facilitator who loses the role can't open their lists, but their pairs carry on.
 - Someone whose account an admin has disabled can't be invited or reminded.
