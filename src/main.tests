@@ -1,9 +1,33 @@
 // Scenes run the real main on a simulated network, disk and clock. forms.tests has examples.
-import server/scenarios
+import server/scenarios { anonymous, checkpoint }
 import ./account { joined }  // so that stet eval has it
+import ./account { mailed_code }
+import ./reset
 
 // Starts the server and runs a scene. Put any settings that the server needs here, as in "LIMIT=5".
-pub fn play(scene: fn()) {
+pub fn play(scene: fn()) { play_on([], scene) }
+
+// These were saved by the build of commit c26cbea, whose rules were looser. Fay is a facilitator,
+// and Ann, Bo and José have joined. Ann and Bo have finished "Our trip", and have a next step. They're
+// also on "Our house", which has 6 ideas, 3 yeses and 2 willings. Ann has sealed "ywyywn" there, and
+// Fay has withdrawn the pair.
+const old_state_0: [u8] = embed "../test/old_data/state.0"
+const old_state_1: [u8] = embed "../test/old_data/state.1"
+
+pub fn play_on_old_data(scene: fn()) {
+  play_on([("data/state.0", old_state_0), ("data/state.1", old_state_1)], () => {
+    // A scene can't check a real password's hash, so each of them sets theirs again.
+    for name in ["admin", "fay", "ann", "bo", "josé"] {
+      since = checkpoint()
+      anonymous().send(Server.reset.send_link("{name}@example.com"))
+      anonymous().send(Server.reset.set_password(mailed_code(name, since), "a-password"))
+    }
+
+    scene()
+  })
+}
+
+fn play_on(files: [(Str, [u8])], scene: fn()) {
   settings: [Str] = [
     "ADMIN_EMAIL=admin@example.com",
     "ADMIN_PASSWORD=a-password",
@@ -12,5 +36,5 @@ pub fn play(scene: fn()) {
     "SITE_URL=https://app.example",
   ]
 
-  scenarios.run(main, settings: settings, scene)
+  scenarios.run(main, settings: settings, files: files, scene)
 }

@@ -4,7 +4,9 @@ import server/scenarios { becomes_true, wait }
 import ./account { joined, signed_in }
 import ./forms { fill, finish, sealing }
 import ./invitations { House, house, inviting }
-import ./main { play }
+import ./main { play, play_on_old_data }
+import ./pairs { withdrawing }
+import ./lists
 
 fn titles(found: Results?) -> (List<Text>, List<Text>)? {
   shown = try found
@@ -70,6 +72,25 @@ test "a seal is saved once, even if the server crashes or its disk fails" with s
     _ = simulate(() => same_call.post_call(sealing(id, "wnnnnn")))
     same_call.send(sealing(id, "wnnnnn"))
     expect titles(ann.send(Server.results.one(id))) == ([], ["Dinners"])
+  })
+}
+
+test "pairs that an earlier build saved carry on under their own limits" with scenarios {
+  play_on_old_data(() => {
+    (fay, ann, bo) = (signed_in("fay"), signed_in("ann"), signed_in("bo"))
+    trip = bo.send(Server.results.one(bo.send(Server.forms.mine())[0].id)) else panic("no results")
+    expect trip.double_yeses is [camping] and camping.next_step == "Buy a tent"
+
+    list_id = fay.send(Server.lists.mine())[0].id
+    id = fay.send(Server.pairs.on_list(list_id))[0].id
+    fay.send(Server.pairs.restore(id))
+    fay.send(withdrawing(fay, list_id, id))
+    fay.send(Server.pairs.restore(id))
+    fay.send(Server.invitations.remind(id))
+    finish(bo, id, "wyynwy")
+    for person in [ann, bo] {
+      expect titles(person.send(Server.results.one(id))) == (["Cat"], ["Dinners", "Garden"])
+    }
   })
 }
 
