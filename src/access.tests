@@ -49,7 +49,7 @@ fn set_up_users(name: Str) -> Customer {
   list_id = write_lists(host, name)
 
   finished_id = host.send(inviting(list_id, name, "mate-{name}"))
-  for person in [copy user, copy mate] { forms.finish(person, finished_id, "ynnnnn") }
+  for person in [copy user, copy mate] { forms.finish(person, finished_id, "ynnnnnnnn") }
   begun_id = host.send(inviting(list_id, name, "new-{name}"))
   user.send(Server.forms.mark(begun_id, 0, :yes))
   host.send(pairs.withdrawing(host, list_id, host.send(inviting(list_id, name, "gone-{name}"))))
@@ -57,7 +57,7 @@ fn set_up_users(name: Str) -> Customer {
   // The host answers a list too, which has to be another facilitator's.
   cohost = facilitator("cohost-{name}")
   own_id = cohost.send(inviting(write_lists(cohost, name), "host-{name}", "mate-{name}"))
-  for person in [copy host, copy mate] { forms.finish(person, own_id, "ynnnnn") }
+  for person in [copy host, copy mate] { forms.finish(person, own_id, "ynnnnnnnn") }
   _ = host.send(Server.results.set_next_step(own_id, 0, Edit.of("", "Cook for {name}")))
 
   Customer {

@@ -30,25 +30,25 @@ test "each person has their own marks in each pair, which last through a restart
   play(() => {
     House { fay, ann, bo, list_id, id } = house()
     with_cy = fay.send(inviting(list_id, "Cy", "Ann"))
-    fill(ann, id, "yw-n--")
-    fill(bo, id, "-y--w-")
+    fill(ann, id, "yw-n-----")
+    fill(bo, id, "-y--w----")
     bo.send(Server.forms.mark_rest_no(id))
     kill()
     start([])
-    expect marks_of(ann, id) == marks_in("yw-n--") and marks_of(bo, id) == marks_in("nynnwn")
-    expect marks_of(ann, with_cy) == marks_in("------")
+    expect marks_of(ann, id) == marks_in("yw-n-----") and marks_of(bo, id) == marks_in("nynnwnnnn")
+    expect marks_of(ann, with_cy) == marks_in("---------")
   })
 }
 
 test "a mark past the limit is refused until another is taken back" with scenarios {
   play(() => {
     House { ann, id, .. } = house()
-    fill(ann, id, "yyyww-")
-    expect fill(ann, id, "-----y") fails e and e.message.starts_with("You have no yeses left")
-    expect fill(ann, id, "w-----") fails e and e.message.starts_with("You have no willings left")
-    expect fill(ann, id, "------n") fails e and e.message == "That idea isn't on this list."
-    fill(ann, id, "yn---y")
-    expect marks_of(ann, id) == marks_in("ynywwy")
+    fill(ann, id, "yyyww----")
+    expect fill(ann, id, "-----y---") fails e and e.message.starts_with("You have no yeses left")
+    expect fill(ann, id, "w--------") fails e and e.message.starts_with("You have no willings left")
+    expect fill(ann, id, "---------n") fails e and e.message == "That idea isn't on this list."
+    fill(ann, id, "yn---y---")
+    expect marks_of(ann, id) == marks_in("ynywwy---")
   })
 }
 
@@ -66,16 +66,16 @@ test "of six yeses that are sent at once, three are saved" with scenarios {
 test "of a mark and a seal at once, exactly one is saved" with scenarios {
   play(() => {
     House { ann, id, .. } = house()
-    fill(ann, id, "ynnnnn")
+    fill(ann, id, "ynnnnnnnn")
     simulate(only: [], () => {
-      both = [Server.forms.mark(id, 1, :yes), sealing(id, "ynnnnn")]
+      both = [Server.forms.mark(id, 1, :yes), sealing(id, "ynnnnnnnn")]
       replies = tasks.map_index(2, i => ann.post_call(both[i]))
       expect replies.count(reply => reply.status() == 200) == 1
       expect replies.all(reply => reply.status() < 500)
 
       form = ann.send(Server.forms.one(id))
       expect form.is_sealed == (replies[1].status() == 200)
-      expect form.marks == marks_in(if form.is_sealed { "ynnnnn" } else { "yynnnn" })
+      expect form.marks == marks_in(if form.is_sealed { "ynnnnnnnn" } else { "yynnnnnnn" })
     })
   })
 }
@@ -87,7 +87,7 @@ test "nobody outside a pair can open or mark its forms" with scenarios {
       expect outsider.send(Server.forms.one(id)) fails e and e.kind is :not_found
       expect outsider.send(Server.forms.mark(id, 0, :yes)) fails e and e.kind is :not_found
       expect outsider.send(Server.forms.mark_rest_no(id)) fails e and e.kind is :not_found
-      expect outsider.send(sealing(id, "------")) fails e and e.kind is :not_found
+      expect outsider.send(sealing(id, "---------")) fails e and e.kind is :not_found
     }
 
     expect anonymous().send(Server.forms.one(id)) fails e and e.kind is :signed_out
@@ -97,9 +97,9 @@ test "nobody outside a pair can open or mark its forms" with scenarios {
 test "a form isn't sealed with a gap in it, or from a screen that's behind" with scenarios {
   play(() => {
     House { ann, id, .. } = house()
-    expect finish(ann, id, "ynnnn-") fails e and e.message.starts_with("Mark every idea")
-    fill(ann, id, "-----y")
-    expect ann.send(sealing(id, "ynnnnn")) fails e and e.message.contains("Look them over again")
+    expect finish(ann, id, "ynnnn-nnn") fails e and e.message.starts_with("Mark every idea")
+    fill(ann, id, "-----y---")
+    expect ann.send(sealing(id, "ynnnnnnnn")) fails e and e.message.contains("Look them over again")
     expect not ann.send(Server.forms.one(id)).is_sealed
   })
 }
@@ -108,12 +108,13 @@ test "a sealed form can't be changed, even after a restart" with scenarios {
   play(() => {
     House { ann, bo, id, .. } = house()
     for person in [ann, bo] {
-      finish(person, id, "ynnnnn")
+      finish(person, id, "ynnnnnnnn")
       kill()
       start([])
-      expect fill(person, id, "-y----") fails e and e.message.starts_with("You've sealed this form")
+      expect fill(person, id, "-y-------") fails e
+        and e.message.starts_with("You've sealed this form")
       expect person.send(Server.forms.mark_rest_no(id)) fails e and e.kind is :forbidden
-      expect marks_of(person, id) == marks_in("ynnnnn")
+      expect marks_of(person, id) == marks_in("ynnnnnnnn")
     }
   })
 }
@@ -129,21 +130,21 @@ test "the form counts what's left to spend, and says when there's none" with sce
     House { ann, id, .. } = house()
     tab = ann.open_tab("/pairs/{id}")
     expect tab.is_visible("With bo@example.com (Bo), invited by Fay")
-    expect tally(tab) == ["3 yeses left", "2 willings left", "0 of 6 marked"]
+    expect tally(tab) == ["3 yeses left", "2 willings left", "0 of 9 marked"]
 
     for choice in ["Yes: Garden", "Willing: Dinners", "Willing: Cat", "Yes: Piano"] {
       tab.click(choice)
     }
 
-    expect tally(tab) == ["1 yes left", "0 willings left", "4 of 6 marked"]
+    expect tally(tab) == ["1 yes left", "0 willings left", "4 of 9 marked"]
     expect tab.count(css(".coin")) == 5 and tab.count(css(".kept")) == 1
-    expect tab.count(css(".spent")) == 4 and tab.count(css(".mark-yes.spent")) == 0
+    expect tab.count(css(".spent")) == 7 and tab.count(css(".mark-yes.spent")) == 0
 
     tab.click("Willing: Parties")
     expect tab.has_text(css("body"), "You have no willings left to spend.")
-    tab.click("Say no to the 2 left")
+    tab.click("Say no to the 5 left")
     tab.reload()
-    expect pressed(tab) == ["Willing", "Yes", "Willing", "No", "No", "Yes"]
+    expect pressed(tab) == ["Willing", "Yes", "Willing", "No", "No", "Yes", "No", "No", "No"]
   })
 }
 
@@ -168,7 +169,7 @@ test "a mark is saved whatever the network does" with scenarios, test_tabs {
     tab.click("Yes: Cat")
     tab.click("No: Cat")
     wait(45s)
-    expect marks_of(ann, id) == marks_in("--n---") and pressed(tab) == ["No"]
+    expect marks_of(ann, id) == marks_in("--n------") and pressed(tab) == ["No"]
   })
 }
 
@@ -191,15 +192,15 @@ test "the first screen says where each invitation stands, with open ones first"
     cy = joined("Cy")
     expect cy.open_tab("/").has_text(css(".empty"), "Nothing yet.")
     with_cy = fay.send(inviting(list_id, "Cy", "Ann"))
-    finish(ann, fay.send(inviting(list_id, "Ann", "Di")), "nnnnnn")
-    for person in [copy ann, cy] { finish(person, with_cy, "nnnnnn") }
-    finish(bo, id, "nnnnnn")
-    fill(ann, id, "y--n--")
+    finish(ann, fay.send(inviting(list_id, "Ann", "Di")), "nnnnnnnnn")
+    for person in [copy ann, cy] { finish(person, with_cy, "nnnnnnnnn") }
+    finish(bo, id, "nnnnnnnnn")
+    fill(ann, id, "y--n-----")
 
     tab = ann.open_tab("/")
     expect tab.texts(css(".tile p")) == ["With Bo, who has sealed", "With Di", "With Cy"]
     expect tab.texts(css(".tile .badge"))
-      == ["Your turn: 2 of 6 marked", "Sealed, and waiting", "See what you share"]
+      == ["Your turn: 2 of 9 marked", "Sealed, and waiting", "See what you share"]
     expect not tab.is_visible("New list") and not tab.is_visible("People")
   })
 }

@@ -60,9 +60,9 @@ test "only a list's own facilitator invites to it" with scenarios {
 test "nobody is invited to a list on which they could welcome everything" with scenarios {
   play(() => {
     fay = facilitator()
-    list_id = fay.send(Server.lists.create(Questionnaire { ..house_rules(), willings: 3 }))
+    list_id = fay.send(Server.lists.create(Questionnaire { ..house_rules(), willings: 6 }))
     expect fay.send(inviting(list_id, "Ann", "Bo")) fails e
-      and e.message.contains("at least 7 ideas")
+      and e.message.contains("at least 10 ideas")
   })
 }
 

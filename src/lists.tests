@@ -7,12 +7,11 @@ import ./people { invited }
 
 pub fn facilitator(name: Str = "fay") -> TestClient { invited(name, :facilitator).0 }
 
-// Six ideas, with three yeses and two willings to spend on them.
+// Nine ideas, with three yeses and two willings to spend on them.
 pub fn house_rules() -> Questionnaire {
+  titles = ["Dinners", "Garden", "Cat", "Parties", "Cleaner", "Piano", "Bikes", "Books", "Games"]
   var ideas = List<Idea>()
-  for id, title in ["Dinners", "Garden", "Cat", "Parties", "Cleaner", "Piano"] {
-    ideas.push(Idea { id: 100 - id, title })
-  }
+  for id, title in titles { ideas.push(Idea { id: 100 - id, title }) }
 
   Questionnaire { title: "Our house", ideas, yeses: 3, willings: 2 }
 }
@@ -25,7 +24,7 @@ test "a facilitator sees their own lists, newest first" with scenarios, test_tab
     _ = facilitator("gus").send(Server.lists.create(Questionnaire { title: "Our trip" }))
     tab = fay.open_tab("/")
     expect tab.texts(css(".tile h3")) == ["Our shop", "Our house"]
-    expect tab.texts(css(".tile p")) == ["0 ideas", "6 ideas"]
+    expect tab.texts(css(".tile p")) == ["0 ideas", "9 ideas"]
   })
 }
 
@@ -73,7 +72,7 @@ test "ideas are put in order with the keys" with scenarios, test_tabs {
     for key in ["down", "down", "space"] { tab.press(key) }
     tab.click("Save the list")
     expect tab.texts(css(".ideas span"))
-      == ["Garden", "Cat", "Dinners", "Parties", "Cleaner", "Piano"]
+      == ["Garden", "Cat", "Dinners", "Parties", "Cleaner", "Piano", "Bikes", "Books", "Games"]
   })
 }
 

@@ -8,9 +8,9 @@ import ./reset
 pub fn play(scene: fn()) { play_on([], scene) }
 
 // These were saved by the build of commit c26cbea, whose rules were looser. Fay is a facilitator,
-// and Ann, Bo and José have joined. Ann and Bo have finished "Our trip", and have a next step. They're
-// also on "Our house", which has 6 ideas, 3 yeses and 2 willings. Ann has sealed "ywyywn" there, and
-// Fay has withdrawn the pair.
+// and Ann, Bo and José have joined. Ann and Bo have finished "Our trip", and have a next step.
+// They're also on "Our house", which has 6 ideas, 3 yeses and 2 willings. Ann has sealed "ywyywn"
+// there, and Fay has withdrawn the pair.
 const old_state_0: [u8] = embed "../test/old_data/state.0"
 const old_state_1: [u8] = embed "../test/old_data/state.1"
 

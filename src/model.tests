@@ -13,8 +13,8 @@ import ./matching { marks_in }
 import ./pairs { withdrawing }
 import ./results { SharedIdea }
 
-// The list has four ideas, with two yeses and one willing to spend. Ann is 0, and Bo is 1.
-type Position = Int where 0 <= it < 4
+// The list has six ideas, with two yeses and one willing to spend. Ann is 0, and Bo is 1.
+type Position = Int where 0 <= it < 6
 type Person = Int where 0 <= it < 2
 
 type Step =
@@ -28,9 +28,9 @@ type Step =
   | crash
 
 data Model {
-  marks: List<List<Mark?>> = [marks_in("----"), marks_in("----")],
+  marks: List<List<Mark?>> = [marks_in("------"), marks_in("------")],
   is_sealed: List<Bool> = [false, false],
-  next_steps: List<Text> = ["", "", "", ""],
+  next_steps: List<Text> = ["", "", "", "", "", ""],
   status: Status = :invited,
 }
 
@@ -42,7 +42,7 @@ fn Model.may_answer(self, person: Person) -> Bool { @status is :invited and not 
 
 // The ideas to which one said yes, and the other said `other`.
 fn Model.with_yes_and(self, other: Mark) -> List<Int> {
-  [0, 1, 2, 3].filter(i => {
+  [0, 1, 2, 3, 4, 5].filter(i => {
     both = (@marks[0][i], @marks[1][i])
     both == (some(Mark.yes), some(other)) or both == (some(other), some(Mark.yes))
   })
@@ -99,7 +99,7 @@ fn Cast.new() -> Cast {
   (fay, ann, bo) = (facilitator("Fay"), joined("Ann"), joined("Bo"))
   short_list = Questionnaire {
     title: "Our house",
-    ideas: house_rules().ideas[..4],
+    ideas: house_rules().ideas[..6],
     yeses: 2,
     willings: 1,
   }
@@ -187,7 +187,7 @@ fn compare_ideas(shown: [SharedIdea], model: Model, other: Mark) {
 type Steps = List<Step> where it.size <= 6
 
 // Random steps alone would seldom get both forms sealed, so each person answers in between.
-test "the server agrees with a plain model" (answers: [[Mark; 4]; 2], rounds: [Steps; 3])
+test "the server agrees with a plain model" (answers: [[Mark; 6]; 2], rounds: [Steps; 3])
     with scenarios {
   set_time_limit(5m)
   play(() => {
@@ -206,7 +206,7 @@ test "the server agrees with a plain model" (answers: [[Mark; 4]; 2], rounds: [S
         play_both(edit cast, edit model, :mark_rest_no(person))
         play_both(edit cast, edit model, :seal(person))
       } else {
-        for position in 0..4 {
+        for position in 0..6 {
           play_both(edit cast, edit model, :plan(position % 2, position))
         }
       }

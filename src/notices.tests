@@ -14,14 +14,14 @@ test "both are mailed when they're invited, and again when both have sealed" wit
   play(() => {
     since = checkpoint()
     House { ann, bo, id, .. } = house()
-    finish(ann, id, "ynnnnn")
+    finish(ann, id, "ynnnnnnnn")
     wait(1m)
     invitation = mail_to("bo", since).last() else panic("no mail")
     expect invitation.contains("Fay has invited you and Ann to answer “Our house”.")
     expect invitation.contains("https://app.example/pairs/{id}")
 
     later = checkpoint()
-    finish(bo, id, "ynnnnn")
+    finish(bo, id, "ynnnnnnnn")
     wait(1m)
     for name in ["ann", "bo"] {
       expect mail_to(name, later) is [text]
@@ -34,7 +34,7 @@ test "both are mailed when they're invited, and again when both have sealed" wit
 test "a reminder goes to whoever hasn't sealed, at most once a day" with scenarios, test_tabs {
   play(() => {
     House { fay, ann, bo, list_id, id } = house()
-    finish(ann, id, "ynnnnn")
+    finish(ann, id, "ynnnnnnnn")
     wait(1m)
     (since, desk) = (checkpoint(), fay.open_tab("/lists/{list_id}"))
     for step in ["Actions for Ann and Bo", "Send a reminder"] { desk.click(step) }
@@ -48,7 +48,7 @@ test "a reminder goes to whoever hasn't sealed, at most once a day" with scenari
     wait(1h)
     expect signed_in("admin").send(reminding) fails e and e.kind is :not_found
     fay.send(reminding)
-    finish(bo, id, "ynnnnn")
+    finish(bo, id, "ynnnnnnnn")
     expect fay.send(reminding) fails e and e.message.contains("nobody to remind")
   })
 }
@@ -56,7 +56,7 @@ test "a reminder goes to whoever hasn't sealed, at most once a day" with scenari
 test "a reminder goes to someone who has begun, just as to someone who hasn't" with scenarios {
   play(() => {
     House { fay, ann, id, .. } = house()
-    fill(ann, id, "ynnnnn")
+    fill(ann, id, "ynnnnnnnn")
     wait(1m)
     since = checkpoint()
     fay.send(Server.invitations.remind(id))
@@ -68,7 +68,7 @@ test "a reminder goes to someone who has begun, just as to someone who hasn't" w
 test "a withdrawn pair isn't reminded" with scenarios {
   play(() => {
     House { fay, ann, list_id, id, .. } = house()
-    finish(ann, id, "ynnnnn")
+    finish(ann, id, "ynnnnnnnn")
     fay.send(withdrawing(fay, list_id, id))
     expect fay.send(Server.invitations.remind(id)) fails e
       and e.message.contains("nobody to remind")

@@ -61,7 +61,7 @@ test "withdrawing a pair before anyone seals erases it, and frees the list"
     for step in ["Actions for Ann and Bo", "Withdraw", "Withdraw it"] { desk.click(step) }
     expect desk.is_visible("Edit") and desk.count(css(".person")) == 0
     expect becomes_true(5s, () => form.has_text(css("h1"), "That invitation has been withdrawn"))
-    expect marks_of(ann, fay.send(inviting(list_id, "Ann", "Bo"))) == marks_in("------")
+    expect marks_of(ann, fay.send(inviting(list_id, "Ann", "Bo"))) == marks_in("---------")
   })
 }
 
@@ -69,19 +69,19 @@ test "withdrawing a pair and bringing it back doesn't reopen a sealed form"
     with scenarios, test_tabs {
   play(() => {
     House { fay, ann, bo, list_id, id } = house()
-    finish(ann, id, "ynnnnn")
-    fill(bo, id, "ynnnnn")
+    finish(ann, id, "ynnnnnnnn")
+    fill(bo, id, "ynnnnnnnn")
     fay.send(withdrawing(fay, list_id, id))
     expect ann.send(Server.forms.mine()).is_empty()
       and fay.send(Server.lists.mine())[0].pair_count == 0
-    expect bo.send(sealing(id, "ynnnnn")) fails e and e.kind is :not_found
+    expect bo.send(sealing(id, "ynnnnnnnn")) fails e and e.kind is :not_found
     expect fay.send(inviting(list_id, "Ann", "Bo")) fails e and e.message.contains("Restore")
 
     desk = fay.open_tab("/lists/{list_id}")
     expect desk.texts(css("td .status")) == ["Withdrawn"]
     for step in ["Actions for Ann and Bo", "Restore"] { desk.click(step) }
     expect desk.texts(css("td .status")) == ["Answering"]
-    expect fill(ann, id, "-y----") fails e and e.kind is :forbidden
+    expect fill(ann, id, "-y-------") fails e and e.kind is :forbidden
   })
 }
 
@@ -89,9 +89,9 @@ test "of a withdrawal and the last seal at once, exactly one is saved" with scen
   play(() => {
     simulate(only: [], () => {
       House { fay, ann, bo, list_id, id } = house()
-      finish(ann, id, "ynnnnn")
-      fill(bo, id, "ynnnnn")
-      both = [(copy fay, withdrawing(fay, list_id, id)), (bo, sealing(id, "ynnnnn"))]
+      finish(ann, id, "ynnnnnnnn")
+      fill(bo, id, "ynnnnnnnn")
+      both = [(copy fay, withdrawing(fay, list_id, id)), (bo, sealing(id, "ynnnnnnnn"))]
       replies = tasks.map_index(2, i => both[i].0.post_call(both[i].1))
       expect replies.count(reply => reply.status() == 200) == 1
       expect replies.all(reply => reply.status() < 500)
@@ -102,7 +102,7 @@ test "of a withdrawal and the last seal at once, exactly one is saved" with scen
 test "a pair's results can't be taken away" with scenarios {
   play(() => {
     House { fay, ann, bo, list_id, id } = house()
-    for person in [ann, bo] { finish(person, id, "ynnnnn") }
+    for person in [ann, bo] { finish(person, id, "ynnnnnnnn") }
     expect fay.send(withdrawing(fay, list_id, id)) fails e and e.message.contains("theirs to keep")
   })
 }

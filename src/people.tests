@@ -69,7 +69,7 @@ test "an invitee isn't deleted from under a partner who has sealed" with scenari
     House { fay, ann, list_id, .. } = house()
     (admin, since) = (signed_in("admin"), checkpoint())
     id = fay.send(inviting(list_id, "Ann", "Cy"))
-    finish(ann, id, "ynnnnn")
+    finish(ann, id, "ynnnnnnnn")
 
     // A pair that's been set aside can come back.
     if each(false, true) { fay.send(withdrawing(fay, list_id, id)) }
@@ -78,7 +78,7 @@ test "an invitee isn't deleted from under a partner who has sealed" with scenari
     fay.send(Server.pairs.restore(id))
 
     anonymous().send(Server.reset.set_password(mailed_code("cy", since), "a-password"))
-    finish(signed_in("cy"), id, "ynnnnn")
+    finish(signed_in("cy"), id, "ynnnnnnnn")
   })
 }
 

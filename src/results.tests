@@ -20,11 +20,11 @@ test "there are no results until both have sealed, and then only for the pair" w
   play(() => {
     House { fay, ann, bo, id, .. } = house()
     (early, late) = if each(true, false) { (ann, bo) } else { (bo, ann) }
-    finish(early, id, "ywyywn")
-    fill(late, id, "wyynwy")
+    finish(early, id, "ywyywnnnn")
+    fill(late, id, "wyynwynnn")
     expect early.send(Server.results.one(id)) is none and late.send(Server.results.one(id)) is none
 
-    late.send(sealing(id, "wyynwy"))
+    late.send(sealing(id, "wyynwynnn"))
     expect titles(early.send(Server.results.one(id))) == (["Cat"], ["Dinners", "Garden"])
     expect late.send(Server.results.one(id)) == early.send(Server.results.one(id))
     for outsider in [fay, joined("cy"), signed_in("admin")] {
@@ -38,11 +38,11 @@ test "someone who is in two pairs has separate results in each" with scenarios {
     House { fay, ann, bo, list_id, id } = house()
     cy = joined("cy")
     with_cy = fay.send(inviting(list_id, "Cy", "Ann"))
-    finish(ann, id, "yynnnn")
-    finish(bo, id, "ynynnn")
-    finish(cy, with_cy, "nyynnn")
+    finish(ann, id, "yynnnnnnn")
+    finish(bo, id, "ynynnnnnn")
+    finish(cy, with_cy, "nyynnnnnn")
     expect cy.send(Server.results.one(with_cy)) is none
-    finish(ann, with_cy, "nnwnnn")
+    finish(ann, with_cy, "nnwnnnnnn")
     expect titles(ann.send(Server.results.one(id))) == (["Dinners"], [])
     expect titles(ann.send(Server.results.one(with_cy))) == ([], ["Cat"])
   })
@@ -53,8 +53,8 @@ test "two people who seal at once both get their results" with scenarios {
     simulate(only: [], () => {
       House { ann, bo, id, .. } = house()
       both = [ann, bo]
-      for person in both { fill(person, id, "ynnnnn") }
-      _ = tasks.map_index(2, i => both[i].post_call(sealing(id, "ynnnnn")))
+      for person in both { fill(person, id, "ynnnnnnnn") }
+      _ = tasks.map_index(2, i => both[i].post_call(sealing(id, "ynnnnnnnn")))
       for person in both {
         expect titles(person.send(Server.results.one(id))) == (["Dinners"], [])
       }
@@ -66,11 +66,11 @@ test "a seal is saved once, even if the server crashes or its disk fails" with s
   set_time_limit(5m)
   play(() => {
     House { ann, bo, id, .. } = house()
-    finish(ann, id, "ynnnnn")
-    fill(bo, id, "wnnnnn")
+    finish(ann, id, "ynnnnnnnn")
+    fill(bo, id, "wnnnnnnnn")
     same_call = bo.with_header("idempotency-key", "the-seal")
-    _ = simulate(() => same_call.post_call(sealing(id, "wnnnnn")))
-    same_call.send(sealing(id, "wnnnnn"))
+    _ = simulate(() => same_call.post_call(sealing(id, "wnnnnnnnn")))
+    same_call.send(sealing(id, "wnnnnnnnn"))
     expect titles(ann.send(Server.results.one(id))) == ([], ["Dinners"])
   })
 }
@@ -100,17 +100,17 @@ test "Ann seals and waits, and sees the double yeses first once Bo has sealed"
     with scenarios, test_tabs {
   play(() => {
     House { fay, ann, bo, list_id, id } = house()
-    fill(ann, id, "ywyywn")
+    fill(ann, id, "ywyywnnnn")
     (tab, desk) = (ann.open_tab("/pairs/{id}"), fay.open_tab("/lists/{list_id}"))
     tab.click("Review and seal")
     expect tab.texts(css("dialog dt, dialog dd p"))
-      == ["Yes", "Dinners", "Cat", "Parties", "Willing", "Garden", "Cleaner", "No", "1 idea"]
+      == ["Yes", "Dinners", "Cat", "Parties", "Willing", "Garden", "Cleaner", "No", "4 ideas"]
     tab.click("Seal my form")
     expect tab.is_visible("Sealed. Now it's up to Bo.") and not tab.is_visible("Yes: Cat")
     expect becomes_true(2s, () => desk.texts(css(".person > div")) == ["Ann Sealed", "Bo Not yet"])
     expect desk.texts(css("td .status")) == ["Answering"]
 
-    finish(bo, id, "wyynwy")
+    finish(bo, id, "wyynwynnn")
     expect becomes_true(2s, () => tab.is_visible("You and Bo share 3 ideas"))
     expect tab.texts(css("section h2, section h3"))
       == ["You both said yes", "Cat", "One said yes, and the other is willing", "Dinners", "Garden"]
@@ -125,10 +125,10 @@ test "a pair that shares nothing is told so, even if the seal's reply is lost"
     with scenarios, test_tabs {
   play(() => {
     House { ann, bo, id, .. } = house()
-    finish(ann, id, "ywnnnn")
+    finish(ann, id, "ywnnnnnnn")
     tab = bo.open_tab("/pairs/{id}")
     expect tab.is_disabled("Review and seal")
-    for step in ["Willing: Garden", "Yes: Cat", "Say no to the 4 left", "Review and seal"] {
+    for step in ["Willing: Garden", "Yes: Cat", "Say no to the 7 left", "Review and seal"] {
       tab.click(step)
     }
 
@@ -144,11 +144,11 @@ test "a pair that shares nothing is told so, even if the seal's reply is lost"
 test "marks that change on the phone aren't sealed unseen on the laptop" with scenarios, test_tabs {
   play(() => {
     House { ann, id, .. } = house()
-    fill(ann, id, "ynnnnn")
+    fill(ann, id, "ynnnnnnnn")
     laptop = ann.open_tab("/pairs/{id}")
     laptop.click("Review and seal")
     laptop.hide()
-    fill(ann, id, "-----y")
+    fill(ann, id, "-----y---")
     laptop.show()
     laptop.click("Seal my form")
     expect not ann.send(Server.forms.one(id)).is_sealed and laptop.has_text(css("dialog"), "Piano")
@@ -159,10 +159,10 @@ test "a next step is only for the pair, and for an idea that they share" with sc
   play(() => {
     House { fay, ann, bo, id, .. } = house()
     planning = Server.results.set_next_step(id, 0, Edit.of("", "Sunday"))
-    finish(ann, id, "yynnnn")
-    fill(bo, id, "ynnnnn")
+    finish(ann, id, "yynnnnnnn")
+    fill(bo, id, "ynnnnnnnn")
     expect ann.send(planning) fails e and e.message.contains("in your results")
-    bo.send(sealing(id, "ynnnnn"))
+    bo.send(sealing(id, "ynnnnnnnn"))
     expect ann.send(Server.results.set_next_step(id, each(1, 99), Edit.of("", "Dig"))) fails e
       and e.kind is :invalid
     expect fay.send(planning) fails e and e.kind is :not_found
@@ -174,8 +174,8 @@ test "when both write a next step at once, the second is asked which to keep"
     with scenarios, test_tabs {
   play(() => {
     House { ann, bo, id, .. } = house()
-    finish(ann, id, "ynynnn")
-    finish(bo, id, "ynwnnn")
+    finish(ann, id, "ynynnnnnn")
+    finish(bo, id, "ynwnnnnnn")
     (hers, his) = (ann.open_tab("/pairs/{id}"), bo.open_tab("/pairs/{id}"))
     for tab in [hers, his] { tab.click("Add a next step: Cat") }
     hers.type("Next step", "Call the shelter")

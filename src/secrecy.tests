@@ -12,16 +12,16 @@ test "until Ann seals, nobody can tell what she has marked, or that she has begu
   set_time_limit(5m)
   two_worlds.run(play, worlds => {
     House { fay, ann, bo, list_id, id } = house()
-    finish(bo, id, "yyywwn")
+    finish(bo, id, "yyywwnnnn")
 
     // Bo has finished with someone else too, so that every route has a call that works.
     (cy, with_cy) = (joined("Cy"), fay.send(inviting(list_id, "Bo", "Cy")))
-    for person in [copy bo, cy] { finish(person, with_cy, "ynnnnn") }
+    for person in [copy bo, cy] { finish(person, with_cy, "ynnnnnnnn") }
     _ = bo.send(Server.results.set_next_step(with_cy, 0, Edit.of("", "Monday")))
 
     admin = signed_in("admin")
     _ = worlds.secretly(owner: ann, outsiders: [bo, fay, admin, anonymous()], () => {
-      fill(ann, id, "yw----")
+      fill(ann, id, "yw-------")
       ann.post_call(Server.forms.mark_rest_no(id))
     })
 
@@ -43,17 +43,17 @@ test "Bo can't tell what Ann said to the ideas that they don't share" with scena
   set_time_limit(5m)
   two_worlds.run(play, worlds => {
     House { ann, bo, id, .. } = house()
-    finish(bo, id, "ywwnnn")
+    finish(bo, id, "ywwnnnnnn")
     _ = worlds.secretly_either(
       owner: ann,
       outsiders: [bo],
       () => {
-        fill(ann, id, "ywwyyn")
-        ann.post_call(sealing(id, "ywwyyn"))
+        fill(ann, id, "ywwyynnnn")
+        ann.post_call(sealing(id, "ywwyynnnn"))
       },
       () => {
-        fill(ann, id, "ynnnnw")
-        ann.post_call(sealing(id, "ynnnnw"))
+        fill(ann, id, "ynnnnwnnn")
+        ann.post_call(sealing(id, "ynnnnwnnn"))
       },
     )
   })
@@ -64,17 +64,17 @@ test "the facilitator and the admin can't tell whether a pair shares or plans an
   set_time_limit(5m)
   two_worlds.run(play, worlds => {
     House { fay, ann, bo, id, .. } = house()
-    finish(bo, id, "yyywwn")
+    finish(bo, id, "yyywwnnnn")
     _ = worlds.secretly_either(
       owner: ann,
       outsiders: [fay, signed_in("admin")],
       () => {
-        finish(ann, id, "yyywwn")
+        finish(ann, id, "yyywwnnnn")
         ann.post_call(Server.results.set_next_step(id, 0, Edit.of("", "Sunday")))
       },
       () => {
-        fill(ann, id, "nnnnnn")
-        ann.post_call(sealing(id, "nnnnnn"))
+        fill(ann, id, "nnnnnnnnn")
+        ann.post_call(sealing(id, "nnnnnnnnn"))
       },
     )
   })

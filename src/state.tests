@@ -35,7 +35,7 @@ pub fn sample_state(sealed_by: [Str]) -> State {
   sample.lists.insert("house", list_by("fay"))
   sample.pairs.insert("pair", pair_of("ann", "bo"))
   for person_id in sealed_by {
-    put_form(edit sample, person_id, "ynnnnn")
+    put_form(edit sample, person_id, "ynnnnnnnn")
     seal(edit sample, person_id)
   }
 
@@ -159,44 +159,44 @@ test "a seat's address is its own account's" {
 
 test "only you can mark your form" {
   rule = "only you can mark"
-  expect broken_by("ann", db => put_form(edit db, "ann", "y-----")) == ""
-  expect broken_by(each("bo", "fay", "admin"), db => put_form(edit db, "ann", "y-----"))
+  expect broken_by("ann", db => put_form(edit db, "ann", "y--------")) == ""
+  expect broken_by(each("bo", "fay", "admin"), db => put_form(edit db, "ann", "y--------"))
     .contains(rule)
-  expect broken_by("cy", db => put_form(edit db, "cy", "y-----")).contains(rule)
+  expect broken_by("cy", db => put_form(edit db, "cy", "y--------")).contains(rule)
 
-  readable_by_bo = Private("bo", Form { marks: marks_in("y-----") })
+  readable_by_bo = Private("bo", Form { marks: marks_in("y--------") })
   expect broken_by("ann", db => db.forms.put(("pair", "ann"), readable_by_bo)).contains(rule)
 }
 
 test "nobody spends more yeses or willings than they have" {
-  expect broken_by("ann", db => put_form(edit db, "ann", "yyywwn")) == ""
-  letters = each("yyyynn", "wwwnnn", "nnnnn", "nnnnnnn")
+  expect broken_by("ann", db => put_form(edit db, "ann", "yyywwnnnn")) == ""
+  letters = each("yyyynnnnn", "wwwnnnnnn", "nnnnnnnn", "nnnnnnnnnn")
   expect broken_by("ann", db => put_form(edit db, "ann", letters)).contains("nobody spends")
 }
 
 test "only you can seal your form, once every idea has a mark" {
   (rule, person) = ("only you can seal", each("ann", "bo"))
   expect broken_by(person, db => {
-    put_form(edit db, person, "ynnnnn")
+    put_form(edit db, person, "ynnnnnnnn")
     seal(edit db, person)
   }) == ""
 
   expect broken_by(person, db => {
-    put_form(edit db, person, "ynnnn-")
+    put_form(edit db, person, "ynnnn----")
     seal(edit db, person)
   }).contains(rule)
 
   expect broken_by(person, db => seal(edit db, person)).contains(rule)
 
   var complete = sample_state([])
-  put_form(edit complete, person, "ynnnnn")
+  put_form(edit complete, person, "ynnnnnnnn")
   expect broken_from(complete, "fay", db => seal(edit db, person)).contains(rule)
 }
 
 test "a sealed form is never reopened, changed or erased" {
   (rule, person) = ("never reopened", each("ann", "bo"))
   sealed = sample_state([person])
-  expect broken_from(sealed, person, db => put_form(edit db, person, "nynnnn")).contains(rule)
+  expect broken_from(sealed, person, db => put_form(edit db, person, "nynnnnnnn")).contains(rule)
   expect broken_from(sealed, person, db => db.pairs.put("pair", pair_of("ann", "bo")))
     .contains(rule)
   expect broken_from(sealed, "fay", db => db.pairs.remove("pair")).contains(rule)
@@ -242,13 +242,13 @@ test "a facilitator who has lost the role can't invite, withdraw or remind" {
 test "a form isn't marked while its pair is withdrawn" {
   var withdrawn = sample_state([])
   withdrawn.pairs.put("pair", Pair { ..pair_of("ann", "bo"), is_withdrawn: true })
-  expect broken_from(withdrawn, "ann", db => put_form(edit db, "ann", "y-----"))
+  expect broken_from(withdrawn, "ann", db => put_form(edit db, "ann", "y--------"))
     .contains("only you can mark")
 }
 
 test "a pair's marks are erased with it" {
   var begun = sample_state([])
-  put_form(edit begun, each("ann", "bo"), "y-----")
+  put_form(edit begun, each("ann", "bo"), "y--------")
   expect broken_from(begun, "fay", db => db.pairs.remove("pair")).contains("erased with it")
 }
 
