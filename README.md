@@ -23,7 +23,8 @@ Sign in at http://127.0.0.1:8081, press "Start with two sample lists", open one 
   - The same two people never get a second pair on one list, in either order.
   - Only a facilitator has lists, or sets someone else's name.
   - Only its facilitator changes a list, and never while it has a pair. Only they invite, withdraw or restore its pairs, or record a reminder, which is at most once a day.
-  - A pair keeps its list, its people, and their names and addresses. Neither is its facilitator, and its list makes each say no to something.
+  - A pair keeps its list, its people, and their names and addresses. Neither is its facilitator.
+  - No new pair is invited to a list on which someone can say yes, or willing, to more than a third of the ideas.
   - Only a pair writes its next steps, once both have sealed, and only on ideas that they share.
 
 ## What's checked, but not proved
@@ -36,6 +37,7 @@ Sign in at http://127.0.0.1:8081, press "Start with two sample lists", open one 
 - That the other allowed calls succeed, and that the screens that list things leave nothing out. src/model.tests compares the server with a plain model of one pair, on generated steps.
 - That calls are saved once, through lost replies, races and crashes. The gate tries about ten orders of each race.
 - That the first screen opens with 1,200 of the longest lists, or of invitations to one (test/long_lists.mjs).
+- That pairs which were invited under looser limits carry on, in data that an earlier build saved (test/old_data).
 - Who is mailed and when, and accounts.
 
 ## What it doesn't hide

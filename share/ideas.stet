@@ -26,14 +26,25 @@ pub data Questionnaire {
   willings: WillingLimit = 3,
 }
 
-// Someone who could welcome every idea would be shown all of their partner's yeses. So pairs are
-// only invited to a list on which everyone has to say no to something.
-pub fn Questionnaire.forces_a_no(self) -> Bool { @yeses + @willings < @ideas.size }
+// Each yes or willing can show someone one of their partner's answers. So a new pair is only
+// invited to a list on which neither covers more than a third of the ideas.
+pub fn Questionnaire.is_long_enough(self) -> Bool {
+  // The store's rules and inviting both call this, so only this claim would notice a slip.
+  claim result == (@yeses <= @ideas.size / 3 and @willings <= @ideas.size / 3)
+
+  @ideas.size >= @ideas_needed()
+}
+
+const ideas_per_mark = 3
+
+fn Questionnaire.ideas_needed(self) -> Int { ideas_per_mark * max(@yeses, @willings) }
 
 pub fn Questionnaire.allowance(self) -> Text {
   "{@yeses.with_noun("yes", "yeses")} and {@willings.with_noun("willing", "willings")}"
 }
 
 pub fn Questionnaire.why_too_short(self) -> Text {
-  "With {@allowance()} to spend, this list needs at least {@yeses + @willings + 1} ideas. Otherwise someone could welcome them all, just to see the other's answers."
+  need = "With {@allowance()} to spend, this list needs at least {@ideas_needed()} ideas, so that nobody can say yes, or willing, to more than a third of them."
+  if @ideas_needed() <= max_ideas { return need }
+  "{need} No list can have that many, so lower the limit to {max_ideas / ideas_per_mark} or fewer of each."
 }

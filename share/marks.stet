@@ -41,9 +41,20 @@ pub fn is_complete(marks: [Mark?]) -> Bool {
 }
 
 // Every sealed form has a no, so there's always an idea about which its owner is shown nothing.
+// Even a pair that was invited under looser limits meets the first condition.
 pub proof fn nobody_can_welcome_everything(marks: [Mark?], questionnaire: Questionnaire) {
-  require questionnaire.forces_a_no()
+  require questionnaire.yeses + questionnaire.willings < questionnaire.ideas.size
     and is_within_limits(marks, questionnaire)
     and is_complete(marks)
   claim marks.has(some(:no))
+}
+
+// The harm that must never happen on a new pair's list: someone fishes for most of the answers.
+pub proof fn yeses_and_willings_are_few(marks: [Mark?], questionnaire: Questionnaire) {
+  require questionnaire.is_long_enough() and is_within_limits(marks, questionnaire)
+  claim 3 * marks.count(it => it is some(:yes)) <= marks.size
+  claim 3 * marks.count(it => it is some(:willing)) <= marks.size
+  claim if is_complete(marks) { marks.has(some(:no)) }
+
+  if is_complete(marks) { nobody_can_welcome_everything(marks, questionnaire) }
 }

@@ -1,10 +1,11 @@
 import calls { Edit, ExportCall, Seen }
 import tasks
-import server/scenarios { TestClient, anonymous, checkpoint }
-import ../share/ideas { Questionnaire }
+import test_tabs { css }
+import server/scenarios { TestClient, anonymous, checkpoint, wait }
+import ../share/ideas { Idea, Questionnaire, WillingLimit, YesLimit }
 import ./account { joined, mailed_code, signed_in }
 import ./lists { facilitator, house_rules }
-import ./main { play }
+import ./main { play, play_on_old_data }
 import ./reset
 import ./people
 
@@ -57,12 +58,56 @@ test "only a list's own facilitator invites to it" with scenarios {
   })
 }
 
-test "nobody is invited to a list on which they could welcome everything" with scenarios {
+fn list_of(size: Size, yeses: YesLimit, willings: WillingLimit) -> ExportCall<Text> {
+  ideas = List.filled_by(size, id => Idea { id, title: "Idea {id}" })
+  Server.lists.create(Questionnaire { title: "Our plans", ideas, yeses, willings })
+}
+
+test "nobody is invited to a list on which yeses or willings aren't few" with scenarios, test_tabs {
+  play(() => {
+    (fay, admin) = (facilitator(), signed_in("admin"))
+    (size, yeses, willings, advice) = each(
+      (8, 3, 3, "needs at least 9 ideas"),
+      (9, 3, 6, "needs at least 18 ideas"),
+      (11, 1, 4, "needs at least 12 ideas"),
+      (98, 33, 0, "needs at least 99 ideas"),
+      (100, 34, 0, "lower the limit to 33 or fewer"),
+      (100, 1, 34, "lower the limit to 33 or fewer"),
+    )
+
+    (list_id, since) = (fay.send(list_of(size, yeses, willings)), checkpoint())
+    expect fay.send(inviting(list_id, "Ann", "Bo")) fails e
+      and e.message.contains(advice)
+      and e.message.contains("lower") == (size == 100)
+    wait(1m)
+    expect since.outgoing_calls("MAIL").is_empty() and admin.send(Server.people.list()).size == 2
+
+    tab = fay.open_tab("/lists/{list_id}")
+    expect tab.has_text(css(".alert"), advice) and tab.is_disabled("Invite a pair")
+  })
+}
+
+test "a pair is invited to a list whose limits are a third of its ideas, or to a sample"
+    with scenarios {
   play(() => {
     fay = facilitator()
-    list_id = fay.send(Server.lists.create(Questionnaire { ..house_rules(), willings: 6 }))
-    expect fay.send(inviting(list_id, "Ann", "Bo")) fails e
-      and e.message.contains("at least 10 ideas")
+    for creating in [list_of(9, 3, 3), list_of(12, 1, 4), list_of(100, 33, 33)] {
+      _ = fay.send(creating)
+    }
+
+    fay.send(Server.lists.add_samples())
+    for list in fay.send(Server.lists.mine()) { _ = fay.send(inviting(list.id, "Ann", "Bo")) }
+    expect fay.send(Server.lists.mine()).map(it => it.pair_count) == [1, 1, 1, 1, 1]
+  })
+}
+
+test "a list that took a pair under looser limits takes no more" with scenarios, test_tabs {
+  play_on_old_data(() => {
+    fay = signed_in("fay")
+    list_id = fay.send(Server.lists.mine())[0].id
+    expect fay.send(inviting(list_id, "Cy", "Di")) fails e
+      and e.message.contains("at least 9 ideas")
+    expect fay.open_tab("/lists/{list_id}").has_text(css(".alert"), "Its pairs carry on.")
   })
 }
 

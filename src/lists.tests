@@ -41,11 +41,11 @@ test "a facilitator writes a list, edits it and deletes it" with scenarios, test
     tab = facilitator().open_tab("/")
     tab.click("New list")
     tab.type("Title", "Our shop")
-    tab.type("New ideas", "Open Sundays\n\n  Hire help \nSell online")
+    tab.type("New ideas", "Open Sundays\n\n  Hire help \nSell online\nRepaint")
     tab.click("Add to the list")
     tab.click("Save the list")
-    expect tab.texts(css(".ideas span")) == ["Open Sundays", "Hire help", "Sell online"]
-    expect tab.has_text(css(".alert"), "needs at least 7 ideas")
+    expect tab.texts(css(".ideas span")) == ["Open Sundays", "Hire help", "Sell online", "Repaint"]
+    expect tab.has_text(css(".alert"), "needs at least 9 ideas")
 
     tab.click("Edit")
     tab.click("Remove idea 2")
@@ -53,9 +53,9 @@ test "a facilitator writes a list, edits it and deletes it" with scenarios, test
     tab.type("Yeses", "1")
     tab.type("Willings", "0")
     tab.click("Save the list")
-    expect tab.texts(css(".ideas span")) == ["Open Sundays", "Sell online"]
+    expect tab.texts(css(".ideas span")) == ["Open Sundays", "Sell online", "Repaint"]
     expect tab.is_visible("Just the mugs") and tab.count(css(".alert")) == 0
-    expect tab.is_visible("2 ideas, with 1 yes and 0 willings each")
+    expect tab.is_visible("3 ideas, with 1 yes and 0 willings each")
 
     tab.click("Delete")
     tab.click("Delete the list")
@@ -120,7 +120,7 @@ test "an unsaved list lasts through a reload, but not through Cancel" with scena
 }
 
 test "a facilitator starts from the samples, and copies one" with scenarios, test_tabs {
-  expect samples.all().all(sample => sample.forces_a_no())
+  expect samples.all().all(sample => sample.is_long_enough())
   play(() => {
     tab = facilitator().open_tab("/")
     tab.click("Start with two sample lists")

@@ -107,7 +107,7 @@ test "a list doesn't change while a pair is invited to it" {
   expect broken_by("fay", db => db.lists.remove("house")).contains("doesn't change")
 }
 
-test "a facilitator invites two others to their own list, which forces a no" {
+test "a facilitator invites two others to their own list" {
   rule = "invites two others"
   var tx = change_by("fay")
   fair = pair_with_accounts(edit tx)
@@ -122,6 +122,18 @@ test "a facilitator invites two others to their own list, which forces a no" {
     pair_of("ann", "cy", "gone"),
   )
   expect broken_by("fay", db => db.pairs.put("new", unfair)).contains(rule)
+}
+
+test "a new pair's yeses and willings are few, but an old pair's needn't be" {
+  (yeses, willings) = each((4, 0), (1, 4))
+  var db = sample_state([])
+  _ = db.lists.update("house", list => {
+    list.questionnaire = Frozen.of(Questionnaire { ..house_rules(), yeses, willings })
+  })
+
+  expect broken_from(db, "fay", it => it.pairs.put("new", pair_of("cy", "di"))).contains("are few")
+  withdrawn = Pair { ..pair_of("ann", "bo"), is_withdrawn: true }
+  expect broken_from(db, "fay", it => it.pairs.put("pair", withdrawn)) == ""
 }
 
 test "a pair keeps its list and its people" {

@@ -70,7 +70,7 @@ view ListFields(heading: Str, edit draft: Draft<Questionnaire>, on.cancel) {
       <Field label="Yeses" type="number" value={edit @draft.yeses} required/>
       <Field label="Willings" type="number" value={edit @draft.willings} required/>
       <small class="muted">
-        "That's what each person has to spend. About a quarter of the ideas for each works well. The fewer there are, the less anyone can learn by fishing."
+        "That's what each person has to spend. About a quarter of the ideas for each works well, and a pair can't be invited if either is over a third. The fewer there are, the less anyone can learn by fishing."
       </small>
     </div>
     <div class="stack wide">

@@ -52,14 +52,17 @@ view ListScreen(id: Text) at "/lists/{id}" in Shell {
     <button class="ghost" on.click={make_copy()}><Icon name={icons.files}/>"Make a copy"</button>
     <button
       class="primary"
-      disabled={not @questionnaire.forces_a_no()}
+      disabled={not @questionnaire.is_long_enough()}
       on.click={@is_inviting = true}
     >
       <Icon name={icons.user_plus}/>"Invite a pair"
     </button>
   </header>
-  if not @questionnaire.forces_a_no() {
-    <p class="alert warning">{@questionnaire.why_too_short()}</p>
+  if not @questionnaire.is_long_enough() {
+    <p class="alert warning">
+      {@questionnaire.why_too_short()}
+      if not @invited.is_empty() { " Its pairs carry on. To invite more, make a copy." }
+    </p>
   }
   if @is_inviting {
     <InviteDialog list_id={id} on.close={@is_inviting = false}/>
