@@ -1,11 +1,11 @@
 // Scenes get their users from `joined`, `signed_in` and `join_by_form`, and from people.tests.
 import test_tabs { BrowserTab, open_tab }
 import server/scenarios {
-  Checkpoint, Reply, TestClient, anonymous, as_user, becomes_true, checkpoint, last_as_reply,
+  Checkpoint, Reply, TestClient, anonymous, as_user, becomes_true, checkpoint, last_as_reply, wait,
 }
 import ./forms
-import ./invitations { House, house }
-import ./main { play }
+import ./invitations { House, house, inviting }
+import ./main { play, play_on_old_data }
 import ./people { invited }
 
 // `Server.FILE.NAME(…)` makes the call that the page would. A client's `send` sends it and returns
@@ -85,6 +85,26 @@ test "nobody joins without the code that was mailed to their address" with scena
     refusal = if anyone_may_join { "That code is wrong" } else { "You need an invitation" }
     expect post_join("bo", code).contains(refusal)
     expect anonymous().send(Server.account.sign_in("bo@example.com", "a-password")) fails _
+  })
+}
+
+test "nobody joins with an address that can't be invited to a pair" with scenarios {
+  play(() => {
+    since = checkpoint()
+    expect post_join("josé", none).contains("That isn't a valid email address.")
+    wait(1m)
+    expect since.outgoing_calls("MAIL").is_empty()
+
+    (House { fay, list_id, .. }, jose) = (house(), joined("jose"))
+    _ = fay.send(inviting(list_id, "Ann", "jose"))
+    expect jose.send(Server.forms.mine()).size == 1
+  })
+}
+
+test "someone who has already joined with such an address still signs in" with scenarios {
+  play_on_old_data(() => {
+    signing_in = anonymous().post_call(Server.account.sign_in("josé@example.com", "a-password"))
+    expect as_user("jose").with_login(signing_in).send(Server.account.me()).name == "José"
   })
 }
 
