@@ -5,6 +5,7 @@ import server/scenarios {
 }
 import ./forms
 import ./invitations { House, house, inviting }
+import ./lists { house_rules }
 import ./main { play, play_on_old_data }
 import ./people { invited }
 
@@ -98,6 +99,52 @@ test "nobody joins with an address that can't be invited to a pair" with scenari
     (House { fay, list_id, .. }, jose) = (house(), joined("jose"))
     _ = fay.send(inviting(list_id, "Ann", "jose"))
     expect jose.send(Server.forms.mine()).size == 1
+  })
+}
+
+table Piece  | text: Str {
+  letter     | "q"
+  capital    | "Q"
+  digit      | "7"
+  dot        | "."
+  hyphen     | "-"
+  underscore | "_"
+  plus       | "+"
+  slash      | "/"
+  apostrophe | "'"
+  space      | " "
+  accent     | "é"
+}
+
+type Pieces = List<Piece> where it.size <= 2
+
+test "joining, an admin's invitation and a pair's take the same addresses" (
+  drawn: [(Pieces, Pieces); 8],
+) with scenarios {
+  set_time_limit(2m)
+  play(() => {
+    admin = signed_in("admin")
+    list_id = admin.send(Server.lists.create(house_rules()))
+    for i, (local_part, domain) in drawn {
+      address =
+        "a{i}{local_part.map(it => it.text).join("")}@b{domain.map(it => it.text).join("")}.com"
+      since = checkpoint()
+      joining = anonymous().post_call(Server.account.join("Cy", address, "a-password", none))
+      adding = admin.post_call(Server.people.invite("Cy", address, :member))
+
+      // This is sent as text, since an Invitee can't hold a bad address.
+      pairing = admin.post(
+        "/_calls/invitations/invite",
+        """
+          \{"list_id": "{list_id}", "first": \{"name": "Cy", "email": "{address}"},
+          "second": \{"name": "Di", "email": "di@example.com"}}
+          """,
+      )
+      expect pairing.status() is 200 | 400
+      expect joining.status() == pairing.status() and adding.status() == pairing.status()
+      wait(5s)
+      expect since.outgoing_calls("MAIL").is_empty() == (pairing.status() == 400)
+    }
   })
 }
 
