@@ -47,7 +47,7 @@ Repeats:
 - Only its facilitator withdraws a pair, and only until both have sealed. If nobody has sealed, the pair and its marks are erased. If one has, it's hidden from both until the facilitator restores it, and its list stays fixed.
 - People are mailed when they're invited, and when both have sealed. A facilitator can remind a pair once a day, which mails whoever hasn't sealed. No mail has marks or results in it, and a line break in a name or a title is mailed as a space.
 - An invitee who has no account gets one, with a mailed link to choose a password. That lasts a week, and each new invitation or reminder replaces it. If they've been given a role, only an admin can replace it.
-- A few rare addresses, such as josé@example.com, can join but can't be invited to a pair.
+- Joining, an admin's invitation and a pair's all refuse the same addresses, such as josé@example.com, and mail nothing. An account that already has one can still sign in and reset its password.
 - Nobody has to spend all of their yeses or willings. Two willings reveal nothing.
 - A list has up to 100 ideas, and its facilitator sets the limits. Results keep the list's order within each group.
 - A list that's too short for its limits can still be saved. Its screen, and the refusal to invite, say how many ideas it needs, and if that's over 100, to lower the limit to 33 or fewer.

@@ -1,6 +1,7 @@
 // The mail that shows that an address is someone's: a code to join, and a link to choose a
 // password.
 import calls
+import email { Email }
 import logging
 import smtp
 import server/email_codes
@@ -13,6 +14,13 @@ import ./mail_settings { Mailer }
 // Keeps someone from waiting for a mail that can't come.
 pub fn check_can_send() {
   _ = read_settings() catch _ { fail calls.forbidden("This site can't send email yet.") }
+}
+
+// An account could have other addresses too, but only an Email can be invited to a pair.
+pub fn check_address(address: Str) {
+  if Email.read(address) is none {
+    fail calls.invalid("That isn't a valid email address.", field: "email")
+  }
 }
 
 fn read_settings() -> (Mailer, Href) { (mail_settings.mailer(), mail_settings.site_url()) }

@@ -57,6 +57,7 @@ export query list(staff: Staff) -> List<Person> {
 // and Invitation's `save` is the transaction.
 export mutation invite(_: Staff, name: UserName, email: Text, role: Role) -> After<Invitation, ()> {
   account_mail.check_can_send()
+  account_mail.check_address(email)
   After(Invitation { name, email, role })
 }
 
