@@ -1,9 +1,12 @@
 import test_tabs { css, open_tab }
-import server/scenarios { anonymous, checkpoint, wait }
+import server/scenarios { anonymous, checkpoint, move_clock, wait }
 import ./account { join_by_form, joined, mail_to, mailed_code, sign_in_by_form, signed_in }
 import ./invitations { House, house, inviting }
+import ./lists { house_rules }
 import ./main { play }
 import ./pairs { withdrawing }
+import ./people { id_of }
+import ./roles { Role }
 
 test "a mailed link replaces a forgotten password, and works once" with scenarios, test_tabs {
   play(() => {
@@ -56,5 +59,70 @@ test "an invitee who tries to join is told how to get a link" with scenarios, te
     tab = open_tab("/")
     join_by_form(tab, "cy")
     expect tab.has_text(css("form"), "press “Forgot your password?”")
+  })
+}
+
+type Origin = never_came | joined | paired | added(Role)
+type Change = set_role(Role) | set_disabled(Bool)
+
+test "whatever has happened to an account, asking gets a link just if it should, and one reply"
+    with scenarios {
+  set_time_limit(5m)
+  origin: Origin =
+    each(:never_came, :joined, :paired, :added(:member), :added(:facilitator), :added(:admin))
+  changes: List<Change> = each(
+    [],
+    [:set_role(:facilitator)],
+    [:set_role(:member)],
+    [:set_disabled(true)],
+    [:set_disabled(true), :set_disabled(false)],
+  )
+
+  is_late = each(false, true)
+  play(() => {
+    admin = signed_in("admin")
+    var role = Role.member, is_disabled = false
+    match origin {
+      :never_came => {}
+      :joined => _ = joined("cy")
+      :paired =>
+        _ = admin.send(inviting(admin.send(Server.lists.create(house_rules())), "cy", "di"))
+      :added(given) => {
+        admin.send(Server.people.invite("cy", "cy@example.com", given))
+        role = given
+      }
+    }
+
+    wait(1m)
+    for change in changes {
+      if origin is :never_came { break }
+      match change {
+        :set_role(given) => {
+          admin.send(Server.people.set_role(id_of(admin, "cy"), given))
+          role = given
+        }
+        :set_disabled(chosen) => {
+          admin.send(Server.people.set_disabled(id_of(admin, "cy"), chosen))
+          is_disabled = chosen
+        }
+      }
+    }
+
+    move_clock(if is_late { 8 * 24h } else { 1h })
+    since = checkpoint()
+    reply = anonymous().post_call(Server.reset.send_link("cy@example.com"))
+    expect reply.status() == 200 and reply.body == "null"
+    wait(1m)
+
+    // Disabling someone ends their invitation, as a week does.
+    has_ended = is_late or changes.has(:set_disabled(true))
+    is_for_an_admin = origin is not :joined and role is not :member and has_ended
+    if origin is :never_came or is_disabled or is_for_an_admin {
+      expect mail_to("cy", since).is_empty()
+    } else {
+      expect mail_to("cy", since).size == 1
+      anonymous().send(Server.reset.set_password(mailed_code("cy", since), "a-password"))
+      expect signed_in("cy").send(Server.account.me()).is_facilitator == (role is not :member)
+    }
   })
 }
