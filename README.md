@@ -17,6 +17,7 @@ Sign in at http://127.0.0.1:8081, press "Start with two sample lists", open one 
 - **Only its two people open an invitation,** and not while it's withdrawn. Each is given their own marks, and the name and address on their partner's seat (src/forms.stet). Only its facilitator opens a list or sees its pairs, and only while they have the role (src/lists.stet, src/pairs.stet).
 - **A valid mark, seal or next step isn't refused,** and changes just what was asked for. A seal keeps the marks that you reviewed. Saying no to the rest changes only the ideas that had no mark.
 - **An admin can't delete an invitee who is in a pair,** even a withdrawn one (src/people.stet).
+- **A visitor's request renews an invitation only** if it has no role, its account isn't disabled, and ten minutes have passed since its last recorded link (src/renewals.stet).
 - **No mutation breaks these,** which are also checked as each change is saved (`State.rules` in src/state.stet). They're about changes, so they say nothing of rows that another build saved.
   - Only you mark or seal your form. It stays within the limits, isn't marked while its pair is withdrawn, and is only sealed when it's complete.
   - A sealed form is never reopened, changed or erased. An unsealed one is erased if its pair is.
@@ -38,7 +39,8 @@ Sign in at http://127.0.0.1:8081, press "Start with two sample lists", open one 
 - That calls are saved once, through lost replies, races and crashes. The gate tries about ten orders of each race.
 - That the first screen opens with 1,200 of the longest lists, or of invitations to one (test/long_lists.mjs).
 - That pairs which were invited under looser limits carry on, in data that an earlier build saved (test/old_data).
-- Who is mailed and when, and accounts.
+- That asking for a link gets the same reply for every address, even on a slow or a full disk, and that the library's own reset doesn't bring back an expired role.
+- Who is mailed and when, and accounts. That includes a late invitee's getting their link, and which addresses are refused.
 
 ## What it doesn't hide
 - Someone who spends a yes on an idea can tell from the results how the other marked it. The form says so.

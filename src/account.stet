@@ -46,8 +46,13 @@ export mutation join(
   account_mail.check_address(email)
   backend.sign_up_with_code(edit session, email, password, code, database, (draft, user) => {
     draft.state.names.insert(user.id, name)
-  })
+  }) catch calls.CallError(refusal) {
+    if refusal.code != "invited" { fail refusal }
+    fail calls.CallError { ..refusal, message: already_invited }
+  }
 }
+
+const already_invited = "You've already been invited. To choose a password, open the link in your invitation. If that's lost or has expired, go back and press “Forgot your password?” for a new one."
 
 export mutation sign_in(edit session: Session, email: Text, password: Password) by anyone {
   safe to repeat

@@ -56,7 +56,11 @@ pub fn send_links<D: members.Database>(database: D) {
       database,
       code => link_text(site_url, code, "an hour"),
       subject: "Reset your password",
-      invitation_text: code => link_text(site_url, code, "a week of being invited"),
+      invitation_text: code => link_text(
+        site_url,
+        code,
+        "a week (of being invited, if you were given a role)",
+      ),
       invitation_subject: "Choose a password for Only the Shared Yeses",
     )
   }

@@ -8,7 +8,7 @@ import ./access
 import ./account { UserName }
 import ./account_mail
 import ./notices
-import ./roles { Role }
+import ./renewals
 import ./state { database, Pair, Seat, State }
 
 pub data Invitee { name: UserName, email: Email }
@@ -64,7 +64,11 @@ export mutation remind(user: User, edit db: State, edit tx: Tx, id: Text) {
 
   for seat in [pair.first, pair.second] {
     if seat.is_sealed { continue }
-    ensure_way_in(edit tx, tx.members.get(seat.person_id) else fail closed_account(seat.email))
+    ensure_way_in(
+      edit db,
+      edit tx,
+      tx.members.get(seat.person_id) else fail closed_account(seat.email),
+    )
     notices.add(edit tx, id, seat, :reminded)
   }
 
@@ -74,28 +78,27 @@ export mutation remind(user: User, edit db: State, edit tx: Tx, id: Text) {
 fn seat_for(edit db: State, edit tx: Tx, invitee: Invitee) -> Seat {
   address: Text = "{invitee.email}"
   if tx.members.by_name(address) is some(member) {
-    ensure_way_in(edit tx, member)
+    ensure_way_in(edit db, edit tx, member)
     return Seat { person_id: member.id, name: invitee.name, email: address }
   }
 
-  newcomer = mail_password_link(edit tx, address)
+  newcomer = mail_password_link(edit db, edit tx, address)
   db.names.put(newcomer.id, invitee.name)
   Seat { person_id: newcomer.id, name: invitee.name, email: address }
 }
 
-// Someone who has no password yet gets a new link, since their last may have expired. An invitation
-// that comes with a role is only for an admin to renew.
-fn ensure_way_in(edit tx: Tx, member: members.Member) {
+// Someone who has no password yet gets a new link, since their last may have expired.
+fn ensure_way_in(edit db: State, edit tx: Tx, member: members.Member) {
   if member.disabled { fail closed_account(member.name) }
-  if member.invited and member.role == Role.member.rank() {
-    _ = mail_password_link(edit tx, member.name)
-  }
+  if renewals.may_renew(member) { _ = mail_password_link(edit db, edit tx, member.name) }
 }
 
 // This adds the account if it's new. The link goes by mail, so the facilitator can't sign in with
 // it.
-fn mail_password_link(edit tx: Tx, address: Str) -> members.Member {
-  password_reset.invite(edit tx, address, members.allowed_by_app(), database)
+fn mail_password_link(edit db: State, edit tx: Tx, address: Str) -> members.Member {
+  member = password_reset.invite(edit tx, address, members.allowed_by_app(), database)
+  db.link_times.put(member.id, tx.now)
+  member
 }
 
 fn closed_account(address: Str) -> calls.CallError {

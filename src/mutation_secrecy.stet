@@ -132,7 +132,7 @@ fn outcome<T, E>(edit world: World, call: fn(edit State, edit Tx) -> T fails E) 
 
 spec fn differ_only_in(one: State, other: State, swap: Swap) -> Bool {
   // A new table won't compile until it's listed here, so that nobody forgets to compare it.
-  State { names: _, lists: _, pairs: _, forms: _, plans: _ } = one
+  State { names: _, lists: _, pairs: _, forms: _, plans: _, link_times: _ } = one
 
   forms_agree = every key: (Text, Text) {
     identical(one.forms.row(key), other.forms.row(key))
@@ -147,6 +147,7 @@ spec fn differ_only_in(one: State, other: State, swap: Swap) -> Bool {
   one.names.contents() == other.names.contents()
     and one.lists.contents() == other.lists.contents()
     and one.pairs.contents() == other.pairs.contents()
+    and one.link_times.contents() == other.link_times.contents()
     and forms_agree
     and plans_agree
 }

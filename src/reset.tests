@@ -1,5 +1,6 @@
+import tasks
 import test_tabs { css, open_tab }
-import server/scenarios { anonymous, checkpoint, move_clock, wait }
+import server/scenarios { anonymous, checkpoint, kill, move_clock, set_disk_fault, start, wait }
 import ./account { join_by_form, joined, mail_to, mailed_code, sign_in_by_form, signed_in }
 import ./invitations { House, house, inviting }
 import ./lists { house_rules }
@@ -124,5 +125,89 @@ test "whatever has happened to an account, asking gets a link just if it should,
       anonymous().send(Server.reset.set_password(mailed_code("cy", since), "a-password"))
       expect signed_in("cy").send(Server.account.me()).is_facilitator == (role is not :member)
     }
+  })
+}
+
+fn add_late_invitee() {
+  signed_in("admin").send(Server.people.invite("Cy", "cy@example.com", :member))
+  wait(1m)
+  move_clock(8 * 24h)
+}
+
+fn ask(address: Str) -> scenarios.Reply { anonymous().post_call(Server.reset.send_link(address)) }
+
+test "an invitee gets a link at most every ten minutes, however it's asked for" with scenarios {
+  play(() => {
+    since = checkpoint()
+    if each(true, false) {
+      House { fay, list_id, .. } = house()
+      _ = fay.send(inviting(list_id, "Ann", "Cy"))
+    } else {
+      signed_in("admin").send(Server.people.invite("Cy", "cy@example.com", :member))
+    }
+
+    for count in 1..=3 {
+      wait(9m)
+      kill()
+      start([])
+      _ = ask("cy@example.com")
+      wait(70s)
+      expect mail_to("cy", since).count(text => text.contains("/reset#")) == count
+      for address in [" cy@example.com\n", "CY@example.com", "cy@example.com"] {
+        _ = ask(address)
+        wait(5s)
+      }
+    }
+  })
+}
+
+test "several requests at once bring a late invitee one link" with scenarios {
+  play(() => {
+    add_late_invitee()
+    simulate(only: [], () => {
+      since = checkpoint()
+      expect tasks.map_index(4, _ => ask("cy@example.com")).all(reply => reply.status() == 200)
+      wait(1m)
+      expect mail_to("cy", since).size == 1
+    })
+  })
+}
+
+const three_kinds: List<Text> = ["nobody@example.com", "admin@example.com", "cy@example.com"]
+
+test "a full disk, or the limit on requests, refuses every address alike" with scenarios {
+  play(() => {
+    add_late_invitee()
+    is_full = each(true, false)
+    if is_full {
+      set_disk_fault(:full)
+    } else {
+      for _ in 0..60 { expect ask("nobody@example.com").status() == 200 }
+    }
+
+    since = checkpoint()
+    replies = three_kinds.map(address => ask(address))
+    expect replies[0].contains(if is_full { "no room" } else { "too many attempts" })
+    expect replies.all(it => it.status() == replies[0].status() and it.body == replies[0].body)
+    set_disk_fault(:ok)
+    wait(1m)
+    expect since.outgoing_calls("MAIL").is_empty()
+  })
+}
+
+test "every address waits as long for the disk" with scenarios {
+  play(() => {
+    add_late_invitee()
+    _ = ask("di@example.com")  // The first save after the clock's jump is slower, whoever it's for.
+    wait(1m)
+    set_disk_fault(:slow(2s))
+    times = three_kinds.map(address => {
+      wait(1m)
+      began = checkpoint().at
+      _ = ask(address)
+      checkpoint().at - began
+    })
+
+    expect times.map(ms => ms / 1000) == [4, 4, 4]
   })
 }

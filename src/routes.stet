@@ -9,6 +9,7 @@ import ./lists
 import ./notices
 import ./pairs
 import ./people
+import ./renewals
 import ./reset
 import ./results
 import ./state { database }
@@ -34,6 +35,7 @@ pub fn add(edit router: backend.Router) {
   router.background(() => account_mail.send_codes(database))
   router.background(() => account_mail.send_links(database))
   router.background(() => notices.send_all())
+  router.background(() => renewals.renew_all())
 }
 
 // Says who sent each request.

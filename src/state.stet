@@ -99,6 +99,9 @@ pub type State {
 
   // By pair, which is the owner.
   pub plans: store.Table<Text, Private<Plan>> = store.Table(),
+
+  // When each account that has no password yet was last given a fresh link, by its id.
+  pub link_times: store.Table<Text, Moment> = store.Table(),
 }
 
 pub State is store.Tables
@@ -124,7 +127,7 @@ pub State is saved_state.Stored {
   // nothing is saved. One with a `proved require` is also proved for every mutation.
   fn rules(before: State, after: State, edit tx: saved_state.Tx) {
     // A new table won't compile until it's listed here, so that nobody forgets its rules.
-    State { names: _, lists: _, pairs: _, forms: _, plans: _ } = after
+    State { names: _, lists: _, pairs: _, forms: _, plans: _, link_times: _ } = after
 
     own_names = rules.names_are_own(before, after, tx)
     kept_own_names = tx.keeps_rule("only a facilitator can set someone else's name", own_names)

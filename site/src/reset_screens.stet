@@ -20,7 +20,7 @@ view ForgotPassword() at "/forgot-password" in Narrow {
     <button class="primary">"Send a link"</button>
     <p role="status">
       if @is_sent {
-        "If that address has an account, a link is on its way. We send at most one every ten minutes. If your invitation has expired, ask to be invited again."
+        "If that address has an account, a link is on its way. We send at most one every ten minutes. If you were invited as a facilitator or an admin, and that has expired, ask an admin to invite you again."
       }
     </p>
     <a href="/">"Back"</a>
