@@ -7,6 +7,7 @@ import ../share/marks { Mark }
 import ./matching { Matches }
 import ./roles { Role }
 import ./state { IdeaList, Pair, Plan, Seat, State }
+import ./brief
 
 // ## Facilitators
 
@@ -92,6 +93,29 @@ fn list_of(db: State, pair: Pair) -> IdeaList {
 
 pub fn Place.seat(self) -> Seat { @pair.seat_of(@person_id) }
 pub fn Place.partner(self) -> Seat { @pair.partner_of(@person_id) }
+
+// The lists on which the user has sealed a form with this partner, even in a withdrawn pair.
+pub fn lists_sealed_with_partner(db: State, place: Place) -> List<IdeaList> {
+  spec me = place.person_id
+  spec partner = place.partner().person_id
+  claim every list in result {
+    any id: Text {
+      brief.has_sealed_with(db, id, me, partner) and identical(brief.list(db, id), some(list))
+    }
+  }
+
+  claim every id: Text {
+    if brief.has_sealed_with(db, id, me, partner) {
+      any list in result { identical(brief.list(db, id), some(list)) }
+    }
+  }
+
+  people = (place.person_id, place.partner().person_id)
+  db.pairs
+    .all_with_key(it => it.sealed_with, people)
+    .to_list()
+    .map(((_, pair)) => list_of(db, pair))
+}
 
 pub fn own_marks(db: State, place: Place) -> List<Mark?> { marks_of(db, place, place.person_id) }
 

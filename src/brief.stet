@@ -1,11 +1,12 @@
 // The brief's words, defined on the saved rows, for claims to use. These read the rows without the
 // app's own helpers, or a slip in one would change a claim along with the code that it judges.
+import unicode
 import server/backend { User }
 import server/private_rows { Private }
 import ../share/ideas { Detail, Idea, Questionnaire }
 import ../share/marks { Mark }
 import ./roles { Role }
-import ./state { Form, Pair, Seat, State }
+import ./state { Form, IdeaList, Pair, Seat, State }
 
 pub spec fn facilitates(db: State, list_id: Str, user: User) -> Bool {
   user.role > Role.member.rank() and db.lists.row(list_id)?.facilitator_id == user.id
@@ -92,6 +93,25 @@ pub spec fn saved_step(db: State, id: Str, position: Int) -> Detail? {
 
 pub spec fn next_step(db: State, id: Str, position: Int) -> Detail {
   saved_step(db, id, position) else ""
+}
+
+// Whether they've sealed a form that has this title, with the partner that they have in this pair.
+pub spec fn was_asked_before(db: State, id: Str, person_id: Str, title: Str) -> Bool {
+  partner(db, id, person_id) is some(seat) and any earlier_id: Text {
+    has_sealed_with(db, earlier_id, person_id, seat.person_id)
+      and list(db, earlier_id) is some(earlier)
+      and asks(earlier.questionnaire, title)
+  }
+}
+
+pub spec fn has_sealed_with(db: State, id: Str, person_id: Str, partner_id: Str) -> Bool {
+  has_sealed(db, id, person_id) and partner(db, id, person_id)?.person_id == partner_id
+}
+
+pub spec fn list(db: State, id: Str) -> IdeaList? { db.lists.row((try db.pairs.row(id)).list_id) }
+
+pub spec fn asks(earlier: Questionnaire, title: Str) -> Bool {
+  any idea in earlier.ideas { unicode.name_key(idea.title) == unicode.name_key(title) }
 }
 
 // No two pairs have the same list and the same people, in either order.

@@ -9,6 +9,7 @@ import ./account
 import ./brief
 import ./notices
 import ./pairs { Participant }
+import ./repeats
 import ./state { Form, Pair, Seat, State }
 
 pub type Stage = to_answer | waiting | revealed
@@ -54,6 +55,7 @@ pub data OwnForm {
   facilitator: Text,
   partner: Participant,
   marks: List<Mark?>,
+  repeats: List<Bool>,  // Like the marks, these are in the ideas' order.
   is_sealed: Bool,
 }
 
@@ -77,12 +79,21 @@ export query one(user: User, db: State, id: Text) -> OwnForm {
       }
   }
 
+  claim if succeeds {
+    result.repeats.size == result.questionnaire.ideas.size and every i in 0..result.repeats.size {
+      result.repeats[i]
+        == (not result.is_sealed
+          and brief.was_asked_before(db, id, user.id, result.questionnaire.ideas[i].title))
+    }
+  }
+
   place = access.place(db, user, id)
   OwnForm {
     questionnaire: place.list.questionnaire,
     facilitator: account.name_of(db, place.list.facilitator_id),
     partner: Participant(place.partner()),
     marks: access.own_marks(db, place),
+    repeats: repeats.on_form(db, place),
     is_sealed: place.seat().is_sealed,
   }
 }

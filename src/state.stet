@@ -64,8 +64,9 @@ pub fn Pair.list_and_people(self) -> (Text, Text, Text) {
 
 pub data PairIndexes {
   list: store.Index<Text>,
-  person: store.Index<Text>,  // This leaves out a pair that has been withdrawn.
-  seated: store.Index<Text>,  // This is by person too, and has every pair.
+  person: store.Index<Text>,               // This leaves out a pair that has been withdrawn.
+  seated: store.Index<Text>,               // This is by person too, and has every pair.
+  sealed_with: store.Index<(Text, Text)>,  // This is by someone who has sealed, and their partner.
   list_and_people: store.Index<(Text, Text, Text)>,
 }
 
@@ -77,6 +78,14 @@ pub PairIndexes is store.Indexes<Text, Pair> {
     if not pair.is_withdrawn {
       @person.add(pair.first.person_id)
       @person.add(pair.second.person_id)
+    }
+
+    if pair.first.is_sealed {
+      @sealed_with.add((pair.first.person_id, pair.second.person_id))
+    }
+
+    if pair.second.is_sealed {
+      @sealed_with.add((pair.second.person_id, pair.first.person_id))
     }
 
     // A second round on the same list would be a way to probe the other's answers.

@@ -1,0 +1,104 @@
+import server/scenarios { TestClient }
+import ../share/ideas { Questionnaire }
+import ./account { joined, signed_in }
+import ./forms { fill, finish, sealing }
+import ./invitations { House, house, inviting }
+import ./lists { facilitator }
+import ./main { play, play_on_old_data }
+import ./pairs { withdrawing }
+import ./samples
+
+fn repeated(person: TestClient, id: Str) -> List<Text> {
+  form = person.send(Server.forms.one(id))
+  var titles = List<Text>()
+  for position, idea in form.questionnaire.ideas {
+    if form.repeats[position] { titles.push(idea.title) }
+  }
+
+  titles
+}
+
+fn list_of(titles: [Str]) -> Questionnaire {
+  ideas = List.filled_by(titles.size, id => Idea { id, title: titles[id] })
+  Questionnaire { title: "Our plans", ideas, yeses: 1, willings: 1 }
+}
+
+// Fay has invited Ann and Bo to "New housemates", and to a copy of it.
+data Twice {
+  fay: TestClient,
+  ann: TestClient,
+  bo: TestClient,
+  list_id: Text,
+  copy_id: Text,
+  first: Text,
+  second: Text,
+}
+
+fn twice() -> Twice {
+  (fay, ann, bo) = (facilitator("Fay"), joined("Ann"), joined("Bo"))
+  list_id = fay.send(Server.lists.create(samples.all()[1]))
+  copy_id = fay.send(Server.lists.create(Questionnaire { ..samples.all()[1], title: "The copy" }))
+  first = fay.send(inviting(list_id, "Ann", "Bo"))
+  second = fay.send(inviting(copy_id, "Ann", "Bo"))
+  Twice { fay, ann, bo, list_id, copy_id, first, second }
+}
+
+const all_no = "nnnnnnnnnnnnnn"
+
+test "an idea is a repeat once you've sealed it with the same partner" with scenarios {
+  play(() => {
+    Twice { fay, ann, bo, list_id, copy_id, first, second } = twice()
+    letters = each(all_no, "yyyywwwwnnnnnn")
+    fill(bo, first, letters)
+    for person in [ann, bo] {
+      expect repeated(person, first).is_empty() and repeated(person, second).is_empty()
+    }
+
+    bo.send(sealing(first, letters))
+    expect repeated(bo, second).size == 14 and repeated(bo, first).is_empty()
+    expect repeated(ann, second).is_empty()
+    expect repeated(bo, fay.send(inviting(copy_id, "Bo", "Cy"))).is_empty()
+
+    fay.send(withdrawing(fay, list_id, first))
+    expect repeated(bo, second).size == 14
+    fay.send(Server.pairs.restore(first))
+    finish(ann, first, all_no)
+    expect repeated(ann, second).size == 14
+
+    // It blocks nothing.
+    finish(bo, second, letters)
+    expect repeated(bo, second).is_empty()
+  })
+}
+
+test "a repeat is found on any facilitator's list, whatever its case and spaces" with scenarios {
+  play(() => {
+    (Twice { bo, first, .. }, gus) = (twice(), facilitator("Gus"))
+    finish(bo, first, all_no)
+    pets = list_of([" foster a CAT ", "Foster a kitten", "Buy a piano"])
+    id = gus.send(inviting(gus.send(Server.lists.create(pets)), "Bo", "Ann"))
+    expect repeated(bo, id) == [" foster a CAT "]
+
+    finish(bo, id, "nnn")
+    more = list_of(["Buy a piano", "Buy a boat", "Pay for a cleaner", "Foster a cat"])
+    expect repeated(bo, gus.send(inviting(gus.send(Server.lists.create(more)), "Ann", "Bo")))
+      == ["Buy a piano", "Pay for a cleaner", "Foster a cat"]
+  })
+}
+
+test "case and spaces are ignored in any script, but accents and inner spaces aren't" {
+  earlier = list_of(["Été à Paris", "Кошка", "Café", "A cat"])
+  later = list_of(["éTÉ À paris\u{a0}", "\u{3000}КОШКА", "Cafe\u{301}", "Cafe", "A  cat"])
+  lists = [IdeaList { facilitator_id: "fay", questionnaire: Frozen.of(earlier) }]
+  expect found_on(lists, later.ideas) == [true, true, true, false, false]
+}
+
+test "a form that was sealed under an earlier build counts" with scenarios {
+  play_on_old_data(() => {
+    fay = signed_in("fay")
+    list_id = fay.send(Server.lists.create(list_of(["Piano", "Camping", "Skiing"])))
+    id = fay.send(inviting(list_id, "Ann", "Bo"))
+    expect repeated(signed_in("ann"), id) == ["Piano", "Camping"]
+    expect repeated(signed_in("bo"), id) == ["Camping"]
+  })
+}
