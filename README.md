@@ -35,7 +35,7 @@ Sign in at http://127.0.0.1:8081, press "Start with two sample lists", open one 
 - That a seat's address is its own account's is checked at run time, as the pair is saved. The compiler checks that nothing calls the library to change an address, or to remove an account another way (package.stet, src/main.stet).
 
 ## What's only tested
-- The page, including that it puts double yeses first, and shows the partner's address ahead of their name.
+- The page, including that it puts double yeses first, points out repeats, and shows the partner's address ahead of their name.
 - That the other allowed calls succeed, and that the screens that list things leave nothing out. src/model.tests compares the server with a plain model of one pair, on generated steps.
 - That calls are saved once, through lost replies, races and crashes. The gate tries about ten orders of each race.
 - That the first screen opens with 1,200 of the longest lists, or of invitations to one (test/long_lists.mjs).

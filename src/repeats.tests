@@ -1,3 +1,4 @@
+import test_tabs { css }
 import server/scenarios { TestClient }
 import ../share/ideas { Questionnaire }
 import ./account { joined, signed_in }
@@ -21,6 +22,10 @@ fn repeated(person: TestClient, id: Str) -> List<Text> {
 fn list_of(titles: [Str]) -> Questionnaire {
   ideas = List.filled_by(titles.size, id => Idea { id, title: titles[id] })
   Questionnaire { title: "Our plans", ideas, yeses: 1, willings: 1 }
+}
+
+fn pets() -> Questionnaire {
+  list_of([" foster a CAT ", "Foster a kitten", "Buy a piano"])
 }
 
 // Fay has invited Ann and Bo to "New housemates", and to a copy of it.
@@ -75,8 +80,7 @@ test "a repeat is found on any facilitator's list, whatever its case and spaces"
   play(() => {
     (Twice { bo, first, .. }, gus) = (twice(), facilitator("Gus"))
     finish(bo, first, all_no)
-    pets = list_of([" foster a CAT ", "Foster a kitten", "Buy a piano"])
-    id = gus.send(inviting(gus.send(Server.lists.create(pets)), "Bo", "Ann"))
+    id = gus.send(inviting(gus.send(Server.lists.create(pets())), "Bo", "Ann"))
     expect repeated(bo, id) == [" foster a CAT "]
 
     finish(bo, id, "nnn")
@@ -100,5 +104,47 @@ test "a form that was sealed under an earlier build counts" with scenarios {
     id = fay.send(inviting(list_id, "Ann", "Bo"))
     expect repeated(signed_in("ann"), id) == ["Piano", "Camping"]
     expect repeated(signed_in("bo"), id) == ["Camping"]
+  })
+}
+
+// ## Through the page
+
+test "repeats are tagged, and counted above the ideas and before the seal"
+    with scenarios, test_tabs {
+  play(() => {
+    Twice { ann, bo, first, second, .. } = twice()
+    finish(bo, first, all_no)
+    (hers, his) = (ann.open_tab("/pairs/{second}"), bo.open_tab("/pairs/{second}"))
+    warning = "14 ideas are repeats from a form that you've already sealed with this partner. Answering again can show them more of your marks."
+    expect his.texts(css(".repeats")) == [warning]
+    expect his.count(css(".idea .badge", text: "Asked before")) == 14
+    expect hers.count(css(".repeats, .idea .badge")) == 0
+    expect not his.screen().contains("New housemates")
+
+    for tab in [hers, his] {
+      for step in ["Say no to the 14 left", "Review and seal"] { tab.click(step) }
+    }
+
+    expect his.texts(css("dialog .repeats")) == [warning] and hers.count(css(".repeats")) == 0
+    his.click("Seal my form")
+    expect his.is_visible("Sealed. Now it's up to Ann.") and his.count(css(".repeats")) == 0
+  })
+}
+
+test "only the repeat is tagged, and its facilitator is told nothing" with scenarios, test_tabs {
+  play(() => {
+    (Twice { bo, first, .. }, gus) = (twice(), facilitator("Gus"))
+    list_id = gus.send(Server.lists.create(pets()))
+    id = gus.send(inviting(list_id, "Bo", "Ann"))
+    desk = gus.open_tab("/lists/{list_id}")
+    earlier = desk.screen()
+    finish(bo, first, all_no)
+
+    tab = bo.open_tab("/pairs/{id}")
+    expect tab.has_text(css(".repeats"), "1 idea is a repeat")
+    expect tab.texts(css(".idea h3, .idea .badge"))
+      == ["foster a CAT", "Asked before", "Foster a kitten", "Buy a piano"]
+    desk.reload()
+    expect desk.screen() == earlier
   })
 }

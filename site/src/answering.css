@@ -3,7 +3,8 @@
 
 .idea { flex-wrap: wrap; align-items: center; gap: 0.5rem 1rem; padding-block: 0.875rem }
 .words { flex: 1 1 16rem }
-.words > * { margin: 0 }
+.words h3, .words small { margin: 0 }
+.words .row { gap: 0.125rem 0.5rem }
 .choices { flex: none; display: flex; gap: 0.375rem }
 .choices button { width: 5rem; min-height: 2.5rem; border: 1px solid var(--input); border-radius: 2rem; background: var(--card); scroll-margin-top: 9rem }
 .choices button:hover { border-color: var(--mark); box-shadow: 0 0 0 1px var(--mark) }

@@ -4,6 +4,7 @@ import ../../share/ideas { Idea }
 import ../../share/marks { Mark, is_within_limits, overspent_message }
 import ../../src/forms { OwnForm }
 import ./how_it_works { HowItWorks }
+import ./repeat_warning { RepeatWarning }
 import ./review { SealDialog }
 import ./tally { Tally }
 
@@ -38,11 +39,13 @@ pub view Answering(id: Text, own: OwnForm) {
   <div class="answering">
     <HowItWorks own={own}/>
     <div class="sheet">
+      <RepeatWarning own={own}/>
       <Tally marks={@marks} questionnaire={own.questionnaire}/>
       <ul class="list">
         for position, idea in own.questionnaire.ideas {
           <IdeaRow
             idea={idea}
+            is_repeat={own.repeats[position]}
             chosen={@marks[position]}
             affordable={Mark.all.filter(mark => can_afford(position, mark))}
             on.choose={choose(position, value)}
@@ -69,9 +72,15 @@ pub view Answering(id: Text, own: OwnForm) {
   }
 }
 
-view IdeaRow(idea: Idea, chosen: Mark?, affordable: List<Mark>, on.choose: Mark) {
+view IdeaRow(idea: Idea, is_repeat: Bool, chosen: Mark?, affordable: List<Mark>, on.choose: Mark) {
   <li class="idea">
-    <div class="words"><h3>{idea.title}</h3><small>{idea.detail}</small></div>
+    <div class="words">
+      <div class="row">
+        <h3>{idea.title}</h3>
+        if is_repeat { <span class="badge warning">"Asked before"</span> }
+      </div>
+      <small>{idea.detail}</small>
+    </div>
     <div class="choices" role="group" aria-label={idea.title}>
       for mark in Mark.all {
         <button

@@ -5,6 +5,7 @@ import widgets/dialog
 import ../../share/marks { Mark, spent }
 import ../../src/forms { OwnForm }
 import ./how_it_works { MarkBadge }
+import ./repeat_warning { RepeatWarning }
 
 pub view SealDialog(id: Text, own: OwnForm, on.close) {
   live decision = calls.deciding_on(own.marks)
@@ -19,6 +20,7 @@ pub view SealDialog(id: Text, own: OwnForm, on.close) {
           "You have {@yeses_left.with_noun("yes", "yeses")} left, which you needn't spend."
         </p>
       }
+      <RepeatWarning own={own}/>
       <p class="alert warning">"A sealed form can't be reopened, by you or by anyone else."</p>
       <footer>
         <button type="button" on.click={on.close()}>"Not yet"</button>
