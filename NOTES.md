@@ -57,7 +57,7 @@ Links:
 - A list has up to 100 ideas, and its facilitator sets the limits. Results keep the list's order within each group.
 - A list that's too short for its limits can still be saved. Its screen, and the refusal to invite, say how many ideas it needs, and if that's over 100, to lower the limit to 33 or fewer.
 - An idea on your unsealed form is a repeat if you've sealed a form with the same partner that has an idea of the same title. Case, spaces at either end and how an accent was typed are ignored. Any facilitator's list counts, as does a withdrawn pair, and one that your partner hasn't sealed.
-- Each repeat is tagged "Asked before". Above the ideas, and where you confirm your seal, you're told how many there are, and that answering again can show your partner more of your marks. The earlier list isn't named, and a repeat blocks nothing.
+- Each repeat is tagged "Asked before". Above the ideas, and where you confirm your seal, you're told how many there are, and that answering again can show your partner more of your marks. The earlier list isn't named, and a repeat blocks nothing. If new ones appear while you're confirming, as when you seal another form on another device, you're shown them and press again.
 - A person can be in several pairs, even on one list, with a separate form in each. In a pair they go by the name that the facilitator gave. A form shows the partner's address before that name, which could imitate one.
 - A facilitator who loses the role can't open their lists, but their pairs carry on.
 - Someone whose account an admin has disabled can't be invited or reminded.

@@ -16,7 +16,7 @@ Sign in at http://127.0.0.1:8081, press "Start with two sample lists", open one 
   - The text and address of each mail about a pair (src/notices.stet). The second seal queues two mails and the first none, whatever was marked. The only other calls that can queue one are inviting and reminding.
 - **Only its two people open an invitation,** and not while it's withdrawn. Each is given their own marks, and the name and address on their partner's seat (src/forms.stet). Only its facilitator opens a list or sees its pairs, and only while they have the role (src/lists.stet, src/pairs.stet).
 - **Your unsealed form comes with exactly its repeats:** the ideas whose title is on a form that you've sealed with the same partner. So they depend on nobody's marks (src/forms.stet). Titles are compared by Stet's `unicode.name_key`, and it's only tested that this ignores case and spaces at either end.
-- **A valid mark, seal or next step isn't refused,** and changes just what was asked for. A seal keeps the marks that you reviewed. Saying no to the rest changes only the ideas that had no mark.
+- **A valid mark, seal or next step isn't refused,** and changes just what was asked for. A seal keeps the marks that you reviewed, and is refused if the page says that it showed you other repeats than the form now has. Saying no to the rest changes only the ideas that had no mark.
 - **An admin can't delete an invitee who is in a pair,** even a withdrawn one (src/people.stet).
 - **A visitor's request renews an invitation only** if it has no role, its account isn't disabled, and ten minutes have passed since its last recorded link (src/renewals.stet).
 - **No mutation breaks these,** which are also checked as each change is saved (`State.rules` in src/state.stet). They're about changes, so they say nothing of rows that another build saved.

@@ -135,13 +135,23 @@ export mutation mark_rest_no(user: User, edit db: State, id: Text) {
 }
 
 // `seen` keeps a screen that's behind from sealing marks that were changed on another device.
-export mutation seal(user: User, edit db: State, edit tx: Tx, id: Text, seen: Seen<List<Mark?>>) {
+// `seen_repeats` does the same for repeats that it hasn't shown.
+export mutation seal(
+  user: User,
+  edit db: State,
+  edit tx: Tx,
+  id: Text,
+  seen: Seen<List<Mark?>>,
+  // allow(unchecked-edit): the warning is for the caller's own sake, so they may leave this out.
+  seen_repeats: Seen<List<Bool>?> = Seen.of(none),
+) {
   claim if one(user, old db, id) returns form {
     succeeds
       == (not form.is_sealed
         and not form.marks.has(none)
         and is_within_limits(form.marks, form.questionnaire)
-        and seen.check_unchanged(form.marks) succeeds)
+        and seen.check_unchanged(form.marks) succeeds
+        and (seen_repeats.value is none or seen_repeats.check_unchanged(form.repeats) succeeds))
   }
 
   claim if succeeds {
@@ -166,6 +176,13 @@ export mutation seal(user: User, edit db: State, edit tx: Tx, id: Text, seen: Se
   )
   if not is_complete(marks) {
     fail calls.invalid("Mark every idea before you seal your form.")
+  }
+
+  if seen_repeats.value is not none {
+    seen_repeats.check_unchanged(
+      repeats.on_form(db, place),
+      message: "Some ideas have become repeats since you reviewed them. Look them over again.",
+    )
   }
 
   save(edit db, user, place, marks)

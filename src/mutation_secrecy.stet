@@ -41,10 +41,16 @@ pub fn sealing_tells_nothing(
   swap: Swap,
   id: Text,
   seen: Seen<List<Mark?>>,
+  seen_repeats: Seen<List<Bool>?>,
 ) -> ProofOnly<Bool> fails nothing {
   claim result
 
-  is_unmoved(edit world, user, swap, (db, tx) => forms.seal(user, edit db, edit tx, id, seen))
+  is_unmoved(
+    edit world,
+    user,
+    swap,
+    (db, tx) => forms.seal(user, edit db, edit tx, id, seen, seen_repeats),
+  )
 }
 
 // This one refuses according to the partner's marks, but tells no more than the results do.

@@ -1,11 +1,14 @@
+import calls { Seen }
+import tasks
 import test_tabs { css }
-import server/scenarios { TestClient }
+import server/scenarios { TestClient, wait }
 import ../share/ideas { Questionnaire }
 import ./account { joined, signed_in }
 import ./forms { fill, finish, sealing }
 import ./invitations { House, house, inviting }
 import ./lists { facilitator }
 import ./main { play, play_on_old_data }
+import ./matching { marks_in }
 import ./pairs { withdrawing }
 import ./samples
 
@@ -107,6 +110,21 @@ test "a form that was sealed under an earlier build counts" with scenarios {
   })
 }
 
+test "of two seals at once, the later isn't saved until its repeats have been shown"
+    with scenarios {
+  play(() => {
+    Twice { bo, first, second, .. } = twice()
+    both = [first, second]
+    for id in both { bo.send(Server.forms.mark_rest_no(id)) }
+    simulate(only: [], () => {
+      (marks, no_repeats) = (Seen.of(marks_in(all_no)), Seen.of(some(List.filled(14, false))))
+      replies = tasks.map_index(2, i => bo.post_call(Server.forms.seal(both[i], marks, no_repeats)))
+      expect replies.count(reply => reply.status() == 200) == 1
+      expect replies.count(reply => reply.contains("have become repeats")) == 1
+    })
+  })
+}
+
 // ## Through the page
 
 test "repeats are tagged, and counted above the ideas and before the seal"
@@ -146,5 +164,33 @@ test "only the repeat is tagged, and its facilitator is told nothing" with scena
       == ["foster a CAT", "Asked before", "Foster a kitten", "Buy a piano"]
     desk.reload()
     expect desk.screen() == earlier
+  })
+}
+
+test "a seal on the phone doesn't leave the laptop to seal a repeat unwarned"
+    with scenarios, test_tabs {
+  play(() => {
+    Twice { bo, first, second, .. } = twice()
+    laptop = bo.open_tab("/pairs/{second}")
+    for step in ["Say no to the 14 left", "Review and seal"] { laptop.click(step) }
+
+    // The laptop hears of the other seal just before the press, or not until after it.
+    if each(true, false) {
+      laptop.hide()
+      finish(bo, first, all_no)
+      laptop.show()
+      laptop.click("Seal my form")
+    } else {
+      laptop.set_network(:late_request(5s))
+      laptop.click("Seal my form")
+      finish(bo, first, all_no)
+      laptop.set_network(:ok)
+    }
+
+    wait(30s)
+    expect not bo.send(Server.forms.one(second)).is_sealed
+    expect laptop.has_text(css("dialog"), "14 ideas are repeats")
+    laptop.click("Seal my form")
+    expect bo.send(Server.forms.one(second)).is_sealed
   })
 }

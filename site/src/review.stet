@@ -9,10 +9,11 @@ import ./repeat_warning { RepeatWarning }
 
 pub view SealDialog(id: Text, own: OwnForm, on.close) {
   live decision = calls.deciding_on(own.marks)
+  live warning = calls.deciding_on(some(own.repeats))
   live yeses_left = own.questionnaire.yeses - spent(own.marks, :yes)
 
   <dialog.Dialog aria-label="Seal your form?" on.close={on.close()}>
-    <form on.submit={await Server.forms.seal(id, @decision.seen)}>
+    <form on.submit={await Server.forms.seal(id, @decision.seen, @warning.seen)}>
       <h2>"Seal your form?"</h2>
       <OwnMarks own={own}/>
       if @yeses_left > 0 {
