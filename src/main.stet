@@ -18,11 +18,22 @@ import ./forms
 import ./invitations
 import ./mutation_secrecy  // so that a release proves it
 import ./notices
+import ./pairs
 import ./people
 import ./results
 import ./routes
 import ./secrecy  // so that a release proves it
+import ./secret_tables { Forms, Plans }
 import ./state { database }
+
+// Only these can get a saved form or plan, even to compare it with a guess or to see if it's there.
+claim never uses Forms.rows except [access.own_marks, access.shared_ideas, state.State.rules]
+claim never uses Plans.rows except [access.plan, state.State.rules]
+
+// Only these can change one, even in a copy of the table that's made to compare with it.
+claim never uses Forms.put except [forms.mark, forms.mark_rest_no, forms.seal]
+claim never uses Forms.remove except [pairs.withdraw]
+claim never uses Plans.put except [results.set_next_step]
 
 // Only these can look inside a saved form or plan.
 claim never uses private_rows.read_as except [

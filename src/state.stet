@@ -1,7 +1,6 @@
 // What the server saves. rules.stet says how it may change. Rows are held in memory, and each
 // change is synced to a log on disk before the reply is sent.
 import server/members
-import server/private_rows { Private }
 import server/saved_state
 import server/store
 import ../share/ideas { Detail, Questionnaire }
@@ -9,6 +8,7 @@ import ../share/marks { Mark }
 import ./brief
 import ./roles { Role }
 import ./rules
+import ./secret_tables { Forms, Plans }
 
 // A form shows the message that follows each `where`.
 pub type UserName = Text
@@ -102,18 +102,17 @@ pub type State {
   pub names: store.Table<Text, UserName> = store.Table(),  // by account id
   pub lists: store.Table<Text, IdeaList, store.InMemory, ListIndexes> = store.Table(),
   pub pairs: store.Table<Text, Pair, store.InMemory, PairIndexes> = store.Table(),
-
-  // By pair and person, who is the owner. There's no row until they've marked something.
-  pub forms: store.Table<(Text, Text), Private<Form>> = store.Table(),
-
-  // By pair, which is the owner.
-  pub plans: store.Table<Text, Private<Plan>> = store.Table(),
+  pub forms: Forms = Forms(),
+  pub plans: Plans = Plans(),
 
   // When each account that has no password yet was last given a fresh link, by its id.
   pub link_times: store.Table<Text, Moment> = store.Table(),
 }
 
-pub State is store.Tables
+pub State is store.Tables {
+  forms as store.flat
+  plans as store.flat
+}
 
 pub const database = saved_state.Database<State>.new()
 

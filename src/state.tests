@@ -1,6 +1,7 @@
 // These tests break each rule on purpose. The mutations never do, so nothing else would notice if a
 // rule were weakened or removed.
 import server/password_reset
+import server/private_rows { Private }
 import ./lists { house_rules }
 import ./matching { marks_in }
 
