@@ -30,7 +30,9 @@ Sign in at http://127.0.0.1:8081, press "Start with two sample lists", open one 
   - Only a pair writes its next steps, once both have sealed, and only on ideas that they share.
 
 ## What's checked, but not proved
-- The compiler checks that no other call, and no index, opens a form or a plan (src/main.stet). That covers inviting, reminding, adding the samples and managing accounts. Those could still tell whether someone has begun, and it's only tested that they don't. They could also compare a whole form or plan with a guess. None does, but no check would notice.
+- The compiler checks that no other call, and no index, opens a form or a plan. Nor can another call get one to compare with a guess, see whether it's there, or call an export that reads one (src/main.stet, package.stet). That covers inviting, reminding, adding the samples and managing accounts, and test/guesses.mjs plants a guess in each. Two things aren't caught, though no code does either:
+  - Stet lets any code compare two stored functions, along with the values that they hold. So a call could still test a guess at everyone's forms at once, or at all the plans.
+  - A new function in src/secret_tables.stet is open to every call until src/main.stet limits it.
 - The compiler checks that nothing calls the library to set someone else's password, or to get the code from their link (package.stet).
 - That a seat's address is its own account's is checked at run time, as the pair is saved. The compiler checks that nothing calls the library to change an address, or to remove an account another way (package.stet, src/main.stet).
 

@@ -129,7 +129,7 @@ pub fn shared_ideas(db: State, place: Place) -> Matches? {
 
 fn marks_of(db: State, place: Place, person_id: Str) -> List<Mark?> {
   reader = private_rows.read_as(person_id)
-  if db.forms.get((place.pair_id, person_id)) is some(stored)
+  if db.forms.rows().get((place.pair_id, person_id)) is some(stored)
       and stored.read(reader) is some(form) {
     return form.marks
   }
@@ -139,7 +139,7 @@ fn marks_of(db: State, place: Place, person_id: Str) -> List<Mark?> {
 
 pub fn plan(db: State, place: Place) -> Plan {
   reader = private_rows.read_as(place.pair_id)
-  if db.plans.get(place.pair_id) is some(stored) and stored.read(reader) is some(saved) {
+  if db.plans.rows().get(place.pair_id) is some(stored) and stored.read(reader) is some(saved) {
     return saved
   }
 

@@ -54,7 +54,7 @@ pub spec fn idea_at(db: State, id: Str, position: Int) -> Idea? {
 
 // This is empty until they've marked something.
 pub spec fn saved_marks(db: State, id: Str, person_id: Str) -> [Mark?] {
-  stored = db.forms.row((id, person_id)) else return []
+  stored = db.forms.rows().row((id, person_id)) else return []
   marks_on(stored, person_id)
 }
 
@@ -86,7 +86,7 @@ pub spec fn yes_and_willing(db: State, id: Str) -> [Int] {
 }
 
 pub spec fn saved_step(db: State, id: Str, position: Int) -> Detail? {
-  stored = try db.plans.row(id)
+  stored = try db.plans.rows().row(id)
   plan = try stored.read(private_rows.read_as(id))
   plan.next_steps.get(position)
 }

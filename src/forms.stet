@@ -72,7 +72,7 @@ export query one(user: User, db: State, id: Text) -> OwnForm {
   claim if succeeds {
     result.questionnaire == brief.questionnaire(db, id)
       and (result.marks.size == result.questionnaire.ideas.size
-        or db.forms.row((id, user.id)) is not none)
+        or db.forms.rows().row((id, user.id)) is not none)
       and result.is_sealed == brief.has_sealed(db, id, user.id)
       and every i: Int {
         (result.marks.get(i) else none) == brief.mark_at(db, id, user.id, i)
@@ -203,7 +203,7 @@ export mutation seal(
 // Others can see the other tables, so anything that was saved there could give a mark away.
 spec fn only_form_changed(before: State, after: State, id: Str, user: User) -> Bool {
   identical(after, State { ..before, forms: after.forms })
-    and after.forms.differs_only_at(before.forms, (id, user.id))
+    and after.forms.rows().differs_only_at(before.forms.rows(), (id, user.id))
 }
 
 spec fn only_seals_changed(before: State, after: State, id: Str, user: User) -> Bool {

@@ -73,7 +73,7 @@ pub fn planning_tells_no_more(
 }
 
 // The prover can't compare two runs of adding the samples, or of a call that may change an account,
-// as inviting and reminding do. main.stet keeps those from opening a form or a plan.
+// as inviting and reminding do. main.stet keeps those from reaching a form or a plan.
 pub type OtherCall =
   | create_list(questionnaire: Questionnaire)
   | update_list(id: Text, change: Edit<Questionnaire>)
@@ -141,12 +141,12 @@ spec fn differ_only_in(one: State, other: State, swap: Swap) -> Bool {
   State { names: _, lists: _, pairs: _, forms: _, plans: _, link_times: _ } = one
 
   forms_agree = every key: (Text, Text) {
-    identical(one.forms.row(key), other.forms.row(key))
+    identical(one.forms.rows().row(key), other.forms.rows().row(key))
       or (swap is :form(pair_id, person_id, _) and key == (pair_id, person_id))
   }
 
   plans_agree = every key: Text {
-    identical(one.plans.row(key), other.plans.row(key))
+    identical(one.plans.rows().row(key), other.plans.rows().row(key))
       or (swap is :plan(pair_id, _) and key == pair_id)
   }
 

@@ -69,14 +69,14 @@ export mutation set_next_step(
   }
 
   claim if succeeds {
-    db.plans.row(id)?.owner == id and every i: Int {
+    db.plans.rows().row(id)?.owner == id and every i: Int {
       brief.saved_step(db, id, i)
         == if i == position { some(result) } else { brief.saved_step(old db, id, i) }
     }
   }
 
   claim identical(db, State { ..old db, plans: db.plans })
-  claim if succeeds { db.plans.differs_only_at((old db).plans, id) }
+  claim if succeeds { db.plans.rows().differs_only_at((old db).plans.rows(), id) }
 
   place = access.place(db, user, id)
   is_shared = access.shared_ideas(db, place) is some(shared)

@@ -93,7 +93,7 @@ fn is_by_its_facilitator(db: State, tx: Tx, pair: Pair) -> Bool {
 // ## Forms
 
 pub fn forms_are_own(before: State, after: State, tx: Tx) -> Bool {
-  after.forms.all_changes(before.forms, ((pair_id, person_id), _, new_form) => {
+  after.forms.rows().all_changes(before.forms.rows(), ((pair_id, person_id), _, new_form) => {
     // A form is only erased along with its pair.
     pair = after.pairs.get(pair_id) else return new_form is none
     person_id == tx.user_id
@@ -104,7 +104,7 @@ pub fn forms_are_own(before: State, after: State, tx: Tx) -> Bool {
 }
 
 pub fn forms_are_within_limits(before: State, after: State) -> Bool {
-  after.forms.all_changes(before.forms, ((pair_id, _), _, new_form) => {
+  after.forms.rows().all_changes(before.forms.rows(), ((pair_id, _), _, new_form) => {
     stored = new_form else return true
     after.pairs.get(pair_id) is some(pair)
       and after.lists.get(pair.list_id) is some(list)
@@ -116,8 +116,8 @@ pub fn forms_are_within_limits(before: State, after: State) -> Bool {
 pub fn forms_go_with_their_pair(before: State, after: State) -> Bool {
   after.pairs.all_changes(before.pairs, (id, old_pair, new_pair) => {
     (some(pair), none) = (old_pair, new_pair) else return true
-    not after.forms.has((id, pair.first.person_id))
-      and not after.forms.has((id, pair.second.person_id))
+    not after.forms.rows().has((id, pair.first.person_id))
+      and not after.forms.rows().has((id, pair.second.person_id))
   })
 }
 
@@ -137,7 +137,7 @@ pub fn seals_are_own(before: State, after: State, tx: Tx) -> Bool {
 
 fn may_seal(db: State, tx: Tx, pair_id: Str, seat: Seat) -> Bool {
   seat.person_id == tx.user_id
-    and db.forms.get((pair_id, seat.person_id)) is some(stored)
+    and db.forms.rows().get((pair_id, seat.person_id)) is some(stored)
     and stored.read(private_rows.read_as(seat.person_id)) is some(form)
     and is_complete(form.marks)
 }
@@ -149,7 +149,7 @@ pub fn seals_are_final(before: State, after: State) -> Bool {
       and (not pair.second.is_sealed or new_pair?.second.is_sealed == true)
   })
 
-  marks_stay = after.forms.all_changes(before.forms, ((pair_id, person_id), _, _) => {
+  marks_stay = after.forms.rows().all_changes(before.forms.rows(), ((pair_id, person_id), _, _) => {
     pair = before.pairs.get(pair_id) else return true
     not pair.is_sealed_by(person_id)
   })
@@ -160,7 +160,7 @@ pub fn seals_are_final(before: State, after: State) -> Bool {
 // ## Plans
 
 pub fn plans_are_own(before: State, after: State, tx: Tx) -> Bool {
-  after.plans.all_changes(before.plans, (pair_id, _, new_plan) => {
+  after.plans.rows().all_changes(before.plans.rows(), (pair_id, _, new_plan) => {
     after.pairs.get(pair_id) is some(pair)
       and (new_plan is none or new_plan?.owner == pair_id)
       and pair.is_sealed_by(tx.user_id)
@@ -170,7 +170,7 @@ pub fn plans_are_own(before: State, after: State, tx: Tx) -> Bool {
 }
 
 pub fn next_steps_are_on_shared_ideas(before: State, after: State) -> Bool {
-  after.plans.all_changes(before.plans, (pair_id, old_plan, new_plan) => {
+  after.plans.rows().all_changes(before.plans.rows(), (pair_id, old_plan, new_plan) => {
     earlier = next_steps_in(old_plan)
     next_steps_in(new_plan).all((position, next_step) => {
       earlier.get(position) == next_step or is_shared(after, pair_id, position)
@@ -193,7 +193,7 @@ fn is_shared(db: State, pair_id: Str, position: Int) -> Bool {
 }
 
 fn mark_at(db: State, pair_id: Str, seat: Seat, position: Int) -> Mark? {
-  stored = try db.forms.get((pair_id, seat.person_id))
+  stored = try db.forms.rows().get((pair_id, seat.person_id))
   form = try stored.read(private_rows.read_as(seat.person_id))
   try form.marks.get(position)
 }

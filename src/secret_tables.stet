@@ -1,6 +1,6 @@
 // The tables of forms and plans. Code that holds a private row can't read it, but can still compare
 // it with a guess. So these functions are the only ways to a row, and main.stet says who may call
-// them.
+// them. They're inline, which makes the proofs about those rows quicker.
 import server/private_rows { Private }
 import server/store
 import ./state { Form, Plan }
@@ -11,9 +11,13 @@ pub type Forms { forms: store.Table<(Text, Text), Private<Form>> = store.Table()
 pub Forms is store.Tables
 
 pub fn Forms.new() -> Forms { Forms {} }
-pub fn Forms.rows(self) -> read store.Table<(Text, Text), Private<Form>> { @forms }
-pub fn Forms.put(edit self, key: (Text, Text), take row: Private<Form>) { @forms.put(key, row) }
-pub fn Forms.remove(edit self, key: (Text, Text)) { @forms.remove(key) }
+pub inline fn Forms.rows(self) -> read store.Table<(Text, Text), Private<Form>> { @forms }
+
+pub inline fn Forms.put(edit self, key: (Text, Text), take row: Private<Form>) {
+  @forms.put(key, row)
+}
+
+pub inline fn Forms.remove(edit self, key: (Text, Text)) { @forms.remove(key) }
 
 // By pair, which is the owner.
 pub type Plans { plans: store.Table<Text, Private<Plan>> = store.Table() }
@@ -21,5 +25,8 @@ pub type Plans { plans: store.Table<Text, Private<Plan>> = store.Table() }
 pub Plans is store.Tables
 
 pub fn Plans.new() -> Plans { Plans {} }
-pub fn Plans.rows(self) -> read store.Table<Text, Private<Plan>> { @plans }
-pub fn Plans.put(edit self, pair_id: Text, take row: Private<Plan>) { @plans.put(pair_id, row) }
+pub inline fn Plans.rows(self) -> read store.Table<Text, Private<Plan>> { @plans }
+
+pub inline fn Plans.put(edit self, pair_id: Text, take row: Private<Plan>) {
+  @plans.put(pair_id, row)
+}
