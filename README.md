@@ -18,7 +18,7 @@ Sign in at http://127.0.0.1:8081, press "Start with two sample lists", open one 
 - **Your unsealed form comes with exactly its repeats:** the ideas whose title is on a form that you've sealed with the same partner. So they depend on nobody's marks (src/forms.stet). Titles are compared by Stet's `unicode.name_key`, and it's only tested that this ignores case and spaces at either end.
 - **A valid mark, seal or next step isn't refused,** and changes just what was asked for. A seal keeps the marks that you reviewed, and is refused if the page says that it showed you other repeats than the form now has. Saying no to the rest changes only the ideas that had no mark.
 - **An admin can't delete an invitee who is in a pair,** even a withdrawn one (src/people.stet).
-- **A visitor's request renews an invitation only** if it has no role, its account isn't disabled, and ten minutes have passed since its last recorded link (src/renewals.stet).
+- **The job that renews an invitee's link does so only** if they have no role, aren't disabled, and ten minutes have passed since their last recorded link (src/renewals.stet). That a visitor has no other way to renew one is only tested.
 - **No mutation breaks these,** which are also checked as each change is saved (`State.rules` in src/state.stet). They're about changes, so they say nothing of rows that another build saved.
   - Only you mark or seal your form. It stays within the limits, isn't marked while its pair is withdrawn, and is only sealed when it's complete.
   - A sealed form is never reopened, changed or erased. An unsealed one is erased if its pair is.
