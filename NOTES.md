@@ -1,7 +1,9 @@
 # Notes
 
 ## Open questions
-None. The owner has settled these:
+- **Whose alphabet orders a form?** The ticket only says alphabetical. For now an accented letter goes with its plain one, so Éclairs comes before Eggs. Anything else, such as ø, a digit or another script, goes by its code point.
+
+The owner has settled these:
 - **Double yeses keep their label,** so someone who spends a yes on an idea can work out the other's answer to it. The form keeps its warning of that.
 - **There's no code to confirm a partner.** The address on the form is the defense.
 - **Facilitators are trusted,** so inviting has no quota. There's no Decline button for now.
@@ -10,7 +12,7 @@ None. The owner has settled these:
 ## Rules that always hold
 Who may see and do what:
 - A **visitor** can join and sign in, and sees nothing else.
-- A **member** sees the lists that they've been invited to, their own marks, their partner's name and address, and whether their partner has sealed. Once both have sealed, they see the ideas that they share, and either can note a next step on each, which only the two of them see.
+- A **member** sees the forms that they've been invited to, their own marks and the ideas that they've handed in, their partner's name and address, and whether their partner has sealed. Once both have sealed, they see the ideas that they share, and either can note a next step on each, which only the two of them see.
 - A **facilitator** also writes lists, and invites pairs to them. They see only their own lists, and of each pair only who has sealed.
 - An **admin** is a facilitator who also gives out roles and disables accounts. They can't see anyone else's lists, marks or results.
 
@@ -30,7 +32,7 @@ Lists and pairs:
 
 8. Only a facilitator has lists, and only its own facilitator changes a list or invites to it.
 9. A list doesn't change while a pair is invited to it.
-10. No new pair is invited to a list on which a person can say yes, or willing, to more than a third of the ideas. A pair that was invited under looser limits carries on under them.
+10. No new pair is invited to a list on which a person can say yes, or willing, to more than a third of the ideas. Only the list's own ideas count. A pair that was invited under looser limits carries on under them.
 11. A pair is two different people, and neither is the list's facilitator. Nobody is swapped into a pair.
 12. The same two people answer a list only once.
 13. The address that a person is shown for their partner is that of their partner's account. A pair's names and addresses never change, and nobody's account is deleted while they're in one, even if it's withdrawn.
@@ -47,17 +49,29 @@ Links:
 
 16. Asking for a link tells a visitor nothing about who has an account, and never brings back a role.
 
+Added ideas:
+
+17. Nothing that you're given tells you who wrote an idea that you didn't. It's all the same whether that came from your partner or from the list.
+18. Nobody outside a pair, its facilitator and admins included, learns its added ideas, how many there are, or who has handed in.
+19. Both people mark the same ideas in the same order, which never change once the forms open. Where they handed in, every title from the list or either's last hand-in is there exactly once.
+20. Until both have handed in, neither marks or seals, or is given any of the list's ideas or their number. All that you're told of your partner's handing in is that the forms have opened.
+
 ## Other rules
-- Only its facilitator withdraws a pair, and only until both have sealed. If nobody has sealed, the pair and its marks are erased. If one has, it's hidden from both until the facilitator restores it, and its list stays fixed.
-- People are mailed when they're invited, and when both have sealed. A facilitator can remind a pair once a day, which mails whoever hasn't sealed. No mail has marks or results in it, and a line break in a name or a title is mailed as a space.
+- Only its facilitator withdraws a pair, and only until both have sealed. If nobody has sealed, the pair, its marks and its added ideas are erased. If one has, it's hidden from both until the facilitator restores it with the same form, and its list stays fixed.
+- People are mailed when they're invited, and when both have sealed. Whoever handed in first is mailed when the forms open. A facilitator can remind a pair once a day, which mails whoever hasn't sealed, or before the forms open, whoever hasn't handed in. No mail has ideas, marks or results in it, and a line break in a name or a title is mailed as a space.
 - An invitee who has no account gets one, with a mailed link to choose a password. That lasts a week, and each new invitation or reminder replaces it. If they've been given a role, only an admin can replace it.
 - "Forgot your password?" mails an invitee who has no role a fresh link for a week, whether or not their last has expired, but not within ten minutes of that one. A disabled account gets none. An invitee who has a role gets a link that ends when their invitation does, and none after that. The reply is the same for every address, and joining points an invitee there.
 - Joining, an admin's invitation and a pair's all refuse the same addresses, such as josé@example.com, and mail nothing. An account that already has one can still sign in and reset its password.
 - Nobody has to spend all of their yeses or willings. Two willings reveal nothing.
-- A list has up to 100 ideas, and its facilitator sets the limits. Results keep the list's order within each group.
-- A list that's too short for its limits can still be saved. Its screen, and the refusal to invite, say how many ideas it needs, and if that's over 100, to lower the limit to 33 or fewer.
+- A list has up to 100 ideas, and its facilitator sets the limits. One is how many ideas each person may add, from 0 to 5, which starts at 0. Results keep the form's order within each group.
+- A list that's too short for its limits can still be saved. Its screen, and the refusal to invite, say how many ideas it needs, and if it can't have that many, how far to lower the limit.
+- Nor is a new pair invited if the list's ideas, plus all that both may add, exceed 100, or if it has the same title twice. Such a list saves, and its pairs carry on. Its screen and the refusal say how many it may have, and name the first title that comes again. Titles are always compared as they are for repeats.
+- With 0 to add, nobody hands in, and the form is the list in its own order. Otherwise each person first hands in their ideas, or says that they have none, after a warning that their partner will read them and may guess the author. They see the list's title, introduction and limits. No idea is refused for matching another.
+- Whoever hands in first can read and change their ideas until the second hand-in opens both forms. A change is refused after that, or from a screen that's behind. Ideas that are typed but not handed in aren't kept on the device.
+- Those forms have the list's ideas and both people's in alphabetical order, ignoring case and spaces at either end, even if nobody added any. Nothing marks one as added. Of ideas with the same title, the one whose detail has most characters is kept, and on a tie the first by code points of title and then of detail.
+- An added idea brings no extra yeses or willings, and never joins the list. It's marked, revealed, planned and counted for repeats like any other, though no repeat is pointed out before the forms open.
 - An idea on your unsealed form is a repeat if you've sealed a form with the same partner that has an idea of the same title. Case, spaces at either end and how an accent was typed are ignored. Any facilitator's list counts, as does a withdrawn pair, and one that your partner hasn't sealed.
 - Each repeat is tagged "Asked before". Above the ideas, and where you confirm your seal, you're told how many there are, and that answering again can show your partner more of your marks. The earlier list isn't named, and a repeat blocks nothing. If new ones appear while you're confirming, as when you seal another form on another device, you're shown them and press again.
 - A person can be in several pairs, even on one list, with a separate form in each. In a pair they go by the name that the facilitator gave. A form shows the partner's address before that name, which could imitate one.
 - A facilitator who loses the role can't open their lists, but their pairs carry on.
-- Someone whose account an admin has disabled can't be invited or reminded.
+- Someone whose account an admin has disabled can't be invited or reminded. Until they've sealed, that refuses their pair's reminder whether or not they've handed in.
