@@ -15,9 +15,22 @@ const old_state_0: [u8] = embed "../test/old_data/state.0"
 const old_state_1: [u8] = embed "../test/old_data/state.1"
 
 pub fn play_on_old_data(scene: fn()) {
-  play_on([("data/state.0", old_state_0), ("data/state.1", old_state_1)], () => {
+  play_on_saved(old_state_0, old_state_1, ["admin", "fay", "ann", "bo", "josé"], scene)
+}
+
+// These were saved by the build of commit 5be75b5, before people could add ideas. Fay's list has
+// Piano, Cat and Cat, with 1 yes and 1 willing. Ann has sealed "wny", and Bo has marked "y-w".
+const two_cats_0: [u8] = embed "../test/old_data/two_cats/state.0"
+const two_cats_1: [u8] = embed "../test/old_data/two_cats/state.1"
+
+pub fn play_on_two_cats(scene: fn()) {
+  play_on_saved(two_cats_0, two_cats_1, ["fay", "ann", "bo"], scene)
+}
+
+fn play_on_saved(state_0: [u8], state_1: [u8], names: [Str], scene: fn()) {
+  play_on([("data/state.0", state_0), ("data/state.1", state_1)], () => {
     // A scene can't check a real password's hash, so each of them sets theirs again.
-    for name in ["admin", "fay", "ann", "bo", "josé"] {
+    for name in names {
       since = checkpoint()
       anonymous().send(Server.reset.send_link("{name}@example.com"))
       anonymous().send(Server.reset.set_password(mailed_code(name, since), "a-password"))

@@ -4,7 +4,7 @@ import server/scenarios { becomes_true, wait }
 import ./account { joined, signed_in }
 import ./forms { fill, finish, sealing }
 import ./invitations { House, house, inviting }
-import ./main { play, play_on_old_data }
+import ./main { play, play_on_old_data, play_on_two_cats }
 import ./pairs { withdrawing }
 import ./lists
 
@@ -90,6 +90,21 @@ test "pairs that an earlier build saved carry on under their own limits" with sc
     finish(bo, id, "wyynwy")
     for person in [ann, bo] {
       expect titles(person.send(Server.results.one(id))) == (["Cat"], ["Dinners", "Garden"])
+    }
+  })
+}
+
+test "a half-marked form that an earlier build saved keeps its order, and both its cats"
+    with scenarios, test_tabs {
+  play_on_two_cats(() => {
+    (ann, bo) = (signed_in("ann"), signed_in("bo"))
+    id = bo.send(Server.forms.mine())[0].id
+    tab = bo.open_tab("/pairs/{id}")
+    expect tab.texts(css(".idea h3, [aria-pressed=true]"))
+      == ["Piano", "Yes", "Cat", "Cat", "Willing"]
+    for step in ["Say no to the 1 left", "Review and seal", "Seal my form"] { tab.click(step) }
+    for person in [ann, bo] {
+      expect titles(person.send(Server.results.one(id))) == ([], ["Piano", "Cat"])
     }
   })
 }
