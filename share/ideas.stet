@@ -1,4 +1,5 @@
 // What a facilitator writes. A form shows the message that follows each `where`.
+import unicode
 
 pub const max_ideas = 100
 
@@ -26,10 +27,48 @@ pub data Questionnaire {
   willings: WillingLimit = 3,
 }
 
+pub fn Questionnaire.takes_pairs(self) -> Bool {
+  // The store's rules and inviting both call this, so only this claim would notice a slip.
+  claim result == (@is_long_enough() and have_own_titles(@ideas))
+
+  @is_long_enough() and @doubled_title() is none
+}
+
+// Each reason that a new pair can't be invited.
+pub fn Questionnaire.obstacles(self) -> List<Text> {
+  var found = List<Text>()
+  if not @is_long_enough() { found.push(@why_too_short()) }
+  if @doubled_title() is some(title) {
+    found.push("This list has “{unicode.trim(title)}” more than once. Give each idea its own title.")
+  }
+
+  found
+}
+
+pub spec fn have_own_titles(ideas: [Idea]) -> Bool {
+  every j in 0..ideas.size {
+    every i in 0..j { unicode.name_key(ideas[i].title) != unicode.name_key(ideas[j].title) }
+  }
+}
+
+// The first title that comes again, as it was first written.
+fn Questionnaire.doubled_title(self) -> Title? {
+  claim (result is none) == have_own_titles(@ideas)
+
+  keys = title_keys(@ideas)
+  for i, key in keys {
+    if keys[..i].find(key) is some(first) { return @ideas[first].title }
+  }
+
+  none
+}
+
+// Two titles are the same if their keys are.
+pub fn title_keys(ideas: [Idea]) -> List<Text> { ideas.map(idea => unicode.name_key(idea.title)) }
+
 // Each yes or willing can show someone one of their partner's answers. So a new pair is only
 // invited to a list on which neither covers more than a third of the ideas.
 pub fn Questionnaire.is_long_enough(self) -> Bool {
-  // The store's rules and inviting both call this, so only this claim would notice a slip.
   claim result == (@yeses <= @ideas.size / 3 and @willings <= @ideas.size / 3)
 
   @ideas.size >= @ideas_needed()
@@ -43,7 +82,7 @@ pub fn Questionnaire.allowance(self) -> Text {
   "{@yeses.with_noun("yes", "yeses")} and {@willings.with_noun("willing", "willings")}"
 }
 
-pub fn Questionnaire.why_too_short(self) -> Text {
+fn Questionnaire.why_too_short(self) -> Text {
   need = "With {@allowance()} to spend, this list needs at least {@ideas_needed()} ideas, so that nobody can say yes, or willing, to more than a third of them."
   if @ideas_needed() <= max_ideas { return need }
   "{need} No list can have that many, so lower the limit to {max_ideas / ideas_per_mark} or fewer of each."

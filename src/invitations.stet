@@ -30,7 +30,7 @@ data Invitation { list_id: Text, first: Invitee, second: Invitee }
 Invitation is backend.Change {
   fn save(self, user: User, edit db: State, edit tx: Tx) -> Text {
     questionnaire = access.own_list(db, user, @list_id).questionnaire
-    if not questionnaire.is_long_enough() { fail calls.invalid(questionnaire.why_too_short()) }
+    if not questionnaire.takes_pairs() { fail calls.invalid(questionnaire.obstacles().join(" ")) }
 
     first = seat_for(edit db, edit tx, @first)
     second = seat_for(edit db, edit tx, @second)

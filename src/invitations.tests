@@ -5,7 +5,7 @@ import server/scenarios { TestClient, anonymous, checkpoint, wait }
 import ../share/ideas { Idea, Questionnaire, WillingLimit, YesLimit }
 import ./account { joined, mailed_code, signed_in }
 import ./lists { facilitator, house_rules }
-import ./main { play, play_on_old_data }
+import ./main { play, play_on_old_data, play_on_two_cats }
 import ./reset
 import ./people
 
@@ -107,6 +107,32 @@ test "a list that took a pair under looser limits takes no more" with scenarios,
     list_id = fay.send(Server.lists.mine())[0].id
     expect fay.send(inviting(list_id, "Cy", "Di")) fails e
       and e.message.contains("at least 9 ideas")
+    expect fay.open_tab("/lists/{list_id}").has_text(css(".alert"), "Its pairs carry on.")
+  })
+}
+
+test "a list that has a title twice saves, but nobody is invited to it" with scenarios, test_tabs {
+  play(() => {
+    (titles, named) =
+      each((["Cat", " CAT", "Dog"], "“Cat”"), (["\u{a0}Café ", "Dog", "cafe\u{301}"], "“Café”"))
+
+    fay = facilitator()
+    ideas = List.filled_by(3, id => Idea { id, title: titles[id] })
+    list = Questionnaire { title: "Our plans", ideas, yeses: 1, willings: 1 }
+    list_id = fay.send(Server.lists.create(list))
+    expect fay.send(inviting(list_id, "Ann", "Bo")) fails e and e.message.contains(named)
+
+    tab = fay.open_tab("/lists/{list_id}")
+    expect tab.has_text(css(".alert"), "{named} more than once")
+      and tab.is_disabled("Invite a pair")
+  })
+}
+
+test "a list that took a pair with a title twice takes no more" with scenarios, test_tabs {
+  play_on_two_cats(() => {
+    fay = signed_in("fay")
+    list_id = fay.send(Server.lists.mine())[0].id
+    expect fay.send(inviting(list_id, "Cy", "Di")) fails e and e.message.contains("“Cat”")
     expect fay.open_tab("/lists/{list_id}").has_text(css(".alert"), "Its pairs carry on.")
   })
 }

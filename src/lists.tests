@@ -120,7 +120,7 @@ test "an unsaved list lasts through a reload, but not through Cancel" with scena
 }
 
 test "a facilitator starts from the samples, and copies one" with scenarios, test_tabs {
-  expect samples.all().all(sample => sample.is_long_enough())
+  expect samples.all().all(sample => sample.takes_pairs())
   play(() => {
     tab = facilitator().open_tab("/")
     tab.click("Start with two sample lists")

@@ -1,6 +1,5 @@
 // Which ideas on a form its owner has already answered with the same partner.
-import unicode
-import ../share/ideas { Idea }
+import ../share/ideas { Idea, title_keys }
 import ./access { Place }
 import ./brief
 import ./state { IdeaList, State }
@@ -30,5 +29,3 @@ fn found_on(lists: [IdeaList], ideas: [Idea]) -> List<Bool> {
 
   found
 }
-
-fn title_keys(ideas: [Idea]) -> List<Text> { ideas.map(idea => unicode.name_key(idea.title)) }

@@ -43,7 +43,7 @@ pub fn pairs_are_fairly_invited(before: State, after: State, tx: Tx) -> Bool {
       and is_by_facilitator(tx)
       and pair.first.person_id != tx.user_id
       and pair.second.person_id != tx.user_id
-      and list.questionnaire.is_long_enough()
+      and list.questionnaire.takes_pairs()
   })
 }
 

@@ -137,6 +137,15 @@ test "a new pair's yeses and willings are few, but an old pair's needn't be" {
   expect broken_from(db, "fay", it => it.pairs.put("pair", withdrawn)) == ""
 }
 
+test "a new pair's list has no title twice, but an old pair's may" {
+  var db = sample_state([]), doubled = house_rules()
+  doubled.ideas[8].title = " CAT"
+  db.lists.put("house", IdeaList { facilitator_id: "fay", questionnaire: Frozen.of(doubled) })
+  expect broken_from(db, "fay", it => it.pairs.put("new", pair_of("cy", "di")))
+    .contains("titles differ")
+  expect broken_from(db, "ann", it => put_form(edit it, "ann", "y--------")) == ""
+}
+
 test "a pair keeps its list and its people" {
   swapped = each(pair_of("ann", "cy"), pair_of("cy", "bo"), pair_of("ann", "bo", "unused"))
   expect broken_by("fay", db => db.pairs.put("pair", swapped)).contains("keeps its list")

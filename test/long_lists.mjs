@@ -49,7 +49,8 @@ function client() {
 const person = (name) => ({ name, email: `${name}@example.com` });
 
 const [title, detail] = ["🌻".repeat(120), "🌻".repeat(500)];
-const ideas = Array.from({ length: 100 }, (_, id) => ({ id, title, detail }));
+const titled = (id) => "🌻".repeat(119) + String.fromCodePoint(0x1f400 + id);
+const ideas = Array.from({ length: 100 }, (_, id) => ({ id, title: titled(id), detail }));
 const questionnaire = { title, introduction: detail, ideas, yeses: 3, willings: 3 };
 
 try {

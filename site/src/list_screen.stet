@@ -14,6 +14,7 @@ view ListScreen(id: Text) at "/lists/{id}" in Shell {
   live questionnaire = await Server.lists.one(id)
   live invited = await Server.pairs.on_list(id)
   live decision = calls.deciding_on(@questionnaire)
+  live obstacles = @questionnaire.obstacles()
   var is_inviting = false
 
   action delete() {
@@ -52,15 +53,15 @@ view ListScreen(id: Text) at "/lists/{id}" in Shell {
     <button class="ghost" on.click={make_copy()}><Icon name={icons.files}/>"Make a copy"</button>
     <button
       class="primary"
-      disabled={not @questionnaire.is_long_enough()}
+      disabled={not @obstacles.is_empty()}
       on.click={@is_inviting = true}
     >
       <Icon name={icons.user_plus}/>"Invite a pair"
     </button>
   </header>
-  if not @questionnaire.is_long_enough() {
+  if not @obstacles.is_empty() {
     <p class="alert warning">
-      {@questionnaire.why_too_short()}
+      {@obstacles.join(" ")}
       if not @invited.is_empty() { " Its pairs carry on. To invite more, make a copy." }
     </p>
   }
