@@ -17,27 +17,31 @@ fn have_own_ids(ideas: [Idea]) -> Bool { Set.of(ideas.map(idea => idea.id)).size
 
 pub type YesLimit = Int where 1 <= it < max_ideas, "Choose a number from 1 to 99."
 pub type WillingLimit = Int where 0 <= it < max_ideas, "Choose a number from 0 to 99."
+pub type AdditionLimit = Int where 0 <= it <= 5, "Choose a number from 0 to 5."
 
-// `yeses` and `willings` are how many of each a person has to spend.
+// `yeses` and `willings` are how many of each a person has to spend, and `additions` is how many
+// ideas of their own they may add.
 pub data Questionnaire {
   title: Title,
   introduction: Detail = "",
   ideas: Ideas = [],
   yeses: YesLimit = 3,
   willings: WillingLimit = 3,
+  additions: AdditionLimit = 0,
 }
 
 pub fn Questionnaire.takes_pairs(self) -> Bool {
   // The store's rules and inviting both call this, so only this claim would notice a slip.
-  claim result == (@is_long_enough() and have_own_titles(@ideas))
+  claim result == (@is_long_enough() and @ideas.size + 2 * @additions <= 100 and have_own_titles(@ideas))
 
-  @is_long_enough() and @doubled_title() is none
+  @is_long_enough() and @ideas.size <= @ideas_allowed() and @doubled_title() is none
 }
 
 // Each reason that a new pair can't be invited.
 pub fn Questionnaire.obstacles(self) -> List<Text> {
   var found = List<Text>()
   if not @is_long_enough() { found.push(@why_too_short()) }
+  if @ideas.size > @ideas_allowed() { found.push(@why_too_long()) }
   if @doubled_title() is some(title) {
     found.push("This list has “{unicode.trim(title)}” more than once. Give each idea its own title.")
   }
@@ -78,12 +82,20 @@ const ideas_per_mark = 3
 
 fn Questionnaire.ideas_needed(self) -> Int { ideas_per_mark * max(@yeses, @willings) }
 
+// A form needs room for all that both people may add.
+fn Questionnaire.ideas_allowed(self) -> Int { max_ideas - 2 * @additions }
+
 pub fn Questionnaire.allowance(self) -> Text {
   "{@yeses.with_noun("yes", "yeses")} and {@willings.with_noun("willing", "willings")}"
 }
 
 fn Questionnaire.why_too_short(self) -> Text {
   need = "With {@allowance()} to spend, this list needs at least {@ideas_needed()} ideas, so that nobody can say yes, or willing, to more than a third of them."
-  if @ideas_needed() <= max_ideas { return need }
-  "{need} No list can have that many, so lower the limit to {max_ideas / ideas_per_mark} or fewer of each."
+  if @ideas_needed() <= @ideas_allowed() { return need }
+  such: Text = if @additions == 0 { "No list" } else { "No list with {@additions} to add" }
+  "{need} {such} can have that many, so lower the limit to {@ideas_allowed() / ideas_per_mark} or fewer of each."
+}
+
+fn Questionnaire.why_too_long(self) -> Text {
+  "A form holds {max_ideas} ideas, and each person may add {@additions}, so this list may have at most {@ideas_allowed()}."
 }

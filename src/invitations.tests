@@ -2,7 +2,7 @@ import calls { Edit, ExportCall, Seen }
 import tasks
 import test_tabs { css }
 import server/scenarios { TestClient, anonymous, checkpoint, wait }
-import ../share/ideas { Idea, Questionnaire, WillingLimit, YesLimit }
+import ../share/ideas { AdditionLimit, Idea, Questionnaire, WillingLimit, YesLimit }
 import ./account { joined, mailed_code, signed_in }
 import ./lists { facilitator, house_rules }
 import ./main { play, play_on_old_data, play_on_two_cats }
@@ -58,9 +58,14 @@ test "only a list's own facilitator invites to it" with scenarios {
   })
 }
 
-fn list_of(size: Size, yeses: YesLimit, willings: WillingLimit) -> ExportCall<Text> {
+fn list_of(
+  size: Size,
+  yeses: YesLimit,
+  willings: WillingLimit,
+  additions: AdditionLimit = 0,
+) -> ExportCall<Text> {
   ideas = List.filled_by(size, id => Idea { id, title: "Idea {id}" })
-  Server.lists.create(Questionnaire { title: "Our plans", ideas, yeses, willings })
+  Server.lists.create(Questionnaire { title: "Our plans", ideas, yeses, willings, additions })
 }
 
 test "nobody is invited to a list on which yeses or willings aren't few" with scenarios, test_tabs {
@@ -111,6 +116,26 @@ test "a list that took a pair under looser limits takes no more" with scenarios,
   })
 }
 
+test "a list needs room for what both may add, which doesn't count toward its length"
+    with scenarios, test_tabs {
+  play(() => {
+    fay = facilitator()
+    (size, limit, additions, advice) = each(
+      (91, 3, 5, "may have at most 90."),
+      (99, 3, 1, "may have at most 98."),
+      (8, 3, 5, "needs at least 9 ideas"),
+      (90, 31, 5, "lower the limit to 30 or fewer"),
+    )
+
+    list_id = fay.send(list_of(size, limit, limit, additions: additions))
+    expect fay.send(inviting(list_id, "Ann", "Bo")) fails e and e.message.contains(advice)
+    tab = fay.open_tab("/lists/{list_id}")
+    expect tab.has_text(css(".alert"), advice) and tab.is_disabled("Invite a pair")
+
+    _ = fay.send(inviting(fay.send(list_of(90, 30, 30, additions: 5)), "Ann", "Bo"))
+  })
+}
+
 test "a list that has a title twice saves, but nobody is invited to it" with scenarios, test_tabs {
   play(() => {
     (titles, named) =
@@ -140,7 +165,12 @@ test "a list that took a pair with a title twice takes no more" with scenarios, 
 test "a list can't be edited or deleted once a pair is invited" with scenarios {
   play(() => {
     House { fay, list_id, .. } = house()
-    change = Edit.of(house_rules(), Questionnaire { ..house_rules(), yeses: 1 })
+    changed = each(
+      Questionnaire { ..house_rules(), yeses: 1 },
+      Questionnaire { ..house_rules(), additions: 1 },
+    )
+
+    change = Edit.of(house_rules(), changed)
     expect fay.send(Server.lists.update(list_id, change)) fails e
       and e.message.contains("Make a copy")
     expect fay.send(Server.lists.delete(list_id, Seen.of(house_rules()))) fails e

@@ -63,6 +63,32 @@ test "a facilitator writes a list, edits it and deletes it" with scenarios, test
   })
 }
 
+test "a list lets each person add from 0 to 5 ideas, and so does its copy"
+    with scenarios, test_tabs {
+  expect samples.all().all(sample => sample.additions == 0)
+  play(() => {
+    (fay, field) = (facilitator(), "Ideas each person may add")
+    tab = fay.open_tab("/new-list")
+    expect tab.value(field) == "0"
+    tab.type("Title", "Our shop")
+    tab.type(field, "6")
+    tab.click("Save the list")
+    expect tab.is_visible("Choose a number from 0 to 5.")
+
+    tab.type(field, "5")
+    tab.click("Save the list")
+    expect tab.has_text(css("hgroup"), "Each person may add 5 ideas.")
+    tab.click("Make a copy")
+    expect tab.value(field) == "5"
+
+    for additions in [-1, 6] {
+      body = `{"questionnaire": {"title": "Our shop", "additions": N}}`.replace("N", "{additions}")
+      reply = fay.post("/_calls/lists/create", body)
+      expect reply.status() == 400 and reply.contains("from 0 to 5")
+    }
+  })
+}
+
 test "ideas are put in order with the keys" with scenarios, test_tabs {
   set_time_limit(2m)  // This one needs Chromium.
   play(() => {

@@ -156,7 +156,7 @@ pub State is saved_state.Stored {
 
     fair_pairs = rules.pairs_are_fairly_invited(before, after, tx)
     kept_fair_pairs = tx.keeps_rule(
-      "a facilitator invites two others to their own list, whose titles differ and whose yeses and willings are few",
+      "a facilitator invites two others to their own list, if it can take a pair",
       fair_pairs,
     )
     proved require kept_fair_pairs

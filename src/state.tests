@@ -2,6 +2,7 @@
 // rule were weakened or removed.
 import server/password_reset
 import server/private_rows { Private }
+import ../share/ideas { Idea }
 import ./lists { house_rules }
 import ./matching { marks_in }
 
@@ -132,7 +133,8 @@ test "a new pair's yeses and willings are few, but an old pair's needn't be" {
     list.questionnaire = Frozen.of(Questionnaire { ..house_rules(), yeses, willings })
   })
 
-  expect broken_from(db, "fay", it => it.pairs.put("new", pair_of("cy", "di"))).contains("are few")
+  expect broken_from(db, "fay", it => it.pairs.put("new", pair_of("cy", "di")))
+    .contains("can take a pair")
   withdrawn = Pair { ..pair_of("ann", "bo"), is_withdrawn: true }
   expect broken_from(db, "fay", it => it.pairs.put("pair", withdrawn)) == ""
 }
@@ -142,8 +144,17 @@ test "a new pair's list has no title twice, but an old pair's may" {
   doubled.ideas[8].title = " CAT"
   db.lists.put("house", IdeaList { facilitator_id: "fay", questionnaire: Frozen.of(doubled) })
   expect broken_from(db, "fay", it => it.pairs.put("new", pair_of("cy", "di")))
-    .contains("titles differ")
+    .contains("can take a pair")
   expect broken_from(db, "ann", it => put_form(edit it, "ann", "y--------")) == ""
+}
+
+test "a new pair's list has room for all that they may add" {
+  var db = sample_state([])
+  ideas = List.filled_by(91, id => Idea { id, title: "Idea {id}" })
+  questionnaire = Frozen.of(Questionnaire { title: "Long", ideas, additions: 5 })
+  db.lists.put("house", IdeaList { facilitator_id: "fay", questionnaire })
+  expect broken_from(db, "fay", it => it.pairs.put("new", pair_of("cy", "di")))
+    .contains("can take a pair")
 }
 
 test "a pair keeps its list and its people" {

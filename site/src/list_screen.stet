@@ -44,6 +44,9 @@ view ListScreen(id: Text) at "/lists/{id}" in Shell {
       <h1>{@questionnaire.title}</h1>
       <p>
         "{@questionnaire.ideas.size.with_noun("idea", "ideas")}, with {@questionnaire.allowance()} each"
+        if @questionnaire.additions > 0 {
+          ". Each person may add {@questionnaire.additions.with_noun("idea", "ideas")}."
+        }
       </p>
     </hgroup>
     if @invited.is_empty() {
