@@ -32,7 +32,8 @@ pub data Questionnaire {
 
 pub fn Questionnaire.takes_pairs(self) -> Bool {
   // The store's rules and inviting both call this, so only this claim would notice a slip.
-  claim result == (@is_long_enough() and @ideas.size + 2 * @additions <= 100 and have_own_titles(@ideas))
+  claim result
+    == (@is_long_enough() and @ideas.size + 2 * @additions <= 100 and have_own_titles(@ideas))
 
   @is_long_enough() and @ideas.size <= @ideas_allowed() and @doubled_title() is none
 }
@@ -43,7 +44,9 @@ pub fn Questionnaire.obstacles(self) -> List<Text> {
   if not @is_long_enough() { found.push(@why_too_short()) }
   if @ideas.size > @ideas_allowed() { found.push(@why_too_long()) }
   if @doubled_title() is some(title) {
-    found.push("This list has “{unicode.trim(title)}” more than once. Give each idea its own title.")
+    found.push(
+      "This list has “{unicode.trim(title)}” more than once. Give each idea its own title."
+    )
   }
 
   found
@@ -51,7 +54,9 @@ pub fn Questionnaire.obstacles(self) -> List<Text> {
 
 pub spec fn have_own_titles(ideas: [Idea]) -> Bool {
   every j in 0..ideas.size {
-    every i in 0..j { unicode.name_key(ideas[i].title) != unicode.name_key(ideas[j].title) }
+    every i in 0..j {
+      unicode.name_key(ideas[i].title) != unicode.name_key(ideas[j].title)
+    }
   }
 }
 

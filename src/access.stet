@@ -3,6 +3,7 @@
 import calls
 import server/backend { User }
 import server/private_rows
+import ../share/ideas { Ideas, Questionnaire }
 import ../share/marks { Mark }
 import ./matching { Matches }
 import ./roles { Role }
@@ -94,19 +95,53 @@ fn list_of(db: State, pair: Pair) -> IdeaList {
 pub fn Place.seat(self) -> Seat { @pair.seat_of(@person_id) }
 pub fn Place.partner(self) -> Seat { @pair.partner_of(@person_id) }
 
-// The lists on which the user has sealed a form with this partner, even in a withdrawn pair.
-pub fn lists_sealed_with_partner(db: State, place: Place) -> List<IdeaList> {
+// What the user is asked. Until the forms open, it has no ideas.
+pub fn questionnaire(db: State, place: Place) -> Frozen<Questionnaire> {
+  questionnaire_of(db, place.pair_id, place.list)
+}
+
+pub fn is_open(db: State, place: Place) -> Bool {
+  place.list.questionnaire.additions == 0 or db.sheets.rows().has(place.pair_id)
+}
+
+fn questionnaire_of(db: State, pair_id: Str, list: IdeaList) -> Frozen<Questionnaire> {
+  if list.questionnaire.additions == 0 { return list.questionnaire }
+  stored = db.sheets.rows().get(pair_id)
+    else return Frozen.of(Questionnaire { ..list.questionnaire, ideas: [] })
+
+  sheet = stored.read(private_rows.read_as(pair_id)) else panic("a sheet's owner is its pair")
+  sheet.questionnaire
+}
+
+pub fn own_hand_in(db: State, place: Place) -> Ideas? {
+  hand_in_of(db, place.pair_id, place.person_id)
+}
+
+// This is the only way to someone else's ideas before the forms open.
+pub fn partners_hand_in(db: State, place: Place) -> Ideas? {
+  hand_in_of(db, place.pair_id, place.partner().person_id)
+}
+
+fn hand_in_of(db: State, pair_id: Str, person_id: Str) -> Ideas? {
+  stored = try db.hand_ins.rows().get((pair_id, person_id))
+  stored.read(private_rows.read_as(person_id))?.ideas
+}
+
+// What the user was asked on each form that they've sealed with this partner, even in a withdrawn
+// pair.
+pub fn sealed_with_partner(db: State, place: Place) -> List<Frozen<Questionnaire>> {
   spec me = place.person_id
   spec partner = place.partner().person_id
-  claim every list in result {
+  claim every asked in result {
     any id: Text {
-      brief.has_sealed_with(db, id, me, partner) and identical(brief.list(db, id), some(list))
+      brief.has_sealed_with(db, id, me, partner)
+        and identical(brief.questionnaire(db, id), some(asked))
     }
   }
 
   claim every id: Text {
     if brief.has_sealed_with(db, id, me, partner) {
-      any list in result { identical(brief.list(db, id), some(list)) }
+      any asked in result { identical(brief.questionnaire(db, id), some(asked)) }
     }
   }
 
@@ -114,7 +149,7 @@ pub fn lists_sealed_with_partner(db: State, place: Place) -> List<IdeaList> {
   db.pairs
     .all_with_key(it => it.sealed_with, people)
     .to_list()
-    .map(((_, pair)) => list_of(db, pair))
+    .map(((id, pair)) => questionnaire_of(db, id, list_of(db, pair)))
 }
 
 pub fn own_marks(db: State, place: Place) -> List<Mark?> { marks_of(db, place, place.person_id) }
@@ -134,7 +169,7 @@ fn marks_of(db: State, place: Place, person_id: Str) -> List<Mark?> {
     return form.marks
   }
 
-  List.filled(place.list.questionnaire.ideas.size, none)
+  List.filled(questionnaire(db, place).ideas.size, none)
 }
 
 pub fn plan(db: State, place: Place) -> Plan {

@@ -9,6 +9,7 @@ import ./account { joined, signed_in }
 import ./main { play }
 import ./people { invited }
 import ./forms
+import ./hand_ins { fays_six, hand, open_list }
 import ./pairs
 import ./results
 
@@ -53,6 +54,11 @@ fn set_up_users(name: Str) -> Customer {
   begun_id = host.send(inviting(list_id, name, "new-{name}"))
   user.send(Server.forms.mark(begun_id, 0, :yes))
   host.send(pairs.withdrawing(host, list_id, host.send(inviting(list_id, name, "gone-{name}"))))
+
+  open_id = host.send(Server.lists.create(open_list(fays_six)))
+  hand(user, host.send(inviting(open_id, name, "new-{name}")), ["A sauna for {name}"])
+  merged_id = host.send(inviting(open_id, name, "mate-{name}"))
+  for person in [copy user, copy mate] { hand(person, merged_id, ["Bees for {name}"]) }
 
   // The host answers a list too, which has to be another facilitator's.
   cohost = facilitator("cohost-{name}")

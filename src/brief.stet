@@ -3,7 +3,7 @@
 import unicode
 import server/backend { User }
 import server/private_rows { Private }
-import ../share/ideas { Detail, Idea, Questionnaire }
+import ../share/ideas { Detail, Idea, Ideas, Questionnaire }
 import ../share/marks { Mark }
 import ./roles { Role }
 import ./state { Form, IdeaList, Pair, Seat, State }
@@ -43,9 +43,23 @@ pub spec fn partner(db: State, id: Str, person_id: Str) -> Seat? {
   if pair.first.person_id != person_id { pair.first } else { pair.second }
 }
 
-pub spec fn questionnaire(db: State, id: Str) -> Questionnaire? {
-  pair = try db.pairs.row(id)
-  db.lists.row(pair.list_id)?.questionnaire
+pub spec fn list(db: State, id: Str) -> IdeaList? { db.lists.row((try db.pairs.row(id)).list_id) }
+
+pub spec fn are_forms_open(db: State, id: Str) -> Bool {
+  list(db, id)?.questionnaire.additions == 0 or db.sheets.rows().row(id) is not none
+}
+
+// What both of the pair are asked, which has no ideas until the forms open.
+pub spec fn questionnaire(db: State, id: Str) -> Frozen<Questionnaire>? {
+  written = (try list(db, id)).questionnaire
+  if written.additions == 0 { return written }
+  stored = db.sheets.rows().row(id) else return Frozen.of(Questionnaire { ..written, ideas: [] })
+  stored.read(private_rows.read_as(id))?.questionnaire
+}
+
+pub spec fn handed_in(db: State, id: Str, person_id: Str) -> Ideas? {
+  stored = try db.hand_ins.rows().row((id, person_id))
+  stored.read(private_rows.read_as(person_id))?.ideas
 }
 
 pub spec fn idea_at(db: State, id: Str, position: Int) -> Idea? {
@@ -99,16 +113,14 @@ pub spec fn next_step(db: State, id: Str, position: Int) -> Detail {
 pub spec fn was_asked_before(db: State, id: Str, person_id: Str, title: Str) -> Bool {
   partner(db, id, person_id) is some(seat) and any earlier_id: Text {
     has_sealed_with(db, earlier_id, person_id, seat.person_id)
-      and list(db, earlier_id) is some(earlier)
-      and asks(earlier.questionnaire, title)
+      and questionnaire(db, earlier_id) is some(earlier)
+      and asks(earlier, title)
   }
 }
 
 pub spec fn has_sealed_with(db: State, id: Str, person_id: Str, partner_id: Str) -> Bool {
   has_sealed(db, id, person_id) and partner(db, id, person_id)?.person_id == partner_id
 }
-
-pub spec fn list(db: State, id: Str) -> IdeaList? { db.lists.row((try db.pairs.row(id)).list_id) }
 
 pub spec fn asks(earlier: Questionnaire, title: Str) -> Bool {
   any idea in earlier.ideas { unicode.name_key(idea.title) == unicode.name_key(title) }

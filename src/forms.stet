@@ -1,8 +1,9 @@
-// A person's own form. Nothing here reads their partner's marks, so no reply can give those away.
+// A person's own form. Nothing here reads their partner's marks or hand-in, so no reply can give
+// those away.
 import calls { Seen }
 import server/backend { Tx, User }
 import server/private_rows { Private }
-import ../share/ideas { Questionnaire }
+import ../share/ideas { Ideas, Questionnaire }
 import ../share/marks { Mark, is_complete, is_within_limits, overspent_message, spent }
 import ./access { Place }
 import ./account
@@ -12,7 +13,7 @@ import ./pairs { Participant }
 import ./repeats
 import ./state { Form, Pair, Seat, State }
 
-pub type Stage = to_answer | waiting | revealed
+pub type Stage = to_hand_in | handed_in | to_answer | waiting | revealed
 
 pub data FormSummary {
   key id: Text,
@@ -23,12 +24,12 @@ pub data FormSummary {
   idea_count: Int,
 }
 
-// Those that are still to be answered come first.
+// Those on which it's the user's turn come first.
 export query mine(user: User, db: State) -> List<FormSummary> {
   claim succeeds and every shown in result { brief.is_invited(db, shown.id, user.id) }
 
   var summaries = access.places(db, user).map(place => summary(db, place))
-  summaries.sort_by(it => it.stage is not :to_answer)
+  summaries.sort_by(it => it.stage is not :to_hand_in | :to_answer)
   summaries
 }
 
@@ -38,24 +39,34 @@ fn summary(db: State, place: Place) -> FormSummary {
     id: place.pair_id,
     title: place.list.questionnaire.title,
     partner: Participant(place.partner()),
-    stage: stage(place.seat().is_sealed, place.partner().is_sealed),
+    stage: stage(
+      access.is_open(db, place),
+      access.own_hand_in(db, place) is not none,
+      place.seat().is_sealed,
+      place.partner().is_sealed,
+    ),
     marked_count: marks.count(chosen => chosen is not none),
     idea_count: marks.size,
   }
 }
 
-table stage(is_sealed: Bool, is_partner_sealed: Bool) -> Stage {
-  false | _     => :to_answer
-  true  | false => :waiting
-  true  | true  => :revealed
+table stage(is_open: Bool, has_hand_in: Bool, is_sealed: Bool, is_partner_sealed: Bool) -> Stage {
+  false | false | _     | _     => :to_hand_in
+  false | true  | _     | _     => :handed_in
+  true  | _     | false | _     => :to_answer
+  true  | _     | true  | false => :waiting
+  true  | _     | true  | true  => :revealed
 }
 
+// Until it's open, a form has no ideas, and so no marks or repeats.
 pub data OwnForm {
   questionnaire: Questionnaire,
   facilitator: Text,
   partner: Participant,
   marks: List<Mark?>,
   repeats: List<Bool>,  // Like the marks, these are in the ideas' order.
+  is_open: Bool,
+  handed_in: Ideas?,  // These are only kept while the user waits for it to open.
   is_sealed: Bool,
 }
 
@@ -70,7 +81,14 @@ export query one(user: User, db: State, id: Text) -> OwnForm {
   }
 
   claim if succeeds {
-    result.questionnaire == brief.questionnaire(db, id)
+    result.is_open == brief.are_forms_open(db, id)
+      and result.handed_in == brief.handed_in(db, id, user.id)
+      and (result.is_open or result.questionnaire.ideas.is_empty())
+  }
+
+  claim if succeeds {
+    brief.questionnaire(db, id) is some(asked)
+      and result.questionnaire == asked
       and (result.marks.size == result.questionnaire.ideas.size
         or db.forms.rows().row((id, user.id)) is not none)
       and result.is_sealed == brief.has_sealed(db, id, user.id)
@@ -89,11 +107,13 @@ export query one(user: User, db: State, id: Text) -> OwnForm {
 
   place = access.place(db, user, id)
   OwnForm {
-    questionnaire: place.list.questionnaire,
+    questionnaire: access.questionnaire(db, place),
     facilitator: account.name_of(db, place.list.facilitator_id),
     partner: Participant(place.partner()),
     marks: access.own_marks(db, place),
     repeats: repeats.on_form(db, place),
+    is_open: access.is_open(db, place),
+    handed_in: access.own_hand_in(db, place),
     is_sealed: place.seat().is_sealed,
   }
 }
@@ -101,7 +121,8 @@ export query one(user: User, db: State, id: Text) -> OwnForm {
 export mutation mark(user: User, edit db: State, id: Text, position: Size, mark: Mark) {
   claim if one(user, old db, id) returns form {
     succeeds
-      == (not form.is_sealed
+      == (form.is_open
+        and not form.is_sealed
         and position < form.marks.size
         and is_within_limits(form.marks.with_item_at(position, mark), form.questionnaire))
   }
@@ -113,7 +134,7 @@ export mutation mark(user: User, edit db: State, id: Text, position: Size, mark:
     }
   }
 
-  place = unsealed_place(db, user, id)
+  place = markable_place(db, user, id)
   var marks = access.own_marks(db, place)
   if position >= marks.size { fail calls.invalid("That idea isn't on this list.") }
 
@@ -122,14 +143,17 @@ export mutation mark(user: User, edit db: State, id: Text, position: Size, mark:
 }
 
 export mutation mark_rest_no(user: User, edit db: State, id: Text) {
-  claim if succeeds { only_form_changed(old db, db, id, user) }
+  claim if succeeds {
+    brief.are_forms_open(old db, id) and only_form_changed(old db, db, id, user)
+  }
+
   claim if succeeds and one(user, old db, id) returns form {
     brief.saved_marks(db, id, user.id).size == form.marks.size and every i in 0..form.marks.size {
       brief.mark_at(db, id, user.id, i) == (form.marks[i] else :no)
     }
   }
 
-  place = unsealed_place(db, user, id)
+  place = markable_place(db, user, id)
   marks = access.own_marks(db, place).map(chosen => some(chosen else :no))
   save(edit db, user, place, marks)
 }
@@ -147,7 +171,8 @@ export mutation seal(
 ) {
   claim if one(user, old db, id) returns form {
     succeeds
-      == (not form.is_sealed
+      == (form.is_open
+        and not form.is_sealed
         and not form.marks.has(none)
         and is_within_limits(form.marks, form.questionnaire)
         and seen.check_unchanged(form.marks) succeeds
@@ -168,7 +193,7 @@ export mutation seal(
     notices.add.calls.size == if brief.have_both_sealed(db, id) { 2 } else { 0 }
   }
 
-  place = unsealed_place(db, user, id)
+  place = markable_place(db, user, id)
   marks = access.own_marks(db, place)
   seen.check_unchanged(
     marks,
@@ -216,7 +241,7 @@ spec fn only_seals_changed(before: State, after: State, id: Str, user: User) -> 
 }
 
 fn save(edit db: State, user: User, place: Place, take marks: List<Mark?>) {
-  questionnaire = place.list.questionnaire
+  questionnaire = access.questionnaire(db, place)
   if not is_within_limits(marks, questionnaire) {
     overspent: Mark = if spent(marks, :yes) > questionnaire.yeses { :yes } else { :willing }
     fail calls.invalid(overspent_message(overspent))
@@ -225,8 +250,12 @@ fn save(edit db: State, user: User, place: Place, take marks: List<Mark?>) {
   db.forms.put((place.pair_id, user.id), Private(user.id, Form { marks }))
 }
 
-fn unsealed_place(db: State, user: User, id: Str) -> Place {
+fn markable_place(db: State, user: User, id: Str) -> Place {
   place = access.place(db, user, id)
+  if not access.is_open(db, place) {
+    fail calls.forbidden("Your form opens once you've both handed in.")
+  }
+
   if place.seat().is_sealed {
     fail calls.forbidden("You've sealed this form, so it can't be changed.")
   }

@@ -15,6 +15,7 @@ import server/private_rows
 import server/saved_state
 import ./access
 import ./forms
+import ./hand_ins
 import ./invitations
 import ./mutation_secrecy  // so that a release proves it
 import ./notices
@@ -23,20 +24,41 @@ import ./people
 import ./results
 import ./routes
 import ./secrecy  // so that a release proves it
-import ./secret_tables { Forms, Plans }
+import ./secret_tables { Forms, HandIns, Plans, Sheets }
 import ./state { database }
 
-// Only these can get a saved form or plan, even to compare it with a guess or to see if it's there.
+// Only these can get a private row, even to compare it with a guess or to see if it's there.
 claim never uses Forms.rows except [access.own_marks, access.shared_ideas, state.State.rules]
 claim never uses Plans.rows except [access.plan, state.State.rules]
+
+claim never uses HandIns.rows except [
+  access.own_hand_in,
+  access.partners_hand_in,
+  state.State.rules,
+]
+
+claim never uses Sheets.rows except [
+  access.is_open,
+  access.questionnaire,
+  access.sealed_with_partner,
+  state.State.rules,
+]
 
 // Only these can change one, even in a copy of the table that's made to compare with it.
 claim never uses Forms.put except [forms.mark, forms.mark_rest_no, forms.seal]
 claim never uses Forms.remove except [pairs.withdraw]
 claim never uses Plans.put except [results.set_next_step]
+claim never uses HandIns.put except [hand_ins.hand_in]
+claim never uses HandIns.remove except [hand_ins.hand_in, pairs.withdraw]
+claim never uses Sheets.put except [hand_ins.hand_in]
+claim never uses Sheets.remove except [pairs.withdraw]
 
-// Only these can look inside a saved form or plan.
+// Only these can look inside one.
 claim never uses private_rows.read_as except [
+  access.own_hand_in,
+  access.partners_hand_in,
+  access.questionnaire,
+  access.sealed_with_partner,
   access.own_marks,
   access.shared_ideas,
   access.plan,
@@ -57,6 +79,30 @@ claim never uses access.own_marks except [
   forms.mark,
   forms.mark_rest_no,
   forms.seal,
+]
+
+// Only these can ask for added ideas, or whether someone has handed in.
+claim never uses access.partners_hand_in except [hand_ins.hand_in]
+claim never uses access.own_hand_in except [forms.mine, forms.one, hand_ins.hand_in]
+claim never uses access.sealed_with_partner except [forms.one, forms.seal]
+
+claim never uses access.is_open except [
+  forms.mine,
+  forms.one,
+  forms.mark,
+  forms.mark_rest_no,
+  forms.seal,
+  hand_ins.hand_in,
+]
+
+claim never uses access.questionnaire except [
+  forms.mine,
+  forms.one,
+  forms.mark,
+  forms.mark_rest_no,
+  forms.seal,
+  results.one,
+  results.set_next_step,
 ]
 
 // Mail from any other call, such as marking, could tell that someone has begun.

@@ -138,7 +138,16 @@ fn outcome<T, E>(edit world: World, call: fn(edit State, edit Tx) -> T fails E) 
 
 spec fn differ_only_in(one: State, other: State, swap: Swap) -> Bool {
   // A new table won't compile until it's listed here, so that nobody forgets to compare it.
-  State { names: _, lists: _, pairs: _, forms: _, plans: _, link_times: _ } = one
+  State {
+    names: _,
+    lists: _,
+    pairs: _,
+    forms: _,
+    plans: _,
+    hand_ins: _,
+    sheets: _,
+    link_times: _,
+  } = one
 
   forms_agree = every key: (Text, Text) {
     identical(one.forms.rows().row(key), other.forms.rows().row(key))

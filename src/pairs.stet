@@ -71,6 +71,9 @@ export mutation withdraw(user: User, edit db: State, seen: Seen<Progress>) {
   } else {
     db.forms.remove((id, pair.first.person_id))
     db.forms.remove((id, pair.second.person_id))
+    db.hand_ins.remove((id, pair.first.person_id))
+    db.hand_ins.remove((id, pair.second.person_id))
+    db.sheets.remove(id)
     db.pairs.remove(id)
   }
 }

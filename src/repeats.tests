@@ -5,6 +5,7 @@ import server/scenarios { TestClient, wait }
 import ../share/ideas { Questionnaire }
 import ./account { joined, signed_in }
 import ./forms { fill, finish, sealing }
+import ./hand_ins { form_of, hand, opened_flat }
 import ./invitations { House, house, inviting }
 import ./lists { facilitator }
 import ./main { play, play_on_old_data }
@@ -93,11 +94,33 @@ test "a repeat is found on any facilitator's list, whatever its case and spaces"
   })
 }
 
+test "an added idea can be a repeat, and once sealed it makes later ones repeats" with scenarios {
+  play(() => {
+    (House { ann, bo, id, .. }, gus) = (opened_flat(), facilitator("Gus"))
+    finish(ann, id, "wynnnnwny")
+    finish(bo, id, "yynnnnwnw")
+    list = Questionnaire { ..list_of(["Sauna", "Boat", "bees"]), additions: 1 }
+    later = gus.send(inviting(gus.send(Server.lists.create(list)), "Ann", "Bo"))
+    hand(bo, later, ["LODGER"])
+    for person in [copy ann, copy bo] {
+      expect person.send(Server.forms.one(later)).repeats.is_empty()
+    }
+
+    hand(ann, later, [])
+    for person in [ann, copy bo] {
+      expect form_of(person, later) == ["bees", "Boat", "LODGER", "Sauna"]
+      expect repeated(person, later) == ["bees", "LODGER"]
+    }
+
+    plain = gus.send(Server.lists.create(list_of(["Allotment", "Yurt", "Sauna"])))
+    expect repeated(bo, gus.send(inviting(plain, "Ann", "Bo"))) == ["Allotment"]
+  })
+}
+
 test "case and spaces are ignored in any script, but accents and inner spaces aren't" {
   earlier = list_of(["Été à Paris", "Кошка", "Café", "A cat"])
   later = list_of(["éTÉ À paris\u{a0}", "\u{3000}КОШКА", "Cafe\u{301}", "Cafe", "A  cat"])
-  lists = [IdeaList { facilitator_id: "fay", questionnaire: Frozen.of(earlier) }]
-  expect found_on(lists, later.ideas) == [true, true, true, false, false]
+  expect found_on([Frozen.of(earlier)], later.ideas) == [true, true, true, false, false]
 }
 
 test "a form that was sealed under an earlier build counts" with scenarios {

@@ -3,19 +3,15 @@ import calls { Edit }
 import server/backend { User }
 import server/private_rows { Private }
 import ../share/ideas { Detail, Idea }
-import ./access { Place }
+import ./access
 import ./brief
 import ./state { Plan, State }
 
 pub data SharedIdea { key position: Size, idea: Idea, next_step: Detail }
 pub data Results { double_yeses: List<SharedIdea>, yes_and_willing: List<SharedIdea> }
 
-fn SharedIdea.new(place: Place, plan: Plan, position: Size) -> SharedIdea {
-  SharedIdea {
-    position,
-    idea: place.list.questionnaire.ideas[position],
-    next_step: plan.next_steps.get(position) else "",
-  }
+fn SharedIdea.new(ideas: [Idea], plan: Plan, position: Size) -> SharedIdea {
+  SharedIdea { position, idea: ideas[position], next_step: plan.next_steps.get(position) else "" }
 }
 
 // Gives none until both have sealed. Here and below, `id` is the pair's.
@@ -36,10 +32,15 @@ export query one(user: User, db: State, id: Text) -> Results? {
 
   place = access.place(db, user, id)
   shared = try access.shared_ideas(db, place)
+  questionnaire = access.questionnaire(db, place)
   plan = access.plan(db, place)
   Results {
-    double_yeses: shared.double_yeses.map(position => SharedIdea(place, plan, position)),
-    yes_and_willing: shared.yes_and_willing.map(position => SharedIdea(place, plan, position)),
+    double_yeses: shared.double_yeses.map(
+      position => SharedIdea(questionnaire.ideas, plan, position)
+    ),
+    yes_and_willing: shared.yes_and_willing.map(
+      position => SharedIdea(questionnaire.ideas, plan, position)
+    ),
   }
 }
 

@@ -8,7 +8,7 @@ import ./main { play, play_on_old_data, play_on_two_cats }
 import ./pairs { withdrawing }
 import ./lists
 
-fn titles(found: Results?) -> (List<Text>, List<Text>)? {
+pub fn titles(found: Results?) -> (List<Text>, List<Text>)? {
   shown = try found
   (
     shown.double_yeses.map(it => Text(it.idea.title)),

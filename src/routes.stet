@@ -4,6 +4,7 @@ import server/http
 import ./account
 import ./account_mail
 import ./forms
+import ./hand_ins
 import ./invitations
 import ./lists
 import ./notices
@@ -25,6 +26,7 @@ pub fn config() -> http.Config {
 pub fn add(edit router: backend.Router) {
   account.add_routes(edit router)
   forms.add_routes(edit router)
+  hand_ins.add_routes(edit router)
   invitations.add_routes(edit router)
   lists.add_routes(edit router)
   pairs.add_routes(edit router)

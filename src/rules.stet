@@ -1,7 +1,7 @@
 // What each rule in `State.rules` means. Each function says whether a change keeps one of them.
 import server/private_rows { Private }
 import server/saved_state { Tx }
-import ../share/ideas { Detail }
+import ../share/ideas { Detail, Questionnaire }
 import ../share/marks { Mark, is_complete, is_within_limits }
 import ./roles { Role }
 import ./state { Pair, Plan, Seat, State }
@@ -90,6 +90,51 @@ fn is_by_its_facilitator(db: State, tx: Tx, pair: Pair) -> Bool {
   is_by_facilitator(tx) and db.lists.get(pair.list_id)?.facilitator_id == tx.user_id
 }
 
+// ## Added ideas
+
+pub fn hand_ins_are_own(before: State, after: State, tx: Tx) -> Bool {
+  after.hand_ins.rows().all_changes(before.hand_ins.rows(), ((pair_id, person_id), _, new_row) => {
+    // A hand-in is only erased along with its pair, or as the forms open.
+    pair = after.pairs.get(pair_id) else return new_row is none
+    if after.sheets.rows().has(pair_id) { return new_row is none }
+    person_id == tx.user_id
+      and (pair.first.person_id == person_id or pair.second.person_id == person_id)
+      and not pair.is_withdrawn
+      and after.lists.get(pair.list_id) is some(list)
+      and list.questionnaire.additions > 0
+      and new_row is some(stored)
+      and stored.read(private_rows.read_as(person_id)) is some(hand_in)
+      and hand_in.ideas.size <= list.questionnaire.additions
+  })
+}
+
+pub fn forms_open_at_the_second_hand_in(before: State, after: State, tx: Tx) -> Bool {
+  after.sheets.rows().all_changes(before.sheets.rows(), (pair_id, old_sheet, new_sheet) => {
+    (none, some(stored)) = (old_sheet, new_sheet) else return true
+    pair = after.pairs.get(pair_id) else return false
+    (first, second) = (pair.first.person_id, pair.second.person_id)
+    (first == tx.user_id or second == tx.user_id)
+      and not pair.is_withdrawn
+      and before.hand_ins.rows().has((pair_id, if first == tx.user_id { second } else { first }))
+      and not has_hand_in(after, pair_id, pair)
+      and after.lists.get(pair.list_id) is some(list)
+      and stored.read(private_rows.read_as(pair_id)) is some(sheet)
+      and sheet.questionnaire.yeses == list.questionnaire.yeses
+      and sheet.questionnaire.willings == list.questionnaire.willings
+  })
+}
+
+fn has_hand_in(db: State, pair_id: Str, pair: Pair) -> Bool {
+  db.hand_ins.rows().has((pair_id, pair.first.person_id))
+    or db.hand_ins.rows().has((pair_id, pair.second.person_id))
+}
+
+pub fn sheets_are_fixed(before: State, after: State) -> Bool {
+  after.sheets.rows().all_changes(before.sheets.rows(), (pair_id, old_sheet, new_sheet) => {
+    old_sheet is none or (new_sheet is none and not after.pairs.has(pair_id))
+  })
+}
+
 // ## Forms
 
 pub fn forms_are_own(before: State, after: State, tx: Tx) -> Bool {
@@ -106,11 +151,18 @@ pub fn forms_are_own(before: State, after: State, tx: Tx) -> Bool {
 pub fn forms_are_within_limits(before: State, after: State) -> Bool {
   after.forms.rows().all_changes(before.forms.rows(), ((pair_id, _), _, new_form) => {
     stored = new_form else return true
-    after.pairs.get(pair_id) is some(pair)
-      and after.lists.get(pair.list_id) is some(list)
+    open_questionnaire(after, pair_id) is some(questionnaire)
       and stored.read(private_rows.read_as(stored.owner)) is some(form)
-      and is_within_limits(form.marks, list.questionnaire)
+      and is_within_limits(form.marks, questionnaire)
   })
+}
+
+// This doesn't ask access.stet, or a slip there would change the rule along with the code.
+fn open_questionnaire(db: State, pair_id: Str) -> Frozen<Questionnaire>? {
+  list = try db.lists.get((try db.pairs.get(pair_id)).list_id)
+  if list.questionnaire.additions == 0 { return list.questionnaire }
+  stored = try db.sheets.rows().get(pair_id)
+  stored.read(private_rows.read_as(pair_id))?.questionnaire
 }
 
 pub fn forms_go_with_their_pair(before: State, after: State) -> Bool {
@@ -118,6 +170,8 @@ pub fn forms_go_with_their_pair(before: State, after: State) -> Bool {
     (some(pair), none) = (old_pair, new_pair) else return true
     not after.forms.rows().has((id, pair.first.person_id))
       and not after.forms.rows().has((id, pair.second.person_id))
+      and not has_hand_in(after, id, pair)
+      and not after.sheets.rows().has(id)
   })
 }
 

@@ -3,12 +3,12 @@
 import server/members
 import server/saved_state
 import server/store
-import ../share/ideas { Detail, Questionnaire }
+import ../share/ideas { Detail, Ideas, Questionnaire }
 import ../share/marks { Mark }
 import ./brief
 import ./roles { Role }
 import ./rules
-import ./secret_tables { Forms, Plans }
+import ./secret_tables { Forms, HandIns, Plans, Sheets }
 
 // A form shows the message that follows each `where`.
 pub type UserName = Text
@@ -93,6 +93,13 @@ pub PairIndexes is store.Indexes<Text, Pair> {
   }
 }
 
+// What the first of a pair has handed in, which may be no ideas at all.
+pub data HandIn { ideas: Ideas }
+
+// What a pair marks once both have handed in: their list, with their ideas among its own. It takes
+// the place of the hand-in, so no row says who wrote what.
+pub data Sheet { questionnaire: Frozen<Questionnaire> }
+
 pub data Form { marks: List<Mark?> }
 
 // What a pair means to do about the ideas that they share, by each one's position.
@@ -104,6 +111,8 @@ pub type State {
   pub pairs: store.Table<Text, Pair, store.InMemory, PairIndexes> = store.Table(),
   pub forms: Forms = Forms(),
   pub plans: Plans = Plans(),
+  pub hand_ins: HandIns = HandIns(),
+  pub sheets: Sheets = Sheets(),
 
   // When each account that has no password yet was last given a fresh link, by its id.
   pub link_times: store.Table<Text, Moment> = store.Table(),
@@ -112,6 +121,8 @@ pub type State {
 pub State is store.Tables {
   forms as store.flat
   plans as store.flat
+  hand_ins as store.flat
+  sheets as store.flat
 }
 
 pub const database = saved_state.Database<State>.new()
@@ -135,7 +146,16 @@ pub State is saved_state.Stored {
   // nothing is saved. One with a `proved require` is also proved for every mutation.
   fn rules(before: State, after: State, edit tx: saved_state.Tx) {
     // A new table won't compile until it's listed here, so that nobody forgets its rules.
-    State { names: _, lists: _, pairs: _, forms: _, plans: _, link_times: _ } = after
+    State {
+      names: _,
+      lists: _,
+      pairs: _,
+      forms: _,
+      plans: _,
+      hand_ins: _,
+      sheets: _,
+      link_times: _,
+    } = after
 
     own_names = rules.names_are_own(before, after, tx)
     kept_own_names = tx.keeps_rule("only a facilitator can set someone else's name", own_names)
@@ -166,12 +186,29 @@ pub State is saved_state.Stored {
       tx.keeps_rule("a pair keeps its list, its people, and their names and addresses", same_people)
     proved require kept_same_people
 
+    own_hand_ins = rules.hand_ins_are_own(before, after, tx)
+    kept_own_hand_ins = tx.keeps_rule(
+      "only you hand in your ideas, within the limit and before the forms open",
+      own_hand_ins,
+    )
+    proved require kept_own_hand_ins
+
+    fair_sheets = rules.forms_open_at_the_second_hand_in(before, after, tx)
+    kept_fair_sheets =
+      tx.keeps_rule("the second hand-in opens the forms, with the list's limits", fair_sheets)
+    proved require kept_fair_sheets
+
+    fixed_sheets = rules.sheets_are_fixed(before, after)
+    kept_fixed_sheets = tx.keeps_rule("an open form's ideas never change", fixed_sheets)
+    proved require kept_fixed_sheets
+
     own_forms = rules.forms_are_own(before, after, tx)
     kept_own_forms = tx.keeps_rule("only you can mark your form", own_forms)
     proved require kept_own_forms
 
     limits = rules.forms_are_within_limits(before, after)
-    kept_limits = tx.keeps_rule("nobody spends more yeses or willings than they have", limits)
+    kept_limits =
+      tx.keeps_rule("nobody spends more yeses or willings than their open form gives", limits)
     proved require kept_limits
 
     own_seals = rules.seals_are_own(before, after, tx)
@@ -204,7 +241,7 @@ pub State is saved_state.Stored {
     proved require kept_shared_steps
 
     erased = rules.forms_go_with_their_pair(before, after)
-    kept_erased = tx.keeps_rule("a pair's marks are erased with it", erased)
+    kept_erased = tx.keeps_rule("a pair's marks and added ideas are erased with it", erased)
     proved require kept_erased
 
     tx.guard_rule(

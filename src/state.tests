@@ -311,3 +311,86 @@ test "a next step is on an idea that the pair shares" {
       == if position is 0 | 1 | 3 { "" } else { "a next step is on an idea that the pair shares" }
   }
 }
+
+// The pair's list lets each add two ideas. Those in `waiting` have handed in.
+fn gathering(waiting: [Str]) -> State {
+  var db = sample_state([])
+  questionnaire = Frozen.of(Questionnaire { ..house_rules(), additions: 2 })
+  db.lists.put("house", IdeaList { facilitator_id: "fay", questionnaire })
+  for person_id in waiting { put_hand_in(edit db, person_id, 1) }
+  db
+}
+
+fn put_hand_in(edit db: State, person_id: Str, count: Size) {
+  ideas = house_rules().ideas[..count]
+  db.hand_ins.put(("pair", person_id), Private(person_id, HandIn { ideas }))
+}
+
+// The sheet has six ideas, so that it can't be taken for the list.
+fn open(edit db: State, yeses: Int = 3, willings: Int = 2, owner: Str = "pair") {
+  questionnaire = Questionnaire { title: "Ours", ideas: house_rules().ideas[..6], yeses, willings }
+  db.sheets.put("pair", Private(owner, Sheet { questionnaire: Frozen.of(questionnaire) }))
+  for person_id in ["ann", "bo"] { db.hand_ins.remove(("pair", person_id)) }
+}
+
+fn opened() -> State {
+  var db = gathering([])
+  open(edit db)
+  db
+}
+
+test "only you hand in your ideas, within the limit and before the forms open" {
+  (rule, person) = ("only you hand in", each("ann", "bo"))
+  expect broken_from(gathering([person]), person, db => put_hand_in(edit db, person, 2)) == ""
+  expect broken_from(gathering([]), person, db => put_hand_in(edit db, person, 3)).contains(rule)
+  expect broken_from(gathering([]), "cy", db => put_hand_in(edit db, "cy", 1)).contains(rule)
+
+  other = each("fay", "admin", if person == "ann" { "bo" } else { "ann" })
+  expect broken_from(gathering([]), other, db => put_hand_in(edit db, person, 1)).contains(rule)
+  expect broken_from(gathering([person]), other, db => db.hand_ins.remove(("pair", person)))
+    .contains(rule)
+
+  readable = Private(other, HandIn { ideas: [] })
+  expect broken_from(gathering([]), person, db => db.hand_ins.put(("pair", person), readable))
+    .contains(rule)
+
+  var withdrawn = gathering([])
+  withdrawn.pairs.put("pair", Pair { ..pair_of("ann", "bo"), is_withdrawn: true })
+  for closed in [opened(), sample_state([]), withdrawn] {
+    expect broken_from(closed, person, db => put_hand_in(edit db, person, 0)).contains(rule)
+  }
+}
+
+test "the second hand-in opens the forms, with the list's limits" {
+  (rule, (early, late)) = ("second hand-in", each(("ann", "bo"), ("bo", "ann")))
+  waiting = gathering([early])
+  expect broken_from(waiting, late, db => open(edit db)) == ""
+  expect broken_from(waiting, each(early, "fay"), db => open(edit db)).contains(rule)
+  expect broken_from(gathering([]), late, db => open(edit db)).contains(rule)
+  expect broken_from(waiting, late, db => open(edit db, yeses: 4)).contains(rule)
+  expect broken_from(waiting, late, db => open(edit db, willings: 3)).contains(rule)
+  expect broken_from(waiting, late, db => open(edit db, owner: "fay")).contains(rule)
+  expect broken_from(waiting, late, db => {
+    open(edit db)
+    put_hand_in(edit db, early, 1)
+  }) != ""
+}
+
+test "an open form's ideas never change" {
+  (rule, person) = ("never change", each("ann", "bo", "fay"))
+  expect broken_from(opened(), person, db => open(edit db, yeses: 1)).contains(rule)
+  expect broken_from(opened(), person, db => db.sheets.remove("pair")).contains(rule)
+}
+
+test "marks are on the pair's own ideas, and there are none before the forms open" {
+  (rule, letters) = ("their open form", each("", "y--------"))
+  expect broken_from(opened(), "ann", db => put_form(edit db, "ann", "y-----")) == ""
+  expect broken_from(opened(), "ann", db => put_form(edit db, "ann", "y--------")).contains(rule)
+  expect broken_from(gathering(["ann"]), "ann", db => put_form(edit db, "ann", letters))
+    .contains(rule)
+}
+
+test "a pair's added ideas are erased with it" {
+  begun = each(gathering(["ann"]), gathering(["bo"]), opened())
+  expect broken_from(begun, "fay", db => db.pairs.remove("pair")).contains("erased with it")
+}

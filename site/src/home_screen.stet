@@ -41,6 +41,8 @@ view FormTile(summary: FormSummary) {
       if @partner.is_sealed and summary.stage is :to_answer { ", who has sealed" }
     </p>
     match summary.stage {
+      :to_hand_in => <span class="badge primary">"Your turn to add ideas"</span>
+      :handed_in => <span class="badge">"Handed in, and waiting"</span>
       :to_answer => <span class="badge primary">
         "Your turn: {summary.marked_count} of {summary.idea_count} marked"
       </span>

@@ -72,7 +72,12 @@ view ListFields(heading: Str, edit draft: Draft<Questionnaire>, on.cancel) {
       <small class="muted">
         "That's what each person has to spend. About a quarter of the ideas for each works well, and a pair can't be invited if either is over a third. The fewer there are, the less anyone can learn by fishing."
       </small>
-      <Field label="Ideas each person may add" type="number" value={edit @draft.additions} required/>
+      <Field
+        label="Ideas each person may add"
+        type="number"
+        value={edit @draft.additions}
+        required
+      />
       <small class="muted">
         "From 0 to 5. Theirs go unsigned among yours, in alphabetical order, and you never see them. They bring no extra yeses or willings."
       </small>

@@ -54,11 +54,7 @@ view ListScreen(id: Text) at "/lists/{id}" in Shell {
       <button class="ghost" on.click={delete()}><Icon name={icons.trash_2}/>"Delete"</button>
     }
     <button class="ghost" on.click={make_copy()}><Icon name={icons.files}/>"Make a copy"</button>
-    <button
-      class="primary"
-      disabled={not @obstacles.is_empty()}
-      on.click={@is_inviting = true}
-    >
+    <button class="primary" disabled={not @obstacles.is_empty()} on.click={@is_inviting = true}>
       <Icon name={icons.user_plus}/>"Invite a pair"
     </button>
   </header>

@@ -1,0 +1,240 @@
+import calls { ExportCall }
+import tasks
+import server/scenarios { TestClient, kill, start }
+import ./account { joined, signed_in }
+import ./forms { fill, finish, sealing }
+import ./invitations { House, house, inviting }
+import ./lists { facilitator }
+import ./main { play }
+import ./merging { ideas_of, lines_of }
+import ./pairs { withdrawing }
+import ./results { titles }
+
+pub const fays_six: [Str] = [
+  "Piano",
+  "Garden",
+  "Dinners",
+  "Cat|Fostered, for a month.",
+  "Parties",
+  "Cleaner",
+]
+
+pub fn open_list(lines: [Str]) -> Questionnaire {
+  Questionnaire {
+    title: "Our flat",
+    introduction: "Be bold.",
+    ideas: ideas_of(lines),
+    yeses: 2,
+    willings: 2,
+    additions: 2,
+  }
+}
+
+// Fay has invited Ann and Bo to a list to which each may add two ideas.
+pub fn flat(lines: [Str] = fays_six) -> House {
+  (fay, ann, bo) = (facilitator("Fay"), joined("Ann"), joined("Bo"))
+  list_id = fay.send(Server.lists.create(open_list(lines)))
+  id = fay.send(inviting(list_id, "Ann", "Bo"))
+  House { fay, ann, bo, list_id, id }
+}
+
+pub fn handing_in(id: Str, lines: [Str], was: [Str] = []) -> ExportCall<Ideas> {
+  Server.hand_ins.hand_in(id, Edit.of(ideas_of(was), ideas_of(lines)))
+}
+
+pub fn hand(person: TestClient, id: Str, lines: [Str], was: [Str] = []) {
+  _ = person.send(handing_in(id, lines, was: was))
+}
+
+pub fn form_of(person: TestClient, id: Str) -> List<Text> {
+  lines_of(person.send(Server.forms.one(id)).questionnaire.ideas)
+}
+
+const nine: List<Text> = [
+  "allotment",
+  "Bees",
+  "Cat|Fostered, for a month.",
+  "Cleaner",
+  "Dinners",
+  "Garden",
+  "Lodger",
+  "Parties",
+  "Piano",
+]
+
+// The forms have those nine ideas.
+pub fn opened_flat() -> House {
+  cast = flat()
+  hand(cast.ann, cast.id, ["Sauna"])
+  hand(cast.ann, cast.id, ["Lodger", "Bees"], was: ["Sauna"])
+  hand(cast.bo, cast.id, ["allotment", " cat "])
+  cast
+}
+
+// The replies to every query that a member may ask, and to their tries at marking and sealing.
+pub fn all_given(person: TestClient, id: Str) -> List<Text> {
+  [
+    person.post_call(Server.forms.mine()),
+    person.post_call(Server.forms.one(id)),
+    person.post_call(Server.results.one(id)),
+    person.post_call(Server.lists.mine()),
+    person.post_call(Server.forms.mark(id, 5, :no)),
+    person.post_call(Server.forms.mark(id, 6, :no)),
+    person.post_call(sealing(id, "------")),
+    person.post_call(Server.results.set_next_step(id, 0, Edit.of("", "Monday"))),
+  ].map(reply => "{reply.status()} {reply.body}")
+}
+
+test "until both have handed in, neither gets the list's ideas or their number" with scenarios {
+  play(() => {
+    House { fay, ann, bo, list_id, id } = flat()
+    longer = fay.send(Server.lists.create(open_list(["A", "B", "C", "D", "E", "F", "G"])))
+    other_id = fay.send(inviting(longer, "Ann", "Bo"))
+    if each(false, true) {
+      for pair_id in [id, other_id] { hand(ann, pair_id, ["Sauna"]) }
+    }
+
+    for person in [ann, bo] {
+      expect all_given(person, id) == all_given(person, other_id) and form_of(person, id).is_empty()
+      expect person.send(Server.forms.mine()).map(it => it.idea_count) == [0, 0]
+      expect person.send(Server.lists.one(list_id)) fails e and e.kind is :forbidden
+      for call in [Server.forms.mark(id, 0, :no), Server.forms.mark_rest_no(id), sealing(id, "")] {
+        expect person.send(call) fails e and e.message.contains("once you've both handed in")
+      }
+    }
+  })
+}
+
+test "the first to hand in can change their ideas, and their partner sees no sign" with scenarios {
+  play(() => {
+    House { ann, bo, id, .. } = flat()
+    earlier = all_given(bo, id)
+    expect hand(ann, id, ["Sauna", "Lodger", "Bees"]) fails e
+      and e.message.contains("up to 2 ideas")
+    for (title, detail) in [(" ", ""), ("a".repeat(121), ""), ("a", "a".repeat(501))] {
+      ideas = `[{"id": 0, "title": "TITLE", "detail": "DETAIL"}]`
+        .replace("TITLE", title)
+        .replace("DETAIL", detail)
+      reply = ann.post(
+        "/_calls/hand_ins/hand_in",
+        "\{\"id\": \"{id}\", \"change\": \{\"was\": [], \"now\": {ideas}}}",
+      )
+      expect reply.status() == 400 and reply.contains("characters.")
+    }
+
+    expect ann.send(Server.forms.one(id)).handed_in is none
+    hand(ann, id, ["Sauna"])
+    hand(ann, id, ["Lodger", "Bees"], was: ["Sauna"])
+    expect hand(ann, id, []) fails e and e.code == "changed_elsewhere"
+    kill()
+    start([])
+    expect ann.send(Server.forms.one(id)).handed_in == ideas_of(["Lodger", "Bees"])
+    expect all_given(bo, id) == earlier
+  })
+}
+
+test "the second hand-in opens both forms for good" with scenarios {
+  play(() => {
+    House { ann, bo, id, .. } = opened_flat()
+    kill()
+    start([])
+    for person in [ann, bo] {
+      expect hand(person, id, ["Boat"]) fails e and e.message.contains("too late")
+      expect form_of(person, id) == nine and person.send(Server.forms.one(id)).handed_in is none
+    }
+  })
+}
+
+test "an added idea is marked, revealed and planned, and never joins the list" with scenarios {
+  play(() => {
+    House { fay, ann, bo, list_id, id } = opened_flat()
+    fill(ann, id, "-y------y")
+    expect fill(ann, id, "--y------") fails e and e.message.starts_with("You have no yeses left")
+    finish(ann, id, "wynnnnwny")
+    finish(bo, id, "yynnnnwnw")
+    for person in [copy ann, bo] {
+      expect titles(person.send(Server.results.one(id))) == (["Bees"], ["allotment", "Piano"])
+    }
+
+    expect ann.send(Server.results.set_next_step(id, 1, Edit.of("", "Buy a veil"))) == "Buy a veil"
+    expect ann.send(Server.results.set_next_step(id, 6, Edit.of("", "Advertise"))) fails e
+      and e.kind is :invalid
+    expect fay.send(Server.lists.one(list_id)) == open_list(fays_six)
+
+    (cy, di) = (joined("Cy"), joined("Di"))
+    theirs = fay.send(inviting(list_id, "Cy", "Di"))
+    for person in [copy cy, di] { hand(person, theirs, []) }
+    expect form_of(cy, theirs)
+      == ["Cat|Fostered, for a month.", "Cleaner", "Dinners", "Garden", "Parties", "Piano"]
+  })
+}
+
+test "an idea that's handed in twice becomes one, whoever wrote it and whoever was first"
+    with scenarios {
+  play(() => {
+    House { ann, bo, id, .. } = flat()
+    (early, late) = if each(true, false) { (ann, bo) } else { (bo, ann) }
+    (first, second, kept) = each(
+      ("Bees|Two hives.", "BEES", "Bees|Two hives."),
+      ("BEES", "Bees|Two hives.", "Bees|Two hives."),
+      ("Bees", "BEES", "BEES"),
+      ("BEES", "Bees", "BEES"),
+    )
+
+    hand(early, id, [first, first])
+    hand(late, id, [second])
+    for person in [early, late] {
+      expect form_of(person, id) is [top, _, _, _, _, _, _] and top == kept
+    }
+  })
+}
+
+test "a change that's sent as the partner hands in is on both forms, or is refused" with scenarios {
+  play(() => {
+    House { ann, bo, id, .. } = flat()
+    hand(ann, id, ["Sauna"])
+    simulate(only: [], () => {
+      both = [(copy ann, handing_in(id, ["Yurt"], was: ["Sauna"])), (copy bo, handing_in(id, []))]
+      replies = tasks.map_index(2, i => both[i].0.post_call(both[i].1))
+      expect replies[1].status() == 200 and replies[0].status() is 200 | 403
+      expect form_of(ann, id) == form_of(bo, id)
+      expect form_of(ann, id)[6..] == [if replies[0].status() == 200 { "Yurt" } else { "Sauna" }]
+    })
+  })
+}
+
+test "withdrawing erases added ideas, unless someone has sealed" with scenarios {
+  play(() => {
+    House { fay, ann, bo, list_id, id } = flat()
+    hand(ann, id, ["Sauna"])
+    if each(false, true) { hand(bo, id, ["Boat"]) }
+    fay.send(withdrawing(fay, list_id, id))
+    again = fay.send(inviting(list_id, "Ann", "Bo"))
+    for person in [copy ann, copy bo] {
+      expect person.send(Server.forms.mine()).map(it => it.stage) == [:to_hand_in]
+    }
+
+    hand(ann, again, ["Lodger", "Bees"])
+    hand(bo, again, ["allotment"])
+    finish(ann, again, "nynnnnnnn")
+    earlier = [ann.send(Server.forms.one(again)), bo.send(Server.forms.one(again))]
+    fay.send(withdrawing(fay, list_id, again))
+    fay.send(Server.pairs.restore(again))
+    expect [ann.send(Server.forms.one(again)), bo.send(Server.forms.one(again))] == earlier
+    expect form_of(bo, again) == nine
+  })
+}
+
+test "nobody hands in for another pair, or to a list with 0 to add" with scenarios {
+  play(() => {
+    if each(true, false) {
+      House { fay, id, .. } = flat()
+      for outsider in [fay, joined("cy"), signed_in("admin")] {
+        expect hand(outsider, id, []) fails e and e.kind is :not_found
+      }
+    } else {
+      House { ann, id, .. } = house()
+      expect hand(ann, id, []) fails e and e.kind is :forbidden
+    }
+  })
+}
