@@ -122,6 +122,10 @@ pub fn partners_hand_in(db: State, place: Place) -> Ideas? {
   hand_in_of(db, place.pair_id, place.partner().person_id)
 }
 
+pub fn is_waiting(db: State, pair_id: Str, seat: Seat) -> Bool {
+  hand_in_of(db, pair_id, seat.person_id) is not none
+}
+
 fn hand_in_of(db: State, pair_id: Str, person_id: Str) -> Ideas? {
   stored = try db.hand_ins.rows().get((pair_id, person_id))
   stored.read(private_rows.read_as(person_id))?.ideas

@@ -1,14 +1,21 @@
 // Handing in one's own ideas. The second of a pair to do so opens both forms.
 import calls { Edit }
-import server/backend { User }
+import server/backend { Tx, User }
 import server/private_rows { Private }
 import ../share/ideas { Ideas, Questionnaire }
 import ./access
 import ./merging
+import ./notices
 import ./state { HandIn, Sheet, State }
 
 // Someone who has none to add hands in no ideas. `id` is the pair's.
-export mutation hand_in(user: User, edit db: State, id: Text, change: Edit<Ideas>) -> Ideas {
+export mutation hand_in(
+  user: User,
+  edit db: State,
+  edit tx: Tx,
+  id: Text,
+  change: Edit<Ideas>,
+) -> Ideas {
   place = access.place(db, user, id)
   if access.is_open(db, place) {
     fail calls.forbidden("The forms are open, so it's too late to add or change ideas.")
@@ -29,5 +36,6 @@ export mutation hand_in(user: User, edit db: State, id: Text, change: Edit<Ideas
   db.sheets.put(id, Private(id, Sheet { questionnaire: Frozen.of(questionnaire) }))
   db.hand_ins.remove((id, place.pair.first.person_id))
   db.hand_ins.remove((id, place.pair.second.person_id))
+  notices.add(edit tx, id, place.partner(), :opened)
   mine
 }

@@ -64,12 +64,14 @@ export mutation remind(user: User, edit db: State, edit tx: Tx, id: Text) {
 
   for seat in [pair.first, pair.second] {
     if seat.is_sealed { continue }
+
+    // This includes someone who has handed in, or refusing a closed account would show who hasn't.
     ensure_way_in(
       edit db,
       edit tx,
       tx.members.get(seat.person_id) else fail closed_account(seat.email),
     )
-    notices.add(edit tx, id, seat, :reminded)
+    notices.remind(db, edit tx, id, seat)
   }
 
   db.pairs.put(id, Pair { ..pair, reminded_at: tx.now })

@@ -32,6 +32,7 @@ claim never uses Forms.rows except [access.own_marks, access.shared_ideas, state
 claim never uses Plans.rows except [access.plan, state.State.rules]
 
 claim never uses HandIns.rows except [
+  access.is_waiting,
   access.own_hand_in,
   access.partners_hand_in,
   state.State.rules,
@@ -55,6 +56,7 @@ claim never uses Sheets.remove except [pairs.withdraw]
 
 // Only these can look inside one.
 claim never uses private_rows.read_as except [
+  access.is_waiting,
   access.own_hand_in,
   access.partners_hand_in,
   access.questionnaire,
@@ -82,6 +84,7 @@ claim never uses access.own_marks except [
 ]
 
 // Only these can ask for added ideas, or whether someone has handed in.
+claim never uses access.is_waiting except [notices.remind]
 claim never uses access.partners_hand_in except [hand_ins.hand_in]
 claim never uses access.own_hand_in except [forms.mine, forms.one, hand_ins.hand_in]
 claim never uses access.sealed_with_partner except [forms.one, forms.seal]
@@ -106,7 +109,14 @@ claim never uses access.questionnaire except [
 ]
 
 // Mail from any other call, such as marking, could tell that someone has begun.
-claim never uses notices.add except [forms.seal, invitations.Invitation.save, invitations.remind]
+claim never uses notices.add except [
+  forms.seal,
+  hand_ins.hand_in,
+  invitations.Invitation.save,
+  invitations.remind,
+]
+
+claim never uses notices.remind except [invitations.remind]
 
 // This is the only way to remove an account, and it's proved to spare anyone who is in a pair.
 claim never uses members.withdraw_invitation except [people.withdraw]

@@ -1,4 +1,5 @@
-// The mail that tells people about their pair. It never has anyone's marks or results in it.
+// The mail that tells people about their pair. It never has an idea, or anyone's marks or results,
+// in it.
 import error
 import json { Json }
 import smtp
@@ -6,11 +7,13 @@ import unicode
 import server/jobs
 import server/mail
 import server/saved_state { Tx }
+import ./access
 import ./account
+import ./brief
 import ./mail_settings { Mailer }
 import ./state { database, Pair, Seat, State }
 
-pub type Occasion = invited | reminded | revealed
+pub type Occasion = invited | reminded | revealed | opened
 
 Occasion is Json
 
@@ -28,6 +31,16 @@ Notices is jobs.Queue {
 // The mail is only sent if the change that calls this is saved.
 pub fn add(edit tx: Tx, pair_id: Str, seat: Seat, occasion: Occasion) {
   Notices {}.add(edit tx, pair_id, Notice { pair_id, person_id: seat.person_id, occasion })
+}
+
+// Someone who has handed in has nothing to do until the forms open. This returns nothing and edits
+// no table, so that reminding can't tell who that is.
+pub fn remind(db: State, edit tx: Tx, pair_id: Str, seat: Seat) {
+  claim if succeeds {
+    add.calls.size == if brief.handed_in(db, pair_id, seat.person_id) is none { 1 } else { 0 }
+  }
+
+  if not access.is_waiting(db, pair_id, seat) { add(edit tx, pair_id, seat, :reminded) }
 }
 
 // Runs until the server stops. account_mail.stet logs what's wrong with the settings.
@@ -53,6 +66,7 @@ fn send(mailer: Mailer, site_url: Href, notice: Notice) {
 table subject(occasion: Occasion) -> Str {
   :invited  => "You're invited to answer a list"
   :reminded => "A list is waiting for your answers"
+  :opened   => "Your form is open"
   :revealed => "You've both sealed"
 }
 
@@ -71,6 +85,7 @@ fn write(db: State, site_url: Href, notice: Notice) -> Letter? {
   news: Text = match notice.occasion {
     :invited => "{facilitator} has invited you and {partner} to answer “{title}”. {how_to_begin}"
     :reminded => "{facilitator} reminds you to answer “{title}”, with {partner}. {how_to_begin}"
+    :opened => "You and {partner} have both handed in, so your form for “{title}” is open."
     :revealed => "You and {partner} have both sealed “{title}”, so your results are ready."
   }
 
@@ -93,7 +108,8 @@ const how_to_begin = """
   If you have no password yet, first use the link in our other email to choose one.
   """
 
-// A proof that a letter is the same whatever anyone has marked or planned. Nothing calls this.
+// A proof that a letter is the same whatever anyone has added, marked or planned. Nothing calls
+// this.
 pub fn mail_tells_nothing(
   edit db: State,
   other: State,
@@ -107,5 +123,6 @@ pub fn mail_tells_nothing(
   notice = Notice { pair_id, person_id, occasion }
   before = write(db, site_url, notice)
   (db.forms, db.plans) = (copy other.forms, copy other.plans)
+  (db.hand_ins, db.sheets) = (copy other.hand_ins, copy other.sheets)
   write(db, site_url, notice) == before
 }

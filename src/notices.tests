@@ -3,6 +3,7 @@ import server/scenarios { Checkpoint, anonymous, checkpoint, wait }
 import ../share/ideas { Questionnaire }
 import ./account { mail_to, mailed_code, signed_in }
 import ./forms { fill, finish }
+import ./hand_ins { flat, hand }
 import ./invitations { House, Invitee, house, invitee, inviting }
 import ./main { play }
 import ./pairs { withdrawing }
@@ -62,6 +63,59 @@ test "a reminder goes to someone who has begun, just as to someone who hasn't" w
     fay.send(Server.invitations.remind(id))
     wait(1m)
     expect ["ann", "bo", "fay"].map(name => mail_to(name, since).size) == [1, 1, 0]
+  })
+}
+
+test "only whoever waited is mailed when the forms open, and no mail has an idea" with scenarios {
+  play(() => {
+    start = checkpoint()
+    House { ann, bo, id, .. } = flat()
+    (early, late, mails) = if each(true, false) {
+      (ann, bo, [1, 0, 0])
+    } else {
+      (bo, ann, [0, 1, 0])
+    }
+
+    wait(1m)
+    since = checkpoint()
+    hand(early, id, ["Sauna"])
+    hand(early, id, ["Lodger"], was: ["Sauna"])
+    wait(1m)
+    expect since.outgoing_calls("MAIL").is_empty()
+
+    hand(late, id, ["allotment"])
+    wait(1m)
+    expect ["ann", "bo", "fay"].map(name => Int(mail_to(name, since).size)) == mails
+    expect mail_to("ann", since) + mail_to("bo", since) is [text]
+      and text.contains("your form for “Our flat” is open")
+      and text.contains("https://app.example/pairs/{id}")
+    for letter in mail_to("ann", start) + mail_to("bo", start) {
+      expect not ["Sauna", "Lodger", "allotment", "Piano"].any(title => letter.contains(title))
+    }
+  })
+}
+
+test "a reminder goes to whoever hasn't handed in, and then to whoever hasn't sealed"
+    with scenarios {
+  play(() => {
+    House { fay, ann, bo, id, .. } = flat()
+    (count, mails) = each((0, [1, 1]), (1, [0, 1]), (2, [1, 1]))
+    for person in [ann, bo][..count] { hand(person, id, []) }
+    wait(1m)
+    since = checkpoint()
+    fay.send(Server.invitations.remind(id))
+    wait(1m)
+    expect ["ann", "bo"].map(name => Int(mail_to(name, since).size)) == mails
+  })
+}
+
+test "a closed account refuses a reminder, whether or not its owner has handed in" with scenarios {
+  play(() => {
+    (House { fay, ann, id, .. }, admin) = (flat(), signed_in("admin"))
+    if each(false, true) { hand(ann, id, ["Sauna"]) }
+    admin.send(Server.people.set_disabled(id_of(admin, "ann"), true))
+    expect fay.send(Server.invitations.remind(id)) fails e
+      and e.message == "An admin has closed the account for Ann@example.com."
   })
 }
 
