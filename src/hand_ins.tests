@@ -1,6 +1,7 @@
 import calls { ExportCall }
 import tasks
-import server/scenarios { TestClient, kill, start }
+import test_tabs { BrowserTab, css }
+import server/scenarios { TestClient, becomes_true, kill, start, wait }
 import ./account { joined, signed_in }
 import ./forms { fill, finish, sealing }
 import ./invitations { House, house, inviting }
@@ -236,5 +237,124 @@ test "nobody hands in for another pair, or to a list with 0 to add" with scenari
       House { ann, id, .. } = house()
       expect hand(ann, id, []) fails e and e.kind is :forbidden
     }
+  })
+}
+
+// ## Through the page
+
+fn press(tab: BrowserTab, labels: [Str]) {
+  for label in labels { tab.click(label) }
+}
+
+test "Ann hands in, changes her ideas and waits, and her form opens when Bo has none to add"
+    with scenarios, test_tabs {
+  play(() => {
+    House { ann, bo, id, .. } = flat()
+    (hers, his, home) = (ann.open_tab("/pairs/{id}"), bo.open_tab("/pairs/{id}"), ann.open_tab("/"))
+    expect home.texts(css(".tile .badge")) == ["Your turn to add ideas"]
+    for words in ["Our flat", "Be bold.", "up to 2 ideas", "2 yeses and 2 willings"] {
+      expect hers.screen().contains(words)
+    }
+
+    expect hers.has_text(css(".alert"), "Your partner will read these ideas, unsigned")
+    expect hers.has_text(css(".alert"), "from its wording, or from having seen the list.")
+    expect not hers.has_text(css("main"), "Piano") and not hers.has_text(css("main"), "6")
+    earlier = his.screen()
+
+    hers.click("Add an idea")
+    hers.type("Idea 1", " ")
+    hers.click("Hand in my ideas")
+    hers.type("Idea 1", "Sauna")
+    hers.press_in("Idea 1", "enter")
+    expect ann.send(Server.forms.one(id)).handed_in is none
+    hers.click("Hand in my ideas")
+    expect hers.is_visible("Handed in. Now it's up to Bo.")
+    expect hers.texts(css(".ideas span")) == ["Sauna"]
+    expect becomes_true(5s, () => home.texts(css(".tile .badge")) == ["Handed in, and waiting"])
+
+    press(hers, ["Change my ideas", "Remove idea 1", "Cancel", "Change my ideas", "Add another"])
+    expect hers.value("Idea 1") == "Sauna" and not hers.is_visible("Add another")
+    hers.type("Idea 1", "Lodger")
+    hers.type("Idea 2", "Bees")
+    hers.type("Detail of idea 2", "Two hives.")
+    hers.click("Hand in my ideas")
+    hers.reload()
+    expect hers.texts(css(".ideas span")) == ["Lodger", "Bees"] and hers.is_visible("Two hives.")
+    his.reload()
+    expect his.screen() == earlier
+
+    his.click("I have none to add")
+    wait(5s)
+    for tab in [hers, his] {
+      expect tab.texts(css(".idea h3"))
+        == ["Bees", "Cat", "Cleaner", "Dinners", "Garden", "Lodger", "Parties", "Piano"]
+      expect tab.count(css(".idea .badge, .alert")) == 0
+    }
+
+    expect home.texts(css(".tile .badge")) == ["Your turn: 0 of 8 marked"]
+  })
+}
+
+test "someone whose change comes too late is told so, and it isn't kept on their device"
+    with scenarios, test_tabs {
+  play(() => {
+    House { ann, bo, id, .. } = flat()
+    hand(ann, id, ["Sauna"])
+    tab = ann.open_tab("/pairs/{id}")
+    tab.click("Change my ideas")
+    tab.type("Idea 1", "Yurt")
+    if each(false, true) {
+      tab.set_network(:late_request(5s))
+      tab.click("Hand in my ideas")
+    }
+
+    hand(bo, id, [])
+    tab.set_network(:ok)
+    wait(30s)
+    expect tab.has_text(css("main"), "The forms opened while you were changing your ideas")
+    expect tab.is_visible("Yes: Sauna") and not tab.is_visible("Yes: Yurt")
+    tab.reload()
+    expect not tab.screen().contains("Yurt")
+  })
+}
+
+test "ideas are handed in once, whatever the network does" with scenarios, test_tabs {
+  play(() => {
+    House { ann, bo, id, .. } = flat()
+    is_second = each(false, true)
+    if is_second { hand(bo, id, []) }
+    tab = ann.open_tab("/pairs/{id}")
+    tab.click("Add an idea")
+    tab.type("Idea 1", "Sauna")
+    tab.set_network(each(:lost_request(1), :lost_reply(1), :repeat(5s)))
+    tab.click("Hand in my ideas")
+    wait(45s)
+    expect tab.is_visible(if is_second { "Yes: Sauna" } else { "Change my ideas" })
+    expect tab.count(css(".alert")) == 0 and not tab.screen().contains("too late")
+  })
+}
+
+test "the first screen puts a turn to add ideas ahead of a wait" with scenarios, test_tabs {
+  play(() => {
+    House { fay, ann, list_id, .. } = flat()
+    hand(ann, fay.send(inviting(list_id, "Ann", "Cy")), [])
+    expect ann.open_tab("/").texts(css(".tile .badge"))
+      == ["Your turn to add ideas", "Handed in, and waiting"]
+  })
+}
+
+test "the facilitator's screen doesn't change as a pair hands in" with scenarios, test_tabs {
+  play(() => {
+    House { fay, ann, bo, list_id, id } = flat()
+    desk = fay.open_tab("/lists/{list_id}")
+    earlier = desk.screen()
+    for person in [ann, bo] {
+      hand(person, id, ["Sauna"])
+      desk.reload()
+      expect desk.screen() == earlier
+    }
+
+    press(desk, ["Actions for Ann and Bo", "Withdraw"])
+    expect desk.has_text(css("dialog"), "Any ideas that they've added")
   })
 }

@@ -77,7 +77,7 @@ view ListScreen(id: Text) at "/lists/{id}" in Shell {
         "Nobody is invited yet. Check the ideas first, since inviting a pair fixes them."
       </p>
     } else {
-      <PairsTable rows={@invited}/>
+      <PairsTable rows={@invited} may_add={@questionnaire.additions > 0}/>
     }
   </section>
   <Ideas questionnaire={@questionnaire}/>

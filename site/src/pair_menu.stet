@@ -7,7 +7,7 @@ import widgets/toasts
 import ../../src/invitations
 import ../../src/pairs { Progress }
 
-pub view PairMenu(pair: Progress) {
+pub view PairMenu(pair: Progress, may_add: Bool) {
   live names: Text = "{pair.first.name} and {pair.second.name}"
   live decision = calls.deciding_on(pair)
 
@@ -23,6 +23,8 @@ pub view PairMenu(pair: Progress) {
 
     detail = if pair.first.is_sealed or pair.second.is_sealed {
       "Neither can open it unless you restore it. The sealed form stays sealed."
+    } else if may_add {
+      "Any ideas that they've added and marks that they've made will be erased."
     } else {
       "Any marks that they've made will be erased."
     }

@@ -2,12 +2,14 @@
 import ../../src/forms
 import ../../src/results
 import ./answering { Answering }
+import ./handing_in { HandingIn }
 import ./layout { Shell }
 import ./sealed { Sealed }
 
 view PairScreen(id: Text) at "/pairs/{id}" in Shell {
   live own = await Server.forms.one(id)
   live shared = await Server.results.one(id)
+  var is_changing_ideas = false
 
   <title>{@own.questionnaire.title}</title>
   <hgroup>
@@ -20,9 +22,16 @@ view PairScreen(id: Text) at "/pairs/{id}" in Shell {
       " ({@own.partner.name}), invited by {@own.facilitator}"
     </p>
   </hgroup>
-  if @own.is_sealed {
+  if not @own.is_open {
+    <HandingIn id={id} own={@own} is_changing={edit @is_changing_ideas}/>
+  } else if @own.is_sealed {
     <Sealed id={id} own={@own} shared={@shared}/>
   } else {
+    if @is_changing_ideas {
+      <p class="alert warning" role="alert">
+        "The forms opened while you were changing your ideas, so they have those that you last handed in."
+      </p>
+    }
     <Answering id={id} own={@own}/>
   }
 }

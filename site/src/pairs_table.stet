@@ -5,7 +5,7 @@ import widgets/relative_time { RelativeTime }
 import ../../src/pairs { Participant, Progress }
 import ./pair_menu { PairMenu }
 
-pub view PairsTable(rows: List<Progress>) {
+pub view PairsTable(rows: List<Progress>, may_add: Bool) {
   live columns = [
     data_table.column("first.name", "People", also_shows: [
       "first.email", "second.name", "second.email",
@@ -23,7 +23,7 @@ pub view PairsTable(rows: List<Progress>) {
           <Person person={pair.first}/><Person person={pair.second}/>
         </div>
         "status" => <StatusBadge status={pair.status}/>
-        "actions" => <PairMenu pair={pair}/>
+        "actions" => <PairMenu pair={pair} may_add={may_add}/>
         else => <RelativeTime at={pair.invited_at} is_past={true}/>
       }
     }

@@ -43,7 +43,7 @@ view SharedIdeas(id: Text, shared: Results, partner: Str) {
   }
 }
 
-view Banner(heading: Str, is_apart: Bool = false, children: view()) {
+pub view Banner(heading: Str, is_apart: Bool = false, children: view()) {
   <div class="banner" role="status">
     <Overlap is_apart={is_apart}/>
     <h2>{heading}</h2>
