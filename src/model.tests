@@ -2,22 +2,51 @@
 // is shown after each. This reaches orders of sealing, withdrawing and inviting that no scene has.
 import calls { Edit, Seen }
 import server/scenarios { TestClient, kill, start }
-import ../share/ideas { Questionnaire }
+import ../share/ideas { Idea, Questionnaire }
 import ../share/marks { Mark }
 import ./account { joined }
 import ./forms
+import ./hand_ins { handing_in }
 import ./invitations { inviting }
 import ./lists { facilitator, house_rules }
 import ./main { play }
-import ./matching { marks_in }
+import ./merging { lines_of }
 import ./pairs { withdrawing }
 import ./results { SharedIdea }
 
-// The list has six ideas, with two yeses and one willing to spend. Ann is 0, and Bo is 1.
-type Position = Int where 0 <= it < 6
+// The list has six ideas, with two yeses and one willing to spend, and perhaps one to add. Ann is
+// 0, and Bo is 1.
+type Position = Int where 0 <= it < 8
 type Person = Int where 0 <= it < 2
 
+// What someone may try to hand in.
+type Offer = Int where 0 <= it < 6
+
+const offers: List<List<Text>> = [
+  [],
+  ["bees"],
+  ["BEES"],
+  ["cat|Black."],
+  ["Yurt"],
+  ["bees", "Yurt"],
+]
+
+// Every idea that there is, in alphabetical order. Those with one title are in order of preference.
+const alphabet: List<List<Text>> = [
+  ["BEES", "bees"],
+  ["cat|Black.", "Cat"],
+  ["Cleaner"],
+  ["Dinners"],
+  ["Garden"],
+  ["Parties"],
+  ["Piano"],
+  ["Yurt"],
+]
+
+const listed_ideas: List<Text> = ["Dinners", "Garden", "Cat", "Parties", "Cleaner", "Piano"]
+
 type Step =
+  | hand_in(Person, Offer)
   | mark(Person, Position, Mark)
   | mark_rest_no(Person)
   | seal(Person)
@@ -28,21 +57,44 @@ type Step =
   | crash
 
 data Model {
-  marks: List<List<Mark?>> = [marks_in("------"), marks_in("------")],
+  may_add: Bool,
+  offered: List<Offer?> = [none, none],
+  marks: List<List<Mark?>> = [[], []],
   is_sealed: List<Bool> = [false, false],
-  next_steps: List<Text> = ["", "", "", "", "", ""],
+  next_steps: List<Text> = List.filled(8, ""),
   status: Status = :invited,
 }
 
 type Status = invited | set_aside | erased
 
+fn Model.new(may_add: Bool, status: Status) -> Model {
+  var model = Model { may_add, status }
+  model.clear_marks()
+  model
+}
+
+fn Model.clear_marks(edit self) { @marks = List.filled(2, List.filled(@ideas().size, none)) }
+
+fn Model.is_open(self) -> Bool { not @may_add or not @offered.has(none) }
+
+fn Model.handed_in(self, person: Person) -> List<Text> { offers[@offered[person] else 0] }
+
+fn Model.ideas(self) -> List<Text> {
+  if not @may_add { return listed_ideas }
+  if not @is_open() { return [] }
+  all = listed_ideas + @handed_in(0) + @handed_in(1)
+  alphabet.filter_map(rivals => copy rivals.first_where(idea => all.has(idea)))
+}
+
 fn Model.is_finished(self) -> Bool { @is_sealed[0] and @is_sealed[1] }
 
-fn Model.may_answer(self, person: Person) -> Bool { @status is :invited and not @is_sealed[person] }
+fn Model.may_answer(self, person: Person) -> Bool {
+  @status is :invited and @is_open() and not @is_sealed[person]
+}
 
 // The ideas to which one said yes, and the other said `other`.
 fn Model.with_yes_and(self, other: Mark) -> List<Int> {
-  [0, 1, 2, 3, 4, 5].filter(i => {
+  List.filled_by(@ideas().size, i => Int(i)).filter(i => {
     both = (@marks[0][i], @marks[1][i])
     both == (some(Mark.yes), some(other)) or both == (some(other), some(Mark.yes))
   })
@@ -51,7 +103,13 @@ fn Model.with_yes_and(self, other: Mark) -> List<Int> {
 // Returns whether the step is allowed.
 fn Model.play(edit self, step: Step) -> Bool {
   match step {
+    :hand_in(person, offer) => {
+      if @status is not :invited or @is_open() or offers[offer].size > 1 { return false }
+      @offered[person] = offer
+      @clear_marks()
+    }
     :mark(person, position, mark) => {
+      if position >= @ideas().size { return false }
       var marks = copy @marks[person]
       marks[position] = mark
       is_overspent =
@@ -76,7 +134,7 @@ fn Model.play(edit self, step: Step) -> Bool {
     }
     :withdraw => {
       if @status is :erased or @is_finished() { return false }
-      if @is_sealed.has(true) { @status = :set_aside } else { self = Model { status: :erased } }
+      if @is_sealed.has(true) { @status = :set_aside } else { self = Model(@may_add, :erased) }
     }
     :restore => {
       if @status is :erased { return false }
@@ -95,13 +153,14 @@ fn Model.play(edit self, step: Step) -> Bool {
 // `id` is that of their latest pair.
 data Cast { fay: TestClient, people: List<TestClient>, list_id: Text, id: Text }
 
-fn Cast.new() -> Cast {
+fn Cast.new(may_add: Bool) -> Cast {
   (fay, ann, bo) = (facilitator("Fay"), joined("Ann"), joined("Bo"))
   short_list = Questionnaire {
     title: "Our house",
     ideas: house_rules().ideas[..6],
     yeses: 2,
     willings: 1,
+    additions: if may_add { 1 } else { 0 },
   }
 
   list_id = fay.send(Server.lists.create(short_list))
@@ -112,6 +171,10 @@ fn Cast.new() -> Cast {
 // Fails if the server refuses the step. `seen` stands for what's on their screens.
 fn Cast.play(edit self, step: Step, seen: Model) {
   match step {
+    :hand_in(person, offer) => {
+      (lines, was) = (offers[offer], seen.handed_in(person))
+      _ = @people[person].send(handing_in(@id, lines.map(it => it[..]), was: was.map(it => it[..])))
+    }
     :mark(person, position, mark) => @people[person].send(Server.forms.mark(@id, position, mark))
     :mark_rest_no(person) => @people[person].send(Server.forms.mark_rest_no(@id))
     :seal(person) => @people[person].send(Server.forms.seal(@id, Seen.of(seen.marks[person])))
@@ -163,35 +226,41 @@ fn compare_screens(cast: Cast, model: Model) {
 
     form = client.send(Server.forms.one(cast.id))
     expect form.marks == model.marks[person] and form.is_sealed == model.is_sealed[person]
+    expect form.is_open == model.is_open() and lines_of(form.questionnaire.ideas) == model.ideas()
+    is_waiting = not model.is_open() and model.offered[person] is not none
+    expect form.handed_in.map(ideas => lines_of(ideas))
+      == if is_waiting { some(model.handed_in(person)) } else { none }
+    if not model.may_add { expect form.questionnaire.ideas == house_rules().ideas[..6] }
     expect form.partner.email == ["bo@example.com", "ann@example.com"][person]
     expect client.send(Server.forms.mine()).map(it => it.id) == [cast.id]
 
     found = client.send(Server.results.one(cast.id))
     expect (found is not none) == model.is_finished()
     shared = found else continue
-    compare_ideas(shared.double_yeses, model, :yes)
-    compare_ideas(shared.yes_and_willing, model, :willing)
+    compare_ideas(shared.double_yeses, form.questionnaire.ideas, model, :yes)
+    compare_ideas(shared.yes_and_willing, form.questionnaire.ideas, model, :willing)
   }
 }
 
-fn compare_ideas(shown: [SharedIdea], model: Model, other: Mark) {
+fn compare_ideas(shown: [SharedIdea], ideas: [Idea], model: Model, other: Mark) {
   expect shown == model.with_yes_and(other).map(position => {
-    SharedIdea {
-      position,
-      idea: house_rules().ideas[position],
-      next_step: model.next_steps[position],
-    }
+    SharedIdea { position, idea: ideas[position], next_step: model.next_steps[position] }
   })
 }
 
 type Steps = List<Step> where it.size <= 6
 
-// Random steps alone would seldom get both forms sealed, so each person answers in between.
-test "the server agrees with a plain model" (answers: [[Mark; 6]; 2], rounds: [Steps; 3])
-    with scenarios {
+// Random steps alone would seldom get both forms sealed, so in between, each person hands in and
+// answers.
+test "the server agrees with a plain model" (
+  may_add: Bool,
+  offered: [Offer; 2],
+  answers: [[Mark; 8]; 2],
+  rounds: [Steps; 3],
+) with scenarios {
   set_time_limit(5m)
   play(() => {
-    var cast = Cast(), model = Model {}
+    var cast = Cast(may_add), model = Model(may_add, :invited)
     for round, steps in rounds {
       for step in steps {
         play_both(edit cast, edit model, step)
@@ -199,6 +268,11 @@ test "the server agrees with a plain model" (answers: [[Mark; 6]; 2], rounds: [S
       }
 
       if Person.of(round) is some(person) {
+        for author, offer in offered {
+          play_both(edit cast, edit model, :hand_in(author, offer))
+          compare_screens(cast, model)
+        }
+
         for position, mark in answers[person] {
           play_both(edit cast, edit model, :mark(person, position, mark))
         }
@@ -206,7 +280,7 @@ test "the server agrees with a plain model" (answers: [[Mark; 6]; 2], rounds: [S
         play_both(edit cast, edit model, :mark_rest_no(person))
         play_both(edit cast, edit model, :seal(person))
       } else {
-        for position in 0..6 {
+        for position in 0..8 {
           play_both(edit cast, edit model, :plan(position % 2, position))
         }
       }
