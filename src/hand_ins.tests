@@ -1,8 +1,8 @@
 import calls { ExportCall }
 import tasks
 import test_tabs { BrowserTab, css }
-import server/scenarios { TestClient, becomes_true, kill, start, wait }
-import ./account { joined, signed_in }
+import server/scenarios { TestClient, becomes_true, checkpoint, kill, start, wait }
+import ./account { joined, mail_to, signed_in }
 import ./forms { fill, finish, sealing }
 import ./invitations { House, house, inviting }
 import ./lists { facilitator }
@@ -73,7 +73,7 @@ pub fn opened_flat() -> House {
 }
 
 // The replies to every query that a member may ask, and to their tries at marking and sealing.
-pub fn all_given(person: TestClient, id: Str) -> List<Text> {
+fn all_given(person: TestClient, id: Str) -> List<Text> {
   [
     person.post_call(Server.forms.mine()),
     person.post_call(Server.forms.one(id)),
@@ -144,6 +144,35 @@ test "the second hand-in opens both forms for good" with scenarios {
       expect form_of(person, id) == nine and person.send(Server.forms.one(id)).handed_in is none
     }
   })
+}
+
+// All that Ann is given from the invitation to the results, without the pair's id.
+fn given_to_ann(list: [Str], from_bo: [Str]) -> List<Text> {
+  var given = List<Text>()
+  play(() => {
+    House { ann, bo, id, .. } = flat(lines: list)
+    given += all_given(ann, id)
+    hand(ann, id, ["Lodger", "Bees"])
+    given += all_given(ann, id)
+    wait(1m)
+    since = checkpoint()
+    hand(bo, id, from_bo)
+    given += all_given(ann, id)
+    finish(ann, id, "wynnnnwny")
+    finish(bo, id, "yynnnnwnw")
+    wait(1m)
+    given += all_given(ann, id) + mail_to("ann", since)
+    given = given.map(text => text.replace(id, "ID"))
+  })
+
+  given
+}
+
+test "Ann is given just the same, whether an idea came from Bo or from the list" with scenarios {
+  at = each(0, 3, 6)
+  from_bo = given_to_ann(fays_six, ["allotment", " cat "])
+  expect from_bo.any(text => text.contains("allotment"))
+  expect given_to_ann(fays_six[..at] + ["allotment"] + fays_six[at..], []) == from_bo
 }
 
 test "an added idea is marked, revealed and planned, and never joins the list" with scenarios {

@@ -1,12 +1,30 @@
 // Each test plays a scene twice, changing only a secret, and fails if any route, even one that's
 // added later, then sends an outsider something different.
-import calls { Edit }
-import server/scenarios { anonymous }
+import calls { Edit, Seen }
+import server/scenarios { TestClient, anonymous }
 import server/two_worlds
 import ./account { joined, signed_in }
 import ./forms { fill, finish, sealing }
+import ./hand_ins { flat, hand, handing_in }
 import ./invitations { House, house, inviting }
+import ./lists { house_rules }
 import ./main { play }
+
+// two_worlds can't make up the arguments of these. Only those on the spare list are allowed.
+fn try_edits(outsiders: [TestClient], list_id: Str, id: Str) {
+  for outsider in outsiders {
+    expect outsider.send(
+      Server.lists.update(list_id, Edit.of(house_rules(), house_rules()))
+    ) fails _
+    expect outsider.send(Server.results.set_next_step(id, 8, Edit.of("", "Sunday"))) fails _
+    expect hand(outsider, id, ["Boat", "Sauna", "Yurt"]) fails _
+    if not outsider.send(Server.lists.mine()).is_empty() {
+      spare_id = outsider.send(Server.lists.create(house_rules()))
+      _ = outsider.send(Server.lists.update(spare_id, Edit.of(house_rules(), house_rules())))
+      outsider.send(Server.lists.delete(spare_id, Seen.of(house_rules())))
+    }
+  }
+}
 
 test "until Ann seals, nobody can tell what she has marked, or that she has begun" with scenarios {
   set_time_limit(5m)
@@ -29,6 +47,8 @@ test "until Ann seals, nobody can tell what she has marked, or that she has begu
       expect outsider.send(Server.results.set_next_step(id, 0, Edit.of("", "Sunday"))) fails _
     }
 
+    try_edits([copy bo, copy fay, signed_in("admin")], list_id, id)
+
     // These have no proof in mutation_secrecy.stet, and the calls that two_worlds makes up don't
     // get far enough into them.
     fay.send(Server.invitations.remind(id))
@@ -42,7 +62,7 @@ test "until Ann seals, nobody can tell what she has marked, or that she has begu
 test "Bo can't tell what Ann said to the ideas that they don't share" with scenarios {
   set_time_limit(5m)
   two_worlds.run(play, worlds => {
-    House { ann, bo, id, .. } = house()
+    House { ann, bo, list_id, id, .. } = house()
     finish(bo, id, "ywwnnnnnn")
     _ = worlds.secretly_either(
       owner: ann,
@@ -56,6 +76,8 @@ test "Bo can't tell what Ann said to the ideas that they don't share" with scena
         ann.post_call(sealing(id, "ynnnnwnnn"))
       },
     )
+
+    try_edits([bo], list_id, id)
   })
 }
 
@@ -63,7 +85,7 @@ test "the facilitator and the admin can't tell whether a pair shares or plans an
     with scenarios {
   set_time_limit(5m)
   two_worlds.run(play, worlds => {
-    House { fay, ann, bo, id, .. } = house()
+    House { fay, ann, bo, list_id, id } = house()
     finish(bo, id, "yyywwnnnn")
     _ = worlds.secretly_either(
       owner: ann,
@@ -77,5 +99,51 @@ test "the facilitator and the admin can't tell whether a pair shares or plans an
         ann.post_call(sealing(id, "nnnnnnnnn"))
       },
     )
+
+    try_edits([fay, signed_in("admin")], list_id, id)
+  })
+}
+
+test "until Bo hands in, nobody can tell that Ann has" with scenarios {
+  set_time_limit(5m)
+
+  // Bo's own hand-in is meant to tell, since it opens the forms.
+  two_worlds.run(
+    play,
+    worlds => {
+      House { fay, ann, bo, list_id, id } = flat()
+
+      // Bo has finished with someone else, so that every route has a call that works.
+      (cy, other_list) = (joined("Cy"), fay.send(Server.lists.create(house_rules())))
+      with_cy = fay.send(inviting(other_list, "Bo", "Cy"))
+      for person in [copy bo, cy] { finish(person, with_cy, "ynnnnnnnn") }
+      _ = bo.send(Server.results.set_next_step(with_cy, 0, Edit.of("", "Monday")))
+
+      outsiders = [bo, copy fay, signed_in("admin")]
+      _ = worlds.secretly(owner: ann, outsiders: outsiders, () => ann.post_call(handing_in(id, [
+        "Sauna",
+      ])))
+      try_edits(outsiders, list_id, id)
+      fay.send(Server.invitations.remind(id))
+    },
+    except: ["POST /_calls/hand_ins/hand_in"],
+  )
+}
+
+test "nobody outside a pair can tell that they've handed in, or what" with scenarios {
+  set_time_limit(5m)
+  two_worlds.run(play, worlds => {
+    House { fay, ann, bo, list_id, id } = flat()
+    (cy, admin) = (joined("Cy"), signed_in("admin"))
+    with_cy = fay.send(inviting(list_id, "Ann", "Cy"))
+    hand(ann, with_cy, ["Boat"])
+    _ = worlds.secretly(owner: ann, outsiders: [cy, fay, admin], () => {
+      hand(bo, id, ["allotment"])
+      ann.post_call(handing_in(id, ["Lodger", "Bees"]))
+    })
+
+    try_edits([copy cy, copy fay, admin], list_id, id)
+    hand(cy, with_cy, ["bees"])
+    fay.send(Server.invitations.remind(id))
   })
 }

@@ -1,5 +1,5 @@
 #!/usr/bin/env node
-// Checks that the compiler keeps a call from testing a guess at a form or a plan. Each line below is
+// Checks that the compiler keeps a call from testing a guess at a private row. Each line below is
 // planted in a copy of the project, where it has to be refused.
 import assert from "node:assert/strict";
 import { spawnSync } from "node:child_process";
@@ -15,6 +15,7 @@ const managing = ["src/people.stet", "fn save("];
 
 const form = `get(("pair", "ann")) == Private("ann", Form { marks: [some(:yes)] })`;
 const plan = `get("pair") == Private("pair", Plan {})`;
+const handIn = `get(("pair", "ann")) == Private("ann", HandIn { ideas: [] })`;
 
 const guesses = [
   [reminding, `db.forms.${form}`, /has no `get`/],
@@ -22,6 +23,10 @@ const guesses = [
   [reminding, `db.forms.forms.${form}`, /private-field/],
   [reminding, `db.plans.plans.${plan}`, /private-field/],
   [reminding, `results.one(user, db, id) is none`, /may use/],
+  [reminding, `db.hand_ins.rows().${handIn}`, /never uses HandIns.rows/],
+  [reminding, `db.sheets.rows().has(id)`, /never uses Sheets.rows/],
+  [reminding, `access.is_waiting(db, id, db.pairs.get(id)?.first else panic("no pair"))`, /never uses is_waiting/],
+  [reminding, `access.is_open(db, access.place(db, user, id))`, /never uses is_open/],
   ...[reminding, inviting, addingSamples, managing].flatMap((place) => [
     [place, `db.forms.rows().${form}`, /never uses Forms.rows/],
     [place, `db.plans.rows().${plan}`, /never uses Plans.rows/],
@@ -30,7 +35,7 @@ const guesses = [
 
 const imports = `import server/private_rows { Private }
 import ./results
-import ./state { Form, Plan }
+import ./state { Form, HandIn, Plan }
 `;
 
 const project = mkdtempSync(join(tmpdir(), "guesses-"));
