@@ -83,6 +83,10 @@ pub fn place(db: State, user: User, pair_id: Str) -> Place {
 
 // Newest first.
 pub fn places(db: State, user: User) -> List<Place> {
+  claim every found in result {
+    found.person_id == user.id and brief.is_invited(db, found.pair_id, user.id)
+  }
+
   db.pairs.all_with_key(it => it.person, user.id).reversed().to_list().map(((pair_id, pair)) => {
     Place { pair_id, pair, list: list_of(db, pair), person_id: user.id }
   })
@@ -95,22 +99,15 @@ fn list_of(db: State, pair: Pair) -> IdeaList {
 pub fn Place.seat(self) -> Seat { @pair.seat_of(@person_id) }
 pub fn Place.partner(self) -> Seat { @pair.partner_of(@person_id) }
 
-// What the user is asked. Until the forms open, it has no ideas.
-pub fn questionnaire(db: State, place: Place) -> Frozen<Questionnaire> {
+// What the user is asked, which is none until the forms open.
+pub fn questionnaire(db: State, place: Place) -> Frozen<Questionnaire>? {
   questionnaire_of(db, place.pair_id, place.list)
 }
 
-pub fn is_open(db: State, place: Place) -> Bool {
-  place.list.questionnaire.additions == 0 or db.sheets.rows().has(place.pair_id)
-}
-
-fn questionnaire_of(db: State, pair_id: Str, list: IdeaList) -> Frozen<Questionnaire> {
+fn questionnaire_of(db: State, pair_id: Str, list: IdeaList) -> Frozen<Questionnaire>? {
   if list.questionnaire.additions == 0 { return list.questionnaire }
-  stored = db.sheets.rows().get(pair_id)
-    else return Frozen.of(Questionnaire { ..list.questionnaire, ideas: [] })
-
-  sheet = stored.read(private_rows.read_as(pair_id)) else panic("a sheet's owner is its pair")
-  sheet.questionnaire
+  stored = try db.sheets.rows().get(pair_id)
+  stored.read(private_rows.read_as(pair_id))?.questionnaire
 }
 
 pub fn own_hand_in(db: State, place: Place) -> Ideas? {
@@ -144,16 +141,26 @@ pub fn sealed_with_partner(db: State, place: Place) -> List<Frozen<Questionnaire
   }
 
   claim every id: Text {
-    if brief.has_sealed_with(db, id, me, partner) {
+    if brief.has_sealed_with(db, id, me, partner) and brief.are_forms_open(db, id) {
       any asked in result { identical(brief.questionnaire(db, id), some(asked)) }
     }
   }
 
   people = (place.person_id, place.partner().person_id)
-  db.pairs
-    .all_with_key(it => it.sealed_with, people)
-    .to_list()
-    .map(((id, pair)) => questionnaire_of(db, id, list_of(db, pair)))
+  sealed = db.pairs.all_with_key(it => it.sealed_with, people).to_list()
+  found = sealed.map(((id, pair)) => questionnaire_of(db, id, list_of(db, pair)))
+  prove every i in 0..sealed.size {
+    brief.has_sealed_with(db, sealed[i].0, me, partner)
+      and identical(found[i], brief.questionnaire(db, sealed[i].0))
+  }
+
+  prove every id: Text {
+    if brief.has_sealed_with(db, id, me, partner) {
+      any i in 0..sealed.size { sealed[i].0 == id }
+    }
+  }
+
+  found.filter_map(asked => copy asked)
 }
 
 pub fn own_marks(db: State, place: Place) -> List<Mark?> { marks_of(db, place, place.person_id) }
@@ -173,7 +180,7 @@ fn marks_of(db: State, place: Place, person_id: Str) -> List<Mark?> {
     return form.marks
   }
 
-  List.filled(questionnaire(db, place).ideas.size, none)
+  List.filled(questionnaire(db, place)?.ideas.size else 0, none)
 }
 
 pub fn plan(db: State, place: Place) -> Plan {

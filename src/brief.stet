@@ -19,7 +19,12 @@ pub spec fn is_invited(db: State, id: Str, person_id: Str) -> Bool {
     and not pair.is_withdrawn
 }
 
-// This counts a withdrawn pair too, since it can be restored.
+// These two count a withdrawn pair too, since it can be restored.
+pub spec fn is_in_pair(db: State, id: Str, person_id: Str) -> Bool {
+  db.pairs.row(id) is some(pair)
+    and (pair.first.person_id == person_id or pair.second.person_id == person_id)
+}
+
 pub spec fn is_in_no_pair(db: State, person_id: Str) -> Bool {
   every id: Text {
     if db.pairs.row(id) is some(pair) {
@@ -45,17 +50,15 @@ pub spec fn partner(db: State, id: Str, person_id: Str) -> Seat? {
 
 pub spec fn list(db: State, id: Str) -> IdeaList? { db.lists.row((try db.pairs.row(id)).list_id) }
 
-pub spec fn are_forms_open(db: State, id: Str) -> Bool {
-  list(db, id)?.questionnaire.additions == 0 or db.sheets.rows().row(id) is not none
-}
-
-// What both of the pair are asked, which has no ideas until the forms open.
+// What both of the pair are asked, which is none until the forms open.
 pub spec fn questionnaire(db: State, id: Str) -> Frozen<Questionnaire>? {
   written = (try list(db, id)).questionnaire
   if written.additions == 0 { return written }
-  stored = db.sheets.rows().row(id) else return Frozen.of(Questionnaire { ..written, ideas: [] })
+  stored = try db.sheets.rows().row(id)
   stored.read(private_rows.read_as(id))?.questionnaire
 }
+
+pub spec fn are_forms_open(db: State, id: Str) -> Bool { questionnaire(db, id) is not none }
 
 pub spec fn handed_in(db: State, id: Str, person_id: Str) -> Ideas? {
   stored = try db.hand_ins.rows().row((id, person_id))

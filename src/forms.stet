@@ -33,14 +33,14 @@ export query mine(user: User, db: State) -> List<FormSummary> {
   summaries
 }
 
-fn summary(db: State, place: Place) -> FormSummary {
+pub fn summary(db: State, place: Place) -> FormSummary {
   marks = access.own_marks(db, place)
   FormSummary {
     id: place.pair_id,
     title: place.list.questionnaire.title,
     partner: Participant(place.partner()),
     stage: stage(
-      access.is_open(db, place),
+      access.questionnaire(db, place) is not none,
       access.own_hand_in(db, place) is not none,
       place.seat().is_sealed,
       place.partner().is_sealed,
@@ -83,13 +83,18 @@ export query one(user: User, db: State, id: Text) -> OwnForm {
   claim if succeeds {
     result.is_open == brief.are_forms_open(db, id)
       and result.handed_in == brief.handed_in(db, id, user.id)
-      and (result.is_open or result.questionnaire.ideas.is_empty())
+      and if brief.questionnaire(db, id) is some(asked) {
+        result.questionnaire == asked
+      } else {
+        brief.list(db, id) is some(list)
+          and result.questionnaire.ideas.is_empty()
+          and Questionnaire { ..result.questionnaire, ideas: list.questionnaire.ideas }
+            == list.questionnaire
+      }
   }
 
   claim if succeeds {
-    brief.questionnaire(db, id) is some(asked)
-      and result.questionnaire == asked
-      and (result.marks.size == result.questionnaire.ideas.size
+    (result.marks.size == result.questionnaire.ideas.size
         or db.forms.rows().row((id, user.id)) is not none)
       and result.is_sealed == brief.has_sealed(db, id, user.id)
       and every i: Int {
@@ -106,13 +111,18 @@ export query one(user: User, db: State, id: Text) -> OwnForm {
   }
 
   place = access.place(db, user, id)
+  asked = access.questionnaire(db, place)
   OwnForm {
-    questionnaire: access.questionnaire(db, place),
+    questionnaire: if asked is some(open) {
+      open
+    } else {
+      Questionnaire { ..place.list.questionnaire, ideas: [] }
+    },
     facilitator: account.name_of(db, place.list.facilitator_id),
     partner: Participant(place.partner()),
     marks: access.own_marks(db, place),
     repeats: repeats.on_form(db, place),
-    is_open: access.is_open(db, place),
+    is_open: asked is not none,
     handed_in: access.own_hand_in(db, place),
     is_sealed: place.seat().is_sealed,
   }
@@ -241,7 +251,7 @@ spec fn only_seals_changed(before: State, after: State, id: Str, user: User) -> 
 }
 
 fn save(edit db: State, user: User, place: Place, take marks: List<Mark?>) {
-  questionnaire = access.questionnaire(db, place)
+  questionnaire = access.questionnaire(db, place) else panic("only an open form is marked")
   if not is_within_limits(marks, questionnaire) {
     overspent: Mark = if spent(marks, :yes) > questionnaire.yeses { :yes } else { :willing }
     fail calls.invalid(overspent_message(overspent))
@@ -252,7 +262,7 @@ fn save(edit db: State, user: User, place: Place, take marks: List<Mark?>) {
 
 fn markable_place(db: State, user: User, id: Str) -> Place {
   place = access.place(db, user, id)
-  if not access.is_open(db, place) {
+  if access.questionnaire(db, place) is none {
     fail calls.forbidden("Your form opens once you've both handed in.")
   }
 

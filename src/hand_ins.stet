@@ -4,9 +4,12 @@ import server/backend { Tx, User }
 import server/private_rows { Private }
 import ../share/ideas { Ideas, Questionnaire }
 import ./access
+import ./brief
 import ./merging
 import ./notices
 import ./state { HandIn, Sheet, State }
+
+const no_ideas: Ideas = []
 
 // Someone who has none to add hands in no ideas. `id` is the pair's.
 export mutation hand_in(
@@ -16,13 +19,32 @@ export mutation hand_in(
   id: Text,
   change: Edit<Ideas>,
 ) -> Ideas {
+  spec may_hand_in = brief.is_invited(old db, id, user.id) and not brief.are_forms_open(old db, id)
+  claim if succeeds { may_hand_in }
+  claim if may_hand_in
+      and brief.list(old db, id) is some(list)
+      and change.over(brief.handed_in(old db, id, user.id) else no_ideas) returns typed {
+    if typed.size <= list.questionnaire.additions { succeeds and result == typed } else { fails }
+  }
+
+  claim if succeeds { is_handed_in(old db, db, id, user, result) }
+  claim identical(db, State { ..old db, hand_ins: db.hand_ins, sheets: db.sheets })
+
+  claim before notices.add(_, pair_id, seat, occasion) {
+    pair_id == id and brief.partner(old db, id, user.id) == seat and occasion is :opened
+  }
+
+  claim if succeeds {
+    notices.add.calls.size == if brief.are_forms_open(db, id) { 1 } else { 0 }
+  }
+
   place = access.place(db, user, id)
-  if access.is_open(db, place) {
+  if access.questionnaire(db, place) is not none {
     fail calls.forbidden("The forms are open, so it's too late to add or change ideas.")
   }
 
   list = place.list.questionnaire
-  mine = change.over(access.own_hand_in(db, place) else [])
+  mine = change.over(access.own_hand_in(db, place) else no_ideas)
   if mine.size > list.additions {
     fail calls.invalid("You can add up to {list.additions.with_noun("idea", "ideas")}.")
   }
@@ -32,10 +54,32 @@ export mutation hand_in(
     return mine
   }
 
-  questionnaire = Questionnaire { ..list, ideas: merging.merged(list.ideas + theirs + mine) }
-  db.sheets.put(id, Private(id, Sheet { questionnaire: Frozen.of(questionnaire) }))
+  db.sheets.put(id, Private(id, sheet_for(list, theirs, mine)))
   db.hand_ins.remove((id, place.pair.first.person_id))
   db.hand_ins.remove((id, place.pair.second.person_id))
   notices.add(edit tx, id, place.partner(), :opened)
   mine
+}
+
+fn sheet_for(list: Questionnaire, theirs: Ideas, mine: Ideas) -> Sheet {
+  questionnaire = Questionnaire { ..list, ideas: merging.merged(list.ideas + theirs + mine) }
+  Sheet { questionnaire: Frozen.of(questionnaire) }
+}
+
+// The first hand-in is only kept. The second leaves the merged form, and nobody's name on an idea.
+spec fn is_handed_in(before: State, after: State, id: Str, user: User, mine: Ideas) -> Bool {
+  opaque
+  (some(list), some(partner)) =
+    (brief.list(before, id), brief.partner(before, id, user.id)) else return false
+  theirs = brief.handed_in(before, id, partner.person_id)
+    else return brief.handed_in(after, id, user.id) == mine
+      and after.hand_ins.rows().differs_only_at(before.hand_ins.rows(), (id, user.id))
+      and identical(after.sheets, before.sheets)
+
+  brief.questionnaire(after, id) is some(asked)
+    and merging.is_form_of(asked.ideas, list.questionnaire.ideas + theirs + mine)
+    and Questionnaire { ..asked, ideas: list.questionnaire.ideas } == list.questionnaire
+    and after.hand_ins.rows().row((id, user.id)) is none
+    and after.hand_ins.rows().row((id, partner.person_id)) is none
+    and after.sheets.rows().differs_only_at(before.sheets.rows(), id)
 }

@@ -39,7 +39,6 @@ claim never uses HandIns.rows except [
 ]
 
 claim never uses Sheets.rows except [
-  access.is_open,
   access.questionnaire,
   access.sealed_with_partner,
   state.State.rules,
@@ -89,21 +88,13 @@ claim never uses access.partners_hand_in except [hand_ins.hand_in]
 claim never uses access.own_hand_in except [forms.mine, forms.one, hand_ins.hand_in]
 claim never uses access.sealed_with_partner except [forms.one, forms.seal]
 
-claim never uses access.is_open except [
-  forms.mine,
-  forms.one,
-  forms.mark,
-  forms.mark_rest_no,
-  forms.seal,
-  hand_ins.hand_in,
-]
-
 claim never uses access.questionnaire except [
   forms.mine,
   forms.one,
   forms.mark,
   forms.mark_rest_no,
   forms.seal,
+  hand_ins.hand_in,
   results.one,
   results.set_next_step,
 ]

@@ -4,16 +4,7 @@ import ../share/ideas { Detail, Idea, Title, have_own_titles }
 
 // The ideas get new ids, since their old ones could show where they came from.
 pub fn merged(offered: [Idea]) -> List<Idea> {
-  claim have_own_titles(result)
-  claim every idea in offered {
-    any kept in result { stands_for(kept, idea) }
-  }
-
-  claim every kept in result { is_among(kept, offered) }
-  claim every i in 0..result.size { result[i].id == i }
-  claim every j in 0..result.size {
-    every i in 0..j { heading_of(result[i].title) < heading_of(result[j].title) }
-  }
+  claim is_form_of(result, offered)
 
   kept = first_of_each(offered.map(idea => Entry(idea)))
   List.filled_by(kept.size, id => Idea { id, title: kept[id].title, detail: kept[id].detail })
@@ -71,7 +62,23 @@ fn first_of_each(entries: [Entry]) -> List<Entry> {
   firsts
 }
 
-pub spec fn is_among(idea: Idea, ideas: [Idea]) -> Bool {
+// ## What a form is
+
+// It has each title that was offered once, in order, and nothing else.
+pub spec fn is_form_of(form: [Idea], offered: [Idea]) -> Bool {
+  opaque
+  have_own_titles(form)
+    and (every idea in offered {
+      any kept in form { stands_for(kept, idea) }
+    })
+    and (every kept in form { is_among(kept, offered) })
+    and (every i in 0..form.size { form[i].id == i })
+    and every j in 0..form.size {
+      every i in 0..j { heading_of(form[i].title) < heading_of(form[j].title) }
+    }
+}
+
+spec fn is_among(idea: Idea, ideas: [Idea]) -> Bool {
   any other in ideas { other.title == idea.title and other.detail == idea.detail }
 }
 
@@ -84,21 +91,29 @@ spec fn stands_for(kept: Idea, idea: Idea) -> Bool {
 }
 
 // The harm that must never happen: the form shows who offered an idea, or that two people did.
-pub proof fn the_form_hides_its_sources(offered: [Idea], other: [Idea]) {
+pub proof fn the_form_hides_its_sources(
+  form: [Idea],
+  offered: [Idea],
+  other_form: [Idea],
+  other: [Idea],
+) {
+  require is_form_of(form, offered) and is_form_of(other_form, other)
   require every idea in offered { is_among(idea, other) }
   require every idea in other { is_among(idea, offered) }
-  claim merged(offered) == merged(other)
+  claim form == other_form
 
-  same_entries_same_firsts(offered.map(idea => Entry(idea)), other.map(idea => Entry(idea)))
+  same_ideas_are_kept(form, offered, other_form, other)
+  same_ideas_are_kept(other_form, other, form, offered)
+  words = form.map(idea => (idea.title, idea.detail))
+  other_words = other_form.map(idea => (idea.title, idea.detail))
+  prove every wording in words { other_words.has(wording) }
+  prove every wording in other_words { words.has(wording) }
+  same_members_sorted(words, other_words, (one, next) => heading_of(one.0) < heading_of(next.0))
 }
 
-proof fn same_entries_same_firsts(entries: [Entry], others: [Entry]) {
-  require every entry in entries { others.has(entry) }
-  require every entry in others { entries.has(entry) }
-  claim identical(first_of_each(entries), first_of_each(others))
-
-  (firsts, other_firsts) = (first_of_each(entries), first_of_each(others))
-  prove every entry in firsts { other_firsts.has(entry) }
-  prove every entry in other_firsts { firsts.has(entry) }
-  same_members_sorted(firsts, other_firsts, (one, other) => one.heading < other.heading)
+proof fn same_ideas_are_kept(form: [Idea], offered: [Idea], other_form: [Idea], other: [Idea]) {
+  require is_form_of(form, offered) and is_form_of(other_form, other)
+  require every idea in offered { is_among(idea, other) }
+  require every idea in other { is_among(idea, offered) }
+  claim every kept in form { is_among(kept, other_form) }
 }

@@ -1,15 +1,19 @@
-// Proofs that a mutation doesn't give away someone else's marks, or another pair's next steps. Each
-// makes one call in two worlds that differ only in a secret. They have to agree on the reply or the
-// refusal, and on every other row, so the secret can't be copied to where a query would find it.
-// Nothing calls these.
+// Proofs that a mutation doesn't give away any of the secrets in secrecy.stet. Each makes one call
+// in two worlds that differ only in a secret. They have to agree on the reply or the refusal, and
+// on every other row, so the secret can't be copied to where a query would find it. Nothing calls
+// these.
 import calls { Edit, Seen }
 import server/backend { Tx, User }
-import ../share/ideas { Detail, Questionnaire }
+import ../share/ideas { Detail, Ideas, Questionnaire }
 import ../share/marks { Mark }
+import ./access
 import ./account { UserName }
+import ./brief
 import ./forms
+import ./hand_ins
 import ./lists
 import ./pairs { Progress }
+import ./repeats
 import ./results
 import ./secrecy { Outcome, Swap, is_secret, may_notice }
 import ./state { State }
@@ -45,8 +49,19 @@ pub fn sealing_tells_nothing(
 ) -> ProofOnly<Bool> fails nothing {
   claim result
 
-  is_unmoved(
+  // The repeats come from sheets, but only from those of the user's own pairs.
+  other = swapped(world, swap)
+  if place_of(world.db, user, id) is some(place) {
+    (asked, other_asked) =
+      (access.sealed_with_partner(world.db, place), access.sealed_with_partner(other.db, place))
+    prove if is_secret(world.db, user, swap) { identical(asked, other_asked) }
+    (found, other_found) = (repeats.on_form(world.db, place), repeats.on_form(other.db, place))
+    prove if is_secret(world.db, user, swap) { identical(found, other_found) }
+  }
+
+  are_alike(
     edit world,
+    other,
     user,
     swap,
     (db, tx) => forms.seal(user, edit db, edit tx, id, seen, seen_repeats),
@@ -72,8 +87,41 @@ pub fn planning_tells_no_more(
   proof_only(is_same or is_let_off)
 }
 
+// This one opens the forms if the partner has handed in, which is all that it's let off.
+pub fn handing_in_tells_no_more(
+  edit world: World,
+  user: User,
+  swap: Swap,
+  id: Text,
+  change: Edit<Ideas>,
+) -> ProofOnly<Bool> fails nothing {
+  claim result
+
+  spec is_let_off = swap is :hand_in(pair_id, person_id, _)
+    and pair_id == id
+    and brief.is_invited(world.db, id, user.id)
+    and brief.is_invited(world.db, id, person_id)
+  other = swapped(world, swap)
+  prove if is_secret(world.db, user, swap)
+      and not is_let_off
+      and access.place(world.db, user, id) returns place {
+    identical(access.questionnaire(world.db, place), access.questionnaire(other.db, place))
+      and identical(access.own_hand_in(world.db, place), access.own_hand_in(other.db, place))
+      and identical(
+        access.partners_hand_in(world.db, place),
+        access.partners_hand_in(other.db, place),
+      )
+  }
+
+  is_same = are_alike(edit world, other, user, swap, (db, tx) => {
+    hand_ins.hand_in(user, edit db, edit tx, id, change)
+  })
+
+  proof_only(is_same or is_let_off)
+}
+
 // The prover can't compare two runs of adding the samples, or of a call that may change an account,
-// as inviting and reminding do. main.stet keeps those from reaching a form or a plan.
+// as inviting and reminding do. main.stet keeps those from reading a private row.
 pub type OtherCall =
   | create_list(questionnaire: Questionnaire)
   | update_list(id: Text, change: Edit<Questionnaire>)
@@ -115,8 +163,17 @@ fn is_unmoved<T: Owned, E>(
   swap: Swap,
   call: fn(edit State, edit Tx) -> T fails E,
 ) -> ProofOnly<Bool> {
+  are_alike(edit world, swapped(world, swap), user, swap, call)
+}
+
+fn are_alike<T: Owned, E>(
+  edit world: World,
+  take other: World,
+  user: User,
+  swap: Swap,
+  call: fn(edit State, edit Tx) -> T fails E,
+) -> ProofOnly<Bool> {
   spec is_hidden = is_secret(world.db, user, swap)
-  var other = swapped(world, swap)
   reply = outcome(edit world, call)
 
   // allow(lost-edit): the second world is only compared with the first.
@@ -159,10 +216,26 @@ spec fn differ_only_in(one: State, other: State, swap: Swap) -> Bool {
       or (swap is :plan(pair_id, _) and key == pair_id)
   }
 
+  hand_ins_agree = every key: (Text, Text) {
+    identical(one.hand_ins.rows().row(key), other.hand_ins.rows().row(key))
+      or (swap is :hand_in(pair_id, person_id, _) and key == (pair_id, person_id))
+  }
+
+  sheets_agree = every key: Text {
+    identical(one.sheets.rows().row(key), other.sheets.rows().row(key))
+      or (swap is :sheet(pair_id, _) and key == pair_id)
+  }
+
   one.names.contents() == other.names.contents()
     and one.lists.contents() == other.lists.contents()
     and one.pairs.contents() == other.pairs.contents()
     and one.link_times.contents() == other.link_times.contents()
     and forms_agree
     and plans_agree
+    and hand_ins_agree
+    and sheets_agree
+}
+
+fn place_of(db: State, user: User, id: Str) -> access.Place? {
+  access.place(db, user, id) catch _ { return none }
 }

@@ -6,7 +6,8 @@ import ./state { State }
 
 // Says of each idea, in order, whether it's a repeat. A sealed form has none.
 pub fn on_form(db: State, place: Place) -> List<Bool> {
-  ideas = access.questionnaire(db, place).ideas
+  questionnaire = access.questionnaire(db, place) else return []
+  ideas = questionnaire.ideas
   if place.seat().is_sealed { return List.filled(ideas.size, false) }
   found_on(access.sealed_with_partner(db, place), ideas)
 }

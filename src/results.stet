@@ -32,7 +32,7 @@ export query one(user: User, db: State, id: Text) -> Results? {
 
   place = access.place(db, user, id)
   shared = try access.shared_ideas(db, place)
-  questionnaire = access.questionnaire(db, place)
+  questionnaire = access.questionnaire(db, place) else panic("only an open form is sealed")
   plan = access.plan(db, place)
   Results {
     double_yeses: shared.double_yeses.map(

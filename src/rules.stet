@@ -96,12 +96,11 @@ pub fn hand_ins_are_own(before: State, after: State, tx: Tx) -> Bool {
   after.hand_ins.rows().all_changes(before.hand_ins.rows(), ((pair_id, person_id), _, new_row) => {
     // A hand-in is only erased along with its pair, or as the forms open.
     pair = after.pairs.get(pair_id) else return new_row is none
-    if after.sheets.rows().has(pair_id) { return new_row is none }
+    if open_questionnaire(after, pair_id) is not none { return new_row is none }
     person_id == tx.user_id
       and (pair.first.person_id == person_id or pair.second.person_id == person_id)
       and not pair.is_withdrawn
       and after.lists.get(pair.list_id) is some(list)
-      and list.questionnaire.additions > 0
       and new_row is some(stored)
       and stored.read(private_rows.read_as(person_id)) is some(hand_in)
       and hand_in.ideas.size <= list.questionnaire.additions
@@ -109,8 +108,8 @@ pub fn hand_ins_are_own(before: State, after: State, tx: Tx) -> Bool {
 }
 
 pub fn forms_open_at_the_second_hand_in(before: State, after: State, tx: Tx) -> Bool {
-  after.sheets.rows().all_changes(before.sheets.rows(), (pair_id, old_sheet, new_sheet) => {
-    (none, some(stored)) = (old_sheet, new_sheet) else return true
+  after.sheets.rows().all_changes(before.sheets.rows(), (pair_id, _, new_sheet) => {
+    stored = new_sheet else return true
     pair = after.pairs.get(pair_id) else return false
     (first, second) = (pair.first.person_id, pair.second.person_id)
     (first == tx.user_id or second == tx.user_id)
@@ -130,8 +129,9 @@ fn has_hand_in(db: State, pair_id: Str, pair: Pair) -> Bool {
 }
 
 pub fn sheets_are_fixed(before: State, after: State) -> Bool {
-  after.sheets.rows().all_changes(before.sheets.rows(), (pair_id, old_sheet, new_sheet) => {
-    old_sheet is none or (new_sheet is none and not after.pairs.has(pair_id))
+  after.sheets.rows().all_changes(before.sheets.rows(), (pair_id, _, new_sheet) => {
+    open_questionnaire(before, pair_id) is none
+      or (new_sheet is none and not after.pairs.has(pair_id))
   })
 }
 

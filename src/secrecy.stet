@@ -1,24 +1,30 @@
-// Proofs that no query gives away someone else's marks, or another pair's next steps. Each asks a
-// query, replaces a row that the user mustn't know about with any other, and asks again. That row
-// may have been missing, so they can't tell whether it exists either. Nothing calls these.
+// Proofs that no query gives away someone else's marks or hand-in, or another pair's added ideas or
+// next steps. Each asks a query, replaces a row that the user mustn't know about with any other,
+// and asks again. That row may have been missing, so they can't tell whether it exists either.
+// Nothing calls these.
 import server/backend { User }
 import server/private_rows { Private }
+import ./access
 import ./account
 import ./brief
 import ./forms
 import ./lists
 import ./pairs
 import ./results
-import ./state { Form, Plan, State }
+import ./state { Form, HandIn, Plan, Sheet, State }
 
 pub type Swap =
   | form(pair_id: Text, person_id: Text, row: Private<Form>)
   | plan(pair_id: Text, row: Private<Plan>)
+  | hand_in(pair_id: Text, person_id: Text, row: Private<HandIn>)
+  | sheet(pair_id: Text, row: Private<Sheet>)
 
 pub fn Swap.apply(self, edit db: State) {
   match self {
     :form(pair_id, person_id, row) => db.forms.put((pair_id, person_id), row)
     :plan(pair_id, row) => db.plans.put(pair_id, row)
+    :hand_in(pair_id, person_id, row) => db.hand_ins.put((pair_id, person_id), row)
+    :sheet(pair_id, row) => db.sheets.put(pair_id, row)
   }
 }
 
@@ -27,6 +33,8 @@ pub spec fn is_secret(db: State, user: User, swap: Swap) -> Bool {
   match swap {
     :form(_, person_id, _) => person_id != user.id
     :plan(pair_id, _) => not brief.is_invited(db, pair_id, user.id)
+    :hand_in(_, person_id, _) => person_id != user.id
+    :sheet(pair_id, _) => not brief.is_in_pair(db, pair_id, user.id)
   }
 }
 
@@ -97,7 +105,27 @@ pub fn invitations_tell_nothing(edit db: State, user: User, swap: Swap) -> Proof
     fails nothing {
   claim result
 
-  is_unmoved(edit db, user, swap, saved => forms.mine(user, saved))
+  spec is_hidden = is_secret(db, user, swap)
+  places = access.places(db, user)
+  summaries = places.map(place => forms.summary(db, place))
+  before = outcome(db, saved => forms.mine(user, saved))
+  swap.apply(edit db)
+
+  // A secret sheet is on none of the user's places, so each has the same summary as before.
+  other_places = access.places(db, user)
+  prove identical(places, other_places)
+  prove if is_hidden and swap is :sheet(pair_id, _) {
+    every place in places { place.pair_id != pair_id }
+  }
+
+  other_summaries = places.map(place => forms.summary(db, place))
+  prove if is_hidden {
+    every i in 0..places.size { identical(summaries[i], other_summaries[i]) }
+  }
+
+  prove if is_hidden { identical(summaries, other_summaries) }
+  after = outcome(db, saved => forms.mine(user, saved))
+  proof_only(not is_hidden or identical(before, after))
 }
 
 pub fn lists_tell_nothing(edit db: State, user: User, swap: Swap) -> ProofOnly<Bool> fails nothing {

@@ -186,21 +186,21 @@ pub State is saved_state.Stored {
       tx.keeps_rule("a pair keeps its list, its people, and their names and addresses", same_people)
     proved require kept_same_people
 
-    own_hand_ins = rules.hand_ins_are_own(before, after, tx)
-    kept_own_hand_ins = tx.keeps_rule(
-      "only you hand in your ideas, within the limit and before the forms open",
-      own_hand_ins,
-    )
-    proved require kept_own_hand_ins
+    fixed_sheets = rules.sheets_are_fixed(before, after)
+    kept_fixed_sheets = tx.keeps_rule("an open form's ideas never change", fixed_sheets)
+    proved require kept_fixed_sheets
 
     fair_sheets = rules.forms_open_at_the_second_hand_in(before, after, tx)
     kept_fair_sheets =
       tx.keeps_rule("the second hand-in opens the forms, with the list's limits", fair_sheets)
     proved require kept_fair_sheets
 
-    fixed_sheets = rules.sheets_are_fixed(before, after)
-    kept_fixed_sheets = tx.keeps_rule("an open form's ideas never change", fixed_sheets)
-    proved require kept_fixed_sheets
+    own_hand_ins = rules.hand_ins_are_own(before, after, tx)
+    kept_own_hand_ins = tx.keeps_rule(
+      "only you hand in your ideas, within the limit and before the forms open",
+      own_hand_ins,
+    )
+    proved require kept_own_hand_ins
 
     own_forms = rules.forms_are_own(before, after, tx)
     kept_own_forms = tx.keeps_rule("only you can mark your form", own_forms)

@@ -26,7 +26,7 @@ const guesses = [
   [reminding, `db.hand_ins.rows().${handIn}`, /never uses HandIns.rows/],
   [reminding, `db.sheets.rows().has(id)`, /never uses Sheets.rows/],
   [reminding, `access.is_waiting(db, id, db.pairs.get(id)?.first else panic("no pair"))`, /never uses is_waiting/],
-  [reminding, `access.is_open(db, access.place(db, user, id))`, /never uses is_open/],
+  [reminding, `access.questionnaire(db, access.place(db, user, id)) is none`, /uses questionnaire/],
   ...[reminding, inviting, addingSamples, managing].flatMap((place) => [
     [place, `db.forms.rows().${form}`, /never uses Forms.rows/],
     [place, `db.plans.rows().${plan}`, /never uses Plans.rows/],
