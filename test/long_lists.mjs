@@ -1,6 +1,7 @@
 #!/usr/bin/env node
 // Checks that the first screen opens for people who have a great many of the longest lists. A copy
-// of each list would take more memory than the built server gives one request.
+// of each list would take more memory than the built server gives one request. It also hands
+// in the most that a pair can add.
 import assert from "node:assert/strict";
 import { spawn } from "node:child_process";
 import { createInterface } from "node:readline";
@@ -55,11 +56,14 @@ const questionnaire = { title, introduction: detail, ideas, yeses: 3, willings: 
 
 try {
   await logged(/listening on/);
-  const [fay, ann] = [client(), client()];
+  const [fay, ann, bo] = [client(), client(), client()];
   await fay("account/sign_in", { email: "fay@example.com", password });
-  await ann("account/join", { ...person("ann"), password, code: null });
-  const [, code] = await logged(/Your code to join"\n.*mail: +(\S+)/);
-  await ann("account/join", { ...person("ann"), password, code });
+  for (const [name, joiner] of Object.entries({ ann, bo })) {
+    log.length = 0;
+    await joiner("account/join", { ...person(name), password, code: null });
+    const [, code] = await logged(/Your code to join"\n.*mail: +(\S+)/);
+    await joiner("account/join", { ...person(name), password, code });
+  }
 
   const list_id = await fay("lists/create", { questionnaire });
   for (let i = 0; i < count; i++) {
@@ -70,6 +74,14 @@ try {
 
   for (let i = 1; i < count; i++) await fay("lists/create", { questionnaire });
   assert.equal((await fay("lists/mine")).length, count);
+
+  const roomy = { ...questionnaire, ideas: ideas.slice(10), additions: 5 };
+  const roomy_id = await fay("lists/create", { questionnaire: roomy });
+  const both = { first: person("ann"), second: person("bo") };
+  const id = await fay("invitations/invite", { list_id: roomy_id, ...both });
+  await ann("hand_ins/hand_in", { id, change: { was: [], now: ideas.slice(5, 10) } });
+  await bo("hand_ins/hand_in", { id, change: { was: [], now: ideas.slice(0, 5) } });
+  assert.deepEqual((await ann("forms/one", { id })).questionnaire.ideas, ideas);
 } finally {
   server.kill();
 }
