@@ -294,7 +294,7 @@ test "Ann hands in, changes her ideas and waits, and her form opens when Bo has 
     hers.type("Idea 1", " ")
     hers.click("Hand in my ideas")
     hers.type("Idea 1", "Sauna")
-    hers.press_in("Idea 1", "enter")
+    for field in ["Idea 1", "Detail of idea 1"] { hers.press_in(field, "enter") }
     expect ann.send(Server.forms.one(id)).handed_in is none
     hers.click("Hand in my ideas")
     expect hers.is_visible("Handed in. Now it's up to Bo.")

@@ -3,4 +3,4 @@
 .card { --gap: 0.5rem }
 .card button { align-self: end }
 button { min-height: 2.75rem }
-input, textarea { width: 100% }
+input { width: 100% }

@@ -91,16 +91,14 @@ view IdeaCard(edit idea: Draft<Idea>, number: Int, on.remove) {
       autofocus
       on.keydown.enter={event.prevent_default()}
     />
-    <div>
-      <label>
-        "Detail (optional)"
-        <textarea
-          aria-label="Detail of idea {number}"
-          rows="2"
-          value={edit @idea.detail}
-        ></textarea>
-      </label>
-    </div>
+    // This is one line, like a list's. A line break would show that an idea had been added.
+    <Field
+      label="Detail (optional)"
+      aria-label="Detail of idea {number}"
+      value={edit @idea.detail}
+      autocomplete="off"
+      on.keydown.enter={event.prevent_default()}
+    />
     <button type="button" class="ghost" aria-label="Remove idea {number}" on.click={on.remove()}>
       <Icon name={icons.x}/>"Remove"
     </button>
