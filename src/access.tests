@@ -35,6 +35,9 @@ test "only an admin can tell what a member's email address is" with scenarios {
       () => admin.post_call(Server.people.invite("Ann", "ann@example.com", :member)),
       () => admin.post_call(Server.people.invite("Ann", "amy@example.com", :member)),
     )
+
+    // two_worlds can't make up this call's arguments.
+    for outsider in [bo, anonymous()] { expect hand(outsider, "no-such-pair", []) fails _ }
   })
 }
 

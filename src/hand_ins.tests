@@ -233,6 +233,21 @@ test "a change that's sent as the partner hands in is on both forms, or is refus
   })
 }
 
+test "two people who hand in at once both get the form with all of their ideas" with scenarios {
+  play(() => {
+    House { ann, bo, id, .. } = flat()
+    simulate(only: [], () => {
+      both = [
+        (copy ann, handing_in(id, ["Lodger", "Bees"])),
+        (copy bo, handing_in(id, ["allotment"])),
+      ]
+      replies = tasks.map_index(2, i => both[i].0.post_call(both[i].1))
+      expect replies.all(reply => reply.status() == 200)
+      expect form_of(ann, id) == nine and form_of(bo, id) == nine
+    })
+  })
+}
+
 test "withdrawing erases added ideas, unless someone has sealed" with scenarios {
   play(() => {
     House { fay, ann, bo, list_id, id } = flat()
