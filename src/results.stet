@@ -33,6 +33,12 @@ export query one(user: User, db: State, id: Text) -> Results? {
   place = access.place(db, user, id)
   shared = try access.shared_ideas(db, place)
   questionnaire = access.questionnaire(db, place) else panic("only an open form is sealed")
+  prove every i in 0..questionnaire.ideas.size {
+    brief.idea_at(db, id, i) == questionnaire.ideas[i]
+  }
+
+  prove shared.double_yeses == brief.double_yeses(db, id)
+  prove shared.yes_and_willing == brief.yes_and_willing(db, id)
   plan = access.plan(db, place)
   Results {
     double_yeses: shared.double_yeses.map(
