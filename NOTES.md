@@ -1,13 +1,14 @@
 # Notes
 
 ## Open questions
-- **Whose alphabet orders a form?** The ticket only says alphabetical. For now an accented letter goes with its plain one, so Éclairs comes before Eggs. Anything else, such as ø, a digit or another script, goes by its code point.
+None.
 
 The owner has settled these:
 - **Double yeses keep their label,** so someone who spends a yes on an idea can work out the other's answer to it. The form keeps its warning of that.
 - **There's no code to confirm a partner.** The address on the form is the defense.
 - **Facilitators are trusted,** so inviting has no quota. There's no Decline button for now.
 - **A sealed form is kept for good.**
+- **In a form's alphabetical order, an accented letter goes with its plain one,** so Éclairs comes before Eggs. Anything else, such as ø, a digit or another script, goes by its code point.
 
 ## Rules that always hold
 Who may see and do what:

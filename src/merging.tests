@@ -19,6 +19,11 @@ test "titles are in alphabetical order, whatever their case, accents and outer s
   expect merged_lines([]).is_empty()
 }
 
+test "anything but an accented letter goes by its code point" {
+  expect merged_lines(["Яблоко", "ørred", "Zoo", "2 cats", "Pear", "Öl", "10 cats", "Ωmega"])
+    == ["10 cats", "2 cats", "Öl", "Pear", "Zoo", "ørred", "Ωmega", "Яблоко"]
+}
+
 test "of one title, the longest detail is kept, and on a tie the first by code points" {
   (kept, dropped) = each(
     ("Bees|Two hives.", "BEES"),
