@@ -1,0 +1,193 @@
+// Whether people can read all of an idea. A page's text includes any words that its style cuts off,
+// so these measure it in Chromium.
+import test_tabs { BoundingBox, BrowserTab, css }
+import server/scenarios { TestClient, becomes_true }
+import ../share/ideas { AdditionLimit, Idea, Questionnaire }
+import ../share/marks { Mark }
+import ./account { joined }
+import ./forms { finish }
+import ./hand_ins { hand, open_list }
+import ./invitations { House, inviting }
+import ./lists { facilitator }
+import ./main { play }
+import ./samples
+
+// This finds the words by what they say, so it holds whichever tags and classes show them.
+fn expect_whole(tab: BrowserTab, words: Str) {
+  own = box_of(tab, words)
+  holders = css("main :has(*)", showing: words)
+  for target in [css("main *", text: words), holders, css("html")] {
+    expect not tab.overflows_horizontally(target)
+  }
+
+  for holder in tab.bounding_boxes(holders) { expect encloses(holder, own) }
+
+  // A box that hides its later lines is too small for them. Legible letters average more than this.
+  expect own.width * own.height >= F64(words.char_count() * 5 * 14)
+}
+
+// The innermost element that has just these words.
+fn box_of(tab: BrowserTab, words: Str) -> BoundingBox {
+  tab.bounding_boxes(css("main *", text: words)).last() else panic("the words aren't shown")
+}
+
+// Edges can fall between pixels.
+fn encloses(outer: BoundingBox, inner: BoundingBox) -> Bool {
+  outer.x - 1.0 < inner.x
+    and outer.y - 1.0 < inner.y
+    and inner.x + inner.width < outer.x + outer.width + 1.0
+    and inner.y + inner.height < outer.y + outer.height + 1.0
+}
+
+fn expect_idea_whole(tab: BrowserTab, idea: Idea) {
+  expect_whole(tab, idea.title)
+  if not idea.detail.is_empty() { expect_whole(tab, idea.detail) }
+}
+
+// Each mark is in its idea's row, big enough for a finger, and clear of the words.
+fn expect_marks_beside(tab: BrowserTab, idea: Idea) {
+  row = tab.bounding_box(css(".idea", showing: idea.title))
+  for mark in Mark.all {
+    button = tab.bounding_box("{mark.label()}: {idea.title}")
+    expect encloses(row, button) and button.width >= 40.0 and button.height >= 40.0
+    for words in [idea.title[..], idea.detail[..]] {
+      expect not button.overlaps(box_of(tab, words))
+    }
+  }
+}
+
+fn press_mark(tab: BrowserTab, mark: Mark, idea: Idea) {
+  button = "{mark.label()}: {idea.title}"
+  tab.click(button)
+  expect tab.attribute(button, "aria-pressed") == "true"
+}
+
+fn open_at(person: TestClient, address: Str, width: Int) -> BrowserTab {
+  tab = person.open_tab(address)
+  tab.resize(width, 800)
+  tab
+}
+
+const lodger = Idea {
+  id: 1,
+  title: "Lodger",
+  detail: "We would split the rent equally, and use it to pay off the boiler. The lodger would have the small bathroom, and you would give up your parking space.",
+}
+
+const bees = Idea {
+  id: 2,
+  title: "Bees",
+  detail: "Two hives at the end of the garden, if the neighbours agree, and we would share the cost of the suits.",
+}
+
+const longest = Idea { id: 3, title: "W".repeat(120), detail: "W".repeat(500) }
+
+fn line_of(idea: Idea) -> Text { "{idea.title}|{idea.detail}" }
+
+fn list_with(last: Idea, additions: AdditionLimit = 0) -> Questionnaire {
+  list = open_list(["Piano", "Garden", "Dinners", "Cat", "Parties", line_of(last)])
+  Questionnaire { ..list, additions }
+}
+
+// Fay has invited Ann and Bo to this list.
+fn invited_to(list: Questionnaire) -> House {
+  (fay, ann, bo) = (facilitator("Fay"), joined("Ann"), joined("Bo"))
+  list_id = fay.send(Server.lists.create(list))
+  House { fay, ann, bo, list_id, id: fay.send(inviting(list_id, "Ann", "Bo")) }
+}
+
+test "a form shows a whole detail, and a bare title takes no more room" with scenarios, test_tabs {
+  play(() => {
+    (width, bare_height) = each((320, 101.0), (360, 101.0), (1280, 69.0))
+    House { ann, id, .. } = invited_to(list_with(lodger))
+    tab = open_at(ann, "/pairs/{id}", width)
+    expect_idea_whole(tab, lodger)
+    press_mark(tab, :yes, lodger)
+    expect_idea_whole(tab, lodger)
+    expect tab.bounding_box(css(".idea", showing: "Piano")).height <= bare_height
+  })
+}
+
+test "a list's screen shows a whole detail" with scenarios, test_tabs {
+  play(() => {
+    House { fay, list_id, .. } = invited_to(list_with(lodger))
+    expect_idea_whole(open_at(fay, "/lists/{list_id}", each(320, 360, 1280)), lodger)
+  })
+}
+
+test "an added idea is whole while its author waits, and then looks like the list's"
+    with scenarios, test_tabs {
+  play(() => {
+    width = each(320, 360, 1280)
+    House { fay, ann, bo, id, .. } = invited_to(list_with(lodger, additions: 1))
+    hand(ann, id, [line_of(bees)])
+    expect_idea_whole(open_at(ann, "/pairs/{id}", width), bees)
+    hand(bo, id, [])
+
+    // This form has the same ideas, but Bees came from the list and Lodger was added.
+    other_list = fay.send(Server.lists.create(list_with(bees, additions: 1)))
+    swapped = fay.send(inviting(other_list, "Ann", "Bo"))
+    hand(ann, swapped, [line_of(lodger)])
+    hand(bo, swapped, [])
+    for person in [ann, bo] {
+      tab = open_at(person, "/pairs/{id}", width)
+      for idea in [bees, lodger] { expect_idea_whole(tab, idea) }
+      parts = css(".idea *")
+      expect tab.bounding_boxes(parts)
+        == open_at(person, "/pairs/{swapped}", width).bounding_boxes(parts)
+    }
+  })
+}
+
+test "a sample's details are whole" with scenarios, test_tabs {
+  play(() => {
+    business = samples.all()[0]
+    House { ann, id, .. } = invited_to(business)
+    tab = open_at(ann, "/pairs/{id}", each(320, 360, 1280))
+    expect tab.has_text(
+      css(".idea", showing: "Earn our shares over four years"),
+      "Someone who leaves early keeps only what they've earned.",
+    )
+
+    for idea in business.ideas { expect_idea_whole(tab, idea) }
+  })
+}
+
+test "the longest idea is whole with no spaces in it, and can be marked" with scenarios, test_tabs {
+  play(() => {
+    width = each(320, 360, 1280)
+    is_added = each(false, true)
+    list = if is_added { list_with(lodger, additions: 1) } else { list_with(longest) }
+    House { fay, ann, bo, list_id, id } = invited_to(list)
+    if is_added {
+      hand(ann, id, [line_of(longest)])
+      expect_idea_whole(open_at(ann, "/pairs/{id}", width), longest)
+      hand(bo, id, [])
+    } else {
+      expect_idea_whole(open_at(fay, "/lists/{list_id}", width), longest)
+    }
+
+    tab = open_at(ann, "/pairs/{id}", width)
+    for mark in Mark.all {
+      press_mark(tab, mark, longest)
+      expect_idea_whole(tab, longest)
+      expect_marks_beside(tab, longest)
+    }
+  })
+}
+
+test "a repeat is whole beside its tag, and in the results" with scenarios, test_tabs {
+  play(() => {
+    House { fay, ann, bo, id, .. } = invited_to(list_with(lodger))
+    finish(ann, id, "nnnnnn")
+    copy_id = fay.send(Server.lists.create(list_with(lodger)))
+    again = fay.send(inviting(copy_id, "Ann", "Bo"))
+    tab = open_at(ann, "/pairs/{again}", each(320, 360, 1280))
+    expect tab.has_text(css(".idea", showing: "Lodger"), "Asked before")
+    expect_idea_whole(tab, lodger)
+
+    for person in [ann, bo] { finish(person, again, "nnnnny") }
+    expect becomes_true(5s, () => tab.is_visible("You both said yes"))
+    expect_idea_whole(tab, lodger)
+  })
+}
