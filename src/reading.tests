@@ -15,20 +15,29 @@ import ./samples
 // This finds the words by what they say, so it holds whichever tags and classes show them.
 fn expect_whole(tab: BrowserTab, words: Str) {
   own = box_of(tab, words)
-  holders = css("main :has(*)", showing: words)
-  for target in [css("main *", text: words), holders, css("html")] {
+  holders = css("main :has(*)", showing: collapsed(words))
+  for target in [just(words), holders, css("html")] {
     expect not tab.overflows_horizontally(target)
   }
 
-  for holder in tab.bounding_boxes(holders) { expect encloses(holder, own) }
+  // That covers its right edge, which a blank at the end of a line may harmlessly hang over.
+  left_edge = BoundingBox { ..own, width: 0.0 }
+  for holder in tab.bounding_boxes(holders) { expect encloses(holder, left_edge) }
 
   // A box that hides its later lines is too small for them. Legible letters average more than this.
   expect own.width * own.height >= F64(words.char_count() * 5 * 14)
 }
 
-// The innermost element that has just these words.
+// A page shows a run of spaces or line breaks as one space, and none at either end.
+fn collapsed(words: Str) -> Text { words.words().list().join(" ") }
+
+// Unlike `showing`, `text` reads every kind of space as a plain one.
+fn just(words: Str) -> Text {
+  css("main *", text: collapsed(words.replace("\u{a0}", " ").replace("\u{3000}", " ")))
+}
+
 fn box_of(tab: BrowserTab, words: Str) -> BoundingBox {
-  tab.bounding_boxes(css("main *", text: words)).last() else panic("the words aren't shown")
+  tab.bounding_boxes(just(words)).last() else panic("the words aren't shown")
 }
 
 // Edges can fall between pixels.
@@ -46,9 +55,10 @@ fn expect_idea_whole(tab: BrowserTab, idea: Idea) {
 
 // Each mark is in its idea's row, big enough for a finger, and clear of the words.
 fn expect_marks_beside(tab: BrowserTab, idea: Idea) {
-  row = tab.bounding_box(css(".idea", showing: idea.title))
+  row = tab.bounding_box(css(".idea", showing: collapsed(idea.title)))
+  position = tab.bounding_boxes(css(".idea")).find(row) else panic("the row has moved")
   for mark in Mark.all {
-    button = tab.bounding_box("{mark.label()}: {idea.title}")
+    button = tab.bounding_boxes(css(".idea .mark-{mark.name}"))[position]
     expect encloses(row, button) and button.width >= 40.0 and button.height >= 40.0
     for words in [idea.title[..], idea.detail[..]] {
       expect not button.overlaps(box_of(tab, words))
@@ -189,5 +199,77 @@ test "a repeat is whole beside its tag, and in the results" with scenarios, test
     for person in [ann, bo] { finish(person, again, "nnnnny") }
     expect becomes_true(5s, () => tab.is_visible("You both said yes"))
     expect_idea_whole(tab, lodger)
+  })
+}
+
+// Drawn text would seldom fill a line, so these pieces are repeated. Some give a line nowhere to
+// break, and the rest are wide, stacked or written from the right.
+const pieces: [Str; 10] = [
+  "W",
+  "we would share it ",
+  "https://example.com/plans?id=",
+  "rent\u{a0}and\u{a0}bills",
+  "two\nlines",
+  "???",
+  "家賃\u{3000}",
+  "🌻",
+  "We\u{323}\u{302}",
+  "שכר דירה ",
+]
+
+type Piece = Int where 0 <= it < 10
+type Quarters = Int where 0 <= it <= 4
+type Width = Int where 320 <= it <= 1920
+
+// `left_out` is how much shorter it is than the longest that's allowed.
+data Wording { first: Piece, second: Piece, left_out: Quarters }
+
+// The name at its start tells it from any other text on the screen.
+fn Wording.text(self, name: Str, limit: Size) -> Text {
+  var text = "{name} ", length = text.char_count()
+  for character in "{pieces[@first]}{pieces[@second]}".repeat(limit).chars {
+    if length >= limit - limit * @left_out / 4 { break }
+    text.push_char(character)
+    length += 1
+  }
+
+  text
+}
+
+data DrawnIdea { title: Wording, detail: Wording }
+
+fn DrawnIdea.idea(self, name: Str) -> Idea {
+  Idea {
+    id: 0,
+    title: @title.text("{name} title", 120),
+    detail: @detail.text("{name} detail", 500),
+  }
+}
+
+test "any idea is whole on every screen that shows it, at any width" (
+  from_list: DrawnIdea,
+  from_ann: DrawnIdea,
+  width: Width,
+) with scenarios, test_tabs {
+  set_time_limit(5m)
+  play(() => {
+    (listed, added) = (from_list.idea("Fay's"), from_ann.idea("Her own"))
+    House { fay, ann, bo, list_id, id } = invited_to(list_with(listed, additions: 1))
+    expect_idea_whole(open_at(fay, "/lists/{list_id}", width), listed)
+    hand(ann, id, [line_of(added)])
+    tab = open_at(ann, "/pairs/{id}", width)
+    expect_idea_whole(tab, added)
+
+    hand(bo, id, [])
+    expect becomes_true(5s, () => tab.is_visible("Review and seal"))
+    for idea in [listed, added] {
+      expect_idea_whole(tab, idea)
+      expect_marks_beside(tab, idea)
+    }
+
+    // The form has Cat, Dinners, Fay's, Garden, Her own, Parties and Piano.
+    for person in [ann, bo] { finish(person, id, "nnynynn") }
+    expect becomes_true(5s, () => tab.is_visible("You both said yes"))
+    for idea in [listed, added] { expect_idea_whole(tab, idea) }
   })
 }
