@@ -15,6 +15,9 @@ h1, h2, h3 { font-family: var(--font-heading); letter-spacing: -0.01em }
 h1, h2, h3, p, small { overflow-wrap: anywhere }
 .flow > section { border-top: 1px solid var(--border); padding-top: 1.25rem }
 
+/* The look cuts these off after one line, but an idea's detail has to be read whole. */
+.list small { white-space: normal; overflow: visible }
+
 .mark-yes { --mark: var(--primary); --on-mark: var(--primary-foreground) }
 .mark-willing { --mark: #e8b04b; --on-mark: #33230a }
 .mark-no { --mark: var(--muted-foreground); --on-mark: var(--background) }
