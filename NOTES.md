@@ -57,7 +57,14 @@ Added ideas:
 19. Both people mark the same ideas in the same order, which never change once the forms open. Where they handed in, every title from the list or either's last hand-in is there exactly once.
 20. Until both have handed in, neither marks or seals, or is given any of the list's ideas or their number. All that you're told of your partner's handing in is that the forms have opened.
 
+Reading:
+
+21. You can read every word of an idea where you mark it, on a phone as on a laptop.
+22. Wherever an idea's detail is shown for reading, all of it is shown.
+
 ## Other rules
+- The form, the wait after handing in, a list's screen and the results show each idea's whole title and detail, on as many lines as they need. On any screen from 320 pixels wide, that takes no press, hover or sideways scroll, and the three marks stay with their idea and clear of its words. The review before sealing lists only titles.
+- A field for typing an idea is one line. If its text was changed elsewhere meanwhile, the note under it quotes only the start of a long change.
 - Only its facilitator withdraws a pair, and only until both have sealed. If nobody has sealed, the pair, its marks and its added ideas are erased. If one has, it's hidden from both until the facilitator restores it with the same form, and its list stays fixed.
 - People are mailed when they're invited, and when both have sealed. Whoever handed in first is mailed when the forms open. A facilitator can remind a pair once a day, which mails whoever hasn't sealed, or before the forms open, whoever hasn't handed in. No mail has ideas, marks or results in it, and a line break in a name or a title is mailed as a space.
 - An invitee who has no account gets one, with a mailed link to choose a password. That lasts a week, and each new invitation or reminder replaces it. If they've been given a role, only an admin can replace it.

@@ -4,7 +4,7 @@ A private questionnaire for two people who are planning something together. A fa
 
     ADMIN_EMAIL=you@example.com ADMIN_PASSWORD=a-long-password stet run --watch
 
-Sign in at http://127.0.0.1:8081, press "Start with two sample lists", open one and invite a pair. The server prints their mail, with each one's link for choosing a password. On the People screen, an admin can make others facilitators, and can demote or disable any other admin. `stet run --watch` and the tests need Node 22.15 or later.
+Sign in at http://127.0.0.1:8081, press "Start with two sample lists", open one and invite a pair. The server prints their mail, with each one's link for choosing a password. On the People screen, an admin can make others facilitators, and can demote or disable any other admin. `stet run --watch` and the tests need Node 22.15 or later, and the tests need Chromium too.
 
 ## What's proved
 `stet prove` shows these for every input. They're about the server's calls that reply or refuse, and say nothing of panics, memory or timing. They trust Stet's store and sign-in. A person here is an account.
@@ -42,6 +42,7 @@ Sign in at http://127.0.0.1:8081, press "Start with two sample lists", open one 
 
 ## What's only tested
 - The page, including that it puts double yeses first, points out repeats, warns people before they hand in, and shows the partner's address ahead of their name.
+- That an idea's title and detail can be read whole on the form, in the wait after handing in, on a list's screen and in the results. src/reading.tests measures generated ideas in Chromium, at widths from 320 to 1920 pixels. No other browser is tested.
 - That the other allowed calls succeed, and that the screens that list things leave nothing out. src/model.tests compares the server with a plain model of one pair, on generated steps.
 - That nothing else which a member is given shows the list's ideas or their number before the forms open, or afterwards whether an idea came from the list. The tests compare the replies for two lists.
 - That a facilitator can't tell whom a reminder mailed.
@@ -62,7 +63,7 @@ Sign in at http://127.0.0.1:8081, press "Start with two sample lists", open one 
 ## The code
 Start at src/state.stet, which has the saved data and lists its rules, and src/access.stet, which says who may see what. The page starts in site/src/app.stet, and share/ has what both sides use.
 
-The page uses Stet's look, data tables, sortable list, dialogs, menus, toasts and icons. It leaves out MultiSelect for inviting, since a pair is exactly two people who each need a name, and tabs, since no screen has views to switch between.
+The page uses Stet's look, data tables, sortable list, dialogs, menus, toasts and icons. site/style.css lets the small print in the look's lists wrap, since the look would cut a detail off. The page leaves out MultiSelect for inviting, since a pair is exactly two people who each need a name, and tabs, since no screen has views to switch between.
 
 ## Putting it online
 For a hosting service, run `stet release --verify --target x86_64-linux-gnu` and then `stet deploy docker`, which adds a Dockerfile and out/backup. Ship everything in out/, and give it these settings. `stet doc DEPLOY BACKUPS` has the rest.
