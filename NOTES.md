@@ -1,19 +1,19 @@
 # Notes
 
 ## Open questions
-None.
+- **Should leaving erase a form that's already sealed?** The ticket on leaving wipes the slate until there are results, and doesn't mention sealed forms. But rule 7 keeps one for good, and inviting the same two again would reopen it, so the rule wins. Either person can still leave after one has sealed. That form and its ideas are kept where nobody can open them, and those two can't be invited to that list again.
 
 The owner has settled these:
 - **Double yeses keep their label,** so someone who spends a yes on an idea can work out the other's answer to it. The form keeps its warning of that.
 - **There's no code to confirm a partner.** The address on the form is the defense.
-- **Facilitators are trusted,** so inviting has no quota. There's no Decline button for now.
+- **Facilitators are trusted,** so inviting has no quota. Leaving a pair takes the place of a Decline button.
 - **A sealed form is kept for good.**
 - **In a form's alphabetical order, an accented letter goes with its plain one,** so Éclairs comes before Eggs. Anything else, such as ø, a digit or another script, goes by its code point.
 
 ## Rules that always hold
 Who may see and do what:
 - A **visitor** can join and sign in, and sees nothing else.
-- A **member** sees the forms that they've been invited to, their own marks and the ideas that they've handed in, their partner's name and address, and whether their partner has sealed. Once both have sealed, they see the ideas that they share, and either can note a next step on each, which only the two of them see.
+- A **member** sees the forms that they've been invited to, their own marks and the ideas that they've handed in, their partner's name and address, and whether their partner has sealed. They can leave a pair until both have sealed. After that, they see the ideas that they share, and either can note a next step on each, which only the two of them see.
 - A **facilitator** also writes lists, and invites pairs to them. They see only their own lists, and of each pair only who has sealed.
 - An **admin** is a facilitator who also gives out roles and disables accounts. They can't see anyone else's lists, marks or results.
 
@@ -35,7 +35,7 @@ Lists and pairs:
 9. A list doesn't change while a pair is invited to it.
 10. No new pair is invited to a list on which a person can say yes, or willing, to more than a third of the ideas. Only the list's own ideas count. A pair that was invited under looser limits carries on under them.
 11. A pair is two different people, and neither is the list's facilitator. Nobody is swapped into a pair.
-12. The same two people answer a list only once.
+12. The same two people answer a list only once. They can only start afresh if neither had sealed.
 13. The address that a person is shown for their partner is that of their partner's account. A pair's names and addresses never change, and nobody's account is deleted while they're in one, even if it's withdrawn.
 
 Next steps:
@@ -62,10 +62,19 @@ Reading:
 21. You can read every word of an idea where you mark it, on a phone as on a laptop.
 22. Wherever an idea's detail is shown for reading, all of it is shown.
 
+Leaving:
+
+23. Only the two people in a pair can leave it, and only until both have sealed. Leaving changes no other pair.
+24. Leaving tells nobody your marks, the ideas that you added, or how far you had got with either.
+
 ## Other rules
 - The form, the wait after handing in, a list's screen and the results show each idea's whole title and detail, on as many lines as they need. On any screen from 320 pixels wide, that takes no press, hover or sideways scroll, and the three marks stay with their idea and clear of its words. The review before sealing lists only titles.
 - A field for typing an idea is one line. If its text was changed elsewhere meanwhile, the note under it quotes only the start of a long change.
 - Only its facilitator withdraws a pair, and only until both have sealed. If nobody has sealed, the pair, its marks and its added ideas are erased. If one has, it's hidden from both until the facilitator restores it with the same form, and its list stays fixed.
+- "Leave this pair" is a quiet button at the foot of a pair's screen, well away from the marks, until there are results. You confirm first, after being told what will be lost and who will be mailed, and are then taken home. If the first seal comes while you're confirming, you're told and press again. A withdrawn pair has no screen, and can't be left.
+- A pair that's left goes from both home screens and from the facilitator's list, which can be edited or deleted again if it has no other pair. If nobody has sealed, its marks and added ideas are erased, and the same two can be invited afresh. No account is removed.
+- If one had sealed, only the other's marks are erased. The sealed form is kept with its ideas, added or not, whatever becomes of the list, and still counts for repeats. Nobody can open or restore it, those two can't be invited to that list again, and neither's account can be deleted.
+- When someone leaves, their partner and the facilitator each get one mail, even if that account has been disabled or has lost its role. It names the list and both people, and says that one of them left, but not which. No reason is asked for. Whoever left gets none, and the pair's other mail isn't sent if it's still waiting.
 - People are mailed when they're invited, and when both have sealed. Whoever handed in first is mailed when the forms open. A facilitator can remind a pair once a day, which mails whoever hasn't sealed, or before the forms open, whoever hasn't handed in. No mail has ideas, marks or results in it, and a line break in a name or a title is mailed as a space.
 - An invitee who has no account gets one, with a mailed link to choose a password. That lasts a week, and each new invitation or reminder replaces it. If they've been given a role, only an admin can replace it.
 - "Forgot your password?" mails an invitee who has no role a fresh link for a week, whether or not their last has expired, but not within ten minutes of that one. A disabled account gets none. An invitee who has a role gets a link that ends when their invitation does, and none after that. The reply is the same for every address, and joining points an invitee there.
@@ -78,7 +87,7 @@ Reading:
 - Whoever hands in first can read and change their ideas until the second hand-in opens both forms. A change is refused after that, or from a screen that's behind. Ideas that are typed but not handed in aren't kept on the device.
 - Those forms have the list's ideas and both people's in alphabetical order, ignoring case and spaces at either end, even if nobody added any. Nothing marks one as added. Of ideas with the same title, the one whose detail has most characters is kept, and on a tie the first by code points of title and then of detail.
 - An added idea brings no extra yeses or willings, and never joins the list. It's marked, revealed, planned and counted for repeats like any other, though no repeat is pointed out before the forms open.
-- An idea on your unsealed form is a repeat if you've sealed a form with the same partner that has an idea of the same title. Case, spaces at either end and how an accent was typed are ignored. Any facilitator's list counts, as does a withdrawn pair, and one that your partner hasn't sealed.
+- An idea on your unsealed form is a repeat if you've sealed a form with the same partner that has an idea of the same title. Case, spaces at either end and how an accent was typed are ignored. Any facilitator's list counts, as does a pair that was withdrawn or left, and one that your partner hasn't sealed.
 - Each repeat is tagged "Asked before". Above the ideas, and where you confirm your seal, you're told how many there are, and that answering again can show your partner more of your marks. The earlier list isn't named, and a repeat blocks nothing. If new ones appear while you're confirming, as when you seal another form on another device, you're shown them and press again.
 - A person can be in several pairs, even on one list, with a separate form in each. In a pair they go by the name that the facilitator gave. A form shows the partner's address before that name, which could imitate one.
 - A facilitator who loses the role can't open their lists, but their pairs carry on.
