@@ -16,7 +16,7 @@ limits src/main.stet
   nobody may use members.set_password, password_reset.invite_by_hand, password_reset.send_codes
   // Another call could run their exports on made-up pairs, and so get at anyone's marks or ideas.
   only src/routes, src/secrecy, src/mutation_secrecy may use src/forms.stet, src/results.stet
-  only src/routes, src/mutation_secrecy may use src/hand_ins.stet
+  only src/routes, src/mutation_secrecy may use src/hand_ins.stet, src/leaving.stet
 
 // The sites that the page may load from or send to. It checks each address against this as it runs (stet doc NEEDS, Pages).
 limits site

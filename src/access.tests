@@ -4,6 +4,7 @@ import server/scenarios { TestClient, anonymous }
 import server/two_worlds
 import ../share/ideas { Questionnaire }
 import ./invitations { inviting }
+import ./leaving { leave_pair }
 import ./lists { facilitator, house_rules }
 import ./account { joined, signed_in }
 import ./main { play }
@@ -57,6 +58,7 @@ fn set_up_users(name: Str) -> Customer {
   begun_id = host.send(inviting(list_id, name, "new-{name}"))
   user.send(Server.forms.mark(begun_id, 0, :yes))
   host.send(pairs.withdrawing(host, list_id, host.send(inviting(list_id, name, "gone-{name}"))))
+  leave_pair(user, host.send(inviting(list_id, name, "gone-{name}")))
 
   open_id = host.send(Server.lists.create(open_list(fays_six)))
   hand(user, host.send(inviting(open_id, name, "new-{name}")), ["A sauna for {name}"])

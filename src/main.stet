@@ -17,6 +17,7 @@ import ./access
 import ./forms
 import ./hand_ins
 import ./invitations
+import ./leaving
 import ./mutation_secrecy  // so that a release proves it
 import ./notices
 import ./pairs
@@ -46,12 +47,12 @@ claim never uses Sheets.rows except [
 
 // Only these can change one, even in a copy of the table that's made to compare with it.
 claim never uses Forms.put except [forms.mark, forms.mark_rest_no, forms.seal]
-claim never uses Forms.remove except [pairs.withdraw]
+claim never uses Forms.remove except [leaving.leave, pairs.withdraw]
 claim never uses Plans.put except [results.set_next_step]
 claim never uses HandIns.put except [hand_ins.hand_in]
-claim never uses HandIns.remove except [hand_ins.hand_in, pairs.withdraw]
+claim never uses HandIns.remove except [hand_ins.hand_in, leaving.leave, pairs.withdraw]
 claim never uses Sheets.put except [hand_ins.hand_in]
-claim never uses Sheets.remove except [pairs.withdraw]
+claim never uses Sheets.remove except [leaving.leave, pairs.withdraw]
 
 // Only these can look inside one.
 claim never uses private_rows.read_as except [

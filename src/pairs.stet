@@ -66,16 +66,20 @@ export mutation withdraw(user: User, edit db: State, seen: Seen<Progress>) {
 
   seen.check_unchanged(Progress(id, pair))
 
-  if pair.first.is_sealed or pair.second.is_sealed {
+  if pair.has_seal() {
     db.pairs.put(id, Pair { ..pair, is_withdrawn: true })
   } else {
-    db.forms.remove((id, pair.first.person_id))
-    db.forms.remove((id, pair.second.person_id))
-    db.hand_ins.remove((id, pair.first.person_id))
-    db.hand_ins.remove((id, pair.second.person_id))
-    db.sheets.remove(id)
-    db.pairs.remove(id)
+    erase(edit db, id, pair)
   }
+}
+
+pub fn erase(edit db: State, id: Text, pair: Pair) {
+  db.forms.remove((id, pair.first.person_id))
+  db.forms.remove((id, pair.second.person_id))
+  db.hand_ins.remove((id, pair.first.person_id))
+  db.hand_ins.remove((id, pair.second.person_id))
+  db.sheets.remove(id)
+  db.pairs.remove(id)
 }
 
 export mutation restore(user: User, edit db: State, id: Text) {

@@ -6,6 +6,7 @@ import ./account_mail
 import ./forms
 import ./hand_ins
 import ./invitations
+import ./leaving
 import ./lists
 import ./notices
 import ./pairs
@@ -28,6 +29,7 @@ pub fn add(edit router: backend.Router) {
   forms.add_routes(edit router)
   hand_ins.add_routes(edit router)
   invitations.add_routes(edit router)
+  leaving.add_routes(edit router)
   lists.add_routes(edit router)
   pairs.add_routes(edit router)
   people.add_routes(edit router)

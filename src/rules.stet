@@ -69,11 +69,18 @@ pub fn addresses_are_true(before: State, after: State, tx: Tx) -> Bool {
   })
 }
 
-pub fn withdrawals_are_by_the_facilitator(before: State, after: State, tx: Tx) -> Bool {
+pub fn pairs_are_fairly_ended(before: State, after: State, tx: Tx) -> Bool {
   after.pairs.all_changes(before.pairs, (_, old_pair, new_pair) => {
     pair = old_pair else return true
-    new_pair?.is_withdrawn == pair.is_withdrawn or is_by_its_facilitator(before, tx, pair)
+    new_pair?.is_withdrawn == pair.is_withdrawn
+      or is_by_its_facilitator(before, tx, pair)
+      or (new_pair is none and may_leave(tx, pair))
   })
+}
+
+fn may_leave(tx: Tx, pair: Pair) -> Bool {
+  (pair.first.person_id == tx.user_id or pair.second.person_id == tx.user_id)
+    and not pair.is_withdrawn
 }
 
 pub fn reminders_are_rare(before: State, after: State, tx: Tx) -> Bool {

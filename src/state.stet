@@ -54,6 +54,7 @@ pub fn Pair.is_sealed_by(self, person_id: Str) -> Bool {
     or (@second.person_id == person_id and @second.is_sealed)
 }
 
+pub fn Pair.has_seal(self) -> Bool { @first.is_sealed or @second.is_sealed }
 pub fn Pair.is_finished(self) -> Bool { @first.is_sealed and @second.is_sealed }
 
 // This is the same whichever of the two was named first.
@@ -221,9 +222,11 @@ pub State is saved_state.Stored {
       tx.keeps_rule("a sealed form is never reopened, changed or erased", final_seals)
     proved require kept_final_seals
 
-    withdrawals = rules.withdrawals_are_by_the_facilitator(before, after, tx)
-    kept_withdrawals =
-      tx.keeps_rule("only its facilitator withdraws or restores a pair", withdrawals)
+    withdrawals = rules.pairs_are_fairly_ended(before, after, tx)
+    kept_withdrawals = tx.keeps_rule(
+      "only its facilitator withdraws or restores a pair, and only its two people leave it",
+      withdrawals,
+    )
     proved require kept_withdrawals
 
     reminders = rules.reminders_are_rare(before, after, tx)

@@ -232,7 +232,10 @@ test "a sealed form is never reopened, changed or erased" {
   expect broken_from(sealed, person, db => put_form(edit db, person, "nynnnnnnn")).contains(rule)
   expect broken_from(sealed, person, db => db.pairs.put("pair", pair_of("ann", "bo")))
     .contains(rule)
-  expect broken_from(sealed, "fay", db => db.pairs.remove("pair")).contains(rule)
+  for eraser in ["fay", "ann", "bo"] {
+    expect broken_from(sealed, eraser, db => db.pairs.remove("pair")).contains(rule)
+  }
+
   expect broken_from(sealed, each("fay", "ann", "bo"), db => db.forms.remove(("pair", person)))
     != ""
 }
@@ -242,7 +245,16 @@ test "only its facilitator withdraws or restores a pair" {
   withdrawn = Pair { ..pair_of("ann", "bo"), is_withdrawn: true }
   expect broken_by("fay", db => db.pairs.put("pair", withdrawn)) == ""
   expect broken_by(other, db => db.pairs.put("pair", withdrawn)).contains(rule)
-  expect broken_by(other, db => db.pairs.remove("pair")).contains(rule)
+}
+
+test "only its facilitator or its two people erase a pair" {
+  rule = "only its two people leave it"
+  expect broken_by(each("fay", "ann", "bo"), db => db.pairs.remove("pair")) == ""
+  expect broken_by(each("cy", "gus", "admin"), db => db.pairs.remove("pair")).contains(rule)
+
+  var withdrawn = sample_state([])
+  withdrawn.pairs.put("pair", Pair { ..pair_of("ann", "bo"), is_withdrawn: true })
+  expect broken_from(withdrawn, "ann", db => db.pairs.remove("pair")).contains(rule)
 }
 
 fn remind(edit db: State, at: Moment?) {
