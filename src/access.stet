@@ -40,7 +40,9 @@ pub fn pairs_on(db: State, user: User, list_id: Str) -> List<(Text, Pair)> {
 
 pub fn facilitated_pair(db: State, user: User, id: Str) -> Pair {
   check_facilitator(user)
-  if db.pairs.get(id) is some(pair) and db.lists.get(pair.list_id)?.facilitator_id == user.id {
+  if db.pairs.get(id) is some(pair)
+      and not pair.is_left()
+      and db.lists.get(pair.list_id)?.facilitator_id == user.id {
     return pair
   }
 
@@ -93,6 +95,7 @@ pub fn places(db: State, user: User) -> List<Place> {
 }
 
 fn list_of(db: State, pair: Pair) -> IdeaList {
+  if pair.kept_list is some(kept) { return kept }
   db.lists.get(pair.list_id) else panic("a list that has a pair is never deleted")
 }
 
@@ -128,8 +131,8 @@ fn hand_in_of(db: State, pair_id: Str, person_id: Str) -> Ideas? {
   stored.read(private_rows.read_as(person_id))?.ideas
 }
 
-// What the user was asked on each form that they've sealed with this partner, even in a withdrawn
-// pair.
+// What the user was asked on each form that they've sealed with this partner, even in a pair that's
+// withdrawn or left.
 pub fn sealed_with_partner(db: State, place: Place) -> List<Frozen<Questionnaire>> {
   spec me = place.person_id
   spec partner = place.partner().person_id

@@ -19,7 +19,7 @@ pub spec fn is_invited(db: State, id: Str, person_id: Str) -> Bool {
     and not pair.is_withdrawn
 }
 
-// These two count a withdrawn pair too, since it can be restored.
+// These two count any pair that's saved, even if it's withdrawn or has been left.
 pub spec fn is_in_pair(db: State, id: Str, person_id: Str) -> Bool {
   db.pairs.row(id) is some(pair)
     and (pair.first.person_id == person_id or pair.second.person_id == person_id)
@@ -48,7 +48,11 @@ pub spec fn partner(db: State, id: Str, person_id: Str) -> Seat? {
   if pair.first.person_id != person_id { pair.first } else { pair.second }
 }
 
-pub spec fn list(db: State, id: Str) -> IdeaList? { db.lists.row((try db.pairs.row(id)).list_id) }
+// For a pair that has been left, this is the list as it stood then.
+pub spec fn list(db: State, id: Str) -> IdeaList? {
+  pair = try db.pairs.row(id)
+  if pair.kept_list is some(kept) { kept } else { db.lists.row(pair.list_id) }
+}
 
 // What both of the pair are asked, which is none until the forms open.
 pub spec fn questionnaire(db: State, id: Str) -> Frozen<Questionnaire>? {

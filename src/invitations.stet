@@ -41,8 +41,7 @@ Invitation is backend.Change {
     pair = Pair { list_id: @list_id, first, second, invited_at: tx.now }
     access.check_may_facilitate(user, pair)
     if db.pairs.find(it => it.list_and_people, pair.list_and_people()) is some((_, earlier)) {
-      advice = if earlier.is_withdrawn { " Restore that invitation instead." } else { "" }
-      fail calls.invalid("These two have already been invited to this list.{advice}")
+      fail calls.invalid(already_invited(earlier))
     }
 
     id = tx.new_id()
@@ -50,6 +49,15 @@ Invitation is backend.Change {
     db.pairs.insert(id, pair)
     id
   }
+}
+
+fn already_invited(earlier: Pair) -> Text {
+  if earlier.is_left() {
+    return "These two can't answer this list again. One had sealed before their pair ended, and a sealed form is never reopened."
+  }
+
+  advice = if earlier.is_withdrawn { " Restore that invitation instead." } else { "" }
+  "These two have already been invited to this list.{advice}"
 }
 
 export mutation remind(user: User, edit db: State, edit tx: Tx, id: Text) {

@@ -3,11 +3,12 @@ import calls { Seen }
 import server/backend { User }
 import ./access
 import ./pairs
-import ./state { State }
+import ./state { Pair, State }
 
 // `id` is the pair's. A seal changes what's lost, so `seen_seal` is whether the screen showed one.
 export mutation leave(user: User, edit db: State, id: Text, seen_seal: Seen<Bool>) {
-  pair = access.place(db, user, id).pair
+  place = access.place(db, user, id)
+  pair = place.pair
   if pair.is_finished() {
     fail calls.forbidden("You've both sealed, so it's too late to leave.")
   }
@@ -16,7 +17,13 @@ export mutation leave(user: User, edit db: State, id: Text, seen_seal: Seen<Bool
     pair.has_seal(),
     message: "A form has just been sealed, which changes what leaving does. Press again to see how.",
   )
-  if pair.has_seal() { fail calls.forbidden("A sealed form can't be erased.") }
 
-  pairs.erase(edit db, id, pair)
+  // A sealed form is kept for good. Erasing it and inviting the same two again would reopen it.
+  if pair.has_seal() {
+    unsealed = if pair.first.is_sealed { pair.second } else { pair.first }
+    db.forms.remove((id, unsealed.person_id))
+    db.pairs.put(id, Pair { ..pair, is_withdrawn: true, kept_list: place.list })
+  } else {
+    pairs.erase(edit db, id, pair)
+  }
 }

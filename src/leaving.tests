@@ -1,14 +1,17 @@
 import calls { Edit, ExportCall }
+import tasks
 import server/scenarios { TestClient, anonymous, kill, start }
 import ../share/ideas { AdditionLimit, Questionnaire }
 import ./account { joined, signed_in }
-import ./forms { fill, finish, marks_of }
+import ./forms { fill, finish, marks_of, sealing }
 import ./hand_ins { form_of, hand, open_list }
 import ./invitations { House, inviting }
 import ./lists { facilitator }
-import ./main { play }
+import ./main { play, play_on_two_cats }
 import ./matching { marks_in }
+import ./repeats { repeated }
 import ./results
+import ./pairs { withdrawing }
 import ./people
 
 pub fn leaving_call(id: Str, has_seal: Bool = false) -> ExportCall<()> {
@@ -133,5 +136,106 @@ test "nobody leaves a pair that has its results" with scenarios {
         and shared.idea.title == "Piano"
         and shared.next_step == "Measure the hall"
     }
+  })
+}
+
+// ## Once one has sealed
+
+test "either can leave after one has sealed, but that form is never reopened" with scenarios {
+  play(() => {
+    cast = our_flat()
+    House { fay, ann, bo, list_id, id } = cast
+    (sealer, other) = if each(true, false) { (ann, bo) } else { (bo, ann) }
+    finish(sealer, id, "ynnnnn")
+    fill(other, id, "ynnnnn")
+    stale_withdrawal = withdrawing(fay, list_id, id)
+    leave_pair(if each(true, false) { sealer } else { other }, id, has_seal: true)
+    kill()
+    start([])
+
+    expect other.send(sealing(id, "ynnnnn")) fails e and e.kind is :not_found
+    for call in [Server.pairs.restore(id), Server.invitations.remind(id), stale_withdrawal] {
+      expect fay.send(call) fails e and e.kind is :not_found
+    }
+
+    expect_gone(cast)
+    swap_cat_for_dog(fay, list_id)
+    for call in [inviting(list_id, "Ann", "Bo"), inviting(list_id, "Bo", "Ann")] {
+      expect fay.send(call) fails e and e.message.contains("never reopened")
+    }
+
+    expect form_of(ann, fay.send(inviting(list_id, "Ann", "Cy"))).has("Dog")
+  })
+}
+
+test "a form that was sealed before leaving has its repeats, whatever becomes of the list"
+    with scenarios {
+  play(() => {
+    may_add = each(false, true)
+    list = flat_list(additions: if may_add { 1 } else { 0 })
+    House { fay, ann, bo, list_id, id } = our_flat(additions: list.additions)
+    if may_add {
+      hand(ann, id, [])
+      hand(bo, id, ["Bees"])
+    }
+
+    finish(ann, id, if may_add { "nnnnnnn" } else { "nnnnnn" })
+    leave_pair(bo, id, has_seal: true)
+    if each(true, false) {
+      fay.send(Server.lists.delete(list_id, Seen.of(list)))
+    } else {
+      _ = fay.send(Server.lists.update(list_id, Edit.of(list, flat_list(pet: "Dog"))))
+    }
+
+    kill()
+    start([])
+    pets = Questionnaire {
+      ..open_list(["Cat", "Dog", "Bees"]),
+      yeses: 1,
+      willings: 1,
+      additions: 0,
+    }
+
+    next = fay.send(inviting(fay.send(Server.lists.create(pets)), "Ann", "Bo"))
+    expect repeated(ann, next).join(" ") == if may_add { "Cat Bees" } else { "Cat" }
+    expect repeated(bo, next).is_empty()
+  })
+}
+
+test "leaving is refused from a screen that hasn't shown the seal, and while withdrawn"
+    with scenarios {
+  play(() => {
+    House { fay, ann, bo, list_id, id } = our_flat()
+    finish(ann, id, "ynnnnn")
+    expect leave_pair(bo, id) fails e and e.code == "changed_elsewhere"
+    fay.send(withdrawing(fay, list_id, id))
+    expect leave_pair(bo, id, has_seal: true) fails e and e.kind is :not_found
+    fay.send(Server.pairs.restore(id))
+    leave_pair(bo, id, has_seal: true)
+  })
+}
+
+test "of leaving and a seal at once, exactly one is saved" with scenarios {
+  play(() => {
+    House { ann, bo, id, .. } = our_flat()
+    is_last = each(false, true)
+    if is_last { finish(ann, id, "ynnnnn") }
+    fill(bo, id, "ynnnnn")
+    simulate(only: [], () => {
+      both = [(copy ann, leaving_call(id, has_seal: is_last)), (copy bo, sealing(id, "ynnnnn"))]
+      replies = tasks.map_index(2, i => both[i].0.post_call(both[i].1))
+      expect replies.count(reply => reply.status() == 200) == 1
+      expect replies.all(reply => reply.status() < 500)
+      expect bo.send(Server.forms.mine()).is_empty() == (replies[0].status() == 200)
+    })
+  })
+}
+
+test "a pair that an earlier build saved can be left" with scenarios {
+  play_on_two_cats(() => {
+    (fay, ann, bo) = (signed_in("fay"), signed_in("ann"), signed_in("bo"))
+    (list_id, id) = (fay.send(Server.lists.mine())[0].id, bo.send(Server.forms.mine())[0].id)
+    leave_pair(bo, id, has_seal: true)
+    expect_gone(House { fay, ann, bo, list_id, id })
   })
 }

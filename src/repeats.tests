@@ -13,7 +13,7 @@ import ./matching { marks_in }
 import ./pairs { withdrawing }
 import ./samples
 
-fn repeated(person: TestClient, id: Str) -> List<Text> {
+pub fn repeated(person: TestClient, id: Str) -> List<Text> {
   form = person.send(Server.forms.one(id))
   var titles = List<Text>()
   for position, idea in form.questionnaire.ideas {

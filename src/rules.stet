@@ -74,13 +74,26 @@ pub fn pairs_are_fairly_ended(before: State, after: State, tx: Tx) -> Bool {
     pair = old_pair else return true
     new_pair?.is_withdrawn == pair.is_withdrawn
       or is_by_its_facilitator(before, tx, pair)
-      or (new_pair is none and may_leave(tx, pair))
+      or ((new_pair is none or new_pair?.kept_list is not none) and may_leave(tx, pair))
   })
 }
 
 fn may_leave(tx: Tx, pair: Pair) -> Bool {
   (pair.first.person_id == tx.user_id or pair.second.person_id == tx.user_id)
     and not pair.is_withdrawn
+}
+
+pub fn left_pairs_are_kept(before: State, after: State, tx: Tx) -> Bool {
+  after.pairs.all_changes(before.pairs, (id, old_pair, new_pair) => {
+    if old_pair?.kept_list is not none { return false }
+    kept_list = new_pair?.kept_list else return true
+    pair = old_pair else return false
+    unsealed = if pair.first.is_sealed { pair.second } else { pair.first }
+    may_leave(tx, pair)
+      and pair.first.is_sealed != pair.second.is_sealed
+      and before.lists.get(pair.list_id) == kept_list
+      and not after.forms.rows().has((id, unsealed.person_id))
+  })
 }
 
 pub fn reminders_are_rare(before: State, after: State, tx: Tx) -> Bool {
@@ -146,8 +159,9 @@ pub fn sheets_are_fixed(before: State, after: State) -> Bool {
 
 pub fn forms_are_own(before: State, after: State, tx: Tx) -> Bool {
   after.forms.rows().all_changes(before.forms.rows(), ((pair_id, person_id), _, new_form) => {
-    // A form is only erased along with its pair.
+    // A form is only erased along with its pair, or as that's left.
     pair = after.pairs.get(pair_id) else return new_form is none
+    if pair.kept_list is not none { return new_form is none }
     person_id == tx.user_id
       and new_form?.owner == person_id
       and (pair.first.person_id == person_id or pair.second.person_id == person_id)
@@ -166,7 +180,8 @@ pub fn forms_are_within_limits(before: State, after: State) -> Bool {
 
 // This doesn't ask access.stet, or a slip there would change the rule along with the code.
 fn open_questionnaire(db: State, pair_id: Str) -> Frozen<Questionnaire>? {
-  list = try db.lists.get((try db.pairs.get(pair_id)).list_id)
+  pair = try db.pairs.get(pair_id)
+  list = pair.kept_list else try db.lists.get(pair.list_id)
   if list.questionnaire.additions == 0 { return list.questionnaire }
   stored = try db.sheets.rows().get(pair_id)
   stored.read(private_rows.read_as(pair_id))?.questionnaire

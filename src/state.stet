@@ -33,9 +33,14 @@ pub data Pair {
   invited_at: Moment,
   reminded_at: Moment? = none,
   is_withdrawn: Bool = false,
+
+  // If a pair is left once one has sealed, it's withdrawn for good, to keep that form. This is then
+  // its list as it stood, since the facilitator is free to edit or delete their own.
+  kept_list: IdeaList? = none,
 }
   where first.person_id != second.person_id
     and not (is_withdrawn and first.is_sealed and second.is_sealed)
+    and (kept_list is none or is_withdrawn)
 
 pub fn Pair.has(self, person_id: Str) -> Bool {
   @first.person_id == person_id or @second.person_id == person_id
@@ -56,6 +61,7 @@ pub fn Pair.is_sealed_by(self, person_id: Str) -> Bool {
 
 pub fn Pair.has_seal(self) -> Bool { @first.is_sealed or @second.is_sealed }
 pub fn Pair.is_finished(self) -> Bool { @first.is_sealed and @second.is_sealed }
+pub fn Pair.is_left(self) -> Bool { @kept_list is not none }
 
 // This is the same whichever of the two was named first.
 pub fn Pair.list_and_people(self) -> (Text, Text, Text) {
@@ -64,8 +70,8 @@ pub fn Pair.list_and_people(self) -> (Text, Text, Text) {
 }
 
 pub data PairIndexes {
-  list: store.Index<Text>,
-  person: store.Index<Text>,               // This leaves out a pair that has been withdrawn.
+  list: store.Index<Text>,                 // This leaves out a pair that has been left.
+  person: store.Index<Text>,               // This leaves out a pair that's withdrawn or left.
   seated: store.Index<Text>,               // This is by person too, and has every pair.
   sealed_with: store.Index<(Text, Text)>,  // This is by someone who has sealed, and their partner.
   list_and_people: store.Index<(Text, Text, Text)>,
@@ -73,7 +79,7 @@ pub data PairIndexes {
 
 pub PairIndexes is store.Indexes<Text, Pair> {
   fn add_keys(edit self, _id: Text, pair: Pair) {
-    @list.add(pair.list_id)
+    if not pair.is_left() { @list.add(pair.list_id) }
     @seated.add(pair.first.person_id)
     @seated.add(pair.second.person_id)
     if not pair.is_withdrawn {
@@ -228,6 +234,13 @@ pub State is saved_state.Stored {
       withdrawals,
     )
     proved require kept_withdrawals
+
+    left_pairs = rules.left_pairs_are_kept(before, after, tx)
+    kept_left_pairs = tx.keeps_rule(
+      "a pair that one of its two has left keeps just its sealed form and its list, for good",
+      left_pairs,
+    )
+    proved require kept_left_pairs
 
     reminders = rules.reminders_are_rare(before, after, tx)
     kept_reminders =

@@ -257,6 +257,46 @@ test "only its facilitator or its two people erase a pair" {
   expect broken_from(withdrawn, "ann", db => db.pairs.remove("pair")).contains(rule)
 }
 
+// Leaves the pair as `leaving.leave` does once one has sealed.
+fn leave(edit db: State, kept_list: IdeaList = list_by("fay")) {
+  _ = db.pairs.update("pair", pair => { pair = Pair { ..pair, is_withdrawn: true, kept_list } })
+}
+
+test "a pair that's left keeps just its sealed form and its list" {
+  (rule, (sealer, other)) = ("keeps just its sealed form", each(("ann", "bo"), ("bo", "ann")))
+  (sealed, leaver) = (sample_state([sealer]), each("ann", "bo"))
+  expect broken_from(sealed, leaver, db => leave(edit db)) == ""
+  expect broken_from(sealed, "cy", db => leave(edit db)).contains("only its two people leave")
+  expect broken_from(sealed, "fay", db => leave(edit db)).contains(rule)
+  expect broken_from(sealed, leaver, db => leave(edit db, kept_list: list_by("gus"))).contains(rule)
+  expect broken_by(leaver, db => leave(edit db)).contains(rule)
+  expect broken_from(sealed, leaver, db => {
+    leave(edit db)
+    db.forms.remove(("pair", sealer))
+  }).contains("never reopened")
+
+  var begun = copy sealed
+  put_form(edit begun, other, "y--------")
+  expect broken_from(begun, leaver, db => leave(edit db)).contains(rule)
+  expect broken_from(begun, leaver, db => {
+    leave(edit db)
+    db.forms.remove(("pair", other))
+  }) == ""
+}
+
+test "a pair that has been left frees its list, and never comes back" {
+  var left = sample_state(["ann"])
+  restored = left.pairs.get("pair") else panic("no pair")
+  leave(edit left)
+  expect broken_from(left, "fay", db => db.lists.remove("house")) == ""
+  expect broken_from(left, "fay", db => db.pairs.put("pair", restored)).contains("for good")
+  expect broken_from(left, "fay", db => leave(edit db, kept_list: list_by("gus")))
+    .contains("for good")
+  expect broken_from(left, "bo", db => put_form(edit db, "bo", "y--------"))
+    .contains("only you can mark")
+  expect left.pairs.has_conflict("new", pair_of("bo", "ann"))
+}
+
 fn remind(edit db: State, at: Moment?) {
   _ = db.pairs.update("pair", pair => { pair.reminded_at = at })
 }
