@@ -1,8 +1,10 @@
 import calls { Edit, ExportCall }
 import tasks
-import server/scenarios { TestClient, anonymous, kill, start }
+import server/scenarios {
+  Checkpoint, TestClient, anonymous, checkpoint, kill, set_peer, start, wait,
+}
 import ../share/ideas { AdditionLimit, Questionnaire }
-import ./account { joined, signed_in }
+import ./account { joined, mail_to, signed_in }
 import ./forms { fill, finish, marks_of, sealing }
 import ./hand_ins { form_of, hand, open_list }
 import ./invitations { House, inviting }
@@ -12,7 +14,7 @@ import ./matching { marks_in }
 import ./repeats { repeated }
 import ./results
 import ./pairs { withdrawing }
-import ./people
+import ./people { id_of }
 
 pub fn leaving_call(id: Str, has_seal: Bool = false) -> ExportCall<()> {
   Server.leaving.leave(id, Seen.of(has_seal))
@@ -38,6 +40,23 @@ fn our_flat(additions: AdditionLimit = 0) -> House {
 
 fn swap_cat_for_dog(fay: TestClient, list_id: Str) {
   _ = fay.send(Server.lists.update(list_id, Edit.of(flat_list(), flat_list(pet: "Dog"))))
+}
+
+// Lets any earlier mail go out first.
+fn after_mail() -> Checkpoint {
+  wait(1m)
+  checkpoint()
+}
+
+// How many mails Ann, Bo and Fay have had.
+fn mail_counts(since: Checkpoint) -> List<Int> {
+  wait(1m)
+  ["ann", "bo", "fay"].map(name => Int(mail_to(name, since).size))
+}
+
+fn expect_no_mail(since: Checkpoint) {
+  wait(1m)
+  expect since.outgoing_calls("MAIL").is_empty()
 }
 
 fn expect_gone(cast: House) {
@@ -96,14 +115,17 @@ test "only its two people leave a pair, and that changes no other" with scenario
     (House { fay, ann, bo, list_id, id }, cy) = (our_flat(), joined("Cy"))
     with_cy = fay.send(inviting(list_id, "Ann", "Cy"))
     fill(ann, with_cy, "-y----")
+    since = after_mail()
     for outsider in [copy fay, cy, signed_in("admin")] {
       expect leave_pair(outsider, id) fails e and e.kind is :not_found
     }
 
     expect leave_pair(anonymous(), id) fails e and e.kind is :signed_out
     expect bo.send(Server.forms.mine()).size == 1
+    expect_no_mail(since)
 
     leave_pair(ann, id)
+    expect mail_counts(since) == [0, 1, 1] and mail_to("cy", since).is_empty()
     expect marks_of(ann, with_cy) == marks_in("-y----")
     expect fay.send(Server.pairs.on_list(list_id)).map(it => it.id) == [with_cy]
     expect swap_cat_for_dog(fay, list_id) fails e and e.message.contains("Make a copy")
@@ -126,11 +148,13 @@ test "nobody leaves a pair that has its results" with scenarios {
     House { ann, bo, id, .. } = our_flat()
     for person in [copy ann, copy bo] { finish(person, id, "ynnnnn") }
     _ = ann.send(Server.results.set_next_step(id, 0, Edit.of("", "Measure the hall")))
+    since = after_mail()
     for person in [copy ann, copy bo] {
       expect leave_pair(person, id, has_seal: each(true, false)) fails e
         and e.message.contains("too late")
     }
 
+    expect_no_mail(since)
     for person in [ann, bo] {
       expect person.send(Server.results.one(id))?.double_yeses is some([shared])
         and shared.idea.title == "Piano"
@@ -237,5 +261,88 @@ test "a pair that an earlier build saved can be left" with scenarios {
     (list_id, id) = (fay.send(Server.lists.mine())[0].id, bo.send(Server.forms.mine())[0].id)
     leave_pair(bo, id, has_seal: true)
     expect_gone(House { fay, ann, bo, list_id, id })
+  })
+}
+
+// ## Mail
+
+const news = "The pair of Ann and Bo on “Our flat” has ended, because one of them left."
+
+test "the mail has the same words whoever left, and however far either had got" with scenarios {
+  play(() => {
+    progress = each("nothing", "marked", "sealed", "handed in", "opened")
+    House { ann, bo, id, .. } =
+      our_flat(additions: if progress is "handed in" | "opened" { 1 } else { 0 })
+    if progress == "marked" { fill(ann, id, "ywnnn-") }
+    if progress == "sealed" { finish(ann, id, "ywnnnn") }
+    if progress is "handed in" | "opened" { hand(ann, id, ["Bees"]) }
+    if progress == "opened" { hand(bo, id, []) }
+
+    since = after_mail()
+    (leaver, partner, counts) = if each(true, false) {
+      (ann, "Bo", [0, 1, 1])
+    } else {
+      (bo, "Ann", [1, 0, 1])
+    }
+
+    leave_pair(leaver, id, has_seal: progress == "sealed")
+    expect leave_pair(leaver, id, has_seal: progress == "sealed") fails e and e.kind is :not_found
+    expect mail_counts(since) == counts
+    for name in [partner, "Fay"] {
+      expect mail_to(name, since)[0].trim().lines() == ["Hello {name},", "", news]
+    }
+  })
+}
+
+test "two requests to leave at once mail the partner and the facilitator once" with scenarios {
+  play(() => {
+    House { ann, bo, id, .. } = our_flat()
+    (both, since) = ([copy ann, if each(true, false) { ann } else { bo }], after_mail())
+    simulate(only: [], () => {
+      replies = tasks.map_index(2, i => both[i].post_call(leaving_call(id)))
+      expect replies.map(reply => reply.status()).sorted() == [200, 404]
+      is_by_ann = replies[0].status() == 200 or both[1].send(Server.account.me()).name == "Ann"
+      expect mail_counts(since) == if is_by_ann { [0, 1, 1] } else { [1, 0, 1] }
+    })
+  })
+}
+
+test "the mail goes to a facilitator who has lost the role, and to a partner who never joined"
+    with scenarios {
+  play(() => {
+    (House { fay, ann, list_id, .. }, admin) = (our_flat(), signed_in("admin"))
+    with_cy = fay.send(inviting(list_id, "Ann", "Cy"))
+    fay_id = id_of(admin, "fay")
+    admin.send(
+      if each(true, false) {
+        Server.people.set_role(fay_id, :member)
+      } else {
+        Server.people.set_disabled(fay_id, true)
+      }
+    )
+
+    since = after_mail()
+    leave_pair(ann, with_cy)
+    expect mail_counts(since) == [0, 0, 1] and mail_to("cy", since).size == 1
+  })
+}
+
+test "mail that has to wait outlasts the list and a restart, and a waiting reminder is dropped"
+    with scenarios {
+  play(() => {
+    House { fay, ann, list_id, id, .. } = our_flat()
+    has_seal = each(false, true)
+    if has_seal { finish(ann, id, "ynnnnn") }
+    since = after_mail()
+    set_peer("smtp", :down)
+    fay.send(Server.invitations.remind(id))
+    leave_pair(ann, id, has_seal: has_seal)
+    fay.send(Server.lists.delete(list_id, Seen.of(flat_list())))
+    kill()
+    start([])
+    set_peer("smtp", :ok)
+    wait(15m)
+    expect mail_counts(since) == [0, 1, 1]
+    for name in ["bo", "fay"] { expect mail_to(name, since)[0].contains(news) }
   })
 }

@@ -108,6 +108,7 @@ claim never uses notices.add except [
   invitations.remind,
 ]
 
+claim never uses notices.add_ending except [leaving.leave]
 claim never uses notices.remind except [invitations.remind]
 
 // This is the only way to remove an account, and it's proved to spare anyone who is in a pair.

@@ -51,12 +51,16 @@ pub fn send_all() {
 
 fn send(mailer: Mailer, site_url: Href, notice: Notice) {
   letter = write(database.state(), site_url, notice) else return
+  post(mailer, subject(notice.occasion), letter)
+}
+
+fn post(mailer: Mailer, subject: Str, letter: Letter) {
   address =
     smtp.Address.parse_international(letter.to) else fail jobs.give_up(error.other("bad address"))
   message = smtp.Mail {
     sender: smtp.Mailbox { name: "Only the Shared Yeses", address: mailer.sender },
     to: [smtp.Mailbox { name: "", address }],
-    subject: subject(notice.occasion),
+    subject,
     text: letter.text,
   }
 
@@ -125,4 +129,38 @@ pub fn mail_tells_nothing(
   (db.forms, db.plans) = (copy other.forms, copy other.plans)
   (db.hand_ins, db.sheets) = (copy other.hand_ins, copy other.sheets)
   write(db, site_url, notice) == before
+}
+
+// ## When someone leaves
+
+// The pair and even its list may be gone before this is sent, so it has its own copy of their
+// names. `to` and `name` are the reader's.
+pub data Ending { to: Text, name: Text, title: Text, first_name: Text, second_name: Text }
+
+pub Ending is Json { is_saved = true }
+
+data Endings {}
+
+Endings is jobs.Queue {
+  name = "endings"
+  Value = Ending
+}
+
+// The mail is only sent if the change that calls this is saved.
+pub fn add_ending(edit tx: Tx, pair_id: Str, ending: Ending) {
+  Endings {}.add(edit tx, pair_id, ending)
+}
+
+// Runs until the server stops.
+pub fn send_endings() {
+  mailer = mail_settings.mailer() catch _ { return }
+  Endings {}.run_calls(database, :one_peer, job => {
+    post(mailer, "A pair has ended", Letter { to: job.value.to, text: job.value.text() })
+  })
+}
+
+fn Ending.text(self) -> Text {
+  (first, second) = (on_one_line(@first_name), on_one_line(@second_name))
+  news = "The pair of {first} and {second} on “{on_one_line(@title)}” has ended, because one of them left."
+  "Hello {on_one_line(@name)},\n\n{news}\n"
 }

@@ -221,3 +221,19 @@ test "whatever people type, a letter keeps its own layout and their words" (
   words: Text = "Zoë{Text.from_chars(drawn.filter(c => not is_layout(c)))}"
   expect letter_with(words, occasion).contains("“{words}”")
 }
+
+fn ending_with(typed: Str) -> Text {
+  Ending {
+    to: "bo@example.com",
+    name: typed,
+    title: typed,
+    first_name: typed,
+    second_name: typed,
+  }.text()
+}
+
+test "whatever people type, the mail about leaving keeps its own layout" (drawn: FewChars) {
+  odd = each("\n", "\r", "\u{85}", "\u{2028}")
+  expect ending_with("A{odd}{Text.from_chars(drawn)}").chars.list().filter(is_layout)
+    == ending_with("A").chars.list().filter(is_layout)
+}

@@ -39,6 +39,7 @@ pub fn add(edit router: backend.Router) {
   router.background(() => account_mail.send_codes(database))
   router.background(() => account_mail.send_links(database))
   router.background(() => notices.send_all())
+  router.background(() => notices.send_endings())
   router.background(() => renewals.renew_all())
 }
 
