@@ -1,7 +1,8 @@
 import calls { Edit, ExportCall }
 import tasks
+import test_tabs { BrowserTab, css, role }
 import server/scenarios {
-  Checkpoint, TestClient, anonymous, checkpoint, kill, set_peer, start, wait,
+  Checkpoint, TestClient, anonymous, becomes_true, checkpoint, kill, set_peer, start, wait,
 }
 import ../share/ideas { AdditionLimit, Questionnaire }
 import ./account { joined, mail_to, signed_in }
@@ -344,5 +345,123 @@ test "mail that has to wait outlasts the list and a restart, and a waiting remin
     wait(15m)
     expect mail_counts(since) == [0, 1, 1]
     for name in ["bo", "fay"] { expect mail_to(name, since)[0].contains(news) }
+  })
+}
+
+// ## Through the page
+
+fn leave_by_page(tab: BrowserTab) {
+  for label in ["Leave this pair", "Leave"] { tab.click(label) }
+}
+
+fn is_home_with_no_pair(tab: BrowserTab) -> Bool {
+  tab.address() == "/"
+    and tab.has_text(css("main"), "Nothing yet.")
+    and tab.count(css(".tile, .alert, dialog")) == 0
+}
+
+test "Ann thinks better of leaving, and then leaves" with scenarios, test_tabs {
+  play(() => {
+    House { fay, ann, bo, list_id, id } = our_flat()
+    (hers, his) = (ann.open_tab("/pairs/{id}"), bo.open_tab("/pairs/{id}"))
+    hers.click("Yes: Piano")
+    his.click("Yes: Cat")
+    since = after_mail()
+    hers.click("Leave this pair")
+    expect hers.has_text(css("dialog"), "Any marks that either of you has made will be erased.")
+    expect hers.has_text(css("dialog"), "Bo and Fay will be mailed")
+    hers.click("Cancel")
+    expect_no_mail(since)
+    expect marks_of(ann, id) == marks_in("y-----") and marks_of(bo, id) == marks_in("---y--")
+
+    his.set_network(:offline)
+    leave_by_page(hers)
+    expect is_home_with_no_pair(hers)
+    his.click("Yes: Garden")
+    his.set_network(:ok)
+    expect becomes_true(30s, () => his.has_text(css("h1"), "That invitation has been withdrawn"))
+    expect is_home_with_no_pair(bo.open_tab("/")) and mail_counts(since) == [0, 1, 1]
+
+    desk = fay.open_tab("/lists/{list_id}")
+    expect desk.count(css(".person")) == 0 and desk.is_visible("Edit") and desk.is_visible("Delete")
+    swap_cat_for_dog(fay, list_id)
+    again = fay.send(inviting(list_id, "Ann", "Bo"))
+    for person in [ann, bo] {
+      tab = person.open_tab("/pairs/{again}")
+      expect tab.texts(css(".tally strong")) == ["2 yeses left", "2 willings left", "0 of 6 marked"]
+      expect tab.is_visible("Yes: Dog") and not tab.screen().contains("Asked before")
+    }
+  })
+}
+
+test "at every stage before the results, you're told what's lost and can leave"
+    with scenarios, test_tabs {
+  play(() => {
+    (stage, loss) = each(
+      ("typing", "any ideas that either has added, will be erased."),
+      ("handed in", "any ideas that either has added, will be erased."),
+      ("opened", "any ideas that either has added, will be erased."),
+      ("Ann sealed", "Bo has made will be erased. Your sealed form and all of its ideas are kept"),
+      ("Bo sealed", "you've made will be erased. Bo's sealed form and all of its ideas are kept"),
+    )
+
+    House { ann, bo, id, .. } = our_flat(additions: 1)
+    tab = ann.open_tab("/pairs/{id}")
+    tab.click("Add an idea")
+    tab.type("Idea 1", "Bees")
+    if stage != "typing" { tab.click("Hand in my ideas") }
+    if stage is not "typing" | "handed in" { hand(bo, id, []) }
+    if stage == "Ann sealed" { finish(ann, id, "nnnnnnn") }
+    if stage == "Bo sealed" { finish(bo, id, "nnnnnnn") }
+
+    wait(5s)
+    tab.click("Leave this pair")
+    expect tab.has_text(css("dialog"), loss)
+    tab.click("Leave")
+    expect is_home_with_no_pair(tab) and not tab.screen().contains("Bees")
+  })
+}
+
+test "a seal that comes while you're confirming stops you leaving, and results end the offer"
+    with scenarios, test_tabs {
+  play(() => {
+    House { ann, bo, id, .. } = our_flat()
+    tab = ann.open_tab("/pairs/{id}")
+    tab.click("Leave this pair")
+    finish(bo, id, "ynnnnn")
+    wait(5s)
+    tab.click("Leave")
+    expect tab.screen().contains("A form has just been sealed")
+
+    tab.click("Leave this pair")
+    expect tab.has_text(css("dialog"), "you two can't answer this list again.")
+    finish(ann, id, "ynnnnn")
+    wait(5s)
+    for results in [tab, bo.open_tab("/pairs/{id}")] {
+      expect results.texts(css(".tile h3")) == ["Piano"] and results.count(css("dialog")) == 0
+      expect results.count(role(:button, "Leave this pair")) == 0
+    }
+  })
+}
+
+test "you leave once and get home, whatever the network does" with scenarios, test_tabs {
+  play(() => {
+    House { ann, id, .. } = our_flat()
+    (tab, since) = (ann.open_tab("/pairs/{id}"), after_mail())
+    tab.set_network(each(:lost_request(1), :lost_reply(1), :repeat(5s), :late_request(5s)))
+    leave_by_page(tab)
+    expect mail_counts(since) == [0, 1, 1] and is_home_with_no_pair(tab)
+  })
+}
+
+test "on a phone, the way out is well below the marks and the seal" with scenarios, test_tabs {
+  play(() => {
+    House { ann, id, .. } = our_flat()
+    tab = ann.open_tab("/pairs/{id}")
+    tab.resize(320, 640)
+    top = tab.bounding_box("Leave this pair").y
+    for box in tab.bounding_boxes(css(".answering button")) {
+      expect top - (box.y + box.height) >= 64.0
+    }
   })
 }

@@ -4,6 +4,7 @@ import ../../src/results
 import ./answering { Answering }
 import ./handing_in { HandingIn }
 import ./layout { Shell }
+import ./leave_button { LeaveButton }
 import ./sealed { Sealed }
 
 view PairScreen(id: Text) at "/pairs/{id}" in Shell {
@@ -34,4 +35,5 @@ view PairScreen(id: Text) at "/pairs/{id}" in Shell {
     }
     <Answering id={id} own={@own}/>
   }
+  if not (@own.is_sealed and @own.partner.is_sealed) { <LeaveButton id={id} own={@own}/> }
 }
