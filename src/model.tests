@@ -1,5 +1,6 @@
 // Plays generated steps on the server and on a plain model of NOTES.md, and compares what everyone
-// is shown after each. This reaches orders of sealing, withdrawing and inviting that no scene has.
+// is shown after each. This reaches orders of sealing, withdrawing, leaving and inviting that no
+// scene has.
 import calls { Edit, Seen }
 import server/scenarios { TestClient, kill, start }
 import ../share/ideas { Idea, Questionnaire }
@@ -8,6 +9,7 @@ import ./account { joined }
 import ./forms
 import ./hand_ins { handing_in }
 import ./invitations { inviting }
+import ./leaving { leave_pair }
 import ./lists { facilitator, house_rules }
 import ./main { play }
 import ./merging { lines_of }
@@ -51,6 +53,7 @@ type Step =
   | mark_rest_no(Person)
   | seal(Person)
   | plan(Person, Position)
+  | leave(Person)
   | withdraw
   | restore
   | invite(is_bo_first: Bool)
@@ -65,7 +68,8 @@ data Model {
   status: Status = :invited,
 }
 
-type Status = invited | set_aside | erased
+// A pair has `ended` if it was left with a sealed form, which is kept for good.
+type Status = invited | set_aside | erased | ended
 
 fn Model.new(may_add: Bool, status: Status) -> Model {
   var model = Model { may_add, status }
@@ -87,6 +91,8 @@ fn Model.ideas(self) -> List<Text> {
 }
 
 fn Model.is_finished(self) -> Bool { @is_sealed[0] and @is_sealed[1] }
+
+fn Model.is_listed(self) -> Bool { @status is :invited | :set_aside }
 
 fn Model.may_answer(self, person: Person) -> Bool {
   @status is :invited and @is_open() and not @is_sealed[person]
@@ -132,12 +138,16 @@ fn Model.play(edit self, step: Step) -> Bool {
       if not (@is_finished() and is_shared) { return false }
       @next_steps[position] += "!"
     }
+    :leave(_) => {
+      if @status is not :invited or @is_finished() { return false }
+      if @is_sealed.has(true) { @status = :ended } else { self = Model(@may_add, :erased) }
+    }
     :withdraw => {
-      if @status is :erased or @is_finished() { return false }
+      if not @is_listed() or @is_finished() { return false }
       if @is_sealed.has(true) { @status = :set_aside } else { self = Model(@may_add, :erased) }
     }
     :restore => {
-      if @status is :erased { return false }
+      if not @is_listed() { return false }
       @status = :invited
     }
     :invite(_) => {
@@ -182,8 +192,9 @@ fn Cast.play(edit self, step: Step, seen: Model) {
       was = seen.next_steps[position]
       _ = @people[person].send(Server.results.set_next_step(@id, position, Edit.of(was, was + "!")))
     }
+    :leave(person) => leave_pair(@people[person], @id, has_seal: seen.is_sealed.has(true))
     :withdraw => {
-      if seen.status is :erased { fail calls.not_found("There's no row to press.") }
+      if not seen.is_listed() { fail calls.not_found("There's no row to press.") }
       @fay.send(withdrawing(@fay, @list_id, @id))
     }
     :restore => @fay.send(Server.pairs.restore(@id))
@@ -211,7 +222,7 @@ fn play_both(edit cast: Cast, edit model: Model, step: Step) {
 
 fn compare_screens(cast: Cast, model: Model) {
   listed = cast.fay.send(Server.pairs.on_list(cast.list_id))
-  expect listed.size == if model.status is :erased { 0 } else { 1 }
+  expect listed.size == if model.is_listed() { 1 } else { 0 }
   for pair in listed {
     expect (pair.status is :withdrawn) == (model.status is :set_aside)
     expect (pair.status is :finished) == model.is_finished()
