@@ -39,6 +39,10 @@ pub spec fn has_sealed(db: State, id: Str, person_id: Str) -> Bool {
       or (pair.second.person_id == person_id and pair.second.is_sealed))
 }
 
+pub spec fn has_either_sealed(db: State, id: Str) -> Bool {
+  db.pairs.row(id) is some(pair) and (pair.first.is_sealed or pair.second.is_sealed)
+}
+
 pub spec fn have_both_sealed(db: State, id: Str) -> Bool {
   db.pairs.row(id) is some(pair) and pair.first.is_sealed and pair.second.is_sealed
 }

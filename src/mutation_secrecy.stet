@@ -11,6 +11,7 @@ import ./account { UserName }
 import ./brief
 import ./forms
 import ./hand_ins
+import ./leaving
 import ./lists
 import ./pairs { Progress }
 import ./repeats
@@ -118,6 +119,23 @@ pub fn handing_in_tells_no_more(
   })
 
   proof_only(is_same or is_let_off)
+}
+
+pub fn leaving_tells_nothing(
+  edit world: World,
+  user: User,
+  swap: Swap,
+  id: Text,
+  seen_seal: Seen<Bool>,
+) -> ProofOnly<Bool> fails nothing {
+  claim result
+
+  is_unmoved(
+    edit world,
+    user,
+    swap,
+    (db, tx) => leaving.leave(user, edit db, edit tx, id, seen_seal),
+  )
 }
 
 // The prover can't compare two runs of adding the samples, or of a call that may change an account,

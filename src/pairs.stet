@@ -47,6 +47,7 @@ export query on_list(user: User, db: State, list_id: Text) -> List<Progress> {
     every shown in result {
       db.pairs.row(shown.id) is some(pair)
         and pair.list_id == list_id
+        and pair.kept_list is none
         and shown.first.is_sealed == pair.first.is_sealed
         and shown.second.is_sealed == pair.second.is_sealed
     }

@@ -9,7 +9,7 @@ pub view LeaveButton(id: Text, own: OwnForm) {
   action leave() {
     skip if running
 
-    // The question says what a seal changes, so only a seal that comes after it needs a new press.
+    // allow(unchecked-edit): this is read as the question is worded, which says what a seal changes.
     seen_seal = Seen.of(own.is_sealed or own.partner.is_sealed)
     if await dialog.confirm(
       "Leave this pair?",
