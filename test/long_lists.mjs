@@ -1,7 +1,7 @@
 #!/usr/bin/env node
 // Checks that the first screen opens for people who have a great many of the longest lists. A copy
 // of each list would take more memory than the built server gives one request. It also hands
-// in the most that a pair can add.
+// in the most that a pair can add, and leaves pairs on such lists.
 import assert from "node:assert/strict";
 import { spawn } from "node:child_process";
 import { createInterface } from "node:readline";
@@ -82,6 +82,16 @@ try {
   await ann("hand_ins/hand_in", { id, change: { was: [], now: ideas.slice(5, 10) } });
   await bo("hand_ins/hand_in", { id, change: { was: [], now: ideas.slice(0, 5) } });
   assert.deepEqual((await ann("forms/one", { id })).questionnaire.ideas, ideas);
+
+  await ann("forms/mark_rest_no", { id });
+  await ann("forms/seal", { id, seen: ideas.map(() => "no") });
+  await bo("leaving/leave", { id, seen_seal: true });
+  await logged(/has ended, because one of them left/);
+  assert.deepEqual(await fay("pairs/on_list", { list_id: roomy_id }), []);
+
+  const [latest] = await ann("forms/mine");
+  await ann("leaving/leave", { id: latest.id, seen_seal: false });
+  assert.equal((await ann("forms/mine")).length, count - 1);
 } finally {
   server.kill();
 }
