@@ -1,6 +1,6 @@
 # Only the Shared Yeses
 
-A private questionnaire for two people who are planning something together. A facilitator writes a list of ideas and invites pairs to it. If the list allows, each person first hands in a few ideas of their own, which go unsigned among the list's. Each person marks every idea yes, willing or no, with a few yeses and willings to spend, and seals their form. Once both have sealed, they see the ideas that they share, with double yeses first, and can note a next step on each. The facilitator sees only who has sealed. NOTES.md has the rules in full.
+A private questionnaire for two people who are planning something together. A facilitator writes a list of ideas and invites pairs to it. If the list allows, each person first hands in a few ideas of their own, which go unsigned among the list's. Each person marks every idea yes, willing or no, with a few yeses and willings to spend, and seals their form. Once both have sealed, they see the ideas that they share, with double yeses first, and can note a next step on each. Until then, either can leave the pair, which ends it for both. The facilitator sees only who has sealed. NOTES.md has the rules in full.
 
     ADMIN_EMAIL=you@example.com ADMIN_PASSWORD=a-long-password stet run --watch
 
@@ -12,23 +12,26 @@ Sign in at http://127.0.0.1:8081, press "Start with two sample lists", open one 
 - **The results** are given only to the pair, and only once both have sealed. They're exactly the ideas that have two yeses on the two saved forms, and those with a yes and a willing, each in the form's order and with its own next step (src/results.stet, in the words of src/brief.stet).
 - **Nobody learns anyone else's marks or hand-in, whether they've begun either, or another pair's added ideas or next steps,** from a reply or a refusal, whatever their role. There are two exceptions. Your own hand-in opens the forms if your partner has handed in. And once you've both sealed, you get your results and can note a next step on them. Those depend only on your partner's answers where you said yes, and on whether they said yes where you were willing. This covers:
   - Every query but the admin's list of accounts (src/secrecy.stet).
-  - Handing in, marking, sealing, noting a next step, withdrawing, restoring, changing your name, and creating, editing or deleting a list. None of them copies a secret into another row either (src/mutation_secrecy.stet).
-  - The text and address of each mail about a pair (src/notices.stet). The second seal queues two mails and the first none, whatever was marked. The second hand-in queues one, for whoever waited, and the first none. The only other calls that can queue one are inviting and reminding.
-- **Only its two people open an invitation,** and not while it's withdrawn. Each is given their own marks, and the name and address on their partner's seat (src/forms.stet). Only its facilitator opens a list or sees its pairs, and only while they have the role (src/lists.stet, src/pairs.stet).
+  - Handing in, marking, sealing, noting a next step, leaving, withdrawing, restoring, changing your name, and creating, editing or deleting a list. None of them copies a secret into another row either (src/mutation_secrecy.stet).
+  - The text and address of each mail about a pair (src/notices.stet), apart from the one about leaving, which is below. The second seal queues two mails and the first none, whatever was marked. The second hand-in queues one, for whoever waited, and the first none. The only other calls that can queue one are inviting, reminding and leaving.
+- **Only its two people open an invitation,** and not while it's withdrawn or once it's been left. Each is given their own marks, and the name and address on their partner's seat (src/forms.stet). Only its facilitator opens a list or sees its pairs, and only while they have the role (src/lists.stet, src/pairs.stet).
 - **Both people are given the same ideas in the same order.** With 0 to add, those are the list's. Otherwise a form has no ideas until both have handed in, and marking, sealing and saying no to the rest are refused (src/forms.stet).
 - **A hand-in is accepted just when** it's from one of the pair, within the limit, before the forms open, and not from a screen that's behind. The first is kept as it was sent. The second saves a form with every title from the list and both hand-ins exactly once, and nothing else. Of one title it keeps the longest detail, and on a tie the first by code points (src/hand_ins.stet).
 - **The form doesn't show who wrote what.** The same titles and details give the very same form, whoever offered each, in whatever order and however often (src/merging.stet). Its order goes by the titles alone. That this order is alphabetical is only tested.
 - **Your unsealed form comes with exactly its repeats:** the ideas, added or not, whose title is on a form that you've sealed with the same partner. So they depend on nobody's marks (src/forms.stet). Here and elsewhere, titles are compared by Stet's `unicode.name_key`, and it's only tested that this ignores case and spaces at either end.
 - **A valid mark, seal or next step isn't refused,** and changes just what was asked for. A seal keeps the marks that you reviewed, and is refused if the page says that it showed you other repeats than the form now has. Saying no to the rest changes only the ideas that had no mark.
-- **An admin can't delete an invitee who is in a pair,** even a withdrawn one (src/people.stet).
+- **Leaving is accepted just when** it's by one of the pair, before both have sealed, while the pair isn't withdrawn, and from a screen that was right about whether one has sealed. It changes no other pair, and no list or name. If nobody has sealed, it erases the pair, its marks and its added ideas. If one has, it erases the other's marks, and the sealed form keeps its marks and its ideas. Neither person nor the facilitator is shown the pair again (src/leaving.stet, src/forms.stet, src/pairs.stet).
+- **Leaving queues just two mails,** one to the partner and one to the facilitator, and a refusal queues none. Each is written from its reader's name, the list's title and the two names in the order of the invitation, whoever left and whatever they had done (src/leaving.stet). Its wording and its sending are only tested.
+- **An admin can't delete an invitee who is in a pair,** even a withdrawn one, or one that was left with a sealed form (src/people.stet).
 - **The job that renews an invitee's link does so only** if they have no role, aren't disabled, and ten minutes have passed since their last recorded link (src/renewals.stet). That a visitor has no other way to renew one is only tested.
 - **No mutation breaks these,** which are also checked as each change is saved (`State.rules` in src/state.stet). They're about changes, so they say nothing of rows that another build saved.
   - Only you hand in your ideas, within the limit, and only before the forms open. They open only at the second hand-in, which erases the first, and their ideas never change after that.
   - Only you mark or seal your form. It stays within the list's limits, isn't marked before it opens or while its pair is withdrawn, and is only sealed when it's complete.
   - A sealed form is never reopened, changed or erased. Unsealed ones, and added ideas, are erased if their pair is.
-  - The same two people never get a second pair on one list, in either order.
+  - A pair that's left once one has sealed keeps that form and its own copy of the list, loses the other form, and never changes again.
+  - The same two people never get a second pair on one list, in either order, unless the first has been erased.
   - Only a facilitator has lists, or sets someone else's name.
-  - Only its facilitator changes a list, and never while it has a pair. Only they invite, withdraw or restore its pairs, or record a reminder, which is at most once a day.
+  - Only its facilitator changes a list, and never while it has a pair that hasn't been left. Only they invite, withdraw or restore its pairs, or record a reminder, which is at most once a day. Only a pair's two people leave it.
   - A pair keeps its list, its people, and their names and addresses. Neither is its facilitator.
   - No new pair is invited to a list on which someone can say yes, or willing, to more than a third of its own ideas. Nor to one that has a title twice, or that would exceed 100 with all that both may add.
   - Only a pair writes its next steps, once both have sealed, and only on ideas that they share.
@@ -41,10 +44,11 @@ Sign in at http://127.0.0.1:8081, press "Start with two sample lists", open one 
 - That a seat's address is its own account's is checked at run time, as the pair is saved. The compiler checks that nothing calls the library to change an address, or to remove an account another way (package.stet, src/main.stet).
 
 ## What's only tested
-- The page, including that it puts double yeses first, points out repeats, warns people before they hand in, and shows the partner's address ahead of their name.
+- The page, including that it puts double yeses first, points out repeats, warns people before they hand in or leave, and shows the partner's address ahead of their name.
 - That an idea's title and detail can be read whole on the form, in the wait after handing in, on a list's screen and in the results. src/reading.tests measures generated ideas in Chromium, at widths from 320 to 1920 pixels. No other browser is tested.
 - That the other allowed calls succeed, and that the screens that list things leave nothing out. src/model.tests compares the server with a plain model of one pair, on generated steps.
 - That nothing else which a member is given shows the list's ideas or their number before the forms open, or afterwards whether an idea came from the list. The tests compare the replies for two lists.
+- That once a pair has been left, its list can be edited or deleted, and that the same two can be invited afresh if neither had sealed.
 - That a facilitator can't tell whom a reminder mailed.
 - That calls are saved once, through lost replies, races and crashes. The gate tries about ten orders of each race.
 - That the first screen opens with 1,200 of the longest lists, or of invitations to one (test/long_lists.mjs).
@@ -54,11 +58,12 @@ Sign in at http://127.0.0.1:8081, press "Start with two sample lists", open one 
 
 ## What it doesn't hide
 - Someone who spends a yes on an idea can tell from the results how the other marked it. The form says so.
-- Your partner reads the ideas that you add, and may guess that one is yours from its wording, or from having seen the list. They could have seen it in another pair, on a copy, or before an invitation was withdrawn. People are warned before they hand in.
+- Your partner reads the ideas that you add, and may guess that one is yours from its wording, or from having seen the list. They could have seen it in another pair, on a copy, or before an invitation was withdrawn or left. If you're both invited again, they can also see which ideas have gone from the form. People are warned before they hand in.
 - Once someone has sealed, their facilitator can work out that both have handed in.
+- Your partner knows that it was you who left, since it wasn't them. A facilitator may be able to guess, as when only one of you ever chose a password.
 - A facilitator could invite a second address of their own, under any name. So each person is shown their partner's address, and has to read it.
 - The same two people can answer a copy of a list, and each round tells them more. They're warned of each repeat, but a reworded idea isn't recognized, and nor is a partner under a second address.
-- Whoever runs the server can read its files, which aren't encrypted. Those and the backups can still hold a hand-in that has been erased.
+- Whoever runs the server can read its files, which aren't encrypted. Those and the backups can still hold marks or a hand-in that have been erased, and can show who left a pair.
 
 ## The code
 Start at src/state.stet, which has the saved data and lists its rules, and src/access.stet, which says who may see what. The page starts in site/src/app.stet, and share/ has what both sides use.
