@@ -9,28 +9,41 @@ Sign in at http://127.0.0.1:8081, press "Start with two sample lists", open one 
 ## What's proved
 `stet prove` shows these for every input. They're about the server's calls that reply or refuse, and say nothing of panics, memory or timing. They trust Stet's store and sign-in. A person here is an account.
 
+Several of these rules share these gaps:
+- Two titles count as the same if they differ only in case, in spaces at either end, or in how an accent was typed. That comparison is only tested. Titles that just look alike, as with a curly and a straight apostrophe, count as different.
+- What's proved of mail is that it's queued, and that it holds no secret. Its wording and its sending are only tested.
+- It's only tested that a screen that's behind can't overwrite a newer hand-in or next step.
+
+The rules:
 - **The results** are given only to the pair, and only once both have sealed. They're exactly the ideas that have two yeses on the two saved forms, and those with a yes and a willing, each in the form's order and with its own next step (src/results.stet, in the words of src/brief.stet).
-- **Nobody learns anyone else's marks or hand-in, whether they've begun either, or another pair's added ideas or next steps,** from a reply or a refusal, whatever their role. There are two exceptions. Your own hand-in opens the forms if your partner has handed in. And once you've both sealed, you get your results and can note a next step on them. Those depend only on your partner's answers where you said yes, and on whether they said yes where you were willing. This covers:
+- **No reply or refusal gives away anyone else's marks or hand-in,** whether they've begun either, or another pair's added ideas or next steps. That holds for every role. There are three exceptions:
+  - Your partner and your facilitator see whether you've sealed.
+  - Once you've both handed in, the forms open. Each of you then knows that the other has handed in, and reads their ideas, unsigned, among the list's.
+  - Once you've both sealed, you get your results. Where you said yes, they tell you your partner's answer. Where you were willing, they tell you only whether it was a yes.
+- **That secrecy is proved for these,** and other calls are under "What's checked, but not proved":
   - Every query but the admin's list of accounts (src/secrecy.stet).
-  - Handing in, marking, sealing, noting a next step, leaving, withdrawing, restoring, changing your name, and creating, editing or deleting a list. None of them copies a secret into another row either (src/mutation_secrecy.stet).
-  - The text and address of each mail about a pair (src/notices.stet), apart from the one about leaving, which is below. The second seal queues two mails and the first none, whatever was marked. The second hand-in queues one, for whoever waited, and the first none. The only other calls that can queue one are inviting, reminding and leaving.
-- **Only its two people open an invitation,** and not while it's withdrawn or once it's been left. Each is given their own marks, and the name and address on their partner's seat (src/forms.stet). Only its facilitator opens a list or sees its pairs, and only while they have the role (src/lists.stet, src/pairs.stet).
+  - Handing in, marking, sealing, noting a next step, leaving, withdrawing, restoring, changing your name, and creating, editing or deleting a list. Nor do they save someone else's secret where it could be read, apart from opening the forms (src/mutation_secrecy.stet).
+  - The text and address of each mail about a pair (src/notices.stet). The one about leaving is below.
+- **Marking sends no mail, and nor does the first seal or hand-in.** The second seal queues two mails, whatever was marked. The second hand-in queues one, for whoever waited. Only inviting, reminding and leaving queue any other mail about a pair.
+- **Only its two people open an invitation,** and not while it's withdrawn or once it's been left. Each is given their own marks, and the name and address that their partner was invited under (src/forms.stet). Only its facilitator opens a list or sees its pairs, and only while they have the role (src/lists.stet, src/pairs.stet).
 - **Both people are given the same ideas in the same order.** With 0 to add, those are the list's. Otherwise a form has no ideas until both have handed in, and marking, sealing and saying no to the rest are refused (src/forms.stet).
-- **A hand-in is accepted just when** it's from one of the pair, within the limit, before the forms open, and not from a screen that's behind. The first is kept as it was sent. The second saves a form with every title from the list and both hand-ins exactly once, and nothing else. Of one title it keeps the longest detail, and on a tie the first by code points (src/hand_ins.stet).
+- **Only the pair hand in ideas, and only before the forms open.** A hand-in from an up-to-date screen is accepted just when it's within the limit (src/hand_ins.stet).
+- **The form has every title from the list and both hand-ins exactly once,** and nothing else. The first hand-in is kept as it was sent, and the second makes the form. If a title was offered twice, the longer detail is kept, and on a tie the first by code points (src/hand_ins.stet).
 - **The form doesn't show who wrote what.** The same titles and details give the very same form, whoever offered each, in whatever order and however often (src/merging.stet). Its order goes by the titles alone. That this order is alphabetical is only tested.
-- **Your unsealed form comes with exactly its repeats:** the ideas, added or not, whose title is on a form that you've sealed with the same partner. So they depend on nobody's marks (src/forms.stet). Here and elsewhere, titles are compared by Stet's `unicode.name_key`, and it's only tested that this ignores case and spaces at either end.
+- **Your unsealed form comes with exactly its repeats:** the ideas, added or not, whose title is on a form that you've sealed with the same partner. So they depend on nobody's marks (src/forms.stet).
 - **A valid mark, seal or next step isn't refused,** and changes just what was asked for. A seal keeps the marks that you reviewed, and is refused if the page says that it showed you other repeats than the form now has. Saying no to the rest changes only the ideas that had no mark.
-- **Leaving is accepted just when** it's by one of the pair, before both have sealed, while the pair isn't withdrawn, and from a screen that was right about whether one has sealed. It changes no other pair, and no list or name. If nobody has sealed, it erases the pair, its marks and its added ideas. If one has, it erases the other's marks, and the sealed form keeps its marks and its ideas. Neither person nor the facilitator is shown the pair again (src/leaving.stet, src/forms.stet, src/pairs.stet).
-- **Leaving queues just two mails,** one to the partner and one to the facilitator, and a refusal queues none. Each is written from its reader's name, the list's title and the two names in the order of the invitation, whoever left and whatever they had done (src/leaving.stet). Its wording and its sending are only tested.
+- **Either of a pair can leave it until both have sealed, and nobody else can.** It's refused while the pair is withdrawn, or if the screen was wrong about whether one has sealed. It changes no other pair, and no list or name. Neither person nor the facilitator is shown the pair again (src/leaving.stet, src/forms.stet, src/pairs.stet).
+- **Leaving erases the pair, its marks and its added ideas, unless one has sealed.** If one has, only the other's marks are erased. The sealed form keeps its marks and all of its ideas, including those that either person added (src/leaving.stet).
+- **Leaving queues just two mails,** one to the partner and one to the facilitator, and a refusal queues none. Each is written from just its reader's name, the list's title, and the two names in the order of the invitation. So it doesn't depend on how far anyone had got, and the facilitator's is the same whoever left (src/leaving.stet).
 - **An admin can't delete an invitee who is in a pair,** even a withdrawn one, or one that was left with a sealed form (src/people.stet).
-- **The job that renews an invitee's link does so only** if they have no role, aren't disabled, and ten minutes have passed since their last recorded link (src/renewals.stet). That a visitor has no other way to renew one is only tested.
-- **No mutation breaks these,** which are also checked as each change is saved (`State.rules` in src/state.stet). They're about changes, so they say nothing of rows that another build saved.
+- **Asking for a link renews an invitation only if** the invitee has no role, isn't disabled, and had their last recorded link at least ten minutes ago (src/renewals.stet). That's proved of the job that renews links, and it's only tested that a visitor has no other way.
+- **No call breaks the rules below,** which are also checked as each change is saved (`State.rules` in src/state.stet). They say nothing of data that an earlier version saved.
   - Only you hand in your ideas, within the limit, and only before the forms open. They open only at the second hand-in, which erases the first, and their ideas never change after that.
   - Only you mark or seal your form. It stays within the list's limits, isn't marked before it opens or while its pair is withdrawn, and is only sealed when it's complete.
   - A sealed form is never reopened, changed or erased. Unsealed ones, and added ideas, are erased if their pair is.
   - A pair that's left once one has sealed keeps that form and its own copy of the list, loses the other form, and never changes again.
   - The same two people never get a second pair on one list, in either order, unless the first has been erased.
-  - Only a facilitator has lists, or sets someone else's name.
+  - Only a facilitator writes lists, or sets someone else's name.
   - Only its facilitator changes a list, and never while it has a pair that hasn't been left. Only they invite, withdraw or restore its pairs, or record a reminder, which is at most once a day. Only a pair's two people leave it.
   - A pair keeps its list, its people, and their names and addresses. Neither is its facilitator.
   - No new pair is invited to a list on which someone can say yes, or willing, to more than a third of its own ideas. Nor to one that has a title twice, or that would exceed 100 with all that both may add.
