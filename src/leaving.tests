@@ -10,7 +10,7 @@ import ./forms { fill, finish, marks_of, sealing }
 import ./hand_ins { form_of, hand, open_list }
 import ./invitations { House, inviting }
 import ./lists { facilitator }
-import ./main { play, play_on_two_cats }
+import ./main { play, play_on_old_data, play_on_two_cats }
 import ./matching { marks_in }
 import ./repeats { repeated }
 import ./results
@@ -463,5 +463,98 @@ test "on a phone, the way out is well below the marks and the seal" with scenari
     for box in tab.bounding_boxes(css(".answering button")) {
       expect top - (box.y + box.height) >= 64.0
     }
+  })
+}
+
+// ## While it's withdrawn
+
+// Ann has said yes to Piano and sealed, Bo has marked all that he needs to, and Fay has withdrawn
+// their pair.
+fn withdrawn_flat() -> House {
+  cast = our_flat()
+  finish(cast.ann, cast.id, "ynnnnn")
+  fill(cast.bo, cast.id, "wnnnnn")
+  cast.fay.send(withdrawing(cast.fay, cast.list_id, cast.id))
+  cast
+}
+
+test "either can leave a withdrawn pair, which then can't be restored" with scenarios, test_tabs {
+  play(() => {
+    cast = withdrawn_flat()
+    House { fay, ann, bo, list_id, id } = cast
+    (leaver, counts) = if each(true, false) { (ann, [0, 1, 1]) } else { (bo, [1, 0, 1]) }
+    (tab, since) = (leaver.open_tab("/"), after_mail())
+    tab.click(css(".tile", showing: "Withdrawn"))
+    tab.click("Leave this pair")
+    expect tab.has_text(css("dialog"), "you two can't answer this list again.")
+    tab.click("Leave")
+    expect is_home_with_no_pair(tab) and mail_counts(since) == counts
+
+    expect fay.send(Server.pairs.restore(id)) fails e and e.kind is :not_found
+    expect fay.send(inviting(list_id, "Ann", "Bo")) fails e and e.message.contains("never reopened")
+    expect_gone(cast)
+  })
+}
+
+test "a withdrawn pair offers nothing but leaving, until it's restored" with scenarios, test_tabs {
+  play(() => {
+    House { fay, ann, bo, id, .. } = withdrawn_flat()
+    (hers, his) = (ann.open_tab("/"), bo.open_tab("/"))
+    for tab in [hers, his] {
+      expect tab.texts(css(".tile h3, .tile .badge")) == ["Our flat", "Withdrawn"]
+      tab.click(css(".tile"))
+      expect tab.has_text(css("main"), "Fay has withdrawn this pair, and may restore it.")
+      expect tab.texts(css("main :is(a, button, input, summary)")) == ["Leave this pair"]
+      for idea in flat_list().ideas { expect not tab.received_text().contains(idea.title) }
+    }
+
+    for call in [Server.forms.mark(id, 1, :yes), sealing(id, "wnnnnn")] {
+      expect bo.send(call) fails e and e.kind is :not_found
+    }
+
+    fay.send(Server.pairs.restore(id))
+    expect becomes_true(5s, () => hers.is_visible("Sealed. Now it's up to Bo."))
+    expect ann.open_tab("/").texts(css(".tile .badge")) == ["Sealed, and waiting"]
+    expect becomes_true(5s, () => his.is_visible("Review and seal"))
+    for step in ["Review and seal", "Seal my form"] { his.click(step) }
+    expect his.texts(css(".tile h3")) == ["Piano"]
+  })
+}
+
+test "withdrawing and restoring don't interrupt someone who is leaving" with scenarios, test_tabs {
+  play(() => {
+    House { fay, ann, list_id, id, .. } = our_flat()
+    finish(ann, id, "ynnnnn")
+    tab = ann.open_tab("/pairs/{id}")
+    tab.click("Leave this pair")
+    fay.send(withdrawing(fay, list_id, id))
+    wait(5s)
+    if each(false, true) { fay.send(Server.pairs.restore(id)) }
+    wait(5s)
+    tab.click("Leave")
+    expect is_home_with_no_pair(tab)
+  })
+}
+
+test "leaving wins over a restoring at the same time" with scenarios {
+  play(() => {
+    cast = withdrawn_flat()
+    House { fay, ann, id, .. } = cast
+    simulate(only: [], () => {
+      both = [(copy ann, leaving_call(id, has_seal: true)), (copy fay, Server.pairs.restore(id))]
+      replies = tasks.map_index(2, i => both[i].0.post_call(both[i].1))
+      expect replies[0].status() == 200 and replies[1].status() is 200 | 404
+      expect_gone(cast)
+    })
+  })
+}
+
+test "a pair that an earlier build withdrew can be left" with scenarios, test_tabs {
+  play_on_old_data(() => {
+    tab = signed_in(each("ann", "bo")).open_tab("/")
+    expect tab.texts(css(".tile h3")) == ["Our house", "Our trip"]
+    tab.click(css(".tile", showing: "Withdrawn"))
+    leave_by_page(tab)
+    expect tab.texts(css(".tile h3")) == ["Our trip"]
   })
 }
