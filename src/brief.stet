@@ -19,6 +19,13 @@ pub spec fn is_invited(db: State, id: Str, person_id: Str) -> Bool {
     and not pair.is_withdrawn
 }
 
+// They're in the pair and nobody has left it, though it may be withdrawn.
+pub spec fn is_still_in(db: State, id: Str, person_id: Str) -> Bool {
+  db.pairs.row(id) is some(pair)
+    and (pair.first.person_id == person_id or pair.second.person_id == person_id)
+    and pair.kept_list is none
+}
+
 // These two count any pair that's saved, even if it's withdrawn or has been left.
 pub spec fn is_in_pair(db: State, id: Str, person_id: Str) -> Bool {
   db.pairs.row(id) is some(pair)

@@ -26,7 +26,7 @@ pub data FormSummary {
 
 // Those on which it's the user's turn come first.
 export query mine(user: User, db: State) -> List<FormSummary> {
-  claim succeeds and every shown in result { brief.is_invited(db, shown.id, user.id) }
+  claim succeeds and every shown in result { brief.is_still_in(db, shown.id, user.id) }
 
   var summaries = access.places(db, user).map(place => summary(db, place))
   summaries.sort_by(it => it.stage is not :to_hand_in | :to_answer)
@@ -72,7 +72,7 @@ pub data OwnForm {
 
 // Here and below, `id` is the pair's.
 export query one(user: User, db: State, id: Text) -> OwnForm {
-  claim succeeds == brief.is_invited(db, id, user.id)
+  claim succeeds == brief.is_still_in(db, id, user.id)
   claim if succeeds {
     brief.partner(db, id, user.id) is some(seat)
       and result.partner.name == seat.name

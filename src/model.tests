@@ -139,7 +139,7 @@ fn Model.play(edit self, step: Step) -> Bool {
       @next_steps[position] += "!"
     }
     :leave(_) => {
-      if @status is not :invited or @is_finished() { return false }
+      if not @is_listed() or @is_finished() { return false }
       if @is_sealed.has(true) { @status = :ended } else { self = Model(@may_add, :erased) }
     }
     :withdraw => {
@@ -229,13 +229,22 @@ fn compare_screens(cast: Cast, model: Model) {
   }
 
   for person, client in cast.people {
-    if model.status is not :invited {
+    if not model.is_listed() {
       expect client.send(Server.forms.mine()).is_empty()
       expect client.send(Server.results.one(cast.id)) fails e and e.kind is :not_found
       continue
     }
 
+    summaries = client.send(Server.forms.mine())
+    expect summaries.map(it => it.id) == [cast.id]
+    expect (summaries[0].stage.name == "withdrawn") == (model.status is :set_aside)
     form = client.send(Server.forms.one(cast.id))
+    if model.status is :set_aside {
+      expect form.questionnaire.ideas.is_empty() and form.marks.is_empty()
+      expect client.send(Server.results.one(cast.id)) is none
+      continue
+    }
+
     expect form.marks == model.marks[person] and form.is_sealed == model.is_sealed[person]
     expect form.is_open == model.is_open() and lines_of(form.questionnaire.ideas) == model.ideas()
     is_waiting = not model.is_open() and model.offered[person] is not none
@@ -243,7 +252,6 @@ fn compare_screens(cast: Cast, model: Model) {
       == if is_waiting { some(model.handed_in(person)) } else { none }
     if not model.may_add { expect form.questionnaire.ideas == house_rules().ideas[..6] }
     expect form.partner.email == ["bo@example.com", "ann@example.com"][person]
-    expect client.send(Server.forms.mine()).map(it => it.id) == [cast.id]
 
     found = client.send(Server.results.one(cast.id))
     expect (found is not none) == model.is_finished()

@@ -16,7 +16,7 @@ fn SharedIdea.new(ideas: [Idea], plan: Plan, position: Size) -> SharedIdea {
 
 // Gives none until both have sealed. Here and below, `id` is the pair's.
 export query one(user: User, db: State, id: Text) -> Results? {
-  claim succeeds == brief.is_invited(db, id, user.id)
+  claim succeeds == brief.is_still_in(db, id, user.id)
   claim if succeeds { (result is not none) == brief.have_both_sealed(db, id) }
   claim if succeeds and result is some(found) {
     shows(db, id, found.double_yeses, brief.double_yeses(db, id))
