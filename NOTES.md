@@ -64,14 +64,15 @@ Reading:
 
 Leaving:
 
-23. Only the two people in a pair can leave it, and only until both have sealed. Leaving changes no other pair.
+23. Only the two people in a pair can leave it. Either can at any time until both have sealed, whatever its facilitator does, and never after that. Leaving changes no other pair.
 24. Leaving tells nobody your marks, the ideas that you added, or how far you had got with either.
 
 ## Other rules
 - The form, the wait after handing in, a list's screen and the results show each idea's whole title and detail, on as many lines as they need. On any screen from 320 pixels wide, that takes no press, hover or sideways scroll, and the three marks stay with their idea and clear of its words. The review before sealing lists only titles.
 - A field for typing an idea is one line. If its text was changed elsewhere meanwhile, the note under it quotes only the start of a long change.
-- Only its facilitator withdraws a pair, and only until both have sealed. If nobody has sealed, the pair, its marks and its added ideas are erased. If one has, it's hidden from both until the facilitator restores it with the same form, and its list stays fixed.
-- "Leave this pair" is a quiet button at the foot of a pair's screen, well away from the marks, until there are results. You confirm first, after being told what will be lost and who will be mailed, and are then taken home. If the first seal comes while you're confirming, you're told and press again. A withdrawn pair has no screen, and can't be left.
+- Only its facilitator withdraws a pair, and only until both have sealed. If nobody has sealed, the pair, its marks and its added ideas are erased. If one has, the facilitator can restore it with the same form, which mails nobody, and its list stays fixed.
+- Meanwhile it stays on both home screens, tagged "Withdrawn". Its screen says that the facilitator may restore it, and gives no ideas or marks. All that can be done there is to leave, which works as it does after any first seal.
+- "Leave this pair" is a quiet button at the foot of a pair's screen, well away from the marks, until there are results. You confirm first, after being told what will be lost and who will be mailed, and are then taken home. If the first seal comes while you're confirming, you're told and press again.
 - A pair that's left goes from both home screens and from the facilitator's list, which can be edited or deleted again if it has no other pair. If nobody has sealed, its marks and added ideas are erased, and the same two can be invited afresh. No account is removed.
 - If one had sealed, only the other's marks are erased. The sealed form is kept with its ideas, added or not, whatever becomes of the list, and still counts for repeats. Nobody can open or restore it, those two can't be invited to that list again, and neither's account can be deleted.
 - When someone leaves, their partner and the facilitator each get one mail, even if that account has been disabled or has lost its role. It names the list and both people, and says that one of them left, but not which. No reason is asked for. Whoever left gets none, and the pair's other mail isn't sent if it's still waiting.

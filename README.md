@@ -25,14 +25,14 @@ The rules:
   - Handing in, marking, sealing, noting a next step, leaving, withdrawing, restoring, changing your name, and creating, editing or deleting a list. Nor do they save someone else's secret where it could be read, apart from opening the forms (src/mutation_secrecy.stet).
   - The text and address of each mail about a pair (src/notices.stet). The one about leaving is below.
 - **Marking sends no mail, and nor does the first seal or hand-in.** The second seal queues two mails, whatever was marked. The second hand-in queues one, for whoever waited. Only inviting, reminding and leaving queue any other mail about a pair.
-- **Only its two people open an invitation,** and not while it's withdrawn or once it's been left. Each is given their own marks, and the name and address that their partner was invited under (src/forms.stet). Only its facilitator opens a list or sees its pairs, and only while they have the role (src/lists.stet, src/pairs.stet).
+- **Only its two people open an invitation,** and it's in the list for each one's home screen until it's erased or left. Each is given their own marks, and the name and address that their partner was invited under. While it's withdrawn, they're told so, and are given none of its ideas or marks (src/forms.stet). Only its facilitator opens a list or sees its pairs, and only while they have the role (src/lists.stet, src/pairs.stet).
 - **Both people are given the same ideas in the same order.** With 0 to add, those are the list's. Otherwise a form has no ideas until both have handed in, and marking, sealing and saying no to the rest are refused (src/forms.stet).
 - **Only the pair hand in ideas, and only before the forms open.** A hand-in from an up-to-date screen is accepted just when it's within the limit (src/hand_ins.stet).
 - **The form has every title from the list and both hand-ins exactly once,** and nothing else. The first hand-in is kept as it was sent, and the second makes the form. If a title was offered twice, the longer detail is kept, and on a tie the first by code points (src/hand_ins.stet).
 - **The form doesn't show who wrote what.** The same titles and details give the very same form, whoever offered each, in whatever order and however often (src/merging.stet). Its order goes by the titles alone. That this order is alphabetical is only tested.
 - **Your unsealed form comes with exactly its repeats:** the ideas, added or not, whose title is on a form that you've sealed with the same partner. So they depend on nobody's marks (src/forms.stet).
 - **A valid mark, seal or next step isn't refused,** and changes just what was asked for. A seal keeps the marks that you reviewed, and is refused if the page says that it showed you other repeats than the form now has. Saying no to the rest changes only the ideas that had no mark.
-- **Either of a pair can leave it until both have sealed, and nobody else can.** It's refused while the pair is withdrawn, or if the screen was wrong about whether one has sealed. It changes no other pair, and no list or name. Neither person nor the facilitator is shown the pair again (src/leaving.stet, src/forms.stet, src/pairs.stet).
+- **Either of a pair can leave it until both have sealed, and nobody else can.** That holds while it's withdrawn too. It's only refused if the screen was wrong about whether one has sealed. It changes no other pair, and no list or name. Neither person nor the facilitator is shown the pair again (src/leaving.stet, src/forms.stet, src/pairs.stet).
 - **Leaving erases the pair, its marks and its added ideas, unless one has sealed.** If one has, only the other's marks are erased. The sealed form keeps its marks and all of its ideas, including those that either person added (src/leaving.stet).
 - **Leaving queues just two mails,** one to the partner and one to the facilitator, and a refusal queues none. Each is written from just its reader's name, the list's title, and the two names in the order of the invitation. So it doesn't depend on how far anyone had got, and the facilitator's is the same whoever left (src/leaving.stet).
 - **An admin can't delete an invitee who is in a pair,** even a withdrawn one, or one that was left with a sealed form (src/people.stet).

@@ -70,23 +70,34 @@ pub check Place {
 }
 
 pub fn place(db: State, user: User, pair_id: Str) -> Place {
+  found = place_even_if_withdrawn(db, user, pair_id)
+  if found.pair.is_withdrawn {
+    fail calls.not_found("That pair has been withdrawn, though its facilitator may restore it.")
+  }
+
+  found
+}
+
+// This is for showing a pair and for leaving it. While it's withdrawn, its place gives no ideas or
+// marks.
+pub fn place_even_if_withdrawn(db: State, user: User, pair_id: Str) -> Place {
   claim if succeeds {
     result.person_id == user.id
       and db.pairs.row(pair_id) is some(saved)
       and (saved.first.person_id == user.id or saved.second.person_id == user.id)
   }
 
-  if db.pairs.get(pair_id) is some(pair) and pair.has(user.id) and not pair.is_withdrawn {
+  if db.pairs.get(pair_id) is some(pair) and pair.has(user.id) and not pair.is_left() {
     return Place { pair_id, pair, list: list_of(db, pair), person_id: user.id }
   }
 
   fail calls.not_found("That invitation has been withdrawn, or is for someone else.")
 }
 
-// Newest first.
+// Newest first, including any that are withdrawn.
 pub fn places(db: State, user: User) -> List<Place> {
   claim every found in result {
-    found.person_id == user.id and brief.is_invited(db, found.pair_id, user.id)
+    found.person_id == user.id and brief.is_still_in(db, found.pair_id, user.id)
   }
 
   db.pairs.all_with_key(it => it.person, user.id).reversed().to_list().map(((pair_id, pair)) => {
@@ -104,6 +115,7 @@ pub fn Place.partner(self) -> Seat { @pair.partner_of(@person_id) }
 
 // What the user is asked, which is none until the forms open.
 pub fn questionnaire(db: State, place: Place) -> Frozen<Questionnaire>? {
+  if place.pair.is_withdrawn { return none }
   questionnaire_of(db, place.pair_id, place.list)
 }
 
@@ -114,6 +126,7 @@ fn questionnaire_of(db: State, pair_id: Str, list: IdeaList) -> Frozen<Questionn
 }
 
 pub fn own_hand_in(db: State, place: Place) -> Ideas? {
+  if place.pair.is_withdrawn { return none }
   hand_in_of(db, place.pair_id, place.person_id)
 }
 
@@ -166,7 +179,10 @@ pub fn sealed_with_partner(db: State, place: Place) -> List<Frozen<Questionnaire
   found.filter_map(asked => copy asked)
 }
 
-pub fn own_marks(db: State, place: Place) -> List<Mark?> { marks_of(db, place, place.person_id) }
+pub fn own_marks(db: State, place: Place) -> List<Mark?> {
+  if place.pair.is_withdrawn { return [] }
+  marks_of(db, place, place.person_id)
+}
 
 // This is the only way to anything that depends on someone else's marks.
 pub fn shared_ideas(db: State, place: Place) -> Matches? {

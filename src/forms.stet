@@ -13,7 +13,7 @@ import ./pairs { Participant }
 import ./repeats
 import ./state { Form, Pair, Seat, State }
 
-pub type Stage = to_hand_in | handed_in | to_answer | waiting | revealed
+pub type Stage = to_hand_in | handed_in | to_answer | waiting | revealed | withdrawn
 
 pub data FormSummary {
   key id: Text,
@@ -27,6 +27,19 @@ pub data FormSummary {
 // Those on which it's the user's turn come first.
 export query mine(user: User, db: State) -> List<FormSummary> {
   claim succeeds and every shown in result { brief.is_still_in(db, shown.id, user.id) }
+  claim succeeds and every shown in result {
+    if brief.is_invited(db, shown.id, user.id) {
+      shown.stage is not :withdrawn
+    } else {
+      shown.stage is :withdrawn and shown.marked_count == 0 and shown.idea_count == 0
+    }
+  }
+
+  claim succeeds and every id: Text {
+    if brief.is_still_in(db, id, user.id) {
+      any shown in result { shown.id == id }
+    }
+  }
 
   var summaries = access.places(db, user).map(place => summary(db, place))
   summaries.sort_by(it => it.stage is not :to_hand_in | :to_answer)
@@ -40,6 +53,7 @@ pub fn summary(db: State, place: Place) -> FormSummary {
     title: place.list.questionnaire.title,
     partner: Participant(place.partner()),
     stage: stage(
+      place.pair.is_withdrawn,
       access.questionnaire(db, place) is not none,
       access.own_hand_in(db, place) is not none,
       place.seat().is_sealed,
@@ -50,15 +64,22 @@ pub fn summary(db: State, place: Place) -> FormSummary {
   }
 }
 
-table stage(is_open: Bool, has_hand_in: Bool, is_sealed: Bool, is_partner_sealed: Bool) -> Stage {
-  false | false | _     | _     => :to_hand_in
-  false | true  | _     | _     => :handed_in
-  true  | _     | false | _     => :to_answer
-  true  | _     | true  | false => :waiting
-  true  | _     | true  | true  => :revealed
+table stage(
+  is_withdrawn: Bool,
+  is_open: Bool,
+  has_hand_in: Bool,
+  is_sealed: Bool,
+  is_partner_sealed: Bool,
+) -> Stage {
+  true  | _     | _     | _     | _     => :withdrawn
+  false | false | false | _     | _     => :to_hand_in
+  false | false | true  | _     | _     => :handed_in
+  false | true  | _     | false | _     => :to_answer
+  false | true  | _     | true  | false => :waiting
+  false | true  | _     | true  | true  => :revealed
 }
 
-// Until it's open, a form has no ideas, and so no marks or repeats.
+// Until it's open, and while it's withdrawn, a form has no ideas, and so no marks or repeats.
 pub data OwnForm {
   questionnaire: Questionnaire,
   facilitator: Text,
@@ -68,19 +89,30 @@ pub data OwnForm {
   is_open: Bool,
   handed_in: Ideas?,  // These are only kept while the user waits for it to open.
   is_sealed: Bool,
+  is_withdrawn: Bool,
 }
 
 // Here and below, `id` is the pair's.
 export query one(user: User, db: State, id: Text) -> OwnForm {
+  spec is_invited = brief.is_invited(db, id, user.id)
   claim succeeds == brief.is_still_in(db, id, user.id)
   claim if succeeds {
     brief.partner(db, id, user.id) is some(seat)
       and result.partner.name == seat.name
       and result.partner.email == seat.email
       and result.partner.is_sealed == seat.is_sealed
+      and result.is_sealed == brief.has_sealed(db, id, user.id)
+      and result.is_withdrawn == (not is_invited)
   }
 
-  claim if succeeds {
+  claim if succeeds and not is_invited {
+    not result.is_open
+      and result.questionnaire.ideas.is_empty()
+      and result.marks.is_empty()
+      and result.handed_in is none
+  }
+
+  claim if succeeds and is_invited {
     result.is_open == brief.are_forms_open(db, id)
       and result.handed_in == brief.handed_in(db, id, user.id)
       and if brief.questionnaire(db, id) is some(asked) {
@@ -93,10 +125,9 @@ export query one(user: User, db: State, id: Text) -> OwnForm {
       }
   }
 
-  claim if succeeds {
+  claim if succeeds and is_invited {
     (result.marks.size == result.questionnaire.ideas.size
         or db.forms.rows().row((id, user.id)) is not none)
-      and result.is_sealed == brief.has_sealed(db, id, user.id)
       and every i: Int {
         (result.marks.get(i) else none) == brief.mark_at(db, id, user.id, i)
       }
@@ -110,7 +141,7 @@ export query one(user: User, db: State, id: Text) -> OwnForm {
     }
   }
 
-  place = access.place(db, user, id)
+  place = access.place_even_if_withdrawn(db, user, id)
   asked = access.questionnaire(db, place)
   OwnForm {
     questionnaire: if asked is some(open) {
@@ -125,6 +156,7 @@ export query one(user: User, db: State, id: Text) -> OwnForm {
     is_open: asked is not none,
     handed_in: access.own_hand_in(db, place),
     is_sealed: place.seat().is_sealed,
+    is_withdrawn: place.pair.is_withdrawn,
   }
 }
 

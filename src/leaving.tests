@@ -227,15 +227,15 @@ test "a form that was sealed before leaving has its repeats, whatever becomes of
   })
 }
 
-test "leaving is refused from a screen that hasn't shown the seal, and while withdrawn"
+test "leaving is refused from a screen that hasn't shown the seal, withdrawn or not"
     with scenarios {
   play(() => {
     House { fay, ann, bo, list_id, id } = our_flat()
     finish(ann, id, "ynnnnn")
     expect leave_pair(bo, id) fails e and e.code == "changed_elsewhere"
     fay.send(withdrawing(fay, list_id, id))
-    expect leave_pair(bo, id, has_seal: true) fails e and e.kind is :not_found
-    fay.send(Server.pairs.restore(id))
+    expect leave_pair(bo, id) fails e and e.code == "changed_elsewhere"
+    if each(true, false) { fay.send(Server.pairs.restore(id)) }
     leave_pair(bo, id, has_seal: true)
   })
 }

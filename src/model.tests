@@ -237,7 +237,7 @@ fn compare_screens(cast: Cast, model: Model) {
 
     summaries = client.send(Server.forms.mine())
     expect summaries.map(it => it.id) == [cast.id]
-    expect (summaries[0].stage.name == "withdrawn") == (model.status is :set_aside)
+    expect (summaries[0].stage is :withdrawn) == (model.status is :set_aside)
     form = client.send(Server.forms.one(cast.id))
     if model.status is :set_aside {
       expect form.questionnaire.ideas.is_empty() and form.marks.is_empty()

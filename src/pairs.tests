@@ -72,7 +72,7 @@ test "withdrawing a pair and bringing it back doesn't reopen a sealed form"
     finish(ann, id, "ynnnnnnnn")
     fill(bo, id, "ynnnnnnnn")
     fay.send(withdrawing(fay, list_id, id))
-    expect ann.send(Server.forms.mine()).is_empty()
+    expect ann.send(Server.forms.mine()).map(it => it.stage) == [:withdrawn]
       and fay.send(Server.lists.mine())[0].pair_count == 0
     expect bo.send(sealing(id, "ynnnnnnnn")) fails e and e.kind is :not_found
     expect fay.send(inviting(list_id, "Ann", "Bo")) fails e and e.message.contains("Restore")

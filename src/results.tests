@@ -78,7 +78,7 @@ test "a seal is saved once, even if the server crashes or its disk fails" with s
 test "pairs that an earlier build saved carry on under their own limits" with scenarios {
   play_on_old_data(() => {
     (fay, ann, bo) = (signed_in("fay"), signed_in("ann"), signed_in("bo"))
-    trip = bo.send(Server.results.one(bo.send(Server.forms.mine())[0].id)) else panic("no results")
+    trip = bo.send(Server.results.one(bo.send(Server.forms.mine())[1].id)) else panic("no results")
     expect trip.double_yeses is [camping] and camping.next_step == "Buy a tent"
 
     list_id = fay.send(Server.lists.mine())[0].id

@@ -80,7 +80,7 @@ pub fn pairs_are_fairly_ended(before: State, after: State, tx: Tx) -> Bool {
 
 fn may_leave(tx: Tx, pair: Pair) -> Bool {
   (pair.first.person_id == tx.user_id or pair.second.person_id == tx.user_id)
-    and not pair.is_withdrawn
+    and pair.kept_list is none
 }
 
 pub fn left_pairs_are_kept(before: State, after: State, tx: Tx) -> Bool {

@@ -71,7 +71,7 @@ pub fn Pair.list_and_people(self) -> (Text, Text, Text) {
 
 pub data PairIndexes {
   list: store.Index<Text>,                 // This leaves out a pair that has been left.
-  person: store.Index<Text>,               // This leaves out a pair that's withdrawn or left.
+  person: store.Index<Text>,               // So does this.
   seated: store.Index<Text>,               // This is by person too, and has every pair.
   sealed_with: store.Index<(Text, Text)>,  // This is by someone who has sealed, and their partner.
   list_and_people: store.Index<(Text, Text, Text)>,
@@ -79,10 +79,10 @@ pub data PairIndexes {
 
 pub PairIndexes is store.Indexes<Text, Pair> {
   fn add_keys(edit self, _id: Text, pair: Pair) {
-    if not pair.is_left() { @list.add(pair.list_id) }
     @seated.add(pair.first.person_id)
     @seated.add(pair.second.person_id)
-    if not pair.is_withdrawn {
+    if not pair.is_left() {
+      @list.add(pair.list_id)
       @person.add(pair.first.person_id)
       @person.add(pair.second.person_id)
     }

@@ -251,10 +251,18 @@ test "only its facilitator or its two people erase a pair" {
   rule = "only its two people leave it"
   expect broken_by(each("fay", "ann", "bo"), db => db.pairs.remove("pair")) == ""
   expect broken_by(each("cy", "gus", "admin"), db => db.pairs.remove("pair")).contains(rule)
+}
 
-  var withdrawn = sample_state([])
-  withdrawn.pairs.put("pair", Pair { ..pair_of("ann", "bo"), is_withdrawn: true })
-  expect broken_from(withdrawn, "ann", db => db.pairs.remove("pair")).contains(rule)
+test "its two people can leave a withdrawn pair, but can't restore or erase it" {
+  var withdrawn = sample_state(["ann"])
+  (restored, person) = (withdrawn.pairs.get("pair") else panic("no pair"), each("ann", "bo"))
+  withdrawn.pairs.put("pair", Pair { ..restored, is_withdrawn: true })
+  expect broken_from(withdrawn, person, db => leave(edit db)) == ""
+  expect broken_from(withdrawn, each("cy", "fay"), db => leave(edit db))
+    .contains("one of its two has left")
+  expect broken_from(withdrawn, person, db => db.pairs.put("pair", restored))
+    .contains("withdraws or restores")
+  expect broken_from(withdrawn, person, db => db.pairs.remove("pair")).contains("never reopened")
 }
 
 // Leaves the pair as `leaving.leave` does once one has sealed.

@@ -48,6 +48,7 @@ view FormTile(summary: FormSummary) {
       </span>
       :waiting => <span class="badge">"Sealed, and waiting"</span>
       :revealed => <span class="badge success">"See what you share"</span>
+      :withdrawn => <span class="badge">"Withdrawn"</span>
     }
   </a>
 }

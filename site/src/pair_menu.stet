@@ -22,7 +22,7 @@ pub view PairMenu(pair: Progress, may_add: Bool) {
     skip if running
 
     detail = if pair.first.is_sealed or pair.second.is_sealed {
-      "Neither can open it unless you restore it. The sealed form stays sealed."
+      "Neither can open their form unless you restore it, though either can still leave. The sealed form stays sealed."
     } else if may_add {
       "Any ideas that they've added and marks that they've made will be erased."
     } else {

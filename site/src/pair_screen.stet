@@ -5,7 +5,7 @@ import ./answering { Answering }
 import ./handing_in { HandingIn }
 import ./layout { Shell }
 import ./leave_button { LeaveButton }
-import ./sealed { Sealed }
+import ./sealed { Banner, Sealed }
 
 view PairScreen(id: Text) at "/pairs/{id}" in Shell {
   live own = await Server.forms.one(id)
@@ -23,7 +23,11 @@ view PairScreen(id: Text) at "/pairs/{id}" in Shell {
       " ({@own.partner.name}), invited by {@own.facilitator}"
     </p>
   </hgroup>
-  if not @own.is_open {
+  if @own.is_withdrawn {
+    <Banner heading="Withdrawn" is_apart={true}>
+      "{@own.facilitator} has withdrawn this pair, and may restore it. To end it for good, leave it."
+    </Banner>
+  } else if not @own.is_open {
     <HandingIn id={id} own={@own} is_changing={edit @is_changing_ideas}/>
   } else if @own.is_sealed {
     <Sealed id={id} own={@own} shared={@shared}/>
