@@ -60,6 +60,8 @@ fn expect_no_mail(since: Checkpoint) {
   expect since.outgoing_calls("MAIL").is_empty()
 }
 
+pub const ended = "That pair has ended, or is for someone else."
+
 fn expect_gone(cast: House) {
   for person in [copy cast.ann, copy cast.bo] {
     expect person.send(Server.forms.mine()).is_empty()
@@ -379,7 +381,7 @@ test "Ann thinks better of leaving, and then leaves" with scenarios, test_tabs {
     expect is_home_with_no_pair(hers)
     his.click("Yes: Garden")
     his.set_network(:ok)
-    expect becomes_true(30s, () => his.has_text(css("h1"), "That invitation has been withdrawn"))
+    expect becomes_true(30s, () => his.texts(css("h1")) == [ended])
     expect is_home_with_no_pair(bo.open_tab("/")) and mail_counts(since) == [0, 1, 1]
 
     desk = fay.open_tab("/lists/{list_id}")
@@ -556,5 +558,12 @@ test "a pair that an earlier build withdrew can be left" with scenarios, test_ta
     tab.click(css(".tile", showing: "Withdrawn"))
     leave_by_page(tab)
     expect tab.texts(css(".tile h3")) == ["Our trip"]
+  })
+}
+
+test "an outsider can't tell a withdrawn pair from a live one" with scenarios, test_tabs {
+  play(() => {
+    House { id, .. } = if each(true, false) { our_flat() } else { withdrawn_flat() }
+    expect joined("Cy").open_tab("/pairs/{id}").texts(css("h1")) == [ended]
   })
 }

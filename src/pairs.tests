@@ -4,6 +4,7 @@ import test_tabs { css }
 import server/scenarios { TestClient, becomes_true, wait }
 import ./forms { fill, finish, marks_of, sealing }
 import ./invitations { House, house, inviting }
+import ./leaving { ended }
 import ./lists { facilitator }
 import ./main { play }
 import ./matching { marks_in }
@@ -55,12 +56,13 @@ test "only its facilitator sees, withdraws or restores a pair" with scenarios {
 test "withdrawing a pair before anyone seals erases it, and frees the list"
     with scenarios, test_tabs {
   play(() => {
-    House { fay, ann, list_id, id, .. } = house()
+    House { fay, ann, bo, list_id, id } = house()
     (desk, form) = (fay.open_tab("/lists/{list_id}"), ann.open_tab("/pairs/{id}"))
     form.click("Yes: Cat")
     for step in ["Actions for Ann and Bo", "Withdraw", "Withdraw it"] { desk.click(step) }
     expect desk.is_visible("Edit") and desk.count(css(".person")) == 0
-    expect becomes_true(5s, () => form.has_text(css("h1"), "That invitation has been withdrawn"))
+    expect becomes_true(5s, () => form.texts(css("h1")) == [ended])
+    for person in [copy ann, bo] { expect person.open_tab("/").count(css(".tile")) == 0 }
     expect marks_of(ann, fay.send(inviting(list_id, "Ann", "Bo"))) == marks_in("---------")
   })
 }
