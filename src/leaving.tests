@@ -7,7 +7,7 @@ import server/scenarios {
 import ../share/ideas { AdditionLimit, Questionnaire }
 import ./account { joined, mail_to, signed_in }
 import ./forms { fill, finish, marks_of, sealing }
-import ./hand_ins { form_of, hand, open_list }
+import ./hand_ins { form_of, hand, handing_in, open_list }
 import ./invitations { House, inviting }
 import ./lists { facilitator }
 import ./main { play, play_on_old_data, play_on_two_cats }
@@ -558,6 +558,45 @@ test "a pair that an earlier build withdrew can be left" with scenarios, test_ta
     tab.click(css(".tile", showing: "Withdrawn"))
     leave_by_page(tab)
     expect tab.texts(css(".tile h3")) == ["Our trip"]
+  })
+}
+
+test "every call refuses a pair that's gone or isn't yours in the same words" with scenarios {
+  play(() => {
+    House { fay, ann, bo, list_id, id } = our_flat()
+    (has_seal, fate) = (each(false, true), each("live", "withdrawn", "left"))
+    if has_seal { finish(ann, id, "ynnnnn") }
+    withdrawal = withdrawing(fay, list_id, id)
+    if fate == "withdrawn" { fay.send(withdrawal) }
+    if fate == "left" { leave_pair(ann, id, has_seal: has_seal) }
+
+    var people: List<TestClient> = [joined("Cy")]
+    var hosts: List<TestClient> = [facilitator("Gus")]
+    if fate == "left" or (fate == "withdrawn" and not has_seal) {
+      people.extend([ann, bo])
+      hosts.push(fay)
+    }
+
+    for person in people {
+      for reply in [
+        person.post_call(Server.forms.one(id)),
+        person.post_call(Server.results.one(id)),
+        person.post_call(handing_in(id, [])),
+        person.post_call(Server.forms.mark(id, 0, :no)),
+        person.post_call(Server.forms.mark_rest_no(id)),
+        person.post_call(sealing(id, "ynnnnn")),
+        person.post_call(Server.results.set_next_step(id, 0, Edit.of("", "Monday"))),
+        person.post_call(leaving_call(id, has_seal: has_seal)),
+      ] {
+        expect reply.status() == 404 and reply.contains(ended)
+      }
+    }
+
+    for host in hosts {
+      for call in [copy withdrawal, Server.pairs.restore(id), Server.invitations.remind(id)] {
+        expect host.send(call) fails e and e.kind is :not_found and e.message == ended
+      }
+    }
   })
 }
 
