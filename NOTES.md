@@ -73,6 +73,7 @@ Leaving:
 - Only its facilitator withdraws a pair, and only until both have sealed. If nobody has sealed, the pair, its marks and its added ideas are erased. If one has, the facilitator can restore it with the same form, which mails nobody, and its list stays fixed.
 - Meanwhile it stays on both home screens, tagged "Withdrawn". Its screen says that the facilitator may restore it, and gives no ideas or marks. All that can be done there is to leave, which works as it does after any first seal.
 - "Leave this pair" is a quiet button at the foot of a pair's screen, well away from the marks, until there are results. You confirm first, after being told what will be lost and who will be mailed, and are then taken home. If the first seal comes while you're confirming, you're told and press again.
+- A pair that's been erased or left, or that isn't yours, gets the same words for everyone: "That pair has ended, or is for someone else."
 - A pair that's left goes from both home screens and from the facilitator's list, which can be edited or deleted again if it has no other pair. If nobody has sealed, its marks and added ideas are erased, and the same two can be invited afresh. No account is removed.
 - If one had sealed, only the other's marks are erased. The sealed form is kept with its ideas, added or not, whatever becomes of the list, and still counts for repeats. Nobody can open or restore it, those two can't be invited to that list again, and neither's account can be deleted.
 - When someone leaves, their partner and the facilitator each get one mail, even if that account has been disabled or has lost its role. It names the list and both people, and says that one of them left, but not which. No reason is asked for. Whoever left gets none, and the pair's other mail isn't sent if it's still waiting.

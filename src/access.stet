@@ -10,6 +10,9 @@ import ./roles { Role }
 import ./state { IdeaList, Pair, Plan, Seat, State }
 import ./brief
 
+// These words are true however a pair went, and don't tell an outsider that it exists.
+const no_such_pair = "That pair has ended, or is for someone else."
+
 // ## Facilitators
 
 pub fn is_facilitator(user: User) -> Bool { user.role >= Role.facilitator.rank() }
@@ -46,7 +49,7 @@ pub fn facilitated_pair(db: State, user: User, id: Str) -> Pair {
     return pair
   }
 
-  fail calls.not_found("That pair has been withdrawn, or isn't yours.")
+  fail calls.not_found(no_such_pair)
 }
 
 // A facilitator who was in one of their own pairs would see more than who has finished.
@@ -91,7 +94,7 @@ pub fn place_even_if_withdrawn(db: State, user: User, pair_id: Str) -> Place {
     return Place { pair_id, pair, list: list_of(db, pair), person_id: user.id }
   }
 
-  fail calls.not_found("That invitation has been withdrawn, or is for someone else.")
+  fail calls.not_found(no_such_pair)
 }
 
 // Newest first, including any that are withdrawn.
