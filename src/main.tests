@@ -27,6 +27,19 @@ pub fn play_on_two_cats(scene: fn()) {
   play_on_saved(two_cats_0, two_cats_1, ["fay", "ann", "bo"], scene)
 }
 
+// These were saved by the build of commit 547b60d, which told a curly apostrophe from a straight
+// one. Ann and Bo are on three of Fay's lists, which have 1 yes and 1 willing:
+// - "Listed" has Piano and both spellings of Mum's visits. Ann has marked "--y", and Bo "-y-".
+// - "Opened" has opened, with the curly one and Bees added. Bees has U+200B in front of it.
+// - "Waiting" has the same ideas as "Listed", and only Ann has handed in, with Bees.
+// Bo has left a fourth after Ann sealed. Fay and Al are admins, and Al has invited Di as another.
+const look_alikes_0: [u8] = embed "../test/old_data/look_alikes/state.0"
+const look_alikes_1: [u8] = embed "../test/old_data/look_alikes/state.1"
+
+pub fn play_on_look_alikes(scene: fn()) {
+  play_on_saved(look_alikes_0, look_alikes_1, ["fay", "ann", "bo"], scene)
+}
+
 fn play_on_saved(state_0: [u8], state_1: [u8], names: [Str], scene: fn()) {
   play_on([("data/state.0", state_0), ("data/state.1", state_1)], () => {
     // A scene can't check a real password's hash, so each of them sets theirs again.
