@@ -117,6 +117,10 @@ test "an added idea can be a repeat, and once sealed it makes later ones repeats
   })
 }
 
+pub fn is_repeat_of(earlier: Str, title: Str) -> Bool {
+  found_on([Frozen.of(list_of([earlier]))], list_of([title]).ideas)[0]
+}
+
 test "case and spaces are ignored in any script, but accents and inner spaces aren't" {
   earlier = list_of(["Été à Paris", "Кошка", "Café", "A cat"])
   later = list_of(["éTÉ À paris\u{a0}", "\u{3000}КОШКА", "Cafe\u{301}", "Cafe", "A  cat"])

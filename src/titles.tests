@@ -1,6 +1,7 @@
 // Which titles count as the same: on a merged form, as repeats, and on one list.
+import unicode
 import server/scenarios { TestClient }
-import ../share/ideas { AdditionLimit, Questionnaire }
+import ../share/ideas { AdditionLimit, Idea, Questionnaire, title_keys }
 import ./account { joined, signed_in }
 import ./forms { finish, marks_of }
 import ./hand_ins { form_of, hand, open_list }
@@ -8,7 +9,8 @@ import ./invitations { House, inviting }
 import ./lists { facilitator }
 import ./main { play, play_on_look_alikes }
 import ./matching { marks_in }
-import ./repeats { repeated }
+import ./merging { ideas_of }
+import ./repeats { is_repeat_of, repeated }
 import ./results { titles }
 
 const our_six: [Str] = ["Piano", "Garden", "Dinners", "Mum's visits", "No pets", "Hens"]
@@ -59,6 +61,77 @@ test "a list that has a title in two spellings saves, but takes no new pair" wit
     expect fay.send(inviting(list_id, "Ann", "Bo")) fails e
       and e.message.contains("“Mum's visits” more than once")
   })
+}
+
+// ## Any title
+
+// Asks each of the three places that compare titles, which have to agree.
+fn are_same(one: Str, other: Str) -> Bool {
+  is_merged = merging.merged(ideas_of([one, other])).size == 1
+  list = Questionnaire { ..open_list([one, other, "Zoo"]), yeses: 1, willings: 1 }
+  expect list.takes_pairs() != is_merged and is_repeat_of(one, other) == is_merged
+  is_merged
+}
+
+// Each row has ways to type one symbol. Some rows look alike, but no two count as the same.
+const symbols: [[Str; 4]; 9] = [
+  [" ", "\u{a0} ", "\t\u{3000}", " \u{200b} "],
+  ["'", "‘", "’", "\u{200e}’"],
+  ["\"", "“", "”", "”\u{2060}"],
+  ["e", "E", "\u{ad}e", "E\u{feff}"],
+  ["é", "É", "e\u{301}", "e\u{200d}\u{301}"],
+  ["е", "Е", "\u{202e}е", "Е\u{e0041}"],  // This is Cyrillic.
+  ["ß", "ss", "SS", "s\u{200c}s"],
+  ["´", "´", "\u{200b}´", "´\u{61c}"],
+  [".", ".", "\u{2066}.", ".\u{180e}"],
+]
+
+type Symbol = Int where 0 <= it < 9
+type Spelling = Int where 0 <= it < 4
+
+// One symbol of a title, as each of two people types it.
+data Typed { symbol: Symbol, mine: Spelling, theirs: Spelling }
+
+type Typing = List<Typed> where it.size <= 12
+
+fn mine(typing: [Typed]) -> Text { typing.map(it => symbols[it.symbol][it.mine]).join("") }
+fn theirs(typing: [Typed]) -> Text { typing.map(it => symbols[it.symbol][it.theirs]).join("") }
+
+test "a title is the same however it's typed, and differs if a symbol does" (
+  start: Typing,
+  middle: Typed,
+  other: Symbol,
+  end: Typing,
+) {
+  title = "{mine(start)}a{mine([middle])}b{mine(end)}"
+  expect are_same(title, "{theirs(start)}a{theirs([middle])}b{theirs(end)}")
+  expect not are_same(title, "{theirs(start)}ab{theirs(end)}")
+  expect are_same(title, "{theirs(start)}a{symbols[other][middle.theirs]}b{theirs(end)}")
+    == (other == middle.symbol)
+}
+
+fn key_around(middle: Str) -> Text { copy title_keys([Idea { id: 0, title: "1{middle}2" }])[0] }
+
+test "of all characters, just the ones in the rule count as nothing, a space or a quote" {
+  set_time_limit(2m)
+  (nothing, space) = (key_around(""), key_around(" "))
+  (single, double) = (key_around("'"), key_around("\""))
+  for code in 0..=0x10ffff {
+    character = Char.of(code) else continue
+    category = unicode.category(character)
+    if category is :unassigned | :private_use { continue }
+    key = key_around("{character}")
+    expect (key == nothing) == (category is :format)
+    expect (key == space)
+      == (category is :space_separator | :line_separator | :paragraph_separator
+        or code is 9..=13 | 0x85)
+    expect (key == single) == (character is '\'' | '‘' | '’')
+    expect (key == double) == (character is '"' | '“' | '”')
+  }
+}
+
+test "Turkish İ and i stay different, while ß matches ss" {
+  expect not are_same("İki kedi", "iki kedi") and are_same("Maße", "Masse")
 }
 
 // ## Pairs that an earlier build saved
