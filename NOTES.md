@@ -84,12 +84,13 @@ Leaving:
 - Nobody has to spend all of their yeses or willings. Two willings reveal nothing.
 - A list has up to 100 ideas, and its facilitator sets the limits. One is how many ideas each person may add, from 0 to 5, which starts at 0. Results keep the form's order within each group.
 - A list that's too short for its limits can still be saved. Its screen, and the refusal to invite, say how many ideas it needs, and if it can't have that many, how far to lower the limit.
-- Nor is a new pair invited if the list's ideas, plus all that both may add, exceed 100, or if it has the same title twice. Such a list saves, and its pairs carry on. Its screen and the refusal say how many it may have, and name the first title that comes again. Titles are always compared as they are for repeats.
+- Nor is a new pair invited if the list's ideas, plus all that both may add, exceed 100, or if it has the same title twice. Such a list saves, and its pairs carry on. Its screen and the refusal say how many it may have, and name the first title that comes again.
+- Wherever titles are compared, case, spaces at either end, how an accent was typed and invisible formatting characters (Unicode's category Cf) are ignored. ‘ and ’ count as ', “ and ” count as ", and any run of white space counts as one space. Titles are shown as they were typed, and a form that has opened keeps its ideas and order, even if two of them now count as the same.
 - With 0 to add, nobody hands in, and the form is the list in its own order. Otherwise each person first hands in their ideas, or says that they have none, after a warning that their partner will read them and may guess the author. They see the list's title, introduction and limits. No idea is refused for matching another.
 - Whoever hands in first can read and change their ideas until the second hand-in opens both forms. A change is refused after that, or from a screen that's behind. Ideas that are typed but not handed in aren't kept on the device.
-- Those forms have the list's ideas and both people's in alphabetical order, ignoring case and spaces at either end, even if nobody added any. Nothing marks one as added. Of ideas with the same title, the one whose detail has most characters is kept, and on a tie the first by code points of title and then of detail.
+- Those forms have the list's ideas and both people's in alphabetical order, ignoring whatever is ignored in comparing titles, even if nobody added any. Nothing marks one as added. Of ideas with the same title, the one whose detail has most characters is kept, and on a tie the first by code points of title and then of detail.
 - An added idea brings no extra yeses or willings, and never joins the list. It's marked, revealed, planned and counted for repeats like any other, though no repeat is pointed out before the forms open.
-- An idea on your unsealed form is a repeat if you've sealed a form with the same partner that has an idea of the same title. Case, spaces at either end and how an accent was typed are ignored. Any facilitator's list counts, as does a pair that was withdrawn or left, and one that your partner hasn't sealed.
+- An idea on your unsealed form is a repeat if you've sealed a form with the same partner that has an idea of the same title. Any facilitator's list counts, as does a pair that was withdrawn or left, and one that your partner hasn't sealed.
 - Each repeat is tagged "Asked before". Above the ideas, and where you confirm your seal, you're told how many there are, and that answering again can show your partner more of your marks. The earlier list isn't named, and a repeat blocks nothing. If new ones appear while you're confirming, as when you seal another form on another device, you're shown them and press again.
 - A person can be in several pairs, even on one list, with a separate form in each. In a pair they go by the name that the facilitator gave. A form shows the partner's address before that name, which could imitate one.
 - A facilitator who loses the role can't open their lists, but their pairs carry on.

@@ -10,7 +10,7 @@ Sign in at http://127.0.0.1:8081, press "Start with two sample lists", open one 
 `stet prove` shows these for every input. They're about the server's calls that reply or refuse, and say nothing of panics, memory or timing. They trust Stet's store and sign-in. A person here is an account.
 
 Several of these rules share these gaps:
-- Two titles count as the same if they differ only in case, in spaces at either end, or in how an accent was typed. That comparison is only tested. Titles that just look alike, as with a curly and a straight apostrophe, count as different.
+- Two titles count as the same if they differ only in case, in how an accent was typed, in curly or straight quotes, in invisible formatting characters, in spaces at either end, or in the white space that makes a gap. That comparison is only tested (src/titles.tests). Other look-alikes stay different, such as a Latin and a Cyrillic e, and so do Turkish İ and i, while ß matches ss.
 - What's proved of mail is that it's queued, and that it holds no secret. Its wording and its sending are only tested.
 - It's only tested that a screen that's behind can't overwrite a newer hand-in or next step.
 

@@ -55,7 +55,7 @@ pub fn Questionnaire.obstacles(self) -> List<Text> {
 pub spec fn have_own_titles(ideas: [Idea]) -> Bool {
   every j in 0..ideas.size {
     every i in 0..j {
-      unicode.name_key(ideas[i].title) != unicode.name_key(ideas[j].title)
+      title_key(ideas[i].title) != title_key(ideas[j].title)
     }
   }
 }
@@ -72,8 +72,22 @@ fn Questionnaire.doubled_title(self) -> Title? {
   none
 }
 
-// Two titles are the same if their keys are.
-pub fn title_keys(ideas: [Idea]) -> List<Text> { ideas.map(idea => unicode.name_key(idea.title)) }
+pub fn title_keys(ideas: [Idea]) -> List<Text> { ideas.map(idea => title_key(idea.title)) }
+
+// Two titles are the same if their keys are. Invisible characters go first, since one could split a
+// run of spaces, or part a letter from its accent.
+pub fn title_key(title: Str) -> Text {
+  var plain = ""
+  for character in title.chars {
+    match character {
+      '‘' | '’' => plain.push('\'')
+      '“' | '”' => plain.push('"')
+      else => if unicode.category(character) is not :format { plain.push_char(character) }
+    }
+  }
+
+  unicode.name_key(unicode.words(plain).join(" "))
+}
 
 // Each yes or willing can show someone one of their partner's answers. So a new pair is only
 // invited to a list on which neither covers more than a third of the ideas.

@@ -1,9 +1,8 @@
 // The brief's words, defined on the saved rows, for claims to use. These read the rows without the
 // app's own helpers, or a slip in one would change a claim along with the code that it judges.
-import unicode
 import server/backend { User }
 import server/private_rows { Private }
-import ../share/ideas { Detail, Idea, Ideas, Questionnaire }
+import ../share/ideas { Detail, Idea, Ideas, Questionnaire, title_key }
 import ../share/marks { Mark }
 import ./roles { Role }
 import ./state { Form, IdeaList, Pair, Seat, State }
@@ -140,8 +139,9 @@ pub spec fn has_sealed_with(db: State, id: Str, person_id: Str, partner_id: Str)
   has_sealed(db, id, person_id) and partner(db, id, person_id)?.person_id == partner_id
 }
 
+// Which titles are the same is only tested, in titles.tests, so this shares the app's key.
 pub spec fn asks(earlier: Questionnaire, title: Str) -> Bool {
-  any idea in earlier.ideas { unicode.name_key(idea.title) == unicode.name_key(title) }
+  any idea in earlier.ideas { title_key(idea.title) == title_key(title) }
 }
 
 // No two pairs have the same list and the same people, in either order.

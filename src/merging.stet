@@ -1,6 +1,6 @@
 // How the list's ideas and both people's become one form, on which nothing shows who wrote what.
 import unicode
-import ../share/ideas { Detail, Idea, Title, have_own_titles }
+import ../share/ideas { Detail, Idea, Title, have_own_titles, title_key }
 
 // The ideas get new ids, since their old ones could show where they came from.
 pub fn merged(offered: [Idea]) -> List<Idea> {
@@ -20,13 +20,13 @@ fn Entry.new(idea: Idea) -> Entry {
   Entry { heading: heading_of(title), brevity: -detail.char_count(), title, detail }
 }
 
-data Heading { letters: Text, title_key: Text }
+data Heading { letters: Text, key: Text }
 
 Heading is Ordered
 
 fn heading_of(title: Str) -> Heading {
-  title_key = unicode.name_key(title)
-  Heading { letters: without_accents(title_key), title_key }
+  key = title_key(title)
+  Heading { letters: without_accents(key), key }
 }
 
 // By code points alone, Éclairs would come after Zoo.
@@ -85,7 +85,7 @@ spec fn is_among(idea: Idea, ideas: [Idea]) -> Bool {
 // They have the same title, and `kept` has the longer detail, or wins the tie.
 spec fn stands_for(kept: Idea, idea: Idea) -> Bool {
   (length, other_length) = (kept.detail.char_count(), idea.detail.char_count())
-  unicode.name_key(kept.title) == unicode.name_key(idea.title)
+  title_key(kept.title) == title_key(idea.title)
     and length >= other_length
     and (length > other_length or (kept.title, kept.detail) <= (idea.title, idea.detail))
 }

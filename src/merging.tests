@@ -15,7 +15,8 @@ fn merged_lines(lines: [Str]) -> List<Text> { lines_of(merged(ideas_of(lines))) 
 test "titles are in alphabetical order, whatever their case, accents and outer spaces" {
   expect merged_lines(["Zoo", "Eggs", "\u{a0}piano", "Éclairs", "  Garden", "allotment", "Bees"])
     == ["allotment", "Bees", "Éclairs", "Eggs", "  Garden", "\u{a0}piano", "Zoo"]
-  expect merged_lines(["Café", "Cafe", "A cat", "A  cat"]) == ["A  cat", "A cat", "Cafe", "Café"]
+  expect merged_lines(["Café", "\u{200b}Cafe", "A  dog", "A cat"])
+    == ["A cat", "A  dog", "\u{200b}Cafe", "Café"]
   expect merged_lines([]).is_empty()
 }
 

@@ -121,10 +121,10 @@ pub fn is_repeat_of(earlier: Str, title: Str) -> Bool {
   found_on([Frozen.of(list_of([earlier]))], list_of([title]).ideas)[0]
 }
 
-test "case and spaces are ignored in any script, but accents and inner spaces aren't" {
+test "case and spaces are ignored in any script, but accents aren't" {
   earlier = list_of(["Été à Paris", "Кошка", "Café", "A cat"])
   later = list_of(["éTÉ À paris\u{a0}", "\u{3000}КОШКА", "Cafe\u{301}", "Cafe", "A  cat"])
-  expect found_on([Frozen.of(earlier)], later.ideas) == [true, true, true, false, false]
+  expect found_on([Frozen.of(earlier)], later.ideas) == [true, true, true, false, true]
 }
 
 test "a form that was sealed under an earlier build counts" with scenarios {

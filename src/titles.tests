@@ -1,7 +1,7 @@
 // Which titles count as the same: on a merged form, as repeats, and on one list.
 import unicode
 import server/scenarios { TestClient }
-import ../share/ideas { AdditionLimit, Idea, Questionnaire, title_keys }
+import ../share/ideas { AdditionLimit, Questionnaire, title_key }
 import ./account { joined, signed_in }
 import ./forms { finish, marks_of }
 import ./hand_ins { form_of, hand, open_list }
@@ -110,7 +110,7 @@ test "a title is the same however it's typed, and differs if a symbol does" (
     == (other == middle.symbol)
 }
 
-fn key_around(middle: Str) -> Text { copy title_keys([Idea { id: 0, title: "1{middle}2" }])[0] }
+fn key_around(middle: Str) -> Text { title_key("1{middle}2") }
 
 test "of all characters, just the ones in the rule count as nothing, a space or a quote" {
   set_time_limit(2m)
