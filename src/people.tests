@@ -1,9 +1,11 @@
+import calls { ExportCall }
+import tasks
 import test_tabs { open_tab }
-import server/scenarios { TestClient, anonymous, checkpoint }
-import ./account { mailed_code, signed_in }
+import server/scenarios { Checkpoint, TestClient, anonymous, checkpoint, kill, start }
+import ./account { joined, mailed_code, signed_in }
 import ./forms { finish }
 import ./invitations { House, house, inviting }
-import ./main { play }
+import ./main { play, play_on_look_alikes }
 import ./pairs { withdrawing }
 import ./people
 import ./reset
@@ -89,5 +91,85 @@ test "an invitee whose pair has been erased can be deleted, and then join" with 
     fay.send(withdrawing(fay, list_id, fay.send(inviting(list_id, "Cy", "Ann"))))
     admin.send(Server.people.withdraw(id_of(admin, "cy")))
     expect account.joined("cy").send(Server.forms.mine()).is_empty()
+  })
+}
+
+// ## Roles that nobody has taken up
+
+fn adding(name: Str, role: Role) -> ExportCall<()> {
+  Server.people.invite(name, "{name}@example.com", role)
+}
+
+fn accept(name: Str, since: Checkpoint) {
+  anonymous().send(Server.reset.set_password(mailed_code(name, since), "a-password"))
+}
+
+fn roles_of(admin: TestClient, names: [Str]) -> List<Role> {
+  everyone = admin.send(Server.people.list())
+  names.map(name => everyone.first_where(it => it.name == name)?.role else panic("not listed"))
+}
+
+fn removing(id: Str) -> ExportCall<()> {
+  each(
+    Server.people.set_disabled(id, true),
+    Server.people.set_role(id, :facilitator),
+    Server.people.set_role(id, :member),
+  )
+}
+
+test "the roles that an admin gave end with his own, unless they're in use" with scenarios {
+  play(() => {
+    (fay, al, since) = (signed_in("admin"), joined("al"), checkpoint())
+    al_id = id_of(fay, "al")
+    fay.send(Server.people.set_role(al_id, :admin))
+    al.send(adding("di", :admin))
+    for name in ["ed", "flo", "gus"] { al.send(adding(name, :facilitator)) }
+    accept("flo", since)
+    fay.send(Server.people.set_role(id_of(fay, "gus"), :admin))
+    for name in ["di", "ed"] { _ = mailed_code(name, since) }
+    kill()
+    start([])
+
+    fay.send(removing(al_id))
+    names: [Str] = ["di", "ed", "flo", "gus"]
+    expect roles_of(fay, names) == [:member, :member, :facilitator, :admin]
+    fay.send(Server.people.set_disabled(al_id, false))
+    fay.send(Server.people.set_role(al_id, :admin))
+    for name in ["di", "ed"] {
+      accept(name, since)
+      expect not signed_in(name).send(Server.account.me()).is_facilitator
+    }
+
+    expect roles_of(fay, names) == [:member, :member, :facilitator, :admin]
+  })
+}
+
+test "an admin who invites someone just as he's removed leaves no role behind" with scenarios {
+  play(() => {
+    (fay, (al, al_id)) = (signed_in("admin"), invited("al", :admin))
+    both = [(copy fay, removing(al_id)), (al, adding("di", :admin))]
+    simulate(only: [], () => {
+      replies = tasks.map_index(2, i => both[i].0.post_call(both[i].1))
+      expect replies[0].status() == 200 and replies[1].status() is 200 | 401 | 403
+      expect fay.send(Server.people.list())
+          .filter(it => it.role is :admin and not it.is_disabled)
+          .map(it => it.name)
+        == ["Admin"]
+    })
+  })
+}
+
+test "a role that an earlier build gave stays, until it's set again" with scenarios {
+  play_on_look_alikes(() => {
+    (fay, since) = (signed_in("fay"), checkpoint())
+    anonymous().send(Server.reset.send_link("al@example.com"))
+    accept("al", since)
+    is_set_again = each(false, true)
+    if is_set_again {
+      signed_in("al").send(Server.people.set_role(id_of(fay, "di"), :facilitator))
+    }
+
+    fay.send(Server.people.set_disabled(id_of(fay, "al"), true))
+    expect roles_of(fay, ["Di"]) == if is_set_again { [Role.member] } else { [Role.admin] }
   })
 }
