@@ -67,6 +67,10 @@ Leaving:
 23. Only the two people in a pair can leave it. Either can at any time until both have sealed, whatever its facilitator does, and never after that. Leaving changes no other pair.
 24. Leaving tells nobody your marks, the ideas that you added, or how far you had got with either.
 
+Roles:
+
+25. A role that nobody has taken up ends with the authority of the admin who gave it.
+
 ## Other rules
 - The form, the wait after handing in, a list's screen and the results show each idea's whole title and detail, on as many lines as they need. On any screen from 320 pixels wide, that takes no press, hover or sideways scroll, and the three marks stay with their idea and clear of its words. The review before sealing lists only titles.
 - A field for typing an idea is one line. If its text was changed elsewhere meanwhile, the note under it quotes only the start of a long change.
@@ -93,5 +97,6 @@ Leaving:
 - An idea on your unsealed form is a repeat if you've sealed a form with the same partner that has an idea of the same title. Any facilitator's list counts, as does a pair that was withdrawn or left, and one that your partner hasn't sealed.
 - Each repeat is tagged "Asked before". Above the ideas, and where you confirm your seal, you're told how many there are, and that answering again can show your partner more of your marks. The earlier list isn't named, and a repeat blocks nothing. If new ones appear while you're confirming, as when you seal another form on another device, you're shown them and press again.
 - A person can be in several pairs, even on one list, with a separate form in each. In a pair they go by the name that the facilitator gave. A form shows the partner's address before that name, which could imitate one.
+- When an admin is disabled or stops being an admin, everyone whose role they were the last to set, and who hasn't yet chosen a password, becomes a member. Their link still works, and reinstating the admin doesn't undo it.
 - A facilitator who loses the role can't open their lists, but their pairs carry on.
 - Someone whose account an admin has disabled can't be invited or reminded. Until they've sealed, that refuses their pair's reminder whether or not they've handed in.

@@ -4,7 +4,7 @@ A private questionnaire for two people who are planning something together. A fa
 
     ADMIN_EMAIL=you@example.com ADMIN_PASSWORD=a-long-password stet run --watch
 
-Sign in at http://127.0.0.1:8081, press "Start with two sample lists", open one and invite a pair. The server prints their mail, with each one's link for choosing a password. On the People screen, an admin can make others facilitators, and can demote or disable any other admin. `stet run --watch` and the tests need Node 22.15 or later, and the tests need Chromium too.
+Sign in at http://127.0.0.1:8081, press "Start with two sample lists", open one and invite a pair. The server prints their mail, with each one's link for choosing a password. On the People screen, an admin can make others facilitators, and can demote or disable any other admin. Anyone whose role that admin last set, and who hasn't yet chosen a password, then becomes a member. Accounts already in use keep their roles, as do invitees whose roles were set before the app recorded who set them, so look over that screen when you remove an admin. `stet run --watch` and the tests need Node 22.15 or later, and the tests need Chromium too.
 
 ## What's proved
 `stet prove` shows these for every input. They're about the server's calls that reply or refuse, and say nothing of panics, memory or timing. They trust Stet's store and sign-in. A person here is an account.
@@ -36,6 +36,7 @@ The rules:
 - **Leaving erases the pair, its marks and its added ideas, unless one has sealed.** If one has, only the other's marks are erased. The sealed form keeps its marks and all of its ideas, including those that either person added (src/leaving.stet).
 - **Leaving queues just two mails,** one to the partner and one to the facilitator, and a refusal queues none. Each is written from just its reader's name, the list's title, and the two names in the order of the invitation. So it doesn't depend on how far anyone had got, and the facilitator's is the same whoever left (src/leaving.stet).
 - **An admin can't delete an invitee who is in a pair,** even a withdrawn one, or one that was left with a sealed form (src/people.stet).
+- **Disabling or demoting an admin makes a member of each invitee who is recorded as having their role from them** (src/people.stet). That a role is recorded as it's given is checked as each change is saved. It's only tested that the record goes when they choose a password, and that their link still works.
 - **Asking for a link renews an invitation only if** the invitee has no role, isn't disabled, and had their last recorded link at least ten minutes ago (src/renewals.stet). That's proved of the job that renews links, and it's only tested that a visitor has no other way.
 - **No call breaks the rules below,** which are also checked as each change is saved (`State.rules` in src/state.stet). They say nothing of data that an earlier version saved.
   - Only you hand in your ideas, within the limit, and only before the forms open. They open only at the second hand-in, which erases the first, and their ideas never change after that.
@@ -54,6 +55,7 @@ The rules:
   - Stet lets any code compare two stored functions, along with the values that they hold. So a call could still test a guess at everyone's forms at once, or at the whole of another of those tables.
   - A new function in src/secret_tables.stet is open to every call until src/main.stet limits it.
 - The compiler checks that nothing calls the library to set someone else's password, or to get the code from their link (package.stet).
+- The compiler checks that no other code sets a role or disables an account (src/main.stet).
 - That a seat's address is its own account's is checked at run time, as the pair is saved. The compiler checks that nothing calls the library to change an address, or to remove an account another way (package.stet, src/main.stet).
 
 ## What's only tested

@@ -54,9 +54,7 @@ pub fn Questionnaire.obstacles(self) -> List<Text> {
 
 pub spec fn have_own_titles(ideas: [Idea]) -> Bool {
   every j in 0..ideas.size {
-    every i in 0..j {
-      title_key(ideas[i].title) != title_key(ideas[j].title)
-    }
+    every i in 0..j { title_key(ideas[i].title) != title_key(ideas[j].title) }
   }
 }
 

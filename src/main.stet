@@ -114,6 +114,10 @@ claim never uses notices.remind except [invitations.remind]
 // This is the only way to remove an account, and it's proved to spare anyone who is in a pair.
 claim never uses members.withdraw_invitation except [people.withdraw]
 
+// Only these change a role or disable an account, and they end the roles that depended on it.
+claim never uses members.set_role except [people.give_role, people.end_pending_roles]
+claim never uses members.disable except [people.set_disabled]
+
 fn main() {
   system.private_file_modes()  // so that this machine's other users can't read what it saves
   host = settings.host("HOST") else "127.0.0.1"

@@ -222,6 +222,7 @@ spec fn differ_only_in(one: State, other: State, swap: Swap) -> Bool {
     hand_ins: _,
     sheets: _,
     link_times: _,
+    pending_roles: _,
   } = one
 
   forms_agree = every key: (Text, Text) {
@@ -248,6 +249,7 @@ spec fn differ_only_in(one: State, other: State, swap: Swap) -> Bool {
     and one.lists.contents() == other.lists.contents()
     and one.pairs.contents() == other.pairs.contents()
     and one.link_times.contents() == other.link_times.contents()
+    and one.pending_roles.contents() == other.pending_roles.contents()
     and forms_agree
     and plans_agree
     and hand_ins_agree

@@ -14,7 +14,7 @@ import ./account_mail
 import ./brief
 import ./roles
 import ./roles { Role }
-import ./state { database, State }
+import ./state { database, PendingRole, State }
 
 // If the role went to whoever joined first, a stranger could take over a new server. If no admin
 // can sign in, a new ADMIN_EMAIL adds another, who can then disable the old ones.
@@ -66,7 +66,7 @@ data Invitation { name: UserName, email: Text, role: Role }
 Invitation is backend.Change {
   fn save(self, staff: Staff, edit db: State, edit tx: Tx) {
     member = password_reset.invite(edit tx, @email, members.as_staff(staff), database)
-    members.set_role(edit tx, member.id, @role.rank(), members.as_staff(staff), database)
+    give_role(staff, edit db, edit tx, member.id, @role)
     db.names.put(member.id, @name)
     db.link_times.put(member.id, tx.now)
   }
@@ -85,22 +85,58 @@ export mutation withdraw(staff: Staff, edit db: State, edit tx: Tx, id: Text) {
   members.withdraw_invitation(edit tx, id, members.as_staff(staff), database)
   db.names.remove(id)
   db.link_times.remove(id)
+  db.pending_roles.remove(id)
 }
 
-export mutation set_role(staff: Staff, edit _db: State, edit tx: Tx, id: Text, role: Role) {
+export mutation set_role(staff: Staff, edit db: State, edit tx: Tx, id: Text, role: Role) {
+  give_role(staff, edit db, edit tx, id, role)
+}
+
+pub fn give_role(staff: Staff, edit db: State, edit tx: Tx, id: Text, role: Role) {
+  claim if succeeds and role is not :admin { end_pending_roles(admin_id: id) returned _ }
+
   members.set_role(edit tx, id, role.rank(), members.as_staff(staff), database)
+  if tx.members.get(id)?.invited == true {
+    db.pending_roles.put(id, PendingRole { admin_id: staff.id })
+  }
+
+  if role is not :admin { end_pending_roles(staff, edit db, edit tx, id) }
+}
+
+// Without this, an admin could get back in by a link that they'd sent to a second address.
+pub fn end_pending_roles(staff: Staff, edit db: State, edit tx: Tx, admin_id: Text) {
+  claim before members.set_role(_, id, rank, _, _) {
+    rank == 0 and (old db).pending_roles.row(id)?.admin_id == admin_id
+  }
+
+  claim if succeeds {
+    every id: Text {
+      if (old db).pending_roles.row(id)?.admin_id == admin_id {
+        db.pending_roles.row(id) is none
+          and any members.set_role(_, demoted, _, _, _) returned _ { demoted == id }
+      }
+    }
+  }
+
+  for id in db.pending_roles.all_with_key(it => it.admin, admin_id).keys() {
+    members.set_role(edit tx, id, Role.member.rank(), members.as_staff(staff), database)
+    db.pending_roles.remove(id)
+  }
 }
 
 // For someone who has left. They're signed out and can't sign in, and their rows stay.
 export mutation set_disabled(
   staff: Staff,
-  edit _db: State,
+  edit db: State,
   edit tx: Tx,
   id: Text,
   is_disabled: Bool,
 ) {
+  claim if succeeds and is_disabled { end_pending_roles(admin_id: id) returned _ }
+
   if is_disabled {
     members.disable(edit tx, id, members.as_staff(staff), database)
+    end_pending_roles(staff, edit db, edit tx, id)
   } else {
     members.enable(edit tx, id, members.as_staff(staff), database)
   }

@@ -22,5 +22,6 @@ export mutation send_link(edit session: Session, email: Text) by anyone {
 export mutation set_password(edit session: Session, code: Text, password: Password) by anyone {
   backend_password_reset.finish(session, code, password, database, (draft, member) => {
     draft.state.link_times.remove(member.id)
+    draft.state.pending_roles.remove(member.id)
   })
 }

@@ -12,6 +12,16 @@ pub fn names_are_own(before: State, after: State, tx: Tx) -> Bool {
   is_by_facilitator(tx) or after.names.all_changes(before.names, (id, _, _) => id == tx.user_id)
 }
 
+// Otherwise it would outlast that admin's authority.
+pub fn pending_roles_are_saved(after: State, tx: Tx) -> Bool {
+  tx.members.new_roles().all(given => {
+    member = tx.members.get(given.id) else return true
+    not member.invited
+      or member.role == Role.member.rank()
+      or after.pending_roles.get(given.id)?.admin_id == tx.user_id
+  })
+}
+
 // ## Lists
 
 pub fn lists_are_by_facilitators(before: State, after: State, tx: Tx) -> Bool {

@@ -112,6 +112,15 @@ pub data Form { marks: List<Mark?> }
 // What a pair means to do about the ideas that they share, by each one's position.
 pub data Plan { next_steps: Map<Int, Detail> = Map() }
 
+// A role that was given to someone who has no password yet. This is the last admin to set it.
+pub data PendingRole { admin_id: Text }
+
+pub data PendingRoleIndexes { admin: store.Index<Text> }
+
+pub PendingRoleIndexes is store.Indexes<Text, PendingRole> {
+  fn add_keys(edit self, _id: Text, pending: PendingRole) { @admin.add(pending.admin_id) }
+}
+
 pub type State {
   pub names: store.Table<Text, UserName> = store.Table(),  // by account id
   pub lists: store.Table<Text, IdeaList, store.InMemory, ListIndexes> = store.Table(),
@@ -123,6 +132,10 @@ pub type State {
 
   // When each account that has no password yet was last given a fresh link, by its id.
   pub link_times: store.Table<Text, Moment> = store.Table(),
+
+  // By the invitee's id. There's no row for a role that was set before this table was added.
+  pub pending_roles: store.Table<Text, PendingRole, store.InMemory, PendingRoleIndexes> =
+    store.Table(),
 }
 
 pub State is store.Tables {
@@ -162,6 +175,7 @@ pub State is saved_state.Stored {
       hand_ins: _,
       sheets: _,
       link_times: _,
+      pending_roles: _,
     } = after
 
     own_names = rules.names_are_own(before, after, tx)
@@ -263,6 +277,11 @@ pub State is saved_state.Stored {
     tx.guard_rule(
       "a seat's address is its own account's",
       rules.addresses_are_true(before, after, tx),
+    )
+
+    tx.guard_rule(
+      "an invitee's role is saved with the admin who set it",
+      rules.pending_roles_are_saved(after, tx),
     )
 
     // While the server runs, the unique index on `list_and_people` guards this one.

@@ -454,3 +454,20 @@ test "a pair's added ideas are erased with it" {
   begun = each(gathering(["ann"]), gathering(["bo"]), opened())
   expect broken_from(begun, "fay", db => db.pairs.remove("pair")).contains("erased with it")
 }
+
+test "an invitee's role is saved with the admin who set it" {
+  var tx = change_by("admin")
+  id = seat_with_account(edit tx, "di").person_id
+  members.set_role(edit tx, id, Role.admin.rank(), members.allowed_by_app(), database)
+  saved_with = each(some("admin"), some("al"), none)
+  broken = broken_in(sample_state([]), edit tx, db => {
+    if saved_with is some(admin_id) { db.pending_roles.put(id, PendingRole { admin_id }) }
+  })
+
+  expect broken
+    == if saved_with == "admin" {
+      ""
+    } else {
+      "an invitee's role is saved with the admin who set it"
+    }
+}
