@@ -41,7 +41,7 @@ fn box_of(tab: BrowserTab, words: Str) -> BoundingBox {
 }
 
 // Edges can fall between pixels.
-fn encloses(outer: BoundingBox, inner: BoundingBox) -> Bool {
+pub fn encloses(outer: BoundingBox, inner: BoundingBox) -> Bool {
   outer.x - 1.0 < inner.x
     and outer.y - 1.0 < inner.y
     and inner.x + inner.width < outer.x + outer.width + 1.0
@@ -100,7 +100,7 @@ fn list_with(last: Idea, additions: AdditionLimit = 0) -> Questionnaire {
 }
 
 // Fay has invited Ann and Bo to this list.
-fn invited_to(list: Questionnaire) -> House {
+pub fn invited_to(list: Questionnaire) -> House {
   (fay, ann, bo) = (facilitator("Fay"), joined("Ann"), joined("Bo"))
   list_id = fay.send(Server.lists.create(list))
   House { fay, ann, bo, list_id, id: fay.send(inviting(list_id, "Ann", "Bo")) }
