@@ -71,8 +71,13 @@ Roles:
 
 25. A role that nobody has taken up ends with the authority of the admin who gave it.
 
+Marking:
+
+26. A tap or a click only changes a mark that you can see.
+
 ## Other rules
 - The form, the wait after handing in, a list's screen and the results show each idea's whole title and detail, on as many lines as they need. On any screen from 320 pixels wide, that takes no press, hover or sideways scroll, and the three marks stay with their idea and clear of its words. The review before sealing lists only titles.
+- Tab and Shift+Tab bring each mark wholly into view, clear of the header, the tally and the bottom bar.
 - A field for typing an idea is one line. If its text was changed elsewhere meanwhile, the note under it quotes only the start of a long change.
 - Only its facilitator withdraws a pair, and only until both have sealed. If nobody has sealed, the pair, its marks and its added ideas are erased. If one has, the facilitator can restore it with the same form, which mails nobody, and its list stays fixed.
 - Meanwhile it stays on both home screens, tagged "Withdrawn". Its screen says that the facilitator may restore it, and gives no ideas or marks. All that can be done there is to leave, which works as it does after any first seal.

@@ -15,6 +15,9 @@ h1, h2, h3 { font-family: var(--font-heading); letter-spacing: -0.01em }
 h1, h2, h3, p, small { overflow-wrap: anywhere }
 .flow > section { border-top: 1px solid var(--border); padding-top: 1.25rem }
 
+/* Tab stops clear of the header and the bottom bar. */
+:root { scroll-padding-block: 4.25rem 4rem }
+
 /* The look cuts these off after one line, but an idea's detail has to be read whole. */
 .list small { white-space: normal; overflow: visible }
 

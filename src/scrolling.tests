@@ -37,20 +37,9 @@ fn Screen.ideas_area(self) -> BoundingBox {
   BoundingBox { x: 0.0, y: top, width: @width, height: bottom - top }
 }
 
-// Goes through every mark by Tab, and back by Shift+Tab.
-fn expect_marks_seen_by_keyboard(screen: Screen, list: Questionnaire) {
-  labels = list.ideas.flat_map(idea => Mark.all.map(mark => "{mark.label()}: {idea.title}"))
-  screen.tab.focus(css("summary"))
-  for (key, order) in [
-    ("tab", copy labels),
-    ("shift+tab", labels.reversed()[1..].map(it => Text(it))),
-  ] {
-    for label in order {
-      screen.tab.press(key)
-      expect screen.tab.is_focused(label)
-      expect encloses(screen.ideas_area(), screen.tab.bounding_box(label))
-    }
-  }
+fn Screen.expect_key_shows(self, key: Str, label: Str) {
+  @tab.press(key)
+  expect @tab.is_focused(label) and encloses(@ideas_area(), @tab.bounding_box(label))
 }
 
 test "a press between the header and the tally changes no mark" with scenarios, test_tabs {
@@ -78,14 +67,22 @@ test "a press between the header and the tally changes no mark" with scenarios, 
   })
 }
 
-test "on a phone, Tab brings each mark into view" with scenarios, test_tabs {
-  play(() => expect_marks_seen_by_keyboard(anns_form(housemates(), 390, 700), housemates()))
+test "on a phone, Tab and Shift+Tab bring each mark into view" with scenarios, test_tabs {
+  set_time_limit(2m)
+  play(() => {
+    screen = anns_form(housemates(), 390, 700)
+    labels = housemates().ideas.flat_map(it => Mark.all.map(mark => "{mark.label()}: {it.title}"))
+    screen.tab.focus(css("summary"))
+    for label in labels { screen.expect_key_shows("tab", label) }
+    for label in labels.reversed()[1..] { screen.expect_key_shows("shift+tab", label) }
+  })
 }
 
 type Width = Int where 320 <= it <= 1920
 type Height = Int where 520 <= it <= 1200
 type Limit = Int where 1 <= it <= 13
-type Nudge = Int where 0 <= it < 40
+type Depth = Int where 0 <= it <= 200
+type Column = left_edge | middle | right_edge
 
 // The tally is taller if it has more coins.
 fn list_allowing(limit: Limit) -> Questionnaire {
@@ -93,39 +90,42 @@ fn list_allowing(limit: Limit) -> Questionnaire {
   Questionnaire { title: "Our plans", ideas, yeses: limit, willings: limit }
 }
 
-// Scrolls an idea's marks to `top`, and runs the pointer down the middle of one and both outer
-// edges.
-fn expect_reached_only_in_sight(screen: Screen, top: F64) {
-  tab = screen.tab
-  screen.scroll(tab.bounding_box("Yes: Idea 20").y - top)
-  (yes, no) = (tab.bounding_box("Yes: Idea 20"), tab.bounding_box("No: Idea 20"))
-  (area, scrolled, middle) = (screen.ideas_area(), screen.scrolled(), yes.x + yes.width / 2.0)
+// Runs the pointer down an idea's marks.
+fn Screen.expect_reached_only_in_sight(self, idea: Str, column: Column) {
+  (yes, no) = (@tab.bounding_box("Yes: {idea}"), @tab.bounding_box("No: {idea}"))
+  (area, scrolled) = (@ideas_area(), @scrolled())
+  x = match column {
+    :left_edge => yes.x + 2.0
+    :middle => yes.x + yes.width / 2.0
+    :right_edge => no.x + no.width - 2.0
+  }
+
   for down in 2..40 by 6 {
     y = yes.y + F64(down)
-    if not (0.0 < y < screen.height - 1.0) { continue }
-    for x in [yes.x + 2.0, middle, no.x + no.width - 2.0] {
-      tab.point_at(page, x, scrolled + y)
-      is_reached = tab.count(css(".idea button:hover")) > 0
-      if y < area.y - 1.0 or y > area.y + area.height + 1.0 { expect not is_reached }
-      if x == middle and area.y + 1.0 < y < area.y + area.height - 1.0 { expect is_reached }
-    }
+    if not (0.0 < y < @height - 1.0) { continue }
+    @tab.point_at(page, x, scrolled + y)
+    is_reached = @tab.count(css(".idea button:hover")) > 0
+    if y < area.y - 1.0 or y > area.y + area.height + 1.0 { expect not is_reached }
+    if column is :middle and area.y + 1.0 < y < area.y + area.height - 1.0 { expect is_reached }
   }
 }
 
+// `depth` is how far the marks are from the window's top, or from its bottom.
 test "in any window, the pointer reaches just the marks that are in sight, and Tab shows each" (
   width: Width,
   height: Height,
   limit: Limit,
-  nudge: Nudge,
+  depth: Depth,
+  is_from_top: Bool,
+  column: Column,
 ) with scenarios, test_tabs {
   set_time_limit(5m)
   play(() => {
-    list = list_allowing(limit)
-    screen = anns_form(list, width, height)
-    for top in [0, 40, 80, 120, 160, height - 80, height - 40] {
-      expect_reached_only_in_sight(screen, F64(top + nudge - 20))
-    }
-
-    expect_marks_seen_by_keyboard(screen, Questionnaire { ..list, ideas: list.ideas[..12] })
+    screen = anns_form(list_allowing(limit), width, height)
+    top = F64(if is_from_top { depth - 20 } else { height - depth })
+    screen.tab.focus(if is_from_top { "Willing: Idea 20" } else { "No: Idea 19" })
+    screen.scroll(screen.tab.bounding_box("Yes: Idea 20").y - top)
+    screen.expect_reached_only_in_sight("Idea 20", column)
+    screen.expect_key_shows(if is_from_top { "shift+tab" } else { "tab" }, "Yes: Idea 20")
   })
 }

@@ -1,4 +1,7 @@
-.tally { position: sticky; top: 3.75rem; z-index: 1; display: grid; grid-template-columns: repeat(3, auto); gap: 0.75rem; padding: 0.75rem 1rem; box-shadow: 0 -0.5rem 0 0.5rem var(--background) }
+/* Whatever hides a mark has to take its presses too. A shadow or a rounded corner wouldn't. */
+.tally-bar { position: sticky; top: 3.25rem; z-index: 1; margin: -0.5rem -0.5rem 0; padding: 0.5rem 0.5rem 0; background: var(--background) }
+
+.tally { display: grid; grid-template-columns: repeat(3, auto); gap: 0.75rem; padding: 0.75rem 1rem }
 .tally > div { display: grid; grid-template-rows: auto minmax(1rem, auto); align-items: center; align-content: start; gap: 0.375rem }
 strong { font-size: clamp(0.8rem, 3vw, 1rem); font-variant-numeric: tabular-nums }
 progress { width: 100%; min-width: 0; contain: inline-size }

@@ -5,12 +5,14 @@ import ../../share/marks { Mark, spent }
 pub view Tally(marks: List<Mark?>, questionnaire: Questionnaire) {
   live marked = marks.count(mark => mark is not none)
 
-  <div class="card tally" role="status">
-    <Purse mark={:yes} limit={questionnaire.yeses} marks={marks}/>
-    <Purse mark={:willing} limit={questionnaire.willings} marks={marks}/>
-    <div>
-      <strong>"{@marked} of {marks.size} marked"</strong>
-      <progress aria-hidden="true" max={marks.size} value={@marked}></progress>
+  <div class="tally-bar">
+    <div class="card tally" role="status">
+      <Purse mark={:yes} limit={questionnaire.yeses} marks={marks}/>
+      <Purse mark={:willing} limit={questionnaire.willings} marks={marks}/>
+      <div>
+        <strong>"{@marked} of {marks.size} marked"</strong>
+        <progress aria-hidden="true" max={marks.size} value={@marked}></progress>
+      </div>
     </div>
   </div>
 }
