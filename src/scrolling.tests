@@ -129,3 +129,75 @@ test "in any window, the pointer reaches just the marks that are in sight, and T
     screen.expect_key_shows(if is_from_top { "shift+tab" } else { "tab" }, "Yes: Idea 20")
   })
 }
+
+// ## Short windows
+
+// Not every element has a box to measure, but these cover all that a screen shows.
+const blocks =
+  css("header, nav, footer, aside, form, div[class], #notices, th, h1, h2, p, a, button")
+
+// Scrolls a little, and returns how much of the height is covered by whatever didn't move.
+fn Screen.height_that_stays_put(self) -> Int {
+  (before, scrolled) = (@tab.bounding_boxes(blocks), @scrolled())
+  @scroll(if scrolled > 10.0 { -10.0 } else { 10.0 })
+  if @scrolled() == scrolled { return 0 }
+  after = @tab.bounding_boxes(blocks)
+  expect after.size == before.size
+
+  var covered = Set<Int>()
+  for i, box in before {
+    if box != after[i] { continue }
+    for y in 0..@height.to_int_clamped(0, 2000) {
+      if box.y <= F64(y) + 0.5 < box.y + box.height { covered.add(y) }
+    }
+  }
+
+  covered.size
+}
+
+fn Screen.expect_half_clear(self) { expect F64(@height_that_stays_put()) <= @height / 2.0 }
+
+// Scrolls it to the middle of the window, where nothing may lie over it.
+fn Screen.expect_reachable(self, target: Str) {
+  was = @tab.bounding_box(target)
+  @scroll(was.y + was.height / 2.0 - @height / 2.0)
+  box = @tab.bounding_box(target)
+  expect encloses(BoundingBox { x: 0.0, y: 0.0, width: @width, height: @height }, box)
+  for y in [2.0, box.height - 2.0] { @tab.point_at(target, box.width / 2.0, y) }
+}
+
+test "zoomed in, Ann can read and mark every idea, and seal" with scenarios, test_tabs {
+  set_time_limit(5m)
+  play(() => {
+    (width, height) = each((341, 162), (455, 216), (320, 160))
+    screen = anns_form(housemates(), width, height)
+    for position, idea in housemates().ideas {
+      screen.expect_reachable(css(".words", showing: idea.title))
+      screen.expect_reachable(css(".choices[aria-label='{idea.title}']"))
+      screen.tab.click("{if position == 4 { "Yes" } else { "No" }}: {idea.title}")
+      if position % 4 == 0 { screen.expect_half_clear() }
+    }
+
+    for target in [css(".tally"), "Home", "Account", "Sign out", "Leave this pair"] {
+      screen.expect_reachable(target)
+    }
+
+    screen.tab.click("Review and seal")
+    expect screen.tab.bounding_box(css("dialog")).height >= screen.height / 2.0
+    screen.tab.click("Seal my form")
+    expect screen.tab.is_visible("Sealed. Now it's up to Bo.")
+  })
+}
+
+test "an upright phone keeps the tally in sight" with scenarios, test_tabs {
+  play(() => {
+    (width, height) = each((390, 700), (320, 450))
+    screen = anns_form(housemates(), width, height)
+    for title in ["Foster a cat", "Rent out the sofa to travelers"] {
+      screen.scroll(screen.tab.bounding_box("No: {title}").y - screen.height / 2.0)
+      tally = screen.tab.bounding_box(css(".tally"))
+      expect 0.0 <= tally.y and tally.y + tally.height < screen.height / 2.0
+      screen.expect_half_clear()
+    }
+  })
+}
