@@ -3,8 +3,12 @@ import test_tabs { BoundingBox, BrowserTab, css }
 import server/scenarios
 import ../share/ideas { Idea, Questionnaire }
 import ../share/marks { Mark }
+import ./account { signed_in }
+import ./forms { finish }
+import ./hand_ins { hand }
 import ./invitations { House }
 import ./main { play }
+import ./pairs { withdrawing }
 import ./reading { encloses, invited_to }
 import ./samples
 
@@ -79,7 +83,7 @@ test "on a phone, Tab and Shift+Tab bring each mark into view" with scenarios, t
 }
 
 type Width = Int where 320 <= it <= 1920
-type Height = Int where 520 <= it <= 1200
+type Height = Int where 160 <= it <= 1200
 type Limit = Int where 1 <= it <= 13
 type Depth = Int where 0 <= it <= 200
 type Column = left_edge | middle | right_edge
@@ -199,5 +203,104 @@ test "an upright phone keeps the tally in sight" with scenarios, test_tabs {
       expect 0.0 <= tally.y and tally.y + tally.height < screen.height / 2.0
       screen.expect_half_clear()
     }
+  })
+}
+
+type Page =
+  | welcome
+  | home
+  | account
+  | people
+  | list
+  | new_list
+  | hand_in
+  | handed_in
+  | form
+  | sealed
+  | withdrawn
+  | results
+
+fn open_page(shown: Page, limit: Limit) -> BrowserTab {
+  list = Questionnaire {
+    ..list_allowing(limit),
+    additions: if shown is :hand_in | :handed_in { 1 } else { 0 },
+  }
+
+  House { fay, ann, bo, list_id, id } = invited_to(list)
+  if shown is :handed_in { hand(ann, id, ["Bees"]) }
+  if shown is :sealed | :withdrawn | :results { finish(ann, id, "y" + "n".repeat(38)) }
+  if shown is :withdrawn { fay.send(withdrawing(fay, list_id, id)) }
+  if shown is :results { finish(bo, id, "y" + "n".repeat(38)) }
+  match shown {
+    :welcome => test_tabs.open_tab("/")
+    :home => ann.open_tab("/")
+    :account => ann.open_tab("/account")
+    :people => signed_in("admin").open_tab("/people")
+    :list => fay.open_tab("/lists/{list_id}")
+    :new_list => fay.open_tab("/new-list")
+    else => ann.open_tab("/pairs/{id}")
+  }
+}
+
+// Whatever is between a screen's first and last parts scrolls through the half that's clear.
+fn Screen.expect_usable(self) {
+  expect not @tab.overflows_horizontally(page)
+  for label in ["Home", "People", "Account", "Sign out"] {
+    if @tab.count(css(".shell > header :is(a, button)", text: label)) > 0 {
+      @expect_reachable(css(".shell > header :is(a, button)", text: label))
+    }
+  }
+
+  @expect_reachable(css("h1"))
+  if @tab.is_visible("Leave this pair") { @expect_reachable("Leave this pair") }
+  @scroll(@tab.bounding_box(page).height / 2.0 - @scrolled())
+  @expect_half_clear()
+}
+
+type ShortHeight = Int where 160 <= it <= 600
+
+test "on any screen in any window, half of the height is clear" (
+  shown: Page,
+  width: Width,
+  height: ShortHeight,
+  limit: Limit,
+) with scenarios, test_tabs {
+  set_time_limit(5m)
+  play(() => Screen(open_page(shown, limit), width, height).expect_usable())
+}
+
+test "every screen can be used in the smallest window" with scenarios, test_tabs {
+  set_time_limit(5m)
+  play(() => Screen(open_page(Page.all[each(0..Page.all.size)], 12), 320, 160).expect_usable())
+}
+
+test "the tallest tally leaves half of the height clear, and Tab stops below it"
+    with scenarios, test_tabs {
+  set_time_limit(5m)
+  play(() => {
+    screen = anns_form(list_allowing(12), 320, 160)
+    for height in 160..=600 by 16 {
+      resized = Screen(screen.tab, 320, height)
+      resized.tab.focus("Willing: Idea 20")
+      resized.scroll(resized.tab.bounding_box("Yes: Idea 20").y)
+      resized.expect_half_clear()
+      resized.expect_key_shows("shift+tab", "Yes: Idea 20")
+    }
+  })
+}
+
+test "messages leave half of the smallest window clear" with scenarios, test_tabs {
+  play(() => {
+    screen = anns_form(list_allowing(1), 320, 160)
+    if each(true, false) {
+      for idea in 0..3 { screen.tab.press_in("Yes: Idea {idea}", "enter") }
+      expect screen.tab.count(css(".toast")) == 2
+    } else {
+      screen.tab.set_network(:offline)
+      screen.tab.press_in("Yes: Idea 0", "enter")
+      expect test_tabs.becomes_true(40s, () => screen.tab.is_visible(css("#notices")))
+    }
+
+    screen.expect_half_clear()
   })
 }
