@@ -77,6 +77,7 @@ Marking:
 
 ## Other rules
 - The form, the wait after handing in, a list's screen and the results show each idea's whole title and detail, on as many lines as they need. On any screen from 320 pixels wide, that takes no press, hover or sideways scroll, and the three marks stay with their idea and clear of its words. The review before sealing lists only titles.
+- On pages down to 320 by 160, every word and button of every screen scrolls into view, with at least half of the height clear. So under 544 pixels high, the header and the bottom bar scroll away together at the top. Under 320 high, so does the tally, which otherwise stays in sight. In those windows, passing messages keep to the lower half.
 - Tab and Shift+Tab bring each mark wholly into view, clear of the header, the tally and the bottom bar.
 - A field for typing an idea is one line. If its text was changed elsewhere meanwhile, the note under it quotes only the start of a long change.
 - Only its facilitator withdraws a pair, and only until both have sealed. If nobody has sealed, the pair, its marks and its added ideas are erased. If one has, the facilitator can restore it with the same form, which mails nobody, and its list stays fixed.

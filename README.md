@@ -61,7 +61,7 @@ The rules:
 ## What's only tested
 - The page, including that it puts double yeses first, points out repeats, warns people before they hand in or leave, and shows the partner's address ahead of their name.
 - That an idea's title and detail can be read whole on the form, in the wait after handing in, on a list's screen and in the results. src/reading.tests measures generated ideas in Chromium, at widths from 320 to 1920 pixels. No other browser is tested.
-- That the pointer reaches only the marks that are in sight, and that Tab brings each into view. src/scrolling.tests tries generated windows and scroll positions in Chromium.
+- That the pointer reaches only the marks that are in sight, that Tab brings each into view, and that half of the height is clear on pages down to 320 by 160. src/scrolling.tests tries generated windows and scroll positions in Chromium.
 - That the other allowed calls succeed, and that the screens that list things leave nothing out. src/model.tests compares the server with a plain model of one pair, on generated steps.
 - That nothing else which a member is given shows the list's ideas or their number before the forms open, or afterwards whether an idea came from the list. The tests compare the replies for two lists.
 - That once a pair has been left, its list can be edited or deleted, and that the same two can be invited afresh if neither had sealed.

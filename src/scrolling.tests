@@ -137,8 +137,9 @@ test "in any window, the pointer reaches just the marks that are in sight, and T
 // ## Short windows
 
 // Not every element has a box to measure, but these cover all that a screen shows.
-const blocks =
-  css("header, nav, footer, aside, form, div[class], #notices, th, h1, h2, p, a, button")
+const blocks = css(
+  "header, nav, footer, aside, form, div[class]:not(.table-toolbar-end), #notices, th, h1, h2, p, a, button"
+)
 
 // Scrolls a little, and returns how much of the height is covered by whatever didn't move.
 fn Screen.height_that_stays_put(self) -> Int {
@@ -272,6 +273,11 @@ test "on any screen in any window, half of the height is clear" (
 test "every screen can be used in the smallest window" with scenarios, test_tabs {
   set_time_limit(5m)
   play(() => Screen(open_page(Page.all[each(0..Page.all.size)], 12), 320, 160).expect_usable())
+}
+
+test "the links fit a short window's header on both sides of the look's width for phones"
+    with scenarios, test_tabs {
+  play(() => Screen(open_page(:people, 1), each(768, 769), 160).expect_usable())
 }
 
 test "the tallest tally leaves half of the height clear, and Tab stops below it"

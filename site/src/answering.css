@@ -2,7 +2,7 @@
 .sheet { display: flex; flex-direction: column; gap: 1rem; min-width: 0 }
 
 /* Tab stops clear of the tally, which is tallest with twelve coins on a narrow phone. */
-.sheet button { scroll-margin-top: 9rem }
+@media (height >= 20rem) { .sheet button { scroll-margin-top: 10rem } }
 
 .idea { flex-wrap: wrap; align-items: center; gap: 0.5rem 1rem; padding-block: 0.875rem }
 .words { flex: 1 1 16rem }

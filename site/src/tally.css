@@ -1,5 +1,8 @@
 /* Whatever hides a mark has to take its presses too. A shadow or a rounded corner wouldn't. */
-.tally-bar { position: sticky; top: 3.25rem; z-index: 1; margin: -0.5rem -0.5rem 0; padding: 0.5rem 0.5rem 0; background: var(--background) }
+.tally-bar { margin: -0.5rem -0.5rem 0; padding: 0.5rem 0.5rem 0; background: var(--background) }
+
+/* It can be 10rem high, so in a window that's less than twice that, it scrolls away. */
+@media (height >= 20rem) { .tally-bar { position: sticky; top: var(--header-cover); z-index: 1 } }
 
 .tally { display: grid; grid-template-columns: repeat(3, auto); gap: 0.75rem; padding: 0.75rem 1rem }
 .tally > div { display: grid; grid-template-rows: auto minmax(1rem, auto); align-items: center; align-content: start; gap: 0.375rem }
