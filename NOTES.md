@@ -1,19 +1,21 @@
 # Notes
 
 ## Open questions
-- **Should leaving erase a form that's already sealed?** The ticket on leaving wipes the slate until there are results, and doesn't mention sealed forms. But rule 7 keeps one for good, and inviting the same two again would reopen it, so the rule wins. Either person can still leave after one has sealed. That form and its ideas are kept where nobody can open them, and those two can't be invited to that list again.
+- **Should someone whose account is disabled be able to leave?** Rule 23 holds against all that a facilitator can do as one. But an admin, who may also be the facilitator, can disable a person's account. That person can't sign in to leave, and if they've sealed, their partner can still seal and get the results.
+- **Should an old pair keep two look-alike titles if its forms haven't opened?** The ticket on titles says that a pair which was already invited to such a list keeps both. They do if the list has 0 to add, or if their forms had opened. If they're still handing in, rule 19 wins, and their form gets the title once.
 
 The owner has settled these:
 - **Double yeses keep their label,** so someone who spends a yes on an idea can work out the other's answer to it. The form keeps its warning of that.
 - **There's no code to confirm a partner.** The address on the form is the defense.
 - **Facilitators are trusted,** so inviting has no quota. Leaving a pair takes the place of a Decline button.
-- **A sealed form is kept for good.**
+- **A sealed form is kept for good,** and leaving never erases one.
+- **Of two ideas with one title, the longer detail wins,** even though that can change what the idea means.
 - **In a form's alphabetical order, an accented letter goes with its plain one,** so Éclairs comes before Eggs. Anything else, such as ø, a digit or another script, goes by its code point.
 
 ## Rules that always hold
 Who may see and do what:
 - A **visitor** can join and sign in, and sees nothing else.
-- A **member** sees the forms that they've been invited to, their own marks and the ideas that they've handed in, their partner's name and address, and whether their partner has sealed. They can leave a pair until both have sealed. After that, they see the ideas that they share, and either can note a next step on each, which only the two of them see.
+- A **member** sees the forms that they've been invited to, their own marks and the ideas that they've handed in, their partner's name and address, and whether their partner has sealed. They can leave a pair until both have sealed, even while it's withdrawn. After that, they see the ideas that they share, and either can note a next step on each, which only the two of them see.
 - A **facilitator** also writes lists, and invites pairs to them. They see only their own lists, and of each pair only who has sealed.
 - An **admin** is a facilitator who also gives out roles and disables accounts. They can't see anyone else's lists, marks or results.
 
@@ -52,7 +54,7 @@ Links:
 
 Added ideas:
 
-17. Nothing that you're given tells you who wrote an idea that you didn't. It's all the same whether that came from your partner or from the list.
+17. Nothing that you're given in one pair tells you who wrote an idea that you didn't. It's all the same whether that came from your partner or from the list. But comparing two forms from one list can show who added an idea.
 18. Nobody outside a pair, its facilitator and admins included, learns its added ideas, how many there are, or who has handed in.
 19. Both people mark the same ideas in the same order, which never change once the forms open. Where they handed in, every title from the list or either's last hand-in is there exactly once.
 20. Until both have handed in, neither marks or seals, or is given any of the list's ideas or their number. All that you're told of your partner's handing in is that the forms have opened.
@@ -65,7 +67,7 @@ Reading:
 Leaving:
 
 23. Only the two people in a pair can leave it. Either can at any time until both have sealed, whatever its facilitator does, and never after that. Leaving changes no other pair.
-24. Leaving tells nobody your marks, the ideas that you added, or how far you had got with either.
+24. Leaving tells nobody your marks, the ideas that you added, or how far you had got with either. But someone who saw the form can compare it with another from the same list, which can show who added an idea.
 
 Roles:
 

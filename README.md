@@ -1,6 +1,6 @@
 # Only the Shared Yeses
 
-A private questionnaire for two people who are planning something together. A facilitator writes a list of ideas and invites pairs to it. If the list allows, each person first hands in a few ideas of their own, which go unsigned among the list's. Each person marks every idea yes, willing or no, with a few yeses and willings to spend, and seals their form. Once both have sealed, they see the ideas that they share, with double yeses first, and can note a next step on each. Until then, either can leave the pair, which ends it for both. The facilitator sees only who has sealed. NOTES.md has the rules in full.
+A private questionnaire for two people who are planning something together. A facilitator writes a list of ideas and invites pairs to it. If the list allows, each person first hands in a few ideas of their own, which go unsigned among the list's. Each person marks every idea yes, willing or no, with a few yeses and willings to spend, and seals their form. Once both have sealed, they see the ideas that they share, with double yeses first, and can note a next step on each. Until then, either can leave the pair, even if the facilitator has withdrawn it, which ends it for both. The facilitator sees only who has sealed. NOTES.md has the rules in full.
 
     ADMIN_EMAIL=you@example.com ADMIN_PASSWORD=a-long-password stet run --watch
 
@@ -67,6 +67,7 @@ The rules:
 - That once a pair has been left, its list can be edited or deleted, and that the same two can be invited afresh if neither had sealed.
 - That a facilitator can't tell whom a reminder mailed.
 - That calls are saved once, through lost replies, races and crashes. The gate tries about ten orders of each race.
+- That a form which had opened keeps two titles that now count as the same, and that a pair which an earlier build withdrew can be left.
 - That the first screen opens with 1,200 of the longest lists, or of invitations to one (test/long_lists.mjs).
 - That pairs which were invited under looser limits, or to a list with a title twice, carry on, in data that earlier builds saved (test/old_data).
 - That asking for a link gets the same reply for every address, even on a slow or a full disk, and that the library's own reset doesn't bring back an expired role.
@@ -74,7 +75,8 @@ The rules:
 
 ## What it doesn't hide
 - Someone who spends a yes on an idea can tell from the results how the other marked it. The form says so.
-- Your partner reads the ideas that you add, and may guess that one is yours from its wording, or from having seen the list. They could have seen it in another pair, on a copy, or before an invitation was withdrawn or left. If you're both invited again, they can also see which ideas have gone from the form. People are warned before they hand in.
+- Your partner reads the ideas that you add, and may guess that one is yours from its wording, or from having seen the list. They could have seen it in another pair, on a copy, or before an invitation was withdrawn or left. Comparing two forms from one list can show who added an idea, as when you're both invited again and yours has gone. People are warned before they hand in.
+- If a title is offered twice, the form keeps the longer detail, and nobody is told. That can change an idea's meaning: your partner's "A big guard dog" would replace your "A small one", or the list's. So read each detail on the form, even of an idea that you added.
 - Once someone has sealed, their facilitator can work out that both have handed in.
 - Your partner knows that it was you who left, since it wasn't them. A facilitator may be able to guess, as when only one of you ever chose a password.
 - A facilitator could invite a second address of their own, under any name. So each person is shown their partner's address, and has to read it.
