@@ -1,7 +1,7 @@
 #!/usr/bin/env node
 // Checks that the first screen opens for people who have a great many of the longest lists. A copy
 // of each list would take more memory than the built server gives one request. It also hands
-// in the most that a pair can add, and leaves pairs on such lists.
+// in the most that a pair can add, and withdraws and leaves pairs on such lists.
 import assert from "node:assert/strict";
 import { spawn } from "node:child_process";
 import { createInterface } from "node:readline";
@@ -85,6 +85,9 @@ try {
 
   await ann("forms/mark_rest_no", { id });
   await ann("forms/seal", { id, seen: ideas.map(() => "no") });
+  const [seen] = await fay("pairs/on_list", { list_id: roomy_id });
+  await fay("pairs/withdraw", { seen });
+  assert.deepEqual((await ann("forms/one", { id })).questionnaire.ideas, []);
   await bo("leaving/leave", { id, seen_seal: true });
   await logged(/has ended, because one of them left/);
   assert.deepEqual(await fay("pairs/on_list", { list_id: roomy_id }), []);
