@@ -72,18 +72,9 @@ pub check Place {
   person_id: Text,
 }
 
-pub fn place(db: State, user: User, pair_id: Str) -> Place {
-  found = place_even_if_withdrawn(db, user, pair_id)
-  if found.pair.is_withdrawn {
-    fail calls.not_found("That pair has been withdrawn, though its facilitator may restore it.")
-  }
-
-  found
-}
-
-// This is for showing a pair and for leaving it. While it's withdrawn, its place gives no ideas or
-// marks.
-pub fn place_even_if_withdrawn(db: State, user: User, pair_id: Str) -> Place {
+// A withdrawn pair is refused unless it's only to be shown or left. Even then, its place gives no
+// ideas or marks.
+pub fn place(db: State, user: User, pair_id: Str, even_if_withdrawn: Bool = false) -> Place {
   claim if succeeds {
     result.person_id == user.id
       and db.pairs.row(pair_id) is some(saved)
@@ -91,6 +82,10 @@ pub fn place_even_if_withdrawn(db: State, user: User, pair_id: Str) -> Place {
   }
 
   if db.pairs.get(pair_id) is some(pair) and pair.has(user.id) and not pair.is_left() {
+    if pair.is_withdrawn and not even_if_withdrawn {
+      fail calls.not_found("That pair has been withdrawn, though its facilitator may restore it.")
+    }
+
     return Place { pair_id, pair, list: list_of(db, pair), person_id: user.id }
   }
 

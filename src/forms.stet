@@ -141,7 +141,7 @@ export query one(user: User, db: State, id: Text) -> OwnForm {
     }
   }
 
-  place = access.place_even_if_withdrawn(db, user, id)
+  place = access.place(db, user, id, even_if_withdrawn: true)
   asked = access.questionnaire(db, place)
   OwnForm {
     questionnaire: if asked is some(open) {

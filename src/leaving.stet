@@ -41,7 +41,7 @@ export mutation leave(user: User, edit db: State, edit tx: Tx, id: Text, seen_se
     }
   }
 
-  place = access.place_even_if_withdrawn(db, user, id)
+  place = access.place(db, user, id, even_if_withdrawn: true)
   pair = place.pair
   if pair.is_finished() {
     fail calls.forbidden("You've both sealed, so it's too late to leave.")

@@ -30,7 +30,7 @@ export query one(user: User, db: State, id: Text) -> Results? {
     }
   }
 
-  place = access.place_even_if_withdrawn(db, user, id)
+  place = access.place(db, user, id, even_if_withdrawn: true)
   shared = try access.shared_ideas(db, place)
   questionnaire = access.questionnaire(db, place) else panic("only an open form is sealed")
   prove every i in 0..questionnaire.ideas.size {
