@@ -53,6 +53,8 @@ pub fn sealing_tells_nothing(
   // The repeats come from sheets, but only from those of the user's own pairs.
   other = swapped(world, swap)
   if place_of(world.db, user, id) is some(place) {
+    prove not place.pair.is_withdrawn
+    prove identical(place_of(other.db, user, id), some(place))
     (asked, other_asked) =
       (access.sealed_with_partner(world.db, place), access.sealed_with_partner(other.db, place))
     prove if is_secret(world.db, user, swap) { identical(asked, other_asked) }
