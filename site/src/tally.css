@@ -1,5 +1,5 @@
 /* Whatever hides a mark has to take its presses too. A shadow or a rounded corner wouldn't. */
-.tally-bar { margin: -0.5rem -0.5rem 0; padding: 0.5rem 0.5rem 0; background: var(--background) }
+.tally-bar { margin-top: -0.5rem; padding-top: 0.5rem; background: var(--background) }
 
 /* It can be 10rem high, so in a window that's less than twice that, it scrolls away. */
 @media (height >= 20rem) { .tally-bar { position: sticky; top: var(--header-cover); z-index: 1 } }
