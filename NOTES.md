@@ -15,7 +15,7 @@ The owner has settled these:
 ## Rules that always hold
 Who may see and do what:
 - A **visitor** can join and sign in, and sees nothing else.
-- A **member** sees the forms that they've been invited to, their own marks and the ideas that they've handed in, their partner's name and address, and whether their partner has sealed. They can leave a pair until both have sealed, even while it's withdrawn. After that, they see the ideas that they share, and either can note a next step on each, which only the two of them see.
+- A **member** sees the forms that they've been invited to, their own marks and the ideas that they've handed in, their partner's name and address, and whether their partner has sealed. They can leave a pair, withdrawn or not, until both have sealed. After that, they see the ideas that they share, and either can note a next step on each, which only the two of them see.
 - A **facilitator** also writes lists, and invites pairs to them. They see only their own lists, and of each pair only who has sealed.
 - An **admin** is a facilitator who also gives out roles and disables accounts. They can't see anyone else's lists, marks or results.
 
@@ -79,7 +79,7 @@ Marking:
 
 ## Other rules
 - The form, the wait after handing in, a list's screen and the results show each idea's whole title and detail, on as many lines as they need. On any screen from 320 pixels wide, that takes no press, hover or sideways scroll, and the three marks stay with their idea and clear of its words. The review before sealing lists only titles.
-- On pages down to 320 by 160, every word and button of every screen scrolls into view, with at least half of the height clear. So under 544 pixels high, the header and the bottom bar scroll away together at the top. Under 320 high, so does the tally, which otherwise stays in sight. In those windows, passing messages keep to the lower half.
+- On pages down to 320 by 160, every word and button of every screen scrolls into view, with at least half of the height clear. So under 544 pixels high, the header and the bottom bar scroll away together at the top. Under 320 high, so does the tally, which otherwise stays in sight. A passing message covers more while it shows, but under 544 high it keeps to the lower half.
 - Tab and Shift+Tab bring each mark wholly into view, clear of the header, the tally and the bottom bar.
 - A field for typing an idea is one line. If its text was changed elsewhere meanwhile, the note under it quotes only the start of a long change.
 - Only its facilitator withdraws a pair, and only until both have sealed. If nobody has sealed, the pair, its marks and its added ideas are erased. If one has, the facilitator can restore it with the same form, which mails nobody, and its list stays fixed.

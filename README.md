@@ -32,7 +32,7 @@ The rules:
 - **The form doesn't show who wrote what.** The same titles and details give the very same form, whoever offered each, in whatever order and however often (src/merging.stet). Its order goes by the titles alone. That this order is alphabetical is only tested.
 - **Your unsealed form comes with exactly its repeats:** the ideas, added or not, whose title is on a form that you've sealed with the same partner. So they depend on nobody's marks (src/forms.stet).
 - **A valid mark, seal or next step isn't refused,** and changes just what was asked for. A seal keeps the marks that you reviewed, and is refused if the page says that it showed you other repeats than the form now has. Saying no to the rest changes only the ideas that had no mark.
-- **Either of a pair can leave it until both have sealed, and nobody else can.** That holds while it's withdrawn too. It's only refused if the screen was wrong about whether one has sealed. It changes no other pair, and no list or name. Neither person nor the facilitator is shown the pair again (src/leaving.stet, src/forms.stet, src/pairs.stet).
+- **Either of a pair can leave it until both have sealed, and nobody else can.** That holds while it's withdrawn too. It's only refused if the screen was wrong about whether one has sealed, though someone whose account is disabled can't sign in to ask. It changes no other pair, and no list or name. Neither person nor the facilitator is shown the pair again (src/leaving.stet, src/forms.stet, src/pairs.stet).
 - **Leaving erases the pair, its marks and its added ideas, unless one has sealed.** If one has, only the other's marks are erased. The sealed form keeps its marks and all of its ideas, including those that either person added (src/leaving.stet).
 - **Leaving queues just two mails,** one to the partner and one to the facilitator, and a refusal queues none. Each is written from just its reader's name, the list's title, and the two names in the order of the invitation. So it doesn't depend on how far anyone had got, and the facilitator's is the same whoever left (src/leaving.stet).
 - **An admin can't delete an invitee who is in a pair,** even a withdrawn one, or one that was left with a sealed form (src/people.stet).
