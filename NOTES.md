@@ -1,13 +1,11 @@
 # Notes
 
-## Open questions
-- **Should someone whose account is disabled be able to leave?** Rule 23 holds against all that a facilitator can do as one. But an admin, who may also be the facilitator, can disable a person's account. That person can't sign in to leave, and if they've sealed, their partner can still seal and get the results.
-- **Should an old pair keep two look-alike titles if its forms haven't opened?** The ticket on titles says that a pair which was already invited to such a list keeps both. They do if the list has 0 to add, or if their forms had opened. If they're still handing in, rule 19 wins, and their form gets the title once.
-
 The owner has settled these:
 - **Double yeses keep their label,** so someone who spends a yes on an idea can work out the other's answer to it. The form keeps its warning of that.
 - **There's no code to confirm a partner.** The address on the form is the defense.
 - **Facilitators are trusted,** so inviting has no quota. Leaving a pair takes the place of a Decline button.
+- **Admins are trusted,** so someone whose account is disabled can't leave until it's enabled again.
+- **An old pair that's still handing in gets a look-alike title once.**
 - **A sealed form is kept for good,** and leaving never erases one.
 - **Of two ideas with one title, the longer detail wins,** even though that can change what the idea means.
 - **In a form's alphabetical order, an accented letter goes with its plain one,** so Éclairs comes before Eggs. Anything else, such as ø, a digit or another script, goes by its code point.
