@@ -1,7 +1,6 @@
 // Joining, signing in, and a user's own account.
 import calls { Edit }
 import server/backend { Password, Session, User }
-import ../share/joining { anyone_may_join }
 import ./access
 import ./account_mail
 import ./roles { Role }
@@ -41,7 +40,6 @@ export mutation join(
 ) by anyone {
   safe to repeat
 
-  if not anyone_may_join { fail calls.forbidden("You need an invitation to join.") }
   account_mail.check_can_send()
   account_mail.check_address(email)
   backend.sign_up_with_code(edit session, email, password, code, database, (draft, user) => {
