@@ -3,15 +3,14 @@ import server/access_test { Customer }
 import server/scenarios { TestClient, anonymous }
 import server/two_worlds
 import ../share/ideas { Questionnaire }
-import ./invitations { inviting }
-import ./leaving { leave_pair }
-import ./lists { facilitator, house_rules }
-import ./account { joined, signed_in }
-import ./main { play }
-import ./people { invited }
+import ./account
 import ./forms
-import ./hand_ins { fays_six, hand, open_list }
-import ./pairs
+import ./helpers {
+  facilitator, fays_six, finish, hand, house_rules, invited, inviting, joined, leave_pair,
+  open_list, play, signed_in, withdrawing,
+}
+import ./lists
+import ./people
 import ./results
 
 // This fails if a user can see or change what's another's, or use what's only for staff. It finds
@@ -54,10 +53,10 @@ fn set_up_users(name: Str) -> Customer {
   list_id = write_lists(host, name)
 
   finished_id = host.send(inviting(list_id, name, "mate-{name}"))
-  for person in [copy user, copy mate] { forms.finish(person, finished_id, "ynnnnnnnn") }
+  for person in [copy user, copy mate] { finish(person, finished_id, "ynnnnnnnn") }
   begun_id = host.send(inviting(list_id, name, "new-{name}"))
   user.send(Server.forms.mark(begun_id, 0, :yes))
-  host.send(pairs.withdrawing(host, list_id, host.send(inviting(list_id, name, "gone-{name}"))))
+  host.send(withdrawing(host, list_id, host.send(inviting(list_id, name, "gone-{name}"))))
   leave_pair(user, host.send(inviting(list_id, name, "gone-{name}")))
 
   open_id = host.send(Server.lists.create(open_list(fays_six)))
@@ -68,7 +67,7 @@ fn set_up_users(name: Str) -> Customer {
   // The host answers a list too, which has to be another facilitator's.
   cohost = facilitator("cohost-{name}")
   own_id = cohost.send(inviting(write_lists(cohost, name), "host-{name}", "mate-{name}"))
-  for person in [copy host, copy mate] { forms.finish(person, own_id, "ynnnnnnnn") }
+  for person in [copy host, copy mate] { finish(person, own_id, "ynnnnnnnn") }
   _ = host.send(Server.results.set_next_step(own_id, 0, Edit.of("", "Cook for {name}")))
 
   Customer {

@@ -1,30 +1,11 @@
-import calls { ExportCall }
 import tasks
 import test_tabs { BrowserTab, css }
-import server/scenarios { TestClient, anonymous, kill, start, wait }
-import ./account { joined, signed_in }
-import ./invitations { House, Invitee, house, invitee, inviting }
-import ./main { play }
-import ./matching { marks_in }
-
-pub fn fill(person: TestClient, id: Str, letters: Str) {
-  for position, chosen in marks_in(letters) {
-    if chosen is some(choice) { person.send(Server.forms.mark(id, position, choice)) }
-  }
+import server/scenarios { anonymous, kill, start, wait }
+import ./helpers {
+  House, fill, finish, house, invitee, inviting, joined, marks_in, marks_of, play, sealing,
+  signed_in,
 }
-
-pub fn sealing(id: Str, letters: Str) -> ExportCall<()> {
-  Server.forms.seal(id, Seen.of(marks_in(letters)))
-}
-
-pub fn finish(person: TestClient, id: Str, letters: Str) {
-  fill(person, id, letters)
-  person.send(sealing(id, letters))
-}
-
-pub fn marks_of(person: TestClient, id: Str) -> List<Mark?> {
-  person.send(Server.forms.one(id)).marks
-}
+import ./invitations { Invitee }
 
 test "each person has their own marks in each pair, which last through a restart" with scenarios {
   play(() => {

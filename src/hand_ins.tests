@@ -1,55 +1,14 @@
-import calls { ExportCall }
 import tasks
-import test_tabs { BrowserTab, css }
+import test_tabs { css }
 import server/scenarios { TestClient, becomes_true, checkpoint, kill, start, wait }
-import ./account { joined, mail_to, signed_in }
-import ./forms { fill, finish, sealing }
-import ./invitations { House, house, inviting }
-import ./lists { facilitator }
-import ./main { play }
-import ./merging { ideas_of, lines_of }
-import ./pairs { withdrawing }
-import ./results { titles }
-
-pub const fays_six: [Str] = [
-  "Piano",
-  "Garden",
-  "Dinners",
-  "Cat|Fostered, for a month.",
-  "Parties",
-  "Cleaner",
-]
-
-pub fn open_list(lines: [Str]) -> Questionnaire {
-  Questionnaire {
-    title: "Our flat",
-    introduction: "Be bold.",
-    ideas: ideas_of(lines),
-    yeses: 2,
-    willings: 2,
-    additions: 2,
-  }
+import ./forms
+import ./helpers {
+  House, fays_six, fill, finish, flat, form_of, hand, handing_in, house, ideas_of, inviting, joined,
+  mail_to, open_list, opened_flat, play, press, sealing, signed_in, titles, withdrawing,
 }
-
-// Fay has invited Ann and Bo to a list to which each may add two ideas.
-pub fn flat(lines: [Str] = fays_six) -> House {
-  (fay, ann, bo) = (facilitator("Fay"), joined("Ann"), joined("Bo"))
-  list_id = fay.send(Server.lists.create(open_list(lines)))
-  id = fay.send(inviting(list_id, "Ann", "Bo"))
-  House { fay, ann, bo, list_id, id }
-}
-
-pub fn handing_in(id: Str, lines: [Str], was: [Str] = []) -> ExportCall<Ideas> {
-  Server.hand_ins.hand_in(id, Edit.of(ideas_of(was), ideas_of(lines)))
-}
-
-pub fn hand(person: TestClient, id: Str, lines: [Str], was: [Str] = []) {
-  _ = person.send(handing_in(id, lines, was: was))
-}
-
-pub fn form_of(person: TestClient, id: Str) -> List<Text> {
-  lines_of(person.send(Server.forms.one(id)).questionnaire.ideas)
-}
+import ./lists
+import ./pairs
+import ./results
 
 const nine: List<Text> = [
   "allotment",
@@ -62,15 +21,6 @@ const nine: List<Text> = [
   "Parties",
   "Piano",
 ]
-
-// The forms have those nine ideas.
-pub fn opened_flat() -> House {
-  cast = flat()
-  hand(cast.ann, cast.id, ["Sauna"])
-  hand(cast.ann, cast.id, ["Lodger", "Bees"], was: ["Sauna"])
-  hand(cast.bo, cast.id, ["allotment", " cat "])
-  cast
-}
 
 // The replies to every query that a member may ask, and to their tries at marking and sealing.
 fn all_given(person: TestClient, id: Str) -> List<Text> {
@@ -285,10 +235,6 @@ test "nobody hands in for another pair, or to a list with 0 to add" with scenari
 }
 
 // ## Through the page
-
-fn press(tab: BrowserTab, labels: [Str]) {
-  for label in labels { tab.click(label) }
-}
 
 test "Ann hands in, changes her ideas and waits, and her form opens when Bo has none to add"
     with scenarios, test_tabs {

@@ -1,31 +1,16 @@
 import calls { Edit, ExportCall, Seen }
 import tasks
 import test_tabs { css }
-import server/scenarios { TestClient, anonymous, checkpoint, wait }
+import server/scenarios { anonymous, checkpoint, wait }
 import ../share/ideas { AdditionLimit, Idea, Questionnaire, WillingLimit, YesLimit }
-import ./account { joined, mailed_code, signed_in }
-import ./lists { facilitator, house_rules }
-import ./main { play, play_on_old_data, play_on_two_cats }
-import ./reset
+import ./account
+import ./helpers {
+  House, facilitator, house, house_rules, inviting, mailed_code, play, play_on_old_data,
+  play_on_two_cats, signed_in,
+}
+import ./lists
 import ./people
-
-pub fn inviting(list_id: Str, first: Str, second: Str) -> ExportCall<Text> {
-  Server.invitations.invite(list_id, invitee(first), invitee(second))
-}
-
-pub fn invitee(name: Str) -> Invitee {
-  Invitee { name, email: Email.read("{name}@example.com") else panic("not an address") }
-}
-
-// Most scenes start from this, in which Fay has invited Ann and Bo to `house_rules`.
-pub data House { fay: TestClient, ann: TestClient, bo: TestClient, list_id: Text, id: Text }
-
-pub fn house() -> House {
-  (fay, ann, bo) = (facilitator("Fay"), joined("Ann"), joined("Bo"))
-  list_id = fay.send(Server.lists.create(house_rules()))
-  id = fay.send(inviting(list_id, "Ann", "Bo"))
-  House { fay, ann, bo, list_id, id }
-}
+import ./reset
 
 test "someone with no account is mailed a link to choose a password" with scenarios {
   play(() => {

@@ -1,29 +1,20 @@
-import calls { Edit, ExportCall }
+import calls { Edit }
 import tasks
 import test_tabs { BrowserTab, css, role }
-import server/scenarios {
-  Checkpoint, TestClient, anonymous, becomes_true, checkpoint, kill, set_peer, start, wait,
-}
+import server/scenarios { TestClient, anonymous, becomes_true, kill, set_peer, start, wait }
 import ../share/ideas { AdditionLimit, Questionnaire }
-import ./account { joined, mail_to, signed_in }
-import ./forms { fill, finish, marks_of, sealing }
-import ./hand_ins { form_of, hand, handing_in, open_list }
-import ./invitations { House, inviting }
-import ./lists { facilitator }
-import ./main { play, play_on_old_data, play_on_two_cats }
-import ./matching { marks_in }
-import ./repeats { repeated }
+import ./account
+import ./forms
+import ./helpers {
+  House, after_mail, ended, expect_no_mail, facilitator, fill, finish, form_of, hand, handing_in,
+  id_of, inviting, joined, leave_pair, leaving_call, mail_counts, mail_to, marks_in, marks_of,
+  open_list, play, play_on_old_data, play_on_two_cats, repeated, sealing, signed_in, withdrawing,
+}
+import ./invitations
+import ./lists
+import ./pairs
+import ./people
 import ./results
-import ./pairs { withdrawing }
-import ./people { id_of }
-
-pub fn leaving_call(id: Str, has_seal: Bool = false) -> ExportCall<()> {
-  Server.leaving.leave(id, Seen.of(has_seal))
-}
-
-pub fn leave_pair(person: TestClient, id: Str, has_seal: Bool = false) {
-  person.send(leaving_call(id, has_seal: has_seal))
-}
 
 fn flat_list(pet: Str = "Cat", additions: AdditionLimit = 0) -> Questionnaire {
   Questionnaire {
@@ -42,25 +33,6 @@ fn our_flat(additions: AdditionLimit = 0) -> House {
 fn swap_cat_for_dog(fay: TestClient, list_id: Str) {
   _ = fay.send(Server.lists.update(list_id, Edit.of(flat_list(), flat_list(pet: "Dog"))))
 }
-
-// Lets any earlier mail go out first.
-fn after_mail() -> Checkpoint {
-  wait(1m)
-  checkpoint()
-}
-
-// How many mails Ann, Bo and Fay have had.
-fn mail_counts(since: Checkpoint) -> List<Int> {
-  wait(1m)
-  ["ann", "bo", "fay"].map(name => Int(mail_to(name, since).size))
-}
-
-fn expect_no_mail(since: Checkpoint) {
-  wait(1m)
-  expect since.outgoing_calls("MAIL").is_empty()
-}
-
-pub const ended = "That pair has ended, or is for someone else."
 
 fn expect_gone(cast: House) {
   for person in [copy cast.ann, copy cast.bo] {

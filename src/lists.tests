@@ -1,20 +1,8 @@
 import test_tabs { css }
-import server/scenarios { TestClient, anonymous }
+import server/scenarios { anonymous }
 import ../share/ideas { Idea }
-import ./account { joined, signed_in }
-import ./main { play }
-import ./people { invited }
-
-pub fn facilitator(name: Str = "fay") -> TestClient { invited(name, :facilitator).0 }
-
-// Nine ideas, with three yeses and two willings to spend on them.
-pub fn house_rules() -> Questionnaire {
-  titles = ["Dinners", "Garden", "Cat", "Parties", "Cleaner", "Piano", "Bikes", "Books", "Games"]
-  var ideas = List<Idea>()
-  for id, title in titles { ideas.push(Idea { id: 100 - id, title }) }
-
-  Questionnaire { title: "Our house", ideas, yeses: 3, willings: 2 }
-}
+import ./helpers { facilitator, house_rules, invited, joined, play, signed_in }
+import ./people
 
 test "a facilitator sees their own lists, newest first" with scenarios, test_tabs {
   play(() => {

@@ -1,7 +1,4 @@
-// Reads a form that's written as a letter for each idea: y, w, n, or a hyphen for no mark.
-pub fn marks_in(letters: Str) -> List<Mark?> {
-  letters.bytes.map(letter => Mark.all.first_where(mark => mark.name[0] == letter))
-}
+import ./helpers { marks_in }
 
 test "of the nine ways to mark an idea, three reveal it" {
   found = matches(marks_in("yyywwwnnn"), marks_in("ywnywnywn"))

@@ -1,14 +1,4 @@
-// Each line has an idea's title, and may have its detail after a bar.
-pub fn ideas_of(lines: [Str]) -> List<Idea> {
-  List.filled_by(lines.size, i => {
-    (title, detail) = lines[i].cut('|')
-    Idea { id: 100 - i, title, detail: detail else "" }
-  })
-}
-
-pub fn lines_of(ideas: [Idea]) -> List<Text> {
-  ideas.map(it => if it.detail.is_empty() { Text(it.title) } else { "{it.title}|{it.detail}" })
-}
+import ./helpers { ideas_of, lines_of }
 
 fn merged_lines(lines: [Str]) -> List<Text> { lines_of(merged(ideas_of(lines))) }
 

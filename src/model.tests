@@ -5,15 +5,13 @@ import calls { Edit, Seen }
 import server/scenarios { TestClient, kill, start }
 import ../share/ideas { Idea, Questionnaire }
 import ../share/marks { Mark }
-import ./account { joined }
 import ./forms
-import ./hand_ins { handing_in }
-import ./invitations { inviting }
-import ./leaving { leave_pair }
-import ./lists { facilitator, house_rules }
-import ./main { play }
-import ./merging { lines_of }
-import ./pairs { withdrawing }
+import ./helpers {
+  ended, facilitator, handing_in, house_rules, inviting, joined, leave_pair, lines_of, play, seal,
+  withdrawing,
+}
+import ./lists
+import ./pairs
 import ./results { SharedIdea }
 
 // The list has six ideas, with two yeses and one willing to spend, and perhaps one to add. Ann is

@@ -1,15 +1,14 @@
 import test_tabs { css }
-import server/scenarios { Checkpoint, anonymous, checkpoint, wait }
+import server/scenarios { anonymous, checkpoint, wait }
 import ../share/ideas { Questionnaire }
-import ./account { mail_to, mailed_code, signed_in }
-import ./forms { fill, finish }
-import ./hand_ins { flat, hand }
-import ./invitations { House, Invitee, house, invitee, inviting }
-import ./main { play }
-import ./pairs { withdrawing }
-import ./people { id_of }
+import ./forms
+import ./helpers {
+  House, fill, finish, flat, hand, house, id_of, invitee, inviting, mail_to, mailed_code, play,
+  sample_state, signed_in, withdrawing,
+}
+import ./invitations { Invitee }
+import ./people
 import ./reset
-import ./state { sample_state }
 
 test "both are mailed when they're invited, and again when both have sealed" with scenarios {
   play(() => {

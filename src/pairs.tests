@@ -1,19 +1,12 @@
-import calls { ExportCall }
 import tasks
 import test_tabs { css }
-import server/scenarios { TestClient, becomes_true, wait }
-import ./forms { fill, finish, marks_of, sealing }
-import ./invitations { House, house, inviting }
-import ./leaving { ended }
-import ./lists { facilitator }
-import ./main { play }
-import ./matching { marks_in }
-
-// Makes the call from what the facilitator sees now.
-pub fn withdrawing(host: TestClient, list_id: Str, id: Str) -> ExportCall<()> {
-  listed = host.send(Server.pairs.on_list(list_id))
-  Server.pairs.withdraw(Seen.of(listed.first_where(it => it.id == id) else panic("not listed")))
+import server/scenarios { becomes_true, wait }
+import ./forms
+import ./helpers {
+  House, ended, facilitator, fill, finish, house, inviting, marks_in, marks_of, play, sealing,
+  withdrawing,
 }
+import ./lists
 
 test "a facilitator invites a pair, after a mistake, and sees them listed"
     with scenarios, test_tabs {

@@ -1,29 +1,17 @@
 import calls { ExportCall }
 import tasks
-import test_tabs { open_tab }
+import test_tabs
 import server/scenarios { Checkpoint, TestClient, anonymous, checkpoint, kill, start }
-import ./account { joined, mailed_code, signed_in }
-import ./forms { finish }
-import ./invitations { House, house, inviting }
-import ./main { play, play_on_look_alikes }
-import ./pairs { withdrawing }
+import ./account
+import ./forms
+import ./helpers {
+  House, finish, house, id_of, invited, inviting, joined, mailed_code, play, play_on_look_alikes,
+  signed_in, withdrawing,
+}
+import ./pairs
 import ./people
 import ./reset
 import ./roles { Role }
-
-// Returns someone whom the admin has invited, and their account's id.
-pub fn invited(name: Str, role: Role = :member) -> (TestClient, Text) {
-  (admin, since) = (signed_in("admin"), checkpoint())
-  admin.send(Server.people.invite(name, "{name.lower_ascii()}@example.com", role))
-  anonymous().send(Server.reset.set_password(mailed_code(name, since), "a-password"))
-  (signed_in(name), id_of(admin, name))
-}
-
-pub fn id_of(staff: TestClient, name: Str) -> Text {
-  everyone = staff.send(Server.people.list())
-  copy (everyone.first_where(it => it.email.lower_ascii() == "{name.lower_ascii()}@example.com")
-    else panic("not listed")).id
-}
 
 test "an admin invites a facilitator, demotes them, and disables them" with scenarios, test_tabs {
   play(() => {
@@ -90,7 +78,7 @@ test "an invitee whose pair has been erased can be deleted, and then join" with 
     admin = signed_in("admin")
     fay.send(withdrawing(fay, list_id, fay.send(inviting(list_id, "Cy", "Ann"))))
     admin.send(Server.people.withdraw(id_of(admin, "cy")))
-    expect account.joined("cy").send(Server.forms.mine()).is_empty()
+    expect joined("cy").send(Server.forms.mine()).is_empty()
   })
 }
 

@@ -4,12 +4,8 @@ import test_tabs { BoundingBox, BrowserTab, css }
 import server/scenarios { TestClient, becomes_true }
 import ../share/ideas { AdditionLimit, Idea, Questionnaire }
 import ../share/marks { Mark }
-import ./account { joined }
-import ./forms { finish }
-import ./hand_ins { hand, open_list }
-import ./invitations { House, inviting }
-import ./lists { facilitator }
-import ./main { play }
+import ./helpers { House, encloses, finish, hand, invited_to, inviting, open_list, play }
+import ./lists
 import ./samples
 
 // This finds the words by what they say, so it holds whichever tags and classes show them.
@@ -38,14 +34,6 @@ fn just(words: Str) -> Text {
 
 fn box_of(tab: BrowserTab, words: Str) -> BoundingBox {
   tab.bounding_boxes(just(words)).last() else panic("the words aren't shown")
-}
-
-// Edges can fall between pixels.
-pub fn encloses(outer: BoundingBox, inner: BoundingBox) -> Bool {
-  outer.x - 1.0 < inner.x
-    and outer.y - 1.0 < inner.y
-    and inner.x + inner.width < outer.x + outer.width + 1.0
-    and inner.y + inner.height < outer.y + outer.height + 1.0
 }
 
 fn expect_idea_whole(tab: BrowserTab, idea: Idea) {
@@ -97,13 +85,6 @@ fn line_of(idea: Idea) -> Text { "{idea.title}|{idea.detail}" }
 fn list_with(last: Idea, additions: AdditionLimit = 0) -> Questionnaire {
   list = open_list(["Piano", "Garden", "Dinners", "Cat", "Parties", line_of(last)])
   Questionnaire { ..list, additions }
-}
-
-// Fay has invited Ann and Bo to this list.
-pub fn invited_to(list: Questionnaire) -> House {
-  (fay, ann, bo) = (facilitator("Fay"), joined("Ann"), joined("Bo"))
-  list_id = fay.send(Server.lists.create(list))
-  House { fay, ann, bo, list_id, id: fay.send(inviting(list_id, "Ann", "Bo")) }
 }
 
 test "a form shows a whole detail, and a bare title takes no more room" with scenarios, test_tabs {

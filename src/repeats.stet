@@ -12,7 +12,7 @@ pub fn on_form(db: State, place: Place) -> List<Bool> {
   found_on(access.sealed_with_partner(db, place), ideas)
 }
 
-fn found_on(lists: [Frozen<Questionnaire>], ideas: [Idea]) -> List<Bool> {
+pub fn found_on(lists: [Frozen<Questionnaire>], ideas: [Idea]) -> List<Bool> {
   claim result.size == ideas.size and every i in 0..ideas.size {
     result[i] == any list in lists { brief.asks(list, ideas[i].title) }
   }

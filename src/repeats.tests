@@ -3,25 +3,14 @@ import tasks
 import test_tabs { css }
 import server/scenarios { TestClient, wait }
 import ../share/ideas { Questionnaire }
-import ./account { joined, signed_in }
-import ./forms { fill, finish, sealing }
-import ./hand_ins { form_of, hand, opened_flat }
-import ./invitations { House, house, inviting }
-import ./lists { facilitator }
-import ./main { play, play_on_old_data }
-import ./matching { marks_in }
-import ./pairs { withdrawing }
-import ./samples
-
-pub fn repeated(person: TestClient, id: Str) -> List<Text> {
-  form = person.send(Server.forms.one(id))
-  var titles = List<Text>()
-  for position, idea in form.questionnaire.ideas {
-    if form.repeats[position] { titles.push(idea.title) }
-  }
-
-  titles
+import ./forms
+import ./helpers {
+  House, facilitator, fill, finish, form_of, hand, inviting, joined, marks_in, opened_flat, play,
+  play_on_old_data, repeated, sealing, signed_in, withdrawing,
 }
+import ./lists
+import ./pairs
+import ./samples
 
 fn list_of(titles: [Str]) -> Questionnaire {
   ideas = List.filled_by(titles.size, id => Idea { id, title: titles[id] })
@@ -115,10 +104,6 @@ test "an added idea can be a repeat, and once sealed it makes later ones repeats
     plain = gus.send(Server.lists.create(list_of(["Allotment", "Yurt", "Sauna"])))
     expect repeated(bo, gus.send(inviting(plain, "Ann", "Bo"))) == ["Allotment"]
   })
-}
-
-pub fn is_repeat_of(earlier: Str, title: Str) -> Bool {
-  found_on([Frozen.of(list_of([earlier]))], list_of([title]).ideas)[0]
 }
 
 test "case and spaces are ignored in any script, but accents aren't" {

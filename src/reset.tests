@@ -1,12 +1,13 @@
 import tasks
 import test_tabs { css, open_tab }
 import server/scenarios { anonymous, checkpoint, kill, move_clock, set_disk_fault, start, wait }
-import ./account { join_by_form, joined, mail_to, mailed_code, sign_in_by_form, signed_in }
-import ./invitations { House, house, inviting }
-import ./lists { house_rules }
-import ./main { play }
-import ./pairs { withdrawing }
-import ./people { id_of }
+import ./account
+import ./helpers {
+  House, house, house_rules, id_of, inviting, join_by_form, joined, mail_to, mailed_code, play,
+  sign_in_by_form, signed_in, withdrawing,
+}
+import ./lists
+import ./people
 import ./roles { Role }
 
 test "a mailed link replaces a forgotten password, and works once" with scenarios, test_tabs {

@@ -1,20 +1,14 @@
 import tasks
 import test_tabs { css }
 import server/scenarios { becomes_true, wait }
-import ./account { joined, signed_in }
-import ./forms { fill, finish, sealing }
-import ./invitations { House, house, inviting }
-import ./main { play, play_on_old_data, play_on_two_cats }
-import ./pairs { withdrawing }
-import ./lists
-
-pub fn titles(found: Results?) -> (List<Text>, List<Text>)? {
-  shown = try found
-  (
-    shown.double_yeses.map(it => Text(it.idea.title)),
-    shown.yes_and_willing.map(it => Text(it.idea.title)),
-  )
+import ./forms
+import ./helpers {
+  House, fill, finish, house, inviting, joined, play, play_on_old_data, play_on_two_cats, sealing,
+  signed_in, titles, withdrawing,
 }
+import ./invitations
+import ./lists
+import ./pairs
 
 test "there are no results until both have sealed, and then only for the pair" with scenarios {
   play(() => {

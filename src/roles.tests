@@ -1,12 +1,11 @@
 // Plays generated steps by admins on the server and on a plain model of NOTES.md, and compares
 // everyone's role after each.
 import server/scenarios { Checkpoint, anonymous, checkpoint, wait }
-import ./account { mailed_code, signed_in }
-import ./invitations { inviting }
-import ./lists { house_rules }
-import ./main { play }
-import ./pairs
-import ./people { id_of, invited }
+import ./helpers {
+  house_rules, id_of, invited, inviting, mailed_code, play, signed_in, withdrawing,
+}
+import ./lists
+import ./people
 import ./reset
 
 // The first two start as admins, and the others have no account.
@@ -74,7 +73,7 @@ fn send(actor: Person, action: Action, person: Person, since: Checkpoint) {
     :invite(role) => admin.send(Server.people.invite(name, "{name}@example.com", role))
     :invite_to_pair => {
       list_id = admin.send(Server.lists.create(house_rules()))
-      admin.send(pairs.withdrawing(admin, list_id, admin.send(inviting(list_id, name, "zoe"))))
+      admin.send(withdrawing(admin, list_id, admin.send(inviting(list_id, name, "zoe"))))
     }
     :set_role(role) => admin.send(Server.people.set_role(id_of(admin, name), role))
     :disable => admin.send(Server.people.set_disabled(id_of(admin, name), true))

@@ -3,13 +3,7 @@ import test_tabs { BoundingBox, BrowserTab, css }
 import server/scenarios
 import ../share/ideas { Idea, Questionnaire }
 import ../share/marks { Mark }
-import ./account { signed_in }
-import ./forms { finish }
-import ./hand_ins { hand }
-import ./invitations { House }
-import ./main { play }
-import ./pairs { withdrawing }
-import ./reading { encloses, invited_to }
+import ./helpers { House, encloses, finish, hand, invited_to, play, signed_in, withdrawing }
 import ./samples
 
 fn housemates() -> Questionnaire { samples.all()[1] }

@@ -3,12 +3,14 @@
 import calls { Edit, Seen }
 import server/scenarios { TestClient, anonymous }
 import server/two_worlds
-import ./account { joined, signed_in }
-import ./forms { fill, finish, sealing }
-import ./hand_ins { flat, hand, handing_in }
-import ./invitations { House, house, inviting }
-import ./lists { house_rules }
-import ./main { play }
+import ./forms
+import ./helpers {
+  House, fill, finish, flat, hand, handing_in, house, house_rules, inviting, joined, play, sealing,
+  signed_in,
+}
+import ./invitations
+import ./lists
+import ./results
 
 // two_worlds can't make up the arguments of these. Only those on the spare list are allowed.
 fn try_edits(outsiders: [TestClient], list_id: Str, id: Str) {

@@ -3,46 +3,7 @@
 import server/password_reset
 import server/private_rows { Private }
 import ../share/ideas { Idea }
-import ./lists { house_rules }
-import ./matching { marks_in }
-
-fn list_by(facilitator_id: Str) -> IdeaList {
-  IdeaList { facilitator_id, questionnaire: Frozen.of(house_rules()) }
-}
-
-fn pair_of(first: Str, second: Str, list_id: Str = "house") -> Pair {
-  Pair { list_id, first: seat_of(first), second: seat_of(second), invited_at: Moment.epoch() }
-}
-
-fn seat_of(person_id: Str) -> Seat { Seat { person_id, name: person_id, email: "" } }
-
-fn put_form(edit db: State, person_id: Str, letters: Str) {
-  db.forms.put(("pair", person_id), Private(person_id, Form { marks: marks_in(letters) }))
-}
-
-fn seal(edit db: State, person_id: Str) {
-  _ = db.pairs.update("pair", pair => {
-    if person_id == "ann" { pair.first.is_sealed = true } else { pair.second.is_sealed = true }
-  })
-}
-
-// Fay has two lists, and has invited Ann and Bo to one of them. The other has no ideas yet.
-pub fn sample_state(sealed_by: [Str]) -> State {
-  var sample = State {}
-  sample.lists.insert("unused", IdeaList {
-    ..list_by("fay"),
-    questionnaire: Frozen.of(Questionnaire { title: "Empty" }),
-  })
-
-  sample.lists.insert("house", list_by("fay"))
-  sample.pairs.insert("pair", pair_of("ann", "bo"))
-  for person_id in sealed_by {
-    put_form(edit sample, person_id, "ynnnnnnnn")
-    seal(edit sample, person_id)
-  }
-
-  sample
-}
+import ./helpers { house_rules, list_by, marks_in, pair_of, put_form, sample_state, seal }
 
 table role_of(user_id: Str) -> Role {
   "admin"        => :admin

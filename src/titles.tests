@@ -2,16 +2,15 @@
 import unicode
 import server/scenarios { TestClient }
 import ../share/ideas { AdditionLimit, Questionnaire, title_key }
-import ./account { joined, signed_in }
-import ./forms { finish, marks_of }
-import ./hand_ins { form_of, hand, open_list }
-import ./invitations { House, inviting }
-import ./lists { facilitator }
-import ./main { play, play_on_look_alikes }
-import ./matching { marks_in }
-import ./merging { ideas_of }
-import ./repeats { is_repeat_of, repeated }
-import ./results { titles }
+import ./forms
+import ./helpers {
+  House, facilitator, finish, form_of, hand, ideas_of, inviting, joined, marks_in, marks_of,
+  open_list, play, play_on_look_alikes, repeated, signed_in, titles,
+}
+import ./lists
+import ./merging
+import ./repeats
+import ./results
 
 const our_six: [Str] = ["Piano", "Garden", "Dinners", "Mum's visits", "No pets", "Hens"]
 
@@ -69,7 +68,9 @@ test "a list that has a title in two spellings saves, but takes no new pair" wit
 fn are_same(one: Str, other: Str) -> Bool {
   is_merged = merging.merged(ideas_of([one, other])).size == 1
   list = Questionnaire { ..open_list([one, other, "Zoo"]), yeses: 1, willings: 1 }
-  expect list.takes_pairs() != is_merged and is_repeat_of(one, other) == is_merged
+  sealed = Frozen.of(Questionnaire { ..list, ideas: ideas_of([one]) })
+  expect list.takes_pairs() != is_merged
+  expect repeats.found_on([sealed], ideas_of([other])) == [is_merged]
   is_merged
 }
 
