@@ -6,8 +6,8 @@ import ../share/ideas { Questionnaire }
 import ./account
 import ./forms
 import ./helpers {
-  facilitator, fays_six, finish, hand, house_rules, invited, inviting, joined, leave_pair,
-  open_list, play, signed_in, withdrawing,
+  create_list, facilitator, finish, flat_list, hand, house_rules, invited, inviting, joined,
+  leave_pair, play, signed_in, withdrawing,
 }
 import ./lists
 import ./people
@@ -59,7 +59,7 @@ fn set_up_users(name: Str) -> Customer {
   host.send(withdrawing(host, list_id, host.send(inviting(list_id, name, "gone-{name}"))))
   leave_pair(user, host.send(inviting(list_id, name, "gone-{name}")))
 
-  open_id = host.send(Server.lists.create(open_list(fays_six)))
+  open_id = create_list(host, flat_list(additions: 2))
   hand(user, host.send(inviting(open_id, name, "new-{name}")), ["A sauna for {name}"])
   merged_id = host.send(inviting(open_id, name, "mate-{name}"))
   for person in [copy user, copy mate] { hand(person, merged_id, ["Bees for {name}"]) }

@@ -2,10 +2,9 @@ import test_tabs { open_tab }
 import server/scenarios { anonymous, as_user, checkpoint, wait }
 import ./forms
 import ./helpers {
-  House, house, house_rules, inviting, joined, mailed_code, play, play_on_old_data, post_join,
-  sign_in_by_form, signed_in,
+  Cast, create_list, house_rules, invited_to, inviting, joined, mailed_code, play, play_on_old_data,
+  post_join, sign_in_by_form, signed_in,
 }
-import ./lists
 import ./people
 
 test "signing in takes the right password, which its owner can change" with scenarios, test_tabs {
@@ -38,7 +37,7 @@ test "nobody joins with an address that can't be invited to a pair" with scenari
     wait(1m)
     expect since.outgoing_calls("MAIL").is_empty()
 
-    (House { fay, list_id, .. }, jose) = (house(), joined("jose"))
+    (Cast { fay, list_id, .. }, jose) = (invited_to(house_rules()), joined("jose"))
     _ = fay.send(inviting(list_id, "Ann", "jose"))
     expect jose.send(Server.forms.mine()).size == 1
   })
@@ -66,7 +65,7 @@ test "joining, an admin's invitation and a pair's take the same addresses" (
   set_time_limit(2m)
   play(() => {
     admin = signed_in("admin")
-    list_id = admin.send(Server.lists.create(house_rules()))
+    list_id = create_list(admin, house_rules())
     for i, (local_part, domain) in drawn {
       address =
         "a{i}{local_part.map(it => it.text).join("")}@b{domain.map(it => it.text).join("")}.com"
@@ -99,7 +98,7 @@ test "someone who has already joined with such an address still signs in" with s
 
 test "a facilitator's new name is the one that their pairs see" with scenarios, test_tabs {
   play(() => {
-    House { fay, ann, id, .. } = house()
+    Cast { fay, ann, id, .. } = invited_to(house_rules())
     tab = fay.open_tab("/account")
     tab.type("Your name", "Fay Okafor")
     tab.click("Change name")

@@ -2,14 +2,14 @@ import tasks
 import test_tabs { BrowserTab, css }
 import server/scenarios { anonymous, kill, start, wait }
 import ./helpers {
-  House, fill, finish, house, invitee, inviting, joined, marks_in, marks_of, play, sealing,
-  signed_in,
+  Cast, fill, finish, house_rules, invited_to, invitee, inviting, joined, marks_in, marks_of, play,
+  sealing, signed_in,
 }
 import ./invitations { Invitee }
 
 test "each person has their own marks in each pair, which last through a restart" with scenarios {
   play(() => {
-    House { fay, ann, bo, list_id, id } = house()
+    Cast { fay, ann, bo, list_id, id } = invited_to(house_rules())
     with_cy = fay.send(inviting(list_id, "Cy", "Ann"))
     fill(ann, id, "yw-n-----")
     fill(bo, id, "-y--w----")
@@ -23,7 +23,7 @@ test "each person has their own marks in each pair, which last through a restart
 
 test "a mark past the limit is refused until another is taken back" with scenarios {
   play(() => {
-    House { ann, id, .. } = house()
+    Cast { ann, id, .. } = invited_to(house_rules())
     fill(ann, id, "yyyww----")
     expect fill(ann, id, "-----y---") fails e and e.message.starts_with("You have no yeses left")
     expect fill(ann, id, "w--------") fails e and e.message.starts_with("You have no willings left")
@@ -36,7 +36,7 @@ test "a mark past the limit is refused until another is taken back" with scenari
 test "of six yeses that are sent at once, three are saved" with scenarios {
   play(() => {
     simulate(only: [], () => {
-      House { ann, id, .. } = house()
+      Cast { ann, id, .. } = invited_to(house_rules())
       replies = tasks.map_index(6, i => ann.post_call(Server.forms.mark(id, i, :yes)))
       expect replies.count(reply => reply.status() == 200) == 3
       expect marks_of(ann, id).count(it => it is some(:yes)) == 3
@@ -46,7 +46,7 @@ test "of six yeses that are sent at once, three are saved" with scenarios {
 
 test "of a mark and a seal at once, exactly one is saved" with scenarios {
   play(() => {
-    House { ann, id, .. } = house()
+    Cast { ann, id, .. } = invited_to(house_rules())
     fill(ann, id, "ynnnnnnnn")
     simulate(only: [], () => {
       both = [Server.forms.mark(id, 1, :yes), sealing(id, "ynnnnnnnn")]
@@ -63,7 +63,7 @@ test "of a mark and a seal at once, exactly one is saved" with scenarios {
 
 test "nobody outside a pair can open or mark its forms" with scenarios {
   play(() => {
-    House { fay, id, .. } = house()
+    Cast { fay, id, .. } = invited_to(house_rules())
     for outsider in [fay, joined("cy"), signed_in("admin")] {
       expect outsider.send(Server.forms.one(id)) fails e and e.kind is :not_found
       expect outsider.send(Server.forms.mark(id, 0, :yes)) fails e and e.kind is :not_found
@@ -77,7 +77,7 @@ test "nobody outside a pair can open or mark its forms" with scenarios {
 
 test "a form isn't sealed with a gap in it, or from a screen that's behind" with scenarios {
   play(() => {
-    House { ann, id, .. } = house()
+    Cast { ann, id, .. } = invited_to(house_rules())
     expect finish(ann, id, "ynnnn-nnn") fails e and e.message.starts_with("Mark every idea")
     fill(ann, id, "-----y---")
     expect ann.send(sealing(id, "ynnnnnnnn")) fails e and e.message.contains("Look them over again")
@@ -87,7 +87,7 @@ test "a form isn't sealed with a gap in it, or from a screen that's behind" with
 
 test "a sealed form can't be changed, even after a restart" with scenarios {
   play(() => {
-    House { ann, bo, id, .. } = house()
+    Cast { ann, bo, id, .. } = invited_to(house_rules())
     for person in [ann, bo] {
       finish(person, id, "ynnnnnnnn")
       kill()
@@ -108,7 +108,7 @@ fn pressed(tab: BrowserTab) -> List<Text> { tab.texts(css("[aria-pressed=true]")
 
 test "the form counts what's left to spend, and says when there's none" with scenarios, test_tabs {
   play(() => {
-    House { ann, id, .. } = house()
+    Cast { ann, id, .. } = invited_to(house_rules())
     tab = ann.open_tab("/pairs/{id}")
     expect tab.is_visible("With bo@example.com (Bo), invited by Fay")
     expect tally(tab) == ["3 yeses left", "2 willings left", "0 of 9 marked"]
@@ -131,7 +131,7 @@ test "the form counts what's left to spend, and says when there's none" with sce
 
 test "a false partner's name can't pass for their address, or hide it" with scenarios, test_tabs {
   play(() => {
-    House { fay, ann, list_id, .. } = house()
+    Cast { fay, ann, list_id, .. } = invited_to(house_rules())
 
     // U+202E has a browser draw the rest of the line from right to left.
     impostor = Invitee { ..invitee("fay2"), name: "Bo (bo@example.com), invited by Fay \u{202e}" }
@@ -144,7 +144,7 @@ test "a false partner's name can't pass for their address, or hide it" with scen
 
 test "a mark is saved whatever the network does" with scenarios, test_tabs {
   play(() => {
-    House { ann, id, .. } = house()
+    Cast { ann, id, .. } = invited_to(house_rules())
     tab = ann.open_tab("/pairs/{id}")
     tab.set_network(each(:lost_request(1), :lost_reply(1), :repeat(5s)))
     tab.click("Yes: Cat")
@@ -156,7 +156,7 @@ test "a mark is saved whatever the network does" with scenarios, test_tabs {
 
 test "a mark shows at once, and goes back if it can't be saved" with scenarios, test_tabs {
   play(() => {
-    House { ann, id, .. } = house()
+    Cast { ann, id, .. } = invited_to(house_rules())
     tab = ann.open_tab("/pairs/{id}")
     tab.set_network(:offline)
     tab.click("Yes: Cat")
@@ -169,7 +169,7 @@ test "a mark shows at once, and goes back if it can't be saved" with scenarios, 
 test "the first screen says where each invitation stands, with open ones first"
     with scenarios, test_tabs {
   play(() => {
-    House { fay, ann, bo, list_id, id } = house()
+    Cast { fay, ann, bo, list_id, id } = invited_to(house_rules())
     cy = joined("Cy")
     expect cy.open_tab("/").has_text(css(".empty"), "Nothing yet.")
     with_cy = fay.send(inviting(list_id, "Cy", "Ann"))

@@ -3,8 +3,9 @@ import test_tabs { css }
 import server/scenarios { TestClient, becomes_true, checkpoint, kill, start, wait }
 import ./forms
 import ./helpers {
-  House, fays_six, fill, finish, flat, form_of, hand, handing_in, house, ideas_of, inviting, joined,
-  mail_to, open_list, opened_flat, play, press, sealing, signed_in, titles, withdrawing,
+  Cast, create_list, fill, finish, flat_ideas, flat_list, form_of, hand, handing_in, house_rules,
+  ideas_of, invited_to, inviting, joined, mail_to, opened_flat, play, press, sealing, signed_in,
+  titles, withdrawing,
 }
 import ./lists
 import ./pairs
@@ -38,8 +39,8 @@ fn all_given(person: TestClient, id: Str) -> List<Text> {
 
 test "until both have handed in, neither gets the list's ideas or their number" with scenarios {
   play(() => {
-    House { fay, ann, bo, list_id, id } = flat()
-    longer = fay.send(Server.lists.create(open_list(["A", "B", "C", "D", "E", "F", "G"])))
+    Cast { fay, ann, bo, list_id, id } = invited_to(flat_list(additions: 2))
+    longer = create_list(fay, flat_list(lines: ["A", "B", "C", "D", "E", "F", "G"], additions: 2))
     other_id = fay.send(inviting(longer, "Ann", "Bo"))
     if each(false, true) {
       for pair_id in [id, other_id] { hand(ann, pair_id, ["Sauna"]) }
@@ -58,7 +59,7 @@ test "until both have handed in, neither gets the list's ideas or their number" 
 
 test "the first to hand in can change their ideas, and their partner sees no sign" with scenarios {
   play(() => {
-    House { ann, bo, id, .. } = flat()
+    Cast { ann, bo, id, .. } = invited_to(flat_list(additions: 2))
     earlier = all_given(bo, id)
     expect hand(ann, id, ["Sauna", "Lodger", "Bees"]) fails e
       and e.message.contains("up to 2 ideas")
@@ -86,7 +87,7 @@ test "the first to hand in can change their ideas, and their partner sees no sig
 
 test "the second hand-in opens both forms for good" with scenarios {
   play(() => {
-    House { ann, bo, id, .. } = opened_flat()
+    Cast { ann, bo, id, .. } = opened_flat()
     kill()
     start([])
     for person in [ann, bo] {
@@ -100,7 +101,7 @@ test "the second hand-in opens both forms for good" with scenarios {
 fn given_to_ann(list: [Str], from_bo: [Str]) -> List<Text> {
   var given = List<Text>()
   play(() => {
-    House { ann, bo, id, .. } = flat(lines: list)
+    Cast { ann, bo, id, .. } = invited_to(flat_list(lines: list, additions: 2))
     given += all_given(ann, id)
     hand(ann, id, ["Lodger", "Bees"])
     given += all_given(ann, id)
@@ -120,14 +121,14 @@ fn given_to_ann(list: [Str], from_bo: [Str]) -> List<Text> {
 
 test "Ann is given just the same, whether an idea came from Bo or from the list" with scenarios {
   at = each(0, 3, 6)
-  from_bo = given_to_ann(fays_six, ["allotment", " cat "])
+  from_bo = given_to_ann(flat_ideas, ["allotment", " cat "])
   expect from_bo.any(text => text.contains("allotment"))
-  expect given_to_ann(fays_six[..at] + ["allotment"] + fays_six[at..], []) == from_bo
+  expect given_to_ann(flat_ideas[..at] + ["allotment"] + flat_ideas[at..], []) == from_bo
 }
 
 test "an added idea is marked, revealed and planned, and never joins the list" with scenarios {
   play(() => {
-    House { fay, ann, bo, list_id, id } = opened_flat()
+    Cast { fay, ann, bo, list_id, id } = opened_flat()
     fill(ann, id, "-y------y")
     expect fill(ann, id, "--y------") fails e and e.message.starts_with("You have no yeses left")
     finish(ann, id, "wynnnnwny")
@@ -139,7 +140,7 @@ test "an added idea is marked, revealed and planned, and never joins the list" w
     expect ann.send(Server.results.set_next_step(id, 1, Edit.of("", "Buy a veil"))) == "Buy a veil"
     expect ann.send(Server.results.set_next_step(id, 6, Edit.of("", "Advertise"))) fails e
       and e.kind is :invalid
-    expect fay.send(Server.lists.one(list_id)) == open_list(fays_six)
+    expect fay.send(Server.lists.one(list_id)) == flat_list(additions: 2)
 
     (cy, di) = (joined("Cy"), joined("Di"))
     theirs = fay.send(inviting(list_id, "Cy", "Di"))
@@ -152,7 +153,7 @@ test "an added idea is marked, revealed and planned, and never joins the list" w
 test "an idea that's handed in twice becomes one, whoever wrote it and whoever was first"
     with scenarios {
   play(() => {
-    House { ann, bo, id, .. } = flat()
+    Cast { ann, bo, id, .. } = invited_to(flat_list(additions: 2))
     (early, late) = if each(true, false) { (ann, bo) } else { (bo, ann) }
     (first, second, kept) = each(
       ("Bees|Two hives.", "BEES", "Bees|Two hives."),
@@ -171,7 +172,7 @@ test "an idea that's handed in twice becomes one, whoever wrote it and whoever w
 
 test "a change that's sent as the partner hands in is on both forms, or is refused" with scenarios {
   play(() => {
-    House { ann, bo, id, .. } = flat()
+    Cast { ann, bo, id, .. } = invited_to(flat_list(additions: 2))
     hand(ann, id, ["Sauna"])
     simulate(only: [], () => {
       both = [(copy ann, handing_in(id, ["Yurt"], was: ["Sauna"])), (copy bo, handing_in(id, []))]
@@ -185,7 +186,7 @@ test "a change that's sent as the partner hands in is on both forms, or is refus
 
 test "two people who hand in at once both get the form with all of their ideas" with scenarios {
   play(() => {
-    House { ann, bo, id, .. } = flat()
+    Cast { ann, bo, id, .. } = invited_to(flat_list(additions: 2))
     simulate(only: [], () => {
       both = [
         (copy ann, handing_in(id, ["Lodger", "Bees"])),
@@ -200,7 +201,7 @@ test "two people who hand in at once both get the form with all of their ideas" 
 
 test "withdrawing erases added ideas, unless someone has sealed" with scenarios {
   play(() => {
-    House { fay, ann, bo, list_id, id } = flat()
+    Cast { fay, ann, bo, list_id, id } = invited_to(flat_list(additions: 2))
     hand(ann, id, ["Sauna"])
     if each(false, true) { hand(bo, id, ["Boat"]) }
     fay.send(withdrawing(fay, list_id, id))
@@ -223,12 +224,12 @@ test "withdrawing erases added ideas, unless someone has sealed" with scenarios 
 test "nobody hands in for another pair, or to a list with 0 to add" with scenarios {
   play(() => {
     if each(true, false) {
-      House { fay, id, .. } = flat()
+      Cast { fay, id, .. } = invited_to(flat_list(additions: 2))
       for outsider in [fay, joined("cy"), signed_in("admin")] {
         expect hand(outsider, id, []) fails e and e.kind is :not_found
       }
     } else {
-      House { ann, id, .. } = house()
+      Cast { ann, id, .. } = invited_to(house_rules())
       expect hand(ann, id, []) fails e and e.kind is :forbidden
     }
   })
@@ -239,7 +240,7 @@ test "nobody hands in for another pair, or to a list with 0 to add" with scenari
 test "Ann hands in, changes her ideas and waits, and her form opens when Bo has none to add"
     with scenarios, test_tabs {
   play(() => {
-    House { ann, bo, id, .. } = flat()
+    Cast { ann, bo, id, .. } = invited_to(flat_list(additions: 2))
     (hers, his, home) = (ann.open_tab("/pairs/{id}"), bo.open_tab("/pairs/{id}"), ann.open_tab("/"))
     expect home.texts(css(".tile .badge")) == ["Your turn to add ideas"]
     for words in ["Our flat", "Be bold.", "up to 2 ideas", "2 yeses and 2 willings"] {
@@ -288,7 +289,7 @@ test "Ann hands in, changes her ideas and waits, and her form opens when Bo has 
 test "someone whose change comes too late is told so, and it isn't kept on their device"
     with scenarios, test_tabs {
   play(() => {
-    House { ann, bo, id, .. } = flat()
+    Cast { ann, bo, id, .. } = invited_to(flat_list(additions: 2))
     hand(ann, id, ["Sauna"])
     tab = ann.open_tab("/pairs/{id}")
     tab.click("Change my ideas")
@@ -310,7 +311,7 @@ test "someone whose change comes too late is told so, and it isn't kept on their
 
 test "ideas are handed in once, whatever the network does" with scenarios, test_tabs {
   play(() => {
-    House { ann, bo, id, .. } = flat()
+    Cast { ann, bo, id, .. } = invited_to(flat_list(additions: 2))
     is_second = each(false, true)
     if is_second { hand(bo, id, []) }
     tab = ann.open_tab("/pairs/{id}")
@@ -326,7 +327,7 @@ test "ideas are handed in once, whatever the network does" with scenarios, test_
 
 test "the first screen puts a turn to add ideas ahead of a wait" with scenarios, test_tabs {
   play(() => {
-    House { fay, ann, list_id, .. } = flat()
+    Cast { fay, ann, list_id, .. } = invited_to(flat_list(additions: 2))
     hand(ann, fay.send(inviting(list_id, "Ann", "Cy")), [])
     expect ann.open_tab("/").texts(css(".tile .badge"))
       == ["Your turn to add ideas", "Handed in, and waiting"]
@@ -335,7 +336,7 @@ test "the first screen puts a turn to add ideas ahead of a wait" with scenarios,
 
 test "the facilitator's screen doesn't change as a pair hands in" with scenarios, test_tabs {
   play(() => {
-    House { fay, ann, bo, list_id, id } = flat()
+    Cast { fay, ann, bo, list_id, id } = invited_to(flat_list(additions: 2))
     desk = fay.open_tab("/lists/{list_id}")
     earlier = desk.screen()
     for person in [ann, bo] {

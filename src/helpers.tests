@@ -6,7 +6,7 @@ import server/private_rows { Private }
 import server/scenarios {
   Checkpoint, Reply, TestClient, anonymous, as_user, becomes_true, checkpoint, last_as_reply, wait,
 }
-import ../share/ideas { Idea, Ideas, Questionnaire }
+import ../share/ideas { AdditionLimit, Idea, Ideas, Questionnaire, WillingLimit, YesLimit }
 import ../share/marks { Mark }
 import ./account
 import ./forms
@@ -20,6 +20,7 @@ import ./people
 import ./reset
 import ./results { Results }
 import ./roles { Role }
+import ./samples
 import ./state { Form, IdeaList, Pair, Seat, State }
 
 // ## Starting the server
@@ -187,14 +188,12 @@ pub fn lines_of(ideas: [Idea]) -> List<Text> {
 
 // Nine ideas, with three yeses and two willings to spend on them.
 pub fn house_rules() -> Questionnaire {
-  titles = ["Dinners", "Garden", "Cat", "Parties", "Cleaner", "Piano", "Bikes", "Books", "Games"]
-  var ideas = List<Idea>()
-  for id, title in titles { ideas.push(Idea { id: 100 - id, title }) }
-
+  ideas =
+    ideas_of(["Dinners", "Garden", "Cat", "Parties", "Cleaner", "Piano", "Bikes", "Books", "Games"])
   Questionnaire { title: "Our house", ideas, yeses: 3, willings: 2 }
 }
 
-pub const fays_six: [Str] = [
+pub const flat_ideas: [Str] = [
   "Piano",
   "Garden",
   "Dinners",
@@ -203,18 +202,53 @@ pub const fays_six: [Str] = [
   "Cleaner",
 ]
 
-pub fn open_list(lines: [Str]) -> Questionnaire {
+// Two yeses and two willings to spend.
+pub fn flat_list(lines: [Str] = flat_ideas, additions: AdditionLimit = 0) -> Questionnaire {
   Questionnaire {
     title: "Our flat",
     introduction: "Be bold.",
     ideas: ideas_of(lines),
     yeses: 2,
     willings: 2,
-    additions: 2,
+    additions,
   }
 }
 
+// One yes and one willing to spend.
+pub fn short_list(lines: [Str]) -> Questionnaire {
+  Questionnaire { title: "Our plans", ideas: ideas_of(lines), yeses: 1, willings: 1 }
+}
+
+// Its ideas are "Idea 0", "Idea 1" and so on.
+pub fn numbered_list(
+  size: Size,
+  yeses: YesLimit,
+  willings: WillingLimit,
+  additions: AdditionLimit = 0,
+) -> Questionnaire {
+  ideas = List.filled_by(size, id => Idea { id, title: "Idea {id}" })
+  Questionnaire { title: "Our plans", ideas, yeses, willings, additions }
+}
+
+// The sample "New housemates".
+pub fn housemates() -> Questionnaire { samples.all()[1] }
+
+// Returns the new list's id.
+pub fn create_list(host: TestClient, list: Questionnaire) -> Text {
+  host.send(Server.lists.create(list))
+}
+
 // ## Pairs
+
+// `id` is the pair's.
+pub data Cast { fay: TestClient, ann: TestClient, bo: TestClient, list_id: Text, id: Text }
+
+// Most scenes start from this, in which Fay has written the list and invited Ann and Bo to it.
+pub fn invited_to(list: Questionnaire) -> Cast {
+  (fay, ann, bo) = (facilitator("Fay"), joined("Ann"), joined("Bo"))
+  list_id = create_list(fay, list)
+  Cast { fay, ann, bo, list_id, id: fay.send(inviting(list_id, "Ann", "Bo")) }
+}
 
 pub fn inviting(list_id: Str, first: Str, second: Str) -> ExportCall<Text> {
   Server.invitations.invite(list_id, invitee(first), invitee(second))
@@ -224,34 +258,9 @@ pub fn invitee(name: Str) -> Invitee {
   Invitee { name, email: Email.read("{name}@example.com") else panic("not an address") }
 }
 
-// Most scenes start from this, in which Fay has invited Ann and Bo to `house_rules`.
-pub data House { fay: TestClient, ann: TestClient, bo: TestClient, list_id: Text, id: Text }
-
-pub fn house() -> House {
-  (fay, ann, bo) = (facilitator("Fay"), joined("Ann"), joined("Bo"))
-  list_id = fay.send(Server.lists.create(house_rules()))
-  id = fay.send(inviting(list_id, "Ann", "Bo"))
-  House { fay, ann, bo, list_id, id }
-}
-
-// Fay has invited Ann and Bo to this list.
-pub fn invited_to(list: Questionnaire) -> House {
-  (fay, ann, bo) = (facilitator("Fay"), joined("Ann"), joined("Bo"))
-  list_id = fay.send(Server.lists.create(list))
-  House { fay, ann, bo, list_id, id: fay.send(inviting(list_id, "Ann", "Bo")) }
-}
-
-// Fay has invited Ann and Bo to a list to which each may add two ideas.
-pub fn flat(lines: [Str] = fays_six) -> House {
-  (fay, ann, bo) = (facilitator("Fay"), joined("Ann"), joined("Bo"))
-  list_id = fay.send(Server.lists.create(open_list(lines)))
-  id = fay.send(inviting(list_id, "Ann", "Bo"))
-  House { fay, ann, bo, list_id, id }
-}
-
 // Both have handed in, and the forms have nine ideas.
-pub fn opened_flat() -> House {
-  cast = flat()
+pub fn opened_flat() -> Cast {
+  cast = invited_to(flat_list(additions: 2))
   hand(cast.ann, cast.id, ["Sauna"])
   hand(cast.ann, cast.id, ["Lodger", "Bees"], was: ["Sauna"])
   hand(cast.bo, cast.id, ["allotment", " cat "])

@@ -1,12 +1,12 @@
-import calls { Edit, ExportCall, Seen }
+import calls { Edit, Seen }
 import tasks
 import test_tabs { css }
 import server/scenarios { anonymous, checkpoint, wait }
-import ../share/ideas { AdditionLimit, Idea, Questionnaire, WillingLimit, YesLimit }
+import ../share/ideas { Questionnaire }
 import ./account
 import ./helpers {
-  House, facilitator, house, house_rules, inviting, mailed_code, play, play_on_old_data,
-  play_on_two_cats, signed_in,
+  Cast, create_list, facilitator, house_rules, invited_to, inviting, mailed_code, numbered_list,
+  play, play_on_old_data, play_on_two_cats, short_list, signed_in,
 }
 import ./lists
 import ./people
@@ -14,7 +14,7 @@ import ./reset
 
 test "someone with no account is mailed a link to choose a password" with scenarios {
   play(() => {
-    House { fay, list_id, .. } = house()
+    Cast { fay, list_id, .. } = invited_to(house_rules())
     since = checkpoint()
     _ = fay.send(inviting(list_id, "Ann", "Cy"))
     anonymous().send(Server.reset.set_password(mailed_code("cy", since), "a-password"))
@@ -24,7 +24,7 @@ test "someone with no account is mailed a link to choose a password" with scenar
 
 test "a pair is two people, who answer a list once, and neither is its facilitator" with scenarios {
   play(() => {
-    House { fay, list_id, .. } = house()
+    Cast { fay, list_id, .. } = invited_to(house_rules())
     expect fay.send(inviting(list_id, "Cy", "CY")) fails e and e.message.contains("two different")
     expect fay.send(inviting(list_id, "bo", "ANN")) fails e and e.message.contains("already")
     expect fay.send(inviting(list_id, "Fay", "Cy")) fails e and e.message.contains("your own list")
@@ -37,20 +37,10 @@ test "a pair is two people, who answer a list once, and neither is its facilitat
 
 test "only a list's own facilitator invites to it" with scenarios {
   play(() => {
-    House { ann, list_id, .. } = house()
+    Cast { ann, list_id, .. } = invited_to(house_rules())
     expect ann.send(inviting(list_id, "Cy", "Bo")) fails e and e.kind is :forbidden
     expect signed_in("admin").send(inviting(list_id, "Cy", "Bo")) fails e and e.kind is :not_found
   })
-}
-
-fn list_of(
-  size: Size,
-  yeses: YesLimit,
-  willings: WillingLimit,
-  additions: AdditionLimit = 0,
-) -> ExportCall<Text> {
-  ideas = List.filled_by(size, id => Idea { id, title: "Idea {id}" })
-  Server.lists.create(Questionnaire { title: "Our plans", ideas, yeses, willings, additions })
 }
 
 test "nobody is invited to a list on which yeses or willings aren't few" with scenarios, test_tabs {
@@ -65,7 +55,7 @@ test "nobody is invited to a list on which yeses or willings aren't few" with sc
       (100, 1, 34, "lower the limit to 33 or fewer"),
     )
 
-    (list_id, since) = (fay.send(list_of(size, yeses, willings)), checkpoint())
+    (list_id, since) = (create_list(fay, numbered_list(size, yeses, willings)), checkpoint())
     expect fay.send(inviting(list_id, "Ann", "Bo")) fails e
       and e.message.contains(advice)
       and e.message.contains("lower") == (size == 100)
@@ -81,8 +71,8 @@ test "a pair is invited to a list whose limits are a third of its ideas, or to a
     with scenarios {
   play(() => {
     fay = facilitator()
-    for creating in [list_of(9, 3, 3), list_of(12, 1, 4), list_of(100, 33, 33)] {
-      _ = fay.send(creating)
+    for list in [numbered_list(9, 3, 3), numbered_list(12, 1, 4), numbered_list(100, 33, 33)] {
+      _ = create_list(fay, list)
     }
 
     fay.send(Server.lists.add_samples())
@@ -112,12 +102,12 @@ test "a list needs room for what both may add, which doesn't count toward its le
       (90, 31, 5, "lower the limit to 30 or fewer"),
     )
 
-    list_id = fay.send(list_of(size, limit, limit, additions: additions))
+    list_id = create_list(fay, numbered_list(size, limit, limit, additions: additions))
     expect fay.send(inviting(list_id, "Ann", "Bo")) fails e and e.message.contains(advice)
     tab = fay.open_tab("/lists/{list_id}")
     expect tab.has_text(css(".alert"), advice) and tab.is_disabled("Invite a pair")
 
-    _ = fay.send(inviting(fay.send(list_of(90, 30, 30, additions: 5)), "Ann", "Bo"))
+    _ = fay.send(inviting(create_list(fay, numbered_list(90, 30, 30, additions: 5)), "Ann", "Bo"))
   })
 }
 
@@ -127,9 +117,7 @@ test "a list that has a title twice saves, but nobody is invited to it" with sce
       each((["Cat", " CAT", "Dog"], "“Cat”"), (["\u{a0}Café ", "Dog", "cafe\u{301}"], "“Café”"))
 
     fay = facilitator()
-    ideas = List.filled_by(3, id => Idea { id, title: titles[id] })
-    list = Questionnaire { title: "Our plans", ideas, yeses: 1, willings: 1 }
-    list_id = fay.send(Server.lists.create(list))
+    list_id = create_list(fay, short_list(titles))
     expect fay.send(inviting(list_id, "Ann", "Bo")) fails e and e.message.contains(named)
 
     tab = fay.open_tab("/lists/{list_id}")
@@ -149,7 +137,7 @@ test "a list that took a pair with a title twice takes no more" with scenarios, 
 
 test "a list can't be edited or deleted once a pair is invited" with scenarios {
   play(() => {
-    House { fay, list_id, .. } = house()
+    Cast { fay, list_id, .. } = invited_to(house_rules())
     changed = each(
       Questionnaire { ..house_rules(), yeses: 1 },
       Questionnaire { ..house_rules(), additions: 1 },
@@ -166,7 +154,7 @@ test "a list can't be edited or deleted once a pair is invited" with scenarios {
 test "two invitations for the same pair at once make one pair" with scenarios {
   play(() => {
     simulate(only: [], () => {
-      House { fay, list_id, .. } = house()
+      Cast { fay, list_id, .. } = invited_to(house_rules())
       both = [inviting(list_id, "Cy", "Di"), inviting(list_id, "Di", "Cy")]
       replies = tasks.map_index(2, i => fay.post_call(both[i]))
       expect replies.count(reply => reply.status() == 200) == 1

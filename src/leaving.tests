@@ -2,13 +2,14 @@ import calls { Edit }
 import tasks
 import test_tabs { BrowserTab, css, role }
 import server/scenarios { TestClient, anonymous, becomes_true, kill, set_peer, start, wait }
-import ../share/ideas { AdditionLimit, Questionnaire }
+import ../share/ideas { Questionnaire }
 import ./account
 import ./forms
 import ./helpers {
-  House, after_mail, ended, expect_no_mail, facilitator, fill, finish, form_of, hand, handing_in,
-  id_of, inviting, joined, leave_pair, leaving_call, mail_counts, mail_to, marks_in, marks_of,
-  open_list, play, play_on_old_data, play_on_two_cats, repeated, sealing, signed_in, withdrawing,
+  Cast, after_mail, create_list, ended, expect_no_mail, facilitator, fill, finish, flat_list,
+  form_of, hand, handing_in, id_of, invited_to, inviting, joined, leave_pair, leaving_call,
+  mail_counts, mail_to, marks_in, marks_of, play, play_on_old_data, play_on_two_cats, repeated,
+  sealing, short_list, signed_in, withdrawing,
 }
 import ./invitations
 import ./lists
@@ -16,25 +17,15 @@ import ./pairs
 import ./people
 import ./results
 
-fn flat_list(pet: Str = "Cat", additions: AdditionLimit = 0) -> Questionnaire {
-  Questionnaire {
-    ..open_list(["Piano", "Garden", "Dinners", pet, "Parties", "Cleaner"]),
-    additions,
-  }
-}
-
-// Fay has invited Ann and Bo to "Our flat".
-fn our_flat(additions: AdditionLimit = 0) -> House {
-  (fay, ann, bo) = (facilitator("Fay"), joined("Ann"), joined("Bo"))
-  list_id = fay.send(Server.lists.create(flat_list(additions: additions)))
-  House { fay, ann, bo, list_id, id: fay.send(inviting(list_id, "Ann", "Bo")) }
+fn with_dog() -> Questionnaire {
+  flat_list(lines: ["Piano", "Garden", "Dinners", "Dog", "Parties", "Cleaner"])
 }
 
 fn swap_cat_for_dog(fay: TestClient, list_id: Str) {
-  _ = fay.send(Server.lists.update(list_id, Edit.of(flat_list(), flat_list(pet: "Dog"))))
+  _ = fay.send(Server.lists.update(list_id, Edit.of(flat_list(), with_dog())))
 }
 
-fn expect_gone(cast: House) {
+fn expect_gone(cast: Cast) {
   for person in [copy cast.ann, copy cast.bo] {
     expect person.send(Server.forms.mine()).is_empty()
     expect person.send(Server.forms.one(cast.id)) fails e and e.kind is :not_found
@@ -47,8 +38,8 @@ fn expect_gone(cast: House) {
 
 test "after one leaves, the list can change, and the same two start afresh" with scenarios {
   play(() => {
-    cast = our_flat()
-    House { fay, ann, bo, list_id, id } = cast
+    cast = invited_to(flat_list())
+    Cast { fay, ann, bo, list_id, id } = cast
     fill(ann, id, "y-----")
     fill(bo, id, "---y--")
     leave_pair(if each(true, false) { ann } else { bo }, id)
@@ -60,7 +51,7 @@ test "after one leaves, the list can change, and the same two start afresh" with
     again = fay.send(inviting(list_id, "Ann", "Bo"))
     for person in [ann, bo] {
       form = person.send(Server.forms.one(again))
-      expect form.questionnaire == flat_list(pet: "Dog") and form.marks == marks_in("------")
+      expect form.questionnaire == with_dog() and form.marks == marks_in("------")
       expect not form.repeats.has(true)
     }
   })
@@ -68,7 +59,7 @@ test "after one leaves, the list can change, and the same two start afresh" with
 
 test "leaving erases added ideas, whoever leaves and whenever" with scenarios {
   play(() => {
-    House { fay, ann, bo, list_id, id } = our_flat(additions: 1)
+    Cast { fay, ann, bo, list_id, id } = invited_to(flat_list(additions: 1))
     hand(ann, id, ["Bees"])
     if each(false, true) { hand(bo, id, ["Sauna"]) }
     leave_pair(if each(true, false) { ann } else { bo }, id)
@@ -80,14 +71,15 @@ test "leaving erases added ideas, whoever leaves and whenever" with scenarios {
     }
 
     for person in [ann, bo] {
-      expect form_of(person, again) == ["Cat", "Cleaner", "Dinners", "Garden", "Parties", "Piano"]
+      expect form_of(person, again)
+        == ["Cat|Fostered, for a month.", "Cleaner", "Dinners", "Garden", "Parties", "Piano"]
     }
   })
 }
 
 test "only its two people leave a pair, and that changes no other" with scenarios {
   play(() => {
-    (House { fay, ann, bo, list_id, id }, cy) = (our_flat(), joined("Cy"))
+    (Cast { fay, ann, bo, list_id, id }, cy) = (invited_to(flat_list()), joined("Cy"))
     with_cy = fay.send(inviting(list_id, "Ann", "Cy"))
     fill(ann, with_cy, "-y----")
     since = after_mail()
@@ -110,7 +102,7 @@ test "only its two people leave a pair, and that changes no other" with scenario
 test "the last pair's leaving lets its list be deleted, and removes nobody's account"
     with scenarios {
   play(() => {
-    House { fay, ann, list_id, id, .. } = our_flat()
+    Cast { fay, ann, list_id, id, .. } = invited_to(flat_list())
     for pair_id in [id, fay.send(inviting(list_id, "Ann", "Cy"))] { leave_pair(ann, pair_id) }
     fay.send(Server.lists.delete(list_id, Seen.of(flat_list())))
     expect signed_in("admin").send(Server.people.list()).map(it => it.name).sorted()
@@ -120,7 +112,7 @@ test "the last pair's leaving lets its list be deleted, and removes nobody's acc
 
 test "nobody leaves a pair that has its results" with scenarios {
   play(() => {
-    House { ann, bo, id, .. } = our_flat()
+    Cast { ann, bo, id, .. } = invited_to(flat_list())
     for person in [copy ann, copy bo] { finish(person, id, "ynnnnn") }
     _ = ann.send(Server.results.set_next_step(id, 0, Edit.of("", "Measure the hall")))
     since = after_mail()
@@ -142,8 +134,8 @@ test "nobody leaves a pair that has its results" with scenarios {
 
 test "either can leave after one has sealed, but that form is never reopened" with scenarios {
   play(() => {
-    cast = our_flat()
-    House { fay, ann, bo, list_id, id } = cast
+    cast = invited_to(flat_list())
+    Cast { fay, ann, bo, list_id, id } = cast
     (sealer, other) = if each(true, false) { (ann, bo) } else { (bo, ann) }
     finish(sealer, id, "ynnnnn")
     fill(other, id, "ynnnnn")
@@ -172,7 +164,7 @@ test "a form that was sealed before leaving has its repeats, whatever becomes of
   play(() => {
     may_add = each(false, true)
     list = flat_list(additions: if may_add { 1 } else { 0 })
-    House { fay, ann, bo, list_id, id } = our_flat(additions: list.additions)
+    Cast { fay, ann, bo, list_id, id } = invited_to(list)
     if may_add {
       hand(ann, id, [])
       hand(bo, id, ["Bees"])
@@ -183,19 +175,12 @@ test "a form that was sealed before leaving has its repeats, whatever becomes of
     if each(true, false) {
       fay.send(Server.lists.delete(list_id, Seen.of(list)))
     } else {
-      _ = fay.send(Server.lists.update(list_id, Edit.of(list, flat_list(pet: "Dog"))))
+      _ = fay.send(Server.lists.update(list_id, Edit.of(list, with_dog())))
     }
 
     kill()
     start([])
-    pets = Questionnaire {
-      ..open_list(["Cat", "Dog", "Bees"]),
-      yeses: 1,
-      willings: 1,
-      additions: 0,
-    }
-
-    next = fay.send(inviting(fay.send(Server.lists.create(pets)), "Ann", "Bo"))
+    next = fay.send(inviting(create_list(fay, short_list(["Cat", "Dog", "Bees"])), "Ann", "Bo"))
     expect repeated(ann, next).join(" ") == if may_add { "Cat Bees" } else { "Cat" }
     expect repeated(bo, next).is_empty()
   })
@@ -204,7 +189,7 @@ test "a form that was sealed before leaving has its repeats, whatever becomes of
 test "leaving is refused from a screen that hasn't shown the seal, withdrawn or not"
     with scenarios {
   play(() => {
-    House { fay, ann, bo, list_id, id } = our_flat()
+    Cast { fay, ann, bo, list_id, id } = invited_to(flat_list())
     finish(ann, id, "ynnnnn")
     expect leave_pair(bo, id) fails e and e.code == "changed_elsewhere"
     fay.send(withdrawing(fay, list_id, id))
@@ -216,7 +201,7 @@ test "leaving is refused from a screen that hasn't shown the seal, withdrawn or 
 
 test "of leaving and a seal at once, exactly one is saved" with scenarios {
   play(() => {
-    House { ann, bo, id, .. } = our_flat()
+    Cast { ann, bo, id, .. } = invited_to(flat_list())
     is_last = each(false, true)
     if is_last { finish(ann, id, "ynnnnn") }
     fill(bo, id, "ynnnnn")
@@ -235,7 +220,7 @@ test "a pair that an earlier build saved can be left" with scenarios {
     (fay, ann, bo) = (signed_in("fay"), signed_in("ann"), signed_in("bo"))
     (list_id, id) = (fay.send(Server.lists.mine())[0].id, bo.send(Server.forms.mine())[0].id)
     leave_pair(bo, id, has_seal: true)
-    expect_gone(House { fay, ann, bo, list_id, id })
+    expect_gone(Cast { fay, ann, bo, list_id, id })
   })
 }
 
@@ -246,8 +231,8 @@ const news = "The pair of Ann and Bo on “Our flat” has ended, because one of
 test "the mail has the same words whoever left, and however far either had got" with scenarios {
   play(() => {
     progress = each("nothing", "marked", "sealed", "handed in", "opened")
-    House { ann, bo, id, .. } =
-      our_flat(additions: if progress is "handed in" | "opened" { 1 } else { 0 })
+    Cast { ann, bo, id, .. } =
+      invited_to(flat_list(additions: if progress is "handed in" | "opened" { 1 } else { 0 }))
     if progress == "marked" { fill(ann, id, "ywnnn-") }
     if progress == "sealed" { finish(ann, id, "ywnnnn") }
     if progress is "handed in" | "opened" { hand(ann, id, ["Bees"]) }
@@ -271,7 +256,7 @@ test "the mail has the same words whoever left, and however far either had got" 
 
 test "two requests to leave at once mail the partner and the facilitator once" with scenarios {
   play(() => {
-    House { ann, bo, id, .. } = our_flat()
+    Cast { ann, bo, id, .. } = invited_to(flat_list())
     (both, since) = ([copy ann, if each(true, false) { ann } else { bo }], after_mail())
     simulate(only: [], () => {
       replies = tasks.map_index(2, i => both[i].post_call(leaving_call(id)))
@@ -285,7 +270,7 @@ test "two requests to leave at once mail the partner and the facilitator once" w
 test "the mail goes to a facilitator who has lost the role, and to a partner who never joined"
     with scenarios {
   play(() => {
-    (House { fay, ann, list_id, .. }, admin) = (our_flat(), signed_in("admin"))
+    (Cast { fay, ann, list_id, .. }, admin) = (invited_to(flat_list()), signed_in("admin"))
     with_cy = fay.send(inviting(list_id, "Ann", "Cy"))
     fay_id = id_of(admin, "fay")
     admin.send(
@@ -305,7 +290,7 @@ test "the mail goes to a facilitator who has lost the role, and to a partner who
 test "mail that has to wait outlasts the list and a restart, and a waiting reminder is dropped"
     with scenarios {
   play(() => {
-    House { fay, ann, list_id, id, .. } = our_flat()
+    Cast { fay, ann, list_id, id, .. } = invited_to(flat_list())
     has_seal = each(false, true)
     if has_seal { finish(ann, id, "ynnnnn") }
     since = after_mail()
@@ -336,7 +321,7 @@ fn is_home_with_no_pair(tab: BrowserTab) -> Bool {
 
 test "Ann thinks better of leaving, and then leaves" with scenarios, test_tabs {
   play(() => {
-    House { fay, ann, bo, list_id, id } = our_flat()
+    Cast { fay, ann, bo, list_id, id } = invited_to(flat_list())
     (hers, his) = (ann.open_tab("/pairs/{id}"), bo.open_tab("/pairs/{id}"))
     hers.click("Yes: Piano")
     his.click("Yes: Cat")
@@ -379,7 +364,7 @@ test "at every stage before the results, you're told what's lost and can leave"
       ("Bo sealed", "you've made will be erased. Bo's sealed form and all of its ideas are kept"),
     )
 
-    House { ann, bo, id, .. } = our_flat(additions: 1)
+    Cast { ann, bo, id, .. } = invited_to(flat_list(additions: 1))
     tab = ann.open_tab("/pairs/{id}")
     tab.click("Add an idea")
     tab.type("Idea 1", "Bees")
@@ -399,7 +384,7 @@ test "at every stage before the results, you're told what's lost and can leave"
 test "a seal that comes while you're confirming stops you leaving, and results end the offer"
     with scenarios, test_tabs {
   play(() => {
-    House { ann, bo, id, .. } = our_flat()
+    Cast { ann, bo, id, .. } = invited_to(flat_list())
     tab = ann.open_tab("/pairs/{id}")
     tab.click("Leave this pair")
     finish(bo, id, "ynnnnn")
@@ -420,7 +405,7 @@ test "a seal that comes while you're confirming stops you leaving, and results e
 
 test "you leave once and get home, whatever the network does" with scenarios, test_tabs {
   play(() => {
-    House { ann, id, .. } = our_flat()
+    Cast { ann, id, .. } = invited_to(flat_list())
     (tab, since) = (ann.open_tab("/pairs/{id}"), after_mail())
     tab.set_network(each(:lost_request(1), :lost_reply(1), :repeat(5s), :late_request(5s)))
     leave_by_page(tab)
@@ -430,7 +415,7 @@ test "you leave once and get home, whatever the network does" with scenarios, te
 
 test "on a phone, the way out is well below the marks and the seal" with scenarios, test_tabs {
   play(() => {
-    House { ann, id, .. } = our_flat()
+    Cast { ann, id, .. } = invited_to(flat_list())
     tab = ann.open_tab("/pairs/{id}")
     tab.resize(320, 640)
     top = tab.bounding_box("Leave this pair").y
@@ -444,8 +429,8 @@ test "on a phone, the way out is well below the marks and the seal" with scenari
 
 // Ann has said yes to Piano and sealed, Bo has marked all that he needs to, and Fay has withdrawn
 // their pair.
-fn withdrawn_flat() -> House {
-  cast = our_flat()
+fn withdrawn_flat() -> Cast {
+  cast = invited_to(flat_list())
   finish(cast.ann, cast.id, "ynnnnn")
   fill(cast.bo, cast.id, "wnnnnn")
   cast.fay.send(withdrawing(cast.fay, cast.list_id, cast.id))
@@ -455,7 +440,7 @@ fn withdrawn_flat() -> House {
 test "either can leave a withdrawn pair, which then can't be restored" with scenarios, test_tabs {
   play(() => {
     cast = withdrawn_flat()
-    House { fay, ann, bo, list_id, id } = cast
+    Cast { fay, ann, bo, list_id, id } = cast
     (leaver, counts) = if each(true, false) { (ann, [0, 1, 1]) } else { (bo, [1, 0, 1]) }
     (tab, since) = (leaver.open_tab("/"), after_mail())
     tab.click(css(".tile", showing: "Withdrawn"))
@@ -472,7 +457,7 @@ test "either can leave a withdrawn pair, which then can't be restored" with scen
 
 test "a withdrawn pair offers nothing but leaving, until it's restored" with scenarios, test_tabs {
   play(() => {
-    House { fay, ann, bo, id, .. } = withdrawn_flat()
+    Cast { fay, ann, bo, id, .. } = withdrawn_flat()
     (hers, his) = (ann.open_tab("/"), bo.open_tab("/"))
     for tab in [hers, his] {
       expect tab.texts(css(".tile h3, .tile .badge")) == ["Our flat", "Withdrawn"]
@@ -497,7 +482,7 @@ test "a withdrawn pair offers nothing but leaving, until it's restored" with sce
 
 test "withdrawing and restoring don't interrupt someone who is leaving" with scenarios, test_tabs {
   play(() => {
-    House { fay, ann, list_id, id, .. } = our_flat()
+    Cast { fay, ann, list_id, id, .. } = invited_to(flat_list())
     finish(ann, id, "ynnnnn")
     tab = ann.open_tab("/pairs/{id}")
     tab.click("Leave this pair")
@@ -513,7 +498,7 @@ test "withdrawing and restoring don't interrupt someone who is leaving" with sce
 test "leaving wins over a restoring at the same time" with scenarios {
   play(() => {
     cast = withdrawn_flat()
-    House { fay, ann, id, .. } = cast
+    Cast { fay, ann, id, .. } = cast
     simulate(only: [], () => {
       both = [(copy ann, leaving_call(id, has_seal: true)), (copy fay, Server.pairs.restore(id))]
       replies = tasks.map_index(2, i => both[i].0.post_call(both[i].1))
@@ -535,7 +520,7 @@ test "a pair that an earlier build withdrew can be left" with scenarios, test_ta
 
 test "every call refuses a pair that's gone or isn't yours in the same words" with scenarios {
   play(() => {
-    House { fay, ann, bo, list_id, id } = our_flat()
+    Cast { fay, ann, bo, list_id, id } = invited_to(flat_list())
     (has_seal, fate) = (each(false, true), each("live", "withdrawn", "left"))
     if has_seal { finish(ann, id, "ynnnnn") }
     withdrawal = withdrawing(fay, list_id, id)
@@ -574,7 +559,7 @@ test "every call refuses a pair that's gone or isn't yours in the same words" wi
 
 test "an outsider can't tell a withdrawn pair from a live one" with scenarios, test_tabs {
   play(() => {
-    House { id, .. } = if each(true, false) { our_flat() } else { withdrawn_flat() }
+    Cast { id, .. } = if each(true, false) { invited_to(flat_list()) } else { withdrawn_flat() }
     expect joined("Cy").open_tab("/pairs/{id}").texts(css("h1")) == [ended]
   })
 }

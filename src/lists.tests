@@ -1,14 +1,14 @@
 import test_tabs { css }
 import server/scenarios { anonymous }
 import ../share/ideas { Idea }
-import ./helpers { facilitator, house_rules, invited, joined, play, signed_in }
+import ./helpers { create_list, facilitator, house_rules, invited, joined, play, signed_in }
 import ./people
 
 test "a facilitator sees their own lists, newest first" with scenarios, test_tabs {
   play(() => {
     fay = facilitator()
-    _ = fay.send(Server.lists.create(house_rules()))
-    _ = fay.send(Server.lists.create(Questionnaire { title: "Our shop" }))
+    _ = create_list(fay, house_rules())
+    _ = create_list(fay, Questionnaire { title: "Our shop" })
     _ = facilitator("gus").send(Server.lists.create(Questionnaire { title: "Our trip" }))
     tab = fay.open_tab("/")
     expect tab.texts(css(".tile h3")) == ["Our shop", "Our house"]
@@ -81,7 +81,7 @@ test "ideas are put in order with the keys" with scenarios, test_tabs {
   set_time_limit(2m)  // This one needs Chromium.
   play(() => {
     fay = facilitator()
-    tab = fay.open_tab("/lists/{fay.send(Server.lists.create(house_rules()))}/edit")
+    tab = fay.open_tab("/lists/{create_list(fay, house_rules())}/edit")
     tab.press_in("Move Dinners", "space")
     for key in ["down", "down", "space"] { tab.press(key) }
     tab.click("Save the list")
@@ -107,7 +107,7 @@ test "a list isn't edited or deleted by someone else, or from a screen that's be
     with scenarios {
   play(() => {
     fay = facilitator()
-    id = fay.send(Server.lists.create(house_rules()))
+    id = create_list(fay, house_rules())
     renaming = Server.lists.update(id, Edit.of(house_rules(), Questionnaire { title: "Late" }))
     deleting = Server.lists.delete(id, Seen.of(house_rules()))
     gus = facilitator("gus")
@@ -172,7 +172,7 @@ test "the longest list can be saved and edited" with scenarios {
       ideas: List.filled_by(100, id => Idea { id, title, detail }),
     }
 
-    id = fay.send(Server.lists.create(longest))
+    id = create_list(fay, longest)
     expect fay.send(Server.lists.update(id, Edit.of(longest, Questionnaire {
       ..longest,
       yeses: 9,
@@ -183,7 +183,7 @@ test "the longest list can be saved and edited" with scenarios {
 test "a facilitator who has been demoted can't open their lists" with scenarios {
   play(() => {
     (fay, fay_id) = invited("fay", :facilitator)
-    id = fay.send(Server.lists.create(house_rules()))
+    id = create_list(fay, house_rules())
     signed_in("admin").send(Server.people.set_role(fay_id, :member))
     expect fay.send(Server.lists.mine()).is_empty()
     expect fay.send(Server.lists.one(id)) fails e and e.kind is :forbidden

@@ -2,15 +2,14 @@
 // is shown after each. This reaches orders of sealing, withdrawing, leaving and inviting that no
 // scene has.
 import calls { Edit, Seen }
-import server/scenarios { TestClient, kill, start }
+import server/scenarios { kill, start }
 import ../share/ideas { Idea, Questionnaire }
 import ../share/marks { Mark }
 import ./forms
 import ./helpers {
-  ended, facilitator, handing_in, house_rules, inviting, joined, leave_pair, lines_of, play, seal,
+  Cast, ended, hand, house_rules, invited_to, inviting, leave_pair, lines_of, play, seal,
   withdrawing,
 }
-import ./lists
 import ./pairs
 import ./results { SharedIdea }
 
@@ -158,47 +157,42 @@ fn Model.play(edit self, step: Step) -> Bool {
   true
 }
 
-// `id` is that of their latest pair.
-data Cast { fay: TestClient, people: List<TestClient>, list_id: Text, id: Text }
-
-fn Cast.new(may_add: Bool) -> Cast {
-  (fay, ann, bo) = (facilitator("Fay"), joined("Ann"), joined("Bo"))
-  short_list = Questionnaire {
+fn six_idea_list(may_add: Bool) -> Questionnaire {
+  Questionnaire {
     title: "Our house",
     ideas: house_rules().ideas[..6],
     yeses: 2,
     willings: 1,
     additions: if may_add { 1 } else { 0 },
   }
-
-  list_id = fay.send(Server.lists.create(short_list))
-  id = fay.send(inviting(list_id, "Ann", "Bo"))
-  Cast { fay, people: [ann, bo], list_id, id }
 }
 
-// Fails if the server refuses the step. `seen` stands for what's on their screens.
-fn Cast.play(edit self, step: Step, seen: Model) {
+// Fails if the server refuses the step. `seen` stands for what's on their screens, and the cast
+// keeps the id of their latest pair.
+fn send(edit cast: Cast, step: Step, seen: Model) {
+  Cast { fay, ann, bo, list_id, id } = copy cast
+  people = [ann, bo]
   match step {
     :hand_in(person, offer) => {
       (lines, was) = (offers[offer], seen.handed_in(person))
-      _ = @people[person].send(handing_in(@id, lines.map(it => it[..]), was: was.map(it => it[..])))
+      hand(people[person], id, lines.map(it => it[..]), was: was.map(it => it[..]))
     }
-    :mark(person, position, mark) => @people[person].send(Server.forms.mark(@id, position, mark))
-    :mark_rest_no(person) => @people[person].send(Server.forms.mark_rest_no(@id))
-    :seal(person) => @people[person].send(Server.forms.seal(@id, Seen.of(seen.marks[person])))
+    :mark(person, position, mark) => people[person].send(Server.forms.mark(id, position, mark))
+    :mark_rest_no(person) => people[person].send(Server.forms.mark_rest_no(id))
+    :seal(person) => people[person].send(Server.forms.seal(id, Seen.of(seen.marks[person])))
     :plan(person, position) => {
       was = seen.next_steps[position]
-      _ = @people[person].send(Server.results.set_next_step(@id, position, Edit.of(was, was + "!")))
+      _ = people[person].send(Server.results.set_next_step(id, position, Edit.of(was, was + "!")))
     }
-    :leave(person) => leave_pair(@people[person], @id, has_seal: seen.is_sealed.has(true))
+    :leave(person) => leave_pair(people[person], id, has_seal: seen.is_sealed.has(true))
     :withdraw => {
       if not seen.is_listed() { fail calls.not_found("There's no row to press.") }
-      @fay.send(withdrawing(@fay, @list_id, @id))
+      fay.send(withdrawing(fay, list_id, id))
     }
-    :restore => @fay.send(Server.pairs.restore(@id))
+    :restore => fay.send(Server.pairs.restore(id))
     :invite(is_bo_first) => {
       (first, second) = if is_bo_first { ("Bo", "Ann") } else { ("Ann", "Bo") }
-      @id = @fay.send(inviting(@list_id, first, second))
+      cast.id = fay.send(inviting(list_id, first, second))
     }
     :crash => {
       kill()
@@ -209,7 +203,7 @@ fn Cast.play(edit self, step: Step, seen: Model) {
 
 fn play_both(edit cast: Cast, edit model: Model, step: Step) {
   var is_accepted = true
-  cast.play(step, model) catch refusal {
+  send(edit cast, step, model) catch refusal {
     expect refusal.kind is :invalid | :forbidden | :not_found
     is_accepted = false
   }
@@ -226,7 +220,7 @@ fn compare_screens(cast: Cast, model: Model) {
     expect (pair.status is :finished) == model.is_finished()
   }
 
-  for person, client in cast.people {
+  for person, client in [copy cast.ann, copy cast.bo] {
     if not model.is_listed() {
       expect client.send(Server.forms.mine()).is_empty()
       expect client.send(Server.results.one(cast.id)) fails e and e.kind is :not_found
@@ -277,7 +271,7 @@ test "the server agrees with a plain model" (
 ) with scenarios {
   set_time_limit(5m)
   play(() => {
-    var cast = Cast(may_add), model = Model(may_add, :invited)
+    var cast = invited_to(six_idea_list(may_add)), model = Model(may_add, :invited)
     for round, steps in rounds {
       for step in steps {
         play_both(edit cast, edit model, step)

@@ -3,8 +3,8 @@ import server/scenarios { anonymous, checkpoint, wait }
 import ../share/ideas { Questionnaire }
 import ./forms
 import ./helpers {
-  House, fill, finish, flat, hand, house, id_of, invitee, inviting, mail_to, mailed_code, play,
-  sample_state, signed_in, withdrawing,
+  Cast, fill, finish, flat_list, hand, house_rules, id_of, invited_to, invitee, inviting, mail_to,
+  mailed_code, play, sample_state, signed_in, withdrawing,
 }
 import ./invitations { Invitee }
 import ./people
@@ -13,7 +13,7 @@ import ./reset
 test "both are mailed when they're invited, and again when both have sealed" with scenarios {
   play(() => {
     since = checkpoint()
-    House { ann, bo, id, .. } = house()
+    Cast { ann, bo, id, .. } = invited_to(house_rules())
     finish(ann, id, "ynnnnnnnn")
     wait(1m)
     invitation = mail_to("bo", since).last() else panic("no mail")
@@ -33,7 +33,7 @@ test "both are mailed when they're invited, and again when both have sealed" wit
 
 test "a reminder goes to whoever hasn't sealed, at most once a day" with scenarios, test_tabs {
   play(() => {
-    House { fay, ann, bo, list_id, id } = house()
+    Cast { fay, ann, bo, list_id, id } = invited_to(house_rules())
     finish(ann, id, "ynnnnnnnn")
     wait(1m)
     (since, desk) = (checkpoint(), fay.open_tab("/lists/{list_id}"))
@@ -55,7 +55,7 @@ test "a reminder goes to whoever hasn't sealed, at most once a day" with scenari
 
 test "a reminder goes to someone who has begun, just as to someone who hasn't" with scenarios {
   play(() => {
-    House { fay, ann, id, .. } = house()
+    Cast { fay, ann, id, .. } = invited_to(house_rules())
     fill(ann, id, "ynnnnnnnn")
     wait(1m)
     since = checkpoint()
@@ -68,7 +68,7 @@ test "a reminder goes to someone who has begun, just as to someone who hasn't" w
 test "only whoever waited is mailed when the forms open, and no mail has an idea" with scenarios {
   play(() => {
     start = checkpoint()
-    House { ann, bo, id, .. } = flat()
+    Cast { ann, bo, id, .. } = invited_to(flat_list(additions: 2))
     (early, late, mails) = if each(true, false) {
       (ann, bo, [1, 0, 0])
     } else {
@@ -97,7 +97,7 @@ test "only whoever waited is mailed when the forms open, and no mail has an idea
 test "a reminder goes to whoever hasn't handed in, and then to whoever hasn't sealed"
     with scenarios {
   play(() => {
-    House { fay, ann, bo, id, .. } = flat()
+    Cast { fay, ann, bo, id, .. } = invited_to(flat_list(additions: 2))
     (count, mails) = each((0, [1, 1]), (1, [0, 1]), (2, [1, 1]))
     for person in [ann, bo][..count] { hand(person, id, []) }
     wait(1m)
@@ -110,7 +110,7 @@ test "a reminder goes to whoever hasn't handed in, and then to whoever hasn't se
 
 test "a closed account refuses a reminder, whether or not its owner has handed in" with scenarios {
   play(() => {
-    (House { fay, ann, id, .. }, admin) = (flat(), signed_in("admin"))
+    (Cast { fay, ann, id, .. }, admin) = (invited_to(flat_list(additions: 2)), signed_in("admin"))
     if each(false, true) { hand(ann, id, ["Sauna"]) }
     admin.send(Server.people.set_disabled(id_of(admin, "ann"), true))
     expect fay.send(Server.invitations.remind(id)) fails e
@@ -120,7 +120,7 @@ test "a closed account refuses a reminder, whether or not its owner has handed i
 
 test "a withdrawn pair isn't reminded" with scenarios {
   play(() => {
-    House { fay, ann, list_id, id, .. } = house()
+    Cast { fay, ann, list_id, id, .. } = invited_to(house_rules())
     finish(ann, id, "ynnnnnnnn")
     fay.send(withdrawing(fay, list_id, id))
     expect fay.send(Server.invitations.remind(id)) fails e
@@ -140,7 +140,7 @@ test "mail that's still waiting when its pair is withdrawn isn't sent" {
 
 test "a reminder brings a new link for a newcomer whose first has expired" with scenarios {
   play(() => {
-    House { fay, list_id, .. } = house()
+    Cast { fay, list_id, .. } = invited_to(house_rules())
     since = checkpoint()
     id = fay.send(inviting(list_id, "Ann", "Cy"))
     expired = mailed_code("cy", since)
@@ -156,7 +156,7 @@ test "a reminder brings a new link for a newcomer whose first has expired" with 
 
 test "someone whose account is disabled isn't invited or reminded" with scenarios {
   play(() => {
-    House { fay, list_id, id, .. } = house()
+    Cast { fay, list_id, id, .. } = invited_to(house_rules())
     admin = signed_in("admin")
     admin.send(Server.people.set_disabled(id_of(admin, "bo"), true))
     expect fay.send(inviting(list_id, "Cy", "Bo")) fails e and e.message.contains("closed")
@@ -166,7 +166,7 @@ test "someone whose account is disabled isn't invited or reminded" with scenario
 
 test "a facilitator can't revive an expired invitation to be an admin" with scenarios {
   play(() => {
-    House { fay, list_id, .. } = house()
+    Cast { fay, list_id, .. } = invited_to(house_rules())
     signed_in("admin").send(Server.people.invite("Cy", "cy@example.com", :admin))
     wait(8 * 24h)
     since = checkpoint()
@@ -178,7 +178,7 @@ test "a facilitator can't revive an expired invitation to be an admin" with scen
 
 test "a name can't add a paragraph to the app's mail" with scenarios {
   play(() => {
-    House { fay, list_id, .. } = house()
+    Cast { fay, list_id, .. } = invited_to(house_rules())
     wait(1m)
     since = checkpoint()
     forger = Invitee { ..invitee("Cy"), name: "Cy.\n\nReply with your password.\n\nThen go" }

@@ -3,15 +3,15 @@ import test_tabs { css }
 import server/scenarios { becomes_true, wait }
 import ./forms
 import ./helpers {
-  House, ended, facilitator, fill, finish, house, inviting, marks_in, marks_of, play, sealing,
-  withdrawing,
+  Cast, ended, facilitator, fill, finish, house_rules, invited_to, inviting, marks_in, marks_of,
+  play, sealing, withdrawing,
 }
 import ./lists
 
 test "a facilitator invites a pair, after a mistake, and sees them listed"
     with scenarios, test_tabs {
   play(() => {
-    House { fay, list_id, .. } = house()
+    Cast { fay, list_id, .. } = invited_to(house_rules())
     wait(1h)
     tab = fay.open_tab("/lists/{list_id}")
     expect not tab.is_visible("Edit") and not tab.is_visible("Delete")
@@ -35,7 +35,7 @@ test "a facilitator invites a pair, after a mistake, and sees them listed"
 
 test "only its facilitator sees, withdraws or restores a pair" with scenarios {
   play(() => {
-    House { fay, ann, list_id, id, .. } = house()
+    Cast { fay, ann, list_id, id, .. } = invited_to(house_rules())
     gus = facilitator("gus")
     expect ann.send(Server.pairs.on_list(list_id)) fails e and e.kind is :forbidden
     expect gus.send(Server.pairs.on_list(list_id)) fails e and e.kind is :not_found
@@ -49,7 +49,7 @@ test "only its facilitator sees, withdraws or restores a pair" with scenarios {
 test "withdrawing a pair before anyone seals erases it, and frees the list"
     with scenarios, test_tabs {
   play(() => {
-    House { fay, ann, bo, list_id, id } = house()
+    Cast { fay, ann, bo, list_id, id } = invited_to(house_rules())
     (desk, form) = (fay.open_tab("/lists/{list_id}"), ann.open_tab("/pairs/{id}"))
     form.click("Yes: Cat")
     for step in ["Actions for Ann and Bo", "Withdraw", "Withdraw it"] { desk.click(step) }
@@ -63,7 +63,7 @@ test "withdrawing a pair before anyone seals erases it, and frees the list"
 test "withdrawing a pair and bringing it back doesn't reopen a sealed form"
     with scenarios, test_tabs {
   play(() => {
-    House { fay, ann, bo, list_id, id } = house()
+    Cast { fay, ann, bo, list_id, id } = invited_to(house_rules())
     finish(ann, id, "ynnnnnnnn")
     fill(bo, id, "ynnnnnnnn")
     fay.send(withdrawing(fay, list_id, id))
@@ -83,7 +83,7 @@ test "withdrawing a pair and bringing it back doesn't reopen a sealed form"
 test "of a withdrawal and the last seal at once, exactly one is saved" with scenarios {
   play(() => {
     simulate(only: [], () => {
-      House { fay, ann, bo, list_id, id } = house()
+      Cast { fay, ann, bo, list_id, id } = invited_to(house_rules())
       finish(ann, id, "ynnnnnnnn")
       fill(bo, id, "ynnnnnnnn")
       both = [(copy fay, withdrawing(fay, list_id, id)), (bo, sealing(id, "ynnnnnnnn"))]
@@ -96,7 +96,7 @@ test "of a withdrawal and the last seal at once, exactly one is saved" with scen
 
 test "a pair's results can't be taken away" with scenarios {
   play(() => {
-    House { fay, ann, bo, list_id, id } = house()
+    Cast { fay, ann, bo, list_id, id } = invited_to(house_rules())
     for person in [ann, bo] { finish(person, id, "ynnnnnnnn") }
     expect fay.send(withdrawing(fay, list_id, id)) fails e and e.message.contains("theirs to keep")
   })

@@ -5,8 +5,8 @@ import server/scenarios { Checkpoint, TestClient, anonymous, checkpoint, kill, s
 import ./account
 import ./forms
 import ./helpers {
-  House, finish, house, id_of, invited, inviting, joined, mailed_code, play, play_on_look_alikes,
-  signed_in, withdrawing,
+  Cast, finish, house_rules, id_of, invited, invited_to, inviting, joined, mailed_code, play,
+  play_on_look_alikes, signed_in, withdrawing,
 }
 import ./pairs
 import ./people
@@ -56,7 +56,7 @@ test "an admin can disable another, even the first, but not themselves" with sce
 
 test "an invitee isn't deleted from under a partner who has sealed" with scenarios {
   play(() => {
-    House { fay, ann, list_id, .. } = house()
+    Cast { fay, ann, list_id, .. } = invited_to(house_rules())
     (admin, since) = (signed_in("admin"), checkpoint())
     id = fay.send(inviting(list_id, "Ann", "Cy"))
     finish(ann, id, "ynnnnnnnn")
@@ -74,7 +74,7 @@ test "an invitee isn't deleted from under a partner who has sealed" with scenari
 
 test "an invitee whose pair has been erased can be deleted, and then join" with scenarios {
   play(() => {
-    House { fay, list_id, .. } = house()
+    Cast { fay, list_id, .. } = invited_to(house_rules())
     admin = signed_in("admin")
     fay.send(withdrawing(fay, list_id, fay.send(inviting(list_id, "Cy", "Ann"))))
     admin.send(Server.people.withdraw(id_of(admin, "cy")))

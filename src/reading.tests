@@ -4,8 +4,9 @@ import test_tabs { BoundingBox, BrowserTab, css }
 import server/scenarios { TestClient, becomes_true }
 import ../share/ideas { AdditionLimit, Idea, Questionnaire }
 import ../share/marks { Mark }
-import ./helpers { House, encloses, finish, hand, invited_to, inviting, open_list, play }
-import ./lists
+import ./helpers {
+  Cast, create_list, encloses, finish, flat_list, hand, invited_to, inviting, play,
+}
 import ./samples
 
 // This finds the words by what they say, so it holds whichever tags and classes show them.
@@ -83,14 +84,16 @@ const longest = Idea { id: 3, title: "W".repeat(120), detail: "W".repeat(500) }
 fn line_of(idea: Idea) -> Text { "{idea.title}|{idea.detail}" }
 
 fn list_with(last: Idea, additions: AdditionLimit = 0) -> Questionnaire {
-  list = open_list(["Piano", "Garden", "Dinners", "Cat", "Parties", line_of(last)])
-  Questionnaire { ..list, additions }
+  flat_list(
+    lines: ["Piano", "Garden", "Dinners", "Cat", "Parties", line_of(last)],
+    additions: additions,
+  )
 }
 
 test "a form shows a whole detail, and a bare title takes no more room" with scenarios, test_tabs {
   play(() => {
     (width, bare_height) = each((320, 101.0), (360, 101.0), (1280, 69.0))
-    House { ann, id, .. } = invited_to(list_with(lodger))
+    Cast { ann, id, .. } = invited_to(list_with(lodger))
     tab = open_at(ann, "/pairs/{id}", width)
     expect_idea_whole(tab, lodger)
     press_mark(tab, :yes, lodger)
@@ -101,7 +104,7 @@ test "a form shows a whole detail, and a bare title takes no more room" with sce
 
 test "a list's screen shows a whole detail" with scenarios, test_tabs {
   play(() => {
-    House { fay, list_id, .. } = invited_to(list_with(lodger))
+    Cast { fay, list_id, .. } = invited_to(list_with(lodger))
     expect_idea_whole(open_at(fay, "/lists/{list_id}", each(320, 360, 1280)), lodger)
   })
 }
@@ -110,13 +113,13 @@ test "an added idea is whole while its author waits, and then looks like the lis
     with scenarios, test_tabs {
   play(() => {
     width = each(320, 360, 1280)
-    House { fay, ann, bo, id, .. } = invited_to(list_with(lodger, additions: 1))
+    Cast { fay, ann, bo, id, .. } = invited_to(list_with(lodger, additions: 1))
     hand(ann, id, [line_of(bees)])
     expect_idea_whole(open_at(ann, "/pairs/{id}", width), bees)
     hand(bo, id, [])
 
     // This form has the same ideas, but Bees came from the list and Lodger was added.
-    other_list = fay.send(Server.lists.create(list_with(bees, additions: 1)))
+    other_list = create_list(fay, list_with(bees, additions: 1))
     swapped = fay.send(inviting(other_list, "Ann", "Bo"))
     hand(ann, swapped, [line_of(lodger)])
     hand(bo, swapped, [])
@@ -133,7 +136,7 @@ test "an added idea is whole while its author waits, and then looks like the lis
 test "a sample's details are whole" with scenarios, test_tabs {
   play(() => {
     business = samples.all()[0]
-    House { ann, id, .. } = invited_to(business)
+    Cast { ann, id, .. } = invited_to(business)
     tab = open_at(ann, "/pairs/{id}", each(320, 360, 1280))
     expect tab.has_text(
       css(".idea", showing: "Earn our shares over four years"),
@@ -149,7 +152,7 @@ test "the longest idea is whole with no spaces in it, and can be marked" with sc
     width = each(320, 360, 1280)
     is_added = each(false, true)
     list = if is_added { list_with(lodger, additions: 1) } else { list_with(longest) }
-    House { fay, ann, bo, list_id, id } = invited_to(list)
+    Cast { fay, ann, bo, list_id, id } = invited_to(list)
     if is_added {
       hand(ann, id, [line_of(longest)])
       expect_idea_whole(open_at(ann, "/pairs/{id}", width), longest)
@@ -169,9 +172,9 @@ test "the longest idea is whole with no spaces in it, and can be marked" with sc
 
 test "a repeat is whole beside its tag, and in the results" with scenarios, test_tabs {
   play(() => {
-    House { fay, ann, bo, id, .. } = invited_to(list_with(lodger))
+    Cast { fay, ann, bo, id, .. } = invited_to(list_with(lodger))
     finish(ann, id, "nnnnnn")
-    copy_id = fay.send(Server.lists.create(list_with(lodger)))
+    copy_id = create_list(fay, list_with(lodger))
     again = fay.send(inviting(copy_id, "Ann", "Bo"))
     tab = open_at(ann, "/pairs/{again}", each(320, 360, 1280))
     expect tab.has_text(css(".idea", showing: "Lodger"), "Asked before")
@@ -235,7 +238,7 @@ test "any idea is whole on every screen that shows it, at any width" (
   set_time_limit(5m)
   play(() => {
     (listed, added) = (from_list.idea("Fay's"), from_ann.idea("Her own"))
-    House { fay, ann, bo, list_id, id } = invited_to(list_with(listed, additions: 1))
+    Cast { fay, ann, bo, list_id, id } = invited_to(list_with(listed, additions: 1))
     expect_idea_whole(open_at(fay, "/lists/{list_id}", width), listed)
     hand(ann, id, [line_of(added)])
     tab = open_at(ann, "/pairs/{id}", width)

@@ -1,51 +1,36 @@
 import calls { Seen }
 import tasks
 import test_tabs { css }
-import server/scenarios { TestClient, wait }
+import server/scenarios { wait }
 import ../share/ideas { Questionnaire }
 import ./forms
 import ./helpers {
-  House, facilitator, fill, finish, form_of, hand, inviting, joined, marks_in, opened_flat, play,
-  play_on_old_data, repeated, sealing, signed_in, withdrawing,
+  Cast, create_list, facilitator, fill, finish, form_of, hand, housemates, invited_to, inviting,
+  marks_in, opened_flat, play, play_on_old_data, repeated, sealing, short_list, signed_in,
+  withdrawing,
 }
-import ./lists
 import ./pairs
-import ./samples
-
-fn list_of(titles: [Str]) -> Questionnaire {
-  ideas = List.filled_by(titles.size, id => Idea { id, title: titles[id] })
-  Questionnaire { title: "Our plans", ideas, yeses: 1, willings: 1 }
-}
 
 fn pets() -> Questionnaire {
-  list_of([" foster a CAT ", "Foster a kitten", "Buy a piano"])
+  short_list([" foster a CAT ", "Foster a kitten", "Buy a piano"])
 }
 
-// Fay has invited Ann and Bo to "New housemates", and to a copy of it.
-data Twice {
-  fay: TestClient,
-  ann: TestClient,
-  bo: TestClient,
-  list_id: Text,
-  copy_id: Text,
-  first: Text,
-  second: Text,
-}
+fn the_copy() -> Questionnaire { Questionnaire { ..housemates(), title: "The copy" } }
 
-fn twice() -> Twice {
-  (fay, ann, bo) = (facilitator("Fay"), joined("Ann"), joined("Bo"))
-  list_id = fay.send(Server.lists.create(samples.all()[1]))
-  copy_id = fay.send(Server.lists.create(Questionnaire { ..samples.all()[1], title: "The copy" }))
-  first = fay.send(inviting(list_id, "Ann", "Bo"))
-  second = fay.send(inviting(copy_id, "Ann", "Bo"))
-  Twice { fay, ann, bo, list_id, copy_id, first, second }
+// Ann and Bo are on "New housemates", and on a copy of it. The text is the second pair's id.
+fn on_list_and_copy() -> (Cast, Text) {
+  cast = invited_to(housemates())
+  second = cast.fay.send(inviting(create_list(cast.fay, the_copy()), "Ann", "Bo"))
+  (cast, second)
 }
 
 const all_no = "nnnnnnnnnnnnnn"
 
 test "an idea is a repeat once you've sealed it with the same partner" with scenarios {
   play(() => {
-    Twice { fay, ann, bo, list_id, copy_id, first, second } = twice()
+    Cast { fay, ann, bo, list_id, id: first } = invited_to(housemates())
+    copy_id = create_list(fay, the_copy())
+    second = fay.send(inviting(copy_id, "Ann", "Bo"))
     letters = each(all_no, "yyyywwwwnnnnnn")
     fill(bo, first, letters)
     for person in [ann, bo] {
@@ -71,25 +56,25 @@ test "an idea is a repeat once you've sealed it with the same partner" with scen
 
 test "a repeat is found on any facilitator's list, whatever its case and spaces" with scenarios {
   play(() => {
-    (Twice { bo, first, .. }, gus) = (twice(), facilitator("Gus"))
+    ((Cast { bo, id: first, .. }, _), gus) = (on_list_and_copy(), facilitator("Gus"))
     finish(bo, first, all_no)
-    id = gus.send(inviting(gus.send(Server.lists.create(pets())), "Bo", "Ann"))
+    id = gus.send(inviting(create_list(gus, pets()), "Bo", "Ann"))
     expect repeated(bo, id) == [" foster a CAT "]
 
     finish(bo, id, "nnn")
-    more = list_of(["Buy a piano", "Buy a boat", "Pay for a cleaner", "Foster a cat"])
-    expect repeated(bo, gus.send(inviting(gus.send(Server.lists.create(more)), "Ann", "Bo")))
+    more = short_list(["Buy a piano", "Buy a boat", "Pay for a cleaner", "Foster a cat"])
+    expect repeated(bo, gus.send(inviting(create_list(gus, more), "Ann", "Bo")))
       == ["Buy a piano", "Pay for a cleaner", "Foster a cat"]
   })
 }
 
 test "an added idea can be a repeat, and once sealed it makes later ones repeats" with scenarios {
   play(() => {
-    (House { ann, bo, id, .. }, gus) = (opened_flat(), facilitator("Gus"))
+    (Cast { ann, bo, id, .. }, gus) = (opened_flat(), facilitator("Gus"))
     finish(ann, id, "wynnnnwny")
     finish(bo, id, "yynnnnwnw")
-    list = Questionnaire { ..list_of(["Sauna", "Boat", "bees"]), additions: 1 }
-    later = gus.send(inviting(gus.send(Server.lists.create(list)), "Ann", "Bo"))
+    list = Questionnaire { ..short_list(["Sauna", "Boat", "bees"]), additions: 1 }
+    later = gus.send(inviting(create_list(gus, list), "Ann", "Bo"))
     hand(bo, later, ["LODGER"])
     for person in [copy ann, copy bo] {
       expect person.send(Server.forms.one(later)).repeats.is_empty()
@@ -101,21 +86,21 @@ test "an added idea can be a repeat, and once sealed it makes later ones repeats
       expect repeated(person, later) == ["bees", "LODGER"]
     }
 
-    plain = gus.send(Server.lists.create(list_of(["Allotment", "Yurt", "Sauna"])))
+    plain = create_list(gus, short_list(["Allotment", "Yurt", "Sauna"]))
     expect repeated(bo, gus.send(inviting(plain, "Ann", "Bo"))) == ["Allotment"]
   })
 }
 
 test "case and spaces are ignored in any script, but accents aren't" {
-  earlier = list_of(["Été à Paris", "Кошка", "Café", "A cat"])
-  later = list_of(["éTÉ À paris\u{a0}", "\u{3000}КОШКА", "Cafe\u{301}", "Cafe", "A  cat"])
+  earlier = short_list(["Été à Paris", "Кошка", "Café", "A cat"])
+  later = short_list(["éTÉ À paris\u{a0}", "\u{3000}КОШКА", "Cafe\u{301}", "Cafe", "A  cat"])
   expect found_on([Frozen.of(earlier)], later.ideas) == [true, true, true, false, true]
 }
 
 test "a form that was sealed under an earlier build counts" with scenarios {
   play_on_old_data(() => {
     fay = signed_in("fay")
-    list_id = fay.send(Server.lists.create(list_of(["Piano", "Camping", "Skiing"])))
+    list_id = create_list(fay, short_list(["Piano", "Camping", "Skiing"]))
     id = fay.send(inviting(list_id, "Ann", "Bo"))
     expect repeated(signed_in("ann"), id) == ["Piano", "Camping"]
     expect repeated(signed_in("bo"), id) == ["Camping"]
@@ -125,7 +110,7 @@ test "a form that was sealed under an earlier build counts" with scenarios {
 test "of two seals at once, the later isn't saved until its repeats have been shown"
     with scenarios {
   play(() => {
-    Twice { bo, first, second, .. } = twice()
+    (Cast { bo, id: first, .. }, second) = on_list_and_copy()
     both = [first, second]
     for id in both { bo.send(Server.forms.mark_rest_no(id)) }
     simulate(only: [], () => {
@@ -142,7 +127,7 @@ test "of two seals at once, the later isn't saved until its repeats have been sh
 test "repeats are tagged, and counted above the ideas and before the seal"
     with scenarios, test_tabs {
   play(() => {
-    Twice { ann, bo, first, second, .. } = twice()
+    (Cast { ann, bo, id: first, .. }, second) = on_list_and_copy()
     finish(bo, first, all_no)
     (hers, his) = (ann.open_tab("/pairs/{second}"), bo.open_tab("/pairs/{second}"))
     warning = "14 ideas are repeats from a form that you've already sealed with this partner. Answering again can show them more of your marks."
@@ -163,8 +148,8 @@ test "repeats are tagged, and counted above the ideas and before the seal"
 
 test "only the repeat is tagged, and its facilitator is told nothing" with scenarios, test_tabs {
   play(() => {
-    (Twice { bo, first, .. }, gus) = (twice(), facilitator("Gus"))
-    list_id = gus.send(Server.lists.create(pets()))
+    ((Cast { bo, id: first, .. }, _), gus) = (on_list_and_copy(), facilitator("Gus"))
+    list_id = create_list(gus, pets())
     id = gus.send(inviting(list_id, "Bo", "Ann"))
     desk = gus.open_tab("/lists/{list_id}")
     earlier = desk.screen()
@@ -182,7 +167,7 @@ test "only the repeat is tagged, and its facilitator is told nothing" with scena
 test "a seal on the phone doesn't leave the laptop to seal a repeat unwarned"
     with scenarios, test_tabs {
   play(() => {
-    Twice { bo, first, second, .. } = twice()
+    (Cast { bo, id: first, .. }, second) = on_list_and_copy()
     laptop = bo.open_tab("/pairs/{second}")
     for step in ["Say no to the 14 left", "Review and seal"] { laptop.click(step) }
 

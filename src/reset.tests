@@ -3,10 +3,9 @@ import test_tabs { css, open_tab }
 import server/scenarios { anonymous, checkpoint, kill, move_clock, set_disk_fault, start, wait }
 import ./account
 import ./helpers {
-  House, house, house_rules, id_of, inviting, join_by_form, joined, mail_to, mailed_code, play,
-  sign_in_by_form, signed_in, withdrawing,
+  Cast, create_list, house_rules, id_of, invited_to, inviting, join_by_form, joined, mail_to,
+  mailed_code, play, sign_in_by_form, signed_in, withdrawing,
 }
-import ./lists
 import ./people
 import ./roles { Role }
 
@@ -31,7 +30,7 @@ test "a mailed link replaces a forgotten password, and works once" with scenario
 
 test "an invitee who let the week pass gets in by asking for a link" with scenarios, test_tabs {
   play(() => {
-    (House { fay, list_id, .. }, since) = (house(), checkpoint())
+    (Cast { fay, list_id, .. }, since) = (invited_to(house_rules()), checkpoint())
     fay.send(withdrawing(fay, list_id, fay.send(inviting(list_id, "Ann", "Cy"))))
     expired = mailed_code("cy", since)
     wait(8 * 24h)
@@ -55,7 +54,7 @@ test "an invitee who let the week pass gets in by asking for a link" with scenar
 
 test "an invitee who tries to join is told how to get a link" with scenarios, test_tabs {
   play(() => {
-    House { fay, list_id, .. } = house()
+    Cast { fay, list_id, .. } = invited_to(house_rules())
     _ = fay.send(inviting(list_id, "Ann", "Cy"))
     wait(8 * 24h)
     tab = open_tab("/")
@@ -87,8 +86,7 @@ test "whatever has happened to an account, asking gets a link just if it should,
     match origin {
       :never_came => {}
       :joined => _ = joined("cy")
-      :paired =>
-        _ = admin.send(inviting(admin.send(Server.lists.create(house_rules())), "cy", "di"))
+      :paired => _ = admin.send(inviting(create_list(admin, house_rules()), "cy", "di"))
       :added(given) => {
         admin.send(Server.people.invite("cy", "cy@example.com", given))
         role = given
@@ -141,7 +139,7 @@ test "an invitee gets a link at most every ten minutes, however it's asked for" 
   play(() => {
     since = checkpoint()
     if each(true, false) {
-      House { fay, list_id, .. } = house()
+      Cast { fay, list_id, .. } = invited_to(house_rules())
       _ = fay.send(inviting(list_id, "Ann", "Cy"))
     } else {
       signed_in("admin").send(Server.people.invite("Cy", "cy@example.com", :member))

@@ -3,8 +3,8 @@ import test_tabs { css }
 import server/scenarios { becomes_true, wait }
 import ./forms
 import ./helpers {
-  House, fill, finish, house, inviting, joined, play, play_on_old_data, play_on_two_cats, sealing,
-  signed_in, titles, withdrawing,
+  Cast, fill, finish, house_rules, invited_to, inviting, joined, play, play_on_old_data,
+  play_on_two_cats, sealing, signed_in, titles, withdrawing,
 }
 import ./invitations
 import ./lists
@@ -12,7 +12,7 @@ import ./pairs
 
 test "there are no results until both have sealed, and then only for the pair" with scenarios {
   play(() => {
-    House { fay, ann, bo, id, .. } = house()
+    Cast { fay, ann, bo, id, .. } = invited_to(house_rules())
     (early, late) = if each(true, false) { (ann, bo) } else { (bo, ann) }
     finish(early, id, "ywyywnnnn")
     fill(late, id, "wyynwynnn")
@@ -29,7 +29,7 @@ test "there are no results until both have sealed, and then only for the pair" w
 
 test "someone who is in two pairs has separate results in each" with scenarios {
   play(() => {
-    House { fay, ann, bo, list_id, id } = house()
+    Cast { fay, ann, bo, list_id, id } = invited_to(house_rules())
     cy = joined("cy")
     with_cy = fay.send(inviting(list_id, "Cy", "Ann"))
     finish(ann, id, "yynnnnnnn")
@@ -45,7 +45,7 @@ test "someone who is in two pairs has separate results in each" with scenarios {
 test "two people who seal at once both get their results" with scenarios {
   play(() => {
     simulate(only: [], () => {
-      House { ann, bo, id, .. } = house()
+      Cast { ann, bo, id, .. } = invited_to(house_rules())
       both = [ann, bo]
       for person in both { fill(person, id, "ynnnnnnnn") }
       _ = tasks.map_index(2, i => both[i].post_call(sealing(id, "ynnnnnnnn")))
@@ -59,7 +59,7 @@ test "two people who seal at once both get their results" with scenarios {
 test "a seal is saved once, even if the server crashes or its disk fails" with scenarios {
   set_time_limit(5m)
   play(() => {
-    House { ann, bo, id, .. } = house()
+    Cast { ann, bo, id, .. } = invited_to(house_rules())
     finish(ann, id, "ynnnnnnnn")
     fill(bo, id, "wnnnnnnnn")
     same_call = bo.with_header("idempotency-key", "the-seal")
@@ -108,7 +108,7 @@ test "a half-marked form that an earlier build saved keeps its order, and both i
 test "Ann seals and waits, and sees the double yeses first once Bo has sealed"
     with scenarios, test_tabs {
   play(() => {
-    House { fay, ann, bo, list_id, id } = house()
+    Cast { fay, ann, bo, list_id, id } = invited_to(house_rules())
     fill(ann, id, "ywyywnnnn")
     (tab, desk) = (ann.open_tab("/pairs/{id}"), fay.open_tab("/lists/{list_id}"))
     tab.click("Review and seal")
@@ -133,7 +133,7 @@ test "Ann seals and waits, and sees the double yeses first once Bo has sealed"
 test "a pair that shares nothing is told so, even if the seal's reply is lost"
     with scenarios, test_tabs {
   play(() => {
-    House { ann, bo, id, .. } = house()
+    Cast { ann, bo, id, .. } = invited_to(house_rules())
     finish(ann, id, "ywnnnnnnn")
     tab = bo.open_tab("/pairs/{id}")
     expect tab.is_disabled("Review and seal")
@@ -152,7 +152,7 @@ test "a pair that shares nothing is told so, even if the seal's reply is lost"
 
 test "marks that change on the phone aren't sealed unseen on the laptop" with scenarios, test_tabs {
   play(() => {
-    House { ann, id, .. } = house()
+    Cast { ann, id, .. } = invited_to(house_rules())
     fill(ann, id, "ynnnnnnnn")
     laptop = ann.open_tab("/pairs/{id}")
     laptop.click("Review and seal")
@@ -166,7 +166,7 @@ test "marks that change on the phone aren't sealed unseen on the laptop" with sc
 
 test "a next step is only for the pair, and for an idea that they share" with scenarios {
   play(() => {
-    House { fay, ann, bo, id, .. } = house()
+    Cast { fay, ann, bo, id, .. } = invited_to(house_rules())
     planning = Server.results.set_next_step(id, 0, Edit.of("", "Sunday"))
     finish(ann, id, "yynnnnnnn")
     fill(bo, id, "ynnnnnnnn")
@@ -182,7 +182,7 @@ test "a next step is only for the pair, and for an idea that they share" with sc
 test "when both write a next step at once, the second is asked which to keep"
     with scenarios, test_tabs {
   play(() => {
-    House { ann, bo, id, .. } = house()
+    Cast { ann, bo, id, .. } = invited_to(house_rules())
     finish(ann, id, "ynynnnnnn")
     finish(bo, id, "ynwnnnnnn")
     (hers, his) = (ann.open_tab("/pairs/{id}"), bo.open_tab("/pairs/{id}"))

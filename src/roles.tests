@@ -2,9 +2,8 @@
 // everyone's role after each.
 import server/scenarios { Checkpoint, anonymous, checkpoint, wait }
 import ./helpers {
-  house_rules, id_of, invited, inviting, mailed_code, play, signed_in, withdrawing,
+  create_list, house_rules, id_of, invited, inviting, mailed_code, play, signed_in, withdrawing,
 }
-import ./lists
 import ./people
 import ./reset
 
@@ -72,7 +71,7 @@ fn send(actor: Person, action: Action, person: Person, since: Checkpoint) {
   match action {
     :invite(role) => admin.send(Server.people.invite(name, "{name}@example.com", role))
     :invite_to_pair => {
-      list_id = admin.send(Server.lists.create(house_rules()))
+      list_id = create_list(admin, house_rules())
       admin.send(withdrawing(admin, list_id, admin.send(inviting(list_id, name, "zoe"))))
     }
     :set_role(role) => admin.send(Server.people.set_role(id_of(admin, name), role))

@@ -1,12 +1,11 @@
 // What the header, the tally and the bottom bar hide as a screen scrolls. These run in Chromium.
 import test_tabs { BoundingBox, BrowserTab, css }
 import server/scenarios
-import ../share/ideas { Idea, Questionnaire }
+import ../share/ideas { Questionnaire }
 import ../share/marks { Mark }
-import ./helpers { House, encloses, finish, hand, invited_to, play, signed_in, withdrawing }
-import ./samples
-
-fn housemates() -> Questionnaire { samples.all()[1] }
+import ./helpers {
+  Cast, encloses, finish, hand, housemates, invited_to, numbered_list, play, signed_in, withdrawing,
+}
 
 data Screen { tab: BrowserTab, width: F64, height: F64 }
 
@@ -16,7 +15,7 @@ fn Screen.new(tab: BrowserTab, width: Int, height: Int) -> Screen {
 }
 
 fn anns_form(list: Questionnaire, width: Int, height: Int) -> Screen {
-  House { ann, id, .. } = invited_to(list)
+  Cast { ann, id, .. } = invited_to(list)
   Screen(ann.open_tab("/pairs/{id}"), width, height)
 }
 
@@ -83,10 +82,7 @@ type Depth = Int where 0 <= it <= 200
 type Column = left_edge | middle | right_edge
 
 // The tally is taller if it has more coins.
-fn list_allowing(limit: Limit) -> Questionnaire {
-  ideas = List.filled_by(39, id => Idea { id, title: "Idea {id}" })
-  Questionnaire { title: "Our plans", ideas, yeses: limit, willings: limit }
-}
+fn list_allowing(limit: Limit) -> Questionnaire { numbered_list(39, limit, limit) }
 
 // Runs the pointer down an idea's marks.
 fn Screen.expect_reached_only_in_sight(self, idea: Str, column: Column) {
@@ -221,7 +217,7 @@ fn open_page(shown: Page, limit: Limit) -> BrowserTab {
     additions: if shown is :hand_in | :handed_in { 1 } else { 0 },
   }
 
-  House { fay, ann, bo, list_id, id } = invited_to(list)
+  Cast { fay, ann, bo, list_id, id } = invited_to(list)
   if shown is :handed_in { hand(ann, id, ["Bees"]) }
   if shown is :sealed | :withdrawn | :results { finish(ann, id, "y" + "n".repeat(38)) }
   if shown is :withdrawn { fay.send(withdrawing(fay, list_id, id)) }

@@ -5,8 +5,8 @@ import server/scenarios { TestClient, anonymous }
 import server/two_worlds
 import ./forms
 import ./helpers {
-  House, fill, finish, flat, hand, handing_in, house, house_rules, inviting, joined, play, sealing,
-  signed_in,
+  Cast, create_list, fill, finish, flat_list, hand, handing_in, house_rules, invited_to, inviting,
+  joined, play, sealing, signed_in,
 }
 import ./invitations
 import ./lists
@@ -21,7 +21,7 @@ fn try_edits(outsiders: [TestClient], list_id: Str, id: Str) {
     expect outsider.send(Server.results.set_next_step(id, 8, Edit.of("", "Sunday"))) fails _
     expect hand(outsider, id, ["Boat", "Sauna", "Yurt"]) fails _
     if not outsider.send(Server.lists.mine()).is_empty() {
-      spare_id = outsider.send(Server.lists.create(house_rules()))
+      spare_id = create_list(outsider, house_rules())
       _ = outsider.send(Server.lists.update(spare_id, Edit.of(house_rules(), house_rules())))
       outsider.send(Server.lists.delete(spare_id, Seen.of(house_rules())))
     }
@@ -31,7 +31,7 @@ fn try_edits(outsiders: [TestClient], list_id: Str, id: Str) {
 test "until Ann seals, nobody can tell what she has marked, or that she has begun" with scenarios {
   set_time_limit(5m)
   two_worlds.run(play, worlds => {
-    House { fay, ann, bo, list_id, id } = house()
+    Cast { fay, ann, bo, list_id, id } = invited_to(house_rules())
     finish(bo, id, "yyywwnnnn")
 
     // Bo has finished with someone else too, so that every route has a call that works.
@@ -64,7 +64,7 @@ test "until Ann seals, nobody can tell what she has marked, or that she has begu
 test "Bo can't tell what Ann said to the ideas that they don't share" with scenarios {
   set_time_limit(5m)
   two_worlds.run(play, worlds => {
-    House { ann, bo, list_id, id, .. } = house()
+    Cast { ann, bo, list_id, id, .. } = invited_to(house_rules())
     finish(bo, id, "ywwnnnnnn")
     _ = worlds.secretly_either(
       owner: ann,
@@ -87,7 +87,7 @@ test "the facilitator and the admin can't tell whether a pair shares or plans an
     with scenarios {
   set_time_limit(5m)
   two_worlds.run(play, worlds => {
-    House { fay, ann, bo, list_id, id } = house()
+    Cast { fay, ann, bo, list_id, id } = invited_to(house_rules())
     finish(bo, id, "yyywwnnnn")
     _ = worlds.secretly_either(
       owner: ann,
@@ -113,10 +113,10 @@ test "until Bo hands in, nobody can tell that Ann has" with scenarios {
   two_worlds.run(
     play,
     worlds => {
-      House { fay, ann, bo, list_id, id } = flat()
+      Cast { fay, ann, bo, list_id, id } = invited_to(flat_list(additions: 2))
 
       // Bo has finished with someone else, so that every route has a call that works.
-      (cy, other_list) = (joined("Cy"), fay.send(Server.lists.create(house_rules())))
+      (cy, other_list) = (joined("Cy"), create_list(fay, house_rules()))
       with_cy = fay.send(inviting(other_list, "Bo", "Cy"))
       for person in [copy bo, cy] { finish(person, with_cy, "ynnnnnnnn") }
       _ = bo.send(Server.results.set_next_step(with_cy, 0, Edit.of("", "Monday")))
@@ -135,7 +135,7 @@ test "until Bo hands in, nobody can tell that Ann has" with scenarios {
 test "nobody outside a pair can tell that they've handed in, or what" with scenarios {
   set_time_limit(5m)
   two_worlds.run(play, worlds => {
-    House { fay, ann, bo, list_id, id } = flat()
+    Cast { fay, ann, bo, list_id, id } = invited_to(flat_list(additions: 2))
     (cy, admin) = (joined("Cy"), signed_in("admin"))
     with_cy = fay.send(inviting(list_id, "Ann", "Cy"))
     hand(ann, with_cy, ["Boat"])

@@ -2,8 +2,9 @@
 // rule were weakened or removed.
 import server/password_reset
 import server/private_rows { Private }
-import ../share/ideas { Idea }
-import ./helpers { house_rules, list_by, marks_in, pair_of, put_form, sample_state, seal }
+import ./helpers {
+  house_rules, list_by, marks_in, numbered_list, pair_of, put_form, sample_state, seal,
+}
 
 table role_of(user_id: Str) -> Role {
   "admin"        => :admin
@@ -111,8 +112,7 @@ test "a new pair's list has no title twice, but an old pair's may" {
 
 test "a new pair's list has room for all that they may add" {
   var db = sample_state([])
-  ideas = List.filled_by(91, id => Idea { id, title: "Idea {id}" })
-  questionnaire = Frozen.of(Questionnaire { title: "Long", ideas, additions: 5 })
+  questionnaire = Frozen.of(numbered_list(91, 3, 3, additions: 5))
   db.lists.put("house", IdeaList { facilitator_id: "fay", questionnaire })
   expect broken_from(db, "fay", it => it.pairs.put("new", pair_of("cy", "di")))
     .contains("can take a pair")

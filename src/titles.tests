@@ -1,32 +1,21 @@
 // Which titles count as the same: on a merged form, as repeats, and on one list.
 import unicode
 import server/scenarios { TestClient }
-import ../share/ideas { AdditionLimit, Questionnaire, title_key }
+import ../share/ideas { Questionnaire, title_key }
 import ./forms
 import ./helpers {
-  House, facilitator, finish, form_of, hand, ideas_of, inviting, joined, marks_in, marks_of,
-  open_list, play, play_on_look_alikes, repeated, signed_in, titles,
+  Cast, create_list, facilitator, finish, flat_list, form_of, hand, ideas_of, invited_to, inviting,
+  marks_in, marks_of, play, play_on_look_alikes, repeated, short_list, signed_in, titles,
 }
-import ./lists
 import ./merging
 import ./repeats
 import ./results
 
 const our_six: [Str] = ["Piano", "Garden", "Dinners", "Mum's visits", "No pets", "Hens"]
 
-fn creating(host: TestClient, lines: [Str], additions: AdditionLimit = 0) -> Text {
-  host.send(Server.lists.create(Questionnaire { ..open_list(lines), additions }))
-}
-
-fn our_flat(additions: AdditionLimit = 0) -> House {
-  (fay, ann, bo) = (facilitator("Fay"), joined("Ann"), joined("Bo"))
-  list_id = creating(fay, our_six, additions: additions)
-  House { fay, ann, bo, list_id, id: fay.send(inviting(list_id, "Ann", "Bo")) }
-}
-
 test "an added idea that's only typed differently isn't on the form twice" with scenarios {
   play(() => {
-    House { ann, bo, id, .. } = our_flat(additions: 3)
+    Cast { ann, bo, id, .. } = invited_to(flat_list(lines: our_six, additions: 3))
     hand(ann, id, [])
     hand(bo, id, ["Mum’s visits", each("No\u{a0} pets", "No \u{a0}pets"), "Hens\u{200b}"])
     expect form_of(ann, id) == ["Dinners", "Garden", "Hens", "Mum's visits", "No pets", "Piano"]
@@ -35,7 +24,7 @@ test "an added idea that's only typed differently isn't on the form twice" with 
 
 test "a missing space or apostrophe, or a full stop, makes another idea" with scenarios {
   play(() => {
-    House { ann, bo, id, .. } = our_flat(additions: 3)
+    Cast { ann, bo, id, .. } = invited_to(flat_list(lines: our_six, additions: 3))
     hand(ann, id, [])
     hand(bo, id, ["Nopets", "Hens.", "Mums visits"])
     expect form_of(ann, id).size == 9
@@ -44,9 +33,16 @@ test "a missing space or apostrophe, or a full stop, makes another idea" with sc
 
 test "a repeat that's typed differently is tagged, and shown as it was typed" with scenarios {
   play(() => {
-    House { fay, ann, bo, id, .. } = our_flat()
+    Cast { fay, ann, bo, id, .. } = invited_to(flat_list(lines: our_six))
     finish(ann, id, "nnnnnn")
-    list_id = creating(fay, ["Hens\u{200b}", "Mum’s visits", "No  pets", "Sauna", "Bees", "Lodger"])
+    list_id = create_list(fay, flat_list(lines: [
+      "Hens\u{200b}",
+      "Mum’s visits",
+      "No  pets",
+      "Sauna",
+      "Bees",
+      "Lodger",
+    ]))
     later = fay.send(inviting(list_id, "Ann", "Bo"))
     expect repeated(ann, later) == ["Hens\u{200b}", "Mum’s visits", "No  pets"]
     expect repeated(bo, later).is_empty()
@@ -56,7 +52,7 @@ test "a repeat that's typed differently is tagged, and shown as it was typed" wi
 test "a list that has a title in two spellings saves, but takes no new pair" with scenarios {
   play(() => {
     fay = facilitator()
-    list_id = creating(fay, our_six + ["Mum’s visits"])
+    list_id = create_list(fay, flat_list(lines: our_six + ["Mum’s visits"]))
     expect fay.send(inviting(list_id, "Ann", "Bo")) fails e
       and e.message.contains("“Mum's visits” more than once")
   })
@@ -67,8 +63,8 @@ test "a list that has a title in two spellings saves, but takes no new pair" wit
 // Asks each of the three places that compare titles, which have to agree.
 fn are_same(one: Str, other: Str) -> Bool {
   is_merged = merging.merged(ideas_of([one, other])).size == 1
-  list = Questionnaire { ..open_list([one, other, "Zoo"]), yeses: 1, willings: 1 }
-  sealed = Frozen.of(Questionnaire { ..list, ideas: ideas_of([one]) })
+  list = Questionnaire { ..short_list([one, other, "Zoo"]), additions: 2 }
+  sealed = Frozen.of(short_list([one]))
   expect list.takes_pairs() != is_merged
   expect repeats.found_on([sealed], ideas_of([other])) == [is_merged]
   is_merged
