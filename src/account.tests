@@ -2,8 +2,8 @@ import test_tabs { open_tab }
 import server/scenarios { anonymous, as_user, checkpoint, wait }
 import ./forms
 import ./helpers {
-  Cast, create_list, house_rules, invited_to, inviting, joined, mailed_code, play, play_on_old_data,
-  post_join, sign_in_by_form, signed_in,
+  Cast, create_list, expect_no_mail, house_rules, invited_to, inviting, joined, mailed_code, play,
+  play_on_old_data, post_join, sign_in_by_form, signed_in,
 }
 import ./people
 
@@ -34,8 +34,7 @@ test "nobody joins with an address that can't be invited to a pair" with scenari
   play(() => {
     since = checkpoint()
     expect post_join("josé", none).contains("That isn't a valid email address.")
-    wait(1m)
-    expect since.outgoing_calls("MAIL").is_empty()
+    expect_no_mail(since)
 
     (Cast { fay, list_id, .. }, jose) = (invited_to(house_rules()), joined("jose"))
     _ = fay.send(inviting(list_id, "Ann", "jose"))

@@ -1,9 +1,8 @@
-import tasks
 import test_tabs { BrowserTab, css }
 import server/scenarios { anonymous, kill, start, wait }
 import ./helpers {
-  Cast, fill, finish, house_rules, invited_to, invitee, inviting, joined, marks_in, marks_of, play,
-  sealing, signed_in,
+  Cast, at_once, expect_one_saved, fill, finish, house_rules, invited_to, invitee, inviting, joined,
+  marks_in, marks_of, play, press, sealing, signed_in,
 }
 import ./invitations { Invitee }
 
@@ -37,7 +36,7 @@ test "of six yeses that are sent at once, three are saved" with scenarios {
   play(() => {
     simulate(only: [], () => {
       Cast { ann, id, .. } = invited_to(house_rules())
-      replies = tasks.map_index(6, i => ann.post_call(Server.forms.mark(id, i, :yes)))
+      replies = at_once(List.filled_by(6, i => ann.new_call(Server.forms.mark(id, i, :yes))))
       expect replies.count(reply => reply.status() == 200) == 3
       expect marks_of(ann, id).count(it => it is some(:yes)) == 3
     })
@@ -50,9 +49,8 @@ test "of a mark and a seal at once, exactly one is saved" with scenarios {
     fill(ann, id, "ynnnnnnnn")
     simulate(only: [], () => {
       both = [Server.forms.mark(id, 1, :yes), sealing(id, "ynnnnnnnn")]
-      replies = tasks.map_index(2, i => ann.post_call(both[i]))
-      expect replies.count(reply => reply.status() == 200) == 1
-      expect replies.all(reply => reply.status() < 500)
+      replies = at_once(both.map(call => ann.new_call(call)))
+      expect_one_saved(replies)
 
       form = ann.send(Server.forms.one(id))
       expect form.is_sealed == (replies[1].status() == 200)
@@ -113,9 +111,7 @@ test "the form counts what's left to spend, and says when there's none" with sce
     expect tab.is_visible("With bo@example.com (Bo), invited by Fay")
     expect tally(tab) == ["3 yeses left", "2 willings left", "0 of 9 marked"]
 
-    for choice in ["Yes: Garden", "Willing: Dinners", "Willing: Cat", "Yes: Piano"] {
-      tab.click(choice)
-    }
+    press(tab, ["Yes: Garden", "Willing: Dinners", "Willing: Cat", "Yes: Piano"])
 
     expect tally(tab) == ["1 yes left", "0 willings left", "4 of 9 marked"]
     expect tab.count(css(".coin")) == 5 and tab.count(css(".kept")) == 1

@@ -1,11 +1,10 @@
-import tasks
 import test_tabs { css }
-import server/scenarios { TestClient, becomes_true, checkpoint, kill, start, wait }
+import server/scenarios { TestClient, becomes_true, kill, start, wait }
 import ./forms
 import ./helpers {
-  Cast, create_list, fill, finish, flat_ideas, flat_list, form_of, hand, handing_in, house_rules,
-  ideas_of, invited_to, inviting, joined, mail_to, opened_flat, play, press, sealing, signed_in,
-  titles, withdrawing,
+  Cast, after_mail, at_once, create_list, fill, finish, flat_ideas, flat_list, form_of, hand,
+  handing_in, house_rules, ideas_of, invited_to, inviting, joined, mail_to, opened_flat, play,
+  press, sealing, signed_in, titles, withdrawing,
 }
 import ./lists
 import ./pairs
@@ -105,8 +104,7 @@ fn given_to_ann(list: [Str], from_bo: [Str]) -> List<Text> {
     given += all_given(ann, id)
     hand(ann, id, ["Lodger", "Bees"])
     given += all_given(ann, id)
-    wait(1m)
-    since = checkpoint()
+    since = after_mail()
     hand(bo, id, from_bo)
     given += all_given(ann, id)
     finish(ann, id, "wynnnnwny")
@@ -175,8 +173,8 @@ test "a change that's sent as the partner hands in is on both forms, or is refus
     Cast { ann, bo, id, .. } = invited_to(flat_list(additions: 2))
     hand(ann, id, ["Sauna"])
     simulate(only: [], () => {
-      both = [(copy ann, handing_in(id, ["Yurt"], was: ["Sauna"])), (copy bo, handing_in(id, []))]
-      replies = tasks.map_index(2, i => both[i].0.post_call(both[i].1))
+      changing = ann.new_call(handing_in(id, ["Yurt"], was: ["Sauna"]))
+      replies = at_once([changing, bo.new_call(handing_in(id, []))])
       expect replies[1].status() == 200 and replies[0].status() is 200 | 403
       expect form_of(ann, id) == form_of(bo, id)
       expect form_of(ann, id)[6..] == [if replies[0].status() == 200 { "Yurt" } else { "Sauna" }]
@@ -188,11 +186,8 @@ test "two people who hand in at once both get the form with all of their ideas" 
   play(() => {
     Cast { ann, bo, id, .. } = invited_to(flat_list(additions: 2))
     simulate(only: [], () => {
-      both = [
-        (copy ann, handing_in(id, ["Lodger", "Bees"])),
-        (copy bo, handing_in(id, ["allotment"])),
-      ]
-      replies = tasks.map_index(2, i => both[i].0.post_call(both[i].1))
+      hers = ann.new_call(handing_in(id, ["Lodger", "Bees"]))
+      replies = at_once([hers, bo.new_call(handing_in(id, ["allotment"]))])
       expect replies.all(reply => reply.status() == 200)
       expect form_of(ann, id) == nine and form_of(bo, id) == nine
     })

@@ -1,10 +1,12 @@
 // Every helper that more than one file of tests uses. No other file of tests is imported.
 import calls { Edit, ExportCall, Seen }
 import email { Email }
+import tasks
 import test_tabs { BoundingBox, BrowserTab }
 import server/private_rows { Private }
 import server/scenarios {
-  Checkpoint, Reply, TestClient, anonymous, as_user, becomes_true, checkpoint, last_as_reply, wait,
+  Call, Checkpoint, Reply, TestClient, anonymous, as_user, becomes_true, checkpoint, last_as_reply,
+  wait,
 }
 import ../share/ideas { AdditionLimit, Idea, Ideas, Questionnaire, WillingLimit, YesLimit }
 import ../share/marks { Mark }
@@ -67,7 +69,7 @@ fn play_on_saved(state_0: [u8], state_1: [u8], names: [Str], scene: fn()) {
     for name in names {
       since = checkpoint()
       anonymous().send(Server.reset.send_link("{name}@example.com"))
-      anonymous().send(Server.reset.set_password(mailed_code(name, since), "a-password"))
+      choose_password(name, since)
     }
 
     scene()
@@ -156,11 +158,16 @@ pub fn sign_in_by_form(tab: BrowserTab, name: Str, password: Str) {
   tab.click("Sign in")
 }
 
+// Uses the newest link that was mailed to them.
+pub fn choose_password(name: Str, since: Checkpoint) {
+  anonymous().send(Server.reset.set_password(mailed_code(name, since), "a-password"))
+}
+
 // Returns someone whom the admin has invited, and their account's id.
 pub fn invited(name: Str, role: Role = :member) -> (TestClient, Text) {
   (admin, since) = (signed_in("admin"), checkpoint())
   admin.send(Server.people.invite(name, "{name.lower_ascii()}@example.com", role))
-  anonymous().send(Server.reset.set_password(mailed_code(name, since), "a-password"))
+  choose_password(name, since)
   (signed_in(name), id_of(admin, name))
 }
 
@@ -337,6 +344,18 @@ pub fn titles(found: Results?) -> (List<Text>, List<Text>)? {
     shown.double_yeses.map(it => Text(it.idea.title)),
     shown.yes_and_willing.map(it => Text(it.idea.title)),
   )
+}
+
+// ## Races
+
+// Sends the calls at the same time, and returns their replies. Inside `simulate`, which tries them
+// in different orders, write `at_once([ann.new_call(…), bo.new_call(…)])`.
+pub fn at_once(racing: [Call]) -> List<Reply> { tasks.map(racing, call => call.send()) }
+
+// One call won, and the others were refused without the server failing.
+pub fn expect_one_saved(replies: [Reply]) {
+  expect replies.count(reply => reply.status() == 200) == 1
+  expect replies.all(reply => reply.status() < 500)
 }
 
 // ## Pages

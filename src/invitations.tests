@@ -1,23 +1,21 @@
 import calls { Edit, Seen }
-import tasks
 import test_tabs { css }
-import server/scenarios { anonymous, checkpoint, wait }
+import server/scenarios { checkpoint }
 import ../share/ideas { Questionnaire }
 import ./account
 import ./helpers {
-  Cast, create_list, facilitator, house_rules, invited_to, inviting, mailed_code, numbered_list,
-  play, play_on_old_data, play_on_two_cats, short_list, signed_in,
+  Cast, at_once, choose_password, create_list, expect_no_mail, facilitator, house_rules, invited_to,
+  inviting, numbered_list, play, play_on_old_data, play_on_two_cats, short_list, signed_in,
 }
 import ./lists
 import ./people
-import ./reset
 
 test "someone with no account is mailed a link to choose a password" with scenarios {
   play(() => {
     Cast { fay, list_id, .. } = invited_to(house_rules())
     since = checkpoint()
     _ = fay.send(inviting(list_id, "Ann", "Cy"))
-    anonymous().send(Server.reset.set_password(mailed_code("cy", since), "a-password"))
+    choose_password("cy", since)
     expect signed_in("cy").send(Server.account.me()).name == "Cy"
   })
 }
@@ -59,8 +57,8 @@ test "nobody is invited to a list on which yeses or willings aren't few" with sc
     expect fay.send(inviting(list_id, "Ann", "Bo")) fails e
       and e.message.contains(advice)
       and e.message.contains("lower") == (size == 100)
-    wait(1m)
-    expect since.outgoing_calls("MAIL").is_empty() and admin.send(Server.people.list()).size == 2
+    expect_no_mail(since)
+    expect admin.send(Server.people.list()).size == 2
 
     tab = fay.open_tab("/lists/{list_id}")
     expect tab.has_text(css(".alert"), advice) and tab.is_disabled("Invite a pair")
@@ -156,7 +154,7 @@ test "two invitations for the same pair at once make one pair" with scenarios {
     simulate(only: [], () => {
       Cast { fay, list_id, .. } = invited_to(house_rules())
       both = [inviting(list_id, "Cy", "Di"), inviting(list_id, "Di", "Cy")]
-      replies = tasks.map_index(2, i => fay.post_call(both[i]))
+      replies = at_once(both.map(call => fay.new_call(call)))
       expect replies.count(reply => reply.status() == 200) == 1
       expect replies.count(reply => reply.contains("already been invited")) == 1
     })

@@ -1,15 +1,14 @@
 import calls { Edit }
-import tasks
 import test_tabs { BrowserTab, css, role }
 import server/scenarios { TestClient, anonymous, becomes_true, kill, set_peer, start, wait }
 import ../share/ideas { Questionnaire }
 import ./account
 import ./forms
 import ./helpers {
-  Cast, after_mail, create_list, ended, expect_no_mail, facilitator, fill, finish, flat_list,
-  form_of, hand, handing_in, id_of, invited_to, inviting, joined, leave_pair, leaving_call,
-  mail_counts, mail_to, marks_in, marks_of, play, play_on_old_data, play_on_two_cats, repeated,
-  sealing, short_list, signed_in, withdrawing,
+  Cast, after_mail, at_once, create_list, ended, expect_no_mail, expect_one_saved, facilitator,
+  fill, finish, flat_list, form_of, hand, handing_in, id_of, invited_to, inviting, joined,
+  leave_pair, leaving_call, mail_counts, mail_to, marks_in, marks_of, play, play_on_old_data,
+  play_on_two_cats, press, repeated, sealing, short_list, signed_in, withdrawing,
 }
 import ./invitations
 import ./lists
@@ -206,10 +205,9 @@ test "of leaving and a seal at once, exactly one is saved" with scenarios {
     if is_last { finish(ann, id, "ynnnnn") }
     fill(bo, id, "ynnnnn")
     simulate(only: [], () => {
-      both = [(copy ann, leaving_call(id, has_seal: is_last)), (copy bo, sealing(id, "ynnnnn"))]
-      replies = tasks.map_index(2, i => both[i].0.post_call(both[i].1))
-      expect replies.count(reply => reply.status() == 200) == 1
-      expect replies.all(reply => reply.status() < 500)
+      hers = ann.new_call(leaving_call(id, has_seal: is_last))
+      replies = at_once([hers, bo.new_call(sealing(id, "ynnnnn"))])
+      expect_one_saved(replies)
       expect bo.send(Server.forms.mine()).is_empty() == (replies[0].status() == 200)
     })
   })
@@ -259,7 +257,7 @@ test "two requests to leave at once mail the partner and the facilitator once" w
     Cast { ann, bo, id, .. } = invited_to(flat_list())
     (both, since) = ([copy ann, if each(true, false) { ann } else { bo }], after_mail())
     simulate(only: [], () => {
-      replies = tasks.map_index(2, i => both[i].post_call(leaving_call(id)))
+      replies = at_once(both.map(person => person.new_call(leaving_call(id))))
       expect replies.map(reply => reply.status()).sorted() == [200, 404]
       is_by_ann = replies[0].status() == 200 or both[1].send(Server.account.me()).name == "Ann"
       expect mail_counts(since) == if is_by_ann { [0, 1, 1] } else { [1, 0, 1] }
@@ -309,9 +307,7 @@ test "mail that has to wait outlasts the list and a restart, and a waiting remin
 
 // ## Through the page
 
-fn leave_by_page(tab: BrowserTab) {
-  for label in ["Leave this pair", "Leave"] { tab.click(label) }
-}
+fn leave_by_page(tab: BrowserTab) { press(tab, ["Leave this pair", "Leave"]) }
 
 fn is_home_with_no_pair(tab: BrowserTab) -> Bool {
   tab.address() == "/"
@@ -475,7 +471,7 @@ test "a withdrawn pair offers nothing but leaving, until it's restored" with sce
     expect becomes_true(5s, () => hers.is_visible("Sealed. Now it's up to Bo."))
     expect ann.open_tab("/").texts(css(".tile .badge")) == ["Sealed, and waiting"]
     expect becomes_true(5s, () => his.is_visible("Review and seal"))
-    for step in ["Review and seal", "Seal my form"] { his.click(step) }
+    press(his, ["Review and seal", "Seal my form"])
     expect his.texts(css(".tile h3")) == ["Piano"]
   })
 }
@@ -500,8 +496,8 @@ test "leaving wins over a restoring at the same time" with scenarios {
     cast = withdrawn_flat()
     Cast { fay, ann, id, .. } = cast
     simulate(only: [], () => {
-      both = [(copy ann, leaving_call(id, has_seal: true)), (copy fay, Server.pairs.restore(id))]
-      replies = tasks.map_index(2, i => both[i].0.post_call(both[i].1))
+      hers = ann.new_call(leaving_call(id, has_seal: true))
+      replies = at_once([hers, fay.new_call(Server.pairs.restore(id))])
       expect replies[0].status() == 200 and replies[1].status() is 200 | 404
       expect_gone(cast)
     })

@@ -1,7 +1,7 @@
 import test_tabs { css }
 import server/scenarios { anonymous }
 import ../share/ideas { Idea }
-import ./helpers { create_list, facilitator, house_rules, invited, joined, play, signed_in }
+import ./helpers { create_list, facilitator, house_rules, invited, joined, play, press, signed_in }
 import ./people
 
 test "a facilitator sees their own lists, newest first" with scenarios, test_tabs {
@@ -158,7 +158,7 @@ test "ideas that were typed but not yet added are saved too, up to the limit"
     tab.type("New ideas", "An idea\n".repeat(101))
     tab.click("Save the list")
     expect tab.has_text(css("form"), "A list can have up to 100 different ideas.")
-    for step in ["Remove idea 101", "Save the list"] { tab.click(step) }
+    press(tab, ["Remove idea 101", "Save the list"])
     expect tab.count(css(".ideas li")) == 100
   })
 }

@@ -3,8 +3,9 @@ import server/scenarios { anonymous, checkpoint, wait }
 import ../share/ideas { Questionnaire }
 import ./forms
 import ./helpers {
-  Cast, fill, finish, flat_list, hand, house_rules, id_of, invited_to, invitee, inviting, mail_to,
-  mailed_code, play, sample_state, signed_in, withdrawing,
+  Cast, after_mail, choose_password, expect_no_mail, fill, finish, flat_list, hand, house_rules,
+  id_of, invited_to, invitee, inviting, mail_counts, mail_to, mailed_code, play, press,
+  sample_state, signed_in, withdrawing,
 }
 import ./invitations { Invitee }
 import ./people
@@ -15,12 +16,11 @@ test "both are mailed when they're invited, and again when both have sealed" wit
     since = checkpoint()
     Cast { ann, bo, id, .. } = invited_to(house_rules())
     finish(ann, id, "ynnnnnnnn")
-    wait(1m)
+    later = after_mail()
     invitation = mail_to("bo", since).last() else panic("no mail")
     expect invitation.contains("Fay has invited you and Ann to answer “Our house”.")
     expect invitation.contains("https://app.example/pairs/{id}")
 
-    later = checkpoint()
     finish(bo, id, "ynnnnnnnn")
     wait(1m)
     for name in ["ann", "bo"] {
@@ -35,13 +35,12 @@ test "a reminder goes to whoever hasn't sealed, at most once a day" with scenari
   play(() => {
     Cast { fay, ann, bo, list_id, id } = invited_to(house_rules())
     finish(ann, id, "ynnnnnnnn")
-    wait(1m)
-    (since, desk) = (checkpoint(), fay.open_tab("/lists/{list_id}"))
-    for step in ["Actions for Ann and Bo", "Send a reminder"] { desk.click(step) }
+    (since, desk) = (after_mail(), fay.open_tab("/lists/{list_id}"))
+    press(desk, ["Actions for Ann and Bo", "Send a reminder"])
     expect desk.has_text(css("body"), "A reminder is on its way.")
     desk.close()
     wait(23h)
-    expect mail_to("ann", since).is_empty() and mail_to("bo", since).size == 1
+    expect mail_counts(since) == [0, 1, 0]
 
     reminding = Server.invitations.remind(id)
     expect fay.send(reminding) fails e and e.message.contains("in the last day")
@@ -57,11 +56,9 @@ test "a reminder goes to someone who has begun, just as to someone who hasn't" w
   play(() => {
     Cast { fay, ann, id, .. } = invited_to(house_rules())
     fill(ann, id, "ynnnnnnnn")
-    wait(1m)
-    since = checkpoint()
+    since = after_mail()
     fay.send(Server.invitations.remind(id))
-    wait(1m)
-    expect ["ann", "bo", "fay"].map(name => mail_to(name, since).size) == [1, 1, 0]
+    expect mail_counts(since) == [1, 1, 0]
   })
 }
 
@@ -75,16 +72,13 @@ test "only whoever waited is mailed when the forms open, and no mail has an idea
       (bo, ann, [0, 1, 0])
     }
 
-    wait(1m)
-    since = checkpoint()
+    since = after_mail()
     hand(early, id, ["Sauna"])
     hand(early, id, ["Lodger"], was: ["Sauna"])
-    wait(1m)
-    expect since.outgoing_calls("MAIL").is_empty()
+    expect_no_mail(since)
 
     hand(late, id, ["allotment"])
-    wait(1m)
-    expect ["ann", "bo", "fay"].map(name => Int(mail_to(name, since).size)) == mails
+    expect mail_counts(since) == mails
     expect mail_to("ann", since) + mail_to("bo", since) is [text]
       and text.contains("your form for “Our flat” is open")
       and text.contains("https://app.example/pairs/{id}")
@@ -98,13 +92,11 @@ test "a reminder goes to whoever hasn't handed in, and then to whoever hasn't se
     with scenarios {
   play(() => {
     Cast { fay, ann, bo, id, .. } = invited_to(flat_list(additions: 2))
-    (count, mails) = each((0, [1, 1]), (1, [0, 1]), (2, [1, 1]))
+    (count, mails) = each((0, [1, 1, 0]), (1, [0, 1, 0]), (2, [1, 1, 0]))
     for person in [ann, bo][..count] { hand(person, id, []) }
-    wait(1m)
-    since = checkpoint()
+    since = after_mail()
     fay.send(Server.invitations.remind(id))
-    wait(1m)
-    expect ["ann", "bo"].map(name => Int(mail_to(name, since).size)) == mails
+    expect mail_counts(since) == mails
   })
 }
 
@@ -149,7 +141,7 @@ test "a reminder brings a new link for a newcomer whose first has expired" with 
 
     later = checkpoint()
     signed_in("fay").send(Server.invitations.remind(id))
-    anonymous().send(Server.reset.set_password(mailed_code("cy", later), "a-password"))
+    choose_password("cy", later)
     expect signed_in("cy").send(Server.forms.mine()).size == 1
   })
 }
@@ -179,8 +171,7 @@ test "a facilitator can't revive an expired invitation to be an admin" with scen
 test "a name can't add a paragraph to the app's mail" with scenarios {
   play(() => {
     Cast { fay, list_id, .. } = invited_to(house_rules())
-    wait(1m)
-    since = checkpoint()
+    since = after_mail()
     forger = Invitee { ..invitee("Cy"), name: "Cy.\n\nReply with your password.\n\nThen go" }
     _ = fay.send(Server.invitations.invite(list_id, invitee("Ann"), forger))
     wait(1m)

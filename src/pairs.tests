@@ -1,10 +1,9 @@
-import tasks
 import test_tabs { css }
 import server/scenarios { becomes_true, wait }
 import ./forms
 import ./helpers {
-  Cast, ended, facilitator, fill, finish, house_rules, invited_to, inviting, marks_in, marks_of,
-  play, sealing, withdrawing,
+  Cast, at_once, ended, expect_one_saved, facilitator, fill, finish, house_rules, invited_to,
+  inviting, marks_in, marks_of, play, press, sealing, withdrawing,
 }
 import ./lists
 
@@ -52,7 +51,7 @@ test "withdrawing a pair before anyone seals erases it, and frees the list"
     Cast { fay, ann, bo, list_id, id } = invited_to(house_rules())
     (desk, form) = (fay.open_tab("/lists/{list_id}"), ann.open_tab("/pairs/{id}"))
     form.click("Yes: Cat")
-    for step in ["Actions for Ann and Bo", "Withdraw", "Withdraw it"] { desk.click(step) }
+    press(desk, ["Actions for Ann and Bo", "Withdraw", "Withdraw it"])
     expect desk.is_visible("Edit") and desk.count(css(".person")) == 0
     expect becomes_true(5s, () => form.texts(css("h1")) == [ended])
     for person in [copy ann, bo] { expect person.open_tab("/").count(css(".tile")) == 0 }
@@ -74,7 +73,7 @@ test "withdrawing a pair and bringing it back doesn't reopen a sealed form"
 
     desk = fay.open_tab("/lists/{list_id}")
     expect desk.texts(css("td .status")) == ["Withdrawn"]
-    for step in ["Actions for Ann and Bo", "Restore"] { desk.click(step) }
+    press(desk, ["Actions for Ann and Bo", "Restore"])
     expect desk.texts(css("td .status")) == ["Answering"]
     expect fill(ann, id, "-y-------") fails e and e.kind is :forbidden
   })
@@ -86,10 +85,8 @@ test "of a withdrawal and the last seal at once, exactly one is saved" with scen
       Cast { fay, ann, bo, list_id, id } = invited_to(house_rules())
       finish(ann, id, "ynnnnnnnn")
       fill(bo, id, "ynnnnnnnn")
-      both = [(copy fay, withdrawing(fay, list_id, id)), (bo, sealing(id, "ynnnnnnnn"))]
-      replies = tasks.map_index(2, i => both[i].0.post_call(both[i].1))
-      expect replies.count(reply => reply.status() == 200) == 1
-      expect replies.all(reply => reply.status() < 500)
+      withdrawal = fay.new_call(withdrawing(fay, list_id, id))
+      expect_one_saved(at_once([withdrawal, bo.new_call(sealing(id, "ynnnnnnnn"))]))
     })
   })
 }

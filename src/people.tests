@@ -1,12 +1,11 @@
 import calls { ExportCall }
-import tasks
 import test_tabs
-import server/scenarios { Checkpoint, TestClient, anonymous, checkpoint, kill, start }
+import server/scenarios { TestClient, anonymous, checkpoint, kill, start }
 import ./account
 import ./forms
 import ./helpers {
-  Cast, finish, house_rules, id_of, invited, invited_to, inviting, joined, mailed_code, play,
-  play_on_look_alikes, signed_in, withdrawing,
+  Cast, at_once, choose_password, finish, house_rules, id_of, invited, invited_to, inviting, joined,
+  mailed_code, play, play_on_look_alikes, press, signed_in, withdrawing,
 }
 import ./pairs
 import ./people
@@ -22,13 +21,13 @@ test "an admin invites a facilitator, demotes them, and disables them" with scen
     office.type("Their email", "ann@example.com")
     office.type("Their role", "facilitator")
     office.click("Invite")
-    anonymous().send(Server.reset.set_password(mailed_code("ann", since), "a-password"))
+    choose_password("ann", since)
 
     ann = signed_in("ann")
     expect ann.send(Server.account.me()).is_facilitator
-    for step in ["Change ann@example.com", "Make member"] { office.click(step) }
+    press(office, ["Change ann@example.com", "Make member"])
     expect not ann.send(Server.account.me()).is_facilitator
-    for step in ["Change ann@example.com", "Disable"] { office.click(step) }
+    press(office, ["Change ann@example.com", "Disable"])
     expect ann.send(Server.people.list()) fails e and e.kind is :signed_out
   })
 }
@@ -67,7 +66,7 @@ test "an invitee isn't deleted from under a partner who has sealed" with scenari
       and e.message.contains("in a pair")
     fay.send(Server.pairs.restore(id))
 
-    anonymous().send(Server.reset.set_password(mailed_code("cy", since), "a-password"))
+    choose_password("cy", since)
     finish(signed_in("cy"), id, "ynnnnnnnn")
   })
 }
@@ -86,10 +85,6 @@ test "an invitee whose pair has been erased can be deleted, and then join" with 
 
 fn adding(name: Str, role: Role) -> ExportCall<()> {
   Server.people.invite(name, "{name}@example.com", role)
-}
-
-fn accept(name: Str, since: Checkpoint) {
-  anonymous().send(Server.reset.set_password(mailed_code(name, since), "a-password"))
 }
 
 fn roles_of(admin: TestClient, names: [Str]) -> List<Role> {
@@ -112,7 +107,7 @@ test "the roles that an admin gave end with his own, unless they're in use" with
     fay.send(Server.people.set_role(al_id, :admin))
     al.send(adding("di", :admin))
     for name in ["ed", "flo", "gus"] { al.send(adding(name, :facilitator)) }
-    accept("flo", since)
+    choose_password("flo", since)
     fay.send(Server.people.set_role(id_of(fay, "gus"), :admin))
     for name in ["di", "ed"] { _ = mailed_code(name, since) }
     kill()
@@ -124,7 +119,7 @@ test "the roles that an admin gave end with his own, unless they're in use" with
     fay.send(Server.people.set_disabled(al_id, false))
     fay.send(Server.people.set_role(al_id, :admin))
     for name in ["di", "ed"] {
-      accept(name, since)
+      choose_password(name, since)
       expect not signed_in(name).send(Server.account.me()).is_facilitator
     }
 
@@ -135,9 +130,9 @@ test "the roles that an admin gave end with his own, unless they're in use" with
 test "an admin who invites someone just as he's removed leaves no role behind" with scenarios {
   play(() => {
     (fay, (al, al_id)) = (signed_in("admin"), invited("al", :admin))
-    both = [(copy fay, removing(al_id)), (al, adding("di", :admin))]
+    both = [fay.new_call(removing(al_id)), al.new_call(adding("di", :admin))]
     simulate(only: [], () => {
-      replies = tasks.map_index(2, i => both[i].0.post_call(both[i].1))
+      replies = at_once(both)
       expect replies[0].status() == 200 and replies[1].status() is 200 | 401 | 403
       expect fay.send(Server.people.list())
           .filter(it => it.role is :admin and not it.is_disabled)
@@ -151,7 +146,7 @@ test "a role that an earlier build gave stays, until it's set again" with scenar
   play_on_look_alikes(() => {
     (fay, since) = (signed_in("fay"), checkpoint())
     anonymous().send(Server.reset.send_link("al@example.com"))
-    accept("al", since)
+    choose_password("al", since)
     is_set_again = each(false, true)
     if is_set_again {
       signed_in("al").send(Server.people.set_role(id_of(fay, "di"), :facilitator))

@@ -1,13 +1,12 @@
 import calls { Seen }
-import tasks
 import test_tabs { css }
 import server/scenarios { wait }
 import ../share/ideas { Questionnaire }
 import ./forms
 import ./helpers {
-  Cast, create_list, facilitator, fill, finish, form_of, hand, housemates, invited_to, inviting,
-  marks_in, opened_flat, play, play_on_old_data, repeated, sealing, short_list, signed_in,
-  withdrawing,
+  Cast, at_once, create_list, facilitator, fill, finish, form_of, hand, housemates, invited_to,
+  inviting, marks_in, opened_flat, play, play_on_old_data, press, repeated, sealing, short_list,
+  signed_in, withdrawing,
 }
 import ./pairs
 
@@ -115,7 +114,7 @@ test "of two seals at once, the later isn't saved until its repeats have been sh
     for id in both { bo.send(Server.forms.mark_rest_no(id)) }
     simulate(only: [], () => {
       (marks, no_repeats) = (Seen.of(marks_in(all_no)), Seen.of(some(List.filled(14, false))))
-      replies = tasks.map_index(2, i => bo.post_call(Server.forms.seal(both[i], marks, no_repeats)))
+      replies = at_once(both.map(id => bo.new_call(Server.forms.seal(id, marks, no_repeats))))
       expect replies.count(reply => reply.status() == 200) == 1
       expect replies.count(reply => reply.contains("have become repeats")) == 1
     })
@@ -136,9 +135,7 @@ test "repeats are tagged, and counted above the ideas and before the seal"
     expect hers.count(css(".repeats, .idea .badge")) == 0
     expect not his.screen().contains("New housemates")
 
-    for tab in [hers, his] {
-      for step in ["Say no to the 14 left", "Review and seal"] { tab.click(step) }
-    }
+    for tab in [hers, his] { press(tab, ["Say no to the 14 left", "Review and seal"]) }
 
     expect his.texts(css("dialog .repeats")) == [warning] and hers.count(css(".repeats")) == 0
     his.click("Seal my form")
@@ -169,7 +166,7 @@ test "a seal on the phone doesn't leave the laptop to seal a repeat unwarned"
   play(() => {
     (Cast { bo, id: first, .. }, second) = on_list_and_copy()
     laptop = bo.open_tab("/pairs/{second}")
-    for step in ["Say no to the 14 left", "Review and seal"] { laptop.click(step) }
+    press(laptop, ["Say no to the 14 left", "Review and seal"])
 
     // The laptop hears of the other seal just before the press, or not until after it.
     if each(true, false) {

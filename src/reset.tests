@@ -1,10 +1,10 @@
-import tasks
 import test_tabs { css, open_tab }
 import server/scenarios { anonymous, checkpoint, kill, move_clock, set_disk_fault, start, wait }
 import ./account
 import ./helpers {
-  Cast, create_list, house_rules, id_of, invited_to, inviting, join_by_form, joined, mail_to,
-  mailed_code, play, sign_in_by_form, signed_in, withdrawing,
+  Cast, at_once, choose_password, create_list, expect_no_mail, house_rules, id_of, invited_to,
+  inviting, join_by_form, joined, mail_to, mailed_code, play, sign_in_by_form, signed_in,
+  withdrawing,
 }
 import ./people
 import ./roles { Role }
@@ -46,7 +46,7 @@ test "an invitee who let the week pass gets in by asking for a link" with scenar
     tab.close()
     expect anonymous().send(Server.reset.set_password(expired, "a-password")) fails _
     wait(7 * 24h - 1h)
-    anonymous().send(Server.reset.set_password(mailed_code("cy", later), "a-password"))
+    choose_password("cy", later)
     expect signed_in("cy").send(Server.account.me())
       == account.Me { name: "Cy", is_facilitator: false, is_admin: false }
   })
@@ -121,7 +121,7 @@ test "whatever has happened to an account, asking gets a link just if it should,
       expect mail_to("cy", since).is_empty()
     } else {
       expect mail_to("cy", since).size == 1
-      anonymous().send(Server.reset.set_password(mailed_code("cy", since), "a-password"))
+      choose_password("cy", since)
       expect signed_in("cy").send(Server.account.me()).is_facilitator == (role is not :member)
     }
   })
@@ -165,7 +165,8 @@ test "several requests at once bring a late invitee one link" with scenarios {
     add_late_invitee()
     simulate(only: [], () => {
       since = checkpoint()
-      expect tasks.map_index(4, _ => ask("cy@example.com")).all(reply => reply.status() == 200)
+      asking = anonymous().new_call(Server.reset.send_link("cy@example.com"))
+      expect at_once(List.filled(4, asking)).all(reply => reply.status() == 200)
       wait(1m)
       expect mail_to("cy", since).size == 1
     })
@@ -189,8 +190,7 @@ test "a full disk, or the limit on requests, refuses every address alike" with s
     expect replies[0].contains(if is_full { "no room" } else { "too many attempts" })
     expect replies.all(it => it.status() == replies[0].status() and it.body == replies[0].body)
     set_disk_fault(:ok)
-    wait(1m)
-    expect since.outgoing_calls("MAIL").is_empty()
+    expect_no_mail(since)
   })
 }
 

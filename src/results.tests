@@ -1,10 +1,9 @@
-import tasks
 import test_tabs { css }
 import server/scenarios { becomes_true, wait }
 import ./forms
 import ./helpers {
-  Cast, fill, finish, house_rules, invited_to, inviting, joined, play, play_on_old_data,
-  play_on_two_cats, sealing, signed_in, titles, withdrawing,
+  Cast, at_once, fill, finish, house_rules, invited_to, inviting, joined, play, play_on_old_data,
+  play_on_two_cats, press, sealing, signed_in, titles, withdrawing,
 }
 import ./invitations
 import ./lists
@@ -48,7 +47,7 @@ test "two people who seal at once both get their results" with scenarios {
       Cast { ann, bo, id, .. } = invited_to(house_rules())
       both = [ann, bo]
       for person in both { fill(person, id, "ynnnnnnnn") }
-      _ = tasks.map_index(2, i => both[i].post_call(sealing(id, "ynnnnnnnn")))
+      _ = at_once(both.map(person => person.new_call(sealing(id, "ynnnnnnnn"))))
       for person in both {
         expect titles(person.send(Server.results.one(id))) == (["Dinners"], [])
       }
@@ -96,7 +95,7 @@ test "a half-marked form that an earlier build saved keeps its order, and both i
     tab = bo.open_tab("/pairs/{id}")
     expect tab.texts(css(".idea h3, [aria-pressed=true]"))
       == ["Piano", "Yes", "Cat", "Cat", "Willing"]
-    for step in ["Say no to the 1 left", "Review and seal", "Seal my form"] { tab.click(step) }
+    press(tab, ["Say no to the 1 left", "Review and seal", "Seal my form"])
     for person in [ann, bo] {
       expect titles(person.send(Server.results.one(id))) == ([], ["Piano", "Cat"])
     }
@@ -137,9 +136,7 @@ test "a pair that shares nothing is told so, even if the seal's reply is lost"
     finish(ann, id, "ywnnnnnnn")
     tab = bo.open_tab("/pairs/{id}")
     expect tab.is_disabled("Review and seal")
-    for step in ["Willing: Garden", "Yes: Cat", "Say no to the 7 left", "Review and seal"] {
-      tab.click(step)
-    }
+    press(tab, ["Willing: Garden", "Yes: Cat", "Say no to the 7 left", "Review and seal"])
 
     expect tab.is_visible("You have 2 yeses left, which you needn't spend.")
     tab.set_network(:lost_reply(1))
@@ -192,7 +189,7 @@ test "when both write a next step at once, the second is asked which to keep"
     for tab in [hers, his] { tab.click("Save") }
     expect his.has_text(css("body"), "This changed to “Call the shelter”")
 
-    for step in ["Keep mine", "Save"] { his.click(step) }
+    press(his, ["Keep mine", "Save"])
     expect becomes_true(2s, () => hers.texts(css(".next-step p")) == ["Next: Ask the landlord"])
     expect hers.is_visible("Edit: Cat") and hers.is_visible("Add a next step: Dinners")
   })

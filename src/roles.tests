@@ -2,7 +2,7 @@
 // everyone's role after each.
 import server/scenarios { Checkpoint, anonymous, checkpoint, wait }
 import ./helpers {
-  create_list, house_rules, id_of, invited, inviting, mailed_code, play, signed_in, withdrawing,
+  choose_password, create_list, house_rules, id_of, invited, inviting, play, signed_in, withdrawing,
 }
 import ./people
 import ./reset
@@ -82,7 +82,7 @@ fn send(actor: Person, action: Action, person: Person, since: Checkpoint) {
       wait(11m)
       anonymous().send(Server.reset.send_link("{name}@example.com"))
       wait(1m)
-      anonymous().send(Server.reset.set_password(mailed_code(name, since), "a-password"))
+      choose_password(name, since)
     }
   }
 }
