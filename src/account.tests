@@ -3,7 +3,7 @@ import server/scenarios { anonymous, as_user, checkpoint, wait }
 import ./forms
 import ./helpers {
   Cast, create_list, expect_no_mail, house_rules, invited_to, inviting, joined, mailed_code, play,
-  play_on_old_data, post_join, sign_in_by_form, signed_in,
+  play_on_loose_limits, post_join, sign_in_by_form, signed_in,
 }
 import ./people
 
@@ -89,7 +89,7 @@ test "joining, an admin's invitation and a pair's take the same addresses" (
 }
 
 test "someone who has already joined with such an address still signs in" with scenarios {
-  play_on_old_data(() => {
+  play_on_loose_limits(() => {
     signing_in = anonymous().post_call(Server.account.sign_in("josé@example.com", "a-password"))
     expect as_user("jose").with_login(signing_in).send(Server.account.me()).name == "José"
   })

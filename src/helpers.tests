@@ -30,15 +30,29 @@ import ./state { Form, IdeaList, Pair, Seat, State }
 // Runs the real main on a simulated network, disk and clock, and plays a scene against it.
 pub fn play(scene: fn()) { play_on([], scene) }
 
+fn play_on(files: [(Str, [u8])], scene: fn()) {
+  settings: [Str] = [
+    "ADMIN_EMAIL=admin@example.com",
+    "ADMIN_PASSWORD=a-password",
+    "SMTP={scenarios.mail_relay_address("smtp")}",
+    "MAIL_FROM=app@example.com",
+    "SITE_URL=https://app.example",
+  ]
+
+  scenarios.run(main.main, settings: settings, files: files, scene)
+}
+
+// ## Old data, which has a folder in test/old_data for each set
+
 // These were saved by the build of commit c26cbea, whose rules were looser. Fay is a facilitator,
 // and Ann, Bo and José have joined. Ann and Bo have finished "Our trip", and have a next step.
 // They're also on "Our house", which has 6 ideas, 3 yeses and 2 willings. Ann has sealed "ywyywn"
 // there, and Fay has withdrawn the pair.
-const old_state_0: [u8] = embed "../test/old_data/state.0"
-const old_state_1: [u8] = embed "../test/old_data/state.1"
+const loose_limits_0: [u8] = embed "../test/old_data/loose_limits/state.0"
+const loose_limits_1: [u8] = embed "../test/old_data/loose_limits/state.1"
 
-pub fn play_on_old_data(scene: fn()) {
-  play_on_saved(old_state_0, old_state_1, ["admin", "fay", "ann", "bo", "josé"], scene)
+pub fn play_on_loose_limits(scene: fn()) {
+  play_on_saved(loose_limits_0, loose_limits_1, ["admin", "fay", "ann", "bo", "josé"], scene)
 }
 
 // These were saved by the build of commit 5be75b5, before people could add ideas. Fay's list has
@@ -74,18 +88,6 @@ fn play_on_saved(state_0: [u8], state_1: [u8], names: [Str], scene: fn()) {
 
     scene()
   })
-}
-
-fn play_on(files: [(Str, [u8])], scene: fn()) {
-  settings: [Str] = [
-    "ADMIN_EMAIL=admin@example.com",
-    "ADMIN_PASSWORD=a-password",
-    "SMTP={scenarios.mail_relay_address("smtp")}",
-    "MAIL_FROM=app@example.com",
-    "SITE_URL=https://app.example",
-  ]
-
-  scenarios.run(main.main, settings: settings, files: files, scene)
 }
 
 // ## Mail

@@ -5,7 +5,7 @@ import ../share/ideas { Questionnaire }
 import ./account
 import ./helpers {
   Cast, at_once, choose_password, create_list, expect_no_mail, facilitator, house_rules, invited_to,
-  inviting, numbered_list, play, play_on_old_data, play_on_two_cats, short_list, signed_in,
+  inviting, numbered_list, play, play_on_loose_limits, play_on_two_cats, short_list, signed_in,
 }
 import ./lists
 import ./people
@@ -80,7 +80,7 @@ test "a pair is invited to a list whose limits are a third of its ideas, or to a
 }
 
 test "a list that took a pair under looser limits takes no more" with scenarios, test_tabs {
-  play_on_old_data(() => {
+  play_on_loose_limits(() => {
     fay = signed_in("fay")
     list_id = fay.send(Server.lists.mine())[0].id
     expect fay.send(inviting(list_id, "Cy", "Di")) fails e

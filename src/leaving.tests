@@ -7,7 +7,7 @@ import ./forms
 import ./helpers {
   Cast, after_mail, at_once, create_list, ended, expect_no_mail, expect_one_saved, facilitator,
   fill, finish, flat_list, form_of, hand, handing_in, id_of, invited_to, inviting, joined,
-  leave_pair, leaving_call, mail_counts, mail_to, marks_in, marks_of, play, play_on_old_data,
+  leave_pair, leaving_call, mail_counts, mail_to, marks_in, marks_of, play, play_on_loose_limits,
   play_on_two_cats, press, repeated, sealing, short_list, signed_in, withdrawing,
 }
 import ./invitations
@@ -505,7 +505,7 @@ test "leaving wins over a restoring at the same time" with scenarios {
 }
 
 test "a pair that an earlier build withdrew can be left" with scenarios, test_tabs {
-  play_on_old_data(() => {
+  play_on_loose_limits(() => {
     tab = signed_in(each("ann", "bo")).open_tab("/")
     expect tab.texts(css(".tile h3")) == ["Our house", "Our trip"]
     tab.click(css(".tile", showing: "Withdrawn"))

@@ -5,7 +5,7 @@ import ../share/ideas { Questionnaire }
 import ./forms
 import ./helpers {
   Cast, at_once, create_list, facilitator, fill, finish, form_of, hand, housemates, invited_to,
-  inviting, marks_in, opened_flat, play, play_on_old_data, press, repeated, sealing, short_list,
+  inviting, marks_in, opened_flat, play, play_on_loose_limits, press, repeated, sealing, short_list,
   signed_in, withdrawing,
 }
 import ./pairs
@@ -97,7 +97,7 @@ test "case and spaces are ignored in any script, but accents aren't" {
 }
 
 test "a form that was sealed under an earlier build counts" with scenarios {
-  play_on_old_data(() => {
+  play_on_loose_limits(() => {
     fay = signed_in("fay")
     list_id = create_list(fay, short_list(["Piano", "Camping", "Skiing"]))
     id = fay.send(inviting(list_id, "Ann", "Bo"))

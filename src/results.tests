@@ -2,8 +2,8 @@ import test_tabs { css }
 import server/scenarios { becomes_true, wait }
 import ./forms
 import ./helpers {
-  Cast, at_once, fill, finish, house_rules, invited_to, inviting, joined, play, play_on_old_data,
-  play_on_two_cats, press, sealing, signed_in, titles, withdrawing,
+  Cast, at_once, fill, finish, house_rules, invited_to, inviting, joined, play,
+  play_on_loose_limits, play_on_two_cats, press, sealing, signed_in, titles, withdrawing,
 }
 import ./invitations
 import ./lists
@@ -69,7 +69,7 @@ test "a seal is saved once, even if the server crashes or its disk fails" with s
 }
 
 test "pairs that an earlier build saved carry on under their own limits" with scenarios {
-  play_on_old_data(() => {
+  play_on_loose_limits(() => {
     (fay, ann, bo) = (signed_in("fay"), signed_in("ann"), signed_in("bo"))
     trip = bo.send(Server.results.one(bo.send(Server.forms.mine())[1].id)) else panic("no results")
     expect trip.double_yeses is [camping] and camping.next_step == "Buy a tent"
