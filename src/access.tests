@@ -5,10 +5,7 @@ import server/two_worlds
 import ../share/ideas { Questionnaire }
 import ./account
 import ./forms
-import ./helpers {
-  create_list, facilitator, finish, flat_list, hand, house_rules, invited, inviting, joined,
-  leave_pair, play, signed_in, withdrawing,
-}
+import ./helpers { create_list, facilitator, finish, flat_list, hand, house_rules, invited, inviting, joined, leave_pair, play, signed_in, withdrawing }
 import ./lists
 import ./people
 import ./results

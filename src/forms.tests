@@ -2,7 +2,7 @@ import test_tabs { BrowserTab, css }
 import server/scenarios { anonymous, kill, start, wait }
 import ./helpers {
   Cast, at_once, expect_one_saved, fill, finish, house_rules, invited_to, invitee, inviting, joined,
-  marks_in, marks_of, play, press, sealing, signed_in,
+  marks_in, marks_of, numbered_list, play, press, sealing, signed_in,
 }
 import ./invitations { Invitee }
 
@@ -122,6 +122,16 @@ test "the form counts what's left to spend, and says when there's none" with sce
     tab.click("Say no to the 5 left")
     tab.reload()
     expect pressed(tab) == ["Willing", "Yes", "Willing", "No", "No", "Yes", "No", "No", "No"]
+  })
+}
+
+test "the tally has a coin for each of up to twelve, and a bar for more" with scenarios, test_tabs {
+  play(() => {
+    Cast { ann, id, .. } = invited_to(numbered_list(39, 12, 13))
+    tab = ann.open_tab("/pairs/{id}")
+    expect tab.count(css(".mark-yes .coin")) == 12 and tab.count(css(".mark-yes progress")) == 0
+    expect tab.count(css(".mark-willing .coin")) == 0
+    expect tab.count(css(".mark-willing progress")) == 1
   })
 }
 

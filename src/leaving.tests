@@ -4,12 +4,7 @@ import server/scenarios { TestClient, anonymous, becomes_true, kill, set_peer, s
 import ../share/ideas { Questionnaire }
 import ./account
 import ./forms
-import ./helpers {
-  Cast, after_mail, at_once, create_list, ended, expect_no_mail, expect_one_saved, facilitator,
-  fill, finish, flat_list, form_of, hand, handing_in, id_of, invited_to, inviting, joined,
-  leave_pair, leaving_call, mail_counts, mail_to, marks_in, marks_of, play, play_on_loose_limits,
-  play_on_two_cats, press, repeated, sealing, short_list, signed_in, withdrawing,
-}
+import ./helpers { Cast, after_mail, at_once, create_list, ended, expect_no_mail, expect_one_saved, facilitator, fill, finish, flat_list, form_of, hand, handing_in, id_of, invited_to, inviting, joined, leave_pair, leaving_call, mail_counts, mail_to, marks_in, marks_of, play, play_on_loose_limits, play_on_two_cats, press, repeated, sealing, short_list, signed_in, withdrawing }
 import ./invitations
 import ./lists
 import ./pairs

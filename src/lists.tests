@@ -1,7 +1,9 @@
 import test_tabs { css }
 import server/scenarios { anonymous }
 import ../share/ideas { Idea }
-import ./helpers { create_list, facilitator, house_rules, invited, joined, play, press, signed_in }
+import ./helpers {
+  create_list, facilitator, flat_list, house_rules, invited, joined, play, press, signed_in,
+}
 import ./people
 
 test "a facilitator sees their own lists, newest first" with scenarios, test_tabs {
@@ -147,6 +149,16 @@ test "a facilitator starts from the samples, and copies one" with scenarios, tes
       == ["New housemates (copy)", "New housemates", "Going into business"]
     expect tab.texts(css(".tile p")) == ["13 ideas", "14 ideas", "12 ideas"]
     expect joined("ann").send(Server.lists.add_samples()) fails e and e.kind is :forbidden
+  })
+}
+
+test "a copy's title says that it's a copy, if there's room" with scenarios, test_tabs {
+  play(() => {
+    (title, ending) = each(("a".repeat(113), " (copy)"), ("a".repeat(114), ""))
+    fay = facilitator()
+    tab = fay.open_tab("/lists/{create_list(fay, Questionnaire { ..flat_list(), title })}")
+    tab.click("Make a copy")
+    expect fay.send(Server.lists.mine()).map(it => it.title) == ["{title}{ending}", title]
   })
 }
 

@@ -6,10 +6,7 @@ import server/scenarios { kill, start }
 import ../share/ideas { Idea, Questionnaire }
 import ../share/marks { Mark }
 import ./forms
-import ./helpers {
-  Cast, ended, hand, house_rules, invited_to, inviting, leave_pair, lines_of, play, seal,
-  withdrawing,
-}
+import ./helpers { Cast, ended, hand, house_rules, invited_to, inviting, leave_pair, lines_of, play, seal, withdrawing }
 import ./pairs
 import ./results { SharedIdea }
 

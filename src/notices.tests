@@ -1,11 +1,11 @@
 import test_tabs { css }
-import server/scenarios { anonymous, checkpoint, wait }
+import server/scenarios { Checkpoint, anonymous, checkpoint, wait }
 import ../share/ideas { Questionnaire }
 import ./forms
 import ./helpers {
-  Cast, after_mail, choose_password, expect_no_mail, fill, finish, flat_list, hand, house_rules,
-  id_of, invited_to, invitee, inviting, mail_counts, mail_to, mailed_code, play, press,
-  sample_state, signed_in, withdrawing,
+  Cast, after_mail, choose_password, create_list, expect_no_mail, fill, finish, flat_list, hand,
+  house_rules, id_of, invited_to, invitee, inviting, leave_pair, mail_counts, mail_to, mailed_code,
+  play, press, sample_state, signed_in, withdrawing,
 }
 import ./invitations { Invitee }
 import ./people
@@ -28,6 +28,44 @@ test "both are mailed when they're invited, and again when both have sealed" wit
         and text.contains("results are ready")
         and not text.contains("Dinners")
     }
+  })
+}
+
+// The subjects of what Ann, Bo and Fay have been mailed.
+fn subjects(since: Checkpoint) -> List<List<Text>> {
+  wait(1m)
+  ["ann", "bo", "fay"].map(name => {
+    since.outgoing_calls("MAIL {name}@example.com").map(call => call.header("Subject"))
+  })
+}
+
+test "each mail about a pair has its own subject, and goes only to whoever it's for"
+    with scenarios {
+  play(() => {
+    (list, start) = (Questionnaire { ..flat_list(), title: "Flat" }, checkpoint())
+    Cast { fay, ann, bo, id, .. } = invited_to(list)
+    expect subjects(start).map(mails => mails.has("You're invited to answer a list"))
+      == [true, true, false]
+
+    finish(ann, id, "nnnnnn")
+    var since = after_mail()
+    fay.send(Server.invitations.remind(id))
+    expect subjects(since) == [[], ["A list is waiting for your answers"], []]
+    expect mail_to("bo", since)[0].contains("Fay reminds you to answer “Flat”, with Ann.")
+
+    since = checkpoint()
+    finish(bo, id, "nnnnnn")
+    expect subjects(since) == [["You've both sealed"], ["You've both sealed"], []]
+
+    copy_id = create_list(fay, Questionnaire { ..list, additions: 1 })
+    again = fay.send(inviting(copy_id, "Ann", "Bo"))
+    since = after_mail()
+    for person in [bo, copy ann] { hand(person, again, []) }
+    expect subjects(since) == [[], ["Your form is open"], []]
+
+    since = checkpoint()
+    leave_pair(ann, again)
+    expect subjects(since) == [[], ["A pair has ended"], ["A pair has ended"]]
   })
 }
 

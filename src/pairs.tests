@@ -1,9 +1,11 @@
+import calls { Edit }
 import test_tabs { css }
 import server/scenarios { becomes_true, wait }
 import ./forms
 import ./helpers {
-  Cast, at_once, ended, expect_one_saved, facilitator, fill, finish, house_rules, invited_to,
-  inviting, marks_in, marks_of, play, press, sealing, withdrawing,
+  Cast, after_mail, at_once, ended, expect_no_mail, expect_one_saved, facilitator, fill, finish,
+  flat_list, house_rules, invited_to, inviting, marks_in, marks_of, play, press, sealing,
+  withdrawing,
 }
 import ./lists
 
@@ -96,5 +98,27 @@ test "a pair's results can't be taken away" with scenarios {
     Cast { fay, ann, bo, list_id, id } = invited_to(house_rules())
     for person in [ann, bo] { finish(person, id, "ynnnnnnnn") }
     expect fay.send(withdrawing(fay, list_id, id)) fails e and e.message.contains("theirs to keep")
+  })
+}
+
+test "a withdrawn pair can't be marked and keeps its list fixed, and restoring it mails nobody"
+    with scenarios {
+  play(() => {
+    Cast { fay, ann, bo, list_id, id } = invited_to(flat_list())
+    finish(ann, id, "nnnnnn")
+    fay.send(withdrawing(fay, list_id, id))
+    expect fill(bo, id, "y-----") fails e
+      and e.message == "That pair has been withdrawn, though its facilitator may restore it."
+
+    fixed = "A pair has been invited to this list, so it can't change. Make a copy instead."
+    change = Edit.of(flat_list(), flat_list(additions: 1))
+    expect fay.send(Server.lists.update(list_id, change)) fails e and e.message == fixed
+    expect fay.send(Server.lists.delete(list_id, Seen.of(flat_list()))) fails e
+      and e.message == fixed
+
+    since = after_mail()
+    fay.send(Server.pairs.restore(id))
+    expect_no_mail(since)
+    fill(bo, id, "y-----")
   })
 }

@@ -4,12 +4,15 @@ import server/scenarios { TestClient, anonymous, checkpoint, kill, start }
 import ./account
 import ./forms
 import ./helpers {
-  Cast, at_once, choose_password, finish, house_rules, id_of, invited, invited_to, inviting, joined,
-  mailed_code, play, play_on_look_alikes, press, signed_in, withdrawing,
+  Cast, at_once, choose_password, finish, flat_list, house_rules, id_of, invited, invited_to,
+  inviting, joined, leave_pair, mailed_code, play, play_on_look_alikes, press, signed_in, titles,
+  withdrawing,
 }
+import ./invitations
 import ./pairs
 import ./people
 import ./reset
+import ./results
 import ./roles { Role }
 
 test "an admin invites a facilitator, demotes them, and disables them" with scenarios, test_tabs {
@@ -78,6 +81,53 @@ test "an invitee whose pair has been erased can be deleted, and then join" with 
     fay.send(withdrawing(fay, list_id, fay.send(inviting(list_id, "Cy", "Ann"))))
     admin.send(Server.people.withdraw(id_of(admin, "cy")))
     expect joined("cy").send(Server.forms.mine()).is_empty()
+  })
+}
+
+test "an invitee whose partner has left can be deleted, unless she had sealed" with scenarios {
+  play(() => {
+    (Cast { fay, ann, list_id, .. }, admin) = (invited_to(flat_list()), signed_in("admin"))
+    with_cy = fay.send(inviting(list_id, "Ann", "Cy"))
+    with_di = fay.send(inviting(list_id, "Ann", "Di"))
+    leave_pair(ann, with_cy)
+    admin.send(Server.people.withdraw(id_of(admin, "cy")))
+
+    finish(ann, with_di, "nnnnnn")
+    leave_pair(ann, with_di, has_seal: true)
+    expect admin.send(Server.people.withdraw(id_of(admin, "di"))) fails e
+      and e.message.starts_with("They're in a pair")
+  })
+}
+
+test "someone who is disabled can't leave, and both get the results" with scenarios {
+  play(() => {
+    (Cast { ann, bo, id, .. }, admin) = (invited_to(flat_list()), signed_in("admin"))
+    finish(ann, id, "ynnnnn")
+    admin.send(Server.people.set_disabled(id_of(admin, "ann"), true))
+    expect leave_pair(ann, id, has_seal: true) fails e and e.kind is :signed_out
+
+    finish(bo, id, "ynnnnn")
+    expect titles(bo.send(Server.results.one(id))) == (["Piano"], [])
+    admin.send(Server.people.set_disabled(id_of(admin, "ann"), false))
+    expect signed_in("ann").send(Server.results.one(id)) == bo.send(Server.results.one(id))
+  })
+}
+
+test "a pair carries on while its facilitator is only a member" with scenarios {
+  play(() => {
+    (Cast { fay, ann, bo, list_id, id }, admin) = (invited_to(flat_list()), signed_in("admin"))
+    admin.send(Server.people.set_role(id_of(admin, "fay"), :member))
+    expect fay.send(Server.invitations.remind(id)) fails e
+      and e.message.starts_with("Only a facilitator can do that.")
+
+    finish(ann, id, "ynnnnn")
+    finish(bo, id, "wnnnnn")
+    for person in [ann, bo] {
+      expect titles(person.send(Server.results.one(id))) == ([], ["Piano"])
+    }
+
+    admin.send(Server.people.set_role(id_of(admin, "fay"), :facilitator))
+    expect fay.send(Server.pairs.on_list(list_id)).map(it => it.status) == [:finished]
   })
 }
 

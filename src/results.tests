@@ -2,7 +2,7 @@ import test_tabs { css }
 import server/scenarios { becomes_true, wait }
 import ./forms
 import ./helpers {
-  Cast, at_once, fill, finish, house_rules, invited_to, inviting, joined, play,
+  Cast, at_once, fill, finish, flat_list, house_rules, invited_to, inviting, joined, play,
   play_on_loose_limits, play_on_two_cats, press, sealing, signed_in, titles, withdrawing,
 }
 import ./invitations
@@ -192,5 +192,49 @@ test "when both write a next step at once, the second is asked which to keep"
     press(his, ["Keep mine", "Save"])
     expect becomes_true(2s, () => hers.texts(css(".next-step p")) == ["Next: Ask the landlord"])
     expect hers.is_visible("Edit: Cat") and hers.is_visible("Add a next step: Dinners")
+  })
+}
+
+// They share only Piano, though Ann was willing for Garden too.
+fn sharing_piano() -> Cast {
+  cast = invited_to(flat_list())
+  finish(cast.ann, cast.id, "ywnnnn")
+  finish(cast.bo, cast.id, "wnnnnn")
+  cast
+}
+
+test "beside the results, your own marks are out of sight until you open them"
+    with scenarios, test_tabs {
+  play(() => {
+    Cast { ann, id, .. } = sharing_piano()
+    tab = ann.open_tab("/pairs/{id}")
+    expect tab.texts(css(".tile h3")) == ["Piano"] and not tab.is_visible("Garden")
+    tab.click("Your own marks (open this when you're alone)")
+    expect tab.is_visible("Garden")
+    expect tab.texts(css("details dt, details dd p"))
+      == ["Yes", "Piano", "Willing", "Garden", "No", "4 ideas"]
+  })
+}
+
+test "a next step has up to 500 characters, and either can empty it" with scenarios, test_tabs {
+  play(() => {
+    Cast { ann, bo, id, .. } = sharing_piano()
+    hers = ann.open_tab("/pairs/{id}")
+    hers.click("Add a next step: Piano")
+    hers.type("Next step", "a".repeat(501))
+    hers.click("Save")
+    expect hers.is_visible("Keep this to 500 characters.")
+    hers.type("Next step", "a".repeat(500))
+    hers.click("Save")
+
+    his = bo.open_tab("/pairs/{id}")
+    expect his.texts(css(".next-step p")) == ["Next: {"a".repeat(500)}"]
+    his.click("Edit: Piano")
+    his.type("Next step", "")
+    his.click("Save")
+    for tab in [hers, his] {
+      expect becomes_true(2s, () => tab.is_visible("Add a next step: Piano"))
+      expect tab.count(css(".next-step p")) == 0
+    }
   })
 }

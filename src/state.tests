@@ -2,9 +2,7 @@
 // rule were weakened or removed.
 import server/password_reset
 import server/private_rows { Private }
-import ./helpers {
-  house_rules, list_by, marks_in, numbered_list, pair_of, put_form, sample_state, seal,
-}
+import ./helpers { house_rules, list_by, marks_in, numbered_list, pair_of, put_form, sample_state, seal }
 
 table role_of(user_id: Str) -> Role {
   "admin"        => :admin
