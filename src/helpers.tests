@@ -74,6 +74,17 @@ pub fn play_on_look_alikes(scene: fn()) {
   play_on_saved(look_alikes_0, look_alikes_1, ["fay", "ann", "bo"], scene)
 }
 
+// These were saved by the build of commit 9a75fad, before a pair had a `standing`. Ann and Bo were
+// invited to "Live", "Withdrawn" and "Left", and Ann sealed "ynn" on each. Their ideas are named
+// like "Live piano", "Live cat" and "Live garden". Fay withdrew the second. With the mail turned
+// off, she then reminded the first, Ann left the third, and Fay deleted its list.
+const waiting_mail_0: [u8] = embed "../test/old_data/waiting_mail/state.0"
+const waiting_mail_1: [u8] = embed "../test/old_data/waiting_mail/state.1"
+
+pub fn play_on_waiting_mail(scene: fn()) {
+  play_on_saved(waiting_mail_0, waiting_mail_1, ["fay", "ann", "bo"], scene)
+}
+
 fn play_on_saved(state_0: [u8], state_1: [u8], names: [Str], scene: fn()) {
   play_on([("data/state.0", state_0), ("data/state.1", state_1)], () => {
     // A scene can't check a real password's hash, so each of them sets theirs again.

@@ -4,7 +4,13 @@ import server/scenarios { TestClient, anonymous, becomes_true, kill, set_peer, s
 import ../share/ideas { Questionnaire }
 import ./account
 import ./forms
-import ./helpers { Cast, after_mail, at_once, create_list, ended, expect_no_mail, expect_one_saved, facilitator, fill, finish, flat_list, form_of, hand, handing_in, id_of, invited_to, inviting, joined, leave_pair, leaving_call, mail_counts, mail_to, marks_in, marks_of, play, play_on_loose_limits, play_on_two_cats, press, repeated, sealing, short_list, signed_in, withdrawing }
+import ./helpers {
+  Cast, after_mail, at_once, create_list, ended, expect_no_mail, expect_one_saved, facilitator,
+  fill, finish, flat_list, form_of, hand, handing_in, id_of, invited_to, inviting, joined,
+  leave_pair, leaving_call, mail_counts, mail_to, marks_in, marks_of, play, play_on_loose_limits,
+  play_on_two_cats, play_on_waiting_mail, press, repeated, sealing, short_list, signed_in,
+  withdrawing,
+}
 import ./invitations
 import ./lists
 import ./pairs
@@ -506,6 +512,18 @@ test "a pair that an earlier build withdrew can be left" with scenarios, test_ta
     tab.click(css(".tile", showing: "Withdrawn"))
     leave_by_page(tab)
     expect tab.texts(css(".tile h3")) == ["Our trip"]
+  })
+}
+
+test "pairs that an earlier build saved are still live, withdrawn and left" with scenarios {
+  play_on_waiting_mail(() => {
+    (fay, ann) = (signed_in("fay"), signed_in("ann"))
+    expect ann.send(Server.forms.mine()).map(it => (it.title, it.stage))
+      == [("Withdrawn", :withdrawn), ("Live", :waiting)]
+
+    // The pair that was left still has its ideas, though its list has been deleted.
+    list_id = create_list(fay, short_list(["Left cat", "New cat", "Withdrawn cat"]))
+    expect repeated(ann, fay.send(inviting(list_id, "Ann", "Bo"))) == ["Left cat", "Withdrawn cat"]
   })
 }
 

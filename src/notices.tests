@@ -1,11 +1,11 @@
 import test_tabs { css }
-import server/scenarios { Checkpoint, anonymous, checkpoint, wait }
+import server/scenarios { Checkpoint, anonymous, checkpoint, start, wait }
 import ../share/ideas { Questionnaire }
 import ./forms
 import ./helpers {
   Cast, after_mail, choose_password, create_list, expect_no_mail, fill, finish, flat_list, hand,
   house_rules, id_of, invited_to, invitee, inviting, leave_pair, mail_counts, mail_to, mailed_code,
-  play, press, sample_state, signed_in, withdrawing,
+  play, play_on_waiting_mail, press, sample_state, signed_in, withdrawing,
 }
 import ./invitations { Invitee }
 import ./people
@@ -42,9 +42,9 @@ fn subjects(since: Checkpoint) -> List<List<Text>> {
 test "each mail about a pair has its own subject, and goes only to whoever it's for"
     with scenarios {
   play(() => {
-    (list, start) = (Questionnaire { ..flat_list(), title: "Flat" }, checkpoint())
+    (list, beginning) = (Questionnaire { ..flat_list(), title: "Flat" }, checkpoint())
     Cast { fay, ann, bo, id, .. } = invited_to(list)
-    expect subjects(start).map(mails => mails.has("You're invited to answer a list"))
+    expect subjects(beginning).map(mails => mails.has("You're invited to answer a list"))
       == [true, true, false]
 
     finish(ann, id, "nnnnnn")
@@ -102,7 +102,7 @@ test "a reminder goes to someone who has begun, just as to someone who hasn't" w
 
 test "only whoever waited is mailed when the forms open, and no mail has an idea" with scenarios {
   play(() => {
-    start = checkpoint()
+    beginning = checkpoint()
     Cast { ann, bo, id, .. } = invited_to(flat_list(additions: 2))
     (early, late, mails) = if each(true, false) {
       (ann, bo, [1, 0, 0])
@@ -120,7 +120,7 @@ test "only whoever waited is mailed when the forms open, and no mail has an idea
     expect mail_to("ann", since) + mail_to("bo", since) is [text]
       and text.contains("your form for “Our flat” is open")
       and text.contains("https://app.example/pairs/{id}")
-    for letter in mail_to("ann", start) + mail_to("bo", start) {
+    for letter in mail_to("ann", beginning) + mail_to("bo", beginning) {
       expect not ["Sauna", "Lodger", "allotment", "Piano"].any(title => letter.contains(title))
     }
   })
@@ -166,6 +166,44 @@ test "mail that's still waiting when its pair is withdrawn isn't sent" {
   expect write(db, "https://app.example", notice) is none
   db.pairs.remove("pair")
   expect write(db, "https://app.example", notice) is none
+}
+
+test "mail that an earlier build left waiting is sent" with scenarios {
+  play_on_waiting_mail(() => {
+    wait(1m)
+    (bos, fays) = (mail_to("bo", Checkpoint {}), mail_to("fay", Checkpoint {}))
+    expect bos.count(text => text.contains("Fay reminds you to answer “Live”, with Ann.")) == 1
+    for mails in [bos, fays] {
+      expect mails.count(text => text.contains("The pair of Ann and Bo on “Left” has ended")) == 1
+    }
+  })
+}
+
+test "mail about a pair is from the app by name, and a code to join is only from its address"
+    with scenarios {
+  play(() => {
+    since = checkpoint()
+    Cast { ann, id, .. } = invited_to(flat_list())
+    wait(1m)
+    leave_pair(ann, id)
+    wait(1m)
+    senders = since.outgoing_calls("MAIL bo@example.com").map(call => call.header("From"))
+    named = "Only the Shared Yeses <app@example.com>"
+    expect senders == ["app@example.com", named, named]
+  })
+}
+
+test "without the site's address, the mail about leaving still goes, since it has no link"
+    with scenarios {
+  play(() => {
+    Cast { fay, ann, id, .. } = invited_to(flat_list())
+    since = after_mail()
+    start(["SITE_URL="])
+    fay.send(Server.invitations.remind(id))
+    expect_no_mail(since)
+    leave_pair(ann, id)
+    expect mail_counts(since) == [0, 1, 1]
+  })
 }
 
 test "a reminder brings a new link for a newcomer whose first has expired" with scenarios {
