@@ -44,7 +44,7 @@ pub fn pairs_on(db: State, user: User, list_id: Str) -> List<(Text, Pair)> {
 pub fn facilitated_pair(db: State, user: User, id: Str) -> Pair {
   check_facilitator(user)
   if db.pairs.get(id) is some(pair)
-      and not pair.is_left()
+      and pair.standing is not :left(_)
       and db.lists.get(pair.list_id)?.facilitator_id == user.id {
     return pair
   }
@@ -81,8 +81,8 @@ pub fn place(db: State, user: User, pair_id: Str, even_if_withdrawn: Bool = fals
       and (saved.first.person_id == user.id or saved.second.person_id == user.id)
   }
 
-  if db.pairs.get(pair_id) is some(pair) and pair.has(user.id) and not pair.is_left() {
-    if pair.is_withdrawn and not even_if_withdrawn {
+  if db.pairs.get(pair_id) is some(pair) and pair.has(user.id) and pair.standing is not :left(_) {
+    if pair.standing is :withdrawn and not even_if_withdrawn {
       fail calls.not_found("That pair has been withdrawn, though its facilitator may restore it.")
     }
 
@@ -104,7 +104,7 @@ pub fn places(db: State, user: User) -> List<Place> {
 }
 
 fn list_of(db: State, pair: Pair) -> IdeaList {
-  if pair.kept_list is some(kept) { return kept }
+  if pair.standing is :left(kept) { return kept }
   db.lists.get(pair.list_id) else panic("a list that has a pair is never deleted")
 }
 
@@ -113,7 +113,7 @@ pub fn Place.partner(self) -> Seat { @pair.partner_of(@person_id) }
 
 // What the user is asked, which is none until the forms open.
 pub fn questionnaire(db: State, place: Place) -> Frozen<Questionnaire>? {
-  if place.pair.is_withdrawn { return none }
+  if place.pair.standing is :withdrawn { return none }
   questionnaire_of(db, place.pair_id, place.list)
 }
 
@@ -124,7 +124,7 @@ fn questionnaire_of(db: State, pair_id: Str, list: IdeaList) -> Frozen<Questionn
 }
 
 pub fn own_hand_in(db: State, place: Place) -> Ideas? {
-  if place.pair.is_withdrawn { return none }
+  if place.pair.standing is :withdrawn { return none }
   hand_in_of(db, place.pair_id, place.person_id)
 }
 
@@ -178,7 +178,7 @@ pub fn sealed_with_partner(db: State, place: Place) -> List<Frozen<Questionnaire
 }
 
 pub fn own_marks(db: State, place: Place) -> List<Mark?> {
-  if place.pair.is_withdrawn { return [] }
+  if place.pair.standing is :withdrawn { return [] }
   marks_of(db, place, place.person_id)
 }
 

@@ -15,14 +15,14 @@ pub spec fn facilitates(db: State, list_id: Str, user: User) -> Bool {
 pub spec fn is_invited(db: State, id: Str, person_id: Str) -> Bool {
   db.pairs.row(id) is some(pair)
     and (pair.first.person_id == person_id or pair.second.person_id == person_id)
-    and not pair.is_withdrawn
+    and pair.standing is :live
 }
 
 // They're in the pair and nobody has left it, though it may be withdrawn.
 pub spec fn is_still_in(db: State, id: Str, person_id: Str) -> Bool {
   db.pairs.row(id) is some(pair)
     and (pair.first.person_id == person_id or pair.second.person_id == person_id)
-    and pair.kept_list is none
+    and pair.standing is :live | :withdrawn
 }
 
 // These two count any pair that's saved, even if it's withdrawn or has been left.
@@ -61,7 +61,7 @@ pub spec fn partner(db: State, id: Str, person_id: Str) -> Seat? {
 // For a pair that has been left, this is the list as it stood then.
 pub spec fn list(db: State, id: Str) -> IdeaList? {
   pair = try db.pairs.row(id)
-  if pair.kept_list is some(kept) { kept } else { db.lists.row(pair.list_id) }
+  if pair.standing is :left(kept) { kept } else { db.lists.row(pair.list_id) }
 }
 
 // What both of the pair are asked, which is none until the forms open.

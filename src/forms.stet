@@ -53,7 +53,7 @@ pub fn summary(db: State, place: Place) -> FormSummary {
     title: place.list.questionnaire.title,
     partner: Participant(place.partner()),
     stage: stage(
-      place.pair.is_withdrawn,
+      place.pair.standing is :withdrawn,
       access.questionnaire(db, place) is not none,
       access.own_hand_in(db, place) is not none,
       place.seat().is_sealed,
@@ -156,7 +156,7 @@ export query one(user: User, db: State, id: Text) -> OwnForm {
     is_open: asked is not none,
     handed_in: access.own_hand_in(db, place),
     is_sealed: place.seat().is_sealed,
-    is_withdrawn: place.pair.is_withdrawn,
+    is_withdrawn: place.pair.standing is :withdrawn,
   }
 }
 

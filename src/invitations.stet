@@ -9,7 +9,7 @@ import ./account { UserName }
 import ./account_mail
 import ./notices
 import ./renewals
-import ./state { database, Pair, Seat, State }
+import ./state { database, Pair, Seat, Standing, State }
 
 pub data Invitee { name: UserName, email: Email }
 
@@ -41,7 +41,7 @@ Invitation is backend.Change {
     pair = Pair { list_id: @list_id, first, second, invited_at: tx.now }
     access.check_may_facilitate(user, pair)
     if db.pairs.find(it => it.list_and_people, pair.list_and_people()) is some((_, earlier)) {
-      fail calls.invalid(already_invited(earlier))
+      fail calls.invalid(already_invited(earlier.standing))
     }
 
     id = tx.new_id()
@@ -51,18 +51,15 @@ Invitation is backend.Change {
   }
 }
 
-fn already_invited(earlier: Pair) -> Text {
-  if earlier.is_left() {
-    return "These two can't answer this list again. One had sealed before their pair ended, and a sealed form is never reopened."
-  }
-
-  advice = if earlier.is_withdrawn { " Restore that invitation instead." } else { "" }
-  "These two have already been invited to this list.{advice}"
+table already_invited(earlier: Standing) -> Str {
+  :live      => "These two have already been invited to this list."
+  :withdrawn => "These two have already been invited to this list. Restore that invitation instead."
+  :left(_)   => "These two can't answer this list again. One had sealed before their pair ended, and a sealed form is never reopened."
 }
 
 export mutation remind(user: User, edit db: State, edit tx: Tx, id: Text) {
   pair = access.facilitated_pair(db, user, id)
-  if pair.is_finished() or pair.is_withdrawn {
+  if pair.is_finished() or pair.standing is not :live {
     fail calls.invalid("There's nobody to remind in this pair.")
   }
 

@@ -3,7 +3,10 @@ import test_tabs { css }
 import server/scenarios { checkpoint }
 import ../share/ideas { Questionnaire }
 import ./account
-import ./helpers { Cast, at_once, choose_password, create_list, expect_no_mail, facilitator, house_rules, invited_to, inviting, numbered_list, play, play_on_loose_limits, play_on_two_cats, short_list, signed_in }
+import ./helpers {
+  Cast, at_once, choose_password, create_list, expect_no_mail, facilitator, house_rules, invited_to,
+  inviting, numbered_list, play, play_on_loose_limits, play_on_two_cats, short_list, signed_in,
+}
 import ./lists
 import ./people
 

@@ -74,7 +74,7 @@ export mutation leave(user: User, edit db: State, edit tx: Tx, id: Text, seen_se
   if pair.has_seal() {
     unsealed = if pair.first.is_sealed { pair.second } else { pair.first }
     db.forms.remove((id, unsealed.person_id))
-    db.pairs.put(id, Pair { ..pair, is_withdrawn: true, kept_list: place.list })
+    db.pairs.put(id, Pair { ..pair, standing: :left(place.list) })
   } else {
     pairs.erase(edit db, id, pair)
   }
@@ -83,9 +83,7 @@ export mutation leave(user: User, edit db: State, edit tx: Tx, id: Text, seen_se
 spec fn has_ended(before: State, after: State, id: Str) -> Bool {
   pair = before.pairs.row(id) else return false
   if pair.first.is_sealed or pair.second.is_sealed {
-    return after.pairs.row(id) is some(kept)
-      and kept.is_withdrawn
-      and kept.kept_list is not none
+    return after.pairs.row(id)?.standing is some(:left(_))
       and (pair.first.is_sealed or after.forms.rows().row((id, pair.first.person_id)) is none)
       and (pair.second.is_sealed or after.forms.rows().row((id, pair.second.person_id)) is none)
   }

@@ -26,7 +26,7 @@ export query mine(user: User, db: State) -> List<ListSummary> {
       id,
       title: list.questionnaire.title,
       idea_count: list.questionnaire.ideas.size,
-      pair_count: pairs.count(((_, pair)) => not pair.is_withdrawn),
+      pair_count: pairs.count(((_, pair)) => pair.standing is :live),
       finished_count: pairs.count(((_, pair)) => pair.is_finished()),
     }
   })

@@ -6,7 +6,10 @@ import server/scenarios { kill, start }
 import ../share/ideas { Idea, Questionnaire }
 import ../share/marks { Mark }
 import ./forms
-import ./helpers { Cast, ended, hand, house_rules, invited_to, inviting, leave_pair, lines_of, play, seal, withdrawing }
+import ./helpers {
+  Cast, ended, hand, house_rules, invited_to, inviting, leave_pair, lines_of, play, seal,
+  withdrawing,
+}
 import ./pairs
 import ./results { SharedIdea }
 
@@ -59,14 +62,14 @@ data Model {
   marks: List<List<Mark?>> = [[], []],
   is_sealed: List<Bool> = [false, false],
   next_steps: List<Text> = List.filled(8, ""),
-  status: Status = :invited,
+  standing: Standing = :live,
 }
 
-// A pair has `ended` if it was left with a sealed form, which is kept for good.
-type Status = invited | set_aside | erased | ended
+// A pair that's withdrawn or left with no sealed form is erased.
+type Standing = live | withdrawn | left | erased
 
-fn Model.new(may_add: Bool, status: Status) -> Model {
-  var model = Model { may_add, status }
+fn Model.new(may_add: Bool, standing: Standing) -> Model {
+  var model = Model { may_add, standing }
   model.clear_marks()
   model
 }
@@ -86,10 +89,10 @@ fn Model.ideas(self) -> List<Text> {
 
 fn Model.is_finished(self) -> Bool { @is_sealed[0] and @is_sealed[1] }
 
-fn Model.is_listed(self) -> Bool { @status is :invited | :set_aside }
+fn Model.is_listed(self) -> Bool { @standing is :live | :withdrawn }
 
 fn Model.may_answer(self, person: Person) -> Bool {
-  @status is :invited and @is_open() and not @is_sealed[person]
+  @standing is :live and @is_open() and not @is_sealed[person]
 }
 
 // The ideas to which one said yes, and the other said `other`.
@@ -104,7 +107,7 @@ fn Model.with_yes_and(self, other: Mark) -> List<Int> {
 fn Model.play(edit self, step: Step) -> Bool {
   match step {
     :hand_in(person, offer) => {
-      if @status is not :invited or @is_open() or offers[offer].size > 1 { return false }
+      if @standing is not :live or @is_open() or offers[offer].size > 1 { return false }
       @offered[person] = offer
       @clear_marks()
     }
@@ -134,19 +137,19 @@ fn Model.play(edit self, step: Step) -> Bool {
     }
     :leave(_) => {
       if not @is_listed() or @is_finished() { return false }
-      if @is_sealed.has(true) { @status = :ended } else { self = Model(@may_add, :erased) }
+      if @is_sealed.has(true) { @standing = :left } else { self = Model(@may_add, :erased) }
     }
     :withdraw => {
       if not @is_listed() or @is_finished() { return false }
-      if @is_sealed.has(true) { @status = :set_aside } else { self = Model(@may_add, :erased) }
+      if @is_sealed.has(true) { @standing = :withdrawn } else { self = Model(@may_add, :erased) }
     }
     :restore => {
       if not @is_listed() { return false }
-      @status = :invited
+      @standing = :live
     }
     :invite(_) => {
-      if @status is not :erased { return false }
-      @status = :invited
+      if @standing is not :erased { return false }
+      @standing = :live
     }
     :crash => {}
   }
@@ -213,7 +216,7 @@ fn compare_screens(cast: Cast, model: Model) {
   listed = cast.fay.send(Server.pairs.on_list(cast.list_id))
   expect listed.size == if model.is_listed() { 1 } else { 0 }
   for pair in listed {
-    expect (pair.status is :withdrawn) == (model.status is :set_aside)
+    expect (pair.status is :withdrawn) == (model.standing is :withdrawn)
     expect (pair.status is :finished) == model.is_finished()
   }
 
@@ -226,9 +229,9 @@ fn compare_screens(cast: Cast, model: Model) {
 
     summaries = client.send(Server.forms.mine())
     expect summaries.map(it => it.id) == [cast.id]
-    expect (summaries[0].stage is :withdrawn) == (model.status is :set_aside)
+    expect (summaries[0].stage is :withdrawn) == (model.standing is :withdrawn)
     form = client.send(Server.forms.one(cast.id))
-    if model.status is :set_aside {
+    if model.standing is :withdrawn {
       expect form.questionnaire.ideas.is_empty() and form.marks.is_empty()
       expect client.send(Server.results.one(cast.id)) is none
       continue
@@ -268,7 +271,7 @@ test "the server agrees with a plain model" (
 ) with scenarios {
   set_time_limit(5m)
   play(() => {
-    var cast = invited_to(six_idea_list(may_add)), model = Model(may_add, :invited)
+    var cast = invited_to(six_idea_list(may_add)), model = Model(may_add, :live)
     for round, steps in rounds {
       for step in steps {
         play_both(edit cast, edit model, step)

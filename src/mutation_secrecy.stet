@@ -53,7 +53,7 @@ pub fn sealing_tells_nothing(
   // The repeats come from sheets, but only from those of the user's own pairs.
   other = swapped(world, swap)
   if place_of(world.db, user, id) is some(place) {
-    prove not place.pair.is_withdrawn
+    prove place.pair.standing is :live
     prove identical(place_of(other.db, user, id), some(place))
     (asked, other_asked) =
       (access.sealed_with_partner(world.db, place), access.sealed_with_partner(other.db, place))

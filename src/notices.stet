@@ -76,10 +76,10 @@ table subject(occasion: Occasion) -> Str {
 
 data Letter { to: Text, text: Text }
 
-// Returns none if the pair has been withdrawn while the mail was waiting.
+// Returns none if the pair has been withdrawn or left while the mail was waiting.
 fn write(db: State, site_url: Href, notice: Notice) -> Letter? {
   pair = try db.pairs.get(notice.pair_id)
-  if pair.is_withdrawn { return none }
+  if pair.standing is not :live { return none }
 
   list = try db.lists.get(pair.list_id)
   seat = pair.seat_of(notice.person_id)

@@ -162,7 +162,7 @@ test "mail that's still waiting when its pair is withdrawn isn't sent" {
   var db = sample_state(["ann"])
   notice = Notice { pair_id: "pair", person_id: "bo", occasion: :invited }
   expect write(db, "https://app.example", notice) is not none
-  _ = db.pairs.update("pair", pair => { pair.is_withdrawn = true })
+  _ = db.pairs.update("pair", pair => { pair.standing = :withdrawn })
   expect write(db, "https://app.example", notice) is none
   db.pairs.remove("pair")
   expect write(db, "https://app.example", notice) is none

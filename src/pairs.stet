@@ -37,7 +37,7 @@ fn Progress.new(id: Str, pair: Pair) -> Progress {
 }
 
 fn status_of(pair: Pair) -> Status {
-  if pair.is_withdrawn { return :withdrawn }
+  if pair.standing is :withdrawn { return :withdrawn }
   if pair.is_finished() { :finished } else { :answering }
 }
 
@@ -47,7 +47,7 @@ export query on_list(user: User, db: State, list_id: Text) -> List<Progress> {
     every shown in result {
       db.pairs.row(shown.id) is some(pair)
         and pair.list_id == list_id
-        and pair.kept_list is none
+        and pair.standing is not :left(_)
         and shown.first.is_sealed == pair.first.is_sealed
         and shown.second.is_sealed == pair.second.is_sealed
     }
@@ -56,7 +56,7 @@ export query on_list(user: User, db: State, list_id: Text) -> List<Progress> {
   access.pairs_on(db, user, list_id).map(((id, pair)) => Progress(id, pair))
 }
 
-// Once someone has sealed, the pair is only set aside. Erasing it and inviting them again would
+// Once someone has sealed, a withdrawn pair is kept. Erasing it and inviting them again would
 // reopen that form.
 export mutation withdraw(user: User, edit db: State, seen: Seen<Progress>) {
   id = seen.value.id
@@ -68,7 +68,7 @@ export mutation withdraw(user: User, edit db: State, seen: Seen<Progress>) {
   seen.check_unchanged(Progress(id, pair))
 
   if pair.has_seal() {
-    db.pairs.put(id, Pair { ..pair, is_withdrawn: true })
+    db.pairs.put(id, Pair { ..pair, standing: :withdrawn })
   } else {
     erase(edit db, id, pair)
   }
@@ -84,5 +84,5 @@ pub fn erase(edit db: State, id: Text, pair: Pair) {
 }
 
 export mutation restore(user: User, edit db: State, id: Text) {
-  db.pairs.put(id, Pair { ..access.facilitated_pair(db, user, id), is_withdrawn: false })
+  db.pairs.put(id, Pair { ..access.facilitated_pair(db, user, id), standing: :live })
 }

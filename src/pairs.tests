@@ -2,7 +2,11 @@ import calls { Edit }
 import test_tabs { css }
 import server/scenarios { becomes_true, wait }
 import ./forms
-import ./helpers { Cast, after_mail, at_once, ended, expect_no_mail, expect_one_saved, facilitator, fill, finish, flat_list, house_rules, invited_to, inviting, marks_in, marks_of, play, press, sealing, withdrawing }
+import ./helpers {
+  Cast, after_mail, at_once, ended, expect_no_mail, expect_one_saved, facilitator, fill, finish,
+  flat_list, house_rules, invited_to, inviting, marks_in, marks_of, play, press, sealing,
+  withdrawing,
+}
 import ./lists
 
 test "a facilitator invites a pair, after a mistake, and sees them listed"

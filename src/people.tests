@@ -59,7 +59,7 @@ test "an invitee isn't deleted from under a partner who has sealed" with scenari
     id = fay.send(inviting(list_id, "Ann", "Cy"))
     finish(ann, id, "ynnnnnnnn")
 
-    // A pair that's been set aside can come back.
+    // A withdrawn pair can come back.
     if each(false, true) { fay.send(withdrawing(fay, list_id, id)) }
     expect admin.send(Server.people.withdraw(id_of(admin, "cy"))) fails e
       and e.message.contains("in a pair")

@@ -79,30 +79,29 @@ pub fn addresses_are_true(before: State, after: State, tx: Tx) -> Bool {
   })
 }
 
-pub fn pairs_are_fairly_ended(before: State, after: State, tx: Tx) -> Bool {
-  after.pairs.all_changes(before.pairs, (_, old_pair, new_pair) => {
-    pair = old_pair else return true
-    new_pair?.is_withdrawn == pair.is_withdrawn
-      or is_by_its_facilitator(before, tx, pair)
-      or ((new_pair is none or new_pair?.kept_list is not none) and may_leave(tx, pair))
+pub fn left_pairs_are_kept(before: State, after: State) -> Bool {
+  after.pairs.all_changes(before.pairs, (id, old_pair, new_pair) => {
+    if old_pair?.standing is some(:left(_)) { return false }
+    some(:left(kept_list)) = new_pair?.standing else return true
+    pair = old_pair else return false
+    unsealed = if pair.first.is_sealed { pair.second } else { pair.first }
+    pair.first.is_sealed != pair.second.is_sealed
+      and before.lists.get(pair.list_id) == kept_list
+      and not after.forms.rows().has((id, unsealed.person_id))
   })
 }
 
-fn may_leave(tx: Tx, pair: Pair) -> Bool {
-  (pair.first.person_id == tx.user_id or pair.second.person_id == tx.user_id)
-    and pair.kept_list is none
-}
-
-pub fn left_pairs_are_kept(before: State, after: State, tx: Tx) -> Bool {
-  after.pairs.all_changes(before.pairs, (id, old_pair, new_pair) => {
-    if old_pair?.kept_list is not none { return false }
-    kept_list = new_pair?.kept_list else return true
-    pair = old_pair else return false
-    unsealed = if pair.first.is_sealed { pair.second } else { pair.first }
-    may_leave(tx, pair)
-      and pair.first.is_sealed != pair.second.is_sealed
-      and before.lists.get(pair.list_id) == kept_list
-      and not after.forms.rows().has((id, unsealed.person_id))
+pub fn pairs_are_fairly_ended(before: State, after: State, tx: Tx) -> Bool {
+  after.pairs.all_changes(before.pairs, (_, old_pair, new_pair) => {
+    pair = old_pair else return true
+    is_by_its_people = pair.first.person_id == tx.user_id or pair.second.person_id == tx.user_id
+    match (pair.standing, new_pair?.standing) {
+      (:left(_), _) => false
+      (:live, some(:live)) | (:withdrawn, some(:withdrawn)) => true
+      (_, some(:live | :withdrawn)) => is_by_its_facilitator(before, tx, pair)
+      (_, some(:left(_))) => is_by_its_people
+      (_, none) => is_by_its_people or is_by_its_facilitator(before, tx, pair)
+    }
   })
 }
 
@@ -129,7 +128,7 @@ pub fn hand_ins_are_own(before: State, after: State, tx: Tx) -> Bool {
     if open_questionnaire(after, pair_id) is not none { return new_row is none }
     person_id == tx.user_id
       and (pair.first.person_id == person_id or pair.second.person_id == person_id)
-      and not pair.is_withdrawn
+      and pair.standing is :live
       and after.lists.get(pair.list_id) is some(list)
       and new_row is some(stored)
       and stored.read(private_rows.read_as(person_id)) is some(hand_in)
@@ -143,7 +142,7 @@ pub fn forms_open_at_the_second_hand_in(before: State, after: State, tx: Tx) -> 
     pair = after.pairs.get(pair_id) else return false
     (first, second) = (pair.first.person_id, pair.second.person_id)
     (first == tx.user_id or second == tx.user_id)
-      and not pair.is_withdrawn
+      and pair.standing is :live
       and before.hand_ins.rows().has((pair_id, if first == tx.user_id { second } else { first }))
       and not has_hand_in(after, pair_id, pair)
       and after.lists.get(pair.list_id) is some(list)
@@ -171,11 +170,11 @@ pub fn forms_are_own(before: State, after: State, tx: Tx) -> Bool {
   after.forms.rows().all_changes(before.forms.rows(), ((pair_id, person_id), _, new_form) => {
     // A form is only erased along with its pair, or as that's left.
     pair = after.pairs.get(pair_id) else return new_form is none
-    if pair.kept_list is not none { return new_form is none }
+    if pair.standing is :left(_) { return new_form is none }
     person_id == tx.user_id
       and new_form?.owner == person_id
       and (pair.first.person_id == person_id or pair.second.person_id == person_id)
-      and not pair.is_withdrawn
+      and pair.standing is :live
   })
 }
 
@@ -191,7 +190,7 @@ pub fn forms_are_within_limits(before: State, after: State) -> Bool {
 // This doesn't ask access.stet, or a slip there would change the rule along with the code.
 fn open_questionnaire(db: State, pair_id: Str) -> Frozen<Questionnaire>? {
   pair = try db.pairs.get(pair_id)
-  list = pair.kept_list else try db.lists.get(pair.list_id)
+  list = if pair.standing is :left(kept_list) { kept_list } else { try db.lists.get(pair.list_id) }
   if list.questionnaire.additions == 0 { return list.questionnaire }
   stored = try db.sheets.rows().get(pair_id)
   stored.read(private_rows.read_as(pair_id))?.questionnaire

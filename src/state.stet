@@ -26,21 +26,57 @@ pub ListIndexes is store.Indexes<Text, IdeaList> {
 // One person's place in a pair. The name and the address are those that the facilitator gave.
 pub data Seat { person_id: Text, name: UserName, email: Text, is_sealed: Bool = false }
 
+// A pair that's withdrawn or left is only kept if one has sealed, and is otherwise erased.
+pub type Standing =
+  | live                       // This includes a pair that has finished.
+  | withdrawn                  // Its facilitator may restore it.
+  | left(kept_list: IdeaList)  // This is for good. It has its own copy, so the list can change.
+
 pub data Pair {
   list_id: Text,
   first: Seat,
   second: Seat,
   invited_at: Moment,
   reminded_at: Moment? = none,
-  is_withdrawn: Bool = false,
+  standing: Standing = :live,
+}
+  where first.person_id != second.person_id
+    and (standing is :live or not (first.is_sealed and second.is_sealed))
 
-  // If a pair is left once one has sealed, it's withdrawn for good, to keep that form. This is then
-  // its list as it stood, since the facilitator is free to edit or delete their own.
+pub Pair is store.Row {
+  version = 2
+
+  fn upgrade(take old: PairV1) -> Pair {
+    Pair {
+      list_id: old.list_id,
+      first: old.first,
+      second: old.second,
+      invited_at: old.invited_at,
+      reminded_at: old.reminded_at,
+      standing: match (old.kept_list, old.is_withdrawn) {
+        (some(kept_list), _) => :left(kept_list)
+        (none, true) => :withdrawn
+        (none, false) => :live
+      },
+    }
+  }
+}
+
+// This is how earlier builds saved a pair. It's only for reading their data.
+data PairV1 {
+  list_id: Text,
+  first: Seat,
+  second: Seat,
+  invited_at: Moment,
+  reminded_at: Moment? = none,
+  is_withdrawn: Bool = false,
   kept_list: IdeaList? = none,
 }
   where first.person_id != second.person_id
     and not (is_withdrawn and first.is_sealed and second.is_sealed)
     and (kept_list is none or is_withdrawn)
+
+pub PairV1 is store.Row
 
 pub fn Pair.has(self, person_id: Str) -> Bool {
   @first.person_id == person_id or @second.person_id == person_id
@@ -61,7 +97,6 @@ pub fn Pair.is_sealed_by(self, person_id: Str) -> Bool {
 
 pub fn Pair.has_seal(self) -> Bool { @first.is_sealed or @second.is_sealed }
 pub fn Pair.is_finished(self) -> Bool { @first.is_sealed and @second.is_sealed }
-pub fn Pair.is_left(self) -> Bool { @kept_list is not none }
 
 // This is the same whichever of the two was named first.
 pub fn Pair.list_and_people(self) -> (Text, Text, Text) {
@@ -81,7 +116,7 @@ pub PairIndexes is store.Indexes<Text, Pair> {
   fn add_keys(edit self, _id: Text, pair: Pair) {
     @seated.add(pair.first.person_id)
     @seated.add(pair.second.person_id)
-    if not pair.is_left() {
+    if pair.standing is not :left(_) {
       @list.add(pair.list_id)
       @person.add(pair.first.person_id)
       @person.add(pair.second.person_id)
@@ -242,19 +277,19 @@ pub State is saved_state.Stored {
       tx.keeps_rule("a sealed form is never reopened, changed or erased", final_seals)
     proved require kept_final_seals
 
+    left_pairs = rules.left_pairs_are_kept(before, after)
+    kept_left_pairs = tx.keeps_rule(
+      "a pair that's been left keeps just its sealed form and its list, for good",
+      left_pairs,
+    )
+    proved require kept_left_pairs
+
     withdrawals = rules.pairs_are_fairly_ended(before, after, tx)
     kept_withdrawals = tx.keeps_rule(
       "only its facilitator withdraws or restores a pair, and only its two people leave it",
       withdrawals,
     )
     proved require kept_withdrawals
-
-    left_pairs = rules.left_pairs_are_kept(before, after, tx)
-    kept_left_pairs = tx.keeps_rule(
-      "a pair that one of its two has left keeps just its sealed form and its list, for good",
-      left_pairs,
-    )
-    proved require kept_left_pairs
 
     reminders = rules.reminders_are_rare(before, after, tx)
     kept_reminders =

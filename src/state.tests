@@ -2,7 +2,9 @@
 // rule were weakened or removed.
 import server/password_reset
 import server/private_rows { Private }
-import ./helpers { house_rules, list_by, marks_in, numbered_list, pair_of, put_form, sample_state, seal }
+import ./helpers {
+  house_rules, list_by, marks_in, numbered_list, pair_of, put_form, sample_state, seal,
+}
 
 table role_of(user_id: Str) -> Role {
   "admin"        => :admin
@@ -95,7 +97,7 @@ test "a new pair's yeses and willings are few, but an old pair's needn't be" {
 
   expect broken_from(db, "fay", it => it.pairs.put("new", pair_of("cy", "di")))
     .contains("can take a pair")
-  withdrawn = Pair { ..pair_of("ann", "bo"), is_withdrawn: true }
+  withdrawn = Pair { ..pair_of("ann", "bo"), standing: :withdrawn }
   expect broken_from(db, "fay", it => it.pairs.put("pair", withdrawn)) == ""
 }
 
@@ -123,7 +125,7 @@ test "a pair keeps its list and its people" {
 
 test "the store refuses a second pair of the same two on one list, even after a withdrawal" {
   var db = sample_state([])
-  db.pairs.put("pair", Pair { ..pair_of("ann", "bo"), is_withdrawn: each(false, true) })
+  db.pairs.put("pair", Pair { ..pair_of("ann", "bo"), standing: each(:live, :withdrawn) })
   expect db.pairs.has_conflict("new", each(pair_of("ann", "bo"), pair_of("bo", "ann")))
   expect not db.pairs.has_conflict(
     "new",
@@ -201,7 +203,7 @@ test "a sealed form is never reopened, changed or erased" {
 
 test "only its facilitator withdraws or restores a pair" {
   (rule, other) = ("withdraws or restores", each("ann", "gus"))
-  withdrawn = Pair { ..pair_of("ann", "bo"), is_withdrawn: true }
+  withdrawn = Pair { ..pair_of("ann", "bo"), standing: :withdrawn }
   expect broken_by("fay", db => db.pairs.put("pair", withdrawn)) == ""
   expect broken_by(other, db => db.pairs.put("pair", withdrawn)).contains(rule)
 }
@@ -215,10 +217,10 @@ test "only its facilitator or its two people erase a pair" {
 test "its two people can leave a withdrawn pair, but can't restore or erase it" {
   var withdrawn = sample_state(["ann"])
   (restored, person) = (withdrawn.pairs.get("pair") else panic("no pair"), each("ann", "bo"))
-  withdrawn.pairs.put("pair", Pair { ..restored, is_withdrawn: true })
+  withdrawn.pairs.put("pair", Pair { ..restored, standing: :withdrawn })
   expect broken_from(withdrawn, person, db => leave(edit db)) == ""
   expect broken_from(withdrawn, each("cy", "fay"), db => leave(edit db))
-    .contains("one of its two has left")
+    .contains("only its two people leave")
   expect broken_from(withdrawn, person, db => db.pairs.put("pair", restored))
     .contains("withdraws or restores")
   expect broken_from(withdrawn, person, db => db.pairs.remove("pair")).contains("never reopened")
@@ -226,15 +228,15 @@ test "its two people can leave a withdrawn pair, but can't restore or erase it" 
 
 // Leaves the pair as `leaving.leave` does once one has sealed.
 fn leave(edit db: State, kept_list: IdeaList = list_by("fay")) {
-  _ = db.pairs.update("pair", pair => { pair = Pair { ..pair, is_withdrawn: true, kept_list } })
+  _ = db.pairs.update("pair", pair => { pair.standing = :left(kept_list) })
 }
 
 test "a pair that's left keeps just its sealed form and its list" {
   (rule, (sealer, other)) = ("keeps just its sealed form", each(("ann", "bo"), ("bo", "ann")))
   (sealed, leaver) = (sample_state([sealer]), each("ann", "bo"))
   expect broken_from(sealed, leaver, db => leave(edit db)) == ""
-  expect broken_from(sealed, "cy", db => leave(edit db)).contains("only its two people leave")
-  expect broken_from(sealed, "fay", db => leave(edit db)).contains(rule)
+  expect broken_from(sealed, each("cy", "fay"), db => leave(edit db))
+    .contains("only its two people leave")
   expect broken_from(sealed, leaver, db => leave(edit db, kept_list: list_by("gus"))).contains(rule)
   expect broken_by(leaver, db => leave(edit db)).contains(rule)
   expect broken_from(sealed, leaver, db => {
@@ -283,7 +285,7 @@ test "only its facilitator reminds a pair, at most once a day" {
 test "a facilitator who has lost the role can't invite, withdraw or remind" {
   (id, pair, rule) = each(
     ("new", pair_of("ann", "cy"), "invites two others"),
-    ("pair", Pair { ..pair_of("ann", "bo"), is_withdrawn: true }, "withdraws or restores"),
+    ("pair", Pair { ..pair_of("ann", "bo"), standing: :withdrawn }, "withdraws or restores"),
     ("pair", Pair { ..pair_of("ann", "bo"), reminded_at: Moment.epoch() }, "reminds a pair"),
   )
 
@@ -293,7 +295,7 @@ test "a facilitator who has lost the role can't invite, withdraw or remind" {
 
 test "a form isn't marked while its pair is withdrawn" {
   var withdrawn = sample_state([])
-  withdrawn.pairs.put("pair", Pair { ..pair_of("ann", "bo"), is_withdrawn: true })
+  withdrawn.pairs.put("pair", Pair { ..pair_of("ann", "bo"), standing: :withdrawn })
   expect broken_from(withdrawn, "ann", db => put_form(edit db, "ann", "y--------"))
     .contains("only you can mark")
 }
@@ -374,7 +376,7 @@ test "only you hand in your ideas, within the limit and before the forms open" {
     .contains(rule)
 
   var withdrawn = gathering([])
-  withdrawn.pairs.put("pair", Pair { ..pair_of("ann", "bo"), is_withdrawn: true })
+  withdrawn.pairs.put("pair", Pair { ..pair_of("ann", "bo"), standing: :withdrawn })
   for closed in [opened(), sample_state([]), withdrawn] {
     expect broken_from(closed, person, db => put_hand_in(edit db, person, 0)).contains(rule)
   }
