@@ -38,7 +38,7 @@ pub fn own_list(db: State, user: User, id: Str) -> IdeaList {
 
 pub fn pairs_on(db: State, user: User, list_id: Str) -> List<(Text, Pair)> {
   _ = own_list(db, user, list_id)
-  db.pairs.all_with_key(it => it.list, list_id).to_list()
+  db.pairs.all_with_key(it => it.list_unless_left, list_id).to_list()
 }
 
 pub fn facilitated_pair(db: State, user: User, id: Str) -> Pair {
@@ -63,8 +63,8 @@ pub fn check_may_facilitate(user: User, pair: Pair) {
 
 // ## The people in a pair
 
-// The user's place in a pair. Only this module can make one, so no export can skip the check, or
-// ask as someone else.
+// The user's place in a pair that's live or withdrawn, which is enough to show it or to leave it.
+// Only this module can make one, so no export can skip the check, or ask as someone else.
 pub check Place {
   pub readonly pair_id: Text,
   pub readonly pair: Pair,
@@ -72,9 +72,10 @@ pub check Place {
   person_id: Text,
 }
 
-// A withdrawn pair is refused unless it's only to be shown or left. Even then, its place gives no
-// ideas or marks.
-pub fn place(db: State, user: User, pair_id: Str, even_if_withdrawn: Bool = false) -> Place {
+// Ideas, marks and next steps are only given for one of these, so a withdrawn pair gives none.
+pub check LivePlace { pub readonly place: Place }
+
+pub fn place(db: State, user: User, pair_id: Str) -> Place {
   claim if succeeds {
     result.person_id == user.id
       and db.pairs.row(pair_id) is some(saved)
@@ -82,25 +83,35 @@ pub fn place(db: State, user: User, pair_id: Str, even_if_withdrawn: Bool = fals
   }
 
   if db.pairs.get(pair_id) is some(pair) and pair.has(user.id) and pair.standing is not :left(_) {
-    if pair.standing is :withdrawn and not even_if_withdrawn {
-      fail calls.not_found("That pair has been withdrawn, though its facilitator may restore it.")
-    }
-
     return Place { pair_id, pair, list: list_of(db, pair), person_id: user.id }
   }
 
   fail calls.not_found(no_such_pair)
 }
 
+pub fn live_place(db: State, user: User, pair_id: Str) -> LivePlace {
+  place(db, user, pair_id).if_live() else fail calls.not_found(
+    "That pair has been withdrawn, though its facilitator may restore it."
+  )
+}
+
+pub fn Place.if_live(take self) -> LivePlace? {
+  if @pair.standing is :live { LivePlace { place: self } } else { none }
+}
+
 // Newest first, including any that are withdrawn.
 pub fn places(db: State, user: User) -> List<Place> {
   claim every found in result {
-    found.person_id == user.id and brief.is_still_in(db, found.pair_id, user.id)
+    found.person_id == user.id and brief.is_in_pair_unless_left(db, found.pair_id, user.id)
   }
 
-  db.pairs.all_with_key(it => it.person, user.id).reversed().to_list().map(((pair_id, pair)) => {
-    Place { pair_id, pair, list: list_of(db, pair), person_id: user.id }
-  })
+  db.pairs
+    .all_with_key(it => it.person_unless_left, user.id)
+    .reversed()
+    .to_list()
+    .map(((pair_id, pair)) => {
+      Place { pair_id, pair, list: list_of(db, pair), person_id: user.id }
+    })
 }
 
 fn list_of(db: State, pair: Pair) -> IdeaList {
@@ -112,9 +123,8 @@ pub fn Place.seat(self) -> Seat { @pair.seat_of(@person_id) }
 pub fn Place.partner(self) -> Seat { @pair.partner_of(@person_id) }
 
 // What the user is asked, which is none until the forms open.
-pub fn questionnaire(db: State, place: Place) -> Frozen<Questionnaire>? {
-  if place.pair.standing is :withdrawn { return none }
-  questionnaire_of(db, place.pair_id, place.list)
+pub fn questionnaire(db: State, live: LivePlace) -> Frozen<Questionnaire>? {
+  questionnaire_of(db, live.place.pair_id, live.place.list)
 }
 
 fn questionnaire_of(db: State, pair_id: Str, list: IdeaList) -> Frozen<Questionnaire>? {
@@ -123,17 +133,17 @@ fn questionnaire_of(db: State, pair_id: Str, list: IdeaList) -> Frozen<Questionn
   stored.read(private_rows.read_as(pair_id))?.questionnaire
 }
 
-pub fn own_hand_in(db: State, place: Place) -> Ideas? {
-  if place.pair.standing is :withdrawn { return none }
-  hand_in_of(db, place.pair_id, place.person_id)
+pub fn own_hand_in(db: State, live: LivePlace) -> Ideas? {
+  hand_in_of(db, live.place.pair_id, live.place.person_id)
 }
 
 // This is the only way to someone else's ideas before the forms open.
-pub fn partners_hand_in(db: State, place: Place) -> Ideas? {
-  hand_in_of(db, place.pair_id, place.partner().person_id)
+pub fn partners_hand_in(db: State, live: LivePlace) -> Ideas? {
+  hand_in_of(db, live.place.pair_id, live.place.partner().person_id)
 }
 
-pub fn is_waiting(db: State, pair_id: Str, seat: Seat) -> Bool {
+// A hand-in is only kept until the forms open.
+pub fn has_hand_in(db: State, pair_id: Str, seat: Seat) -> Bool {
   hand_in_of(db, pair_id, seat.person_id) is not none
 }
 
@@ -144,9 +154,9 @@ fn hand_in_of(db: State, pair_id: Str, person_id: Str) -> Ideas? {
 
 // What the user was asked on each form that they've sealed with this partner, even in a pair that's
 // withdrawn or left.
-pub fn sealed_with_partner(db: State, place: Place) -> List<Frozen<Questionnaire>> {
-  spec me = place.person_id
-  spec partner = place.partner().person_id
+pub fn sealed_with_partner(db: State, live: LivePlace) -> List<Frozen<Questionnaire>> {
+  spec me = live.place.person_id
+  spec partner = live.place.partner().person_id
   claim every asked in result {
     any id: Text {
       brief.has_sealed_with(db, id, me, partner)
@@ -160,7 +170,7 @@ pub fn sealed_with_partner(db: State, place: Place) -> List<Frozen<Questionnaire
     }
   }
 
-  people = (place.person_id, place.partner().person_id)
+  people = (live.place.person_id, live.place.partner().person_id)
   sealed = db.pairs.all_with_key(it => it.sealed_with, people).to_list()
   found = sealed.map(((id, pair)) => questionnaire_of(db, id, list_of(db, pair)))
   prove every i in 0..sealed.size {
@@ -177,32 +187,33 @@ pub fn sealed_with_partner(db: State, place: Place) -> List<Frozen<Questionnaire
   found.filter_map(asked => copy asked)
 }
 
-pub fn own_marks(db: State, place: Place) -> List<Mark?> {
-  if place.pair.standing is :withdrawn { return [] }
-  marks_of(db, place, place.person_id)
+pub fn own_marks(db: State, live: LivePlace) -> List<Mark?> {
+  marks_of(db, live, live.place.person_id)
 }
 
 // This is the only way to anything that depends on someone else's marks.
-pub fn shared_ideas(db: State, place: Place) -> Matches? {
-  claim (result is not none) == (place.pair.first.is_sealed and place.pair.second.is_sealed)
+pub fn shared_ideas(db: State, live: LivePlace) -> Matches? {
+  claim (result is not none)
+    == (live.place.pair.first.is_sealed and live.place.pair.second.is_sealed)
 
-  if not place.pair.is_finished() { return none }
-  matching.matches(own_marks(db, place), marks_of(db, place, place.partner().person_id))
+  if not live.place.pair.is_finished() { return none }
+  matching.matches(own_marks(db, live), marks_of(db, live, live.place.partner().person_id))
 }
 
-fn marks_of(db: State, place: Place, person_id: Str) -> List<Mark?> {
+fn marks_of(db: State, live: LivePlace, person_id: Str) -> List<Mark?> {
   reader = private_rows.read_as(person_id)
-  if db.forms.rows().get((place.pair_id, person_id)) is some(stored)
+  if db.forms.rows().get((live.place.pair_id, person_id)) is some(stored)
       and stored.read(reader) is some(form) {
     return form.marks
   }
 
-  List.filled(questionnaire(db, place)?.ideas.size else 0, none)
+  List.filled(questionnaire(db, live)?.ideas.size else 0, none)
 }
 
-pub fn plan(db: State, place: Place) -> Plan {
-  reader = private_rows.read_as(place.pair_id)
-  if db.plans.rows().get(place.pair_id) is some(stored) and stored.read(reader) is some(saved) {
+pub fn plan(db: State, live: LivePlace) -> Plan {
+  reader = private_rows.read_as(live.place.pair_id)
+  if db.plans.rows().get(live.place.pair_id) is some(stored)
+      and stored.read(reader) is some(saved) {
     return saved
   }
 

@@ -5,7 +5,10 @@ import server/two_worlds
 import ../share/ideas { Questionnaire }
 import ./account
 import ./forms
-import ./helpers { create_list, facilitator, finish, flat_list, hand, house_rules, invited, inviting, joined, leave_pair, play, signed_in, withdrawing }
+import ./helpers {
+  create_list, facilitator, finish, flat_list, hand, house_rules, invited, inviting, joined,
+  leave_pair, play, signed_in, withdrawing,
+}
 import ./lists
 import ./people
 import ./results
@@ -45,8 +48,8 @@ fn set_up_users(name: Str) -> Customer {
   expect signed_out.post("/_calls/sign_out", "").status() == 204
   _ = user.send(Server.account.rename(Edit.of(name, "{name} Smith")))
   (admin, host) = (signed_in("admin"), facilitator("host-{name}"))
-  (leaver, leaver_id) = invited("left-{name}", :facilitator)
-  _ = write_lists(leaver, name)
+  (disabled, disabled_id) = invited("disabled-{name}", :facilitator)
+  _ = write_lists(disabled, name)
   list_id = write_lists(host, name)
 
   finished_id = host.send(inviting(list_id, name, "mate-{name}"))
@@ -72,7 +75,7 @@ fn set_up_users(name: Str) -> Customer {
     staff: [copy admin],
     staff_only: ["/_calls/people/*"],
     refused: [(signed_out, "/_calls/account/me"), (user, only_for_facilitators)],
-    leavers: [(leaver, admin.new_call(Server.people.set_disabled(leaver_id, true)))],
+    leavers: [(disabled, admin.new_call(Server.people.set_disabled(disabled_id, true)))],
   }
 }
 

@@ -1,7 +1,10 @@
 import test_tabs { open_tab }
 import server/scenarios { anonymous, as_user, checkpoint, wait }
 import ./forms
-import ./helpers { Cast, create_list, expect_no_mail, house_rules, invited_to, inviting, joined, mailed_code, play, play_on_loose_limits, post_join, sign_in_by_form, signed_in }
+import ./helpers {
+  Cast, create_list, expect_no_mail, house_rules, invited_to, inviting, joined, mailed_code, play,
+  play_on_loose_limits, post_join, sign_in_by_form, signed_in,
+}
 import ./people
 
 test "signing in takes the right password, which its owner can change" with scenarios, test_tabs {

@@ -12,25 +12,24 @@ pub spec fn facilitates(db: State, list_id: Str, user: User) -> Bool {
 }
 
 // Here and below, `id` is the pair's.
-pub spec fn is_invited(db: State, id: Str, person_id: Str) -> Bool {
+pub spec fn is_in_live_pair(db: State, id: Str, person_id: Str) -> Bool {
   db.pairs.row(id) is some(pair)
     and (pair.first.person_id == person_id or pair.second.person_id == person_id)
     and pair.standing is :live
 }
 
-// They're in the pair and nobody has left it, though it may be withdrawn.
-pub spec fn is_still_in(db: State, id: Str, person_id: Str) -> Bool {
+pub spec fn is_in_pair_unless_left(db: State, id: Str, person_id: Str) -> Bool {
   db.pairs.row(id) is some(pair)
     and (pair.first.person_id == person_id or pair.second.person_id == person_id)
     and pair.standing is :live | :withdrawn
 }
 
-// These two count any pair that's saved, even if it's withdrawn or has been left.
-pub spec fn is_in_pair(db: State, id: Str, person_id: Str) -> Bool {
+pub spec fn is_in_pair_even_if_left(db: State, id: Str, person_id: Str) -> Bool {
   db.pairs.row(id) is some(pair)
     and (pair.first.person_id == person_id or pair.second.person_id == person_id)
 }
 
+// Not even in one that has been left.
 pub spec fn is_in_no_pair(db: State, person_id: Str) -> Bool {
   every id: Text {
     if db.pairs.row(id) is some(pair) {
@@ -149,17 +148,17 @@ pub spec fn nobody_answers_twice(db: State) -> Bool {
   every id: Text {
     every other_id: Text {
       if db.pairs.row(id) is some(pair) and db.pairs.row(other_id) is some(other) {
-        id == other_id or not is_repeat(pair, other)
+        id == other_id or not have_same_list_and_people(pair, other)
       }
     }
   }
 }
 
-spec fn is_repeat(pair: Pair, other: Pair) -> Bool {
+spec fn have_same_list_and_people(pair: Pair, other: Pair) -> Bool {
   people = (pair.first.person_id, pair.second.person_id)
   pair.list_id == other.list_id
     and (people == (other.first.person_id, other.second.person_id)
       or people == (other.second.person_id, other.first.person_id))
 }
 
-pub proof fn a_new_server_has_no_repeats() { claim nobody_answers_twice(State {}) }
+pub proof fn nobody_answers_twice_on_a_new_server() { claim nobody_answers_twice(State {}) }

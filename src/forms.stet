@@ -5,7 +5,7 @@ import server/backend { Tx, User }
 import server/private_rows { Private }
 import ../share/ideas { Ideas, Questionnaire }
 import ../share/marks { Mark, is_complete, is_within_limits, overspent_message, spent }
-import ./access { Place }
+import ./access { LivePlace, Place }
 import ./account
 import ./brief
 import ./notices
@@ -26,9 +26,9 @@ pub data FormSummary {
 
 // Those on which it's the user's turn come first.
 export query mine(user: User, db: State) -> List<FormSummary> {
-  claim succeeds and every shown in result { brief.is_still_in(db, shown.id, user.id) }
+  claim succeeds and every shown in result { brief.is_in_pair_unless_left(db, shown.id, user.id) }
   claim succeeds and every shown in result {
-    if brief.is_invited(db, shown.id, user.id) {
+    if brief.is_in_live_pair(db, shown.id, user.id) {
       shown.stage is not :withdrawn
     } else {
       shown.stage is :withdrawn and shown.marked_count == 0 and shown.idea_count == 0
@@ -36,7 +36,7 @@ export query mine(user: User, db: State) -> List<FormSummary> {
   }
 
   claim succeeds and every id: Text {
-    if brief.is_still_in(db, id, user.id) {
+    if brief.is_in_pair_unless_left(db, id, user.id) {
       any shown in result { shown.id == id }
     }
   }
@@ -46,37 +46,41 @@ export query mine(user: User, db: State) -> List<FormSummary> {
   summaries
 }
 
-pub fn summary(db: State, place: Place) -> FormSummary {
-  marks = access.own_marks(db, place)
-  FormSummary {
+pub fn summary(db: State, take place: Place) -> FormSummary {
+  var shown = FormSummary {
     id: place.pair_id,
     title: place.list.questionnaire.title,
     partner: Participant(place.partner()),
-    stage: stage(
-      place.pair.standing is :withdrawn,
-      access.questionnaire(db, place) is not none,
-      access.own_hand_in(db, place) is not none,
-      place.seat().is_sealed,
-      place.partner().is_sealed,
-    ),
-    marked_count: marks.count(chosen => chosen is not none),
-    idea_count: marks.size,
+    stage: :withdrawn,
+    marked_count: 0,
+    idea_count: 0,
   }
+
+  live = place.if_live() else return shown
+  marks = access.own_marks(db, live)
+  shown.marked_count = marks.count(chosen => chosen is not none)
+  shown.idea_count = marks.size
+  shown.stage = live_stage(
+    access.questionnaire(db, live) is not none,
+    access.own_hand_in(db, live) is not none,
+    live.place.seat().is_sealed,
+    shown.partner.is_sealed,
+  )
+
+  shown
 }
 
-table stage(
-  is_withdrawn: Bool,
+table live_stage(
   is_open: Bool,
   has_hand_in: Bool,
   is_sealed: Bool,
   is_partner_sealed: Bool,
 ) -> Stage {
-  true  | _     | _     | _     | _     => :withdrawn
-  false | false | false | _     | _     => :to_hand_in
-  false | false | true  | _     | _     => :handed_in
-  false | true  | _     | false | _     => :to_answer
-  false | true  | _     | true  | false => :waiting
-  false | true  | _     | true  | true  => :revealed
+  false | false | _     | _     => :to_hand_in
+  false | true  | _     | _     => :handed_in
+  true  | _     | false | _     => :to_answer
+  true  | _     | true  | false => :waiting
+  true  | _     | true  | true  => :revealed
 }
 
 // Until it's open, and while it's withdrawn, a form has no ideas, and so no marks or repeats.
@@ -94,25 +98,25 @@ pub data OwnForm {
 
 // Here and below, `id` is the pair's.
 export query one(user: User, db: State, id: Text) -> OwnForm {
-  spec is_invited = brief.is_invited(db, id, user.id)
-  claim succeeds == brief.is_still_in(db, id, user.id)
+  spec is_live = brief.is_in_live_pair(db, id, user.id)
+  claim succeeds == brief.is_in_pair_unless_left(db, id, user.id)
   claim if succeeds {
     brief.partner(db, id, user.id) is some(seat)
       and result.partner.name == seat.name
       and result.partner.email == seat.email
       and result.partner.is_sealed == seat.is_sealed
       and result.is_sealed == brief.has_sealed(db, id, user.id)
-      and result.is_withdrawn == (not is_invited)
+      and result.is_withdrawn == (not is_live)
   }
 
-  claim if succeeds and not is_invited {
+  claim if succeeds and not is_live {
     not result.is_open
       and result.questionnaire.ideas.is_empty()
       and result.marks.is_empty()
       and result.handed_in is none
   }
 
-  claim if succeeds and is_invited {
+  claim if succeeds and is_live {
     result.is_open == brief.are_forms_open(db, id)
       and result.handed_in == brief.handed_in(db, id, user.id)
       and if brief.questionnaire(db, id) is some(asked) {
@@ -125,7 +129,7 @@ export query one(user: User, db: State, id: Text) -> OwnForm {
       }
   }
 
-  claim if succeeds and is_invited {
+  claim if succeeds and is_live {
     (result.marks.size == result.questionnaire.ideas.size
         or db.forms.rows().row((id, user.id)) is not none)
       and every i: Int {
@@ -141,23 +145,29 @@ export query one(user: User, db: State, id: Text) -> OwnForm {
     }
   }
 
-  place = access.place(db, user, id, even_if_withdrawn: true)
-  asked = access.questionnaire(db, place)
-  OwnForm {
-    questionnaire: if asked is some(open) {
-      open
-    } else {
-      Questionnaire { ..place.list.questionnaire, ideas: [] }
-    },
+  place = access.place(db, user, id)
+  var form = OwnForm {
+    questionnaire: Questionnaire { ..place.list.questionnaire, ideas: [] },
     facilitator: account.name_of(db, place.list.facilitator_id),
     partner: Participant(place.partner()),
-    marks: access.own_marks(db, place),
-    repeats: repeats.on_form(db, place),
-    is_open: asked is not none,
-    handed_in: access.own_hand_in(db, place),
+    marks: [],
+    repeats: [],
+    is_open: false,
+    handed_in: none,
     is_sealed: place.seat().is_sealed,
     is_withdrawn: place.pair.standing is :withdrawn,
   }
+
+  live = place.if_live() else return form
+  if access.questionnaire(db, live) is some(asked) {
+    form.questionnaire = asked
+    form.is_open = true
+  }
+
+  form.marks = access.own_marks(db, live)
+  form.repeats = repeats.on_form(db, live)
+  form.handed_in = access.own_hand_in(db, live)
+  form
 }
 
 export mutation mark(user: User, edit db: State, id: Text, position: Size, mark: Mark) {
@@ -176,12 +186,12 @@ export mutation mark(user: User, edit db: State, id: Text, position: Size, mark:
     }
   }
 
-  place = markable_place(db, user, id)
-  var marks = access.own_marks(db, place)
+  live = markable_place(db, user, id)
+  var marks = access.own_marks(db, live)
   if position >= marks.size { fail calls.invalid("That idea isn't on this list.") }
 
   marks[position] = mark
-  save(edit db, user, place, marks)
+  save(edit db, user, live, marks)
 }
 
 export mutation mark_rest_no(user: User, edit db: State, id: Text) {
@@ -195,9 +205,9 @@ export mutation mark_rest_no(user: User, edit db: State, id: Text) {
     }
   }
 
-  place = markable_place(db, user, id)
-  marks = access.own_marks(db, place).map(chosen => some(chosen else :no))
-  save(edit db, user, place, marks)
+  live = markable_place(db, user, id)
+  marks = access.own_marks(db, live).map(chosen => some(chosen else :no))
+  save(edit db, user, live, marks)
 }
 
 // `seen` keeps a screen that's behind from sealing marks that were changed on another device.
@@ -235,8 +245,8 @@ export mutation seal(
     notices.add.calls.size == if brief.have_both_sealed(db, id) { 2 } else { 0 }
   }
 
-  place = markable_place(db, user, id)
-  marks = access.own_marks(db, place)
+  live = markable_place(db, user, id)
+  marks = access.own_marks(db, live)
   seen.check_unchanged(
     marks,
     message: "Your marks have changed since you reviewed them. Look them over again.",
@@ -247,13 +257,13 @@ export mutation seal(
 
   if seen_repeats.value is not none {
     seen_repeats.check_unchanged(
-      repeats.on_form(db, place),
+      repeats.on_form(db, live),
       message: "Some ideas have become repeats since you reviewed them. Look them over again.",
     )
   }
 
-  save(edit db, user, place, marks)
-  var pair = place.pair
+  save(edit db, user, live, marks)
+  var pair = live.place.pair
   if pair.first.person_id == user.id {
     pair.first.is_sealed = true
   } else {
@@ -282,25 +292,25 @@ spec fn only_seals_changed(before: State, after: State, id: Str, user: User) -> 
     and now == Pair { ..was, first, second }
 }
 
-fn save(edit db: State, user: User, place: Place, take marks: List<Mark?>) {
-  questionnaire = access.questionnaire(db, place) else panic("only an open form is marked")
+fn save(edit db: State, user: User, live: LivePlace, take marks: List<Mark?>) {
+  questionnaire = access.questionnaire(db, live) else panic("only an open form is marked")
   if not is_within_limits(marks, questionnaire) {
     overspent: Mark = if spent(marks, :yes) > questionnaire.yeses { :yes } else { :willing }
     fail calls.invalid(overspent_message(overspent))
   }
 
-  db.forms.put((place.pair_id, user.id), Private(user.id, Form { marks }))
+  db.forms.put((live.place.pair_id, user.id), Private(user.id, Form { marks }))
 }
 
-fn markable_place(db: State, user: User, id: Str) -> Place {
-  place = access.place(db, user, id)
-  if access.questionnaire(db, place) is none {
+fn markable_place(db: State, user: User, id: Str) -> LivePlace {
+  live = access.live_place(db, user, id)
+  if access.questionnaire(db, live) is none {
     fail calls.forbidden("Your form opens once you've both handed in.")
   }
 
-  if place.seat().is_sealed {
+  if live.place.seat().is_sealed {
     fail calls.forbidden("You've sealed this form, so it can't be changed.")
   }
 
-  place
+  live
 }

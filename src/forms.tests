@@ -1,6 +1,9 @@
 import test_tabs { BrowserTab, css }
 import server/scenarios { anonymous, kill, start, wait }
-import ./helpers { Cast, at_once, expect_one_saved, fill, finish, house_rules, invited_to, invitee, inviting, joined, marks_in, marks_of, numbered_list, play, press, sealing, signed_in }
+import ./helpers {
+  Cast, at_once, expect_one_saved, fill, finish, house_rules, invited_to, invitee, inviting, joined,
+  marks_in, marks_of, numbered_list, play, press, sealing, signed_in,
+}
 import ./invitations { Invitee }
 
 test "each person has their own marks in each pair, which last through a restart" with scenarios {

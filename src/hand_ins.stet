@@ -19,7 +19,8 @@ export mutation hand_in(
   id: Text,
   change: Edit<Ideas>,
 ) -> Ideas {
-  spec may_hand_in = brief.is_invited(old db, id, user.id) and not brief.are_forms_open(old db, id)
+  spec may_hand_in =
+    brief.is_in_live_pair(old db, id, user.id) and not brief.are_forms_open(old db, id)
   claim if succeeds { may_hand_in }
   claim if may_hand_in
       and brief.list(old db, id) is some(list)
@@ -38,26 +39,26 @@ export mutation hand_in(
     notices.add.calls.size == if brief.are_forms_open(db, id) { 1 } else { 0 }
   }
 
-  place = access.place(db, user, id)
-  if access.questionnaire(db, place) is not none {
+  live = access.live_place(db, user, id)
+  if access.questionnaire(db, live) is not none {
     fail calls.forbidden("The forms are open, so it's too late to add or change ideas.")
   }
 
-  list = place.list.questionnaire
-  mine = change.over(access.own_hand_in(db, place) else no_ideas)
+  list = live.place.list.questionnaire
+  mine = change.over(access.own_hand_in(db, live) else no_ideas)
   if mine.size > list.additions {
     fail calls.invalid("You can add up to {list.additions.with_noun("idea", "ideas")}.")
   }
 
-  theirs = access.partners_hand_in(db, place) else {
+  theirs = access.partners_hand_in(db, live) else {
     db.hand_ins.put((id, user.id), Private(user.id, HandIn { ideas: mine }))
     return mine
   }
 
   db.sheets.put(id, Private(id, sheet_for(list, theirs, mine)))
-  db.hand_ins.remove((id, place.pair.first.person_id))
-  db.hand_ins.remove((id, place.pair.second.person_id))
-  notices.add(edit tx, id, place.partner(), :opened)
+  db.hand_ins.remove((id, live.place.pair.first.person_id))
+  db.hand_ins.remove((id, live.place.pair.second.person_id))
+  notices.add(edit tx, id, live.place.partner(), :opened)
   mine
 }
 

@@ -1,7 +1,11 @@
 import test_tabs { css }
 import server/scenarios { TestClient, becomes_true, kill, start, wait }
 import ./forms
-import ./helpers { Cast, after_mail, at_once, create_list, fill, finish, flat_ideas, flat_list, form_of, hand, handing_in, house_rules, ideas_of, invited_to, inviting, joined, mail_to, opened_flat, play, press, sealing, signed_in, titles, withdrawing }
+import ./helpers {
+  Cast, after_mail, at_once, create_list, fill, finish, flat_ideas, flat_list, form_of, hand,
+  handing_in, house_rules, ideas_of, invited_to, inviting, joined, mail_to, opened_flat, play,
+  press, sealing, signed_in, titles, withdrawing,
+}
 import ./lists
 import ./pairs
 import ./results

@@ -4,7 +4,10 @@ import email { Email }
 import tasks
 import test_tabs { BoundingBox, BrowserTab }
 import server/private_rows { Private }
-import server/scenarios { Call, Checkpoint, Reply, TestClient, anonymous, as_user, becomes_true, checkpoint, last_as_reply, wait }
+import server/scenarios {
+  Call, Checkpoint, Reply, TestClient, anonymous, as_user, becomes_true, checkpoint, last_as_reply,
+  wait,
+}
 import ../share/ideas { AdditionLimit, Idea, Ideas, Questionnaire, WillingLimit, YesLimit }
 import ../share/marks { Mark }
 import ./account

@@ -11,7 +11,7 @@ import ./state { Pair, State }
 // `id` is the pair's. A seal changes what's lost, so `seen_seal` is whether the screen showed one.
 export mutation leave(user: User, edit db: State, edit tx: Tx, id: Text, seen_seal: Seen<Bool>) {
   claim succeeds
-    == (brief.is_still_in(old db, id, user.id)
+    == (brief.is_in_pair_unless_left(old db, id, user.id)
       and not brief.have_both_sealed(old db, id)
       and seen_seal.check_unchanged(brief.has_either_sealed(old db, id)) succeeds)
   claim if succeeds { has_ended(old db, db, id) }
@@ -41,7 +41,7 @@ export mutation leave(user: User, edit db: State, edit tx: Tx, id: Text, seen_se
     }
   }
 
-  place = access.place(db, user, id, even_if_withdrawn: true)
+  place = access.place(db, user, id)
   pair = place.pair
   if pair.is_finished() {
     fail calls.forbidden("You've both sealed, so it's too late to leave.")

@@ -81,7 +81,7 @@ export mutation delete(user: User, edit db: State, id: Text, seen: Seen<Question
 // People mark the ideas as they were shown them, so a list that has a pair has to stay as it is.
 fn unused_list(db: State, user: User, id: Str) -> IdeaList {
   list = access.own_list(db, user, id)
-  if db.pairs.count_by(it => it.list, id) > 0 {
+  if db.pairs.count_by(it => it.list_unless_left, id) > 0 {
     fail calls.invalid(
       "A pair has been invited to this list, so it can't change. Make a copy instead."
     )

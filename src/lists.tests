@@ -1,7 +1,9 @@
 import test_tabs { css }
 import server/scenarios { anonymous }
 import ../share/ideas { Idea }
-import ./helpers { create_list, facilitator, flat_list, house_rules, invited, joined, play, press, signed_in }
+import ./helpers {
+  create_list, facilitator, flat_list, house_rules, invited, joined, play, press, signed_in,
+}
 import ./people
 
 test "a facilitator sees their own lists, newest first" with scenarios, test_tabs {

@@ -33,7 +33,7 @@ claim never uses Forms.rows except [access.own_marks, access.shared_ideas, state
 claim never uses Plans.rows except [access.plan, state.State.rules]
 
 claim never uses HandIns.rows except [
-  access.is_waiting,
+  access.has_hand_in,
   access.own_hand_in,
   access.partners_hand_in,
   state.State.rules,
@@ -56,7 +56,7 @@ claim never uses Sheets.remove except [leaving.leave, pairs.withdraw]
 
 // Only these can look inside one.
 claim never uses private_rows.read_as except [
-  access.is_waiting,
+  access.has_hand_in,
   access.own_hand_in,
   access.partners_hand_in,
   access.questionnaire,
@@ -84,7 +84,7 @@ claim never uses access.own_marks except [
 ]
 
 // Only these can ask for added ideas, or whether someone has handed in.
-claim never uses access.is_waiting except [notices.remind]
+claim never uses access.has_hand_in except [notices.remind]
 claim never uses access.partners_hand_in except [hand_ins.hand_in]
 claim never uses access.own_hand_in except [forms.mine, forms.one, hand_ins.hand_in]
 claim never uses access.sealed_with_partner except [forms.one, forms.seal]

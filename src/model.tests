@@ -239,9 +239,9 @@ fn compare_screens(cast: Cast, model: Model) {
 
     expect form.marks == model.marks[person] and form.is_sealed == model.is_sealed[person]
     expect form.is_open == model.is_open() and lines_of(form.questionnaire.ideas) == model.ideas()
-    is_waiting = not model.is_open() and model.offered[person] is not none
+    has_hand_in = not model.is_open() and model.offered[person] is not none
     expect form.handed_in.map(ideas => lines_of(ideas))
-      == if is_waiting { some(model.handed_in(person)) } else { none }
+      == if has_hand_in { some(model.handed_in(person)) } else { none }
     if not model.may_add { expect form.questionnaire.ideas == house_rules().ideas[..6] }
     expect form.partner.email == ["bo@example.com", "ann@example.com"][person]
 

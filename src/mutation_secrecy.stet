@@ -52,13 +52,12 @@ pub fn sealing_tells_nothing(
 
   // The repeats come from sheets, but only from those of the user's own pairs.
   other = swapped(world, swap)
-  if place_of(world.db, user, id) is some(place) {
-    prove place.pair.standing is :live
-    prove identical(place_of(other.db, user, id), some(place))
+  if live_place_of(world.db, user, id) is some(live) {
+    prove identical(live_place_of(other.db, user, id), some(live))
     (asked, other_asked) =
-      (access.sealed_with_partner(world.db, place), access.sealed_with_partner(other.db, place))
+      (access.sealed_with_partner(world.db, live), access.sealed_with_partner(other.db, live))
     prove if is_secret(world.db, user, swap) { identical(asked, other_asked) }
-    (found, other_found) = (repeats.on_form(world.db, place), repeats.on_form(other.db, place))
+    (found, other_found) = (repeats.on_form(world.db, live), repeats.on_form(other.db, live))
     prove if is_secret(world.db, user, swap) { identical(found, other_found) }
   }
 
@@ -102,17 +101,17 @@ pub fn handing_in_tells_no_more(
 
   spec is_let_off = swap is :hand_in(pair_id, person_id, _)
     and pair_id == id
-    and brief.is_invited(world.db, id, user.id)
-    and brief.is_invited(world.db, id, person_id)
+    and brief.is_in_live_pair(world.db, id, user.id)
+    and brief.is_in_live_pair(world.db, id, person_id)
   other = swapped(world, swap)
   prove if is_secret(world.db, user, swap)
       and not is_let_off
-      and access.place(world.db, user, id) returns place {
-    identical(access.questionnaire(world.db, place), access.questionnaire(other.db, place))
-      and identical(access.own_hand_in(world.db, place), access.own_hand_in(other.db, place))
+      and access.live_place(world.db, user, id) returns live {
+    identical(access.questionnaire(world.db, live), access.questionnaire(other.db, live))
+      and identical(access.own_hand_in(world.db, live), access.own_hand_in(other.db, live))
       and identical(
-        access.partners_hand_in(world.db, place),
-        access.partners_hand_in(other.db, place),
+        access.partners_hand_in(world.db, live),
+        access.partners_hand_in(other.db, live),
       )
   }
 
@@ -258,6 +257,6 @@ spec fn differ_only_in(one: State, other: State, swap: Swap) -> Bool {
     and sheets_agree
 }
 
-fn place_of(db: State, user: User, id: Str) -> access.Place? {
-  access.place(db, user, id) catch _ { return none }
+fn live_place_of(db: State, user: User, id: Str) -> access.LivePlace? {
+  access.live_place(db, user, id) catch _ { return none }
 }

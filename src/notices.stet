@@ -40,7 +40,7 @@ pub fn remind(db: State, edit tx: Tx, pair_id: Str, seat: Seat) {
     add.calls.size == if brief.handed_in(db, pair_id, seat.person_id) is none { 1 } else { 0 }
   }
 
-  if not access.is_waiting(db, pair_id, seat) { add(edit tx, pair_id, seat, :reminded) }
+  if not access.has_hand_in(db, pair_id, seat) { add(edit tx, pair_id, seat, :reminded) }
 }
 
 // Runs until the server stops. account_mail.stet logs what's wrong with the settings.

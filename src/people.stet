@@ -76,7 +76,7 @@ Invitation is backend.Change {
 export mutation withdraw(staff: Staff, edit db: State, edit tx: Tx, id: Text) {
   claim if succeeds { brief.is_in_no_pair(db, id) }
 
-  if db.pairs.count_by(it => it.seated, id) > 0 {
+  if db.pairs.count_by(it => it.person_even_if_left, id) > 0 {
     fail calls.invalid(
       "They're in a pair, so they can't be deleted. Disable them, or add them again to send a new link."
     )
@@ -124,7 +124,7 @@ pub fn end_pending_roles(staff: Staff, edit db: State, edit tx: Tx, admin_id: Te
   }
 }
 
-// For someone who has left. They're signed out and can't sign in, and their rows stay.
+// Someone who is disabled is signed out and can't sign in. Their rows stay, and so do their pairs.
 export mutation set_disabled(
   staff: Staff,
   edit db: State,

@@ -3,7 +3,11 @@ import test_tabs
 import server/scenarios { TestClient, anonymous, checkpoint, kill, start }
 import ./account
 import ./forms
-import ./helpers { Cast, at_once, choose_password, finish, flat_list, house_rules, id_of, invited, invited_to, inviting, joined, leave_pair, mailed_code, play, play_on_look_alikes, press, signed_in, titles, withdrawing }
+import ./helpers {
+  Cast, at_once, choose_password, finish, flat_list, house_rules, id_of, invited, invited_to,
+  inviting, joined, leave_pair, mailed_code, play, play_on_look_alikes, press, signed_in, titles,
+  withdrawing,
+}
 import ./invitations
 import ./pairs
 import ./people

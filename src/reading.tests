@@ -4,7 +4,9 @@ import test_tabs { BoundingBox, BrowserTab, css }
 import server/scenarios { TestClient, becomes_true }
 import ../share/ideas { AdditionLimit, Idea, Questionnaire }
 import ../share/marks { Mark }
-import ./helpers { Cast, create_list, encloses, finish, flat_list, hand, invited_to, inviting, play }
+import ./helpers {
+  Cast, create_list, encloses, finish, flat_list, hand, invited_to, inviting, play,
+}
 import ./samples
 
 // This finds the words by what they say, so it holds whichever tags and classes show them.

@@ -3,7 +3,11 @@ import test_tabs { css }
 import server/scenarios { wait }
 import ../share/ideas { Questionnaire }
 import ./forms
-import ./helpers { Cast, at_once, create_list, facilitator, fill, finish, form_of, hand, housemates, invited_to, inviting, marks_in, opened_flat, play, play_on_loose_limits, press, repeated, sealing, short_list, signed_in, withdrawing }
+import ./helpers {
+  Cast, at_once, create_list, facilitator, fill, finish, form_of, hand, housemates, invited_to,
+  inviting, marks_in, opened_flat, play, play_on_loose_limits, press, repeated, sealing, short_list,
+  signed_in, withdrawing,
+}
 import ./pairs
 
 fn pets() -> Questionnaire {

@@ -1,7 +1,11 @@
 import test_tabs { css, open_tab }
 import server/scenarios { anonymous, checkpoint, kill, move_clock, set_disk_fault, start, wait }
 import ./account
-import ./helpers { Cast, at_once, choose_password, create_list, expect_no_mail, house_rules, id_of, invited_to, inviting, join_by_form, joined, mail_to, mailed_code, play, sign_in_by_form, signed_in, withdrawing }
+import ./helpers {
+  Cast, at_once, choose_password, create_list, expect_no_mail, house_rules, id_of, invited_to,
+  inviting, join_by_form, joined, mail_to, mailed_code, play, sign_in_by_form, signed_in,
+  withdrawing,
+}
 import ./people
 import ./roles { Role }
 

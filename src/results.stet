@@ -16,7 +16,7 @@ fn SharedIdea.new(ideas: [Idea], plan: Plan, position: Size) -> SharedIdea {
 
 // Gives none until both have sealed. Here and below, `id` is the pair's.
 export query one(user: User, db: State, id: Text) -> Results? {
-  claim succeeds == brief.is_still_in(db, id, user.id)
+  claim succeeds == brief.is_in_pair_unless_left(db, id, user.id)
   claim if succeeds { (result is not none) == brief.have_both_sealed(db, id) }
   claim if succeeds and result is some(found) {
     shows(db, id, found.double_yeses, brief.double_yeses(db, id))
@@ -30,16 +30,16 @@ export query one(user: User, db: State, id: Text) -> Results? {
     }
   }
 
-  place = access.place(db, user, id, even_if_withdrawn: true)
-  shared = try access.shared_ideas(db, place)
-  questionnaire = access.questionnaire(db, place) else panic("only an open form is sealed")
+  live = try access.place(db, user, id).if_live()
+  shared = try access.shared_ideas(db, live)
+  questionnaire = access.questionnaire(db, live) else panic("only an open form is sealed")
   prove every i in 0..questionnaire.ideas.size {
     brief.idea_at(db, id, i) == questionnaire.ideas[i]
   }
 
   prove shared.double_yeses == brief.double_yeses(db, id)
   prove shared.yes_and_willing == brief.yes_and_willing(db, id)
-  plan = access.plan(db, place)
+  plan = access.plan(db, live)
   Results {
     double_yeses: shared.double_yeses.map(
       position => SharedIdea(questionnaire.ideas, plan, position)
@@ -66,7 +66,7 @@ export mutation set_next_step(
   position: Size,
   change: Edit<Detail>,
 ) -> Detail {
-  spec may_plan = brief.is_invited(old db, id, user.id)
+  spec may_plan = brief.is_in_live_pair(old db, id, user.id)
     and brief.have_both_sealed(old db, id)
     and (brief.double_yeses(old db, id).has(position)
       or brief.yes_and_willing(old db, id).has(position))
@@ -85,14 +85,14 @@ export mutation set_next_step(
   claim identical(db, State { ..old db, plans: db.plans })
   claim if succeeds { db.plans.rows().differs_only_at((old db).plans.rows(), id) }
 
-  place = access.place(db, user, id)
-  is_shared = access.shared_ideas(db, place) is some(shared)
+  live = access.live_place(db, user, id)
+  is_shared = access.shared_ideas(db, live) is some(shared)
     and (shared.double_yeses.has(position) or shared.yes_and_willing.has(position))
   if not is_shared {
     fail calls.invalid("You can only plan an idea that's in your results.")
   }
 
-  var plan = access.plan(db, place)
+  var plan = access.plan(db, live)
   next_step = change.over(plan.next_steps.get(position) else "")
   plan.next_steps[position] = next_step
   db.plans.put(id, Private(id, plan))

@@ -1,7 +1,10 @@
 import test_tabs { css }
 import server/scenarios { becomes_true, wait }
 import ./forms
-import ./helpers { Cast, at_once, fill, finish, flat_list, house_rules, invited_to, inviting, joined, play, play_on_loose_limits, play_on_two_cats, press, sealing, signed_in, titles, withdrawing }
+import ./helpers {
+  Cast, at_once, fill, finish, flat_list, house_rules, invited_to, inviting, joined, play,
+  play_on_loose_limits, play_on_two_cats, press, sealing, signed_in, titles, withdrawing,
+}
 import ./invitations
 import ./lists
 import ./pairs

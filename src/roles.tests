@@ -1,7 +1,9 @@
 // Plays generated steps by admins on the server and on a plain model of NOTES.md, and compares
 // everyone's role after each.
 import server/scenarios { Checkpoint, anonymous, checkpoint, wait }
-import ./helpers { choose_password, create_list, house_rules, id_of, invited, inviting, play, signed_in, withdrawing }
+import ./helpers {
+  choose_password, create_list, house_rules, id_of, invited, inviting, play, signed_in, withdrawing,
+}
 import ./people
 import ./reset
 

@@ -39,7 +39,7 @@ pub fn lists_are_own(before: State, after: State, tx: Tx) -> Bool {
 
 pub fn lists_in_use_are_fixed(before: State, after: State) -> Bool {
   after.lists.all_changes(before.lists, (id, old_list, _) => {
-    old_list is none or after.pairs.count_by(it => it.list, id) == 0
+    old_list is none or after.pairs.count_by(it => it.list_unless_left, id) == 0
   })
 }
 
@@ -144,7 +144,7 @@ pub fn forms_open_at_the_second_hand_in(before: State, after: State, tx: Tx) -> 
     (first == tx.user_id or second == tx.user_id)
       and pair.standing is :live
       and before.hand_ins.rows().has((pair_id, if first == tx.user_id { second } else { first }))
-      and not has_hand_in(after, pair_id, pair)
+      and not has_either_hand_in(after, pair_id, pair)
       and after.lists.get(pair.list_id) is some(list)
       and stored.read(private_rows.read_as(pair_id)) is some(sheet)
       and sheet.questionnaire.yeses == list.questionnaire.yeses
@@ -152,7 +152,7 @@ pub fn forms_open_at_the_second_hand_in(before: State, after: State, tx: Tx) -> 
   })
 }
 
-fn has_hand_in(db: State, pair_id: Str, pair: Pair) -> Bool {
+fn has_either_hand_in(db: State, pair_id: Str, pair: Pair) -> Bool {
   db.hand_ins.rows().has((pair_id, pair.first.person_id))
     or db.hand_ins.rows().has((pair_id, pair.second.person_id))
 }
@@ -201,7 +201,7 @@ pub fn forms_go_with_their_pair(before: State, after: State) -> Bool {
     (some(pair), none) = (old_pair, new_pair) else return true
     not after.forms.rows().has((id, pair.first.person_id))
       and not after.forms.rows().has((id, pair.second.person_id))
-      and not has_hand_in(after, id, pair)
+      and not has_either_hand_in(after, id, pair)
       and not after.sheets.rows().has(id)
   })
 }

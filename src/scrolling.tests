@@ -3,7 +3,9 @@ import test_tabs { BoundingBox, BrowserTab, css }
 import server/scenarios
 import ../share/ideas { Questionnaire }
 import ../share/marks { Mark }
-import ./helpers { Cast, encloses, finish, hand, housemates, invited_to, numbered_list, play, signed_in, withdrawing }
+import ./helpers {
+  Cast, encloses, finish, hand, housemates, invited_to, numbered_list, play, signed_in, withdrawing,
+}
 
 data Screen { tab: BrowserTab, width: F64, height: F64 }
 

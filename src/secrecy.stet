@@ -32,9 +32,9 @@ pub fn Swap.apply(self, edit db: State) {
 pub spec fn is_secret(db: State, user: User, swap: Swap) -> Bool {
   match swap {
     :form(_, person_id, _) => person_id != user.id
-    :plan(pair_id, _) => not brief.is_invited(db, pair_id, user.id)
+    :plan(pair_id, _) => not brief.is_in_live_pair(db, pair_id, user.id)
     :hand_in(_, person_id, _) => person_id != user.id
-    :sheet(pair_id, _) => not brief.is_in_pair(db, pair_id, user.id)
+    :sheet(pair_id, _) => not brief.is_in_pair_even_if_left(db, pair_id, user.id)
   }
 }
 
@@ -53,8 +53,8 @@ pub spec fn may_notice(db: State, user: User, id: Str, swap: Swap) -> Bool {
   }
 
   pair_id == id
-    and brief.is_invited(db, id, user.id)
-    and brief.is_invited(db, id, person_id)
+    and brief.is_in_live_pair(db, id, user.id)
+    and brief.is_in_live_pair(db, id, person_id)
     and brief.have_both_sealed(db, id)
     and not looks_the_same
 }

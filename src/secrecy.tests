@@ -4,7 +4,10 @@ import calls { Edit, Seen }
 import server/scenarios { TestClient, anonymous }
 import server/two_worlds
 import ./forms
-import ./helpers { Cast, create_list, fill, finish, flat_list, hand, handing_in, house_rules, invited_to, inviting, joined, play, sealing, signed_in }
+import ./helpers {
+  Cast, create_list, fill, finish, flat_list, hand, handing_in, house_rules, invited_to, inviting,
+  joined, play, sealing, signed_in,
+}
 import ./invitations
 import ./lists
 import ./results

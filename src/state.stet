@@ -105,21 +105,21 @@ pub fn Pair.list_and_people(self) -> (Text, Text, Text) {
 }
 
 pub data PairIndexes {
-  list: store.Index<Text>,                 // This leaves out a pair that has been left.
-  person: store.Index<Text>,               // So does this.
-  seated: store.Index<Text>,               // This is by person too, and has every pair.
+  list_unless_left: store.Index<Text>,
+  person_unless_left: store.Index<Text>,
+  person_even_if_left: store.Index<Text>,
   sealed_with: store.Index<(Text, Text)>,  // This is by someone who has sealed, and their partner.
   list_and_people: store.Index<(Text, Text, Text)>,
 }
 
 pub PairIndexes is store.Indexes<Text, Pair> {
   fn add_keys(edit self, _id: Text, pair: Pair) {
-    @seated.add(pair.first.person_id)
-    @seated.add(pair.second.person_id)
+    @person_even_if_left.add(pair.first.person_id)
+    @person_even_if_left.add(pair.second.person_id)
     if pair.standing is not :left(_) {
-      @list.add(pair.list_id)
-      @person.add(pair.first.person_id)
-      @person.add(pair.second.person_id)
+      @list_unless_left.add(pair.list_id)
+      @person_unless_left.add(pair.first.person_id)
+      @person_unless_left.add(pair.second.person_id)
     }
 
     if pair.first.is_sealed {
@@ -187,7 +187,7 @@ pub const store_options: saved_state.Options = saved_state.Options {
   members: members.Options {
     token_transport: :cookie,
     names: :confirmed_emails,
-    // So that an admin who leaves can be removed by another.
+    // So that one admin can demote or disable another.
     top_role: Role.admin.rank(),
   },
 }

@@ -333,12 +333,12 @@ test "a next step is on an idea that the pair shares" {
   }
 }
 
-// The pair's list lets each add two ideas. Those in `waiting` have handed in.
-fn gathering(waiting: [Str]) -> State {
+// The pair's list lets each add two ideas. Only those in `handed_in` have done so.
+fn gathering(handed_in: [Str]) -> State {
   var db = sample_state([])
   questionnaire = Frozen.of(Questionnaire { ..house_rules(), additions: 2 })
   db.lists.put("house", IdeaList { facilitator_id: "fay", questionnaire })
-  for person_id in waiting { put_hand_in(edit db, person_id, 1) }
+  for person_id in handed_in { put_hand_in(edit db, person_id, 1) }
   db
 }
 
@@ -384,14 +384,14 @@ test "only you hand in your ideas, within the limit and before the forms open" {
 
 test "the second hand-in opens the forms, with the list's limits" {
   (rule, (early, late)) = ("second hand-in", each(("ann", "bo"), ("bo", "ann")))
-  waiting = gathering([early])
-  expect broken_from(waiting, late, db => open(edit db)) == ""
-  expect broken_from(waiting, each(early, "fay"), db => open(edit db)).contains(rule)
+  half_done = gathering([early])
+  expect broken_from(half_done, late, db => open(edit db)) == ""
+  expect broken_from(half_done, each(early, "fay"), db => open(edit db)).contains(rule)
   expect broken_from(gathering([]), late, db => open(edit db)).contains(rule)
-  expect broken_from(waiting, late, db => open(edit db, yeses: 4)).contains(rule)
-  expect broken_from(waiting, late, db => open(edit db, willings: 3)).contains(rule)
-  expect broken_from(waiting, late, db => open(edit db, owner: "fay")).contains(rule)
-  expect broken_from(waiting, late, db => {
+  expect broken_from(half_done, late, db => open(edit db, yeses: 4)).contains(rule)
+  expect broken_from(half_done, late, db => open(edit db, willings: 3)).contains(rule)
+  expect broken_from(half_done, late, db => open(edit db, owner: "fay")).contains(rule)
+  expect broken_from(half_done, late, db => {
     open(edit db)
     put_hand_in(edit db, early, 1)
   }) != ""

@@ -3,7 +3,10 @@ import unicode
 import server/scenarios { TestClient }
 import ../share/ideas { Questionnaire, title_key }
 import ./forms
-import ./helpers { Cast, create_list, facilitator, finish, flat_list, form_of, hand, ideas_of, invited_to, inviting, marks_in, marks_of, play, play_on_look_alikes, repeated, short_list, signed_in, titles }
+import ./helpers {
+  Cast, create_list, facilitator, finish, flat_list, form_of, hand, ideas_of, invited_to, inviting,
+  marks_in, marks_of, play, play_on_look_alikes, repeated, short_list, signed_in, titles,
+}
 import ./merging
 import ./repeats
 import ./results

@@ -25,8 +25,8 @@ const guesses = [
   [reminding, `results.one(user, db, id) is none`, /may use/],
   [reminding, `db.hand_ins.rows().${handIn}`, /never uses HandIns.rows/],
   [reminding, `db.sheets.rows().has(id)`, /never uses Sheets.rows/],
-  [reminding, `access.is_waiting(db, id, db.pairs.get(id)?.first else panic("no pair"))`, /never uses is_waiting/],
-  [reminding, `access.questionnaire(db, access.place(db, user, id)) is none`, /uses questionnaire/],
+  [reminding, `access.has_hand_in(db, id, db.pairs.get(id)?.first else panic("no pair"))`, /never uses has_hand_in/],
+  [reminding, `access.questionnaire(db, access.live_place(db, user, id)) is none`, /uses questionnaire/],
   ...[reminding, inviting, addingSamples, managing].flatMap((place) => [
     [place, `db.forms.rows().${form}`, /never uses Forms.rows/],
     [place, `db.plans.rows().${plan}`, /never uses Plans.rows/],
