@@ -129,7 +129,7 @@ pub fn questionnaire(db: State, live: LivePlace) -> Frozen<Questionnaire>? {
 
 fn questionnaire_of(db: State, pair_id: Str, list: IdeaList) -> Frozen<Questionnaire>? {
   if list.questionnaire.additions == 0 { return list.questionnaire }
-  stored = try db.sheets.rows().get(pair_id)
+  stored = try db.merged_ideas.rows().get(pair_id)
   stored.read(private_rows.read_as(pair_id))?.questionnaire
 }
 

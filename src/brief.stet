@@ -67,7 +67,7 @@ pub spec fn list(db: State, id: Str) -> IdeaList? {
 pub spec fn questionnaire(db: State, id: Str) -> Frozen<Questionnaire>? {
   written = (try list(db, id)).questionnaire
   if written.additions == 0 { return written }
-  stored = try db.sheets.rows().row(id)
+  stored = try db.merged_ideas.rows().row(id)
   stored.read(private_rows.read_as(id))?.questionnaire
 }
 

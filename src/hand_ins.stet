@@ -7,7 +7,7 @@ import ./access
 import ./brief
 import ./merging
 import ./notices
-import ./state { HandIn, Sheet, State }
+import ./state { HandIn, MergedIdeas, State }
 
 const no_ideas: Ideas = []
 
@@ -29,7 +29,7 @@ export mutation hand_in(
   }
 
   claim if succeeds { is_handed_in(old db, db, id, user, result) }
-  claim identical(db, State { ..old db, hand_ins: db.hand_ins, sheets: db.sheets })
+  claim identical(db, State { ..old db, hand_ins: db.hand_ins, merged_ideas: db.merged_ideas })
 
   claim before notices.add(_, pair_id, seat, occasion) {
     pair_id == id and brief.partner(old db, id, user.id) == seat and occasion is :opened
@@ -55,16 +55,16 @@ export mutation hand_in(
     return mine
   }
 
-  db.sheets.put(id, Private(id, sheet_for(list, theirs, mine)))
+  db.merged_ideas.put(id, Private(id, merge(list, theirs, mine)))
   db.hand_ins.remove((id, live.place.pair.first.person_id))
   db.hand_ins.remove((id, live.place.pair.second.person_id))
   notices.add(edit tx, id, live.place.partner(), :opened)
   mine
 }
 
-fn sheet_for(list: Questionnaire, theirs: Ideas, mine: Ideas) -> Sheet {
+fn merge(list: Questionnaire, theirs: Ideas, mine: Ideas) -> MergedIdeas {
   questionnaire = Questionnaire { ..list, ideas: merging.merged(list.ideas + theirs + mine) }
-  Sheet { questionnaire: Frozen.of(questionnaire) }
+  MergedIdeas { questionnaire: Frozen.of(questionnaire) }
 }
 
 // The first hand-in is only kept. The second leaves the merged form, and nobody's name on an idea.
@@ -75,12 +75,12 @@ spec fn is_handed_in(before: State, after: State, id: Str, user: User, mine: Ide
   theirs = brief.handed_in(before, id, partner.person_id)
     else return brief.handed_in(after, id, user.id) == mine
       and after.hand_ins.rows().differs_only_at(before.hand_ins.rows(), (id, user.id))
-      and identical(after.sheets, before.sheets)
+      and identical(after.merged_ideas, before.merged_ideas)
 
   brief.questionnaire(after, id) is some(asked)
     and merging.is_form_of(asked.ideas, list.questionnaire.ideas + theirs + mine)
     and Questionnaire { ..asked, ideas: list.questionnaire.ideas } == list.questionnaire
     and after.hand_ins.rows().row((id, user.id)) is none
     and after.hand_ins.rows().row((id, partner.person_id)) is none
-    and after.sheets.rows().differs_only_at(before.sheets.rows(), id)
+    and after.merged_ideas.rows().differs_only_at(before.merged_ideas.rows(), id)
 }

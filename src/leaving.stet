@@ -89,7 +89,7 @@ spec fn has_ended(before: State, after: State, id: Str) -> Bool {
   }
 
   after.pairs.row(id) is none
-    and after.sheets.rows().row(id) is none
+    and after.merged_ideas.rows().row(id) is none
     and every seat in [pair.first, pair.second] {
       after.forms.rows().row((id, seat.person_id)) is none
         and after.hand_ins.rows().row((id, seat.person_id)) is none
@@ -97,12 +97,12 @@ spec fn has_ended(before: State, after: State, id: Str) -> Bool {
 }
 
 spec fn only_pair_changed(before: State, after: State, id: Str) -> Bool {
-  State { pairs: pairs_now, forms, hand_ins, sheets, .. } = after
-  identical(after, State { ..before, pairs: pairs_now, forms, hand_ins, sheets })
+  State { pairs: pairs_now, forms, hand_ins, merged_ideas, .. } = after
+  identical(after, State { ..before, pairs: pairs_now, forms, hand_ins, merged_ideas })
     and every other: Text {
       if other != id {
         identical(pairs_now.row(other), before.pairs.row(other))
-          and identical(sheets.rows().row(other), before.sheets.rows().row(other))
+          and identical(merged_ideas.rows().row(other), before.merged_ideas.rows().row(other))
           and every person_id: Text {
             key = (other, person_id)
             identical(forms.rows().row(key), before.forms.rows().row(key))

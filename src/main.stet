@@ -25,7 +25,7 @@ import ./people
 import ./results
 import ./routes
 import ./secrecy  // so that a release proves it
-import ./secret_tables { Forms, HandIns, Plans, Sheets }
+import ./secret_tables { Forms, HandIns, Plans, MergedIdeasTable }
 import ./state { database }
 
 // Only these can get a private row, even to compare it with a guess or to see if it's there.
@@ -39,7 +39,7 @@ claim never uses HandIns.rows except [
   state.State.rules,
 ]
 
-claim never uses Sheets.rows except [
+claim never uses MergedIdeasTable.rows except [
   access.questionnaire,
   access.sealed_with_partner,
   state.State.rules,
@@ -51,8 +51,8 @@ claim never uses Forms.remove except [leaving.leave, pairs.withdraw]
 claim never uses Plans.put except [results.set_next_step]
 claim never uses HandIns.put except [hand_ins.hand_in]
 claim never uses HandIns.remove except [hand_ins.hand_in, leaving.leave, pairs.withdraw]
-claim never uses Sheets.put except [hand_ins.hand_in]
-claim never uses Sheets.remove except [leaving.leave, pairs.withdraw]
+claim never uses MergedIdeasTable.put except [hand_ins.hand_in]
+claim never uses MergedIdeasTable.remove except [leaving.leave, pairs.withdraw]
 
 // Only these can look inside one.
 claim never uses private_rows.read_as except [

@@ -50,7 +50,7 @@ pub fn sealing_tells_nothing(
 ) -> ProofOnly<Bool> fails nothing {
   claim result
 
-  // The repeats come from sheets, but only from those of the user's own pairs.
+  // The repeats come from merged ideas, but only from those of the user's own pairs.
   other = swapped(world, swap)
   if live_place_of(world.db, user, id) is some(live) {
     prove identical(live_place_of(other.db, user, id), some(live))
@@ -221,7 +221,7 @@ spec fn differ_only_in(one: State, other: State, swap: Swap) -> Bool {
     forms: _,
     plans: _,
     hand_ins: _,
-    sheets: _,
+    merged_ideas: _,
     link_times: _,
     pending_roles: _,
   } = one
@@ -241,9 +241,9 @@ spec fn differ_only_in(one: State, other: State, swap: Swap) -> Bool {
       or (swap is :hand_in(pair_id, person_id, _) and key == (pair_id, person_id))
   }
 
-  sheets_agree = every key: Text {
-    identical(one.sheets.rows().row(key), other.sheets.rows().row(key))
-      or (swap is :sheet(pair_id, _) and key == pair_id)
+  merged_ideas_agree = every key: Text {
+    identical(one.merged_ideas.rows().row(key), other.merged_ideas.rows().row(key))
+      or (swap is :merged_ideas(pair_id, _) and key == pair_id)
   }
 
   one.names.contents() == other.names.contents()
@@ -254,7 +254,7 @@ spec fn differ_only_in(one: State, other: State, swap: Swap) -> Bool {
     and forms_agree
     and plans_agree
     and hand_ins_agree
-    and sheets_agree
+    and merged_ideas_agree
 }
 
 fn live_place_of(db: State, user: User, id: Str) -> access.LivePlace? {

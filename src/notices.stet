@@ -127,7 +127,7 @@ pub fn mail_tells_nothing(
   notice = Notice { pair_id, person_id, occasion }
   before = write(db, site_url, notice)
   (db.forms, db.plans) = (copy other.forms, copy other.plans)
-  (db.hand_ins, db.sheets) = (copy other.hand_ins, copy other.sheets)
+  (db.hand_ins, db.merged_ideas) = (copy other.hand_ins, copy other.merged_ideas)
   write(db, site_url, notice) == before
 }
 

@@ -79,7 +79,7 @@ pub fn erase(edit db: State, id: Text, pair: Pair) {
   db.forms.remove((id, pair.second.person_id))
   db.hand_ins.remove((id, pair.first.person_id))
   db.hand_ins.remove((id, pair.second.person_id))
-  db.sheets.remove(id)
+  db.merged_ideas.remove(id)
   db.pairs.remove(id)
 }
 

@@ -137,8 +137,8 @@ pub fn hand_ins_are_own(before: State, after: State, tx: Tx) -> Bool {
 }
 
 pub fn forms_open_at_the_second_hand_in(before: State, after: State, tx: Tx) -> Bool {
-  after.sheets.rows().all_changes(before.sheets.rows(), (pair_id, _, new_sheet) => {
-    stored = new_sheet else return true
+  after.merged_ideas.rows().all_changes(before.merged_ideas.rows(), (pair_id, _, new_row) => {
+    stored = new_row else return true
     pair = after.pairs.get(pair_id) else return false
     (first, second) = (pair.first.person_id, pair.second.person_id)
     (first == tx.user_id or second == tx.user_id)
@@ -146,9 +146,9 @@ pub fn forms_open_at_the_second_hand_in(before: State, after: State, tx: Tx) -> 
       and before.hand_ins.rows().has((pair_id, if first == tx.user_id { second } else { first }))
       and not has_either_hand_in(after, pair_id, pair)
       and after.lists.get(pair.list_id) is some(list)
-      and stored.read(private_rows.read_as(pair_id)) is some(sheet)
-      and sheet.questionnaire.yeses == list.questionnaire.yeses
-      and sheet.questionnaire.willings == list.questionnaire.willings
+      and stored.read(private_rows.read_as(pair_id)) is some(merged)
+      and merged.questionnaire.yeses == list.questionnaire.yeses
+      and merged.questionnaire.willings == list.questionnaire.willings
   })
 }
 
@@ -157,10 +157,10 @@ fn has_either_hand_in(db: State, pair_id: Str, pair: Pair) -> Bool {
     or db.hand_ins.rows().has((pair_id, pair.second.person_id))
 }
 
-pub fn sheets_are_fixed(before: State, after: State) -> Bool {
-  after.sheets.rows().all_changes(before.sheets.rows(), (pair_id, _, new_sheet) => {
+pub fn merged_ideas_are_fixed(before: State, after: State) -> Bool {
+  after.merged_ideas.rows().all_changes(before.merged_ideas.rows(), (pair_id, _, new_row) => {
     open_questionnaire(before, pair_id) is none
-      or (new_sheet is none and not after.pairs.has(pair_id))
+      or (new_row is none and not after.pairs.has(pair_id))
   })
 }
 
@@ -192,7 +192,7 @@ fn open_questionnaire(db: State, pair_id: Str) -> Frozen<Questionnaire>? {
   pair = try db.pairs.get(pair_id)
   list = if pair.standing is :left(kept_list) { kept_list } else { try db.lists.get(pair.list_id) }
   if list.questionnaire.additions == 0 { return list.questionnaire }
-  stored = try db.sheets.rows().get(pair_id)
+  stored = try db.merged_ideas.rows().get(pair_id)
   stored.read(private_rows.read_as(pair_id))?.questionnaire
 }
 
@@ -202,7 +202,7 @@ pub fn forms_go_with_their_pair(before: State, after: State) -> Bool {
     not after.forms.rows().has((id, pair.first.person_id))
       and not after.forms.rows().has((id, pair.second.person_id))
       and not has_either_hand_in(after, id, pair)
-      and not after.sheets.rows().has(id)
+      and not after.merged_ideas.rows().has(id)
   })
 }
 

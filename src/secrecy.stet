@@ -11,20 +11,20 @@ import ./forms
 import ./lists
 import ./pairs
 import ./results
-import ./state { Form, HandIn, Plan, Sheet, State }
+import ./state { Form, HandIn, Plan, MergedIdeas, State }
 
 pub type Swap =
   | form(pair_id: Text, person_id: Text, row: Private<Form>)
   | plan(pair_id: Text, row: Private<Plan>)
   | hand_in(pair_id: Text, person_id: Text, row: Private<HandIn>)
-  | sheet(pair_id: Text, row: Private<Sheet>)
+  | merged_ideas(pair_id: Text, row: Private<MergedIdeas>)
 
 pub fn Swap.apply(self, edit db: State) {
   match self {
     :form(pair_id, person_id, row) => db.forms.put((pair_id, person_id), row)
     :plan(pair_id, row) => db.plans.put(pair_id, row)
     :hand_in(pair_id, person_id, row) => db.hand_ins.put((pair_id, person_id), row)
-    :sheet(pair_id, row) => db.sheets.put(pair_id, row)
+    :merged_ideas(pair_id, row) => db.merged_ideas.put(pair_id, row)
   }
 }
 
@@ -34,7 +34,7 @@ pub spec fn is_secret(db: State, user: User, swap: Swap) -> Bool {
     :form(_, person_id, _) => person_id != user.id
     :plan(pair_id, _) => not brief.is_in_live_pair(db, pair_id, user.id)
     :hand_in(_, person_id, _) => person_id != user.id
-    :sheet(pair_id, _) => not brief.is_in_pair_even_if_left(db, pair_id, user.id)
+    :merged_ideas(pair_id, _) => not brief.is_in_pair_even_if_left(db, pair_id, user.id)
   }
 }
 
@@ -111,10 +111,10 @@ pub fn invitations_tell_nothing(edit db: State, user: User, swap: Swap) -> Proof
   before = outcome(db, saved => forms.mine(user, saved))
   swap.apply(edit db)
 
-  // A secret sheet is on none of the user's places, so each has the same summary as before.
+  // Secret merged ideas are on none of the user's places, so each has the same summary as before.
   other_places = access.places(db, user)
   prove identical(places, other_places)
-  prove if is_hidden and swap is :sheet(pair_id, _) {
+  prove if is_hidden and swap is :merged_ideas(pair_id, _) {
     every place in places { place.pair_id != pair_id }
   }
 

@@ -1,9 +1,9 @@
-// The tables of forms, plans, hand-ins and sheets. Code that holds a private row can't read it, but
-// can still compare it with a guess. So these functions are the only ways to a row, and main.stet
-// says who may call them. They're inline, which makes the proofs about those rows quicker.
+// The tables of forms, plans, hand-ins and merged ideas. Code that holds a private row can't read
+// it, but can still compare it with a guess. So these functions are the only ways to a row, and
+// main.stet says who may call them. They're inline, which makes proofs about those rows quicker.
 import server/private_rows { Private }
 import server/store
-import ./state { Form, HandIn, Plan, Sheet }
+import ./state { Form, HandIn, Plan, MergedIdeas }
 
 // By pair and person, who is the owner. There's no row until they've marked something.
 pub type Forms { forms: store.Table<(Text, Text), Private<Form>> = store.Table() }
@@ -46,15 +46,19 @@ pub inline fn HandIns.put(edit self, key: (Text, Text), take row: Private<HandIn
 pub inline fn HandIns.remove(edit self, key: (Text, Text)) { @hand_ins.remove(key) }
 
 // By pair, which is the owner. There's no row until both have handed in.
-pub type Sheets { sheets: store.Table<Text, Private<Sheet>> = store.Table() }
+pub type MergedIdeasTable { merged_ideas: store.Table<Text, Private<MergedIdeas>> = store.Table() }
 
-pub Sheets is store.Tables
+// Saved data has the table under its first name.
+pub MergedIdeasTable is store.Tables { merged_ideas as "sheets" }
 
-pub fn Sheets.new() -> Sheets { Sheets {} }
-pub inline fn Sheets.rows(self) -> read store.Table<Text, Private<Sheet>> { @sheets }
+pub fn MergedIdeasTable.new() -> MergedIdeasTable { MergedIdeasTable {} }
 
-pub inline fn Sheets.put(edit self, pair_id: Text, take row: Private<Sheet>) {
-  @sheets.put(pair_id, row)
+pub inline fn MergedIdeasTable.rows(self) -> read store.Table<Text, Private<MergedIdeas>> {
+  @merged_ideas
 }
 
-pub inline fn Sheets.remove(edit self, pair_id: Text) { @sheets.remove(pair_id) }
+pub inline fn MergedIdeasTable.put(edit self, pair_id: Text, take row: Private<MergedIdeas>) {
+  @merged_ideas.put(pair_id, row)
+}
+
+pub inline fn MergedIdeasTable.remove(edit self, pair_id: Text) { @merged_ideas.remove(pair_id) }

@@ -8,7 +8,7 @@ import ../share/marks { Mark }
 import ./brief
 import ./roles { Role }
 import ./rules
-import ./secret_tables { Forms, HandIns, Plans, Sheets }
+import ./secret_tables { Forms, HandIns, Plans, MergedIdeasTable }
 
 // A form shows the message that follows each `where`.
 pub type UserName = Text
@@ -140,7 +140,7 @@ pub data HandIn { ideas: Ideas }
 
 // What a pair marks once both have handed in: their list, with their ideas among its own. It takes
 // the place of the hand-in, so no row says who wrote what.
-pub data Sheet { questionnaire: Frozen<Questionnaire> }
+pub data MergedIdeas { questionnaire: Frozen<Questionnaire> }
 
 pub data Form { marks: List<Mark?> }
 
@@ -163,7 +163,7 @@ pub type State {
   pub forms: Forms = Forms(),
   pub plans: Plans = Plans(),
   pub hand_ins: HandIns = HandIns(),
-  pub sheets: Sheets = Sheets(),
+  pub merged_ideas: MergedIdeasTable = MergedIdeasTable(),
 
   // When each account that has no password yet was last given a fresh link, by its id.
   pub link_times: store.Table<Text, Moment> = store.Table(),
@@ -177,7 +177,7 @@ pub State is store.Tables {
   forms as store.flat
   plans as store.flat
   hand_ins as store.flat
-  sheets as store.flat
+  merged_ideas as store.flat
 }
 
 pub const database = saved_state.Database<State>.new()
@@ -208,7 +208,7 @@ pub State is saved_state.Stored {
       forms: _,
       plans: _,
       hand_ins: _,
-      sheets: _,
+      merged_ideas: _,
       link_times: _,
       pending_roles: _,
     } = after
@@ -242,14 +242,14 @@ pub State is saved_state.Stored {
       tx.keeps_rule("a pair keeps its list, its people, and their names and addresses", same_people)
     proved require kept_same_people
 
-    fixed_sheets = rules.sheets_are_fixed(before, after)
-    kept_fixed_sheets = tx.keeps_rule("an open form's ideas never change", fixed_sheets)
-    proved require kept_fixed_sheets
+    fixed_ideas = rules.merged_ideas_are_fixed(before, after)
+    kept_fixed_ideas = tx.keeps_rule("an open form's ideas never change", fixed_ideas)
+    proved require kept_fixed_ideas
 
-    fair_sheets = rules.forms_open_at_the_second_hand_in(before, after, tx)
-    kept_fair_sheets =
-      tx.keeps_rule("the second hand-in opens the forms, with the list's limits", fair_sheets)
-    proved require kept_fair_sheets
+    fair_opening = rules.forms_open_at_the_second_hand_in(before, after, tx)
+    kept_fair_opening =
+      tx.keeps_rule("the second hand-in opens the forms, with the list's limits", fair_opening)
+    proved require kept_fair_opening
 
     own_hand_ins = rules.hand_ins_are_own(before, after, tx)
     kept_own_hand_ins = tx.keeps_rule(

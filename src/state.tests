@@ -347,10 +347,13 @@ fn put_hand_in(edit db: State, person_id: Str, count: Size) {
   db.hand_ins.put(("pair", person_id), Private(person_id, HandIn { ideas }))
 }
 
-// The sheet has six ideas, so that it can't be taken for the list.
+// There are six merged ideas, so that they can't be taken for the list's.
 fn open(edit db: State, yeses: Int = 3, willings: Int = 2, owner: Str = "pair") {
   questionnaire = Questionnaire { title: "Ours", ideas: house_rules().ideas[..6], yeses, willings }
-  db.sheets.put("pair", Private(owner, Sheet { questionnaire: Frozen.of(questionnaire) }))
+  db.merged_ideas.put("pair", Private(owner, MergedIdeas {
+    questionnaire: Frozen.of(questionnaire),
+  }))
+
   for person_id in ["ann", "bo"] { db.hand_ins.remove(("pair", person_id)) }
 }
 
@@ -400,7 +403,7 @@ test "the second hand-in opens the forms, with the list's limits" {
 test "an open form's ideas never change" {
   (rule, person) = ("never change", each("ann", "bo", "fay"))
   expect broken_from(opened(), person, db => open(edit db, yeses: 1)).contains(rule)
-  expect broken_from(opened(), person, db => db.sheets.remove("pair")).contains(rule)
+  expect broken_from(opened(), person, db => db.merged_ideas.remove("pair")).contains(rule)
 }
 
 test "marks are on the pair's own ideas, and there are none before the forms open" {

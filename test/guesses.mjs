@@ -24,7 +24,7 @@ const guesses = [
   [reminding, `db.plans.plans.${plan}`, /private-field/],
   [reminding, `results.one(user, db, id) is none`, /may use/],
   [reminding, `db.hand_ins.rows().${handIn}`, /never uses HandIns.rows/],
-  [reminding, `db.sheets.rows().has(id)`, /never uses Sheets.rows/],
+  [reminding, `db.merged_ideas.rows().has(id)`, /never uses MergedIdeasTable.rows/],
   [reminding, `access.has_hand_in(db, id, db.pairs.get(id)?.first else panic("no pair"))`, /never uses has_hand_in/],
   [reminding, `access.questionnaire(db, access.live_place(db, user, id)) is none`, /uses questionnaire/],
   ...[reminding, inviting, addingSamples, managing].flatMap((place) => [

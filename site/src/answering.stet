@@ -38,7 +38,7 @@ pub view Answering(id: Text, own: OwnForm) {
 
   <div class="answering">
     <HowItWorks own={own}/>
-    <div class="sheet">
+    <div class="marking">
       <RepeatWarning own={own}/>
       <Tally marks={@marks} questionnaire={own.questionnaire}/>
       <ul class="list">
