@@ -28,19 +28,9 @@ fn read_settings() -> (Mailer, Href) { (mail_settings.mailer(), mail_settings.si
 // Sends the codes to join until the server stops. `send_links` logs what's wrong with the settings.
 pub fn send_codes<D: email_codes.Database>(database: D) {
   (mailer, _) = read_settings() catch _ { return }
-  email_codes.send_codes(database, (address, code) => send_code(mailer, address, code))
-}
-
-// If this fails, it's called again later.
-fn send_code(mailer: Mailer, address: smtp.Address, code: Str) {
-  message = smtp.Mail {
-    sender: smtp.Mailbox { name: "", address: mailer.sender },
-    to: [smtp.Mailbox { name: "", address }],
-    subject: "Your code to join",
-    text: "{code}\n\nEnter that code within an hour. {closing}",
-  }
-
-  with mail.Transport = mailer.relay { jobs.require_sent(mail.try_send("", message)) }
+  email_codes.send_codes(database, (address, code) => {
+    mailer.send(address, "Your code to join", "{code}\n\nEnter that code within an hour. {closing}")
+  })
 }
 
 // Sends the links to choose a password until the server stops.

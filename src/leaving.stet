@@ -2,7 +2,6 @@
 import calls { Seen }
 import server/backend { Tx, User }
 import ./access
-import ./account
 import ./brief
 import ./notices { Ending }
 import ./pairs
@@ -52,23 +51,7 @@ export mutation leave(user: User, edit db: State, edit tx: Tx, id: Text, seen_se
     message: "A form has just been sealed, which changes what leaving does. Press again to see how.",
   )
 
-  partner = place.partner()
-  facilitator = tx.members.get(place.list.facilitator_id)
-    else panic("only an account that was never used is deleted")
-  ending = Ending {
-    to: partner.email,
-    name: partner.name,
-    title: place.list.questionnaire.title,
-    first_name: pair.first.name,
-    second_name: pair.second.name,
-  }
-
-  notices.add_ending(edit tx, id, ending)
-  notices.add_ending(edit tx, id, Ending {
-    ..ending,
-    to: facilitator.name,
-    name: account.name_of(db, facilitator.id),
-  })
+  notices.announce_leaving(db, edit tx, place)
 
   // A sealed form is kept for good. Erasing it and inviting the same two again would reopen it.
   if pair.has_seal() {

@@ -161,11 +161,11 @@ test "a withdrawn pair isn't reminded" with scenarios {
 test "mail that's still waiting when its pair is withdrawn isn't sent" {
   var db = sample_state(["ann"])
   notice = Notice { pair_id: "pair", person_id: "bo", occasion: :invited }
-  expect write(db, "https://app.example", notice) is not none
+  expect notice.letter(db, "https://app.example") is not none
   _ = db.pairs.update("pair", pair => { pair.standing = :withdrawn })
-  expect write(db, "https://app.example", notice) is none
+  expect notice.letter(db, "https://app.example") is none
   db.pairs.remove("pair")
-  expect write(db, "https://app.example", notice) is none
+  expect notice.letter(db, "https://app.example") is none
 }
 
 test "mail that an earlier build left waiting is sent" with scenarios {
@@ -270,7 +270,7 @@ fn letter_with(typed: Str, occasion: Occasion) -> Text {
 
   _ = db.pairs.update("pair", pair => { (pair.first.name, pair.second.name) = (typed, typed) })
   notice = Notice { pair_id: "pair", person_id: "bo", occasion }
-  write(db, "https://app.example", notice)?.text else panic("no letter")
+  notice.letter(db, "https://app.example")?.text else panic("no letter")
 }
 
 type FewChars = List<Char> where it.size <= 20
@@ -295,7 +295,7 @@ fn ending_with(typed: Str) -> Text {
     title: typed,
     first_name: typed,
     second_name: typed,
-  }.text()
+  }.letter().text
 }
 
 test "whatever people type, the mail about leaving keeps its own layout" (drawn: FewChars) {

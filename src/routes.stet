@@ -38,9 +38,8 @@ pub fn add(edit router: backend.Router) {
   backend.add_sign_out(edit router, database)
   router.background(() => account_mail.send_codes(database))
   router.background(() => account_mail.send_links(database))
-  router.background(() => notices.send_all())
-  router.background(() => notices.send_endings())
   router.background(() => renewals.renew_all())
+  notices.add_senders(edit router)
 }
 
 // Says who sent each request.
