@@ -3,9 +3,7 @@
 import calls
 import email { Email }
 import logging
-import smtp
 import server/email_codes
-import server/jobs
 import server/mail
 import server/members
 import server/password_reset

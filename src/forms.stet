@@ -100,50 +100,12 @@ pub data OwnForm {
 export query one(user: User, db: State, id: Text) -> OwnForm {
   spec is_live = brief.is_in_live_pair(db, id, user.id)
   claim succeeds == brief.is_in_pair_unless_left(db, id, user.id)
-  claim if succeeds {
-    brief.partner(db, id, user.id) is some(seat)
-      and result.partner.name == seat.name
-      and result.partner.email == seat.email
-      and result.partner.is_sealed == seat.is_sealed
-      and result.is_sealed == brief.has_sealed(db, id, user.id)
-      and result.is_withdrawn == (not is_live)
-  }
-
-  claim if succeeds and not is_live {
-    not result.is_open
-      and result.questionnaire.ideas.is_empty()
-      and result.marks.is_empty()
-      and result.handed_in is none
-  }
-
-  claim if succeeds and is_live {
-    result.is_open == brief.are_forms_open(db, id)
-      and result.handed_in == brief.handed_in(db, id, user.id)
-      and if brief.questionnaire(db, id) is some(asked) {
-        result.questionnaire == asked
-      } else {
-        brief.list(db, id) is some(list)
-          and result.questionnaire.ideas.is_empty()
-          and Questionnaire { ..result.questionnaire, ideas: list.questionnaire.ideas }
-            == list.questionnaire
-      }
-  }
-
-  claim if succeeds and is_live {
-    (result.marks.size == result.questionnaire.ideas.size
-        or db.forms.rows().row((id, user.id)) is not none)
-      and every i: Int {
-        (result.marks.get(i) else none) == brief.mark_at(db, id, user.id, i)
-      }
-  }
-
-  claim if succeeds {
-    result.repeats.size == result.questionnaire.ideas.size and every i in 0..result.repeats.size {
-      result.repeats[i]
-        == (not result.is_sealed
-          and brief.was_asked_before(db, id, user.id, result.questionnaire.ideas[i].title))
-    }
-  }
+  claim if succeeds { result.is_withdrawn == (not is_live) }
+  claim if succeeds { shows_partner_and_seals(db, id, user, result) }
+  claim if succeeds { shows_just_its_repeats(db, id, user, result) }
+  claim if succeeds and is_live { shows_what_is_asked(db, id, result) }
+  claim if succeeds and is_live { shows_own_marks_and_hand_in(db, id, user, result) }
+  claim if succeeds and not is_live { shows_no_ideas_or_marks(result) }
 
   place = access.place(db, user, id)
   var form = OwnForm {
@@ -168,6 +130,52 @@ export query one(user: User, db: State, id: Text) -> OwnForm {
   form.repeats = repeats.on_form(db, live)
   form.handed_in = access.own_hand_in(db, live)
   form
+}
+
+spec fn shows_partner_and_seals(db: State, id: Str, user: User, form: OwnForm) -> Bool {
+  brief.partner(db, id, user.id) is some(seat)
+    and form.partner.name == seat.name
+    and form.partner.email == seat.email
+    and form.partner.is_sealed == seat.is_sealed
+    and form.is_sealed == brief.has_sealed(db, id, user.id)
+}
+
+spec fn shows_just_its_repeats(db: State, id: Str, user: User, form: OwnForm) -> Bool {
+  form.repeats.size == form.questionnaire.ideas.size and every i in 0..form.repeats.size {
+    form.repeats[i]
+      == (not form.is_sealed
+        and brief.was_asked_before(db, id, user.id, form.questionnaire.ideas[i].title))
+  }
+}
+
+// Until the forms open, that's all of the list but its ideas.
+spec fn shows_what_is_asked(db: State, id: Str, form: OwnForm) -> Bool {
+  if brief.questionnaire(db, id) is some(asked) {
+    return form.is_open and form.questionnaire == asked
+  }
+
+  not form.is_open
+    and form.questionnaire.ideas.is_empty()
+    and brief.list(db, id) is some(list)
+    and Questionnaire { ..form.questionnaire, ideas: list.questionnaire.ideas }
+      == list.questionnaire
+}
+
+// If no marks are saved yet, there's a blank one for each idea.
+spec fn shows_own_marks_and_hand_in(db: State, id: Str, user: User, form: OwnForm) -> Bool {
+  has_saved_marks = db.forms.rows().row((id, user.id)) is not none
+  form.handed_in == brief.handed_in(db, id, user.id)
+    and (has_saved_marks or form.marks.size == form.questionnaire.ideas.size)
+    and every i: Int {
+      (form.marks.get(i) else none) == brief.mark_at(db, id, user.id, i)
+    }
+}
+
+spec fn shows_no_ideas_or_marks(form: OwnForm) -> Bool {
+  not form.is_open
+    and form.questionnaire.ideas.is_empty()
+    and form.marks.is_empty()
+    and form.handed_in is none
 }
 
 export mutation mark(user: User, edit db: State, id: Text, position: Size, mark: Mark) {
