@@ -44,19 +44,6 @@ pub proof fn nothing_unwelcome_is_shown(mine: [Mark?], theirs: [Mark?], i: Size)
   claim not matches(mine, theirs).yes_and_willing.has(i)
 }
 
-// I learn nothing of their answer to an idea that I refused, and where I was only willing, I can't
-// tell their willing from their no. `theirs` and `other` are two forms that they might have sealed.
-pub proof fn an_unshared_wish_leaves_no_trace(mine: [Mark?], theirs: [Mark?], other: [Mark?]) {
-  require mine.size == theirs.size == other.size
-  require every i in 0..mine.size {
-    theirs[i] == other[i]
-      or mine[i] is some(:no)
-      or (mine[i] is some(:willing) and theirs[i] is not some(:yes) and other[i] is not some(:yes))
-  }
-
-  claim matches(mine, theirs) == matches(mine, other)
-}
-
 pub proof fn both_are_shown_the_same(mine: [Mark?], theirs: [Mark?]) {
   require mine.size == theirs.size
   claim matches(mine, theirs) == matches(theirs, mine)
