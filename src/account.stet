@@ -28,9 +28,7 @@ export mutation rename(user: User, edit db: State, name: Edit<UserName>) -> User
 }
 
 // The page calls this twice: the first call mails a code, and the second brings it. Without that, a
-// stranger could take someone's address, and be given their records by staff who go by it. The
-// function that's passed last runs in the transaction that adds the user. It can refuse them or
-// save rows.
+// stranger could take someone's address, and get their place in any pair that it's invited to.
 export mutation join(
   edit session: Session,
   name: UserName,

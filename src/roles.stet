@@ -6,7 +6,7 @@ pub type Role = member | facilitator | admin
 
 pub Role is fields.Fields
 
-// The gap is for roles that you add later, since a saved rank can't change its meaning.
+// Accounts are saved with these numbers, so they can't change.
 pub table Role.rank(self) -> Int {
   :member      => 0
   :facilitator => 1

@@ -16,10 +16,9 @@ import ./reset
 import ./results
 import ./state { database }
 
-// To keep one user from filling the server, add `calls_per_tenant` (`stet doc OVERLOAD`).
 pub fn config() -> http.Config {
   http.Config {
-    logged_params: ["id"],  // The log shows each mutation's id, so it mustn't be a secret.
+    logged_params: ["id"],  // So the log says which list, pair or account a mutation was about.
   }
 }
 
