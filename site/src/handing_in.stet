@@ -4,8 +4,9 @@ import icons { Icon }
 import ../../share/ideas { Idea, Ideas }
 import ../../src/forms { OwnForm }
 import ../../src/hand_ins
+import ./banner { Banner }
+import ./idea_parts { ReadOnlyIdeas, new_idea_id }
 import ./layout { Field }
-import ./sealed { Banner }
 
 pub view HandingIn(id: Text, own: OwnForm, edit is_changing: Bool) {
   live questionnaire = own.questionnaire
@@ -18,23 +19,19 @@ pub view HandingIn(id: Text, own: OwnForm, edit is_changing: Bool) {
       "First, you may each add up to {@questionnaire.additions.with_noun("idea", "ideas")} of your own. Then you'll both mark the same form, with {@questionnaire.allowance()} each."
     </p>
     if own.handed_in is some(ideas) and not @is_changing {
-      <Waiting ideas={ideas} partner={own.partner.name} on.change={@is_changing = true}/>
+      <HandedIn ideas={ideas} partner={own.partner.name} on.change={@is_changing = true}/>
     } else {
       <Editor id={id} own={own} on.close={@is_changing = false}/>
     }
   </div>
 }
 
-view Waiting(ideas: Ideas, partner: Str, on.change) {
+view HandedIn(ideas: Ideas, partner: Str, on.change) {
   <Banner heading="Handed in. Now it's up to {partner}." is_apart={true}>
     "You'll get an email when your form opens. Until then, you can change your ideas."
   </Banner>
   if ideas.is_empty() { <p class="muted">"You had none to add."</p> }
-  <ul class="list ideas">
-    for idea in ideas {
-      <li><div><span>{idea.title}</span><small>{idea.detail}</small></div></li>
-    }
-  </ul>
+  <ReadOnlyIdeas ideas={ideas}/>
   <button on.click={on.change()}><Icon name={icons.pencil}/>"Change my ideas"</button>
 }
 
@@ -62,7 +59,7 @@ view Editor(id: Text, own: OwnForm, on.close) {
       <button
         type="button"
         class.primary={@draft.is_empty()}
-        on.click={@draft.add().id.set(Random.below(1 << 50))}
+        on.click={@draft.add().id.set(new_idea_id())}
       >
         <Icon name={icons.plus}/>
         if @draft.is_empty() { "Add an idea" } else { "Add another" }

@@ -3,6 +3,7 @@ import editing { Draft }
 import icons { Icon }
 import extra/sortable { Sortable }
 import ../../share/ideas { Idea, Ideas }
+import ./idea_parts { new_idea_id }
 
 pub view IdeaFields(edit ideas: Draft<Ideas>) {
   var typed = ""
@@ -12,7 +13,7 @@ pub view IdeaFields(edit ideas: Draft<Ideas>) {
     for line in @typed.lines() {
       if line.is_blank() { continue }
       edit idea = @ideas.add()
-      idea.id.set(Random.below(1 << 50))
+      idea.id.set(new_idea_id())
       editing.enter(edit idea.title, line.trim())
     }
 

@@ -6,6 +6,7 @@ import widgets/dialog
 import ../../share/ideas { Questionnaire, Title }
 import ../../src/lists
 import ../../src/pairs
+import ./idea_parts { ReadOnlyIdeas }
 import ./invite_dialog { InviteDialog }
 import ./layout { Shell }
 import ./pairs_table { PairsTable }
@@ -89,10 +90,6 @@ view Ideas(questionnaire: Questionnaire) {
     if not questionnaire.introduction.is_blank() {
       <p class="muted">{questionnaire.introduction}</p>
     }
-    <ul class="list ideas">
-      for idea in questionnaire.ideas {
-        <li><div><span>{idea.title}</span><small>{idea.detail}</small></div></li>
-      }
-    </ul>
+    <ReadOnlyIdeas ideas={questionnaire.ideas}/>
   </section>
 }

@@ -2,10 +2,11 @@
 import ../../src/forms
 import ../../src/results
 import ./answering { Answering }
+import ./banner { Banner }
 import ./handing_in { HandingIn }
 import ./layout { Shell }
 import ./leave_button { LeaveButton }
-import ./sealed { Banner, Sealed }
+import ./sealed { Sealed }
 
 view PairScreen(id: Text) at "/pairs/{id}" in Shell {
   live own = await Server.forms.one(id)

@@ -2,8 +2,8 @@
 import icons { Icon }
 import ../../src/forms { OwnForm }
 import ../../src/results { Results, SharedIdea }
+import ./banner { Banner }
 import ./next_step { NextStep }
-import ./overlap { Overlap }
 import ./review { OwnMarks }
 
 pub view Sealed(id: Text, own: OwnForm, shared: Results?) {
@@ -41,14 +41,6 @@ view SharedIdeas(id: Text, shared: Results, partner: Str) {
     />
     <div><button on.click={Window.print()}><Icon name={icons.printer}/>"Print these"</button></div>
   }
-}
-
-pub view Banner(heading: Str, is_apart: Bool = false, children: view()) {
-  <div class="banner" role="status">
-    <Overlap is_apart={is_apart}/>
-    <h2>{heading}</h2>
-    <p class="muted">children()</p>
-  </div>
 }
 
 view Group(pair_id: Text, heading: Str, ideas: List<SharedIdea>, ...section) {
