@@ -1,4 +1,5 @@
 @import "stet/look";
+@import "./scrolling.css";
 
 @palette { color: #8a2f62; gray: warm }
 
@@ -14,28 +15,6 @@ h3 { font-size: 1.2rem; line-height: 1.25 }
 h1, h2, h3 { font-family: var(--font-heading); letter-spacing: -0.01em }
 h1, h2, h3, p, small { overflow-wrap: anywhere }
 .flow > section { border-top: 1px solid var(--border); padding-top: 1.25rem }
-
-/* Tab stops clear of the header and the bottom bar. */
-:root { --header-cover: 3.25rem; scroll-padding-block: 4.25rem 4rem }
-
-/* With the tally, those two could cover over half of a short window. So there they scroll away. */
-@media (height < 34rem) {
-  :root { --header-cover: 0; scroll-padding-block: 0 }
-  .shell { padding-bottom: 0 }
-  .shell > header, .shell > header nav { position: static }
-
-  /* Messages keep to the lower half. */
-  .toasts { --toasts-inset: auto 0 0 auto }
-  #notices { bottom: 0; margin-block: 0 }
-  .toasts, #notices { max-height: 50dvh !important; overflow-y: auto }
-}
-
-/* The bottom bar becomes the header's second row. */
-@media (height < 34rem) and (width <= 48rem) {
-  .shell > header { flex-wrap: wrap; row-gap: 0; height: auto }
-  .shell .brand { flex: 1; min-height: 3.25rem }
-  .shell > header nav { order: 1; flex: 1 0 100% }
-}
 
 /* The look cuts these off after one line, but an idea's detail has to be read whole. */
 .list small { white-space: normal; overflow: visible }

@@ -1,9 +1,6 @@
 .answering { display: grid; gap: 1.5rem 3rem; align-items: start }
 .marking { display: flex; flex-direction: column; gap: 1rem; min-width: 0 }
 
-/* Tab stops clear of the tally, which is tallest with twelve coins on a narrow phone. */
-@media (height >= 20rem) { .marking button { scroll-margin-top: 10rem } }
-
 .idea { flex-wrap: wrap; align-items: center; gap: 0.5rem 1rem; padding-block: 0.875rem }
 .words { flex: 1 1 16rem }
 .words h3, .words small { margin: 0 }

@@ -1,9 +1,3 @@
-/* Whatever hides a mark has to take its presses too. A shadow or a rounded corner wouldn't. */
-.tally-bar { margin-top: -0.5rem; padding-top: 0.5rem; background: var(--background) }
-
-/* It can be 10rem high, so in a window that's less than twice that, it scrolls away. */
-@media (height >= 20rem) { .tally-bar { position: sticky; top: var(--header-cover); z-index: 1 } }
-
 .tally { display: grid; grid-template-columns: repeat(3, auto); gap: 0.75rem; padding: 0.75rem 1rem }
 .tally > div { display: grid; grid-template-rows: auto minmax(1rem, auto); align-items: center; align-content: start; gap: 0.375rem }
 strong { font-size: clamp(0.8rem, 3vw, 1rem); font-variant-numeric: tabular-nums }

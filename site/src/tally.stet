@@ -1,4 +1,4 @@
-// What's left to spend, which stays in view while the ideas scroll by.
+// What's left to spend. site/scrolling.css keeps it in view while the ideas scroll by.
 import ../../share/ideas { Questionnaire }
 import ../../share/marks { Mark, spent }
 
@@ -17,7 +17,8 @@ pub view Tally(marks: List<Mark?>, questionnaire: Questionnaire) {
   </div>
 }
 
-// More coins than this would crowd out the ideas, so a bar takes their place.
+// More coins than this would crowd out the ideas, so a bar takes their place. The height that
+// they can reach is --tallest-tally.
 const max_coins = 12
 
 view Purse(mark: Mark, limit: Int, marks: List<Mark?>) {
