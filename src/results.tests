@@ -2,8 +2,8 @@ import test_tabs { css }
 import server/scenarios { becomes_true, wait }
 import ./forms
 import ./helpers {
-  Cast, at_once, fill, finish, flat_list, house_rules, invited_to, inviting, joined, play,
-  play_on_loose_limits, play_on_two_cats, press, sealing, signed_in, titles, withdrawing,
+  Cast, at_once, fill, finish, flat_list, house_rules, housemates, invited_to, inviting, joined,
+  play, play_on_loose_limits, play_on_two_cats, press, sealing, signed_in, titles, withdrawing,
 }
 import ./invitations
 import ./lists
@@ -126,6 +126,24 @@ test "Ann seals and waits, and sees the double yeses first once Bo has sealed"
     expect becomes_true(2s, () => desk.texts(css("td .status")) == ["Finished"])
     desk.click("Home")
     expect desk.is_visible("1 of 1 pair finished")
+  })
+}
+
+test "the example in README.md gives the results that it says" with scenarios, test_tabs {
+  play(() => {
+    Cast { ann, bo, id, .. } = invited_to(housemates())
+    (hers, his) = (ann.open_tab("/"), bo.open_tab("/"))
+    for (tab, for_cleaner) in [(hers, "Yes"), (his, "Willing")] {
+      tab.click(css("h3", text: "New housemates"))
+      press(tab, ["Yes: Foster a cat", "Willing: Grow herbs and tomatoes"])
+      tab.click("{for_cleaner}: Pay for a cleaner")
+      press(tab, ["Say no to the 11 left", "Review and seal", "Seal my form"])
+    }
+
+    expect his.is_visible("You and Ann share 2 ideas")
+    for tab in [his, ann.open_tab("/pairs/{id}")] {
+      expect tab.texts(css(".tile h3")) == ["Foster a cat", "Pay for a cleaner"]
+    }
   })
 }
 
