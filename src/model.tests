@@ -7,8 +7,7 @@ import ../share/ideas { Idea, Questionnaire }
 import ../share/marks { Mark }
 import ./forms
 import ./helpers {
-  Cast, ended, hand, house_rules, invited_to, inviting, leave_pair, lines_of, play, seal,
-  withdrawing,
+  Cast, hand, house_rules, invited_to, inviting, leave_pair, lines_of, play, withdrawing,
 }
 import ./pairs
 import ./results { SharedIdea }
