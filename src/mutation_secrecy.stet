@@ -50,10 +50,19 @@ pub fn sealing_tells_nothing(
 ) -> ProofOnly<Bool> fails nothing {
   claim result
 
-  // The repeats come from merged ideas, but only from those of the user's own pairs.
+  // All that sealing reads is the same in both worlds. The repeats come from merged ideas, but only
+  // from those of the user's own pairs.
   other = swapped(world, swap)
   if live_place_of(world.db, user, id) is some(live) {
     prove identical(live_place_of(other.db, user, id), some(live))
+    prove if is_secret(world.db, user, swap) {
+      identical(access.questionnaire(world.db, live), access.questionnaire(other.db, live))
+    }
+
+    prove if is_secret(world.db, user, swap) {
+      identical(access.own_marks(world.db, live), access.own_marks(other.db, live))
+    }
+
     (asked, other_asked) =
       (access.sealed_with_partner(world.db, live), access.sealed_with_partner(other.db, live))
     prove if is_secret(world.db, user, swap) { identical(asked, other_asked) }
