@@ -47,7 +47,7 @@ The whole page is only tested, including its warnings and that double yeses come
 
 The proofs rely on a comparison that says when two titles are the same, and that's only tested (src/titles.tests). So is the alphabetical order of a merged form, and that no other reply shows the list's ideas before the forms open, or afterwards which were added.
 
-The wording and sending of mail are only tested, as are joining, passwords, and that asking for a link gets the same reply for every address. So is that the other allowed calls succeed, that a screen that's behind can't overwrite a newer hand-in or next step, and that a call is saved once through lost replies, races and crashes. Other tests compare the server with plain models of a pair and of roles, open data that earlier versions saved, and load the first screen with 1,200 of the longest lists.
+The wording and sending of mail are only tested, as are joining, passwords, and that asking for a link gets the same reply for every address. So is that the other allowed calls succeed, that a screen that's behind can't overwrite a newer hand-in or next step, and that a call is saved once through lost replies, races and crashes, with about ten orders tried for each race. Other tests compare the server with plain models of a pair and of roles, open data that earlier versions saved, and load the first screen with 1,200 of the longest lists.
 
 `stet test --scripts` runs the tests, which need Node 22.15 or later and Chromium.
 
